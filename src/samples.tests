@@ -1,0 +1,46 @@
+// Made-up wings for the tests of every module.
+import random
+import ./shape { Point, Shape }
+
+// Nineteen junctions, in pixels, laid out roughly as on a honey bee's forewing.
+const junctions = [
+  (1010, 335),
+  (945, 340),
+  (880, 195),
+  (815, 290),
+  (850, 480),
+  (700, 180),
+  (600, 115),
+  (590, 170),
+  (530, 235),
+  (450, 190),
+  (445, 300),
+  (455, 400),
+  (470, 450),
+  (130, 260),
+  (140, 345),
+  (115, 300),
+  (250, 185),
+  (990, 200),
+  (1330, 165),
+]
+
+pub fn plain_wing() -> List<Point> { junctions.map(((x, y)) => Point { x: F64(x), y: F64(y) }) }
+
+// Moves each mark at random, by about this many pixels.
+pub fn jittered(marks: [Point], pixels: F64, edit rng: random.Rng) -> List<Point> {
+  marks.map(mark => Point { x: mark.x + pixels * rng.normal(), y: mark.y + pixels * rng.normal() })
+}
+
+// Returns the marks as another photograph would have them: turned, resized and moved at random.
+pub fn rephotographed(marks: [Point], edit rng: random.Rng) -> List<Point> {
+  angle = 7.0 * rng.float()
+  zoom = (10.0 * rng.float() - 5.0).exp()
+  (left, top) = (3000.0 * zoom * rng.normal(), 3000.0 * zoom * rng.normal())
+  marks.map(mark => Point {
+    x: left + zoom * (mark.x * angle.cos() - mark.y * angle.sin()),
+    y: top + zoom * (mark.x * angle.sin() + mark.y * angle.cos()),
+  })
+}
+
+pub fn shape_of(marks: [Point]) -> Shape { Shape.of(marks) else panic("the marks are apart") }

@@ -1,0 +1,74 @@
+// The shape of one wing: what's left of its junctions once position and size are removed, and how
+// to turn one shape onto another.
+
+pub data Point { x: F64, y: F64 }
+
+pub const origin = Point { x: 0.0, y: 0.0 }
+
+pub fn Point.plus(self, other: Point) -> Point { Point { x: @x + other.x, y: @y + other.y } }
+pub fn Point.minus(self, other: Point) -> Point { Point { x: @x - other.x, y: @y - other.y } }
+pub fn Point.scaled(self, factor: F64) -> Point { Point { x: @x * factor, y: @y * factor } }
+pub fn Point.squared_length(self) -> F64 { @x * @x + @y * @y }
+pub fn Point.length(self) -> F64 { @squared_length().sqrt() }
+
+// Multiplies as complex numbers do, which turns a point by `turn`'s angle and scales it by its
+// length.
+pub fn Point.times(self, turn: Point) -> Point {
+  Point { x: @x * turn.x - @y * turn.y, y: @x * turn.y + @y * turn.x }
+}
+
+pub fn mean(points: [Point]) -> Point {
+  require points.size > 0
+
+  var total = origin
+  for point in points { total = total.plus(point) }
+  total.scaled(1.0 / F64(points.size))
+}
+
+// The points are centered on the origin, and their squared lengths add up to 1.
+pub type Shape { pub readonly points: List<Point> }
+
+// Returns none if the marks have no shape, because they're all on one spot.
+pub fn Shape.of(marks: [Point]) -> Shape? {
+  require marks.all(mark => mark.x.is_finite() and mark.y.is_finite())
+
+  // Scaling by a power of two is exact, and keeps the squares in range whatever the unit is.
+  (_, exponent) = (try marks.map(mark => max(mark.x.abs(), mark.y.abs())).max()).frexp()
+  scaled = marks.map(mark => Point { x: mark.x.ldexp(-exponent), y: mark.y.ldexp(-exponent) })
+
+  // Measuring from the first mark keeps a far-off origin from rounding the center.
+  offsets = scaled.map(point => point.minus(scaled[0]))
+  center = mean(offsets)
+  centered = offsets.map(point => point.minus(center))
+
+  var squared_size = 0.0
+  for point in centered { squared_size += point.squared_length() }
+  if squared_size < F64.smallest_normal() { return none }
+  factor = 1.0 / squared_size.sqrt()
+  Shape { points: centered.map(point => point.scaled(factor)) }
+}
+
+// Returns the turn and scale that bring this shape closest to `target`, for `Point.times`. Its
+// length is 1 if the shapes are the same, and less the more they differ.
+fn Shape.best_turn(self, target: Shape) -> Point {
+  require @points.size == target.points.size
+
+  var turn = origin
+  for i, point in @points {
+    turn = turn.plus(target.points[i].times(Point { x: point.x, y: -point.y }))
+  }
+
+  turn
+}
+
+// Returns the square of the full Procrustes distance: all that's left between the junctions of two
+// shapes after the best fit. It's 0 for the same shape, and at most 1.
+pub fn Shape.squared_distance(self, other: Shape) -> F64 {
+  turn = @best_turn(other)
+  var total = 0.0
+  for i, point in @points {
+    total += point.times(turn).minus(other.points[i]).squared_length()
+  }
+
+  total
+}
