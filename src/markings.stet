@@ -1,0 +1,117 @@
+// Reads the user's file: a CSV with the columns wing, colony, district, x1, y1, x2, y2 and so on.
+import csv
+import unicode
+import ./shape { Point, Shape }
+import ./study { Study, Wing }
+
+// Any two marks have the same shape.
+const min_junctions = 3
+
+pub data Problem { line: Int, message: Text }
+
+// Where each value is in a row. `junctions` has the x column and the y column of each.
+type Columns { wing: Size, colony: Size, district: Size, junctions: List<(Size, Size)> }
+
+pub fn read(text: Str) -> Study fails Problem {
+  wings = read_wings(text) catch csv.ParseError(e) {
+    fail Problem { line: e.line, message: "{e.kind.message()}" }
+  }
+
+  if wings.is_empty() {
+    fail Problem { line: 1, message: "there are no wings below the header" }
+  }
+
+  check_names(wings)
+  Study.of(wings)
+}
+
+fn read_wings(text: Str) -> List<Wing> {
+  var reader = csv.named_reader(text, csv.guess_separator(text))
+  header = reader.names.map(name => unicode.name_key(name))
+  columns = find_columns(header)
+
+  var wings = List<Wing>()
+  while reader.next() {
+    // Spreadsheets often end with rows of empty cells.
+    if reader.row.all(cell => cell.is_blank()) { continue }
+    wings.push(Row { header, cells: reader.row, line: reader.line }.wing(columns))
+  }
+
+  wings
+}
+
+fn find_columns(header: [Text]) -> Columns {
+  var columns = Columns {
+    wing: find_column(header, "wing"),
+    colony: find_column(header, "colony"),
+    district: find_column(header, "district"),
+    junctions: [],
+  }
+
+  // Counting the columns first means that a gap in their numbers is reported.
+  count = max(header.count(name => is_coordinate(name)).ceil_div(2), min_junctions)
+  for number in 1..=count {
+    columns.junctions.push((find_column(header, "x{number}"), find_column(header, "y{number}")))
+  }
+
+  columns
+}
+
+fn is_coordinate(name: Str) -> Bool {
+  digits = name.strip_prefix("x") else name.strip_prefix("y") else return false
+  digits.parse_digits(10) is not none
+}
+
+fn find_column(header: [Text], name: Str) -> Size {
+  if header.count(each => each == name) > 1 {
+    fail Problem { line: 1, message: "there's more than one column named {name}" }
+  }
+
+  header.find_where(each => each == name)
+    else fail Problem { line: 1, message: "there's no column named {name}" }
+}
+
+type Row { header: [Text], cells: [Text], line: Int }
+
+fn Row.wing(self, columns: Columns) -> Wing {
+  (name, colony, district) = (@text(columns.wing), @text(columns.colony), @text(columns.district))
+  marks = columns.junctions.map(((x, y)) => Point { x: @number(x), y: @number(y) })
+  shape = Shape.of(marks)
+    else fail Problem { line: @line, message: "all of the junctions are on one spot" }
+  Wing { name, colony, district, line: @line, shape }
+}
+
+fn Row.text(self, column: Size) -> Str {
+  text = unicode.trim(@cells[column])
+  if text.is_empty() {
+    fail Problem { line: @line, message: "{@header[column]} is empty" }
+  }
+
+  text
+}
+
+fn Row.number(self, column: Size) -> F64 {
+  text = @text(column)
+  if text.to_float() is some(number) and number.is_finite() { return number }
+  fail Problem { line: @line, message: "{@header[column]} isn't a number: {text}" }
+}
+
+// A colony that's listed in two districts would be split up by the shuffles, and count twice.
+fn check_names(wings: [Wing]) {
+  var first_of_colony = Map<Text, Size>(), lines = Map<(Text, Text), Int>()
+  for at, wing in wings {
+    colony = unicode.name_key(wing.colony)
+    first = wings[first_of_colony.get_or_insert(colony, at)]
+    if unicode.name_key(first.district) != unicode.name_key(wing.district) {
+      message = "colony {wing.colony} is in {wing.district} here, "
+        + "but in {first.district} on line {first.line}"
+      fail Problem { line: wing.line, message }
+    }
+
+    first_line = lines.get_or_insert((colony, unicode.name_key(wing.name)), wing.line)
+    if first_line != wing.line {
+      message = "wing {wing.name} of colony {wing.colony} is already on line {first_line}"
+      fail Problem { line: wing.line, message }
+    }
+  }
+}

@@ -1,0 +1,66 @@
+import tasks
+import ./study { Colony, District }
+
+const header = "wing,colony,district,x1,y1,x2,y2,x3,y3\n"
+
+fn problem(text: Str) -> Text {
+  _ = read(text) catch e { return "{e.line}: {e.message}" }
+  "none"
+}
+
+test "wings are grouped by name, whatever their order, case and spaces" {
+  study = read(
+    header + """
+      1,c,Lake,0,0,4,0,0,3
+      2, B ,hills,0,0,4,0,1,3
+      1,a,Hills,0,0,4,0,2,3
+      ,,,,,,,,
+      1,b,HILLS ,0,0,4,0,3,3
+      """
+  )
+  expect study.wings.map(wing => wing.line) == [4, 6, 3, 2]
+  expect study.colonies.map(colony => (colony.first_wing, colony.end_wing))
+    == [(0, 1), (1, 3), (3, 4)]
+  expect study.districts
+    == [District { name: "Hills", colonies: [0, 1] }, District { name: "Lake", colonies: [2] }]
+}
+
+test "columns are found by name, and others are ignored" {
+  plain = read(header + "1,a,Hills,0,0,4,0,1,3")
+  mixed =
+    "\u{feff}Y3,notes,x3,District,x1,y1,x2,y2,Wing,colony\r\n3,torn,1,Hills,0,0,4e0, 0,1,a\r\n"
+  expect read(mixed.replace(",", each(",", ";", "\t"))).wings == plain.wings
+}
+
+test "a bad header is refused" {
+  expect problem("") == "1: there's no column named wing"
+  expect problem(header) == "1: there are no wings below the header"
+  expect problem("wing,colony,district,x1,y1,x2,y2\n") == "1: there's no column named x3"
+  expect problem(header.replace("y3", "y3,x5,y5")) == "1: there's no column named x4"
+  expect problem(header.replace("y3", "y3,x4")) == "1: there's no column named y4"
+  expect problem(header.replace("y3", "y3,Wing")) == "1: there's more than one column named wing"
+}
+
+test "a bad row is refused" {
+  expect problem(header + "1,,Hills,0,0,4,0,0,3") == "2: colony is empty"
+  expect problem(header + "1,a,Hills,0,0,4,,0,3") == "2: y2 is empty"
+  expect problem(header + "1,a,Hills,2,2,2,2,2,2") == "2: all of the junctions are on one spot"
+  expect problem(header + "1,a,Hills,0,0,4,0,0").starts_with("2: ")
+
+  bad = each("NA", "nan", "inf", "1e999", "4px")
+  expect problem(header + "1,a,Hills,0,0,{bad},0,0,3") == "2: x2 isn't a number: {bad}"
+}
+
+test "a colony has one district, and a wing has one row" {
+  first = header + "1,a,Hills,0,0,4,0,0,3\n"
+  expect problem(first + "2,A,Lake,0,0,4,0,1,3")
+    == "3: colony A is in Lake here, but in Hills on line 2"
+  expect problem(first + "1,a,Hills,0,0,4,0,1,3") == "3: wing 1 of colony a is already on line 2"
+}
+
+test "a damaged file is read or refused" (position: u8, new_byte: u8?) {
+  var input = (header + "1,a,Hills,0,0,4,0,0,3\n\"2\",b,Lake,0,0,4.5,0,1,3\n").into_bytes()
+  at = Int(position) % input.size
+  if new_byte is some(byte) { input[at] = byte } else { input.truncate(at) }
+  _ = problem(input.utf8_lossy())
+}
