@@ -1,20 +1,37 @@
-// beewings FILE
+// beewings [OPTIONS] FILE
 //
 // This is the only module that reads or writes anything.
 import cli
 import io
 import system
+import ./export
 import ./markings
 import ./report
 
 // Compares the wing vein shapes of bees from different districts. FILE is a CSV with a row for each
 // wing, and the columns wing, colony, district, x1, y1, x2, y2 and so on.
-data Options { file: cli.File }
+data Options {
+  file: cli.File,
+  distances: cli.File?,  // save the distance between every pair of wings, as a CSV
+}
 
 Options is cli.Cli { file as "FILE" }
 
+type Clash { message: LogLine }
+
+fn check_paths(options: Options) {
+  if options.distances is some(out) and io.is_same_file(out.path(), options.file.path()) {
+    fail Clash { message: "--distances would overwrite the markings" }
+  }
+}
+
 fn run(options: Options) {
+  check_paths(options)
   study = markings.read(io.read_text(options.file.path()))
+  if options.distances is some(out) {
+    io.save_or_print(out.path(), add => export.write_distances(study, add))
+  }
+
   io.with_stdout(add => add(report.overview(study)))
 }
 
@@ -24,6 +41,7 @@ fn main() -> u8 {
     return match failure {
       markings.Problem(problem) =>
         io.report(1, "beewings: line {problem.line}: {system.unquoted_line(problem.message)}")
+      Clash(clash) => cli.report(cli.invalid("beewings", clash.message))
       io.Error(e) => io.report(2, "beewings: {e}")
     }
   }

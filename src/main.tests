@@ -1,5 +1,5 @@
 // These tests run the real main on a simulated machine.
-import server/scenarios { CommandResult, run_command }
+import server/scenarios { CommandResult, read_file, run_command }
 
 const triangles = """
   wing,colony,district,x1,y1,x2,y2,x3,y3
@@ -34,5 +34,27 @@ test "each exit code" with scenarios {
       == CommandResult { exit_code: 2, stderr: "beewings: \"x\": no such file or folder\n" }
     expect run_command("").exit_code == 2
     expect run_command("--help").stdout.contains("usage")
+  })
+}
+
+test "--distances lists each pair once, with names that a spreadsheet won't run" with scenarios {
+  expected = """
+    wing_a,colony_a,district_a,wing_b,colony_b,district_b,distance
+    1,a,Hills,2,a,Hills,0.000000000
+    1,a,Hills,"1","'=b","Lake, west",0.242487113
+    2,a,Hills,"1","'=b","Lake, west",0.242487113
+
+    """
+  with_file(triangles.replace("b,Lake", `=b,"Lake, west"`), () => {
+    expect run_command("in.csv --distances out.csv").exit_code == 0
+    expect read_file("out.csv") == expected
+  })
+}
+
+test "the markings are never overwritten" with scenarios {
+  with_file(triangles, () => {
+    refusal = run_command("in.csv --distances {each("in.csv", "./in.csv")}")
+    expect refusal.exit_code == 2 and refusal.stderr.contains("would overwrite the markings")
+    expect read_file("in.csv") == triangles
   })
 }

@@ -50,6 +50,8 @@ pub fn Colony.wing_count(self) -> Int { @end_wing - @first_wing }
 
 pub fn Study.junction_count(self) -> Size { @wings[0].shape.points.size }
 
+pub fn Study.shapes(self) -> List<Shape> { @wings.map(wing => wing.shape) }
+
 pub fn Study.wing_count(self, district: District) -> Int {
   district.colonies.sum(colony => @colonies[colony].wing_count())
 }
