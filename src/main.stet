@@ -7,6 +7,7 @@ import system
 import ./export
 import ./markings
 import ./report
+import ./survey
 
 // Compares the wing vein shapes of bees from different districts. FILE is a CSV with a row for each
 // wing, and the columns wing, colony, district, x1, y1, x2, y2 and so on.
@@ -32,7 +33,7 @@ fn run(options: Options) {
     io.save_or_print(out.path(), add => export.write_distances(study, add))
   }
 
-  io.with_stdout(add => add(report.overview(study)))
+  io.with_stdout(add => add(report.overview(study, survey.colony_distances(study))))
 }
 
 fn main() -> u8 {

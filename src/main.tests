@@ -16,9 +16,9 @@ test "a small file's report" with scenarios {
   expected = """
     3 wings from 2 colonies, with 3 junctions each.
 
-    District  Colonies  Wings
-    Hills            1      2
-    Lake             1      1
+    District  Colonies  Wings  Distance between its colonies
+    Hills            1      2                              -
+    Lake             1      1                              -
 
     """
   with_file(triangles, () => {

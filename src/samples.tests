@@ -1,6 +1,7 @@
 // Made-up wings for the tests of every module.
 import random
 import ./shape { Point, Shape }
+import ./study { Wing }
 
 // Nineteen junctions, in pixels, laid out roughly as on a honey bee's forewing.
 const junctions = [
@@ -44,3 +45,33 @@ pub fn rephotographed(marks: [Point], edit rng: random.Rng) -> List<Point> {
 }
 
 pub fn shape_of(marks: [Point]) -> Shape { Shape.of(marks) else panic("the marks are apart") }
+
+// A district to sample. Colonies scatter around its marks, and wings around their colony's.
+pub data Site {
+  name: Text,
+  colonies: Int,
+  wings: Int = 2,
+  marks: List<Point> = plain_wing(),
+  colony_scatter: F64 = 3.0,
+  wing_scatter: F64 = 2.0,
+}
+
+pub fn sample_wings(sites: [Site], seed: Int) -> List<Wing> {
+  var rng = random.new(seed), wings = List<Wing>()
+  for site in sites {
+    for colony in 0..site.colonies {
+      family = jittered(site.marks, site.colony_scatter, edit rng)
+      for wing in 0..site.wings {
+        wings.push(Wing {
+          name: wing.zero_pad(2),
+          colony: "{site.name}-{colony.zero_pad(2)}",
+          district: site.name,
+          line: wings.size + 2,
+          shape: shape_of(rephotographed(jittered(family, site.wing_scatter, edit rng), edit rng)),
+        })
+      }
+    }
+  }
+
+  wings
+}

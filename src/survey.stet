@@ -1,0 +1,71 @@
+// Measures every pair of wings, and boils them down to one distance for each pair of colonies.
+//
+// The wings of a colony are sisters, so they aren't separate evidence. From here on, a colony
+// counts once, as the average of its wings.
+import math
+import parallel
+import ./pairs { Pairs }
+import ./study { Colony, Study }
+
+// Squared distances between colonies. Row i has those from colony i to each colony before it.
+pub data Distances { rows: List<List<F64>> }
+
+pub fn colony_distances(study: Study) -> Distances {
+  pairs = Pairs.of(study.shapes())
+  var rows =
+    parallel.filled_by(study.colonies.size, at => mean_squares(pairs, study.colonies[..=at]))
+
+  // The mean over two colonies' pairs of wings is the squared distance between their averages, plus
+  // half of each colony's mean over its own pairs. That's exact, because this distance is a
+  // Euclidean one, between the matrices that project onto each shape.
+  own = rows.map(row => row[row.size - 1] / 2.0)
+  for i, edit row in rows {
+    row.truncate(i)
+    for j, edit square in row { square -= own[i] + own[j] }
+  }
+
+  Distances { rows }
+}
+
+// Returns the mean squared distance from the wings of the last colony to those of each colony,
+// itself included.
+fn mean_squares(pairs: Pairs, colonies: [Colony]) -> List<F64> {
+  colony = colonies[colonies.size - 1]
+  var totals = List.filled(colony.end_wing, 0.0)
+  pairs.each_row(colony.first_wing, colony.end_wing, (wing, squares) => {
+    add_to(edit totals[..wing], squares)
+  })
+
+  var means = colonies.map(other => {
+    math.sum(totals[other.first_wing..other.end_wing])
+      / F64(colony.wing_count() * other.wing_count())
+  })
+
+  means[means.size - 1] *= 2.0  // Its own pairs were only visited in one direction.
+  means
+}
+
+simd fn add_to(edit totals: [F64], squares: [F64]) {
+  require totals.size == squares.size
+
+  for i in 0..totals.size { totals[i] += squares[i] }
+}
+
+// Returns the distances among just these colonies, which are numbered anew from 0.
+pub fn Distances.among(self, colonies: [Size]) -> Distances {
+  rows =
+    List.filled_by(colonies.size, i => colonies[..i].map(other => @between(colonies[i], other)))
+  Distances { rows }
+}
+
+fn Distances.between(self, a: Size, b: Size) -> F64 { @rows[max(a, b)][min(a, b)] }
+
+// Returns the root mean square of the distances, or none if there's no pair of colonies.
+pub fn Distances.typical(self) -> F64? {
+  if @rows.size < 2 { return none }
+
+  // Among identical colonies, rounding can leave a total just below zero.
+  (max(@total(), 0.0) / F64(@rows.size * (@rows.size - 1) / 2)).sqrt()
+}
+
+pub fn Distances.total(self) -> F64 { math.sum_of(@rows, row => math.sum(row)) }
