@@ -1,0 +1,108 @@
+// Shuffles of district labels. There's one label for each colony and none for a wing, so a shuffle
+// can only move a colony whole.
+import parallel
+import random
+
+// A batch has this many shuffles, which are scored side by side in vector lanes.
+pub const lanes = 16
+
+// With fewer than 19, no chance could be as low as 1 in 20.
+pub type ShuffleCount = Int where 19 <= it <= 1_000_000_000
+
+pub data Plan { shuffles: ShuffleCount, seed: Int }
+
+// One colony's district in each shuffle of a batch.
+pub type Labels = [Size; lanes]
+pub type Scores = [F64; lanes]
+
+// `ways` of `out_of` labelings scored at least as high as the true one, which is among them.
+pub data Chance { ways: Int, out_of: Int }
+
+// Scores that are equal on paper can differ in their last digits, and a tie has to count.
+const tie_margin = 1e-9
+
+// Returns the true labels of colonies that are listed a district at a time.
+pub fn true_labels(colony_counts: [Size]) -> List<Size> {
+  var labels = List<Size>()
+  for district, count in colony_counts { labels.grow_by(count, district) }
+  labels
+}
+
+// Returns a batch with the true labels in every lane, so that they're scored by the same code.
+pub fn unshuffled(labels: [Size]) -> List<Labels> { labels.map(label => [label; lanes]) }
+
+// Returns a batch of shuffles, with a row for each colony.
+pub fn shuffled(labels: [Size], edit rng: random.Rng) -> List<Labels> {
+  claim result.size == labels.size
+
+  // In every shuffle, every district has exactly as many colonies as it really has.
+  claim every lane in 0..lanes { same_counts(in_lane(result, lane), labels) }
+
+  var batch = unshuffled(labels), order = copy labels
+  for lane in 0..lanes {
+    invariant same_counts(order, labels) and order.size == labels.size and batch.size == labels.size
+    invariant every done in 0..lane { same_counts(in_lane(batch, done), labels) }
+
+    spec before = order
+    rng.shuffle(edit order)
+    prove every district: Size { order.count_of(district) == before.count_of(district) } by {
+      permutation_count_of(order, before, district)
+    }
+
+    set_lane(edit batch, lane, order)
+  }
+
+  batch
+}
+
+fn set_lane(edit batch: [Labels], lane: Size, labels: [Size]) {
+  require lane < lanes, batch.size == labels.size
+  claim in_lane(batch, lane) == labels
+  claim every other in 0..lane { in_lane(batch, other) == in_lane(old batch, other) }
+
+  for colony, label in labels { batch[colony][lane] = label }
+}
+
+spec fn in_lane(batch: [Labels], lane: Int) -> [Size] {
+  require 0 <= lane < lanes
+
+  batch.map(row => row[lane])
+}
+
+spec fn same_counts(a: [Size], b: [Size]) -> Bool {
+  every district: Size { a.count_of(district) == b.count_of(district) }
+}
+
+// Returns, for each observed score, the chance that shuffled labels score as high.
+pub fn chances(
+  labels: [Size],
+  plan: Plan,
+  observed: [F64],
+  score: pure fn([Labels]) -> Scores,
+) -> List<Chance> {
+  reached = parallel.fold(
+    plan.shuffles.ceil_div(lanes),
+    64,
+    List.filled(observed.size, 0),
+    (edit counts, number) => {
+      // Each batch has its own stream, so the number of cores can't change the answer.
+      var rng = random.stream(plan.seed, number)
+      scores = score(shuffled(labels, edit rng))
+      wanted = min(lanes, plan.shuffles - number * lanes)
+      for i, bar in observed {
+        counts[i] += scores[..wanted].count(each => reaches(each, bar))
+      }
+    },
+    (edit counts, take part) => {
+      for i, count in part { counts[i] += count }
+    },
+  )
+
+  reached.map(count => Chance { ways: count + 1, out_of: plan.shuffles + 1 })
+}
+
+fn reaches(score: F64, observed: F64) -> Bool {
+  require not score.is_nan(), observed >= 0.0
+
+  score >= observed * (1.0 - tie_margin)
+}
