@@ -1,0 +1,78 @@
+// How far apart districts are, against how much their own colonies vary.
+//
+// The score is PERMANOVA's, in the form for groups of unequal spread (Anderson and others, 2017).
+// With two districts it's Welch's. The usual pooled form would take a small district whose colonies
+// merely vary more, such as one with a single wing from each, for a district of another shape.
+import ./shuffles { Chance, Labels, Plan, Scores, lanes }
+import ./survey { Distances }
+
+// A sum of squares this small is rounding. On a photograph it's about a thousandth of a pixel.
+const rounding = 1e-12
+
+// The colonies are listed a district at a time, and `colony_counts` says how many each has.
+pub fn chance(distances: Distances, colony_counts: [Size], plan: Plan) -> Chance {
+  require colony_counts.all(count => count >= 2), colony_counts.sum() == distances.rows.size
+
+  labels = shuffles.true_labels(colony_counts)
+  total = distances.total() / F64(labels.size)
+  observed = scores(distances, total, colony_counts, shuffles.unshuffled(labels))[0]
+  shuffles.chances(
+    labels,
+    plan,
+    [observed],
+    batch => scores(distances, total, colony_counts, batch),
+  )[0]
+}
+
+// `total` is the sum of the squared distances from each colony to the average of them all.
+simd fn scores(distances: Distances, total: F64, colony_counts: [Size], batch: [Labels]) -> Scores {
+  var between = [total; lanes], noise = [0.0; lanes]
+  for district, sums in sums_within(distances, colony_counts.size, batch) {
+    count = F64(colony_counts[district])
+    weight = (1.0 - count / F64(batch.size)) / (count - 1.0)
+    for k in 0..lanes {
+      within = sums[k] / count
+      between[k] -= within
+      noise[k] += weight * within
+    }
+  }
+
+  var ratios = [0.0; lanes]
+  for k in 0..lanes { ratios[k] = ratio(between[k], noise[k]) }
+  ratios
+}
+
+// Returns, for each district in each shuffle, the sum of the squared distances among its colonies.
+inline fn sums_within(distances: Distances, district_count: Size, batch: [Labels]) -> List<Scores> {
+  var sums = List.filled(district_count, [0.0; lanes])
+  for colony, row in distances.rows {
+    own = batch[colony]
+    earlier = batch[..row.size]
+    var sum = [0.0; lanes]
+    for other, square in row {
+      for k in 0..lanes {
+        sum[k] += if earlier[other][k] == own[k] { square } else { 0.0 }
+      }
+    }
+
+    for k in 0..lanes { sums[own[k]][k] += sum[k] }
+  }
+
+  sums
+}
+
+// Without the floors, identical wings would be judged by the rounding in their distances.
+pub inline fn ratio(between: F64, noise: F64) -> F64 {
+  if between > rounding { between / max(noise, rounding) } else { 0.0 }
+}
+
+// Returns the distance between the averages of two districts, which count each colony once.
+pub fn gap(distances: Distances, first: [Size], second: [Size]) -> F64 {
+  (a, b) = (F64(first.size), F64(second.size))
+  between = distances.among(first + second).total() / (a + b)
+    - distances.among(first).total() / a
+    - distances.among(second).total() / b
+
+  // Between identical districts, rounding can leave this just below zero.
+  (max(between, 0.0) * (a + b) / (a * b)).sqrt()
+}

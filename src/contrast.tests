@@ -1,0 +1,71 @@
+import math
+import random
+
+const plan = Plan { shuffles: 9999, seed: 1 }
+
+// Colonies that are numbers on a line can be scored by the textbook's formulas.
+fn on_a_line(values: [F64]) -> Distances {
+  Distances {
+    rows: List.filled_by(values.size, i => values[..i].map(v => (v - values[i]).powi(2))),
+  }
+}
+
+fn average(values: [F64]) -> F64 { math.sum(values) / F64(values.size) }
+
+fn plain_score(groups: [List<F64>]) -> F64 {
+  everything = groups.flat_map(group => group)
+  var between = 0.0, noise = 0.0
+  for group in groups {
+    variance = math.sum_of(group, v => (v - average(group)).powi(2)) / F64(group.size - 1)
+    between += F64(group.size) * (average(group) - average(everything)).powi(2)
+    noise += (1.0 - F64(group.size) / F64(everything.size)) * variance
+  }
+
+  between / noise
+}
+
+fn share(chance: Chance) -> F64 { F64(chance.ways) / F64(chance.out_of) }
+
+test "each lane has the textbook's score" (seed: u32, three_districts: Bool) {
+  var rng = random.new(seed)
+  counts: List<Size> = List.filled_by(if three_districts { 3 } else { 2 }, _ => 2 + rng.below(6))
+  labels = shuffles.true_labels(counts)
+  values = labels.map(_ => rng.normal())
+  distances = on_a_line(values)
+  batch = shuffles.shuffled(labels, edit rng)
+  found = scores(distances, distances.total() / F64(values.size), counts, batch)
+  for lane in 0..lanes {
+    var groups = List.filled(counts.size, List<F64>())
+    for colony, value in values { groups[batch[colony][lane]].push(value) }
+    expect (found[lane] - plain_score(groups)).abs() < 1e-9 * (1.0 + found[lane])
+  }
+}
+
+test "the chance is close to the one from trying every split" {
+  var rng = random.new(each(0..4))
+  values = List.filled_by(11, i => rng.normal() + if i < 5 { 1.0 } else { 0.0 })
+  observed = plain_score([copy values[..5], copy values[5..]])
+  var reached = 0
+  for split in 0..1 << 11 {
+    var groups = List.filled(2, List<F64>())
+    for i, value in values { groups[(split >> i) & 1].push(value) }
+    if groups[0].size == 5 and plain_score(groups) >= observed - 1e-12 { reached += 1 }
+  }
+
+  exact = F64(reached) / 462.0
+  expect (share(chance(on_a_line(values), [5, 6], plan)) - exact).abs() < 0.04 * exact.sqrt()
+}
+
+test "a perfect split ties with its mirror image" {
+  values = [0.1, 0.1, 0.1, 0.7, 0.7, 0.7]
+  expect 0.09 < share(chance(on_a_line(values), [3, 3], plan)) < 0.11
+}
+
+test "rounding isn't a difference" {
+  values = List.filled_by(12, i => if i < 6 { 0.0 } else { each(0.0, 1e-8) })
+  expect share(chance(on_a_line(values), [6, 6], plan)) == 1.0
+}
+
+test "the gap is between the two averages" {
+  expect (gap(on_a_line([1.0, 9.0, 3.0, 10.0, 5.0]), [0, 2], [1, 3, 4]) - 6.0).abs() < 1e-12
+}
