@@ -33,6 +33,13 @@ pub fn jittered(marks: [Point], pixels: F64, edit rng: random.Rng) -> List<Point
   marks.map(mark => Point { x: mark.x + pixels * rng.normal(), y: mark.y + pixels * rng.normal() })
 }
 
+// Moves one mark to the right.
+pub fn nudged(marks: [Point], junction: Size, pixels: F64) -> List<Point> {
+  var moved = copy marks
+  moved[junction].x += pixels
+  moved
+}
+
 // Returns the marks as another photograph would have them: turned, resized and moved at random.
 pub fn rephotographed(marks: [Point], edit rng: random.Rng) -> List<Point> {
   angle = 7.0 * rng.float()

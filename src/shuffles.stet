@@ -16,7 +16,7 @@ pub type Labels = [Size; lanes]
 pub type Scores = [F64; lanes]
 
 // `ways` of `out_of` labelings scored at least as high as the true one, which is among them.
-pub data Chance { ways: Int, out_of: Int }
+pub data Chance { ways: Size, out_of: Size }
 
 // Scores that are equal on paper can differ in their last digits, and a tie has to count.
 const tie_margin = 1e-9

@@ -1,0 +1,170 @@
+// Decides which districts get a verdict, and what it is.
+import parallel
+import ./contrast
+import ./shuffles { Chance, Plan }
+import ./study { District }
+import ./survey { Distances }
+
+pub const min_colonies = 5
+
+pub table Verdict     | words: Str {
+  differ              | "differ"
+  no_clear_difference | "no clear difference"
+  needs_colonies      | "can't tell: too few colonies for so many pairs"
+  needs_shuffles      | "can't tell: too few --shuffles for so many pairs"
+}
+
+// `first` and `second` are positions in the list of districts. The chance allows for the number of
+// pairs that were compared.
+pub data Comparison { first: Size, second: Size, gap: F64, chance: Chance, verdict: Verdict }
+
+// `overall` is the chance for the `judged` districts taken together.
+pub data Verdicts { judged: List<Size>, overall: Chance, comparisons: List<Comparison> }
+
+pub fn has_enough_colonies(district: District) -> Bool { district.colonies.size >= min_colonies }
+
+// The bar is 1 in 20.
+pub fn is_beyond_chance(chance: Chance) -> Bool { 20 * chance.ways <= chance.out_of }
+
+// Returns none unless at least two districts have enough colonies.
+pub fn judge(districts: [District], distances: Distances, plan: Plan) -> Verdicts? {
+  // A district with too few colonies is in no verdict, and any two others have one.
+  claim if result is some(verdicts) {
+    every at in verdicts.judged { districts[at].colonies.size >= 5 }
+  }
+
+  claim if result is some(verdicts) {
+    every pair in verdicts.comparisons {
+      districts[pair.first].colonies.size >= 5 and districts[pair.second].colonies.size >= 5
+    }
+  }
+
+  claim every a in 0..districts.size {
+    every b in a + 1..districts.size {
+      if districts[a].colonies.size >= 5 and districts[b].colonies.size >= 5 {
+        result is some(verdicts)
+          and any pair in verdicts.comparisons { pair.first == a and pair.second == b }
+      }
+    }
+  }
+
+  // Two districts are only said to differ if the chance that's shown is at most 1 in 20.
+  claim if result is some(verdicts) {
+    every pair in verdicts.comparisons {
+      (pair.verdict == :differ) == (20 * pair.chance.ways <= pair.chance.out_of)
+    }
+  }
+
+  judged = judged_districts(districts)
+  pairs = pairs_of(judged)
+  if pairs.is_empty() { return none }
+
+  overall = chance_among(districts, judged, distances, plan)
+  chances = if pairs.size == 1 {
+    [overall]
+  } else {
+    adjusted(
+      parallel.map(pairs, ((a, b)) => chance_among(districts, [a, b], distances, plan)),
+      overall,
+    )
+  }
+
+  open_pairs = chances.count(chance => not is_beyond_chance(chance))
+  comparisons = List.filled_by(pairs.size, at => {
+    (first, second) = pairs[at]
+    (a, b) = (districts[first].colonies, districts[second].colonies)
+    verdict = verdict_for(chances[at], a.size, b.size, open_pairs)
+    Comparison { first, second, gap: contrast.gap(distances, a, b), chance: chances[at], verdict }
+  })
+
+  Verdicts { judged, overall, comparisons }
+}
+
+fn judged_districts(districts: [District]) -> List<Size> {
+  claim every at in result { at < districts.size and has_enough_colonies(districts[at]) }
+  claim every at, district in districts {
+    if has_enough_colonies(district) { result.has(at) }
+  }
+
+  var judged = List<Size>()
+  for at, district in districts {
+    if has_enough_colonies(district) { judged.push(at) }
+  }
+
+  judged
+}
+
+fn pairs_of(judged: [Size]) -> List<(Size, Size)> {
+  claim every pair in result { judged.has(pair.0) and judged.has(pair.1) }
+  claim every a in judged {
+    every b in judged {
+      if a < b { result.has((a, b)) }
+    }
+  }
+
+  var pairs = List<(Size, Size)>()
+  for first in judged {
+    for second in judged {
+      if first < second { pairs.push((first, second)) }
+    }
+  }
+
+  pairs
+}
+
+// Labels are shuffled only among the colonies of the chosen districts.
+fn chance_among(districts: [District], chosen: [Size], distances: Distances, plan: Plan) -> Chance {
+  colonies = chosen.flat_map(at => districts[at].colonies)
+  contrast.chance(distances.among(colonies), chosen.map(at => districts[at].colonies.size), plan)
+}
+
+// Of many pairs, some would look different by luck. So Holm's method multiplies the lowest chance
+// by the number of pairs, the next by one less, and so on. No pair can differ unless the districts
+// do as a whole, so none gets a lower chance than `overall`.
+fn adjusted(chances: [Chance], overall: Chance) -> List<Chance> {
+  require chances.all(chance => chance.out_of == overall.out_of)
+
+  // Allowing for many pairs never makes a pair look surer than its own shuffles did.
+  claim result.size == chances.size
+  claim every at, own in chances {
+    result[at].out_of == own.out_of
+      and result[at].ways >= min(own.ways, own.out_of)
+      and result[at].ways >= overall.ways
+  }
+
+  ranked = chances.map(chance => chance.ways).sorted()
+  var by_rank = List<Chance>(), ways = overall.ways
+  for rank, own in ranked {
+    invariant by_rank.size == rank and ways >= overall.ways
+    invariant every done, chance in by_rank {
+      chance.out_of == overall.out_of
+        and chance.ways >= overall.ways
+        and chance.ways >= min(ranked[done], overall.out_of)
+    }
+
+    ways = max(ways, min(own * (ranked.size - rank), overall.out_of))
+    by_rank.push(Chance { ways, out_of: overall.out_of })
+  }
+
+  chances.map(chance => by_rank[ranked.find(chance.ways) else panic("every chance was ranked")])
+}
+
+// `open_pairs` is how many pairs weren't found to differ, which is what the chance of the next one
+// would be multiplied by. If even a perfect split couldn't pass then, "no difference" would
+// mislead.
+fn verdict_for(chance: Chance, first_count: Size, second_count: Size, open_pairs: Int) -> Verdict {
+  claim (result == :differ) == is_beyond_chance(chance)
+
+  if is_beyond_chance(chance) { return :differ }
+  needed = 20 * open_pairs
+  if split_count(first_count, second_count) < F64(needed) { return :needs_colonies }
+  if chance.out_of < needed { return :needs_shuffles }
+  :no_clear_difference
+}
+
+// Returns the number of ways to split colonies into groups of these sizes, which may be infinity.
+fn split_count(a: Size, b: Size) -> F64 {
+  var count = 1.0
+  for i in 1..=a { count = count * F64(b + i) / F64(i) }
+  if a == b { count / 2.0 } else { count }
+}

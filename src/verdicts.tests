@@ -1,0 +1,95 @@
+import ./samples { Site, nudged, plain_wing, sample_wings }
+import ./study { Study, Wing }
+
+fn verdicts_of(wings: [Wing], shuffles: Int = 999) -> Verdicts? {
+  study = Study.of(wings)
+  judge(study.districts, survey.colony_distances(study), Plan { shuffles, seed: 1 })
+}
+
+fn comparisons(wings: [Wing], shuffles: Int = 999) -> List<Comparison> {
+  (verdicts_of(wings, shuffles) else panic("there are enough colonies")).comparisons
+}
+
+fn unusual(name: Str, colonies: Int, wings: Int = 2) -> Site {
+  Site { name, colonies, wings, marks: nudged(plain_wing(), 3, 40.0) }
+}
+
+test "only the district that was made different differs" {
+  sites = [Site { name: "A", colonies: 7 }, unusual("B", 6), Site { name: "C", colonies: 6 }]
+  var alarms = 0
+  for seed in 0..100 {
+    found = comparisons(sample_wings(sites, seed))
+    expect found.map(pair => (pair.first, pair.second)) == [(0, 1), (0, 2), (1, 2)]
+    expect found[0].verdict == :differ and found[2].verdict == :differ
+    alarms += Int(found[1].verdict != :no_clear_difference)
+  }
+
+  expect alarms <= 10  // Luck gives 5 on average.
+}
+
+test "four colonies get no verdict, however many wings they have, and five do" {
+  lake = Site { name: "Lake", colonies: 5 }
+  expect verdicts_of(sample_wings([lake, unusual("Hills", 4, wings: 40)], 1)) is none
+  expect comparisons(sample_wings([lake, unusual("Hills", 5, wings: 1)], 1))[0].verdict == :differ
+}
+
+test "a district with no verdict doesn't sway the others" {
+  sites = [Site { name: "A", colonies: 5 }, Site { name: "B", colonies: 5 }, unusual("C", 4)]
+  expect verdicts_of(sample_wings(sites, 1)) == verdicts_of(sample_wings(sites[..2], 1))
+}
+
+test "measuring the same wings again adds no evidence" {
+  wings =
+    sample_wings([Site { name: "A", colonies: 5 }, Site { name: "B", colonies: 6 }], each(1..4))
+  again =
+    wings.filter(wing => wing.colony <= "A-02").map(wing => Wing { ..wing, name: wing.name + "b" })
+  expect comparisons(wings + again)[0].chance == comparisons(wings)[0].chance
+}
+
+test "the order of the rows changes nothing" {
+  wings = sample_wings([Site { name: "A", colonies: 5 }, unusual("B", 5)], 1)
+  expect verdicts_of(wings.reversed()) == verdicts_of(wings)
+}
+
+// The colonies really differ from each other, so shuffling single wings would cry wolf every time.
+test "districts that are alike seldom differ" {
+  set_time_limit(120s)
+  marks = plain_wing()[..6]
+  site = Site { name: "A", colonies: 6, wings: 3, marks, colony_scatter: 6.0 }
+  sites: List<Site> = match each(1, 2, 3) {
+    1 => [site, Site { ..site, name: "B" }]
+    2 => ["A", "B", "C", "D"].map(name => Site { ..site, name, wings: 2 })
+    // A small district's colonies are measured much less exactly.
+    else => [
+      Site { ..site, colonies: 5, wings: 1, colony_scatter: 1.0, wing_scatter: 6.0 },
+      Site { ..site, name: "B", colonies: 15, wings: 4, colony_scatter: 1.0, wing_scatter: 6.0 },
+    ]
+  }
+
+  var alarms = 0
+  for seed in 0..100 {
+    alarms += Int(comparisons(sample_wings(sites, seed), 159).any(pair => pair.verdict == :differ))
+  }
+
+  expect alarms <= 10
+}
+
+fn holm(ways: [Int], overall: Int) -> List<Int> {
+  adjusted(ways.map(n => Chance { ways: n, out_of: 100 }), Chance { ways: overall, out_of: 100 })
+    .map(chance => chance.ways)
+}
+
+test "Holm's method, with ties and a weak overall result" {
+  expect holm([4, 1, 3, 90], 1) == [9, 4, 9, 90]
+  expect holm([60, 2, 2, 60], 1) == [100, 8, 8, 100]
+  expect holm([1, 30], 7) == [7, 30]
+}
+
+test "the bar is 1 in 20, and a pair that couldn't have passed it isn't called alike" {
+  expect verdict_for(Chance { ways: 50, out_of: 1000 }, 5, 5, 1) == :differ
+  missed = Chance { ways: 51, out_of: 1000 }
+  expect verdict_for(missed, 5, 5, 6) == :no_clear_difference
+  expect verdict_for(missed, 5, 5, 7) == :needs_colonies
+  expect verdict_for(missed, 2000, 2000, 50) == :no_clear_difference
+  expect verdict_for(missed, 20, 20, 51) == :needs_shuffles
+}
