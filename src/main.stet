@@ -7,13 +7,17 @@ import system
 import ./export
 import ./markings
 import ./report
+import ./shuffles { Plan, ShuffleCount }
 import ./survey
+import ./verdicts
 
 // Compares the wing vein shapes of bees from different districts. FILE is a CSV with a row for each
 // wing, and the columns wing, colony, district, x1, y1, x2, y2 and so on.
 data Options {
   file: cli.File,
-  distances: cli.File?,  // save the distance between every pair of wings, as a CSV
+  distances: cli.File?,           // save the distance between every pair of wings, as a CSV
+  shuffles: ShuffleCount = 9999,  // how many times to shuffle the district labels
+  seed: Int = 1,                  // another number gives other shuffles
 }
 
 Options is cli.Cli { file as "FILE" }
@@ -33,7 +37,18 @@ fn run(options: Options) {
     io.save_or_print(out.path(), add => export.write_distances(study, add))
   }
 
-  io.with_stdout(add => add(report.overview(study, survey.colony_distances(study))))
+  distances = survey.colony_distances(study)
+  outcome = verdicts.judge(study.districts, distances, Plan {
+    shuffles: options.shuffles,
+    seed: options.seed,
+  })
+
+  sections = [
+    report.overview(study, distances),
+    report.unjudged(study),
+    report.comparisons(study, outcome),
+  ]
+  io.with_stdout(add => add(sections.filter(section => not section.is_empty()).join("\n")))
 }
 
 fn main() -> u8 {

@@ -1,5 +1,6 @@
 // These tests run the real main on a simulated machine.
 import server/scenarios { CommandResult, read_file, run_command }
+import ./samples { Site, as_csv, nudged, plain_wing, sample_wings }
 
 const triangles = """
   wing,colony,district,x1,y1,x2,y2,x3,y3
@@ -20,6 +21,11 @@ test "a small file's report" with scenarios {
     Hills            1      2                              -
     Lake             1      1                              -
 
+    No verdict for Hills: it has 1 colony, and needs 5.
+    No verdict for Lake: it has 1 colony, and needs 5.
+
+    Nothing was compared. That takes two districts with 5 colonies each.
+
     """
   with_file(triangles, () => {
     expect run_command("in.csv") == CommandResult { stdout: expected }
@@ -33,6 +39,7 @@ test "each exit code" with scenarios {
     expect run_command("x")
       == CommandResult { exit_code: 2, stderr: "beewings: \"x\": no such file or folder\n" }
     expect run_command("").exit_code == 2
+    expect run_command("in.csv --shuffles 18").exit_code == 2
     expect run_command("--help").stdout.contains("usage")
   })
 }
@@ -56,5 +63,34 @@ test "the markings are never overwritten" with scenarios {
     refusal = run_command("in.csv --distances {each("in.csv", "./in.csv")}")
     expect refusal.exit_code == 2 and refusal.stderr.contains("would overwrite the markings")
     expect read_file("in.csv") == triangles
+  })
+}
+
+fn hills_and_lake(shift: F64) -> List<Site> {
+  [
+    Site { name: "Hills", colonies: 8, marks: nudged(plain_wing(), 3, shift) },
+    Site { name: "Island", colonies: 2 },
+    Site { name: "Lake", colonies: 8 },
+  ]
+}
+
+test "districts that differ are said to" with scenarios {
+  with_file(as_csv(sample_wings(hills_and_lake(30.0), 1)), () => {
+    printed = run_command("in.csv --shuffles 99").stdout
+    expect printed.contains("No verdict for Island: it has 2 colonies, and needs 5.\n")
+    expect printed.contains(
+      "The 2 districts that were compared differ by more than chance (p = 0.0100, 99 shuffles).\n"
+    )
+    expect printed.lines()
+      .any(line => line.starts_with("Hills     Lake") and line.contains("0.0100  differ"))
+  })
+}
+
+test "a run can be repeated, and another seed shuffles afresh" with scenarios {
+  with_file(as_csv(sample_wings(hills_and_lake(0.0), 1)), () => {
+    printed = run_command("in.csv").stdout
+    expect printed.contains("The 2 districts that were compared show no clear difference")
+    expect run_command("in.csv").stdout == printed
+    expect run_command("in.csv --seed 2").stdout != printed
   })
 }

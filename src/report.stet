@@ -1,7 +1,10 @@
 // The text that the command prints.
+import printf
 import unicode
+import ./shuffles { Chance }
 import ./study { Study }
 import ./survey { Distances }
+import ./verdicts { Verdicts }
 
 pub fn overview(study: Study, distances: Distances) -> Text {
   var rows: List<List<Text>> = [["District", "Colonies", "Wings", "Distance between its colonies"]]
@@ -15,3 +18,51 @@ pub fn overview(study: Study, distances: Distances) -> Text {
   "{wings} from {colonies}, with {study.junction_count()} junctions each.\n\n"
     + unicode.format_table(rows, [:left, :right, :right, :right])
 }
+
+// Says which districts get no verdict, or nothing if they all have one.
+pub fn unjudged(study: Study) -> Text {
+  var text = ""
+  for district in study.districts {
+    if verdicts.has_enough_colonies(district) { continue }
+    name = printf.replace_control_chars(district.name)
+    colonies = district.colonies.size.with_noun("colony", "colonies")
+    text.add("No verdict for {name}: it has {colonies}, and needs {verdicts.min_colonies}.\n")
+  }
+
+  text
+}
+
+pub fn comparisons(study: Study, outcome: Verdicts?) -> Text {
+  found = outcome
+    else return "Nothing was compared. That takes two districts with {verdicts.min_colonies} colonies each.\n"
+
+  var rows: List<List<Text>> = [["District", "Against", "Distance", "p", "Verdict"]]
+  for pair in found.comparisons {
+    (first, second) = (study.districts[pair.first].name, study.districts[pair.second].name)
+    rows.push([first, second, pair.gap.to_fixed(4), decimal(pair.chance), pair.verdict.words])
+  }
+
+  "{headline(found)}\n\n" + unicode.format_table(rows, [:left, :left, :right, :right, :left])
+}
+
+fn headline(found: Verdicts) -> Text {
+  answer = if verdicts.is_beyond_chance(found.overall) {
+    "differ by more than chance"
+  } else {
+    "show no clear difference"
+  }
+
+  shuffled = (found.overall.out_of - 1).with_commas()
+  "The {found.judged.size} districts that were compared {answer} "
+    + "(p = {decimal(found.overall)}, {shuffled} shuffles)."
+}
+
+// Rounding up means that a chance is never shown as 0, or as 0.05 when it's just above that.
+pub fn decimal(chance: Chance) -> Text {
+  units = (10_000 * chance.ways).ceil_div(chance.out_of)
+  "{units / 10_000}.{(units % 10_000).zero_pad(4)}"
+}
+
+expect decimal(Chance { ways: 1, out_of: 1_000_000 }) == "0.0001"
+expect decimal(Chance { ways: 5001, out_of: 100_000 }) == "0.0501"
+expect decimal(Chance { ways: 20, out_of: 20 }) == "1.0000"

@@ -82,3 +82,14 @@ pub fn sample_wings(sites: [Site], seed: Int) -> List<Wing> {
 
   wings
 }
+
+pub fn as_csv(wings: [Wing]) -> Text {
+  var text = "wing,colony,district"
+  for number in 1..=wings[0].shape.points.size { text.add(",x{number},y{number}") }
+  for wing in wings {
+    text.add("\n{wing.name},{wing.colony},{wing.district}")
+    for point in wing.shape.points { text.add(",{point.x},{point.y}") }
+  }
+
+  text
+}
