@@ -50,7 +50,7 @@ pub fn Shape.of(marks: [Point]) -> Shape? {
 
 // Returns the turn and scale that bring this shape closest to `target`, for `Point.times`. Its
 // length is 1 if the shapes are the same, and less the more they differ.
-fn Shape.best_turn(self, target: Shape) -> Point {
+pub fn Shape.best_turn(self, target: Shape) -> Point {
   require @points.size == target.points.size
 
   var turn = origin
@@ -71,4 +71,26 @@ pub fn Shape.squared_distance(self, other: Shape) -> F64 {
   }
 
   total
+}
+
+// Turns the shape by the angle of `turn`. A turn of no length has no angle, and changes nothing.
+pub fn Shape.turned(self, turn: Point) -> Shape {
+  length = turn.x.hypot(turn.y)
+  if length == 0.0 { return self }
+  unit = Point { x: turn.x / length, y: turn.y / length }
+  Shape { points: @points.map(point => point.times(unit)) }
+}
+
+pub fn Shape.laid_over(self, target: Shape) -> Shape { @turned(@best_turn(target)) }
+
+// Turns the shape so that its long axis is horizontal.
+pub fn Shape.leveled(self) -> Shape {
+  // Squaring doubles each point's angle, so the two ends of the axis add up and don't cancel.
+  doubled = mean(@points.map(point => point.times(point)))
+  angle = doubled.y.atan2(doubled.x) / 2.0
+  @turned(Point { x: angle.cos(), y: -angle.sin() })
+}
+
+pub fn Shape.mirrored(self) -> Shape {
+  Shape { points: @points.map(point => Point { x: -point.x, y: point.y }) }
 }

@@ -1,0 +1,34 @@
+import random
+import ./samples { jittered, plain_wing, rephotographed, shape_of }
+
+fn sample(count: Size, edit rng: random.Rng) -> List<Shape> {
+  List.filled_by(count, _ => shape_of(jittered(plain_wing(), 3.0, edit rng)))
+}
+
+fn largest_offset(a: Shape, b: Shape) -> F64 {
+  List.filled_by(a.points.size, i => a.points[i].minus(b.points[i]).length()).max() else 0.0
+}
+
+test "scrambled and mirrored wings don't bend the typical one, even if they come first" {
+  var rng = random.new(each(0..5)), scrambled = plain_wing()
+  rng.shuffle(edit scrambled)
+  mirrored = sample(14, edit rng).map(shape => shape.mirrored())
+  bad: List<Shape> = if each(true, false) { [shape_of(scrambled)] + mirrored } else { mirrored }
+  typical = typical_shape(bad + sample(17, edit rng))
+  expect typical.squared_distance(shape_of(plain_wing())).sqrt() < 0.005
+}
+
+test "it lies level, and faces as the photographs do" {
+  var rng = random.new(1)
+  turn = Point { x: each(0.8, -0.8), y: 0.6 }
+  typical = typical_shape(sample(5, edit rng).map(shape => shape.turned(turn)))
+  expect (typical.points[18].x > 0.4) == (turn.x > 0.0) and typical.points[18].y.abs() < 0.1
+}
+
+test "turning the photographs doesn't change its shape" (seed: u32) {
+  var rng = random.new(seed)
+  shapes = sample(5, edit rng)
+  typical = typical_shape(shapes)
+  turned = typical_shape(shapes.map(shape => shape_of(rephotographed(shape.points, edit rng))))
+  expect largest_offset(turned.laid_over(typical), typical) < 1e-12
+}
