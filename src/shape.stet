@@ -94,3 +94,9 @@ pub fn Shape.leveled(self) -> Shape {
 pub fn Shape.mirrored(self) -> Shape {
   Shape { points: @points.map(point => Point { x: -point.x, y: point.y }) }
 }
+
+pub fn Shape.swapped(self, a: Size, b: Size) -> Shape {
+  var points = copy @points
+  points.swap(a, b)
+  Shape { points }
+}

@@ -1,0 +1,60 @@
+import ./samples { Site, nudged, plain_wing, sample_wings, shape_of }
+import ./study { Wing }
+
+const hills = Site { name: "Hills", colonies: 10, wings: 4 }
+
+fn flags_of(wings: [Wing]) -> List<Flag> {
+  study = Study.of(wings)
+  find(study, typical.typical_shape(study.shapes()))
+}
+
+test "well-marked wings are hardly ever flagged" {
+  colonies = each(1, 3, 10)
+  var flagged = 0
+  for seed in 0..25 {
+    flagged += flags_of(sample_wings([Site { ..hills, colonies }], seed)).size
+  }
+
+  expect flagged == 0
+}
+
+test "a lone wing, or identical ones, aren't out of place" {
+  site = Site { ..hills, colonies: each(1, 4), wings: 1, colony_scatter: 0.0, wing_scatter: 0.0 }
+  expect flags_of(sample_wings([site], 1)).is_empty()
+}
+
+test "a slip of the mouse is found, at any junction" {
+  junction = each(0..19)
+  var wings = sample_wings([hills], 1)
+  wings[5].shape = shape_of(nudged(plain_wing(), junction, each(50.0, 400.0)))
+  expect flags_of(wings) is [Flag { wing: 5, mistake: :stray(found, _) }] and found == junction
+}
+
+test "any two junctions that were marked in the wrong order are named" {
+  first = each(0..18)
+  second = each(first + 1..19)
+  var wings = sample_wings([Site { ..hills, colonies: 3 }], 1)
+  wings[0].shape = wings[0].shape.swapped(first, second)
+  expect flags_of(wings) == [Flag { wing: 0, mistake: :swapped(first, second) }]
+}
+
+test "mirror images are found, and don't hide other mistakes, even if half are mirrored" {
+  count = each(1, 20)
+  var wings = sample_wings([hills, Site { name: "Lake", colonies: 1, wings: 1 }], 1)
+  for edit wing in wings[..count] { wing.shape = wing.shape.mirrored() }
+  wings[30].shape = wings[30].shape.swapped(0, 1)
+  expect flags_of(wings)
+    == List.filled_by(count, wing => Flag { wing, mistake: :mirrored })
+      + [Flag { wing: 30, mistake: :swapped(0, 1) }]
+}
+
+test "sisters vouch for an unusual wing, but not for a wild one or a swap" {
+  lake = Site { name: "Lake", colonies: 1, wings: 3, marks: nudged(plain_wing(), 4, 50.0) }
+  expect flags_of(sample_wings([hills, lake], 1)).is_empty()
+  expect flags_of(sample_wings([hills, Site { ..lake, wings: 2 }], 1)).size == 2
+
+  var swapped = plain_wing()
+  swapped.swap(0, 1)
+  marks = each(swapped, nudged(plain_wing(), 4, 200.0))
+  expect flags_of(sample_wings([hills, Site { ..lake, marks }], 1)).size == 3
+}
