@@ -4,18 +4,18 @@
 import cli
 import io
 import system
+import ./analysis { Analysis }
 import ./export
 import ./markings
 import ./report
 import ./shuffles { Plan, ShuffleCount }
-import ./survey
-import ./verdicts
 
 // Compares the wing vein shapes of bees from different districts. FILE is a CSV with a row for each
 // wing, and the columns wing, colony, district, x1, y1, x2, y2 and so on.
 data Options {
   file: cli.File,
   distances: cli.File?,           // save the distance between every pair of wings, as a CSV
+  skip_flagged: Bool,             // leave out the wings that have a likely marking mistake
   shuffles: ShuffleCount = 9999,  // how many times to shuffle the district labels
   seed: Int = 1,                  // another number gives other shuffles
 }
@@ -32,23 +32,14 @@ fn check_paths(options: Options) {
 
 fn run(options: Options) {
   check_paths(options)
-  study = markings.read(io.read_text(options.file.path()))
+  sampled = markings.read(io.read_text(options.file.path()))
+  plan = Plan { shuffles: options.shuffles, seed: options.seed }
+  analysis = Analysis.of(sampled, plan, options.skip_flagged)
   if options.distances is some(out) {
-    io.save_or_print(out.path(), add => export.write_distances(study, add))
+    io.save_or_print(out.path(), add => export.write_distances(analysis.study, add))
   }
 
-  distances = survey.colony_distances(study)
-  outcome = verdicts.judge(study.districts, distances, Plan {
-    shuffles: options.shuffles,
-    seed: options.seed,
-  })
-
-  sections = [
-    report.overview(study, distances),
-    report.unjudged(study),
-    report.comparisons(study, outcome),
-  ]
-  io.with_stdout(add => add(sections.filter(section => not section.is_empty()).join("\n")))
+  io.with_stdout(add => add(report.text(analysis)))
 }
 
 fn main() -> u8 {

@@ -26,6 +26,13 @@ test "a small file's report" with scenarios {
 
     Nothing was compared. That takes two districts with 5 colonies each.
 
+    Careful: the results above include 2 wings with a likely marking mistake, which can hide
+    a difference or fake one. Mend the markings, or run again with --skip-flagged.
+
+    Line  Wing  Colony  District  Likely mistake
+       3  2     a       Hills     the same markings as line 2
+       4  1     b       Lake      junction 1 is 347 times further off than usual
+
     """
   with_file(triangles, () => {
     expect run_command("in.csv") == CommandResult { stdout: expected }
@@ -92,5 +99,32 @@ test "a run can be repeated, and another seed shuffles afresh" with scenarios {
     expect printed.contains("The 2 districts that were compared show no clear difference")
     expect run_command("in.csv").stdout == printed
     expect run_command("in.csv --seed 2").stdout != printed
+  })
+}
+
+test "--skip-flagged says what it left out, and a colony with no wings left doesn't count"
+    with scenarios {
+  var wings =
+    sample_wings([Site { name: "Hills", colonies: 5 }, Site { name: "Lake", colonies: 5 }], 1)
+  for edit wing in wings[..2] { wing.shape = wing.shape.mirrored() }
+  wings[12].shape = wings[12].shape.swapped(0, 1)
+  flags = """
+    Line  Wing  Colony    District  Likely mistake
+       2  00    Hills-00  Hills     a mirror image of most wings
+       3  01    Hills-00  Hills     a mirror image of most wings
+      14  00    Lake-01   Lake      junctions 1 and 2 are swapped
+
+    """
+  with_file(as_csv(wings), () => {
+    kept = run_command("in.csv").stdout
+    expect kept.starts_with("20 wings from 10 colonies") and kept.ends_with(flags)
+    expect kept.contains("the results above include 3 wings") and not kept.contains("No verdict")
+
+    skipped = run_command("in.csv --skip-flagged").stdout
+    expect skipped.starts_with("17 wings from 9 colonies")
+    expect skipped.contains("No verdict for Hills: it has 4 colonies")
+    expect skipped.ends_with(
+      "Left out of everything above: 3 wings with a likely marking mistake.\n\n{flags}"
+    )
   })
 }

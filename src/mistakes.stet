@@ -2,6 +2,7 @@
 import parallel
 import ./shape { Point, Shape }
 import ./study { Colony, Study }
+import ./survey { Repeat }
 import ./typical { median, medians }
 
 // A junction is out of place if it's this many times further from its typical spot than is usual.
@@ -16,7 +17,11 @@ const min_sisters = 3
 const least_scatter = 0.0005
 
 // Junctions are counted from 0.
-pub type Mistake = mirrored | swapped(Size, Size) | stray(junction: Size, ratio: F64)
+pub type Mistake =
+  | mirrored
+  | swapped(Size, Size)
+  | stray(junction: Size, ratio: F64)
+  | repeats(wing: Size)
 
 // `wing` is a position in the study's list.
 pub data Flag { wing: Size, mistake: Mistake }
@@ -24,10 +29,14 @@ pub data Flag { wing: Size, mistake: Mistake }
 // `scatter` is how far each junction usually is from its spot on the typical wing.
 type Norm { typical: Shape, scatter: List<F64> }
 
-pub fn find(study: Study, typical: Shape) -> List<Flag> {
+// Returns the flags in the order of their wings. A repeat can have a second flag for its shape.
+pub fn find(study: Study, typical: Shape, repeats: [Repeat]) -> List<Flag> {
   overlays = parallel.map(study.wings, wing => wing.shape.laid_over(typical))
   norm = Norm { typical, scatter: usual_scatter(overlays, typical) }
-  parallel.map(study.colonies, colony => norm.flags(colony, overlays)).flat_map(flags => flags)
+  misshapen =
+    parallel.map(study.colonies, colony => norm.flags(colony, overlays)).flat_map(flags => flags)
+  repeated = repeats.map(repeat => Flag { wing: repeat.wing, mistake: :repeats(repeat.original) })
+  (misshapen + repeated).sorted_by(flag => flag.wing)
 }
 
 fn usual_scatter(overlays: [Shape], typical: Shape) -> List<F64> {

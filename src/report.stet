@@ -1,12 +1,24 @@
 // The text that the command prints.
 import printf
 import unicode
+import ./analysis { Analysis }
+import ./mistakes { Mistake }
 import ./shuffles { Chance }
 import ./study { Study }
 import ./survey { Distances }
 import ./verdicts { Verdicts }
 
-pub fn overview(study: Study, distances: Distances) -> Text {
+pub fn text(analysis: Analysis) -> Text {
+  sections: List<Text> = [
+    overview(analysis.study, analysis.distances),
+    unjudged(analysis.study),
+    comparisons(analysis.study, analysis.verdicts),
+    flags(analysis),
+  ]
+  sections.filter(section => not section.is_empty()).join("\n")
+}
+
+fn overview(study: Study, distances: Distances) -> Text {
   var rows: List<List<Text>> = [["District", "Colonies", "Wings", "Distance between its colonies"]]
   for district in study.districts {
     spread = distances.among(district.colonies).typical().map(it => it.to_fixed(4)) else "-"
@@ -15,24 +27,24 @@ pub fn overview(study: Study, distances: Distances) -> Text {
 
   wings = study.wings.size.with_noun("wing", "wings")
   colonies = study.colonies.size.with_noun("colony", "colonies")
-  "{wings} from {colonies}, with {study.junction_count()} junctions each.\n\n"
+  "{wings} from {colonies}, with {study.junction_count} junctions each.\n\n"
     + unicode.format_table(rows, [:left, :right, :right, :right])
 }
 
 // Says which districts get no verdict, or nothing if they all have one.
-pub fn unjudged(study: Study) -> Text {
-  var text = ""
+fn unjudged(study: Study) -> Text {
+  var lines = ""
   for district in study.districts {
     if verdicts.has_enough_colonies(district) { continue }
     name = printf.replace_control_chars(district.name)
     colonies = district.colonies.size.with_noun("colony", "colonies")
-    text.add("No verdict for {name}: it has {colonies}, and needs {verdicts.min_colonies}.\n")
+    lines.add("No verdict for {name}: it has {colonies}, and needs {verdicts.min_colonies}.\n")
   }
 
-  text
+  lines
 }
 
-pub fn comparisons(study: Study, outcome: Verdicts?) -> Text {
+fn comparisons(study: Study, outcome: Verdicts?) -> Text {
   found = outcome
     else return "Nothing was compared. That takes two districts with {verdicts.min_colonies} colonies each.\n"
 
@@ -55,6 +67,42 @@ fn headline(found: Verdicts) -> Text {
   shuffled = (found.overall.out_of - 1).with_commas()
   "The {found.judged.size} districts that were compared {answer} "
     + "(p = {decimal(found.overall)}, {shuffled} shuffles)."
+}
+
+fn flags(analysis: Analysis) -> Text {
+  if analysis.flags.is_empty() { return "No marking mistakes were found.\n" }
+
+  var rows: List<List<Text>> = [["Line", "Wing", "Colony", "District", "Likely mistake"]]
+  for flag in analysis.flags.sorted_by(flag => analysis.sampled.wings[flag.wing].line) {
+    wing = analysis.sampled.wings[flag.wing]
+    rows.push([
+      "{wing.line}",
+      wing.name,
+      wing.colony,
+      wing.district,
+      describe(flag.mistake, analysis.sampled),
+    ])
+  }
+
+  count = analysis.flagged_wings().size.with_noun("wing", "wings")
+  heading = if analysis.study.wings.size < analysis.sampled.wings.size {
+    "Left out of everything above: {count} with a likely marking mistake."
+  } else {
+    "Careful: the results above include {count} with a likely marking mistake, which can hide\n"
+      + "a difference or fake one. Mend the markings, or run again with --skip-flagged."
+  }
+
+  "{heading}\n\n" + unicode.format_table(rows, [:right])
+}
+
+pub fn describe(mistake: Mistake, sampled: Study) -> Text {
+  match mistake {
+    :mirrored => "a mirror image of most wings"
+    :swapped(a, b) => "junctions {a + 1} and {b + 1} are swapped"
+    :stray(junction, ratio) =>
+      "junction {junction + 1} is {ratio.to_fixed(0)} times further off than usual"
+    :repeats(wing) => "the same markings as line {sampled.wings[wing].line}"
+  }
 }
 
 // Rounding up means that a chance is never shown as 0, or as 0.05 when it's just above that.

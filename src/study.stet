@@ -13,6 +13,7 @@ pub data District { name: Text, colonies: List<Size> }
 
 // Everything is sorted by name, so the order of the file's rows can't change a result.
 pub type Study {
+  pub readonly junction_count: Size,
   pub readonly wings: List<Wing>,
   pub readonly colonies: List<Colony>,
   pub readonly districts: List<District>,
@@ -22,7 +23,14 @@ pub type Study {
 pub fn Study.of(wings: [Wing]) -> Study {
   require wings.size > 0
 
-  var study = Study { wings: wings.sorted_by(sort_key), colonies: [], districts: [] }
+  junction_count = wings[0].shape.points.size
+  var study = Study {
+    junction_count,
+    wings: wings.sorted_by(sort_key),
+    colonies: [],
+    districts: [],
+  }
+
   var last_district: Text? = none, last_colony: Text? = none
   for at, wing in study.wings {
     (district, colony, _) = sort_key(wing)
@@ -42,13 +50,34 @@ pub fn Study.of(wings: [Wing]) -> Study {
   study
 }
 
+// A colony that loses all of its wings no longer counts. A district stays, even with no colonies,
+// so that the user is told that it has no verdict.
+pub fn Study.without(self, skipped: Set<Size>) -> Study {
+  var rest = Study { junction_count: @junction_count, wings: [], colonies: [], districts: [] }
+  for district in @districts {
+    var colonies = List<Size>()
+    for colony in district.colonies {
+      first_wing = rest.wings.size
+      for wing in @colonies[colony].first_wing..@colonies[colony].end_wing {
+        if not skipped.has(wing) { rest.wings.push(@wings[wing]) }
+      }
+
+      if rest.wings.size == first_wing { continue }
+      colonies.push(rest.colonies.size)
+      rest.colonies.push(Colony { first_wing, end_wing: rest.wings.size })
+    }
+
+    rest.districts.push(District { name: district.name, colonies })
+  }
+
+  rest
+}
+
 fn sort_key(wing: Wing) -> (Text, Text, Text) {
   (unicode.name_key(wing.district), unicode.name_key(wing.colony), unicode.name_key(wing.name))
 }
 
 pub fn Colony.wing_count(self) -> Int { @end_wing - @first_wing }
-
-pub fn Study.junction_count(self) -> Size { @wings[0].shape.points.size }
 
 pub fn Study.shapes(self) -> List<Shape> { @wings.map(wing => wing.shape) }
 

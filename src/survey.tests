@@ -1,5 +1,5 @@
 import random
-import ./samples { Site, jittered, plain_wing, sample_wings }
+import ./samples { Site, jittered, plain_wing, rephotographed, sample_wings, shape_of }
 import ./study { Wing }
 
 // The plain version averages each colony's projection matrices, and uses no pair of wings.
@@ -32,7 +32,7 @@ test "a distance between colonies is the distance between their averages" {
   matrices =
     study.colonies.map(colony => average_matrix(study.wings[colony.first_wing..colony.end_wing]))
 
-  rows = colony_distances(study).rows
+  rows = Survey.of(study).distances.rows
   expect rows.map(row => row.size) == [0, 1, 2, 3, 4]
   for a, row in rows {
     for b, square in row {
@@ -48,4 +48,11 @@ test "some of the colonies, and their typical distance" {
   expect distances.among([2, 0]).rows == [[], [9.0]]
   expect distances.typical() == 2.0
   expect distances.among([1]).typical() is none
+}
+
+test "a wing that's entered twice is found, even from a turned photograph" {
+  var rng = random.new(1), wings = sample_wings([Site { name: "Hills", colonies: 10 }], 1)
+  wing = each(3, 19)
+  wings[wing].shape = shape_of(rephotographed(wings[2].shape.points, edit rng))
+  expect Survey.of(Study.of(wings)).repeats == [Repeat { wing, original: 2 }]
 }
