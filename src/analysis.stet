@@ -1,11 +1,13 @@
 // Runs each stage on the sampled wings, and keeps all that the report and the picture show.
+import parallel
+import ./junctions { Average }
 import ./mistakes { Flag }
 import ./shape { Shape }
 import ./shuffles { Plan }
 import ./study { Study }
 import ./survey { Distances, Survey }
 import ./typical { typical_shape }
-import ./verdicts { Verdicts }
+import ./verdicts { Comparison, Verdicts }
 
 // `flags` are about the `sampled` wings. All the rest is about `study`, which is the same unless
 // flagged wings were skipped.
@@ -16,6 +18,8 @@ pub data Analysis {
   study: Study,
   distances: Distances,
   verdicts: Verdicts?,
+  colony_averages: List<Average>,
+  differing: List<List<Size>> = [],  // The junctions that differ, for each of the comparisons.
 }
 
 pub fn Analysis.of(take sampled: Study, plan: Plan, skip_flagged: Bool) -> Analysis {
@@ -28,7 +32,34 @@ pub fn Analysis.of(take sampled: Study, plan: Plan, skip_flagged: Bool) -> Analy
   }
 
   outcome = verdicts.judge(study.districts, survey.distances, plan)
-  Analysis { sampled, typical, flags, study, distances: survey.distances, verdicts: outcome }
+  colony_averages = junctions.colony_averages(study, typical)
+  var analysis = Analysis {
+    sampled,
+    typical,
+    flags,
+    study,
+    distances: survey.distances,
+    verdicts: outcome,
+    colony_averages,
+  }
+
+  if analysis.verdicts is some(found) {
+    analysis.differing =
+      parallel.map(found.comparisons, pair => analysis.differing_junctions(pair, plan))
+  }
+
+  analysis
+}
+
+// Junctions are only singled out where the wings differ as a whole.
+fn Analysis.differing_junctions(self, pair: Comparison, plan: Plan) -> List<Size> {
+  if pair.verdict != :differ { return [] }
+  junctions.differing(@averages_in(pair.first), @averages_in(pair.second), plan)
+}
+
+// Returns the average wing of each of a district's colonies.
+pub fn Analysis.averages_in(self, district: Size) -> List<Average> {
+  @study.districts[district].colonies.map(colony => @colony_averages[colony])
 }
 
 pub fn Analysis.flagged_wings(self) -> Set<Size> { wings_of(@flags) }

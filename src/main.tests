@@ -88,8 +88,9 @@ test "districts that differ are said to" with scenarios {
     expect printed.contains(
       "The 2 districts that were compared differ by more than chance (p = 0.0100, 99 shuffles).\n"
     )
-    expect printed.lines()
-      .any(line => line.starts_with("Hills     Lake") and line.contains("0.0100  differ"))
+    expect printed.lines().any(
+      line => line.starts_with("Hills     Lake") and line.ends_with("0.0100  differ at junction 4")
+    )
   })
 }
 

@@ -6,13 +6,13 @@ import ./mistakes { Mistake }
 import ./shuffles { Chance }
 import ./study { Study }
 import ./survey { Distances }
-import ./verdicts { Verdicts }
+import ./verdicts { Verdict, Verdicts }
 
 pub fn text(analysis: Analysis) -> Text {
   sections: List<Text> = [
     overview(analysis.study, analysis.distances),
     unjudged(analysis.study),
-    comparisons(analysis.study, analysis.verdicts),
+    comparisons(analysis),
     flags(analysis),
   ]
   sections.filter(section => not section.is_empty()).join("\n")
@@ -44,18 +44,35 @@ fn unjudged(study: Study) -> Text {
   lines
 }
 
-fn comparisons(study: Study, outcome: Verdicts?) -> Text {
-  found = outcome
+fn comparisons(analysis: Analysis) -> Text {
+  study = analysis.study
+  found = analysis.verdicts
     else return "Nothing was compared. That takes two districts with {verdicts.min_colonies} colonies each.\n"
 
   var rows: List<List<Text>> = [["District", "Against", "Distance", "p", "Verdict"]]
-  for pair in found.comparisons {
+  for at, pair in found.comparisons {
     (first, second) = (study.districts[pair.first].name, study.districts[pair.second].name)
-    rows.push([first, second, pair.gap.to_fixed(4), decimal(pair.chance), pair.verdict.words])
+    rows.push([
+      first,
+      second,
+      pair.gap.to_fixed(4),
+      decimal(pair.chance),
+      verdict(pair.verdict, analysis.differing[at]),
+    ])
   }
 
   "{headline(found)}\n\n" + unicode.format_table(rows, [:left, :left, :right, :right, :left])
 }
+
+pub fn verdict(found: Verdict, junctions: [Size]) -> Text {
+  if found != :differ { return found.words }
+  if junctions.is_empty() { return "{found.words}, though no one junction stands out" }
+  noun = if junctions.size == 1 { "junction" } else { "junctions" }
+  "{found.words} at {noun} {junctions.map(junction => "{junction + 1}").join(", ")}"
+}
+
+expect verdict(:differ, [0, 6]) == "differ at junctions 1, 7"
+expect verdict(:differ, []) == "differ, though no one junction stands out"
 
 fn headline(found: Verdicts) -> Text {
   answer = if verdicts.is_beyond_chance(found.overall) {

@@ -1,0 +1,60 @@
+import random
+import ./samples { Site, nudged, plain_wing, sample_wings, shape_of }
+
+fn differing_from_plain(
+  marks: [Point],
+  colonies: Int,
+  seed: Int,
+  scatter: F64 = 3.0,
+) -> List<Size> {
+  site = Site { name: "A", colonies, colony_scatter: scatter, wing_scatter: scatter }
+  study = Study.of(sample_wings([site, Site { ..site, name: "B", marks }], seed))
+  averages = colony_averages(study, shape_of(plain_wing()))
+  differing(averages[..colonies], averages[colonies..], Plan { shuffles: 199, seed: 1 })
+}
+
+test "the junctions that were moved are the ones that differ" {
+  expect differing_from_plain(nudged(nudged(plain_wing(), 3, 30.0), 11, -25.0), 10, 1) == [3, 11]
+}
+
+test "even with hardly any scatter, one junction's shift isn't blamed on the others" {
+  junction = each(0..19)
+  expect differing_from_plain(nudged(plain_wing(), junction, 30.0), 8, 1, scatter: 0.01)
+    == [junction]
+}
+
+test "among alike districts, a junction is seldom picked out" {
+  var alarms = 0
+  for seed in 0..100 {
+    alarms += Int(not differing_from_plain(plain_wing(), 6, seed).is_empty())
+  }
+
+  expect alarms <= 10  // Luck gives 5 on average.
+}
+
+fn plain_score(a: [Point], b: [Point]) -> F64 {
+  mean(a).minus(mean(b)).squared_length() / (variance(a) / F64(a.size) + variance(b) / F64(b.size))
+}
+
+fn variance(points: [Point]) -> F64 {
+  math.sum_of(points, point => point.minus(mean(points)).squared_length()) / F64(points.size - 1)
+}
+
+test "each lane has the highest of the textbook's scores" (seed: u32) {
+  var rng = random.new(seed)
+  (a, b) = (2 + rng.below(6), 2 + rng.below(6))
+  junctions =
+    List.filled_by(2, _ => List.filled_by(a + b, _ => Point { x: rng.normal(), y: rng.normal() }))
+  batch = shuffles.shuffled(shuffles.true_labels([a, b]), edit rng)
+  found = highest_scores(junctions.map(points => Cloud.of(points)), a, batch)
+  for lane in 0..lanes {
+    var plain = 0.0
+    for points in junctions {
+      var groups = List.filled(2, List<Point>())
+      for colony, point in points { groups[batch[colony][lane]].push(point) }
+      plain = max(plain, plain_score(groups[0], groups[1]))
+    }
+
+    expect (found[lane] - plain).abs() < 1e-8 * (1.0 + plain)
+  }
+}
