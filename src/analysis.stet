@@ -62,6 +62,10 @@ pub fn Analysis.averages_in(self, district: Size) -> List<Average> {
   @study.districts[district].colonies.map(colony => @colony_averages[colony])
 }
 
+pub fn Analysis.flags_by_line(self) -> List<Flag> {
+  @flags.sorted_by(flag => @sampled.wings[flag.wing].line)
+}
+
 pub fn Analysis.flagged_wings(self) -> Set<Size> { wings_of(@flags) }
 
 fn wings_of(flags: [Flag]) -> Set<Size> { Set.of(flags.map(flag => flag.wing)) }

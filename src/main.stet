@@ -7,6 +7,7 @@ import system
 import ./analysis { Analysis }
 import ./export
 import ./markings
+import ./picture
 import ./report
 import ./shuffles { Plan, ShuffleCount }
 
@@ -14,6 +15,7 @@ import ./shuffles { Plan, ShuffleCount }
 // wing, and the columns wing, colony, district, x1, y1, x2, y2 and so on.
 data Options {
   file: cli.File,
+  picture: cli.File?,             // draw the average wings, differences and mistakes, as an SVG
   distances: cli.File?,           // save the distance between every pair of wings, as a CSV
   skip_flagged: Bool,             // leave out the wings that have a likely marking mistake
   shuffles: ShuffleCount = 9999,  // how many times to shuffle the district labels
@@ -24,19 +26,26 @@ Options is cli.Cli { file as "FILE" }
 
 type Clash { message: LogLine }
 
-fn check_paths(options: Options) {
-  if options.distances is some(out) and io.is_same_file(out.path(), options.file.path()) {
-    fail Clash { message: "--distances would overwrite the markings" }
+fn keep_apart(output: cli.File?, other: cli.File?, message: LogLine) {
+  if output is some(a) and other is some(b) and io.is_same_file(a.path(), b.path()) {
+    fail Clash { message }
   }
 }
 
 fn run(options: Options) {
-  check_paths(options)
+  keep_apart(options.picture, options.file, "--picture would overwrite the markings")
+  keep_apart(options.distances, options.file, "--distances would overwrite the markings")
   sampled = markings.read(io.read_text(options.file.path()))
   plan = Plan { shuffles: options.shuffles, seed: options.seed }
   analysis = Analysis.of(sampled, plan, options.skip_flagged)
   if options.distances is some(out) {
     io.save_or_print(out.path(), add => export.write_distances(analysis.study, add))
+  }
+
+  if options.picture is some(out) {
+    // Two names can only be compared once their file exists.
+    keep_apart(out, options.distances, "--picture would overwrite the distances")
+    io.save_or_print(out.path(), add => add(picture.svg(analysis)))
   }
 
   io.with_stdout(add => add(report.text(analysis)))

@@ -67,7 +67,7 @@ test "--distances lists each pair once, with names that a spreadsheet won't run"
 
 test "the markings are never overwritten" with scenarios {
   with_file(triangles, () => {
-    refusal = run_command("in.csv --distances {each("in.csv", "./in.csv")}")
+    refusal = run_command("in.csv {each("--distances", "--picture")} {each("in.csv", "./in.csv")}")
     expect refusal.exit_code == 2 and refusal.stderr.contains("would overwrite the markings")
     expect read_file("in.csv") == triangles
   })
@@ -127,5 +127,16 @@ test "--skip-flagged says what it left out, and a colony with no wings left does
     expect skipped.ends_with(
       "Left out of everything above: 3 wings with a likely marking mistake.\n\n{flags}"
     )
+  })
+}
+
+test "--picture saves an SVG, but not over the distances" with scenarios {
+  with_file(triangles, () => {
+    expect run_command("in.csv --picture out.svg").exit_code == 0
+    expect read_file("out.svg") is some(svg)
+      and svg.starts_with("<svg")
+      and svg.ends_with("</svg>\n")
+    expect run_command("in.csv --picture out --distances ./out").exit_code == 2
+    expect read_file("out") is some(saved) and saved.starts_with("wing_a,")
   })
 }

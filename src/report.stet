@@ -90,7 +90,7 @@ fn flags(analysis: Analysis) -> Text {
   if analysis.flags.is_empty() { return "No marking mistakes were found.\n" }
 
   var rows: List<List<Text>> = [["Line", "Wing", "Colony", "District", "Likely mistake"]]
-  for flag in analysis.flags.sorted_by(flag => analysis.sampled.wings[flag.wing].line) {
+  for flag in analysis.flags_by_line() {
     wing = analysis.sampled.wings[flag.wing]
     rows.push([
       "{wing.line}",

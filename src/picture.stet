@@ -1,0 +1,169 @@
+// The picture: each district's average wing, the pairs that differ, and the flagged wings.
+import markup
+import ./analysis { Analysis }
+import ./junctions
+import ./mistakes { Flag }
+import ./report
+import ./shape { Point }
+import ./sketch { Link, View, panel_height, panel_width }
+import ./verdicts { Comparison }
+
+const style: Html = embed "picture.html"
+
+const columns = 2
+const margin = 16
+const heading_height = 68
+
+// Real differences are too small to see, so the largest is enlarged to about this share of a wing's
+// size.
+const visible_shift = 0.035
+
+type Section { title: Text, note: Text, panels: List<Html> }
+
+pub fn svg(analysis: Analysis) -> Text {
+  links = sketch.neighbor_links(analysis.typical.points)
+  sections = [averages(analysis, links), differences(analysis, links), flagged(analysis, links)]
+
+  var parts = List<Html>(), top = 0
+  for section in sections {
+    if section.panels.is_empty() { continue }
+    parts.push("<text class='heading' x='{margin}' y='{top + 34}'>{section.title}</text>\n")
+    parts.push("<text class='note' x='{margin}' y='{top + 54}'>{section.note}</text>\n")
+    top += heading_height
+    for row in section.panels.chunks(columns) {
+      for column, panel in row {
+        left = margin + column * (panel_width + margin)
+        parts.push("<g transform='translate({left},{top})'>{panel}</g>\n")
+      }
+
+      top += panel_height + margin
+    }
+  }
+
+  width = margin + columns * (panel_width + margin)
+  picture: Html = """
+    <svg xmlns='http://www.w3.org/2000/svg' viewBox='0 0 {width} {top}' width='{width}' height='{top}'>
+    {style}<rect class='page' width='{width}' height='{top}'/>
+    {parts}</svg>
+
+    """
+  picture.xml()
+}
+
+fn panel(title: Html, note: Str, drawing: [Html]) -> Html {
+  """
+    <rect class='panel' width='{panel_width}' height='{panel_height}' rx='8'/>
+    {drawing}
+    <text class='title' x='16' y='28'>{title}</text><text class='note' x='16' y='48'>{note}</text>
+    """
+}
+
+fn averages(analysis: Analysis, links: [Link]) -> Section {
+  var panels = List<Html>()
+  for at, district in analysis.study.districts {
+    if district.colonies.is_empty() { continue }
+    points = junctions.average(analysis.averages_in(at))
+    view = View.fitting(points + copy analysis.typical.points)
+    var note = district.colonies.size.with_noun("colony", "colonies")
+    note.add(", {analysis.study.wing_count(district).with_noun("wing", "wings")}")
+    if not verdicts.has_enough_colonies(district) { note.add(": too few colonies for a verdict") }
+    drawing = [
+      view.membrane(points),
+      view.wing(points, links, "average"),
+      view.numbers(points, links),
+    ]
+    panels.push(panel("{district.name}", note, drawing))
+  }
+
+  note =
+    "Each colony counts once. The lines join neighboring junctions, and may not follow the veins."
+  Section { title: "Average wings", note, panels }
+}
+
+fn differences(analysis: Analysis, links: [Link]) -> Section {
+  var panels = List<Html>()
+  if analysis.verdicts is some(found) {
+    for at, pair in found.comparisons {
+      if pair.verdict == :differ {
+        panels.push(difference(analysis, pair, analysis.differing[at], links))
+      }
+    }
+  }
+
+  Section {
+    title: "Where districts differ",
+    note: "The junctions that differ are highlighted.",
+    panels,
+  }
+}
+
+fn difference(analysis: Analysis, pair: Comparison, differing: [Size], links: [Link]) -> Html {
+  from = junctions.average(analysis.averages_in(pair.first))
+  (to, factor) = enlarged(from, junctions.average(analysis.averages_in(pair.second)))
+  view = View.fitting(analysis.typical.points + from + to)
+
+  var drawing: List<Html> = [view.membrane(from)]
+  for junction in differing { drawing.push(view.highlight(from[junction], to[junction])) }
+  drawing.extend([
+    view.wing(from, links, "first"),
+    view.wing(to, links, "second"),
+    view.numbers(from, links),
+  ])
+
+  (first, second) =
+    (analysis.study.districts[pair.first].name, analysis.study.districts[pair.second].name)
+  title: Html = "<tspan class='first'>{first}</tspan> against <tspan class='second'>{second}</tspan> (p = {report.decimal(pair.chance)})"
+  panel(
+    title,
+    "They {report.verdict(pair.verdict, differing)}. Shifts are drawn {factor} × life size.",
+    drawing,
+  )
+}
+
+// Returns `to` with its shifts from `from` multiplied by a whole number, and that number.
+fn enlarged(from: [Point], to: [Point]) -> (List<Point>, Int) {
+  shifts = List.filled_by(from.size, junction => to[junction].minus(from[junction]))
+  var largest = 0.0
+  for shift in shifts { largest = max(largest, shift.length()) }
+  factor = (visible_shift / largest).to_int_clamped(1, 100)
+  (
+    List.filled_by(
+      from.size,
+      junction => from[junction].plus(shifts[junction].scaled(F64(factor))),
+    ),
+    factor,
+  )
+}
+
+fn flagged(analysis: Analysis, links: [Link]) -> Section {
+  panels = analysis.flags_by_line().map(flag => mistake(analysis, flag, links))
+  Section {
+    title: "Likely marking mistakes",
+    note: "Each wing is in red, over the typical wing in gray.",
+    panels,
+  }
+}
+
+fn mistake(analysis: Analysis, flag: Flag, links: [Link]) -> Html {
+  wing = analysis.sampled.wings[flag.wing]
+  (usual, marked) = (analysis.typical.points, wing.shape.laid_over(analysis.typical).points)
+  view = View.fitting(usual + marked)
+  suspects: List<Size> = match flag.mistake {
+    :swapped(a, b) => [a, b]
+    :stray(junction, _) => [junction]
+    :mirrored | :repeats(_) => []
+  }
+
+  var drawing: List<Html> = [view.membrane(usual)]
+  for junction in suspects {
+    drawing.push(view.highlight(usual[junction], marked[junction]))
+  }
+
+  drawing.extend([
+    view.wing(usual, links, "typical"),
+    view.wing(marked, links, "flagged"),
+    view.numbers(marked, links),
+  ])
+  note = "Line {wing.line}: {report.describe(flag.mistake, analysis.sampled)}"
+  panel("Wing {wing.name} of colony {wing.colony}", note, drawing)
+}
