@@ -25,10 +25,25 @@ test "it lies level, and faces as the photographs do" {
   expect (typical.points[18].x > 0.4) == (turn.x > 0.0) and typical.points[18].y.abs() < 0.1
 }
 
-test "turning the photographs doesn't change its shape" (seed: u32) {
+fn check_turned_photographs(seed: u32) {
   var rng = random.new(seed)
   shapes = sample(5, edit rng)
+  moved = shapes.map(shape => shape_of(rephotographed(shape.points, edit rng)))
+
+  // These wings are tiny beside their distance from the origin, so moving them rounds their marks.
+  var rounding = 1e-15
+  for at, shape in shapes {
+    rounding = max(rounding, shape.squared_distance(moved[at]).sqrt())
+  }
+
+  expect rounding < 1e-11
+
   typical = typical_shape(shapes)
-  turned = typical_shape(shapes.map(shape => shape_of(rephotographed(shape.points, edit rng))))
-  expect largest_offset(turned.laid_over(typical), typical) < 1e-12
+  expect largest_offset(typical_shape(moved).laid_over(typical), typical) < rounding
 }
+
+test "turning the photographs doesn't change its shape" (seed: u32) {
+  check_turned_photographs(seed)
+}
+
+test "nor does it when the marks are rounded by over 1e-12" { check_turned_photographs(1299863082) }
