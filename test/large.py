@@ -1,0 +1,25 @@
+#!/usr/bin/env python3
+"""Runs a national survey through the built program: 26,325 wings, or 346 million pairs."""
+import os
+import random
+import subprocess
+import sys
+
+sys.dont_write_bytecode = True
+import made_up
+
+rng = random.Random(1)
+rows = made_up.district("Hills", 135, 15, rng, [(5, 6j)])
+for number in range(12):
+    rows += made_up.district(f"Lake{number}", 135, 15, rng)
+rows[-1][3] = rows[0][3]
+with open("large.csv", "w") as file:
+    file.write(made_up.as_csv(rows))
+
+command = [os.environ["PROGRAM"], "large.csv", "--shuffles", "1999", "--picture", "large.svg"]
+report = subprocess.check_output(command, text=True, timeout=120)
+assert report.startswith("26,325 wings from 1,755 colonies"), report
+differing = [line for line in report.splitlines() if "  differ" in line]
+assert len(differing) == 12, differing
+assert all(line.startswith("Hills") and line.endswith("at junction 5") for line in differing), differing
+assert "include 1 wing with" in report and report.endswith("the same markings as line 2\n"), report
