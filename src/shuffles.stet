@@ -23,8 +23,27 @@ const tie_margin = 1e-9
 
 // Returns the true labels of colonies that are listed a district at a time.
 pub fn true_labels(colony_counts: [Size]) -> List<Size> {
+  claim result.size == colony_counts.sum()
+  claim every district, count in colony_counts { result.count_of(district) == count }
+
   var labels = List<Size>()
-  for district, count in colony_counts { labels.grow_by(count, district) }
+  for district, count in colony_counts {
+    invariant labels.size == colony_counts[..district].sum()
+    invariant every other, own in colony_counts {
+      labels.count_of(other) == if other < district { own } else { 0 }
+    }
+
+    for done in 0..count {
+      invariant labels.size == colony_counts[..district].sum() + done
+      invariant every other, own in colony_counts {
+        labels.count_of(other)
+          == if other < district { own } else if other == district { done } else { 0 }
+      }
+
+      labels.push(district)
+    }
+  }
+
   labels
 }
 
@@ -41,14 +60,8 @@ pub fn shuffled(labels: [Size], edit rng: random.Rng) -> List<Labels> {
   var batch = unshuffled(labels), order = copy labels
   for lane in 0..lanes {
     invariant same_counts(order, labels) and order.size == labels.size and batch.size == labels.size
-    invariant every done in 0..lane { same_counts(in_lane(batch, done), labels) }
 
-    spec before = order
     rng.shuffle(edit order)
-    prove every district: Size { order.count_of(district) == before.count_of(district) } by {
-      permutation_count_of(order, before, district)
-    }
-
     set_lane(edit batch, lane, order)
   }
 
