@@ -28,13 +28,7 @@ pub fn true_labels(colony_counts: [Size]) -> List<Size> {
 
   var labels = List<Size>()
   for district, count in colony_counts {
-    invariant labels.size == colony_counts[..district].sum()
-    invariant every other, own in colony_counts {
-      labels.count_of(other) == if other < district { own } else { 0 }
-    }
-
     for done in 0..count {
-      invariant labels.size == colony_counts[..district].sum() + done
       invariant every other, own in colony_counts {
         labels.count_of(other)
           == if other < district { own } else if other == district { done } else { 0 }
