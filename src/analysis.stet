@@ -66,6 +66,8 @@ pub fn Analysis.flags_by_line(self) -> List<Flag> {
   @flags.sorted_by(flag => @sampled.wings[flag.wing].line)
 }
 
+pub fn Analysis.has_skipped_wings(self) -> Bool { @study.wings.size < @sampled.wings.size }
+
 pub fn Analysis.flagged_wings(self) -> Set<Size> { wings_of(@flags) }
 
 fn wings_of(flags: [Flag]) -> Set<Size> { Set.of(flags.map(flag => flag.wing)) }

@@ -137,9 +137,15 @@ fn enlarged(from: [Point], to: [Point]) -> (List<Point>, Int) {
 
 fn flagged(analysis: Analysis, links: [Link]) -> Section {
   panels = analysis.flags_by_line().map(flag => mistake(analysis, flag, links))
+  effect = if analysis.has_skipped_wings() {
+    "These wings were left out of the drawings above."
+  } else {
+    "These wings still count in the drawings above."
+  }
+
   Section {
     title: "Likely marking mistakes",
-    note: "Each wing is in red, over the typical wing in gray.",
+    note: "Each wing is in red, over the typical wing in gray. {effect}",
     panels,
   }
 }

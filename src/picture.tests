@@ -21,6 +21,7 @@ test "it has the averages, and a panel for a difference and for a flag" {
   expect picture.contains("&lt;Island&gt;") and picture.count("too few colonies") == 1
   expect picture.count("class='highlight'") == 3
   expect picture.contains("Line 2: junctions 9 and 10 are swapped")
+  expect picture.contains("were left out") and picture_of(wings).contains("still count")
 }
 
 test "districts with no verdict get no highlights" {

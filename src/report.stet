@@ -102,7 +102,7 @@ fn flags(analysis: Analysis) -> Text {
   }
 
   count = analysis.flagged_wings().size.with_noun("wing", "wings")
-  heading = if analysis.study.wings.size < analysis.sampled.wings.size {
+  heading = if analysis.has_skipped_wings() {
     "Left out of everything above: {count} with a likely marking mistake."
   } else {
     "Careful: the results above include {count} with a likely marking mistake, which can hide\n"
