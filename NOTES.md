@@ -12,3 +12,18 @@
 4. A district with too few colonies gets no verdict, however many wings were measured.
 5. Districts that are alike are said to differ in no more than about 1 study of 20, however many districts are compared.
 6. My file of markings is never overwritten, and no wing in it is left out without my being told.
+
+## Other rules
+- Names that differ only in case, or in spaces at their ends, are the same name.
+- A file is refused, with the line, for a colony that's in two districts, a wing that's listed twice in its colony, a missing or unreadable coordinate, or a wing whose junctions are all on one spot.
+- Cells may be separated by commas, semicolons or tabs. A decimal comma is refused. Rows of empty cells are passed over.
+- The order of the rows changes no result. Districts are listed by name.
+- A district with too few colonies takes no part in the shuffles. Its wings are still measured, checked and drawn.
+- No pair gets a lower p than the districts as a whole. A printed p is rounded up.
+- Junctions are named only for a pair that differs. One has to be beyond chance, allowing for the number of junctions, and to shift at least a third as far as the furthest such junction.
+- A junction is out of place if it's over 6 times further from its typical spot than is usual. Up to 18 times, it's let off if its colony has 3 or more wings and the wing is like them. Only a wing's worst junction is named.
+- Whichever side most wings show is taken as right, and the others are flagged as mirror images.
+- Of two wings with the very same shape, the one that's later by district, colony and name is flagged.
+- `--skip-flagged` also leaves wings out of `--distances`. A colony with no wings left doesn't count toward its district's 5.
+- In `--distances`, a name that a spreadsheet would run as a formula gets a leading apostrophe.
+- The picture enlarges differences by a whole number from 1 to 100, and says which. Its lines join neighboring junctions, since the file doesn't say where veins run.
