@@ -1,6 +1,11 @@
-"""Made-up markings for the scripts. Run by itself, it prints examples/uganda.csv."""
+"""Made-up markings for the scripts.
+
+Run by itself, it prints examples/uganda.csv. Given WINGS DISTRICTS COLONIES PIXELS PLACES, it prints
+a survey of that size.
+"""
 import cmath
 import random
+import sys
 
 # Laid out roughly as on a honey bee's forewing, in pixels.
 WING = [complex(x, y) for x, y in [
@@ -53,5 +58,39 @@ def uganda():
     return rows
 
 
+def survey(wings, districts, colonies, pixels):
+    """Every other district is shifted at three junctions, and 1 wing in 200 has a mistake."""
+    rng = random.Random(wings)
+    rows = []
+    for number in range(districts):
+        usual = list(WING)
+        for junction in rng.sample(range(len(WING)), 3 * (number % 2)):
+            usual[junction] += cmath.rect(pixels * rng.uniform(0.6, 1.4), rng.uniform(0, 7))
+        for colony in range(round(colonies * rng.uniform(0.85, 1.15))):
+            family = jittered(usual, 2.5, rng)
+            for wing in range(round(wings / districts / colonies * rng.uniform(0.7, 1.3))):
+                marks = jittered(family, 2.5, rng)
+                camera = cmath.rect(rng.uniform(0.7, 1.5), rng.uniform(0, 7))
+                corner = complex(rng.uniform(2200, 2600), rng.uniform(2200, 2900))
+                marks = [corner + camera * mark for mark in marks]
+                if rows and rng.random() < 1 / 200:
+                    marks = mistaken(marks, rng.choice(rows)[3], rng)
+                rows.append([str(wing + 1), f"D{number}-{colony + 1}", f"District{number}", marks])
+    return rows
+
+
+def mistaken(marks, earlier, rng):
+    a, b = rng.sample(range(len(marks)), 2)
+    swapped, slipped = list(marks), list(marks)
+    swapped[a], swapped[b] = marks[b], marks[a]
+    slipped[a] += cmath.rect(rng.uniform(40, 120), rng.uniform(0, 7))
+    return rng.choice([swapped, slipped, [5000 - mark.conjugate() for mark in marks], earlier])
+
+
 if __name__ == "__main__":
-    print(as_csv(uganda()), end="")
+    if len(sys.argv) == 1:
+        print(as_csv(uganda()), end="")
+    else:
+        wings, districts, colonies, pixels, places = sys.argv[1:]
+        rows = survey(int(wings), int(districts), int(colonies), float(pixels))
+        print(as_csv(rows, int(places)), end="")
