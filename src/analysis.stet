@@ -63,10 +63,10 @@ pub fn Analysis.averages_in(self, district: Size) -> List<Average> {
 }
 
 pub fn Analysis.flags_by_line(self) -> List<Flag> {
-  @flags.sorted_by(flag => @sampled.wings[flag.wing].line)
+  @flags.sorted_by(flag => @sampled.line(flag.wing))
 }
 
-pub fn Analysis.has_skipped_wings(self) -> Bool { @study.wings.size < @sampled.wings.size }
+pub fn Analysis.has_skipped_wings(self) -> Bool { @study.size() < @sampled.size() }
 
 pub fn Analysis.flagged_wings(self) -> Set<Size> { wings_of(@flags) }
 

@@ -2,12 +2,12 @@
 import random
 import ./picture
 import ./report
-import ./samples { Site, nudged, plain_wing, rephotographed, sample_wings, shape_of }
+import ./samples { Site, nudged, plain_wing, rephotographed, sample_wings, shape_of, study_of }
 import ./shape { Point }
-import ./study { Wing }
+import ./sheet { Wing }
 
 fn analyze(wings: [Wing], skip_flagged: Bool) -> Analysis {
-  Analysis.of(Study.of(wings), Plan { shuffles: 39, seed: 1 }, skip_flagged)
+  Analysis.of(study_of(wings), Plan { shuffles: 39, seed: 1 }, skip_flagged)
 }
 
 test "moving, turning and enlarging the photographs leaves the report as it was" {

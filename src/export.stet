@@ -2,12 +2,13 @@
 import csv
 import io
 import ./pairs { Pairs }
-import ./study { Study, Wing }
+import ./sheet { Wing }
+import ./study { Study }
 
 pub fn write_distances(study: Study, add: fn([u8]) fails io.Error) {
   add("wing_a,colony_a,district_a,wing_b,colony_b,district_b,distance\n")
-  names = study.wings.map(wing => name_cells(wing))
-  Pairs.of(study.shapes()).each_row(0, study.wings.size, (wing, squares) => {
+  names = List.filled_by(study.size(), at => name_cells(study.wing(at)))
+  Pairs.of(study.shapes()).each_row(0, study.size(), (wing, squares) => {
     var lines = ""
     for other, square in squares {
       lines.add("{names[other]},{names[wing]},{square.sqrt().to_fixed(9)}\n")

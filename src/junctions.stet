@@ -16,8 +16,9 @@ pub type Average = List<Point>
 pub fn colony_averages(study: Study, typical: Shape) -> List<Average> {
   study.colonies.map(colony => {
     average(
-      study.wings[colony.first_wing..colony.end_wing].map(
-        wing => wing.shape.laid_over(typical).points
+      List.filled_by(
+        colony.wing_count(),
+        at => study.shape(colony.first_wing + at).laid_over(typical).points,
       )
     )
   })

@@ -1,5 +1,5 @@
 import random
-import ./samples { Site, nudged, plain_wing, sample_wings, shape_of }
+import ./samples { Site, nudged, plain_wing, sample_wings, shape_of, study_of }
 
 fn differing_from_plain(
   marks: [Point],
@@ -8,7 +8,7 @@ fn differing_from_plain(
   scatter: F64 = 3.0,
 ) -> List<Size> {
   site = Site { name: "A", colonies, colony_scatter: scatter, wing_scatter: scatter }
-  study = Study.of(sample_wings([site, Site { ..site, name: "B", marks }], seed))
+  study = study_of(sample_wings([site, Site { ..site, name: "B", marks }], seed))
   averages = colony_averages(study, shape_of(plain_wing()))
   differing(averages[..colonies], averages[colonies..], Plan { shuffles: 199, seed: 1 })
 }

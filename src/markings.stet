@@ -1,8 +1,9 @@
 // Reads the user's file: a CSV with the columns wing, colony, district, x1, y1, x2, y2 and so on.
 import csv
 import unicode
-import ./shape { Point, Shape }
-import ./study { Study, Wing }
+import ./shape { Point }
+import ./sheet { Sheet }
+import ./study { Study }
 
 // Any two marks have the same shape.
 const min_junctions = 3
@@ -13,31 +14,32 @@ pub data Problem { line: Int, message: Text }
 type Columns { wing: Size, colony: Size, district: Size, junctions: List<(Size, Size)> }
 
 pub fn read(text: Str) -> Study fails Problem {
-  wings = read_wings(text) catch csv.ParseError(e) {
+  sheet = read_rows(text) catch csv.ParseError(e) {
     fail Problem { line: e.line, message: "{e.kind.message()}" }
   }
 
-  if wings.is_empty() {
+  if sheet.size() == 0 {
     fail Problem { line: 1, message: "there are no wings below the header" }
   }
 
-  check_names(wings)
-  Study.of(wings)
+  if Study.of([sheet]) is some(study) { return study }
+  check_names(sheet)
+  panic("only a clash of names keeps wings from being grouped")
 }
 
-fn read_wings(text: Str) -> List<Wing> {
+fn read_rows(text: Str) -> Sheet {
   var reader = csv.named_reader(text, csv.guess_separator(text))
   header = reader.names.map(name => unicode.name_key(name))
   columns = find_columns(header)
 
-  var wings = List<Wing>()
+  var sheet = Sheet(columns.junctions.size)
   while reader.next() {
     // Spreadsheets often end with rows of empty cells.
     if reader.row.all(cell => cell.is_blank()) { continue }
-    wings.push(Row { header, cells: reader.row, line: reader.line }.wing(columns))
+    Row { header, cells: reader.row, line: reader.line }.add_to(edit sheet, columns)
   }
 
-  wings
+  sheet
 }
 
 fn find_columns(header: [Text]) -> Columns {
@@ -73,12 +75,12 @@ fn find_column(header: [Text], name: Str) -> Size {
 
 type Row { header: [Text], cells: [Text], line: Int }
 
-fn Row.wing(self, columns: Columns) -> Wing {
+fn Row.add_to(self, edit sheet: Sheet, columns: Columns) {
   (name, colony, district) = (@text(columns.wing), @text(columns.colony), @text(columns.district))
   marks = columns.junctions.map(((x, y)) => Point { x: @number(x), y: @number(y) })
-  shape = Shape.of(marks)
-    else fail Problem { line: @line, message: "all of the junctions are on one spot" }
-  Wing { name, colony, district, line: @line, shape }
+  if not sheet.add(name, colony, district, @line, marks) {
+    fail Problem { line: @line, message: "all of the junctions are on one spot" }
+  }
 }
 
 fn Row.text(self, column: Size) -> Str {
@@ -97,11 +99,12 @@ fn Row.number(self, column: Size) -> F64 {
 }
 
 // A colony that's listed in two districts would be split up by the shuffles, and count twice.
-fn check_names(wings: [Wing]) {
+fn check_names(sheet: Sheet) {
   var first_of_colony = Map<Text, Size>(), lines = Map<(Text, Text), Int>()
-  for at, wing in wings {
+  for at in 0..sheet.size() {
+    wing = sheet.wing(at)
     colony = unicode.name_key(wing.colony)
-    first = wings[first_of_colony.get_or_insert(colony, at)]
+    first = sheet.wing(first_of_colony.get_or_insert(colony, at))
     if unicode.name_key(first.district) != unicode.name_key(wing.district) {
       message = "colony {wing.colony} is in {wing.district} here, "
         + "but in {first.district} on line {first.line}"

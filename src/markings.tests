@@ -1,4 +1,5 @@
 import tasks
+import ./samples { all_wings }
 import ./study { Colony, District }
 
 const header = "wing,colony,district,x1,y1,x2,y2,x3,y3\n"
@@ -18,7 +19,7 @@ test "wings are grouped by name, whatever their order, case and spaces" {
       1,b,HILLS ,0,0,4,0,3,3
       """
   )
-  expect study.wings.map(wing => wing.line) == [4, 6, 3, 2]
+  expect all_wings(study).map(wing => wing.line) == [4, 6, 3, 2]
   expect study.colonies.map(colony => (colony.first_wing, colony.end_wing))
     == [(0, 1), (1, 3), (3, 4)]
   expect study.districts
@@ -29,7 +30,7 @@ test "columns are found by name, and others are ignored" {
   plain = read(header + "1,a,Hills,0,0,4,0,1,3")
   mixed =
     "\u{feff}Y3,notes,x3,District,x1,y1,x2,y2,Wing,colony\r\n3,torn,1,Hills,0,0,4e0, 0,1,a\r\n"
-  expect read(mixed.replace(",", each(",", ";", "\t"))).wings == plain.wings
+  expect all_wings(read(mixed.replace(",", each(",", ";", "\t")))) == all_wings(plain)
 }
 
 test "a bad header is refused" {

@@ -31,7 +31,7 @@ type Norm { typical: Shape, scatter: List<F64> }
 
 // Returns the flags in the order of their wings. A repeat can have a second flag for its shape.
 pub fn find(study: Study, typical: Shape, repeats: [Repeat]) -> List<Flag> {
-  overlays = parallel.map(study.wings, wing => wing.shape.laid_over(typical))
+  overlays = parallel.filled_by(study.size(), wing => study.shape(wing).laid_over(typical))
   norm = Norm { typical, scatter: usual_scatter(overlays, typical) }
   misshapen =
     parallel.map(study.colonies, colony => norm.flags(colony, overlays)).flat_map(flags => flags)

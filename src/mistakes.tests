@@ -1,10 +1,10 @@
-import ./samples { Site, nudged, plain_wing, sample_wings, shape_of }
-import ./study { Wing }
+import ./samples { Site, nudged, plain_wing, sample_wings, shape_of, study_of }
+import ./sheet { Wing }
 
 const hills = Site { name: "Hills", colonies: 10, wings: 4 }
 
 fn flags_of(wings: [Wing]) -> List<Flag> {
-  study = Study.of(wings)
+  study = study_of(wings)
   find(study, typical.typical_shape(study.shapes()), [])
 }
 

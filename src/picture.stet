@@ -151,7 +151,7 @@ fn flagged(analysis: Analysis, links: [Link]) -> Section {
 }
 
 fn mistake(analysis: Analysis, flag: Flag, links: [Link]) -> Html {
-  wing = analysis.sampled.wings[flag.wing]
+  wing = analysis.sampled.wing(flag.wing)
   (usual, marked) = (analysis.typical.points, wing.shape.laid_over(analysis.typical).points)
   view = View.fitting(usual + marked)
   suspects: List<Size> = match flag.mistake {

@@ -1,9 +1,9 @@
-import ./samples { Site, nudged, plain_wing, sample_wings }
+import ./samples { Site, nudged, plain_wing, sample_wings, study_of }
 import ./shuffles { Plan }
-import ./study { Study, Wing }
+import ./sheet { Wing }
 
 fn picture_of(wings: [Wing], skip_flagged: Bool = false) -> Text {
-  svg(Analysis.of(Study.of(wings), Plan { shuffles: 99, seed: 1 }, skip_flagged))
+  svg(Analysis.of(study_of(wings), Plan { shuffles: 99, seed: 1 }, skip_flagged))
 }
 
 test "it has the averages, and a panel for a difference and for a flag" {

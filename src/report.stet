@@ -25,7 +25,7 @@ fn overview(study: Study, distances: Distances) -> Text {
     rows.push([district.name, "{district.colonies.size}", "{study.wing_count(district)}", spread])
   }
 
-  wings = study.wings.size.with_noun("wing", "wings")
+  wings = study.size().with_noun("wing", "wings")
   colonies = study.colonies.size.with_noun("colony", "colonies")
   "{wings} from {colonies}, with {study.junction_count} junctions each.\n\n"
     + unicode.format_table(rows, [:left, :right, :right, :right])
@@ -91,7 +91,7 @@ fn flags(analysis: Analysis) -> Text {
 
   var rows: List<List<Text>> = [["Line", "Wing", "Colony", "District", "Likely mistake"]]
   for flag in analysis.flags_by_line() {
-    wing = analysis.sampled.wings[flag.wing]
+    wing = analysis.sampled.wing(flag.wing)
     rows.push([
       "{wing.line}",
       wing.name,
@@ -118,7 +118,7 @@ pub fn describe(mistake: Mistake, sampled: Study) -> Text {
     :swapped(a, b) => "junctions {a + 1} and {b + 1} are swapped"
     :stray(junction, ratio) =>
       "junction {junction + 1} is {ratio.to_fixed(0)} times further off than usual"
-    :repeats(wing) => "the same markings as line {sampled.wings[wing].line}"
+    :repeats(wing) => "the same markings as line {sampled.line(wing)}"
   }
 }
 

@@ -1,7 +1,8 @@
 // Made-up wings for the tests of every module.
 import random
 import ./shape { Point, Shape }
-import ./study { Wing }
+import ./sheet { Sheet, Wing }
+import ./study { Study }
 
 // Nineteen junctions, in pixels, laid out roughly as on a honey bee's forewing.
 const junctions = [
@@ -82,6 +83,12 @@ pub fn sample_wings(sites: [Site], seed: Int) -> List<Wing> {
 
   wings
 }
+
+pub fn study_of(wings: [Wing]) -> Study {
+  Study.of([Sheet.of(wings)]) else panic("the names don't clash")
+}
+
+pub fn all_wings(study: Study) -> List<Wing> { List.filled_by(study.size(), at => study.wing(at)) }
 
 pub fn as_csv(wings: [Wing]) -> Text {
   var text = "wing,colony,district"

@@ -48,6 +48,59 @@ pub fn Shape.of(marks: [Point]) -> Shape? {
   Shape { points: centered.map(point => point.scaled(factor)) }
 }
 
+// How far a mark is from its wing's first mark.
+pub data Pixel { x: i16, y: i16 }
+
+// What takes a wing's pixels to its shape.
+pub type Framing { center: Point, factor: F64 }
+
+// Fills in `pixels`. Returns none if the marks aren't whole numbers that fit, or have no shape.
+// These are the steps of `Shape.of`, whose power of two changes no digit for numbers of this size.
+pub simd fn Framing.of(marks: [Point], edit pixels: [Pixel]) -> Framing? {
+  require marks.size > 0, pixels.size == marks.size
+
+  (left, top) = (try whole(marks[0].x), try whole(marks[0].y))
+  var total_x = 0, total_y = 0
+  for at, mark in marks {
+    pixel = Pixel {
+      x: try i16.of(try whole(mark.x) - left),
+      y: try i16.of(try whole(mark.y) - top),
+    }
+
+    pixels[at] = pixel
+    total_x += pixel.x
+    total_y += pixel.y
+  }
+
+  center = Point { x: F64(total_x), y: F64(total_y) }.scaled(1.0 / F64(marks.size))
+  var squared_size = 0.0
+  for pixel in pixels { squared_size += pixel.point().minus(center).squared_length() }
+  if squared_size == 0.0 { return none }
+  Framing { center, factor: 1.0 / squared_size.sqrt() }
+}
+
+inline fn whole(number: F64) -> Int? {
+  integer = try number.to_int(-1 << 40, 1 << 40)
+  if F64(integer).bits() == number.bits() { integer } else { none }
+}
+
+inline fn Pixel.point(self) -> Point { Point { x: F64(@x), y: F64(@y) } }
+
+// Returns room for `unpack` and `copy_from` to fill, so that a loop over wings allocates only once.
+pub fn Shape.blank(junction_count: Size) -> Shape {
+  Shape { points: List.filled(junction_count, origin) }
+}
+
+pub inline fn Shape.unpack(edit self, pixels: [Pixel], framing: Framing) {
+  require pixels.size == @points.size
+
+  for at, edit point in @points {
+    point = pixels[at].point().minus(framing.center).scaled(framing.factor)
+  }
+}
+
+pub inline fn Shape.copy_from(edit self, other: Shape) { @points.copy_from(other.points) }
+
 // Returns the turn and scale that bring this shape closest to `target`, for `Point.times`. Its
 // length is 1 if the shapes are the same, and less the more they differ.
 pub fn Shape.best_turn(self, target: Shape) -> Point {

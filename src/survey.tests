@@ -1,6 +1,8 @@
 import random
-import ./samples { Site, jittered, plain_wing, rephotographed, sample_wings, shape_of }
-import ./study { Wing }
+import ./samples {
+  Site, jittered, plain_wing, rephotographed, sample_wings, shape_of, all_wings, study_of,
+}
+import ./sheet { Wing }
 
 // The plain version averages each colony's projection matrices, and uses no pair of wings.
 fn average_matrix(wings: [Wing]) -> List<F64> {
@@ -20,7 +22,7 @@ fn average_matrix(wings: [Wing]) -> List<F64> {
 
 test "a distance between colonies is the distance between their averages" {
   var rng = random.new(1)
-  study = Study.of(
+  study = study_of(
     sample_wings(
       [
         Site { name: "Hills", colonies: 3, wings: each(1, 2, 20) },
@@ -29,8 +31,9 @@ test "a distance between colonies is the distance between their averages" {
       seed: 2,
     )
   )
-  matrices =
-    study.colonies.map(colony => average_matrix(study.wings[colony.first_wing..colony.end_wing]))
+  matrices = study.colonies.map(
+    colony => average_matrix(all_wings(study)[colony.first_wing..colony.end_wing])
+  )
 
   rows = Survey.of(study).distances.rows
   expect rows.map(row => row.size) == [0, 1, 2, 3, 4]
@@ -54,5 +57,5 @@ test "a wing that's entered twice is found, even from a turned photograph" {
   var rng = random.new(1), wings = sample_wings([Site { name: "Hills", colonies: 10 }], 1)
   wing = each(3, 19)
   wings[wing].shape = shape_of(rephotographed(wings[2].shape.points, edit rng))
-  expect Survey.of(Study.of(wings)).repeats == [Repeat { wing, original: 2 }]
+  expect Survey.of(study_of(wings)).repeats == [Repeat { wing, original: 2 }]
 }

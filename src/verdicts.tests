@@ -1,8 +1,8 @@
-import ./samples { Site, nudged, plain_wing, sample_wings }
-import ./study { Study, Wing }
+import ./samples { Site, nudged, plain_wing, sample_wings, study_of }
+import ./sheet { Wing }
 
 fn verdicts_of(wings: [Wing], shuffles: Int = 999) -> Verdicts? {
-  study = Study.of(wings)
+  study = study_of(wings)
   judge(study.districts, survey.Survey.of(study).distances, Plan { shuffles, seed: 1 })
 }
 
