@@ -3,6 +3,7 @@ import csv
 import unicode
 import ./shape { Point }
 import ./sheet { Sheet }
+import ./simple_rows { Layout, Role }
 import ./study { Study }
 
 // Any two marks have the same shape.
@@ -13,7 +14,34 @@ pub data Problem { line: Int, message: Text }
 // Where each value is in a row. `junctions` has the x column and the y column of each.
 type Columns { wing: Size, colony: Size, district: Size, junctions: List<(Size, Size)> }
 
-pub fn read(text: Str) -> Study fails Problem {
+pub fn read(text: Str) -> Study fails Problem { read_simple(text) else read_any(text) }
+
+// Returns none unless the file is simple, and has no problem.
+fn read_simple(text: Str, piece_size: Size = 1 << 17) -> Study? {
+  separator = csv.guess_separator(text)
+  (first_line, body) = text.cut('\n')
+  reader = csv.named_reader(text[..min(first_line.size + 1, text.size)], separator) catch _ {
+    return none
+  }
+
+  columns = find_columns(reader.names.map(name => unicode.name_key(name))) catch _ { return none }
+
+  var roles = List.filled(reader.names.size, Role.ignored)
+  roles[columns.wing] = :wing
+  roles[columns.colony] = :colony
+  roles[columns.district] = :district
+  for junction, (x, y) in columns.junctions {
+    roles[x] = :x(junction)
+    roles[y] = :y(junction)
+  }
+
+  layout = Layout { separator, roles, junction_count: columns.junctions.size }
+  sheets = try simple_rows.read(try body, layout, piece_size)
+  if sheets.all(sheet => sheet.size() == 0) { return none }
+  Study.of(sheets)
+}
+
+fn read_any(text: Str) -> Study fails Problem {
   sheet = read_rows(text) catch csv.ParseError(e) {
     fail Problem { line: e.line, message: "{e.kind.message()}" }
   }

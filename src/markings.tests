@@ -1,3 +1,4 @@
+import random
 import tasks
 import ./samples { all_wings }
 import ./study { Colony, District }
@@ -64,4 +65,39 @@ test "a damaged file is read or refused" (position: u8, new_byte: u8?) {
   at = Int(position) % input.size
   if new_byte is some(byte) { input[at] = byte } else { input.truncate(at) }
   _ = problem(input.utf8_lossy())
+}
+
+// Returns whether the file was simple.
+fn check_simple(text: Str, piece_size: Size) -> Bool {
+  simple = read_simple(text, piece_size) else return false
+  plain = read_any(text)
+  expect all_wings(simple) == all_wings(plain)
+  expect simple.colonies == plain.colonies and simple.districts == plain.districts
+  true
+}
+
+const varied = "notes,wing,colony,district,x1,y1,x2,y2,x3,y3\n"
+  + ",1,é,Hills,0,0,4,0,0,3\r\n\n"
+  + "\"torn, wet\",\"2\", É ,hills,-1,+2,4.5,1e1,\"1\", 3\n"
+  + ",,,,,,,,,\n"
+  + "x,1,b,Lake,007,0,1234567890123456789,0,999999999999999,3"
+
+test "what spreadsheets usually write is simple, in pieces of any size" {
+  text = each("", "\u{feff}") + varied.replace(",", each(",", ";", "\t")) + each("", "\n", "\r\n")
+  expect check_simple(text, each(1, 30, 1000))
+}
+
+test "a file that's read as simple has what the plain reader finds" (seed: u32) {
+  var rng = random.new(seed), chars = varied.char_list()
+  for _ in 0..rng.between(1, 3) {
+    at = rng.below(chars.size)
+    odd = rng.choice("\"\",,;\r\n\n \t10.-eaéb\u{a0}\u{feff}".char_list()) else ' '
+    match rng.below(3) {
+      0 => chars[at] = odd
+      1 => chars.insert(at, odd)
+      else => chars.remove(at)
+    }
+  }
+
+  _ = check_simple(Text.from_chars(chars), rng.between(1, 100))
 }

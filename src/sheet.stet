@@ -34,6 +34,11 @@ pub fn Sheet.of(wings: [Wing]) -> Sheet {
   sheet
 }
 
+pub fn Sheet.reserve(edit self, rows: Size) {
+  @rows.reserve_exact(rows)
+  @pixels.reserve_exact(rows * @junction_count)
+}
+
 // Returns false, and adds nothing, if the marks are all on one spot.
 pub fn Sheet.add(
   edit self,
