@@ -23,7 +23,7 @@ pub data Analysis {
 }
 
 pub fn Analysis.of(take sampled: Study, plan: Plan, skip_flagged: Bool) -> Analysis {
-  typical = typical_shape(sampled.shapes())
+  typical = typical_shape(sampled)
   var survey = Survey.of(sampled), study = sampled
   flags = mistakes.find(sampled, typical, survey.repeats)
   if skip_flagged and not flags.is_empty() {

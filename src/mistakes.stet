@@ -1,9 +1,10 @@
 // Flags wings that were probably marked wrongly. Districts play no part in it.
 import parallel
+import ./medians { median }
 import ./shape { Point, Shape }
 import ./study { Colony, Study }
 import ./survey { Repeat }
-import ./typical { median, medians }
+import ./typical { median_points }
 
 // A junction is out of place if it's this many times further from its typical spot than is usual.
 // With normal scatter, that's at least four standard deviations.
@@ -58,7 +59,7 @@ fn usual_scatter(overlays: [Shape], typical: Shape) -> List<F64> {
 
 fn Norm.flags(self, colony: Colony, overlays: [Shape]) -> List<Flag> {
   sisters = overlays[colony.first_wing..colony.end_wing]
-  family: List<Point>? = if sisters.size >= min_sisters { medians(sisters) } else { none }
+  family: List<Point>? = if sisters.size >= min_sisters { median_points(sisters) } else { none }
   var flags = List<Flag>()
   for at, overlay in sisters {
     if @mistake(overlay, family) is some(mistake) {

@@ -5,7 +5,7 @@ const hills = Site { name: "Hills", colonies: 10, wings: 4 }
 
 fn flags_of(wings: [Wing]) -> List<Flag> {
   study = study_of(wings)
-  find(study, typical.typical_shape(study.shapes()), [])
+  find(study, typical.typical_shape(study), [])
 }
 
 test "well-marked wings are hardly ever flagged" {

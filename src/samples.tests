@@ -54,6 +54,16 @@ pub fn rephotographed(marks: [Point], edit rng: random.Rng) -> List<Point> {
 
 pub fn shape_of(marks: [Point]) -> Shape { Shape.of(marks) else panic("the marks are apart") }
 
+// Marks on a tiny grid give exact ties, straight lines, symmetric shapes and junctions that
+// coincide.
+pub fn odd_marks(junction_count: Size, edit rng: random.Rng) -> List<Point> {
+  loop {
+    marks =
+      List.filled_by(junction_count, _ => Point { x: F64(rng.below(3)), y: F64(rng.below(2)) })
+    if Shape.of(marks) is not none { return marks }
+  }
+}
+
 // A district to sample. Colonies scatter around its marks, and wings around their colony's.
 pub data Site {
   name: Text,

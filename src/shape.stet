@@ -1,5 +1,6 @@
 // The shape of one wing: what's left of its junctions once position and size are removed, and how
 // to turn one shape onto another.
+part bundle
 
 pub data Point { x: F64, y: F64 }
 
@@ -48,30 +49,34 @@ pub fn Shape.of(marks: [Point]) -> Shape? {
   Shape { points: centered.map(point => point.scaled(factor)) }
 }
 
-// How far a mark is from its wing's first mark.
-pub data Pixel { x: i16, y: i16 }
+// How far a mark is from its wing's first mark, with x in the low half and y in the high half.
+pub data Pixel { halves: i32 = 0 }
+
+inline fn Pixel.x(self) -> i32 { (@halves <<% 16) >> 16 }
+inline fn Pixel.y(self) -> i32 { @halves >> 16 }
+inline fn Pixel.point(self) -> Point { Point { x: F64(@x()), y: F64(@y()) } }
 
 // What takes a wing's pixels to its shape.
 pub type Framing { center: Point, factor: F64 }
 
-// Fills in `pixels`. Returns none if the marks aren't whole numbers that fit, or have no shape.
-// These are the steps of `Shape.of`, whose power of two changes no digit for numbers of this size.
+// Fills in `pixels`. Returns none if the marks aren't whole pixels apart, or have no shape. These
+// are the steps of `Shape.of`, whose power of two changes no digit for numbers of this size.
 pub simd fn Framing.of(marks: [Point], edit pixels: [Pixel]) -> Framing? {
   require marks.size > 0, pixels.size == marks.size
 
-  (left, top) = (try whole(marks[0].x), try whole(marks[0].y))
-  var total_x = 0, total_y = 0
+  first = marks[0]
+  if first.squared_length() > 1e24 { return none }
+  var total_x = 0, total_y = 0, changed_bits: u64 = 0
   for at, mark in marks {
-    pixel = Pixel {
-      x: try i16.of(try whole(mark.x) - left),
-      y: try i16.of(try whole(mark.y) - top),
-    }
-
-    pixels[at] = pixel
-    total_x += pixel.x
-    total_y += pixel.y
+    offset = mark.minus(first)
+    (x, y) = (offset.x.to_int_clamped(-32_768, 32_767), offset.y.to_int_clamped(-32_768, 32_767))
+    changed_bits |= (F64(x).bits() ^ offset.x.bits()) | (F64(y).bits() ^ offset.y.bits())
+    pixels[at] = Pixel { halves: i32(y * 65_536 + (x & 65_535)) }
+    total_x += x
+    total_y += y
   }
 
+  if changed_bits != 0 { return none }
   center = Point { x: F64(total_x), y: F64(total_y) }.scaled(1.0 / F64(marks.size))
   var squared_size = 0.0
   for pixel in pixels { squared_size += pixel.point().minus(center).squared_length() }
@@ -79,27 +84,9 @@ pub simd fn Framing.of(marks: [Point], edit pixels: [Pixel]) -> Framing? {
   Framing { center, factor: 1.0 / squared_size.sqrt() }
 }
 
-inline fn whole(number: F64) -> Int? {
-  integer = try number.to_int(-1 << 40, 1 << 40)
-  if F64(integer).bits() == number.bits() { integer } else { none }
+pub fn Framing.shape(self, pixels: [Pixel]) -> Shape {
+  Shape { points: pixels.map(pixel => pixel.point().minus(@center).scaled(@factor)) }
 }
-
-inline fn Pixel.point(self) -> Point { Point { x: F64(@x), y: F64(@y) } }
-
-// Returns room for `unpack` and `copy_from` to fill, so that a loop over wings allocates only once.
-pub fn Shape.blank(junction_count: Size) -> Shape {
-  Shape { points: List.filled(junction_count, origin) }
-}
-
-pub inline fn Shape.unpack(edit self, pixels: [Pixel], framing: Framing) {
-  require pixels.size == @points.size
-
-  for at, edit point in @points {
-    point = pixels[at].point().minus(framing.center).scaled(framing.factor)
-  }
-}
-
-pub inline fn Shape.copy_from(edit self, other: Shape) { @points.copy_from(other.points) }
 
 // Returns the turn and scale that bring this shape closest to `target`, for `Point.times`. Its
 // length is 1 if the shapes are the same, and less the more they differ.

@@ -1,5 +1,5 @@
 // Rows of the user's file, in its order, and packed so that a row needs no memory of its own.
-import ./shape { Framing, Pixel, Point, Shape }
+import ./shape { Bundle, Framing, Pixel, Point, Shape }
 
 // One row of the user's file.
 pub data Wing { name: Text, colony: Text, district: Text, line: Int, shape: Shape }
@@ -56,7 +56,7 @@ pub fn Sheet.add(
 
 fn Sheet.pack(edit self, marks: [Point]) -> Marks? {
   start = @pixels.size
-  @pixels.grow_by(marks.size, Pixel { x: 0, y: 0 })
+  @pixels.grow_by(marks.size, Pixel {})
   if Framing.of(marks, edit @pixels[start..]) is some(framing) { return :pixels(start, framing) }
   @pixels.truncate(start)
   :shape(try Shape.of(marks))
@@ -81,17 +81,23 @@ pub fn Sheet.name(self, row: Size) -> Str {
   @names[(if row == 0 { 0 } else { @rows[row - 1].name_end })..@rows[row].name_end]
 }
 
-// Overwrites `shape` with a row's.
-pub inline fn Sheet.load(self, row: Size, edit shape: Shape) {
+pub fn Sheet.shape(self, row: Size) -> Shape {
   match @rows[row].marks {
-    :pixels(start, framing) => shape.unpack(@pixels[start..][..@junction_count], framing)
-    :shape(kept) => shape.copy_from(kept)
+    :pixels(start, framing) => framing.shape(@pixels[start..][..@junction_count])
+    :shape(shape) => shape
+  }
+}
+
+// The bundle has to be unpacked afterward.
+pub inline fn Sheet.load(self, row: Size, edit bundle: Bundle, lane: Size) {
+  match @rows[row].marks {
+    :pixels(start, framing) => bundle.set_packed(lane, @pixels[start..][..@junction_count], framing)
+    :shape(shape) => bundle.set(lane, shape)
   }
 }
 
 pub fn Sheet.wing(self, row: Size) -> Wing {
-  var shape = Shape.blank(@junction_count)
-  @load(row, edit shape)
+  shape = @shape(row)
   origin = @origins[@origin(row)]
   Wing {
     name: @name(row),

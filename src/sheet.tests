@@ -4,16 +4,20 @@ fn check_round_trip(marks: [Point]) {
   var sheet = Sheet(marks.size)
   expect sheet.add("1", "a", "Hills", 2, marks) == (Shape.of(marks) is not none)
   shape = Shape.of(marks) else return
-  found = sheet.wing(0).shape
-  for at, point in shape.points {
-    expect found.points[at].x.bits() == point.x.bits()
-    expect found.points[at].y.bits() == point.y.bits()
+  var bundle = Bundle(marks.size)
+  sheet.load(0, edit bundle, 5)
+  bundle.unpack()
+  for found in [sheet.shape(0), bundle.shape(5)] {
+    for at, point in shape.points {
+      expect found.points[at].x.bits() == point.x.bits()
+      expect found.points[at].y.bits() == point.y.bits()
+    }
   }
 }
 
 test "a packed shape is the plain one, to the last bit" (seed: u32) {
   var rng = random.new(seed)
-  corner = rng.choice([0.0, -3.0, 0.5, 2e9, 1e17]) else 0.0
+  corner = rng.choice([0.0, -3.0, 0.5, 2e9, 1e17, 1e300]) else 0.0
   reach = rng.choice([1, 2, 3000, 32_768, 32_770, 100_000]) else 1
   check_round_trip(List.filled_by(rng.between(3, 20), _ => Point {
     x: corner + F64(rng.below(reach)),

@@ -1,8 +1,11 @@
 // The sampled wings, grouped into colonies and districts.
 import parallel
 import unicode
-import ./shape { Shape }
+import ./shape { Bundle, Shape, bundle_size }
 import ./sheet { Sheet, Wing }
+
+// A core takes this many wings at a time.
+pub const part_size = 1024
 
 // A colony has the wings `first_wing..end_wing` of its study.
 pub data Colony { first_wing: Size, end_wing: Size }
@@ -118,15 +121,57 @@ pub fn Study.size(self) -> Size { @slots.size }
 pub fn Study.wing(self, at: Size) -> Wing { @sheets.value[@slots[at].sheet].wing(@slots[at].row) }
 pub fn Study.line(self, at: Size) -> Int { @sheets.value[@slots[at].sheet].line(@slots[at].row) }
 
-// Overwrites `shape` with a wing's.
-pub inline fn Study.load(self, at: Size, edit shape: Shape) {
-  @sheets.value[@slots[at].sheet].load(@slots[at].row, edit shape)
+pub fn Study.shape(self, at: Size) -> Shape {
+  @sheets.value[@slots[at].sheet].shape(@slots[at].row)
 }
 
-pub fn Study.shape(self, at: Size) -> Shape {
-  var shape = Shape.blank(@junction_count)
-  @load(at, edit shape)
-  shape
+// Visits one wing in every `step` of `first..end`, a bundle at a time, with the position of the
+// bundle's first wing.
+pub inline fn Study.each_bundle(
+  self,
+  first: Size,
+  end: Size,
+  step: Size,
+  visit: fn(Size, edit Bundle),
+) {
+  require step > 0
+
+  var bundle = Bundle(@junction_count), start = first
+  while start < end {
+    @load(start, min((end - start).ceil_div(step), bundle_size), step, edit bundle)
+    visit(start, edit bundle)
+    start += step * bundle_size
+  }
+}
+
+fn Study.load(self, first: Size, count: Size, step: Size, edit bundle: Bundle) {
+  bundle.count = count
+  for lane in 0..count {
+    slot = @slots[first + lane * step]
+    @sheets.value[slot.sheet].load(slot.row, edit bundle, lane)
+  }
+
+  bundle.unpack()
+}
+
+// Visits every wing, on all cores, and returns in order whatever `visit` adds to its list.
+pub fn Study.collect<T: Copy + Owned>(
+  self,
+  visit: pure fn(Size, edit Bundle, edit List<T>),
+) -> List<T> {
+  parts = parallel.filled_by(@size().ceil_div(part_size), part => {
+    var found = List<T>()
+    end = min((part + 1) * part_size, @size())
+    @each_bundle(
+      part * part_size,
+      end,
+      1,
+      (first, edit bundle) => visit(first, edit bundle, edit found),
+    )
+    found
+  })
+
+  parts.flatten()
 }
 
 pub fn Study.shapes(self) -> List<Shape> { parallel.filled_by(@size(), at => @shape(at)) }

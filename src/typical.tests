@@ -1,5 +1,22 @@
 import random
-import ./samples { jittered, plain_wing, rephotographed, shape_of }
+import ./plain
+import ./samples { jittered, plain_wing, rephotographed, shape_of, study_of }
+import ./sheet { Wing }
+
+// Every call is also checked against the plain version, to the last bit.
+fn typical_of(shapes: [Shape]) -> Shape {
+  wings = List.filled_by(shapes.size, at => Wing {
+    name: at.zero_pad(3),
+    colony: "a",
+    district: "Hills",
+    line: at + 2,
+    shape: shapes[at],
+  })
+
+  typical = typical_shape(study_of(wings))
+  expect typical == plain.typical_shape(shapes)
+  typical
+}
 
 fn sample(count: Size, edit rng: random.Rng) -> List<Shape> {
   List.filled_by(count, _ => shape_of(jittered(plain_wing(), 3.0, edit rng)))
@@ -9,19 +26,27 @@ fn largest_offset(a: Shape, b: Shape) -> F64 {
   List.filled_by(a.points.size, i => a.points[i].minus(b.points[i]).length()).max() else 0.0
 }
 
+test "odd shapes, and more than a bundle of them" (seed: u32) {
+  var rng = random.new(seed)
+  junction_count = rng.between(3, 5)
+  _ = typical_of(
+    List.filled_by(rng.between(1, 40), _ => shape_of(samples.odd_marks(junction_count, edit rng)))
+  )
+}
+
 test "scrambled and mirrored wings don't bend the typical one, even if they come first" {
   var rng = random.new(each(0..5)), scrambled = plain_wing()
   rng.shuffle(edit scrambled)
   mirrored = sample(14, edit rng).map(shape => shape.mirrored())
   bad: List<Shape> = if each(true, false) { [shape_of(scrambled)] + mirrored } else { mirrored }
-  typical = typical_shape(bad + sample(17, edit rng))
+  typical = typical_of(bad + sample(17, edit rng))
   expect typical.squared_distance(shape_of(plain_wing())).sqrt() < 0.005
 }
 
 test "it lies level, and faces as the photographs do" {
   var rng = random.new(1)
   turn = Point { x: each(0.8, -0.8), y: 0.6 }
-  typical = typical_shape(sample(5, edit rng).map(shape => shape.turned(turn)))
+  typical = typical_of(sample(5, edit rng).map(shape => shape.turned(turn)))
   expect (typical.points[18].x > 0.4) == (turn.x > 0.0) and typical.points[18].y.abs() < 0.1
 }
 
@@ -38,8 +63,8 @@ fn check_turned_photographs(seed: u32) {
 
   expect rounding < 1e-11
 
-  typical = typical_shape(shapes)
-  expect largest_offset(typical_shape(moved).laid_over(typical), typical) < rounding
+  typical = typical_of(shapes)
+  expect largest_offset(typical_of(moved).laid_over(typical), typical) < rounding
 }
 
 test "turning the photographs doesn't change its shape" (seed: u32) {
