@@ -2,10 +2,11 @@
 import parallel
 import ./junctions { Average }
 import ./mistakes { Flag }
+import ./repeats
 import ./shape { Shape }
 import ./shuffles { Plan }
 import ./study { Study }
-import ./survey { Distances, Survey }
+import ./survey { Distances }
 import ./typical { typical_shape }
 import ./verdicts { Comparison, Verdicts }
 
@@ -24,21 +25,17 @@ pub data Analysis {
 
 pub fn Analysis.of(take sampled: Study, plan: Plan, skip_flagged: Bool) -> Analysis {
   typical = typical_shape(sampled)
-  var survey = Survey.of(sampled), study = sampled
-  flags = mistakes.find(sampled, typical, survey.repeats)
-  if skip_flagged and not flags.is_empty() {
-    study = sampled.without(wings_of(flags))
-    survey = Survey.of(study)
-  }
-
-  outcome = verdicts.judge(study.districts, survey.distances, plan)
+  flags = mistakes.find(sampled, typical, repeats.find(sampled))
+  study = if skip_flagged { sampled.without(wings_of(flags)) } else { sampled }
+  distances = Distances.of(study)
+  outcome = verdicts.judge(study.districts, distances, plan)
   colony_averages = junctions.colony_averages(study, typical)
   var analysis = Analysis {
     sampled,
     typical,
     flags,
     study,
-    distances: survey.distances,
+    distances,
     verdicts: outcome,
     colony_averages,
   }

@@ -108,3 +108,15 @@ pub simd fn Bundle.turn(edit self, turns: Strip) {
 }
 
 pub fn Bundle.lay_over(edit self, target: Shape) { @turn(@best_turns(target)) }
+
+// Fills in how far each junction is from the target's.
+pub simd fn Bundle.measure_offsets(self, target: Shape, edit offsets: [Lanes]) {
+  require target.points.size == @strips.size, offsets.size == @strips.size
+
+  for junction, strip in @strips {
+    spot = target.points[junction]
+    var lengths = [0.0; bundle_size]
+    for k in 0..bundle_size { lengths[k] = strip.point(k).minus(spot).length() }
+    offsets[junction] = lengths
+  }
+}

@@ -1,7 +1,8 @@
 // Average wings, and the junctions at which two districts differ.
 import math
+import parallel
 import ./contrast
-import ./shape { Point, Shape, mean }
+import ./shape { Point, Shape, mean, origin }
 import ./shuffles { Labels, Plan, Scores, lanes }
 import ./study { Study }
 import ./verdicts { is_beyond_chance }
@@ -14,14 +15,31 @@ const least_share = 1.0 / 3.0
 pub type Average = List<Point>
 
 pub fn colony_averages(study: Study, typical: Shape) -> List<Average> {
-  study.colonies.map(colony => {
-    average(
-      List.filled_by(
-        colony.wing_count(),
-        at => study.shape(colony.first_wing + at).laid_over(typical).points,
-      )
-    )
+  parts = parallel.map(study.colonies.chunks(32).list(), colonies => {
+    var totals = List.filled(colonies.size, List.filled(study.junction_count, origin)), at = 0
+    (first_wing, end_wing) = (colonies[0].first_wing, colonies[colonies.size - 1].end_wing)
+    study.each_bundle(first_wing, end_wing, 1, (first, edit bundle) => {
+      bundle.lay_over(typical)
+      for lane in 0..bundle.count {
+        if first + lane == colonies[at].end_wing { at += 1 }
+        for junction, edit total in totals[at] {
+          total = total.plus(bundle.strips[junction].point(lane))
+        }
+      }
+    })
+
+    for colony, edit points in totals {
+      for edit point in points {
+        point = point.scaled(1.0 / F64(colonies[colony].wing_count()))
+      }
+    }
+
+    totals
   })
+
+  var averages = List<Average>()
+  for part in take parts { averages.append(part) }
+  averages
 }
 
 pub fn average(wings: [Average]) -> Average {

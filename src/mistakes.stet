@@ -1,10 +1,10 @@
 // Flags wings that were probably marked wrongly. Districts play no part in it.
 import parallel
 import ./medians { median }
-import ./shape { Point, Shape }
+import ./repeats { Repeat }
+import ./shape { Bundle, Lanes, Point, Shape, bundle_size }
 import ./study { Colony, Study }
-import ./survey { Repeat }
-import ./typical { median_points }
+import ./typical { Target, median_points }
 
 // A junction is out of place if it's this many times further from its typical spot than is usual.
 // With normal scatter, that's at least four standard deviations.
@@ -32,24 +32,29 @@ type Norm { typical: Shape, scatter: List<F64> }
 
 // Returns the flags in the order of their wings. A repeat can have a second flag for its shape.
 pub fn find(study: Study, typical: Shape, repeats: [Repeat]) -> List<Flag> {
-  overlays = parallel.filled_by(study.size(), wing => study.shape(wing).laid_over(typical))
-  norm = Norm { typical, scatter: usual_scatter(overlays, typical) }
-  misshapen =
-    parallel.map(study.colonies, colony => norm.flags(colony, overlays)).flat_map(flags => flags)
-  repeated = repeats.map(repeat => Flag { wing: repeat.wing, mistake: :repeats(repeat.original) })
-  (misshapen + repeated).sorted_by(flag => flag.wing)
-}
-
-fn usual_scatter(overlays: [Shape], typical: Shape) -> List<F64> {
-  // Mirror images could be half of the wings, which would inflate even a median.
-  upright = overlays.map(overlay => {
-    if is_mirrored(overlay, typical) { overlay.mirrored().laid_over(typical) } else { overlay }
+  target = Target.of(typical)
+  norm = Norm { typical, scatter: usual_scatter(study, target) }
+  suspects = norm.suspects(study, target)
+  misshapen = parallel.map(study.colonies, colony => {
+    first = suspects.partition_point(wing => wing < colony.first_wing)
+    end = suspects.partition_point(wing => wing < colony.end_wing)
+    norm.flags(study, colony, suspects[first..end])
   })
 
-  own = List.filled_by(typical.points.size, junction => {
-    median(
-      upright.map(overlay => overlay.points[junction].minus(typical.points[junction]).length())
-    )
+  repeated = repeats.map(repeat => Flag { wing: repeat.wing, mistake: :repeats(repeat.original) })
+  (misshapen.flatten() + repeated).sorted_by(flag => flag.wing)
+}
+
+fn usual_scatter(study: Study, target: Target) -> List<F64> {
+  typical = target.shape
+  own = medians.over_wings(study, study.junction_count, (edit bundle, edit values) => {
+    // Mirror images could be half of the wings, which would inflate even a median.
+    target.lay_upright(edit bundle, shape => {
+      overlay = shape.laid_over(typical)
+      if is_mirrored(overlay, typical) { overlay.mirrored() } else { shape }
+    })
+
+    bundle.measure_offsets(typical, edit values)
   })
 
   // In a small sample, some junctions seem steadier than they are.
@@ -57,17 +62,49 @@ fn usual_scatter(overlays: [Shape], typical: Shape) -> List<F64> {
   own.map(scatter => max(scatter, floor))
 }
 
-fn Norm.flags(self, colony: Colony, overlays: [Shape]) -> List<Flag> {
-  sisters = overlays[colony.first_wing..colony.end_wing]
-  family: List<Point>? = if sisters.size >= min_sisters { median_points(sisters) } else { none }
-  var flags = List<Flag>()
-  for at, overlay in sisters {
-    if @mistake(overlay, family) is some(mistake) {
-      flags.push(Flag { wing: colony.first_wing + at, mistake })
+// Returns every wing that `mistake` could flag, and a few more.
+fn Norm.suspects(self, study: Study, target: Target) -> List<Size> {
+  study.collect<Size>((first, edit bundle, edit found) => {
+    turns = bundle.best_turns(@typical)
+    bundle.turn(turns)
+    strays = @strays(bundle)
+    for lane in 0..bundle.count {
+      if strays[lane] > 0.0 or not target.is_surely_upright(turns.point(lane)) {
+        found.push(first + lane)
+      }
+    }
+  })
+}
+
+// Counts each wing's junctions that are out of place, or very nearly.
+simd fn Norm.strays(self, overlays: Bundle) -> Lanes {
+  var counts = [0.0; bundle_size]
+  for junction, strip in overlays.strips {
+    spot = @typical.points[junction]
+    limit = 0.999 * stray_ratio * @scatter[junction]
+    for k in 0..bundle_size {
+      counts[k] += if strip.point(k).minus(spot).squared_length() > limit * limit {
+        1.0
+      } else {
+        0.0
+      }
     }
   }
 
-  flags
+  counts
+}
+
+fn Norm.flags(self, study: Study, colony: Colony, suspects: [Size]) -> List<Flag> {
+  if suspects.is_empty() { return [] }
+  sisters = List.filled_by(
+    colony.wing_count(),
+    at => study.shape(colony.first_wing + at).laid_over(@typical),
+  )
+  family: List<Point>? = if sisters.size >= min_sisters { median_points(sisters) } else { none }
+  suspects.filter_map(wing => Flag {
+    wing,
+    mistake: try @mistake(sisters[wing - colony.first_wing], family),
+  })
 }
 
 fn Norm.mistake(self, overlay: Shape, family: List<Point>?) -> Mistake? {

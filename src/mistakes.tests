@@ -1,11 +1,52 @@
+import random
 import ./samples { Site, nudged, plain_wing, sample_wings, shape_of, study_of }
 import ./sheet { Wing }
 
 const hills = Site { name: "Hills", colonies: 10, wings: 4 }
 
+// Every call is also checked against looking closely at each wing.
 fn flags_of(wings: [Wing]) -> List<Flag> {
   study = study_of(wings)
-  find(study, typical.typical_shape(study), [])
+  usual = typical.typical_shape(study)
+  flags = find(study, usual, [])
+  norm = Norm { typical: usual, scatter: plain_scatter(study.shapes(), usual) }
+  expect norm.scatter == usual_scatter(study, Target.of(usual))
+  expect flags == study.colonies.flat_map(colony => {
+    norm.flags(study, colony, List.filled_by(colony.wing_count(), at => colony.first_wing + at))
+  })
+
+  flags
+}
+
+fn plain_scatter(shapes: [Shape], typical: Shape) -> List<F64> {
+  upright = shapes.map(shape => {
+    overlay = shape.laid_over(typical)
+    if is_mirrored(overlay, typical) { overlay.mirrored().laid_over(typical) } else { overlay }
+  })
+
+  own = List.filled_by(typical.points.size, junction => {
+    median(
+      upright.map(overlay => overlay.points[junction].minus(typical.points[junction]).length())
+    )
+  })
+
+  own.map(scatter => max(scatter, max(median(own), least_scatter)))
+}
+
+test "odd shapes, and junctions that are only just out of place" (seed: u32) {
+  var rng = random.new(seed)
+  var wings = sample_wings([Site { ..hills, colonies: 5, marks: plain_wing()[..5] }], seed)
+  for edit wing in wings[..rng.below(wings.size)] {
+    wing.shape = shape_of(
+      if rng.chance(0.3) {
+        samples.odd_marks(5, edit rng)
+      } else {
+        nudged(plain_wing()[..5], rng.below(5), 60.0 * rng.float())
+      }
+    )
+  }
+
+  _ = flags_of(wings)
 }
 
 test "well-marked wings are hardly ever flagged" {

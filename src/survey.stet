@@ -10,22 +10,9 @@ import ./study { Colony, Study }
 // Squared distances between colonies. Row i has those from colony i to each colony before it.
 pub data Distances { rows: List<List<F64>> }
 
-// Two wings, by their positions in the study, that have the very same shape.
-pub data Repeat { wing: Size, original: Size }
-
-pub data Survey { distances: Distances, repeats: List<Repeat> }
-
-// Even one wing that's marked twice by hand comes out further apart than this, squared.
-const same_shape = 1e-12
-
-pub fn Survey.of(study: Study) -> Survey {
+pub fn Distances.of(study: Study) -> Distances {
   pairs = Pairs.of(study.shapes())
-  parts = parallel.filled_by(study.colonies.size, at => measure(pairs, study.colonies[..=at]))
-  var rows = List<List<F64>>(), repeats = List<Repeat>()
-  for part in take parts {
-    repeats.extend(part.1)
-    rows.push(part.0)
-  }
+  var rows = parallel.filled_by(study.colonies.size, at => measure(pairs, study.colonies[..=at]))
 
   // The mean over two colonies' pairs of wings is the squared distance between their averages, plus
   // half of each colony's mean over its own pairs. That's exact, because this distance is a
@@ -36,17 +23,16 @@ pub fn Survey.of(study: Study) -> Survey {
     for j, edit square in row { square -= own[i] + own[j] }
   }
 
-  Survey { distances: Distances { rows }, repeats }
+  Distances { rows }
 }
 
 // Returns the mean squared distance from the wings of the last colony to those of each colony,
-// itself included, and those of its wings that repeat an earlier one.
-fn measure(pairs: Pairs, colonies: [Colony]) -> (List<F64>, List<Repeat>) {
+// itself included.
+fn measure(pairs: Pairs, colonies: [Colony]) -> List<F64> {
   colony = colonies[colonies.size - 1]
-  var totals = List.filled(colony.end_wing, 0.0), repeats = List<Repeat>()
+  var totals = List.filled(colony.end_wing, 0.0)
   pairs.each_row(colony.first_wing, colony.end_wing, (wing, squares) => {
     add_to(edit totals[..wing], squares)
-    if find_same(squares) is some(original) { repeats.push(Repeat { wing, original }) }
   })
 
   var means = colonies.map(other => {
@@ -55,15 +41,7 @@ fn measure(pairs: Pairs, colonies: [Colony]) -> (List<F64>, List<Repeat>) {
   })
 
   means[means.size - 1] *= 2.0  // Its own pairs were only visited in one direction.
-  (means, repeats)
-}
-
-simd fn find_same(squares: [F64]) -> Size? {
-  for other, square in squares {
-    if square < same_shape { return other }
-  }
-
-  none
+  means
 }
 
 simd fn add_to(edit totals: [F64], squares: [F64]) {

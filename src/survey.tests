@@ -1,7 +1,5 @@
 import random
-import ./samples {
-  Site, jittered, plain_wing, rephotographed, sample_wings, shape_of, all_wings, study_of,
-}
+import ./samples { Site, jittered, plain_wing, sample_wings, all_wings, study_of }
 import ./sheet { Wing }
 
 // The plain version averages each colony's projection matrices, and uses no pair of wings.
@@ -35,7 +33,7 @@ test "a distance between colonies is the distance between their averages" {
     colony => average_matrix(all_wings(study)[colony.first_wing..colony.end_wing])
   )
 
-  rows = Survey.of(study).distances.rows
+  rows = Distances.of(study).rows
   expect rows.map(row => row.size) == [0, 1, 2, 3, 4]
   for a, row in rows {
     for b, square in row {
@@ -51,11 +49,4 @@ test "some of the colonies, and their typical distance" {
   expect distances.among([2, 0]).rows == [[], [9.0]]
   expect distances.typical() == 2.0
   expect distances.among([1]).typical() is none
-}
-
-test "a wing that's entered twice is found, even from a turned photograph" {
-  var rng = random.new(1), wings = sample_wings([Site { name: "Hills", colonies: 10 }], 1)
-  wing = each(3, 19)
-  wings[wing].shape = shape_of(rephotographed(wings[2].shape.points, edit rng))
-  expect Survey.of(study_of(wings)).repeats == [Repeat { wing, original: 2 }]
 }
