@@ -62,7 +62,7 @@ test "each lane has the highest of the textbook's scores" (seed: u32) {
 test "a colony's average is the plain one, to the last bit" {
   study = study_of(sample_wings([Site { name: "A", colonies: 35, wings: each(1, 3, 17) }], 1))
   typical = shape_of(plain_wing())
-  overlays = study.shapes().map(shape => shape.laid_over(typical).points)
+  overlays = samples.all_shapes(study).map(shape => shape.laid_over(typical).points)
   expect colony_averages(study, typical)
     == study.colonies.map(colony => average(overlays[colony.first_wing..colony.end_wing]))
 }

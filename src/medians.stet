@@ -32,19 +32,25 @@ pub fn over_wings(
   require study.size() > 0
 
   unbounded = List.filled(width, Bracket {})
-  var brackets = unbounded
   if study.size() >= few_wings {
     step = F64(study.size()).cbrt().to_int() else panic("a size is finite")
     sample = sift(study, step, unbounded, measure)
     brackets = parallel.filled_by(width, column => bracket_of(joined(sample, column).inside))
+    if within(study, brackets, measure) is some(found) { return found }
   }
 
-  loop {
-    parts = sift(study, 1, brackets, measure)
-    found = parallel.filled_by(width, column => joined(parts, column).middle(study.size()))
-    if found.all(each => each is not none) { return found.filter_map(each => each) }
-    brackets = unbounded
-  }
+  within(study, unbounded, measure) else panic("no value is NaN")
+}
+
+// Returns none unless each median is in its bracket.
+fn within(
+  study: Study,
+  brackets: [Bracket],
+  measure: pure fn(edit Bundle, edit [Lanes]),
+) -> List<F64>? {
+  parts = sift(study, 1, brackets, measure)
+  found = parallel.filled_by(brackets.size, column => joined(parts, column).middle(study.size()))
+  if found.has(none) { none } else { found.filter_map(each => each) }
 }
 
 // A sample's middle is off from the true one by half the root of its size, as a standard deviation.

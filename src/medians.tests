@@ -7,7 +7,7 @@ fn check_medians(study: Study) {
     values[1] = arrays.map(bundle.strips[1].y, y => y.sign())  // Nearly all of these tie.
   })
 
-  shapes = study.shapes()
+  shapes = samples.all_shapes(study)
   expect found[0] == median(shapes.map(shape => shape.points[0].x))
   expect found[1] == median(shapes.map(shape => shape.points[1].y.sign()))
 }

@@ -9,7 +9,7 @@ fn flags_of(wings: [Wing]) -> List<Flag> {
   study = study_of(wings)
   usual = typical.typical_shape(study)
   flags = find(study, usual, [])
-  norm = Norm { typical: usual, scatter: plain_scatter(study.shapes(), usual) }
+  norm = Norm { typical: usual, scatter: plain_scatter(samples.all_shapes(study), usual) }
   expect norm.scatter == usual_scatter(study, Target.of(usual))
   expect flags == study.colonies.flat_map(colony => {
     norm.flags(study, colony, List.filled_by(colony.wing_count(), at => colony.first_wing + at))

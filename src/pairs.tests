@@ -1,14 +1,19 @@
 import random
-import ./samples { jittered, plain_wing, rephotographed, shape_of }
 import ./shape { Point }
+import ./samples { jittered, plain_wing, rephotographed, shape_of, study_of_shapes }
 
 fn all_rows(wings: [List<Point>], first: Size = 0) -> List<List<F64>> {
-  var rows = List<List<F64>>()
-  Pairs.of(wings.map(marks => shape_of(marks))).each_row(first, wings.size, (wing, row) => {
-    expect wing == first + rows.size and row.size == wing
-    rows.push(copy row)
-  })
+  var rows = List.filled(wings.size - first, List<F64>())
+  pairs = Pairs.of(study_of_shapes(wings.map(marks => shape_of(marks))))
+  pairs.fill_rows(first, wings.size, edit rows)
+  var totals = List.filled(wings.size.round_up(bundle_size), 0.0)
+  for at, edit row in rows {
+    expect row.size >= first + at
+    row.truncate(first + at)
+    for other, square in row { totals[other] += square }
+  }
 
+  expect pairs.totals(first, wings.size) == totals
   rows
 }
 

@@ -98,6 +98,17 @@ pub fn study_of(wings: [Wing]) -> Study {
   Study.of([Sheet.of(wings)]) else panic("the names don't clash")
 }
 
+// The wings are in one colony, in this order.
+pub fn study_of_shapes(shapes: [Shape]) -> Study {
+  study_of(List.filled_by(shapes.size, at => Wing {
+    name: at.zero_pad(4),
+    colony: "a",
+    district: "Hills",
+    line: at + 2,
+    shape: shapes[at],
+  }))
+}
+
 pub fn all_wings(study: Study) -> List<Wing> { List.filled_by(study.size(), at => study.wing(at)) }
 
 pub fn as_csv(wings: [Wing]) -> Text {
@@ -109,4 +120,8 @@ pub fn as_csv(wings: [Wing]) -> Text {
   }
 
   text
+}
+
+pub fn all_shapes(study: Study) -> List<Shape> {
+  List.filled_by(study.size(), at => study.shape(at))
 }

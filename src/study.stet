@@ -174,8 +174,6 @@ pub fn Study.collect<T: Copy + Owned>(
   parts.flatten()
 }
 
-pub fn Study.shapes(self) -> List<Shape> { parallel.filled_by(@size(), at => @shape(at)) }
-
 pub fn Study.wing_count(self, district: District) -> Int {
   district.colonies.sum(colony => @colonies[colony].wing_count())
 }

@@ -11,7 +11,7 @@ import ./study { Colony, Study }
 pub data Distances { rows: List<List<F64>> }
 
 pub fn Distances.of(study: Study) -> Distances {
-  pairs = Pairs.of(study.shapes())
+  pairs = Pairs.of(study)
   var rows = parallel.filled_by(study.colonies.size, at => measure(pairs, study.colonies[..=at]))
 
   // The mean over two colonies' pairs of wings is the squared distance between their averages, plus
@@ -30,11 +30,7 @@ pub fn Distances.of(study: Study) -> Distances {
 // itself included.
 fn measure(pairs: Pairs, colonies: [Colony]) -> List<F64> {
   colony = colonies[colonies.size - 1]
-  var totals = List.filled(colony.end_wing, 0.0)
-  pairs.each_row(colony.first_wing, colony.end_wing, (wing, squares) => {
-    add_to(edit totals[..wing], squares)
-  })
-
+  totals = pairs.totals(colony.first_wing, colony.end_wing)
   var means = colonies.map(other => {
     math.sum(totals[other.first_wing..other.end_wing])
       / F64(colony.wing_count() * other.wing_count())
@@ -42,12 +38,6 @@ fn measure(pairs: Pairs, colonies: [Colony]) -> List<F64> {
 
   means[means.size - 1] *= 2.0  // Its own pairs were only visited in one direction.
   means
-}
-
-simd fn add_to(edit totals: [F64], squares: [F64]) {
-  require totals.size == squares.size
-
-  for i in 0..totals.size { totals[i] += squares[i] }
 }
 
 // Returns the distances among just these colonies, which are numbered anew from 0.

@@ -1,19 +1,10 @@
 import random
 import ./plain
-import ./samples { jittered, plain_wing, rephotographed, shape_of, study_of }
-import ./sheet { Wing }
+import ./samples { jittered, plain_wing, rephotographed, shape_of, study_of_shapes }
 
 // Every call is also checked against the plain version, to the last bit.
 fn typical_of(shapes: [Shape]) -> Shape {
-  wings = List.filled_by(shapes.size, at => Wing {
-    name: at.zero_pad(3),
-    colony: "a",
-    district: "Hills",
-    line: at + 2,
-    shape: shapes[at],
-  })
-
-  typical = typical_shape(study_of(wings))
+  typical = typical_shape(study_of_shapes(shapes))
   expect typical == plain.typical_shape(shapes)
   typical
 }
