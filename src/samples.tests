@@ -111,6 +111,29 @@ pub fn study_of_shapes(shapes: [Shape]) -> Study {
 
 pub fn all_wings(study: Study) -> List<Wing> { List.filled_by(study.size(), at => study.wing(at)) }
 
+// A small study that may have strong, weak or no differences, mistakes, exact ties, wings that are
+// nearly or quite identical, or shapes that have nothing in common.
+pub fn any_study(edit rng: random.Rng) -> Study {
+  marks = plain_wing()[..rng.between(3, 6)]
+  scatter = rng.choice([3.0, 3.0, 3.0, 100.0, 1e-2, 1e-4, 0.0]) else 3.0
+  sites = List.filled_by(rng.between(2, 5), at => Site {
+    name: "{at}",
+    colonies: rng.between(4, 8),
+    wings: rng.between(1, 2),
+    marks: nudged(marks, at % 3, (rng.choice([0.0, 0.0, 2.0, 5.0]) else 0.0) * scatter),
+    colony_scatter: scatter,
+    wing_scatter: scatter,
+  })
+
+  var wings = sample_wings(sites, rng.below(1 << 30))
+  oddness = rng.choice([0.0, 0.0, 0.1, 1.0]) else 0.0
+  for edit wing in wings {
+    if rng.chance(oddness) { wing.shape = shape_of(odd_marks(marks.size, edit rng)) }
+  }
+
+  study_of(wings)
+}
+
 pub fn as_csv(wings: [Wing]) -> Text {
   var text = "wing,colony,district"
   for number in 1..=wings[0].shape.points.size { text.add(",x{number},y{number}") }

@@ -1,0 +1,160 @@
+// Measures every pair of wings in 16-bit numbers, and boils them down to a mean for each pair of
+// colonies, with bounds on how far off it can be. That's enough to settle nearly every question.
+import parallel
+import ./panels { Panel, Squares, Tile, panel_size, tile_size }
+import ./shape { Shape }
+import ./study { Colony, Study }
+
+// The relative error of one operation on F32s, with a little to spare for errors in errors.
+pub const f32_rounding = 6.1e-8
+
+// Row i has the mean squared distance from the wings of colony i to those of each colony up to and
+// including itself. They're the distances of slightly moved wings: colony i's average has moved by
+// at most `moves[i]`. And the mean for i and j is off by at most `slips[i] + slips[j]`.
+pub data Rough { rows: List<List<F32>>, moves: List<F64>, slips: List<F64> }
+
+// A core takes this many colonies at a time, and compares them with a slab of panels at a time.
+const band_size = 8
+const slab_size = 20
+
+// F32 sums have at most this many wings of a colony, and are then added up as F64s.
+const run_size = 32
+
+// Some of a colony's wings, all in one slab.
+type Run { colony: Size, first_wing: Size, count: Size where it <= run_size }
+
+pub fn Rough.of(study: Study, typical: Shape) -> Rough {
+  packed = panels.pack(study, typical)
+  runs = runs_of(study.colonies)
+  band_count = study.colonies.size.ceil_div(band_size)
+
+  // The longest rows go first, so that the cores finish together.
+  var bands = parallel.filled_by(band_count, number => {
+    first = (band_count - 1 - number) * band_size
+    measure(packed, runs, study.colonies[..min(first + band_size, study.colonies.size)], first)
+  })
+
+  var rough = Rough { rows: [], moves: [], slips: [] }
+  while bands.pop() is some(band) { rough.rows.append(band) }
+
+  // A square is at most four times its drops. It's rounded twice for each wing of a run as the rows
+  // are added up, five times as the columns are, and once as the mean is stored.
+  longest = runs.map(run => Size(run.count)).max() else 0
+  slip = F64(panels.roundings_in_a_square + 4 * (2 * longest + 6)) * f32_rounding
+  f64_error = F64(study.junction_count) * 4e-15  // in pairs.stet's distances, as much as in these
+  for colony in study.colonies {
+    var moves = 0.0, drops = 0.0
+    for wing in colony.first_wing..colony.end_wing {
+      moves += packed[wing / panel_size].moves[wing % panel_size]
+      drops += packed[wing / panel_size].drops[wing % panel_size]
+    }
+
+    rough.moves.push(moves / F64(colony.wing_count()) + f64_error)
+    rough.slips.push(slip * drops / F64(colony.wing_count()) + f64_error)
+  }
+
+  rough
+}
+
+fn runs_of(colonies: [Colony]) -> List<Run> {
+  var runs = List<Run>()
+  for at, colony in colonies {
+    var first_wing = colony.first_wing
+    while first_wing < colony.end_wing {
+      slab_end = (first_wing + 1).round_up(slab_size * panel_size)
+      count = min(min(colony.end_wing, slab_end) - first_wing, run_size)
+      runs.push(Run { colony: at, first_wing, count })
+      first_wing += count
+    }
+  }
+
+  runs
+}
+
+// Returns the rows of the colonies from `first` on.
+fn measure(packed: [Panel], all_runs: [Run], colonies: [Colony], first: Size) -> List<List<F32>> {
+  runs = all_runs[..all_runs.partition_point(run => run.colony < colonies.size)]
+  var totals = List.filled(colonies.size - first, List.filled(colonies.size, 0.0))
+  for own in runs[runs.partition_point(run => run.colony < first)..].chunks(band_size + 1) {
+    add_runs(packed, own, runs, first, edit totals)
+  }
+
+  counts = colonies.map(colony => F64(colony.wing_count()))
+  List.filled_by(totals.size, at => means(totals[at][..=first + at], counts[..=first + at]))
+}
+
+simd fn means(totals: [F64], counts: [F64]) -> List<F32> {
+  require totals.size == counts.size > 0
+
+  own = counts[counts.size - 1]
+  List.filled_by(totals.size, other => F32(totals[other] / (own * counts[other])))
+}
+
+// Adds up the squared distances from the wings of each of `own` to those of each of `others`.
+fn add_runs(packed: [Panel], own: [Run], others: [Run], first: Size, edit totals: [List<F64>]) {
+  tiles = tiles_of(packed, own)
+  var sums = List.filled(own.size + 1, [F32(0); panel_size])
+  var by_wing = List.filled(own.size, List.filled(slab_size * panel_size + run_size, F32(0)))
+  var rest = others
+  while rest.size > 0 {
+    start = rest[0].first_wing
+    count = rest.partition_point(run => run.first_wing < start + slab_size * panel_size)
+    end = rest[count - 1].first_wing + rest[count - 1].count
+    for at, panel in packed[start / panel_size..end.ceil_div(panel_size)] {
+      panel.add_squares(tiles, edit sums)
+      move_sums(edit sums, edit by_wing, at * panel_size)
+    }
+
+    for at, run in own {
+      add_by_colony(by_wing[at], rest[..count], edit totals[run.colony - first])
+    }
+
+    rest = rest[count..]
+  }
+}
+
+// Each wing's target is its run. The last tile is filled up with wings whose target is a spare.
+fn tiles_of(packed: [Panel], runs: [Run]) -> List<Tile> {
+  var tiles = List<Tile>()
+  var wings = [Size(0); tile_size]
+  var targets = [Size(runs.size); tile_size]
+  var row = 0
+  for at, run in runs {
+    for wing in run.first_wing..run.first_wing + run.count {
+      (wings[row], targets[row], row) = (wing, at, row + 1)
+      if row == tile_size {
+        tiles.push(Tile.of(packed, wings, targets))
+        (targets, row) = ([Size(runs.size); tile_size], 0)
+      }
+    }
+  }
+
+  if row > 0 { tiles.push(Tile.of(packed, wings, targets)) }
+  tiles
+}
+
+simd fn move_sums(edit sums: [Squares], edit by_wing: [List<F32>], start: Size) {
+  for at, edit row in by_wing {
+    edit out = row[start..][..panel_size]
+    edit sum = sums[at]
+    for k in 0..panel_size { (out[k], sum[k]) = (sum[k], 0.0) }
+  }
+}
+
+// `sums` has a number for each wing of a slab, and `runs` are the slab's.
+simd fn add_by_colony(sums: [F32], runs: [Run], edit totals: [F64]) {
+  require runs.size > 0
+
+  for run in runs {
+    (from, count) = (sums[run.first_wing - runs[0].first_wing..][..run_size], u32(run.count))
+    var kept = [F32(0); run_size], sixteen = [F32(0); 16], eight = [F32(0); 8], four = [F32(0); 4]
+    for k in 0..run_size {
+      kept[k] = if u32(k) < count { from[k] } else { 0.0 }
+    }
+
+    for k in 0..16 { sixteen[k] = kept[k] + kept[k + 16] }
+    for k in 0..8 { eight[k] = sixteen[k] + sixteen[k + 8] }
+    for k in 0..4 { four[k] = eight[k] + eight[k + 4] }
+    totals[run.colony] += (four[0] + four[2]) + (four[1] + four[3])
+  }
+}

@@ -1,0 +1,47 @@
+import random
+import ./samples { all_shapes, any_study }
+import ./typical { typical_shape }
+
+// Returns the largest error, as a share of the mean that it's in.
+fn check_bounds(study: Study) -> F64 {
+  (rough, shapes) = (Rough.of(study, typical_shape(study)), all_shapes(study))
+  expect rough.rows.size == study.colonies.size
+  var worst = 0.0
+  for i, row in rough.rows {
+    expect row.size == i + 1
+    for j, found in row {
+      (a, b) = (study.colonies[i], study.colonies[j])
+      var plain = 0.0
+      for one in shapes[a.first_wing..a.end_wing] {
+        for other in shapes[b.first_wing..b.end_wing] { plain += one.squared_distance(other) }
+      }
+
+      plain /= F64(a.wing_count() * b.wing_count())
+
+      // A mean move bounds the root of the mean square only if each colony has one wing.
+      moved = (rough.moves[i] + rough.moves[j]) * F64(max(a.wing_count(), b.wing_count())).sqrt()
+      error = (found - plain).abs()
+      expect error <= (2.0 * plain.sqrt() + moved) * moved + rough.slips[i] + rough.slips[j]
+      if i != j { worst = max(worst, error / plain) }
+    }
+  }
+
+  worst
+}
+
+test "the means are within their bounds of the plain ones" (seed: u32) {
+  var rng = random.new(seed)
+  _ = check_bounds(any_study(edit rng))
+}
+
+test "real wings are measured to four digits, across panels, runs and bands" {
+  site = samples.Site { name: "A", colonies: 10, wings: 3 }
+  sites = [site, samples.Site { name: "B", colonies: 2, wings: each(1, 32, 35) }]
+  expect check_bounds(samples.study_of(samples.sample_wings(sites, 1))) < 1e-4
+}
+
+test "and across slabs" {
+  set_time_limit(120s)
+  site = samples.Site { name: "A", colonies: 28, wings: 35, marks: samples.plain_wing()[2..5] }
+  expect check_bounds(samples.study_of(samples.sample_wings([site], 1))) < 1e-4
+}
