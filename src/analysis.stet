@@ -6,7 +6,7 @@ import ./repeats
 import ./shape { Shape }
 import ./shuffles { Plan }
 import ./study { Study }
-import ./survey { Distances }
+import ./survey { Survey }
 import ./typical { typical_shape }
 import ./verdicts { Comparison, Verdicts }
 
@@ -17,7 +17,7 @@ pub data Analysis {
   typical: Shape,
   flags: List<Flag>,
   study: Study,
-  distances: Distances,
+  spreads: List<Text?>,  // The typical distance between its colonies, for each district.
   verdicts: Verdicts?,
   colony_averages: List<Average>,
   differing: List<List<Size>> = [],  // The junctions that differ, for each of the comparisons.
@@ -27,15 +27,16 @@ pub fn Analysis.of(take sampled: Study, plan: Plan, skip_flagged: Bool) -> Analy
   typical = typical_shape(sampled)
   flags = mistakes.find(sampled, typical, repeats.find(sampled))
   study = if skip_flagged { sampled.without(wings_of(flags)) } else { sampled }
-  distances = Distances.of(study)
-  outcome = verdicts.judge(study.districts, distances, plan)
+  survey = Survey.of(study, typical)
+  spreads = parallel.filled_by(study.districts.size, district => survey.spread(district))
+  outcome = verdicts.judge(study.districts, survey, plan)
   colony_averages = junctions.colony_averages(study, typical)
   var analysis = Analysis {
     sampled,
     typical,
     flags,
     study,
-    distances,
+    spreads,
     verdicts: outcome,
     colony_averages,
   }

@@ -5,12 +5,11 @@ import ./analysis { Analysis }
 import ./mistakes { Mistake }
 import ./shuffles { Chance }
 import ./study { Study }
-import ./survey { Distances }
 import ./verdicts { Verdict, Verdicts }
 
 pub fn text(analysis: Analysis) -> Text {
   sections: List<Text> = [
-    overview(analysis.study, analysis.distances),
+    overview(analysis.study, analysis.spreads),
     unjudged(analysis.study),
     comparisons(analysis),
     flags(analysis),
@@ -18,10 +17,10 @@ pub fn text(analysis: Analysis) -> Text {
   sections.filter(section => not section.is_empty()).join("\n")
 }
 
-fn overview(study: Study, distances: Distances) -> Text {
+fn overview(study: Study, spreads: [Text?]) -> Text {
   var rows: List<List<Text>> = [["District", "Colonies", "Wings", "Distance between its colonies"]]
-  for district in study.districts {
-    spread = distances.among(district.colonies).typical().map(it => it.to_fixed(4)) else "-"
+  for at, district in study.districts {
+    spread = spreads[at] else "-"
     rows.push([district.name, "{district.colonies.size}", "{study.wing_count(district)}", spread])
   }
 
@@ -55,7 +54,7 @@ fn comparisons(analysis: Analysis) -> Text {
     rows.push([
       first,
       second,
-      pair.gap.to_fixed(4),
+      pair.gap,
       decimal(pair.chance),
       verdict(pair.verdict, analysis.differing[at]),
     ])

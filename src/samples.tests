@@ -3,6 +3,8 @@ import random
 import ./shape { Point, Shape }
 import ./sheet { Sheet, Wing }
 import ./study { Study }
+import ./survey { Survey }
+import ./typical { typical_shape }
 
 // Nineteen junctions, in pixels, laid out roughly as on a honey bee's forewing.
 const junctions = [
@@ -108,6 +110,8 @@ pub fn study_of_shapes(shapes: [Shape]) -> Study {
     shape: shapes[at],
   }))
 }
+
+pub fn survey_of(study: Study) -> Survey { Survey.of(study, typical_shape(study)) }
 
 pub fn all_wings(study: Study) -> List<Wing> { List.filled_by(study.size(), at => study.wing(at)) }
 

@@ -113,6 +113,24 @@ pub fn Study.without(self, skipped: Set<Size>) -> Study {
   rest
 }
 
+// Returns a study of just these districts.
+pub fn Study.only(self, chosen: [Size]) -> Study {
+  var part = Study { junction_count: @junction_count, sheets: @sheets }
+  for at in chosen {
+    var district = District { name: @districts[at].name, colonies: [] }
+    for colony in @districts[at].colonies {
+      first_wing = part.slots.size
+      part.slots.extend(@slots[@colonies[colony].first_wing..@colonies[colony].end_wing])
+      district.colonies.push(part.colonies.size)
+      part.colonies.push(Colony { first_wing, end_wing: part.slots.size })
+    }
+
+    part.districts.push(district)
+  }
+
+  part
+}
+
 pub fn Colony.wing_count(self) -> Int { @end_wing - @first_wing }
 
 // Returns the number of wings.

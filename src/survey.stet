@@ -5,7 +5,33 @@
 import math
 import parallel
 import ./pairs { Pairs }
+import ./range
+import ./rough { Rough }
+import ./scatter { Scatter }
+import ./shape { Shape }
 import ./study { Colony, Study }
+
+// Every pair is measured roughly. Where that leaves an answer in doubt, the districts that it's
+// about are measured again in full precision, so each answer is the one that full precision gives.
+pub data Survey { study: Study, rough: Rough }
+
+pub fn Survey.of(take study: Study, typical: Shape) -> Survey {
+  rough = Rough.of(study, typical)
+  Survey { study, rough }
+}
+
+// `chosen` are positions in the list of districts, in order.
+pub fn Survey.scatter(self, chosen: [Size]) -> Scatter {
+  Scatter.of(@rough, @study.districts, chosen)
+}
+
+pub fn Survey.exact(self, chosen: [Size]) -> Distances { Distances.of(@study.only(chosen)) }
+
+// Returns the typical distance between a district's colonies, as it's shown, if it has two.
+pub fn Survey.spread(self, district: Size) -> Text? {
+  if @study.districts[district].colonies.size < 2 { return none }
+  @scatter([district]).typical().shown() else range.shown(try @exact([district]).typical())
+}
 
 // Squared distances between colonies. Row i has those from colony i to each colony before it.
 pub data Distances { rows: List<List<F64>> }

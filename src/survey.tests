@@ -50,3 +50,14 @@ test "some of the colonies, and their typical distance" {
   expect distances.typical() == 2.0
   expect distances.among([1]).typical() is none
 }
+
+test "some districts, measured alone, have the very same distances" (seed: u32) {
+  var rng = random.new(seed)
+  study = samples.any_study(edit rng)
+  (survey, whole) = (samples.survey_of(study), Distances.of(study))
+  last = study.districts.size - 1
+  expect survey.exact([0, last])
+    == whole.among(study.districts[0].colonies + study.districts[last].colonies)
+  expect survey.spread(last)
+    == whole.among(study.districts[last].colonies).typical().map(it => it.to_fixed(4))
+}

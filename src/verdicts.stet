@@ -1,9 +1,11 @@
 // Decides which districts get a verdict, and what it is.
 import parallel
 import ./contrast
+import ./gaps { Center }
+import ./range
 import ./shuffles { Chance, Plan }
 import ./study { District }
-import ./survey { Distances }
+import ./survey { Distances, Survey }
 
 pub const min_colonies = 5
 
@@ -14,9 +16,9 @@ pub table Verdict     | words: Str {
   needs_shuffles      | "can't tell: too few --shuffles for so many pairs"
 }
 
-// `first` and `second` are positions in the list of districts. The chance allows for the number of
-// pairs that were compared.
-pub data Comparison { first: Size, second: Size, gap: F64, chance: Chance, verdict: Verdict }
+// `first` and `second` are positions in the list of districts. `gap` is as it's shown. The chance
+// allows for the number of pairs that were compared.
+pub data Comparison { first: Size, second: Size, gap: Text, chance: Chance, verdict: Verdict }
 
 // `overall` is the chance for the `judged` districts taken together.
 pub data Verdicts { judged: List<Size>, overall: Chance, comparisons: List<Comparison> }
@@ -27,7 +29,7 @@ pub fn has_enough_colonies(district: District) -> Bool { district.colonies.size 
 pub fn is_beyond_chance(chance: Chance) -> Bool { 20 * chance.ways <= chance.out_of }
 
 // Returns none unless at least two districts have enough colonies.
-pub fn judge(districts: [District], distances: Distances, plan: Plan) -> Verdicts? {
+pub fn judge(districts: [District], survey: Survey, plan: Plan) -> Verdicts? {
   // A district with too few colonies is in no verdict, and any two others have one.
   claim if result is some(verdicts) {
     every at in verdicts.judged { districts[at].colonies.size >= 5 }
@@ -59,6 +61,11 @@ pub fn judge(districts: [District], distances: Distances, plan: Plan) -> Verdict
   pairs = pairs_of(judged)
   if pairs.is_empty() { return none }
 
+  distances = Distances.of(survey.study)
+  centers = parallel.map(districts, district => {
+    if has_enough_colonies(district) { Center.of(survey.study, district) } else { none }
+  })
+
   overall = chance_among(districts, judged, distances, plan)
   chances = if pairs.size == 1 {
     [overall]
@@ -74,11 +81,14 @@ pub fn judge(districts: [District], distances: Distances, plan: Plan) -> Verdict
     (first, second) = pairs[at]
     (a, b) = (districts[first].colonies, districts[second].colonies)
     verdict = verdict_for(chances[at], a.size, b.size, open_pairs)
-    Comparison { first, second, gap: contrast.gap(distances, a, b), chance: chances[at], verdict }
+    gap = shown_gap(centers[first], centers[second]) else range.shown(contrast.gap(distances, a, b))
+    Comparison { first, second, gap, chance: chances[at], verdict }
   })
 
   Verdicts { judged, overall, comparisons }
 }
+
+fn shown_gap(first: Center?, second: Center?) -> Text? { (try first).gap(try second).shown() }
 
 fn judged_districts(districts: [District]) -> List<Size> {
   claim every at in result { at < districts.size and has_enough_colonies(districts[at]) }

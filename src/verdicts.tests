@@ -3,7 +3,7 @@ import ./sheet { Wing }
 
 fn verdicts_of(wings: [Wing], shuffles: Int = 999) -> Verdicts? {
   study = study_of(wings)
-  judge(study.districts, Distances.of(study), Plan { shuffles, seed: 1 })
+  judge(study.districts, samples.survey_of(study), Plan { shuffles, seed: 1 })
 }
 
 fn comparisons(wings: [Wing], shuffles: Int = 999) -> List<Comparison> {
