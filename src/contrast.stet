@@ -10,6 +10,34 @@ import ./survey { Distances }
 const rounding = 1e-12
 
 // The colonies are listed a district at a time, and `colony_counts` says how many each has.
+// Returns how many of the shuffles with these numbers score as high as the true labels.
+pub fn count_reaching(
+  distances: Distances,
+  colony_counts: [Size],
+  plan: Plan,
+  numbers: [u32],
+) -> Size {
+  require colony_counts.all(count => count >= 2), colony_counts.sum() == distances.rows.size
+
+  labels = shuffles.true_labels(colony_counts)
+  total = distances.total() / F64(labels.size)
+  observed = scores(distances, total, colony_counts, shuffles.unshuffled(labels))[0]
+  shuffles.count_reaching(
+    labels,
+    plan,
+    numbers,
+    observed,
+    batch => scores(distances, total, colony_counts, batch),
+  )
+}
+
+// Returns what each district's sum of squares counts for in the noise.
+pub fn weights(colony_counts: [Size]) -> List<F64> {
+  total = F64(colony_counts.sum())
+  colony_counts.map(count => (1.0 - F64(count) / total) / (F64(count) - 1.0))
+}
+
+// The pairs' chances still come from here.
 pub fn chance(distances: Distances, colony_counts: [Size], plan: Plan) -> Chance {
   require colony_counts.all(count => count >= 2), colony_counts.sum() == distances.rows.size
 
@@ -25,11 +53,17 @@ pub fn chance(distances: Distances, colony_counts: [Size], plan: Plan) -> Chance
 }
 
 // `total` is the sum of the squared distances from each colony to the average of them all.
-simd fn scores(distances: Distances, total: F64, colony_counts: [Size], batch: [Labels]) -> Scores {
+pub simd fn scores(
+  distances: Distances,
+  total: F64,
+  colony_counts: [Size],
+  batch: [Labels],
+) -> Scores {
   var between = [total; lanes], noise = [0.0; lanes]
+  own_weights = weights(colony_counts)
   for district, sums in sums_within(distances, colony_counts.size, batch) {
     count = F64(colony_counts[district])
-    weight = (1.0 - count / F64(batch.size)) / (count - 1.0)
+    weight = own_weights[district]
     for k in 0..lanes {
       within = sums[k] / count
       between[k] -= within

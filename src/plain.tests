@@ -1,6 +1,10 @@
 // The slow, plain version of each stage that has been tuned. The tests compare the two.
+import random
+import ./contrast
 import ./medians { median }
 import ./shape { Point, Shape }
+import ./shuffles { Chance, Labels, Plan, Scores, lanes }
+import ./survey { Distances }
 
 pub fn typical_shape(shapes: [Shape]) -> Shape {
   require shapes.size > 0
@@ -37,4 +41,36 @@ fn median_points(overlays: [Shape]) -> List<Point> {
     x: median(overlays.map(overlay => overlay.points[junction].x)),
     y: median(overlays.map(overlay => overlay.points[junction].y)),
   })
+}
+
+pub fn chance(distances: Distances, colony_counts: [Size], plan: Plan) -> Chance {
+  labels = shuffles.true_labels(colony_counts)
+  total = distances.total() / F64(labels.size)
+  observed = contrast.scores(distances, total, colony_counts, shuffles.unshuffled(labels))[0]
+  chances(
+    labels,
+    plan,
+    [observed],
+    batch => contrast.scores(distances, total, colony_counts, batch),
+  )[0]
+}
+
+// Returns, for each observed score, the chance that shuffled labels score as high.
+pub fn chances(
+  labels: [Size],
+  plan: Plan,
+  observed: [F64],
+  score: fn([Labels]) -> Scores,
+) -> List<Chance> {
+  var reached = List.filled(observed.size, 0)
+  for number in 0..plan.shuffles.ceil_div(lanes) {
+    var rng = random.stream(plan.seed, number)
+    scores = score(shuffles.shuffled(labels, edit rng))
+    wanted = min(lanes, plan.shuffles - number * lanes)
+    for i, bar in observed {
+      reached[i] += scores[..wanted].count(each => each >= bar * (1.0 - 1e-9))
+    }
+  }
+
+  reached.map(count => Chance { ways: count + 1, out_of: plan.shuffles + 1 })
 }

@@ -20,3 +20,13 @@ test "for real wings, that range is narrow" {
   found = survey.scatter([0]).typical()
   expect found.high - found.low < 2e-4 * found.low
 }
+
+test "the true labels' score is in its range" (seed: u32) {
+  var rng = random.new(seed)
+  survey = survey_of(any_study(edit rng))
+  chosen: List<Size> = List.filled_by(survey.study.districts.size, at => at)
+  (scatter, exact) = (survey.scatter(chosen), survey.exact(chosen))
+  batch = shuffles.unshuffled(shuffles.true_labels(scatter.counts))
+  score = contrast.scores(exact, exact.total() / F64(batch.size), scatter.counts, batch)[0]
+  expect scatter.observed().low <= score <= scatter.observed().high
+}

@@ -19,7 +19,7 @@ pub type Scores = [F64; lanes]
 pub data Chance { ways: Size, out_of: Size }
 
 // Scores that are equal on paper can differ in their last digits, and a tie has to count.
-const tie_margin = 1e-9
+pub const tie_margin = 1e-9
 
 // Returns the true labels of colonies that are listed a district at a time.
 pub fn true_labels(colony_counts: [Size]) -> List<Size> {
@@ -106,6 +106,40 @@ pub fn chances(
   )
 
   reached.map(count => Chance { ways: count + 1, out_of: plan.shuffles + 1 })
+}
+
+// Returns how many of the shuffles with these numbers score at least `observed`. Shuffle n is in
+// lane n % 16 of batch n / 16. Each batch has its own stream, so the number of cores can't change
+// it.
+pub fn count_reaching(
+  labels: [Size],
+  plan: Plan,
+  numbers: [u32],
+  observed: F64,
+  score: pure fn([Labels]) -> Scores,
+) -> Size {
+  counts = parallel.map(numbers.chunks(lanes).list(), chosen => {
+    score(gathered(labels, plan, chosen))[..chosen.size].count(each => reaches(each, observed))
+  })
+
+  counts.sum()
+}
+
+// Returns a batch that has these shuffles in its first lanes.
+fn gathered(labels: [Size], plan: Plan, numbers: [u32]) -> List<Labels> {
+  require numbers.size <= lanes
+
+  var batch = unshuffled(labels), source = List<Labels>()
+  for lane, number in numbers {
+    if lane == 0 or numbers[lane - 1] / lanes != number / lanes {
+      var rng = random.stream(plan.seed, number / lanes)
+      source = shuffled(labels, edit rng)
+    }
+
+    for colony, edit row in batch { row[lane] = source[colony][number % lanes] }
+  }
+
+  batch
 }
 
 fn reaches(score: F64, observed: F64) -> Bool {

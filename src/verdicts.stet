@@ -2,6 +2,7 @@
 import parallel
 import ./contrast
 import ./gaps { Center }
+import ./overall as overall_test
 import ./range
 import ./shuffles { Chance, Plan }
 import ./study { District }
@@ -66,7 +67,7 @@ pub fn judge(districts: [District], survey: Survey, plan: Plan) -> Verdicts? {
     if has_enough_colonies(district) { Center.of(survey.study, district) } else { none }
   })
 
-  overall = chance_among(districts, judged, distances, plan)
+  overall = overall_test.chance(survey, judged, plan)
   chances = if pairs.size == 1 {
     [overall]
   } else {

@@ -1,0 +1,151 @@
+// The chance for several districts taken together.
+import hint
+import math
+import parallel
+import ./contrast
+import ./deck { Deck, deck_size, hands, shuffle_number }
+import ./range { Range }
+import ./rough { f32_rounding }
+import ./scatter { Cloud, Margin }
+import ./shuffles { Chance, Plan, lanes }
+import ./survey { Survey }
+import ./tally { Tally, bar_for, most_doubts }
+
+// Colonies are added up this many numbers at a time, which is all of them for 19 junctions.
+const row_size = 48
+
+// This many shuffles are added up together, whose sums fit in the fastest cache.
+const hands_at_once = 4
+
+type Row = [F32; row_size]
+
+// A colony's numbers are its square and then its coordinates, with one row of them in each slice.
+type Points { slices: List<List<Row>>, counts: List<Size>, weights: List<F64>, margin: Margin }
+
+// What a shuffle's districts come to: each one's sum of squares, and its sum's squared length.
+type Sums { squares: F64 = 0.0, length: F64 = 0.0 }
+
+pub fn chance(survey: Survey, chosen: [Size], plan: Plan) -> Chance {
+  scatter = survey.scatter(chosen)
+  (points, bar) = (Points.of(scatter.cloud(), scatter.counts), bar_for(scatter.observed()))
+  labels = shuffles.true_labels(scatter.counts).map(label => u32(label))
+
+  var tally = Tally {}
+  for first in 0..plan.shuffles by most_doubts {
+    end = min(first + most_doubts, plan.shuffles)
+    parts = parallel.filled_by((end - first).ceil_div(deck_size), at => {
+      points.tally(labels, first / deck_size + at, bar, plan)
+    })
+
+    for part in parts { tally.add(part) }
+    if end == plan.shuffles or tally.doubts.size > most_doubts {
+      tally.settle(
+        doubts => contrast.count_reaching(survey.exact(chosen), scatter.counts, plan, doubts)
+      )
+    }
+  }
+
+  tally.least_chance(plan)
+}
+
+fn Points.of(cloud: Cloud, counts: [Size]) -> Points {
+  size = cloud.squares.size
+  var slices =
+    List.filled((cloud.columns.size + 1).ceil_div(row_size), List.filled(size, [F32(0); row_size]))
+  for colony, square in cloud.squares {
+    slices[0][colony][0] = F32(square)
+    for at, column in cloud.columns {
+      slices[(at + 1) / row_size][colony][(at + 1) % row_size] = F32(column[colony])
+    }
+  }
+
+  // A number is rounded once as it's stored, and once for each colony that's added after it.
+  rounding = 2.0 * f32_rounding * F64(counts.max() else 0)
+  margin = Margin {
+    ..cloud.margin,
+    root: cloud.margin.root
+      + rounding * math.sum_of(cloud.columns, column => math.dot(column, column)).sqrt(),
+    spread: cloud.margin.spread + rounding * math.sum_of(cloud.squares, square => square.abs()),
+  }
+
+  Points { slices, counts, weights: contrast.weights(counts), margin }
+}
+
+fn Points.tally(self, labels: [u32], number: Size, bar: Range, plan: Plan) -> Tally {
+  var deck = Deck(labels, plan.seed, number), tally = Tally {}
+  var totals = List.filled(@counts.size, [[F32(0); row_size]; hands_at_once])
+  var sums = List.filled(@counts.size, [Sums {}; hands_at_once])
+  for turn in 0..lanes {
+    deck.shuffle()
+    for first_hand in 0..hands by hands_at_once {
+      if shuffle_number(number, turn, first_hand) >= plan.shuffles { break }
+      sums.fill([Sums {}; hands_at_once])
+      for at, slice in @slices {
+        add_up(slice, deck.labels, first_hand, edit totals)
+        move_totals(edit totals, at == 0, edit sums)
+      }
+
+      for hand in 0..hands_at_once {
+        shuffle = shuffle_number(number, turn, first_hand + hand)
+        if shuffle < plan.shuffles { tally.count(shuffle, @score(sums, hand), bar) }
+      }
+    }
+  }
+
+  tally
+}
+
+simd fn add_up(rows: [Row], labels: [u32], first_hand: Size, edit totals: [[Row; hands_at_once]]) {
+  require labels.size == rows.size * hands, first_hand + hands_at_once <= hands
+
+  hint.no_inline()
+  for colony, row in rows {
+    var own = [F32(0); row_size]
+    for k in 0..row_size { own[k] = row[k] }
+    for hand in 0..hands_at_once {
+      edit total = totals[labels[colony * hands + first_hand + hand]][hand]
+      for k in 0..row_size { total[k] += own[k] }
+    }
+  }
+}
+
+// Leaves zeros in `totals`.
+simd fn move_totals(
+  edit totals: [[Row; hands_at_once]],
+  has_squares: Bool,
+  edit sums: [[Sums; hands_at_once]],
+) {
+  require totals.size == sums.size
+
+  for district, edit rows in totals {
+    for hand, edit row in rows {
+      var wide = [0.0; row_size], eight = [0.0; 8], four = [0.0; 4]
+      for k in 0..row_size {
+        wide[k] = if k == 0 and has_squares { 0.0 } else { row[k] }
+      }
+
+      for part in 0..row_size / 8 {
+        for k in 0..8 {
+          eight[k] = wide[8 * part + k].mul_add(wide[8 * part + k], eight[k])
+        }
+      }
+
+      for k in 0..4 { four[k] = eight[k] + eight[k + 4] }
+      sums[district][hand].length += (four[0] + four[2]) + (four[1] + four[3])
+      if has_squares { sums[district][hand].squares = row[0] }
+      row = [0.0; row_size]
+    }
+  }
+}
+
+fn Points.score(self, sums: [[Sums; hands_at_once]], hand: Size) -> Range {
+  var between = 0.0, noise = 0.0, heaviest = 0.0
+  for district, own in sums {
+    part = own[hand].length / F64(@counts[district])
+    between += part
+    noise += @weights[district] * (own[hand].squares - part)
+    heaviest = max(heaviest, @weights[district])
+  }
+
+  @margin.score(between, noise, heaviest)
+}
