@@ -7,7 +7,7 @@ import ./shuffles { Chance, Labels, Plan, Scores, lanes }
 import ./survey { Distances }
 
 // A sum of squares this small is rounding. On a photograph it's about a thousandth of a pixel.
-const rounding = 1e-12
+pub const rounding = 1e-12
 
 // The colonies are listed a district at a time, and `colony_counts` says how many each has.
 // Returns how many of the shuffles with these numbers score as high as the true labels.

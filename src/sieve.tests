@@ -1,0 +1,46 @@
+import random
+import ./contrast
+import ./samples { Site, any_study, plain_wing, sample_wings, study_of, survey_of }
+import ./shuffles { lanes }
+import ./study { Study }
+
+// Returns the widest range of a batch of shuffles.
+fn check_ranges(study: Study, edit rng: random.Rng) -> F64 {
+  survey = survey_of(study)
+  (scatter, exact) = (survey.scatter([0, 1]), survey.exact([0, 1]))
+  batch = shuffles.shuffled(shuffles.true_labels(scatter.counts), edit rng)
+  scores = contrast.scores(exact, exact.total() / F64(batch.size), scatter.counts, batch)
+
+  // Each vector has one of the shuffles, in a lane of its own.
+  var levels = List.filled(batch.size, [[u16(0); width]; vectors])
+  for colony, labels in batch {
+    for lane in 0..lanes { levels[colony][lane % vectors][2 * lane] = u16(labels[lane]) }
+  }
+
+  sieve = Sieve.of(scatter.cloud(), scatter.counts[0])
+  var picks = List.filled(group_count(batch.size), levels[0])
+  var lengths = [[F32(0); width]; vectors], highest = Highest {}, widest = 0.0
+  find_picks(levels, 0, edit picks)
+  sieve.add_lengths(picks, edit lengths)
+  sieve.raise(picks, lengths, 0.0, edit highest)
+  for lane, score in scores {
+    (v, k) = (lane % vectors, 2 * lane)
+    expect highest.low[v][k] <= score <= highest.high[v][k]
+    expect score == 0.0 or lengths[v][k] >= sieve.quiet_length(score)
+    widest = max(widest, highest.high[v][k] - highest.low[v][k])
+  }
+
+  widest
+}
+
+test "each shuffle's score is in its range, and isn't passed over" (seed: u32) {
+  var rng = random.new(seed)
+  _ = check_ranges(any_study(edit rng), edit rng)
+}
+
+test "for real wings the ranges are narrow, in one chunk or two" {
+  var rng = random.new(1)
+  site = Site { name: "A", colonies: each(11, 100), wings: 1, marks: plain_wing()[2..7] }
+  study = study_of(sample_wings([site, Site { ..site, name: "B", colonies: 63 }], 1))
+  expect check_ranges(study, edit rng) < 0.15
+}
