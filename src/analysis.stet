@@ -8,7 +8,7 @@ import ./shuffles { Plan }
 import ./study { Study }
 import ./survey { Survey }
 import ./typical { typical_shape }
-import ./verdicts { Comparison, Verdicts }
+import ./verdicts { Verdicts }
 
 // `flags` are about the `sampled` wings. All the rest is about `study`, which is the same unless
 // flagged wings were skipped.
@@ -20,7 +20,6 @@ pub data Analysis {
   spreads: List<Text?>,  // The typical distance between its colonies, for each district.
   verdicts: Verdicts?,
   colony_averages: List<Average>,
-  differing: List<List<Size>> = [],  // The junctions that differ, for each of the comparisons.
 }
 
 pub fn Analysis.of(take sampled: Study, plan: Plan, skip_flagged: Bool) -> Analysis {
@@ -29,30 +28,9 @@ pub fn Analysis.of(take sampled: Study, plan: Plan, skip_flagged: Bool) -> Analy
   study = if skip_flagged { sampled.without(wings_of(flags)) } else { sampled }
   survey = Survey.of(study, typical)
   spreads = parallel.filled_by(study.districts.size, district => survey.spread(district))
-  outcome = verdicts.judge(study.districts, survey, plan)
   colony_averages = junctions.colony_averages(study, typical)
-  var analysis = Analysis {
-    sampled,
-    typical,
-    flags,
-    study,
-    spreads,
-    verdicts: outcome,
-    colony_averages,
-  }
-
-  if analysis.verdicts is some(found) {
-    analysis.differing =
-      parallel.map(found.comparisons, pair => analysis.differing_junctions(pair, plan))
-  }
-
-  analysis
-}
-
-// Junctions are only singled out where the wings differ as a whole.
-fn Analysis.differing_junctions(self, pair: Comparison, plan: Plan) -> List<Size> {
-  if pair.verdict != :differ { return [] }
-  junctions.differing(@averages_in(pair.first), @averages_in(pair.second), plan)
+  outcome = verdicts.judge(study.districts, survey, colony_averages, plan)
+  Analysis { sampled, typical, flags, study, spreads, verdicts: outcome, colony_averages }
 }
 
 // Returns the average wing of each of a district's colonies.

@@ -3,7 +3,7 @@
 // The score is PERMANOVA's, in the form for groups of unequal spread (Anderson and others, 2017).
 // With two districts it's Welch's. The usual pooled form would take a small district whose colonies
 // merely vary more, such as one with a single wing from each, for a district of another shape.
-import ./shuffles { Chance, Labels, Plan, Scores, lanes }
+import ./shuffles { Labels, Plan, Scores, lanes }
 import ./survey { Distances }
 
 // A sum of squares this small is rounding. On a photograph it's about a thousandth of a pixel.
@@ -35,21 +35,6 @@ pub fn count_reaching(
 pub fn weights(colony_counts: [Size]) -> List<F64> {
   total = F64(colony_counts.sum())
   colony_counts.map(count => (1.0 - F64(count) / total) / (F64(count) - 1.0))
-}
-
-// The pairs' chances still come from here.
-pub fn chance(distances: Distances, colony_counts: [Size], plan: Plan) -> Chance {
-  require colony_counts.all(count => count >= 2), colony_counts.sum() == distances.rows.size
-
-  labels = shuffles.true_labels(colony_counts)
-  total = distances.total() / F64(labels.size)
-  observed = scores(distances, total, colony_counts, shuffles.unshuffled(labels))[0]
-  shuffles.chances(
-    labels,
-    plan,
-    [observed],
-    batch => scores(distances, total, colony_counts, batch),
-  )[0]
 }
 
 // `total` is the sum of the squared distances from each colony to the average of them all.

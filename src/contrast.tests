@@ -1,5 +1,6 @@
 import math
 import random
+import ./shuffles { Chance }
 
 const plan = Plan { shuffles: 9999, seed: 1 }
 
@@ -22,6 +23,12 @@ fn plain_score(groups: [List<F64>]) -> F64 {
   }
 
   between / noise
+}
+
+fn chance(distances: Distances, counts: [Size], own: Plan) -> Chance {
+  reached =
+    count_reaching(distances, counts, own, List.filled_by(own.shuffles, number => u32(number)))
+  Chance { ways: reached + 1, out_of: own.shuffles + 1 }
 }
 
 fn share(chance: Chance) -> F64 { F64(chance.ways) / F64(chance.out_of) }

@@ -2,10 +2,10 @@
 import math
 import parallel
 import ./contrast
+import ./scatter { Cloud, Margin }
 import ./shape { Point, Shape, mean, origin }
 import ./shuffles { Labels, Plan, Scores, lanes }
 import ./study { Study }
-import ./verdicts { is_beyond_chance }
 
 // Laying wings over each other passes a little of one junction's shift on to all of the others, and
 // a large study would find that too. So a junction has to shift by this share of the largest shift.
@@ -43,55 +43,82 @@ pub fn colony_averages(study: Study, typical: Shape) -> List<Average> {
 }
 
 pub fn average(wings: [Average]) -> Average {
-  List.filled_by(wings[0].size, junction => mean(wings.map(wing => wing[junction])))
+  var totals = List.filled(wings[0].size, origin)
+  for wing in wings {
+    for junction, edit total in totals { total = total.plus(wing[junction]) }
+  }
+
+  totals.map(total => total.scaled(1.0 / F64(wings.size)))
 }
 
-// Takes the colony averages of two districts, and returns the junctions that differ, in order.
+// The junctions of two districts' colony averages. `observed` has the true labels' score at each.
 //
 // A junction has to beat the highest score of any junction in a shuffle, which allows for how many
 // junctions there are (the method of Westfall and Young).
-pub fn differing(first: [Average], second: [Average], plan: Plan) -> List<Size> {
+pub type Junctions {
+  labels: List<Size>,
+  first_count: Size,
+  spots: List<Spot>,
+  shifts: List<F64>,
+  pub readonly observed: List<F64>,
+}
+
+pub fn Junctions.of(first: [Average], second: [Average]) -> Junctions {
   require first.size >= 2, second.size >= 2
 
   labels = shuffles.true_labels([first.size, second.size])
-  colonies = first + second
-  clouds =
-    List.filled_by(first[0].size, junction => Cloud.of(colonies.map(colony => colony[junction])))
+  spots = List.filled_by(first[0].size, junction => {
+    Spot.of(first.map(colony => colony[junction]) + second.map(colony => colony[junction]))
+  })
+
   true_batch = shuffles.unshuffled(labels)
   observed =
-    List.filled_by(clouds.size, at => highest_scores(clouds[at..=at], first.size, true_batch)[0])
-  chances =
-    shuffles.chances(labels, plan, observed, batch => highest_scores(clouds, first.size, batch))
-
+    List.filled_by(spots.size, at => highest_scores(spots[at..=at], first.size, true_batch)[0])
   (from, to) = (average(first), average(second))
-  var found = List<(Size, F64)>()
-  for junction, chance in chances {
-    if is_beyond_chance(chance) {
-      found.push((junction, to[junction].minus(from[junction]).length()))
-    }
-  }
+  shifts = List.filled_by(spots.size, junction => to[junction].minus(from[junction]).length())
+  Junctions { labels, first_count: first.size, spots, shifts, observed }
+}
 
-  largest = found.map(((_, shift)) => shift).max() else return []
-  found.filter(((_, shift)) => shift >= least_share * largest).map(((junction, _)) => junction)
+pub fn Junctions.cloud(self, junction: Size) -> Cloud {
+  offsets = @spots[junction].offsets
+  squares = offsets.map(offset => offset.squared_length())
+  columns: List<List<F64>> = [offsets.map(offset => offset.x), offsets.map(offset => offset.y)]
+  Cloud { columns, margin: Margin.of_rounding(squares), squares }
+}
+
+// Returns the highest score of any junction, in each shuffle of a batch.
+pub fn Junctions.scores(self, batch: [Labels]) -> Scores {
+  highest_scores(@spots, @first_count, batch)
+}
+
+// Returns how many of the shuffles with these numbers score as high as a junction does.
+pub fn Junctions.count_reaching(self, junction: Size, plan: Plan, numbers: [u32]) -> Size {
+  shuffles.count_reaching(@labels, plan, numbers, @observed[junction], batch => @scores(batch))
+}
+
+// Takes the junctions that are beyond chance, and returns those that are said to differ.
+pub fn Junctions.named(self, beyond_chance: [Size]) -> List<Size> {
+  largest = beyond_chance.map(junction => @shifts[junction]).max() else return []
+  beyond_chance.filter(junction => @shifts[junction] >= least_share * largest)
 }
 
 // One junction in every colony, measured from its mean. `total` adds up their squared lengths.
-type Cloud { offsets: List<Point>, total: F64 }
+type Spot { offsets: List<Point>, total: F64 }
 
-fn Cloud.of(points: [Point]) -> Cloud {
+fn Spot.of(points: [Point]) -> Spot {
   center = mean(points)
   offsets = points.map(point => point.minus(center))
-  Cloud { offsets, total: math.sum_of(offsets, offset => offset.squared_length()) }
+  Spot { offsets, total: math.sum_of(offsets, offset => offset.squared_length()) }
 }
 
 // Returns the highest of the junctions' Welch scores, for each shuffle. The offsets add up to zero,
 // so the second district's sums follow from the first's.
-simd fn highest_scores(clouds: [Cloud], first_count: Size, batch: [Labels]) -> Scores {
+simd fn highest_scores(spots: [Spot], first_count: Size, batch: [Labels]) -> Scores {
   (a, b) = (F64(first_count), F64(batch.size - first_count))
   var highest = [0.0; lanes]
-  for cloud in clouds {
+  for spot in spots {
     var x = [0.0; lanes], y = [0.0; lanes], squares = [0.0; lanes]
-    for colony, offset in cloud.offsets {
+    for colony, offset in spot.offsets {
       labels = batch[colony]
       square = offset.squared_length()
       for k in 0..lanes {
@@ -104,7 +131,7 @@ simd fn highest_scores(clouds: [Cloud], first_count: Size, batch: [Labels]) -> S
     for k in 0..lanes {
       shift = x[k] * x[k] + y[k] * y[k]
       first_variance = (squares[k] - shift / a) / (a - 1.0)
-      second_variance = (cloud.total - squares[k] - shift / b) / (b - 1.0)
+      second_variance = (spot.total - squares[k] - shift / b) / (b - 1.0)
       noise = (b * first_variance + a * second_variance) / (a + b)
       highest[k] = max(highest[k], contrast.ratio(shift / a + shift / b, noise))
     }

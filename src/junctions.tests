@@ -1,4 +1,6 @@
 import random
+import ./duels
+import ./plain
 import ./samples { Site, nudged, plain_wing, sample_wings, shape_of, study_of }
 
 fn differing_from_plain(
@@ -10,7 +12,12 @@ fn differing_from_plain(
   site = Site { name: "A", colonies, colony_scatter: scatter, wing_scatter: scatter }
   study = study_of(sample_wings([site, Site { ..site, name: "B", marks }], seed))
   averages = colony_averages(study, shape_of(plain_wing()))
-  differing(averages[..colonies], averages[colonies..], Plan { shuffles: 199, seed: 1 })
+  plan = Plan { shuffles: 199, seed: 1 }
+  found =
+    duels.run(samples.survey_of(study), averages, [(0, 1)], duels.Rules { plan, enough: 201 })[0]
+  differing = plain.differing(averages[..colonies], averages[colonies..], plan)
+  if found.tally.least_chance(plan).is_beyond_chance() { expect found.junctions == differing }
+  differing
 }
 
 test "the junctions that were moved are the ones that differ" {
@@ -46,16 +53,16 @@ test "each lane has the highest of the textbook's scores" (seed: u32) {
   junctions =
     List.filled_by(2, _ => List.filled_by(a + b, _ => Point { x: rng.normal(), y: rng.normal() }))
   batch = shuffles.shuffled(shuffles.true_labels([a, b]), edit rng)
-  found = highest_scores(junctions.map(points => Cloud.of(points)), a, batch)
+  found = highest_scores(junctions.map(points => Spot.of(points)), a, batch)
   for lane in 0..lanes {
-    var plain = 0.0
+    var textbook = 0.0
     for points in junctions {
       var groups = List.filled(2, List<Point>())
       for colony, point in points { groups[batch[colony][lane]].push(point) }
-      plain = max(plain, plain_score(groups[0], groups[1]))
+      textbook = max(textbook, plain_score(groups[0], groups[1]))
     }
 
-    expect (found[lane] - plain).abs() < 1e-8 * (1.0 + plain)
+    expect (found[lane] - textbook).abs() < 1e-8 * (1.0 + textbook)
   }
 }
 

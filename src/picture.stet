@@ -83,10 +83,8 @@ fn averages(analysis: Analysis, links: [Link]) -> Section {
 fn differences(analysis: Analysis, links: [Link]) -> Section {
   var panels = List<Html>()
   if analysis.verdicts is some(found) {
-    for at, pair in found.comparisons {
-      if pair.verdict == :differ {
-        panels.push(difference(analysis, pair, analysis.differing[at], links))
-      }
+    for pair in found.comparisons {
+      if pair.verdict == :differ { panels.push(difference(analysis, pair, links)) }
     }
   }
 
@@ -97,13 +95,13 @@ fn differences(analysis: Analysis, links: [Link]) -> Section {
   }
 }
 
-fn difference(analysis: Analysis, pair: Comparison, differing: [Size], links: [Link]) -> Html {
+fn difference(analysis: Analysis, pair: Comparison, links: [Link]) -> Html {
   from = junctions.average(analysis.averages_in(pair.first))
   (to, factor) = enlarged(from, junctions.average(analysis.averages_in(pair.second)))
   view = View.fitting(analysis.typical.points + from + to)
 
   var drawing: List<Html> = [view.membrane(from)]
-  for junction in differing { drawing.push(view.highlight(from[junction], to[junction])) }
+  for junction in pair.junctions { drawing.push(view.highlight(from[junction], to[junction])) }
   drawing.extend([
     view.wing(from, links, "first"),
     view.wing(to, links, "second"),
@@ -115,7 +113,7 @@ fn difference(analysis: Analysis, pair: Comparison, differing: [Size], links: [L
   title: Html = "<tspan class='first'>{first}</tspan> against <tspan class='second'>{second}</tspan> (p = {report.decimal(pair.chance)})"
   panel(
     title,
-    "They {report.verdict(pair.verdict, differing)}. Shifts are drawn {factor} × life size.",
+    "They {report.verdict(pair.verdict, pair.junctions)}. Shifts are drawn {factor} × life size.",
     drawing,
   )
 }

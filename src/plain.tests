@@ -1,6 +1,7 @@
 // The slow, plain version of each stage that has been tuned. The tests compare the two.
 import random
 import ./contrast
+import ./junctions { Average, Junctions }
 import ./medians { median }
 import ./shape { Point, Shape }
 import ./shuffles { Chance, Labels, Plan, Scores, lanes }
@@ -73,4 +74,18 @@ pub fn chances(
   }
 
   reached.map(count => Chance { ways: count + 1, out_of: plan.shuffles + 1 })
+}
+
+// Returns the junctions at which two districts' colony averages differ.
+pub fn differing(first: [Average], second: [Average], plan: Plan) -> List<Size> {
+  own = Junctions.of(first, second)
+  found = chances(
+    shuffles.true_labels([first.size, second.size]),
+    plan,
+    own.observed,
+    batch => own.scores(batch),
+  )
+  own.named(
+    List.filled_by(found.size, at => Size(at)).filter(at => 20 * found[at].ways <= found[at].out_of)
+  )
 }

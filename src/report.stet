@@ -49,14 +49,14 @@ fn comparisons(analysis: Analysis) -> Text {
     else return "Nothing was compared. That takes two districts with {verdicts.min_colonies} colonies each.\n"
 
   var rows: List<List<Text>> = [["District", "Against", "Distance", "p", "Verdict"]]
-  for at, pair in found.comparisons {
+  for pair in found.comparisons {
     (first, second) = (study.districts[pair.first].name, study.districts[pair.second].name)
     rows.push([
       first,
       second,
       pair.gap,
       decimal(pair.chance),
-      verdict(pair.verdict, analysis.differing[at]),
+      verdict(pair.verdict, pair.junctions),
     ])
   }
 
@@ -74,7 +74,7 @@ expect verdict(:differ, [0, 6]) == "differ at junctions 1, 7"
 expect verdict(:differ, []) == "differ, though no one junction stands out"
 
 fn headline(found: Verdicts) -> Text {
-  answer = if verdicts.is_beyond_chance(found.overall) {
+  answer = if found.overall.is_beyond_chance() {
     "differ by more than chance"
   } else {
     "show no clear difference"

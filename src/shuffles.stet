@@ -18,6 +18,9 @@ pub type Scores = [F64; lanes]
 // `ways` of `out_of` labelings scored at least as high as the true one, which is among them.
 pub data Chance { ways: Size, out_of: Size }
 
+// The bar is 1 in 20.
+pub fn Chance.is_beyond_chance(self) -> Bool { 20 * @ways <= @out_of }
+
 // Scores that are equal on paper can differ in their last digits, and a tie has to count.
 pub const tie_margin = 1e-9
 
@@ -78,34 +81,6 @@ spec fn in_lane(batch: [Labels], lane: Int) -> [Size] {
 
 spec fn same_counts(a: [Size], b: [Size]) -> Bool {
   every district: Size { a.count_of(district) == b.count_of(district) }
-}
-
-// Returns, for each observed score, the chance that shuffled labels score as high.
-pub fn chances(
-  labels: [Size],
-  plan: Plan,
-  observed: [F64],
-  score: pure fn([Labels]) -> Scores,
-) -> List<Chance> {
-  reached = parallel.fold(
-    plan.shuffles.ceil_div(lanes),
-    64,
-    List.filled(observed.size, 0),
-    (edit counts, number) => {
-      // Each batch has its own stream, so the number of cores can't change the answer.
-      var rng = random.stream(plan.seed, number)
-      scores = score(shuffled(labels, edit rng))
-      wanted = min(lanes, plan.shuffles - number * lanes)
-      for i, bar in observed {
-        counts[i] += scores[..wanted].count(each => reaches(each, bar))
-      }
-    },
-    (edit counts, take part) => {
-      for i, count in part { counts[i] += count }
-    },
-  )
-
-  reached.map(count => Chance { ways: count + 1, out_of: plan.shuffles + 1 })
 }
 
 // Returns how many of the shuffles with these numbers score at least `observed`. Shuffle n is in

@@ -22,9 +22,21 @@ test "every arrangement comes up about equally often" {
   expect seen.size == 12 and seen.all((_, count) => 420 < count < 580)
 }
 
-test "a chance counts the true labels, ties, and just the shuffles that were asked for" {
+test "a count has the ties, and just the shuffles that were asked for" {
   plan = Plan { shuffles: each(19, 32, 33, 1500), seed: 1 }
-  found = chances([0, 1], plan, [0.0, 0.1 + 0.2, 0.31], _ => [0.3; lanes])
-  expect found.map(chance => chance.ways) == [plan.shuffles + 1, plan.shuffles + 1, 1]
-  expect found.all(chance => chance.out_of == plan.shuffles + 1)
+  numbers = List.filled_by(plan.shuffles, number => u32(number))
+  found = [0.0, 0.1 + 0.2, 0.31].map(
+    observed => count_reaching([0, 1], plan, numbers, observed, _ => [0.3; lanes])
+  )
+  expect found == [plan.shuffles, plan.shuffles, 0]
+}
+
+test "a shuffle can be made again from its number" {
+  labels = true_labels([4, 5, 3])
+  numbers: List<u32> = [3, 4, 15, 16, 200]
+  batch = gathered(labels, Plan { shuffles: 999, seed: 7 }, numbers)
+  for lane, number in numbers {
+    var rng = random.stream(7, number / 16)
+    expect batch.map(row => row[lane]) == shuffled(labels, edit rng).map(row => row[number % 16])
+  }
 }

@@ -252,6 +252,24 @@ pub simd fn Sieve.raise(self, picks: [Picks], lengths: Numbers, quiet: F32, edit
   }
 }
 
+// Adds up the lengths of all the sieves. If there are `quiet` lengths, it raises `highest` by each.
+pub simd fn sift_all(
+  sieves: [Sieve],
+  picks: [Picks],
+  quiet: [F32],
+  edit total: Numbers,
+  edit highest: Highest,
+) {
+  for at, sieve in sieves {
+    var lengths = [[F32(0); width]; vectors]
+    sieve.add_lengths(picks, edit lengths)
+    if quiet.get(at) is some(length) { sieve.raise(picks, lengths, length, edit highest) }
+    for v in 0..vectors {
+      for k in 0..width { total[v][k] += lengths[v][k] }
+    }
+  }
+}
+
 // This is `contrast.ratio`, with its floor moved by `nudge` to cover rounding.
 inline fn Bound.score(self, length: F32, more_noise: F32, nudge: F32) -> F32 {
   floor = F32(contrast.rounding) * nudge

@@ -27,6 +27,31 @@ pub fn Survey.scatter(self, chosen: [Size]) -> Scatter {
 
 pub fn Survey.exact(self, chosen: [Size]) -> Distances { Distances.of(@study.only(chosen)) }
 
+// Returns `use` of each pair's position, its exact distances, and its two counts of colonies.
+pub fn Survey.each_exact<T: Owned>(
+  self,
+  pairs: [(Size, Size)],
+  use: pure fn(Size, Distances, [Size]) -> T,
+) -> List<T> {
+  districts = @study.districts
+  wings = districts.map(district => F64(@study.wing_count(district)))
+
+  // A district that's in many of the pairs would be measured for each, so it may be less work to
+  // measure all of the wings once.
+  is_most = math.sum_of(pairs, ((a, b)) => (wings[a] + wings[b]).powi(2)) > math.sum(wings).powi(2)
+  whole: Distances? = if is_most { Distances.of(@study) } else { none }
+  parallel.filled_by(pairs.size, at => {
+    (first, second) = (districts[pairs[at].0].colonies, districts[pairs[at].1].colonies)
+    exact = if whole is some(all) {
+      all.among(first + second)
+    } else {
+      @exact([pairs[at].0, pairs[at].1])
+    }
+
+    use(at, exact, [first.size, second.size])
+  })
+}
+
 // Returns the typical distance between a district's colonies, as it's shown, if it has two.
 pub fn Survey.spread(self, district: Size) -> Text? {
   if @study.districts[district].colonies.size < 2 { return none }

@@ -38,3 +38,8 @@ pub fn Tally.settle(edit self, count_exactly: fn([u32]) -> Size) {
 pub fn Tally.least_chance(self, plan: Plan) -> Chance {
   Chance { ways: @sure + 1, out_of: plan.shuffles + 1 }
 }
+
+// Returns the chance if every doubt were to reach the bar.
+pub fn Tally.most_chance(self, plan: Plan) -> Chance {
+  Chance { ways: @sure + @doubts.size + 1, out_of: plan.shuffles + 1 }
+}

@@ -1,12 +1,16 @@
 // Decides which districts get a verdict, and what it is.
+part evidence
+
 import parallel
 import ./contrast
+import ./duels { Finding, Rules }
 import ./gaps { Center }
-import ./overall as overall_test
+import ./junctions { Average }
+import ./overall as together
 import ./range
 import ./shuffles { Chance, Plan }
 import ./study { District }
-import ./survey { Distances, Survey }
+import ./survey { Survey }
 
 pub const min_colonies = 5
 
@@ -19,18 +23,23 @@ pub table Verdict     | words: Str {
 
 // `first` and `second` are positions in the list of districts. `gap` is as it's shown. The chance
 // allows for the number of pairs that were compared.
-pub data Comparison { first: Size, second: Size, gap: Text, chance: Chance, verdict: Verdict }
+pub data Comparison {
+  first: Size,
+  second: Size,
+  gap: Text,
+  chance: Chance,
+  verdict: Verdict,
+  junctions: List<Size>,
+}
 
 // `overall` is the chance for the `judged` districts taken together.
 pub data Verdicts { judged: List<Size>, overall: Chance, comparisons: List<Comparison> }
 
 pub fn has_enough_colonies(district: District) -> Bool { district.colonies.size >= min_colonies }
 
-// The bar is 1 in 20.
-pub fn is_beyond_chance(chance: Chance) -> Bool { 20 * chance.ways <= chance.out_of }
-
+// `districts` are the survey's, and `averages` has the average wing of each of its colonies.
 // Returns none unless at least two districts have enough colonies.
-pub fn judge(districts: [District], survey: Survey, plan: Plan) -> Verdicts? {
+pub fn judge(districts: [District], survey: Survey, averages: [Average], plan: Plan) -> Verdicts? {
   // A district with too few colonies is in no verdict, and any two others have one.
   claim if result is some(verdicts) {
     every at in verdicts.judged { districts[at].colonies.size >= 5 }
@@ -62,34 +71,21 @@ pub fn judge(districts: [District], survey: Survey, plan: Plan) -> Verdicts? {
   pairs = pairs_of(judged)
   if pairs.is_empty() { return none }
 
-  distances = Distances.of(survey.study)
-  centers = parallel.map(districts, district => {
-    if has_enough_colonies(district) { Center.of(survey.study, district) } else { none }
-  })
-
-  overall = overall_test.chance(survey, judged, plan)
-  chances = if pairs.size == 1 {
-    [overall]
-  } else {
-    adjusted(
-      parallel.map(pairs, ((a, b)) => chance_among(districts, [a, b], distances, plan)),
-      overall,
-    )
-  }
-
-  open_pairs = chances.count(chance => not is_beyond_chance(chance))
+  (overall, outcomes) = weigh(survey, averages, judged, pairs, plan)
+  chances = adjusted(outcomes.map(outcome => outcome.chance), overall)
+  open_pairs = chances.count(chance => not chance.is_beyond_chance())
   comparisons = List.filled_by(pairs.size, at => {
     (first, second) = pairs[at]
     (a, b) = (districts[first].colonies, districts[second].colonies)
     verdict = verdict_for(chances[at], a.size, b.size, open_pairs)
-    gap = shown_gap(centers[first], centers[second]) else range.shown(contrast.gap(distances, a, b))
-    Comparison { first, second, gap, chance: chances[at], verdict }
+
+    // Junctions are only singled out where the wings differ as a whole.
+    junctions: List<Size> = if verdict == :differ { outcomes[at].junctions } else { [] }
+    Comparison { first, second, gap: outcomes[at].gap, chance: chances[at], verdict, junctions }
   })
 
   Verdicts { judged, overall, comparisons }
 }
-
-fn shown_gap(first: Center?, second: Center?) -> Text? { (try first).gap(try second).shown() }
 
 fn judged_districts(districts: [District]) -> List<Size> {
   claim every at in result { at < districts.size and has_enough_colonies(districts[at]) }
@@ -121,12 +117,6 @@ fn pairs_of(judged: [Size]) -> List<(Size, Size)> {
   }
 
   pairs
-}
-
-// Labels are shuffled only among the colonies of the chosen districts.
-fn chance_among(districts: [District], chosen: [Size], distances: Distances, plan: Plan) -> Chance {
-  colonies = chosen.flat_map(at => districts[at].colonies)
-  contrast.chance(distances.among(colonies), chosen.map(at => districts[at].colonies.size), plan)
 }
 
 // Of many pairs, some would look different by luck. So Holm's method multiplies the lowest chance
@@ -164,9 +154,9 @@ fn adjusted(chances: [Chance], overall: Chance) -> List<Chance> {
 // would be multiplied by. If even a perfect split couldn't pass then, "no difference" would
 // mislead.
 fn verdict_for(chance: Chance, first_count: Size, second_count: Size, open_pairs: Int) -> Verdict {
-  claim (result == :differ) == is_beyond_chance(chance)
+  claim (result == :differ) == chance.is_beyond_chance()
 
-  if is_beyond_chance(chance) { return :differ }
+  if chance.is_beyond_chance() { return :differ }
   needed = 20 * open_pairs
   if split_count(first_count, second_count) < F64(needed) { return :needs_colonies }
   if chance.out_of < needed { return :needs_shuffles }

@@ -1,9 +1,14 @@
+import random
+import ./plain
 import ./samples { Site, nudged, plain_wing, sample_wings, study_of }
 import ./sheet { Wing }
+import ./study { Study }
+import ./typical
 
 fn verdicts_of(wings: [Wing], shuffles: Int = 999) -> Verdicts? {
   study = study_of(wings)
-  judge(study.districts, samples.survey_of(study), Plan { shuffles, seed: 1 })
+  averages = junctions.colony_averages(study, typical.typical_shape(study))
+  judge(study.districts, samples.survey_of(study), averages, Plan { shuffles, seed: 1 })
 }
 
 fn comparisons(wings: [Wing], shuffles: Int = 999) -> List<Comparison> {
@@ -92,4 +97,57 @@ test "the bar is 1 in 20, and a pair that couldn't have passed it isn't called a
   expect verdict_for(missed, 5, 5, 7) == :needs_colonies
   expect verdict_for(missed, 2000, 2000, 50) == :no_clear_difference
   expect verdict_for(missed, 20, 20, 51) == :needs_shuffles
+}
+
+// Measures every pair in full precision, and scores every shuffle.
+fn check_against_plain(study: Study, plan: Plan) {
+  (districts, distances) = (study.districts, survey.Distances.of(study))
+  averages = junctions.colony_averages(study, typical.typical_shape(study))
+  found = judge(districts, samples.survey_of(study), averages, plan) else return
+  expect found.overall == plain_chance(districts, found.judged, distances, plan)
+
+  own = found.comparisons.map(
+    pair => plain_chance(districts, [pair.first, pair.second], distances, plan)
+  )
+  expect found.comparisons.map(pair => pair.chance) == adjusted(own, found.overall)
+  for pair in found.comparisons {
+    (a, b) = (districts[pair.first].colonies, districts[pair.second].colonies)
+    expect pair.gap == contrast.gap(distances, a, b).to_fixed(4)
+    if pair.verdict != :differ {
+      expect pair.junctions.is_empty()
+      continue
+    }
+
+    expect pair.junctions
+      == plain.differing(a.map(at => averages[at]), b.map(at => averages[at]), plan)
+  }
+}
+
+fn plain_chance(
+  districts: [District],
+  chosen: [Size],
+  distances: survey.Distances,
+  plan: Plan,
+) -> Chance {
+  colonies = chosen.flat_map(at => districts[at].colonies)
+  plain.chance(distances.among(colonies), chosen.map(at => districts[at].colonies.size), plan)
+}
+
+test "the verdicts are the plain ones" (seed: u32) {
+  var rng = random.new(seed)
+  check_against_plain(samples.any_study(edit rng), Plan { shuffles: rng.between(19, 300), seed })
+}
+
+test "and are when pairs stop early, rightly or not" {
+  set_time_limit(120s)
+  marks = plain_wing()[2..6]
+  sites = List.filled_by(8, at => Site {
+    name: "{at}",
+    colonies: 6 + at % 3,
+    wings: 1,
+    marks: nudged(marks, 1, if at < 6 { 0.0 } else { 25.0 }),
+  })
+
+  (seed, shuffles) = (each(0..3), each(19, 1300))
+  check_against_plain(study_of(sample_wings(sites, seed)), Plan { shuffles, seed })
 }

@@ -1,0 +1,285 @@
+// Shuffles each pair of districts, for the pair's own chance and for its junctions, in one pass.
+//
+// Which colonies change places depends only on how many there are. So pairs with the same number of
+// colonies are run as a heat, which shares its decks.
+import masks
+import parallel
+import ./contrast
+import ./deck { Deck, deck_size, hands, shuffle_number }
+import ./junctions { Average, Junctions }
+import ./range { Range }
+import ./shuffles { Plan, lanes }
+import ./sieve { Highest, Numbers, Picks, Sieve, vectors, width }
+import ./survey { Survey }
+import ./tally { Tally, bar_for, most_doubts }
+
+// A heat's pairs have at most this many colonies in all, so that their tables stay in the cache.
+const heat_size = 4096
+
+// A heat takes stock after this many decks, or later on after a quarter as many as it has done.
+const least_step = 4
+const largest_step = 64
+
+// `tally` is of all the shuffles only if the pair `is_finished`. If it is, and its own chance is at
+// most 1 in 20, then `junctions` are the ones that differ.
+pub data Finding { tally: Tally, is_finished: Bool, junctions: List<Size> }
+
+// A pair isn't shuffled any further once `enough` labelings have surely scored as high as its own.
+pub data Rules { plan: Plan, enough: Size }
+
+// A junction whose count may still be low enough.
+type Question { junction: Size, bar: Range, tally: Tally = Tally {} }
+
+// One pair in a heat. If the junctions' coordinates explain its distances, `sieve` has no columns
+// and `is_shared`. Its first district is wherever a deck's label is at most `level`.
+type Duel {
+  first: Size,
+  second: Size,
+  level: u16,
+  sieve: Sieve,
+  is_shared: Bool,
+  bar: Range,
+  tally: Tally = Tally {},
+  is_running: Bool = true,
+  junctions: Junctions,
+  junction_sieves: List<Sieve>,
+  questions: List<Question>,
+  quiet_lengths: List<F32> = [],
+}
+
+// `averages` has the average wing of each colony.
+pub fn run(
+  survey: Survey,
+  averages: [Average],
+  pairs: [(Size, Size)],
+  rules: Rules,
+) -> List<Finding> {
+  heats = heats_of(pairs.map(((a, b)) => (colony_count(survey, a), colony_count(survey, b))))
+  results =
+    parallel.map(heats, heat => run_heat(survey, averages, heat.map(at => pairs[at]), rules))
+
+  var findings =
+    List.filled(pairs.size, Finding { tally: Tally {}, is_finished: false, junctions: [] })
+  for number, heat in heats {
+    for place, at in heat { findings[at] = results[number][place] }
+  }
+
+  findings
+}
+
+fn colony_count(survey: Survey, district: Size) -> Size {
+  survey.study.districts[district].colonies.size
+}
+
+// Returns positions in `counts`. A heat is in the order of its first counts, and the largest is
+// first.
+fn heats_of(counts: [(Size, Size)]) -> List<List<Size>> {
+  order = counts.sorted_indexes((a, b) => (a.0 + a.1, a.0) < (b.0 + b.1, b.0))
+  var heats = List<(Int, List<Size>)>()
+  for alike in order.chunks_by(at => counts[at].0 + counts[at].1) {
+    colonies = counts[alike[0]].0 + counts[alike[0]].1
+    heat_count = alike.size.ceil_div(max(heat_size / colonies, 1))
+    for heat in alike.chunks(alike.size.ceil_div(heat_count)) {
+      heats.push((heat.size * colonies, heat.map(at => Size(at))))
+    }
+  }
+
+  heats.sorted_by(heat => -heat.0).map(heat => heat.1)
+}
+
+fn run_heat(
+  survey: Survey,
+  averages: [Average],
+  pairs: [(Size, Size)],
+  rules: Rules,
+) -> List<Finding> {
+  // A colony's label is the number of pairs whose first district ends before it.
+  ends = pairs.map(pair => colony_count(survey, pair.0))
+  labels = List.filled_by(ends[0] + colony_count(survey, pairs[0].1), colony => {
+    u16(ends.partition_point(end => end <= colony))
+  })
+
+  var duels =
+    parallel.filled_by(pairs.size, at => Duel.of(survey, averages, pairs[at], labels[ends[at] - 1]))
+  deck_count = rules.plan.shuffles.ceil_div(deck_size)
+  var done = 0
+  while done < deck_count and duels.any(duel => duel.is_running) {
+    step = min((done / 4).clamp(least_step, largest_step), deck_count - done)
+    parts = parallel.filled_by(step, at => play(duels, labels, done + at, rules.plan))
+    for at, edit duel in duels {
+      if not duel.is_running { continue }
+      for tallies in parts { duel.add(tallies[at]) }
+      duel.take_stock(survey, rules)
+    }
+
+    done += step
+  }
+
+  duels.parallel_each((_, edit duel) => duel.settle_junctions(rules.plan, 0))
+  duels.map(duel => Finding {
+    tally: duel.tally,
+    is_finished: duel.is_running,
+    junctions: duel.junctions.named(duel.questions.map(question => question.junction)),
+  })
+}
+
+fn Duel.of(survey: Survey, averages: [Average], pair: (Size, Size), level: u16) -> Duel {
+  (first, second) = pair
+  [a, b] = [first, second].map(
+    at => survey.study.districts[at].colonies.map(colony => averages[colony])
+  ) else panic("there are two districts")
+  own = Junctions.of(a, b)
+  clouds = List.filled_by(own.observed.size, junction => own.cloud(junction))
+  junction_sieves = clouds.map(cloud => Sieve.of(cloud, a.size))
+
+  scatter = survey.scatter([first, second])
+  shared = scatter.margin_with(clouds.flat_map(cloud => cloud.columns))
+  sieve = match shared {
+    some(margin) => Sieve.over(junction_sieves, scatter.squares, margin, a.size)
+    none => Sieve.of(scatter.cloud(), a.size)
+  }
+
+  questions = List.filled_by(clouds.size, junction => {
+    Question {
+      junction,
+      bar: bar_for(Range { low: own.observed[junction], high: own.observed[junction] }),
+    }
+  })
+
+  var duel = Duel {
+    first,
+    second,
+    level,
+    sieve,
+    is_shared: shared is not none,
+    bar: bar_for(scatter.observed()),
+    junctions: own,
+    junction_sieves,
+    questions,
+  }
+
+  duel.find_quiet_lengths()
+  duel
+}
+
+fn Duel.find_quiet_lengths(edit self) {
+  lowest = @questions.map(question => question.bar.low).min() else return
+  @quiet_lengths = @junction_sieves.map(sieve => sieve.quiet_length(lowest))
+}
+
+// `tallies` are the pair's own, and then one for each question.
+fn Duel.add(edit self, tallies: [Tally]) {
+  @tally.add(tallies[0])
+  for at, edit question in @questions { question.tally.add(tallies[at + 1]) }
+}
+
+fn Duel.take_stock(edit self, survey: Survey, rules: Rules) {
+  if @tally.doubts.size > most_doubts {
+    counts = [colony_count(survey, @first), colony_count(survey, @second)]
+    exact = survey.exact([@first, @second])
+    @tally.settle(doubts => contrast.count_reaching(exact, counts, rules.plan, doubts))
+  }
+
+  chance = @tally.least_chance(rules.plan)
+  @is_running = chance.ways < rules.enough
+  if not (@is_running and chance.is_beyond_chance()) { @questions.clear() }
+  @settle_junctions(rules.plan, most_doubts)
+  @find_quiet_lengths()
+}
+
+// Drops each junction that can't be beyond chance. Where one has more than `allowed` doubts, and
+// they could tip it, they're settled first.
+fn Duel.settle_junctions(edit self, plan: Plan, allowed: Size) {
+  @questions.retain(question => question.tally.least_chance(plan).is_beyond_chance())
+  for edit question in @questions {
+    if question.tally.doubts.size > allowed
+        and not question.tally.most_chance(plan).is_beyond_chance() {
+      junction = question.junction
+      question.tally.settle(doubts => @junctions.count_reaching(junction, plan, doubts))
+    }
+  }
+
+  @questions.retain(question => question.tally.least_chance(plan).is_beyond_chance())
+}
+
+// Returns what one deck adds to each duel.
+fn play(duels: [Duel], labels: [u16], number: Size, plan: Plan) -> List<List<Tally>> {
+  levels = deal(labels, plan.seed, number)
+  shuffles = Dealt.of(number, plan)
+  var picks = List.filled(sieve.group_count(labels.size), levels[0]), picked: u16? = none
+  duels.map(duel => {
+    if not duel.is_running { return [] }
+    if picked != duel.level { sieve.find_picks(levels, duel.level, edit picks) }
+    picked = duel.level
+    duel.play(picks, shuffles)
+  })
+}
+
+// A vector has two turns of the deck.
+simd fn deal(labels: [u16], seed: Int, number: Size) -> List<Picks> {
+  var deck = Deck(labels, seed, number)
+  var levels = List.filled(labels.size, [[u16(0); width]; vectors])
+  for turn in 0..lanes {
+    deck.shuffle()
+    for colony, edit row in levels {
+      row[turn / 2][turn % 2 * hands..][..hands].copy_from(deck.labels[colony * hands..][..hands])
+    }
+  }
+
+  levels
+}
+
+fn Duel.play(self, picks: [Picks], shuffles: Dealt) -> List<Tally> {
+  var lengths: Numbers = [[0.0; width]; vectors], highest = Highest {}
+  if @is_shared or not @questions.is_empty() {
+    quiet = if @questions.is_empty() { @quiet_lengths[..0] } else { @quiet_lengths[..] }
+    sieve.sift_all(@junction_sieves, picks, quiet, edit lengths, edit highest)
+  }
+
+  if not @is_shared {
+    lengths = [[0.0; width]; vectors]
+    @sieve.add_lengths(picks, edit lengths)
+  }
+
+  var own = Highest {}
+  @sieve.raise(picks, lengths, @sieve.quiet_length(@bar.low), edit own)
+  var tallies: List<Tally> = [shuffles.tally(own, @bar)]
+  for question in @questions { tallies.push(shuffles.tally(highest, question.bar)) }
+  tallies
+}
+
+// Deck `number`, and a bit for each of its shuffles that was asked for.
+type Dealt { number: Size, wanted: [u32; vectors] }
+
+fn Dealt.of(number: Size, plan: Plan) -> Dealt {
+  var dealt = Dealt { number, wanted: [u32.max_value(); vectors] }
+  if (number + 1) * deck_size <= plan.shuffles { return dealt }
+  for v in 0..vectors {
+    dealt.wanted[v] = masks.bitmask_x32(k => dealt.shuffle(v, k) < plan.shuffles)
+  }
+
+  dealt
+}
+
+fn Dealt.shuffle(self, v: Size, k: Size) -> Size {
+  shuffle_number(@number, 2 * v + k / hands, k % hands)
+}
+
+simd fn Dealt.tally(self, scores: Highest, bar: Range) -> Tally {
+  var tally = Tally {}
+  if scores.raised == 0 and bar.low > 0.0 { return tally }
+
+  // The bar is widened by more than it's rounded.
+  (low, high) = (F32(bar.low * 0.999_999), F32(bar.high * 1.000_001))
+  for v in 0..vectors {
+    sure = @wanted[v] & masks.bitmask_x32(k => scores.low[v][k] >= high)
+    tally.sure += sure.count_ones()
+    var doubts = u64(@wanted[v] & ~sure & ~masks.bitmask_x32(k => scores.high[v][k] < low))
+    while doubts != 0 {
+      tally.doubts.push(u32(@shuffle(v, masks.first_set_bit(doubts))))
+      doubts = masks.clear_first_set_bit(doubts)
+    }
+  }
+
+  tally
+}
