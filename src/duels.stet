@@ -9,7 +9,7 @@ import ./deck { Deck, deck_size, hands, shuffle_number }
 import ./junctions { Average, Junctions }
 import ./range { Range }
 import ./shuffles { Plan, lanes }
-import ./sieve { Highest, Numbers, Picks, Sieve, vectors, width }
+import ./sieve { Highest, Levels, Numbers, Picks, Sieve, vectors, width }
 import ./survey { Survey }
 import ./tally { Tally, bar_for, most_doubts }
 
@@ -206,7 +206,7 @@ fn Duel.settle_junctions(edit self, plan: Plan, allowed: Size) {
 fn play(duels: [Duel], labels: [u16], number: Size, plan: Plan) -> List<List<Tally>> {
   levels = deal(labels, plan.seed, number)
   shuffles = Dealt.of(number, plan)
-  var picks = List.filled(sieve.group_count(labels.size), levels[0]), picked: u16? = none
+  var picks = sieve.room_for_picks(labels.size), picked: u16? = none
   duels.map(duel => {
     if not duel.is_running { return [] }
     if picked != duel.level { sieve.find_picks(levels, duel.level, edit picks) }
@@ -216,7 +216,7 @@ fn play(duels: [Duel], labels: [u16], number: Size, plan: Plan) -> List<List<Tal
 }
 
 // A vector has two turns of the deck.
-simd fn deal(labels: [u16], seed: Int, number: Size) -> List<Picks> {
+simd fn deal(labels: [u16], seed: Int, number: Size) -> List<Levels> {
   var deck = Deck(labels, seed, number)
   var levels = List.filled(labels.size, [[u16(0); width]; vectors])
   for turn in 0..lanes {

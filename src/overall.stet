@@ -60,7 +60,8 @@ fn Points.of(cloud: Cloud, counts: [Size]) -> Points {
   }
 
   // A number is rounded once as it's stored, and once for each colony that's added after it.
-  rounding = 2.0 * f32_rounding * F64(counts.max() else 0)
+  // Squaring a sum, and adding up the squares, takes under eight more.
+  rounding = 2.0 * f32_rounding * F64((counts.max() else 0) + 4)
   margin = Margin {
     ..cloud.margin,
     root: cloud.margin.root
@@ -117,23 +118,23 @@ simd fn move_totals(
 ) {
   require totals.size == sums.size
 
+  var counted = [F32(1); 16]
+  if has_squares { counted[0] = 0.0 }
   for district, edit rows in totals {
     for hand, edit row in rows {
-      var wide = [0.0; row_size], eight = [0.0; 8], four = [0.0; 4]
-      for k in 0..row_size {
-        wide[k] = if k == 0 and has_squares { 0.0 } else { row[k] }
-      }
-
-      for part in 0..row_size / 8 {
-        for k in 0..8 {
-          eight[k] = wide[8 * part + k].mul_add(wide[8 * part + k], eight[k])
+      var sixteen = [F32(0); 16], eight = [F32(0); 8], four = [F32(0); 4]
+      for k in 0..16 { sixteen[k] = row[k] * row[k] * counted[k] }
+      for part in 1..row_size / 16 {
+        for k in 0..16 {
+          sixteen[k] = row[16 * part + k].mul_add(row[16 * part + k], sixteen[k])
         }
       }
 
+      for k in 0..8 { eight[k] = sixteen[k] + sixteen[k + 8] }
       for k in 0..4 { four[k] = eight[k] + eight[k + 4] }
       sums[district][hand].length += (four[0] + four[2]) + (four[1] + four[3])
       if has_squares { sums[district][hand].squares = row[0] }
-      row = [0.0; row_size]
+      for k in 0..row_size { row[k] = 0.0 }
     }
   }
 }

@@ -20,21 +20,28 @@ const chunk_size = 32
 // Smaller numbers are far below `contrast.rounding`, and their squares would underflow.
 const least_unit = 1e-15
 
-// For each shuffle, a bit for each of a group's colonies that's in the first district.
-pub type Picks = [[u16; width]; vectors]
+// One colony's label in each shuffle.
+pub type Levels = [[u16; width]; vectors]
+
+// A table has 16-bit entries, but it's read by bytes, since a processor does that faster.
+type Bytes16 = [u8; 2 * width]
+
+// For each shuffle, the positions in a group's tables of its entry's two bytes. The entry's number
+// has a bit for each of the group's colonies that's in the first district.
+pub type Picks = [Bytes16; vectors]
 
 // A number for each shuffle.
 pub type Numbers = [[F32; width]; vectors]
 
 // Returns the picks of each group. `levels` has a row for each colony, and the colony is in the
 // first district wherever that's at most `level`.
-pub simd fn find_picks(levels: [Picks], level: u16, edit picks: [Picks]) {
+pub simd fn find_picks(levels: [Levels], level: u16, edit picks: [Picks]) {
   require picks.size == group_count(levels.size)
 
   for group, edit found in picks {
-    var bits = [[u16(0); width]; vectors]
+    var bits = [[u16(0x0100); width]; vectors]
     for member, row in levels.chunk_up_to(group, group_size) {
-      bit = u16(1) << member
+      bit = u16(0x0202) << member
       for v in 0..vectors {
         for k in 0..width {
           bits[v][k] = if row[v][k] <= level { bits[v][k] | bit } else { bits[v][k] }
@@ -42,15 +49,27 @@ pub simd fn find_picks(levels: [Picks], level: u16, edit picks: [Picks]) {
       }
     }
 
-    found = bits
+    for v in 0..vectors {
+      for k in 0..width { found[v].store_le16(2 * k, bits[v][k]) }
+    }
   }
 }
 
-pub fn group_count(colonies: Size) -> Size { colonies.ceil_div(group_size) }
+fn group_count(colonies: Size) -> Size { colonies.ceil_div(group_size) }
+
+pub fn room_for_picks(colonies: Size) -> List<Picks> {
+  List.filled(group_count(colonies), [[0; 2 * width]; vectors])
+}
+
+inline fn entry(bytes: Bytes16, k: Size) -> i16 {
+  require k < width
+
+  i16.wrap(bytes.load_le16(2 * k))
+}
 
 // One number of each colony. A table's entries are multiples of `unit`, and any sum that's looked
 // up is off by at most `error`.
-type Column { tables: List<[i16; width]>, unit: F32, error: F64 }
+type Column { tables: List<Bytes16>, unit: F32, error: F64 }
 
 simd fn Column.of(values: [F64]) -> Column {
   var reach = 0.0
@@ -60,7 +79,7 @@ simd fn Column.of(values: [F64]) -> Column {
 
   unit = F32(max(reach / 32_740.0, least_unit))
   factor = 1.0 / F64(unit)
-  var tables = List.filled(group_count(values.size), [i16(0); width])
+  var tables = List.filled(group_count(values.size), [u8(0); 2 * width])
   for group, edit table in tables {
     var sums = [F32(0); width]
     for member, value in values.chunk_up_to(group, group_size) {
@@ -70,9 +89,12 @@ simd fn Column.of(values: [F64]) -> Column {
       }
     }
 
+    var entries = [i16(0); width]
     for k in 0..width {
-      table[k] = i16(sums[k].round_half_even().to_int_clamped(-32_768, 32_767))
+      entries[k] = i16(sums[k].round_half_even().to_int_clamped(-32_768, 32_767))
     }
+
+    for k in 0..width { table.store_le16(2 * k, u16.wrap(entries[k])) }
   }
 
   for chunk in tables.chunks(chunk_size) {
@@ -87,43 +109,75 @@ simd fn Column.of(values: [F64]) -> Column {
 
 // Returns whether every sum of an entry from each table fits 16 bits. No entry is a limit itself,
 // so none was clamped.
-inline fn fits(tables: [[i16; width]]) -> Bool {
+inline fn fits(tables: [Bytes16]) -> Bool {
   var lowest = 0, highest = 0
   for table in tables {
     var low = i16(0), high = i16(0)
-    for k in 0..width { (low, high) = (min(low, table[k]), max(high, table[k])) }
+    for k in 0..width {
+      (low, high) = (min(low, entry(table, k)), max(high, entry(table, k)))
+    }
+
     (lowest, highest) = (lowest + low, highest + high)
   }
 
   -32_768 < lowest and highest < 32_767
 }
 
-// Adds the square of each shuffle's sum to `lengths`. `fits` has checked that no sum wraps.
-inline fn Column.add_squares(self, picks: [Picks], edit lengths: Numbers) {
-  require picks.size == @tables.size
+// Returns each shuffle's x * x + y * y, where x and y are the sums of two columns. The tables of
+// the `next` two are fetched meanwhile.
+inline fn squared_sums(columns: [Column], next: [Column], picks: [Picks]) -> Numbers {
+  require columns.size == 2, next.size == 2
 
-  var sums = [[F32(0); width]; vectors]
-  for start in 0..picks.size by chunk_size {
-    var units = [[i16(0); width]; vectors]
-    for group in start..min(start + chunk_size, picks.size) {
-      table = @tables[group]
-      for v in 0..vectors {
-        for k in 0..width {
-          units[v][k] = units[v][k] +% table[Int(picks[group][v][k] & 31)]
-        }
-      }
-    }
-
-    for v in 0..vectors {
-      for k in 0..width { sums[v][k] = F32(units[v][k]).mul_add(@unit, sums[v][k]) }
-    }
+  (first, second) = (columns[0], columns[1])
+  var xs = [[F32(0); width]; vectors], ys = [[F32(0); width]; vectors], start = 0
+  while start + chunk_size < picks.size {
+    carry(first, picks, start, edit xs)
+    carry(second, picks, start, edit ys)
+    start += chunk_size
   }
 
+  var x_units = [[i16(0); width]; vectors], y_units = [[i16(0); width]; vectors]
+  for group in start..picks.size {
+    next[0].tables.prefetch(group)
+    next[1].tables.prefetch(group)
+    look_up(first.tables[group], picks[group], edit x_units)
+    look_up(second.tables[group], picks[group], edit y_units)
+  }
+
+  var lengths = [[F32(0); width]; vectors]
   for v in 0..vectors {
     for k in 0..width {
-      lengths[v][k] = sums[v][k].mul_add(sums[v][k], lengths[v][k])
+      x = F32(x_units[v][k]).mul_add(first.unit, xs[v][k])
+      y = F32(y_units[v][k]).mul_add(second.unit, ys[v][k])
+      lengths[v][k] = x.mul_add(x, y * y)
     }
   }
+
+  lengths
+}
+
+// Adds the sums of the whole chunk at `start` to `sums`.
+simd fn carry(column: Column, picks: [Picks], start: Size, edit sums: Numbers) {
+  hint.no_inline()
+  (tables, own) = (column.tables[start..][..chunk_size], picks[start..][..chunk_size])
+  var units = [[i16(0); width]; vectors]
+  for group, table in tables { look_up(table, own[group], edit units) }
+  for v in 0..vectors {
+    for k in 0..width {
+      sums[v][k] = F32(units[v][k]).mul_add(column.unit, sums[v][k])
+    }
+  }
+}
+
+inline fn look_up(table: Bytes16, picks: Picks, edit sums: [[i16; width]; vectors]) {
+  for v in 0..vectors { add_entries(table, picks[v], edit sums[v]) }
+}
+
+// `fits` has checked that no sum within a chunk wraps.
+inline fn add_entries(table: Bytes16, picks: Bytes16, edit sums: [i16; width]) {
+  var found = [u8(0); 2 * width]
+  for k in 0..2 * width { found[k] = table[Int(picks[k] & 63)] }
+  for k in 0..width { sums[k] = sums[k] +% entry(found, k) }
 }
 
 // Returns the sums of just one vector of shuffles.
@@ -134,8 +188,7 @@ inline fn Column.sums(self, picks: [Picks], v: Size) -> [F32; width] {
   for start in 0..picks.size by chunk_size {
     var units = [i16(0); width]
     for group in start..min(start + chunk_size, picks.size) {
-      table = @tables[group]
-      for k in 0..width { units[k] = units[k] +% table[Int(picks[group][v][k] & 31)] }
+      add_entries(@tables[group], picks[group][v], edit units)
     }
 
     for k in 0..width { sums[k] = F32(units[k]).mul_add(@unit, sums[k]) }
@@ -148,7 +201,8 @@ inline fn Column.sums(self, picks: [Picks], v: Size) -> [F32; width] {
 // its squares. The score is `contrast.ratio` of two linear functions of them.
 type Bound { between: F32, between_by_length: F32, noise: F32, noise_by_length: F32 }
 
-// The sum of `squares` is measured from its mean, and is within `reach` of 0 in any shuffle.
+// There's an even number of `columns`. The sum of `squares` is measured from its mean, and is
+// within `reach` of 0 in any shuffle.
 pub type Sieve {
   columns: List<Column>,
   squares: Column,
@@ -159,7 +213,11 @@ pub type Sieve {
 }
 
 pub fn Sieve.of(cloud: Cloud, first_count: Size) -> Sieve {
-  columns = cloud.columns.map(column => Column.of(column[..cloud.squares.size]))
+  var columns = cloud.columns.map(column => Column.of(column[..cloud.squares.size]))
+  if columns.size % 2 == 1 {
+    columns.push(Column.of(List.filled(cloud.squares.size, 0.0)))
+  }
+
   errors = columns.map(column => column.error)
   Sieve { ..Sieve.bounding(cloud.squares, cloud.margin, first_count, errors), columns }
 }
@@ -219,8 +277,18 @@ pub fn Sieve.quiet_length(self, bar: F64) -> F32 {
 
 // Adds the squared length of the first district's sum in each shuffle to `lengths`.
 pub simd fn Sieve.add_lengths(self, picks: [Picks], edit lengths: Numbers) {
-  hint.no_inline()
-  for column in @columns { column.add_squares(picks, edit lengths) }
+  for at in 0..@columns.size by 2 {
+    add(
+      squared_sums(@columns[at..][..2], @columns[min(at + 2, @columns.size - 2)..][..2], picks),
+      edit lengths,
+    )
+  }
+}
+
+inline fn add(more: Numbers, edit totals: Numbers) {
+  for v in 0..vectors {
+    for k in 0..width { totals[v][k] += more[v][k] }
+  }
 }
 
 // The range of the highest score so far in each shuffle. `raised` has a bit for each vector that
@@ -252,7 +320,8 @@ pub simd fn Sieve.raise(self, picks: [Picks], lengths: Numbers, quiet: F32, edit
   }
 }
 
-// Adds up the lengths of all the sieves. If there are `quiet` lengths, it raises `highest` by each.
+// Adds up the lengths of sieves that have two columns each. If there are `quiet` lengths, it raises
+// `highest` by each.
 pub simd fn sift_all(
   sieves: [Sieve],
   picks: [Picks],
@@ -261,13 +330,23 @@ pub simd fn sift_all(
   edit highest: Highest,
 ) {
   for at, sieve in sieves {
-    var lengths = [[F32(0); width]; vectors]
-    sieve.add_lengths(picks, edit lengths)
-    if quiet.get(at) is some(length) { sieve.raise(picks, lengths, length, edit highest) }
-    for v in 0..vectors {
-      for k in 0..width { total[v][k] += lengths[v][k] }
+    lengths = squared_sums(sieve.columns, sieves[min(at + 1, sieves.size - 1)].columns, picks)
+    add(lengths, edit total)
+    if quiet.get(at) is some(length) and is_loud(lengths, length) {
+      sieve.raise(picks, lengths, length, edit highest)
     }
   }
+}
+
+inline fn is_loud(lengths: Numbers, quiet: F32) -> Bool {
+  var longest = lengths[0]
+  for v in 1..vectors {
+    for k in 0..width {
+      longest[k] = if lengths[v][k] > longest[k] { lengths[v][k] } else { longest[k] }
+    }
+  }
+
+  masks.bitmask_x32(k => longest[k] >= quiet) != 0
 }
 
 // This is `contrast.ratio`, with its floor moved by `nudge` to cover rounding.

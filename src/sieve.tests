@@ -18,7 +18,7 @@ fn check_ranges(study: Study, edit rng: random.Rng) -> F64 {
   }
 
   sieve = Sieve.of(scatter.cloud(), scatter.counts[0])
-  var picks = List.filled(group_count(batch.size), levels[0])
+  var picks = room_for_picks(batch.size)
   var lengths = [[F32(0); width]; vectors], highest = Highest {}, widest = 0.0
   find_picks(levels, 0, edit picks)
   sieve.add_lengths(picks, edit lengths)
