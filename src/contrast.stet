@@ -37,18 +37,20 @@ pub fn weights(colony_counts: [Size]) -> List<F64> {
   colony_counts.map(count => (1.0 - F64(count) / total) / (F64(count) - 1.0))
 }
 
+// The two parts of each shuffle's score.
+pub data Parts { between: Scores, noise: Scores }
+
 // `total` is the sum of the squared distances from each colony to the average of them all.
-pub simd fn scores(
+pub simd fn parts(
   distances: Distances,
   total: F64,
   colony_counts: [Size],
   batch: [Labels],
-) -> Scores {
+) -> Parts {
   var between = [total; lanes], noise = [0.0; lanes]
   own_weights = weights(colony_counts)
   for district, sums in sums_within(distances, colony_counts.size, batch) {
-    count = F64(colony_counts[district])
-    weight = own_weights[district]
+    (count, weight) = (F64(colony_counts[district]), own_weights[district])
     for k in 0..lanes {
       within = sums[k] / count
       between[k] -= within
@@ -56,8 +58,13 @@ pub simd fn scores(
     }
   }
 
+  Parts { between, noise }
+}
+
+pub fn scores(distances: Distances, total: F64, colony_counts: [Size], batch: [Labels]) -> Scores {
+  found = parts(distances, total, colony_counts, batch)
   var ratios = [0.0; lanes]
-  for k in 0..lanes { ratios[k] = ratio(between[k], noise[k]) }
+  for k in 0..lanes { ratios[k] = ratio(found.between[k], found.noise[k]) }
   ratios
 }
 

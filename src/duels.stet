@@ -4,7 +4,6 @@
 // colonies are run as a heat, which shares its decks.
 import masks
 import parallel
-import ./contrast
 import ./deck { Deck, deck_size, hands, shuffle_number }
 import ./junctions { Average, Junctions }
 import ./range { Range }
@@ -174,11 +173,7 @@ fn Duel.add(edit self, tallies: [Tally]) {
 }
 
 fn Duel.take_stock(edit self, survey: Survey, rules: Rules) {
-  if @tally.doubts.size > most_doubts {
-    counts = [colony_count(survey, @first), colony_count(survey, @second)]
-    exact = survey.exact([@first, @second])
-    @tally.settle(doubts => contrast.count_reaching(exact, counts, rules.plan, doubts))
-  }
+  if @tally.doubts.size > most_doubts { survey.settle([@first, @second], rules.plan, edit @tally) }
 
   chance = @tally.least_chance(rules.plan)
   @is_running = chance.ways < rules.enough

@@ -38,6 +38,12 @@ fn weigh(
 
   for place, at in unfinished { findings[at] = finished[place] }
 
+  findings.parallel_each((at, edit finding) => {
+    if is_open[at] {
+      survey.narrow([pairs[at].0, pairs[at].1], plan, edit finding.tally)
+    }
+  })
+
   var gaps = shown_gaps(survey, judged, pairs)
   close = positions(
     pairs.size,
@@ -77,9 +83,9 @@ fn enough_ways(survey: Survey, pairs: [(Size, Size)], plan: Plan) -> Size {
 
 // A gap is none if its four places are in doubt.
 fn shown_gaps(survey: Survey, judged: [Size], pairs: [(Size, Size)]) -> List<Text?> {
-  centers = parallel.filled_by(survey.study.districts.size, at => {
-    if judged.has(at) { Center.of(survey.study, survey.study.districts[at]) } else { none }
+  averages = parallel.filled_by(survey.study.districts.size, at => {
+    if judged.has(at) { Matrix.of(survey.study, survey.study.districts[at]) } else { none }
   })
 
-  parallel.map(pairs, ((a, b)) => (try centers[a]).gap(try centers[b]).shown())
+  parallel.map(pairs, ((a, b)) => (try averages[a]).gap(try averages[b]).shown())
 }

@@ -39,9 +39,7 @@ pub fn chance(survey: Survey, chosen: [Size], plan: Plan) -> Chance {
 
     for part in parts { tally.add(part) }
     if end == plan.shuffles or tally.doubts.size > most_doubts {
-      tally.settle(
-        doubts => contrast.count_reaching(survey.exact(chosen), scatter.counts, plan, doubts)
-      )
+      survey.settle(chosen, plan, edit tally)
     }
   }
 

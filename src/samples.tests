@@ -120,10 +120,11 @@ pub fn all_wings(study: Study) -> List<Wing> { List.filled_by(study.size(), at =
 pub fn any_study(edit rng: random.Rng) -> Study {
   marks = plain_wing()[..rng.between(3, 6)]
   scatter = rng.choice([3.0, 3.0, 3.0, 100.0, 1e-2, 1e-4, 0.0]) else 3.0
+  most_wings = rng.choice([2, 2, 5]) else 2
   sites = List.filled_by(rng.between(2, 5), at => Site {
     name: "{at}",
     colonies: rng.between(4, 8),
-    wings: rng.between(1, 2),
+    wings: most_wings - rng.below(2),
     marks: nudged(marks, at % 3, (rng.choice([0.0, 0.0, 2.0, 5.0]) else 0.0) * scatter),
     colony_scatter: scatter,
     wing_scatter: scatter,

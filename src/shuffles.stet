@@ -101,7 +101,7 @@ pub fn count_reaching(
 }
 
 // Returns a batch that has these shuffles in its first lanes.
-fn gathered(labels: [Size], plan: Plan, numbers: [u32]) -> List<Labels> {
+pub fn gathered(labels: [Size], plan: Plan, numbers: [u32]) -> List<Labels> {
   require numbers.size <= lanes
 
   var batch = unshuffled(labels), source = List<Labels>()

@@ -4,12 +4,16 @@
 // counts once, as the average of its wings.
 import math
 import parallel
+import ./contrast
+import ./matrices
 import ./pairs { Pairs }
 import ./range
 import ./rough { Rough }
-import ./scatter { Scatter }
+import ./scatter { Margin, Scatter }
 import ./shape { Shape }
+import ./shuffles { Plan, lanes }
 import ./study { Colony, Study }
+import ./tally { Tally, bar_for }
 
 // Every pair is measured roughly. Where that leaves an answer in doubt, the districts that it's
 // about are measured again in full precision, so each answer is the one that full precision gives.
@@ -26,6 +30,45 @@ pub fn Survey.scatter(self, chosen: [Size]) -> Scatter {
 }
 
 pub fn Survey.exact(self, chosen: [Size]) -> Distances { Distances.of(@study.only(chosen)) }
+
+// Settles those of a tally's doubts that the colonies' average matrices can, which is all but ties.
+pub fn Survey.narrow(self, chosen: [Size], plan: Plan, edit tally: Tally) {
+  if tally.doubts.is_empty() { return }
+  (near, error) = matrices.distances(@study.only(chosen)) else return
+  counts = @colony_counts(chosen)
+  labels = shuffles.true_labels(counts)
+  total = near.total() / F64(labels.size)
+  margin = Margin { flat: F64(labels.size) * (error + 2e-15 * total) }
+  weight = contrast.weights(counts).max() else 0.0
+
+  own = contrast.parts(near, total, counts, shuffles.unshuffled(labels))
+  bar = bar_for(margin.score(own.between[0], own.noise[0], weight))
+  tally.narrow(doubts => {
+    parts = parallel.map(doubts.chunks(lanes).list(), numbers => {
+      found = contrast.parts(near, total, counts, shuffles.gathered(labels, plan, numbers))
+      var part = Tally {}
+      for lane, number in numbers {
+        part.count(number, margin.score(found.between[lane], found.noise[lane], weight), bar)
+      }
+
+      part
+    })
+
+    Tally { sure: parts.sum(part => part.sure), doubts: parts.flat_map(part => part.doubts) }
+  })
+}
+
+// Settles all of a tally's doubts.
+pub fn Survey.settle(self, chosen: [Size], plan: Plan, edit tally: Tally) {
+  @narrow(chosen, plan, edit tally)
+  tally.settle(
+    doubts => contrast.count_reaching(@exact(chosen), @colony_counts(chosen), plan, doubts)
+  )
+}
+
+fn Survey.colony_counts(self, chosen: [Size]) -> List<Size> {
+  chosen.map(at => @study.districts[at].colonies.size)
+}
 
 // Returns `use` of each pair's position, its exact distances, and its two counts of colonies.
 pub fn Survey.each_exact<T: Owned>(

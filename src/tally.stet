@@ -27,11 +27,16 @@ pub fn Tally.add(edit self, other: Tally) {
   @doubts.extend(other.doubts)
 }
 
+// `count` returns a tally of the shuffles that it's given, by closer scores.
+pub fn Tally.narrow(edit self, count: fn([u32]) -> Tally) {
+  @doubts.sort()
+  closer = count(@doubts)
+  self = Tally { sure: @sure + closer.sure, doubts: closer.doubts }
+}
+
 // `count_exactly` returns how many of the shuffles that it's given reach the bar.
 pub fn Tally.settle(edit self, count_exactly: fn([u32]) -> Size) {
-  if @doubts.is_empty() { return }
-  @doubts.sort()
-  self = Tally { sure: @sure + count_exactly(@doubts) }
+  if not @doubts.is_empty() { @narrow(doubts => Tally { sure: count_exactly(doubts) }) }
 }
 
 // Returns the chance, if there are no doubts and every shuffle was counted. It's never too high.

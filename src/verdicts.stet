@@ -4,8 +4,8 @@ part evidence
 import parallel
 import ./contrast
 import ./duels { Finding, Rules }
-import ./gaps { Center }
 import ./junctions { Average }
+import ./matrices { Matrix }
 import ./overall as together
 import ./range
 import ./shuffles { Chance, Plan }

@@ -1,0 +1,115 @@
+// The distance between the averages of two colonies or districts, straight from those averages.
+//
+// The shape distance is a Euclidean one, between the matrices that project onto each shape. A
+// colony's average is the mean of its wings' matrices, and a district's is the mean of its
+// colonies'. That's a second opinion to about 13 places, for the few answers that rough.stet's four
+// can't give.
+import math
+import parallel
+import ./range { Range }
+import ./study { Colony, District, Study }
+import ./survey { Distances }
+
+// A matrix grows with the square of the junctions, so with more it's cheaper to measure the pairs.
+const most_junctions = 40
+
+// Rows are padded to a multiple of `step`, and the whole to a multiple of `block_size`.
+const step = 8
+const block_size = 32
+
+// This many matrices are compared with another while it's in the cache.
+const band_size = 8
+
+// An entry is the sum of the true one's two parts, which keeps distances, since one part is
+// symmetric and the other antisymmetric. Rounding may have moved the matrix by `move`, and may put
+// what the pairs give for a squared distance off by `slip` for each of its ends.
+pub type Matrix { entries: List<F64>, slip: F64, move: F64 }
+
+fn Matrix.zero(study: Study, wings: Int) -> Matrix {
+  count = study.junction_count
+  Matrix {
+    entries: List.filled((count * count.round_up(step)).round_up(block_size), 0.0),
+    slip: F64(count) * 1e-14,
+    move: F64(wings + 8) * 2e-16,
+  }
+}
+
+// Returns none if the matrix would be too large.
+pub fn Matrix.of(study: Study, district: District) -> Matrix? {
+  if study.junction_count > most_junctions { return none }
+  var matrix = Matrix.zero(study, study.wing_count(district))
+  for colony in district.colonies {
+    matrix.add(study, study.colonies[colony], 1.0 / F64(district.colonies.size))
+  }
+
+  matrix
+}
+
+// Adds `share` of a colony's average.
+simd fn Matrix.add(edit self, study: Study, colony: Colony, share: F64) {
+  weight = share / F64(colony.wing_count())
+  blocks = study.junction_count.ceil_div(step)
+  var differences = List.filled(blocks, [0.0; step]), sums = List.filled(blocks, [0.0; step])
+  for wing in colony.first_wing..colony.end_wing {
+    points = study.shape(wing).points
+    for at, point in points {
+      differences[at / step][at % step] = weight * (point.x - point.y)
+      sums[at / step][at % step] = weight * (point.x + point.y)
+    }
+
+    for block, difference in differences {
+      sum = sums[block]
+      edit entries = @entries[block * points.size * step..][..points.size * step]
+      for row, point in points {
+        edit own = entries[row * step..][..step]
+        for k in 0..step {
+          own[k] = point.x.mul_add(difference[k], point.y.mul_add(sum[k], own[k]))
+        }
+      }
+    }
+  }
+}
+
+simd fn Matrix.squared_distance(self, other: Matrix) -> F64 {
+  var sums = [0.0; block_size], eight = [0.0; 8]
+  for start in 0..@entries.size by block_size {
+    (a, b) = (@entries[start..][..block_size], other.entries[start..][..block_size])
+    for k in 0..block_size { sums[k] = (a[k] - b[k]).mul_add(a[k] - b[k], sums[k]) }
+  }
+
+  for k in 0..8 {
+    eight[k] = (sums[k] + sums[k + 8]) + (sums[k + 16] + sums[k + 24])
+  }
+
+  math.sum(eight) / 2.0
+}
+
+// Returns a range that has what `contrast.gap` would find.
+pub fn Matrix.gap(self, other: Matrix) -> Range {
+  Range.root_of(@squared_distance(other), @slip + other.slip, @move + other.move)
+}
+
+// Returns nearly what `Distances.of` does, and the most that a squared distance may differ from it.
+// Returns none if that would be no quicker.
+pub fn distances(study: Study) -> (Distances, F64)? {
+  count = study.colonies.size
+  if study.junction_count > most_junctions or study.size() < 4 * count { return none }
+  averages = parallel.map(study.colonies, colony => {
+    var matrix = Matrix.zero(study, colony.wing_count())
+    matrix.add(study, colony, 1.0)
+    matrix
+  })
+
+  var rows = List.filled(count, List<F64>())
+  rows.parallel_chunks(band_size, (first, edit band) => {
+    for at, edit row in band { row.reserve_exact(first + at) }
+    for other, average in averages[..first + band.size] {
+      for at, edit row in band {
+        if other < first + at { row.push(averages[first + at].squared_distance(average)) }
+      }
+    }
+  })
+
+  // No distance is over 1.
+  (Distances { rows }, averages.map(each => 2.0 * each.slip + 5.0 * each.move).max() else 0.0)
+}
