@@ -40,10 +40,10 @@ type Duel {
   bar: Range,
   tally: Tally = Tally {},
   is_running: Bool = true,
-  junctions: Junctions,
   junction_sieves: List<Sieve>,
   questions: List<Question>,
   quiet_lengths: List<F32> = [],
+  differing: List<Size> = [],
 }
 
 // `averages` has the average wing of each colony.
@@ -108,34 +108,43 @@ fn run_heat(
     for at, edit duel in duels {
       if not duel.is_running { continue }
       for tallies in parts { duel.add(tallies[at]) }
-      duel.take_stock(survey, rules)
+      duel.take_stock(survey, averages, rules)
     }
 
     done += step
   }
 
-  duels.parallel_each((_, edit duel) => duel.settle_junctions(rules.plan, 0))
+  duels.parallel_each((_, edit duel) => {
+    if duel.questions.is_empty() { return }
+    own = junctions_of(survey, averages, duel.first, duel.second)
+    duel.settle(own, rules.plan)
+    duel.differing = own.named(duel.questions.map(question => question.junction))
+  })
+
   duels.map(duel => Finding {
     tally: duel.tally,
     is_finished: duel.is_running,
-    junctions: duel.junctions.named(duel.questions.map(question => question.junction)),
+    junctions: duel.differing,
   })
+}
+
+// A duel makes these again when it needs them, which is quick, and saves a third of its memory.
+fn junctions_of(survey: Survey, averages: [Average], first: Size, second: Size) -> Junctions {
+  (a, b) = (survey.study.districts[first].colonies, survey.study.districts[second].colonies)
+  Junctions.of(averages[a[0]..][..a.size], averages[b[0]..][..b.size])
 }
 
 fn Duel.of(survey: Survey, averages: [Average], pair: (Size, Size), level: u16) -> Duel {
   (first, second) = pair
-  [a, b] = [first, second].map(
-    at => survey.study.districts[at].colonies.map(colony => averages[colony])
-  ) else panic("there are two districts")
-  own = Junctions.of(a, b)
+  (own, first_count) = (junctions_of(survey, averages, first, second), colony_count(survey, first))
   clouds = List.filled_by(own.observed.size, junction => own.cloud(junction))
-  junction_sieves = clouds.map(cloud => Sieve.of(cloud, a.size))
+  junction_sieves = clouds.map(cloud => Sieve.of(cloud, first_count))
 
   scatter = survey.scatter([first, second])
   shared = scatter.margin_with(clouds.flat_map(cloud => cloud.columns))
   sieve = match shared {
-    some(margin) => Sieve.over(junction_sieves, scatter.squares, margin, a.size)
-    none => Sieve.of(scatter.cloud(), a.size)
+    some(margin) => Sieve.over(junction_sieves, scatter.squares, margin, first_count)
+    none => Sieve.of(scatter.cloud(), first_count)
   }
 
   questions = List.filled_by(clouds.size, junction => {
@@ -152,7 +161,6 @@ fn Duel.of(survey: Survey, averages: [Average], pair: (Size, Size), level: u16) 
     sieve,
     is_shared: shared is not none,
     bar: bar_for(scatter.observed()),
-    junctions: own,
     junction_sieves,
     questions,
   }
@@ -172,30 +180,33 @@ fn Duel.add(edit self, tallies: [Tally]) {
   for at, edit question in @questions { question.tally.add(tallies[at + 1]) }
 }
 
-fn Duel.take_stock(edit self, survey: Survey, rules: Rules) {
+fn Duel.take_stock(edit self, survey: Survey, averages: [Average], rules: Rules) {
   if @tally.doubts.size > most_doubts { survey.settle([@first, @second], rules.plan, edit @tally) }
 
   chance = @tally.least_chance(rules.plan)
   @is_running = chance.ways < rules.enough
   if not (@is_running and chance.is_beyond_chance()) { @questions.clear() }
-  @settle_junctions(rules.plan, most_doubts)
+  @questions.retain(question => question.is_open(rules.plan))
+  if @questions.any(question => question.tally.doubts.size > most_doubts) {
+    @settle(junctions_of(survey, averages, @first, @second), rules.plan)
+  }
+
   @find_quiet_lengths()
 }
 
-// Drops each junction that can't be beyond chance. Where one has more than `allowed` doubts, and
-// they could tip it, they're settled first.
-fn Duel.settle_junctions(edit self, plan: Plan, allowed: Size) {
-  @questions.retain(question => question.tally.least_chance(plan).is_beyond_chance())
+// Settles the doubts of each junction that they could tip, and drops those that aren't beyond
+// chance.
+fn Duel.settle(edit self, own: Junctions, plan: Plan) {
   for edit question in @questions {
-    if question.tally.doubts.size > allowed
-        and not question.tally.most_chance(plan).is_beyond_chance() {
-      junction = question.junction
-      question.tally.settle(doubts => @junctions.count_reaching(junction, plan, doubts))
-    }
+    if question.tally.most_chance(plan).is_beyond_chance() { continue }
+    junction = question.junction
+    question.tally.settle(doubts => own.count_reaching(junction, plan, doubts))
   }
 
-  @questions.retain(question => question.tally.least_chance(plan).is_beyond_chance())
+  @questions.retain(question => question.is_open(plan))
 }
+
+fn Question.is_open(self, plan: Plan) -> Bool { @tally.least_chance(plan).is_beyond_chance() }
 
 // Returns what one deck adds to each duel.
 fn play(duels: [Duel], labels: [u16], number: Size, plan: Plan) -> List<List<Tally>> {

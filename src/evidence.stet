@@ -52,6 +52,7 @@ fn weigh(
   settled = survey.each_exact(close.map(at => pairs[at]), (place, exact, counts) => {
     var tally = findings[close[place]].tally
     tally.settle(doubts => contrast.count_reaching(exact, counts, plan, doubts))
+    if gaps[close[place]] is some(gap) { return (tally, gap) }
     colonies = positions(counts.sum(), _ => true)
     (tally, range.shown(contrast.gap(exact, colonies[..counts[0]], colonies[counts[0]..])))
   })

@@ -3,6 +3,7 @@
 // A wing is kept as its cosine with the typical wing, and the rest: a short complex vector at right
 // angles to that. Only the rest is rounded, so a distance is good to about four digits of its own.
 import parallel
+import cpu/simd512
 import ./shape { Bundle, Lanes, Point, Shape, Strip, bundle_size }
 import ./study { Study }
 
@@ -21,15 +22,26 @@ const least_length = 1e-9
 // A distance from `add_squares` is within this many F32 roundings of the sum of its wings' `drops`.
 pub const roundings_in_a_square = 40
 
-// Wing k has its rest in lanes 2k and 2k + 1 of the strips, as multiples of `units[k]`. The strips
-// are in three equal runs, which have x + y, y and x. `drops` are 1 less the cosines, and `moves`
-// are how far rounding moved each wing's shape.
-pub type Panel {
-  strips: List<[i16; 2 * panel_size]>,
+// Two numbers for each of a panel's wings.
+type Duos = [i16; 2 * panel_size]
+
+// Wing k's rest is in multiples of `units[k]`. `drops` are 1 less the cosines, and `moves` are how
+// far rounding moved each wing's shape.
+type Panel {
   units: Squares = [0.0; panel_size],
   cosines: Squares = [0.0; panel_size],
-  pub readonly drops: Squares = [0.0; panel_size],
-  pub readonly moves: [F64; panel_size] = [0.0; panel_size],
+  drops: Squares = [0.0; panel_size],
+  moves: Squares = [0.0; panel_size],
+}
+
+// Panel p has the wings from 48 * p, and chunk p of `strips`. A strip has one number from each of
+// two coordinates: there are strips of x + y, then of y, and then of x. If a coordinate is left
+// over, it has its x and its y in the last strip of each of those two runs.
+pub type Panels { dimensions: Size, panels: List<Panel>, strips: List<Duos> }
+
+// Returns where the runs of y and of x start, and where they end.
+inline fn runs(dimensions: Size) -> (Size, Size, Size) {
+  (dimensions / 2, dimensions, dimensions + dimensions.ceil_div(2))
 }
 
 // Four wings, to be compared with panels. The runs of `strips` have x, y - x and -x - y. `targets`
@@ -41,26 +53,29 @@ pub type Tile {
   targets: [Size; tile_size],
 }
 
-// Panel p has the wings from 48 * p.
-pub fn pack(study: Study, typical: Shape) -> List<Panel> {
+pub fn Panels.of(study: Study, typical: Shape) -> Panels {
   basis = Basis.of(typical)
-  parallel.filled_by(study.size().ceil_div(panel_size), number => {
+  (count, size) = (study.size().ceil_div(panel_size), runs(basis.slopes.size).2)
+  var panels = List.filled(count, Panel {})
+  var strips = List<Duos>.filled(count * size, [0; 2 * panel_size])
+  parallel.each_index(count, number => {
     start = number * panel_size
-    var panel = Panel {
-      strips: List.filled(3 * basis.slopes.size.ceil_div(2), [0; 2 * panel_size]),
-    }
-
+    edit panel = panels[number]
+    edit own = strips.chunk(number, size)
     study.each_bundle(start, min(start + panel_size, study.size()), 1, (first, edit bundle) => {
       turns = bundle.best_turns(typical)
       bundle.turn(turns)
       var cosines = [0.0; bundle_size]
       for k in 0..bundle_size { cosines[k] = turns.point(k).length() }
-      panel.set(first - start, cosines, basis.rest(bundle, cosines))
+      panel.set(edit own, first - start, cosines, basis.rest(bundle, cosines))
     })
-
-    panel
   })
+
+  Panels { dimensions: basis.slopes.size, panels, strips }
 }
+
+pub fn Panels.drop(self, wing: Size) -> F64 { @panels[wing / panel_size].drops[wing % panel_size] }
+pub fn Panels.move(self, wing: Size) -> F64 { @panels[wing / panel_size].moves[wing % panel_size] }
 
 // The rest is at right angles to the typical wing, and is centered. So two reflections can turn its
 // last two coordinates into zeros, without changing any length or angle.
@@ -104,11 +119,11 @@ simd fn Basis.rest(self, overlays: Bundle, cosines: Lanes) -> List<Strip> {
 }
 
 // Rounds sixteen wings into the lanes from `first`.
-simd fn Panel.set(edit self, first: Size, cosines: Lanes, rest: [Strip]) {
+simd fn Panel.set(edit self, edit strips: [Duos], first: Size, cosines: Lanes, rest: [Strip]) {
   require first + bundle_size <= panel_size
 
   scales = scales_for(rest)
-  run = @strips.size / 3
+  (y_start, x_start, _) = runs(rest.size)
   var kept = [0.0; bundle_size], lost = [0.0; bundle_size]
   for at, strip in rest {
     var xs = [i32(0); bundle_size], ys = [i32(0); bundle_size]
@@ -122,10 +137,14 @@ simd fn Panel.set(edit self, first: Size, cosines: Lanes, rest: [Strip]) {
     }
 
     for k in 0..bundle_size {
-      lane = 2 * (first + k) + at % 2
-      @strips[at / 2][lane] = i16(xs[k] + ys[k])
-      @strips[run + at / 2][lane] = i16(ys[k])
-      @strips[2 * run + at / 2][lane] = i16(xs[k])
+      (lane, x, y) = (2 * (first + k) + at % 2, i16(xs[k]), i16(ys[k]))
+      if at / 2 < y_start {
+        (strips[at / 2][lane], strips[y_start + at / 2][lane], strips[x_start + at / 2][lane]) =
+          (x + y, y, x)
+      } else {
+        (strips[y_start + at / 2][lane], strips[y_start + at / 2][lane + 1]) = (x, y)
+        (strips[x_start + at / 2][lane], strips[x_start + at / 2][lane + 1]) = (x, y)
+      }
     }
   }
 
@@ -138,7 +157,7 @@ simd fn Panel.set(edit self, first: Size, cosines: Lanes, rest: [Strip]) {
     @units[first + k] = F32(1.0 / (scales[k] * size))
     @cosines[first + k] = F32(cosines[k] / size)
     @drops[first + k] = F32(squared_sine / (size * (size + cosines[k])))
-    @moves[first + k] = lost[k].sqrt() / scales[k]
+    @moves[first + k] = F32(1.000_001 * lost[k].sqrt() / scales[k])
   }
 }
 
@@ -162,39 +181,53 @@ inline fn scales_for(rest: [Strip]) -> Lanes {
   scales
 }
 
-pub fn Tile.of(panels: [Panel], wings: [Size; tile_size], targets: [Size; tile_size]) -> Tile {
-  run = panels[0].strips.size / 3
-  var tile = Tile { strips: List.filled(3 * run, [[0; 2]; tile_size]), targets }
+pub fn Panels.tile(self, wings: [Size; tile_size], targets: [Size; tile_size]) -> Tile {
+  (y_start, x_start, size) = runs(@dimensions)
+  var tile = Tile { strips: List.filled(size, [[0; 2]; tile_size]), targets }
   for row, wing in wings {
-    (panel, k) = (panels[wing / panel_size], wing % panel_size)
-    (tile.units[row], tile.drops[row]) = (panel.units[k], panel.drops[k])
-    for at in 0..run {
+    (number, k) = (wing / panel_size, wing % panel_size)
+    (tile.units[row], tile.drops[row]) = (@panels[number].units[k], @panels[number].drops[k])
+    strips = @strips.chunk(number, size)
+    for at in 0..y_start {
       for half in 0..2 {
-        (x, y) = (panel.strips[2 * run + at][2 * k + half], panel.strips[run + at][2 * k + half])
+        (x, y) = (strips[x_start + at][2 * k + half], strips[y_start + at][2 * k + half])
         tile.strips[at][row][half] = x
-        tile.strips[run + at][row][half] = y - x
-        tile.strips[2 * run + at][row][half] = -x - y
+        tile.strips[y_start + at][row][half] = y - x
+        tile.strips[x_start + at][row][half] = -x - y
       }
+    }
+
+    if @dimensions % 2 == 1 {
+      (x, y) = (strips[size - 1][2 * k], strips[size - 1][2 * k + 1])
+      (tile.strips[x_start - 1][row], tile.strips[size - 1][row]) = ([x, y], [-y, x])
     }
   }
 
   tile
 }
 
-// Adds the squared distance from each of the tiles' wings to each of the panel's to `totals`.
+// Adds the squared distance from each of the tiles' wings to each of a panel's to `totals`.
 //
 // Two rests a and b have the product sum of conj(a) b. Its two parts share a third sum, so a
 // coordinate takes three multiplications and not four (Gauss's trick).
-pub simd fn Panel.add_squares(self, tiles: [Tile], edit totals: [Squares]) {
-  run = @strips.size / 3
+pub simd fn Panels.add_squares(self, number: Size, tiles: [Tile], edit totals: [Squares]) {
+  simd512.enable()
+  (y_start, x_start, size) = runs(@dimensions)
+  (panel, strips) = (@panels[number], @strips.chunk(number, size))
+  (sums, ys, xs) =
+    (strips[..y_start], strips[y_start..x_start], strips[x_start..][..x_start - y_start])
   for tile in tiles {
-    if tile.strips.size != 3 * run { panic("a tile is made from these panels") }
+    (firsts, seconds, thirds) = (
+      tile.strips[..sums.size],
+      tile.strips[y_start..][..ys.size],
+      tile.strips[x_start..][..ys.size],
+    )
     var imaginary = [[i32(0); panel_size]; tile_size]
-    for at in 0..run { add_products(tile.strips[at], @strips[at], edit imaginary) }
+    for at, strip in sums { add_products(firsts[at], strip, edit imaginary) }
     var real = copy imaginary
-    for at in run..2 * run {
-      add_products(tile.strips[at], @strips[at], edit real)
-      add_products(tile.strips[run + at], @strips[run + at], edit imaginary)
+    for at, strip in ys {
+      add_products(seconds[at], strip, edit real)
+      add_products(thirds[at], xs[at], edit imaginary)
     }
 
     for row in 0..tile_size {
@@ -202,8 +235,9 @@ pub simd fn Panel.add_squares(self, tiles: [Tile], edit totals: [Squares]) {
       edit total = totals[tile.targets[row]]
       for k in 0..panel_size {
         // The two shapes' product is 1 - `short` + i `across`.
-        minus_unit = -own_unit * @units[k]
-        short = minus_unit.mul_add(F32(real[row][k]), own_drop.mul_add(@cosines[k], @drops[k]))
+        minus_unit = -own_unit * panel.units[k]
+        short =
+          minus_unit.mul_add(F32(real[row][k]), own_drop.mul_add(panel.cosines[k], panel.drops[k]))
         across = minus_unit * F32(imaginary[row][k])
         total[k] = (-across).mul_add(across, short.mul_add(2.0 - short, total[k]))
       }
@@ -214,7 +248,7 @@ pub simd fn Panel.add_squares(self, tiles: [Tile], edit totals: [Squares]) {
 // A sum is meant to wrap on the way. `Panel.set` has checked that the finished ones fit.
 inline fn add_products(
   rows: [[i16; 2]; tile_size],
-  strip: [i16; 2 * panel_size],
+  strip: Duos,
   edit sums: [[i32; panel_size]; tile_size],
 ) {
   for row in 0..tile_size {

@@ -11,10 +11,10 @@ const same_shape = 1e-12
 // A junction's squared length can't differ between two shapes by more than their distance does. So
 // sorting by it puts repeats side by side, within this much: the root of `same_shape`, and
 // rounding.
-const reach = 1.001e-6
+const reach: F32 = 1.2e-6
 
 // `lengths` are the squared lengths of three of the wing's junctions.
-type Print { wing: Size, lengths: [F64; 3] }
+type Print { wing: u32, lengths: [F32; 3] }
 
 // Returns them in the order of their wings.
 pub fn find(study: Study) -> List<Repeat> {
@@ -25,9 +25,9 @@ pub fn find(study: Study) -> List<Repeat> {
     study.shape(0).points.sorted_indexes((a, b) => a.squared_length() > b.squared_length())
   var prints = study.collect<Print>((first, edit bundle, edit found) => {
     for lane in 0..bundle.count {
-      var print = Print { wing: first + lane, lengths: [0.0; 3] }
+      var print = Print { wing: u32(first + lane), lengths: [0.0; 3] }
       for k in 0..3 {
-        print.lengths[k] = bundle.strips[outermost[k]].point(lane).squared_length()
+        print.lengths[k] = F32(bundle.strips[outermost[k]].point(lane).squared_length())
       }
 
       found.push(print)

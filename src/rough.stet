@@ -1,17 +1,25 @@
 // Measures every pair of wings in 16-bit numbers, and boils them down to a mean for each pair of
 // colonies, with bounds on how far off it can be. That's enough to settle nearly every question.
 import parallel
-import ./panels { Panel, Squares, Tile, panel_size, tile_size }
+import ./panels { Panels, Squares, Tile, panel_size, tile_size }
 import ./shape { Shape }
 import ./study { Colony, Study }
 
 // The relative error of one operation on F32s, with a little to spare for errors in errors.
 pub const f32_rounding = 6.1e-8
 
-// Row i has the mean squared distance from the wings of colony i to those of each colony up to and
-// including itself. They're the distances of slightly moved wings: colony i's average has moved by
-// at most `moves[i]`. And the mean for i and j is off by at most `slips[i] + slips[j]`.
-pub data Rough { rows: List<List<F32>>, moves: List<F64>, slips: List<F64> }
+// `means` has the rows, from the last to the first. Row i has the mean squared distance from the
+// wings of colony i to those of each colony up to and including itself. They're the distances of
+// slightly moved wings: colony i's average has moved by at most `moves[i]`. And the mean for i and
+// j is off by at most `slips[i] + slips[j]`.
+pub type Rough { means: List<F32>, pub readonly moves: List<F64>, pub readonly slips: List<F64> }
+
+pub inline fn Rough.row(self, colony: Size) -> [F32] {
+  @means[@means.size - triangle(colony + 1)..][..=colony]
+}
+
+// Returns the number of means in the first `rows` rows.
+inline fn triangle(rows: Int) -> Int { rows * (rows + 1) / 2 }
 
 // A core takes this many colonies at a time, and compares them with a slab of panels at a time.
 const band_size = 8
@@ -24,18 +32,20 @@ const run_size = 32
 type Run { colony: Size, first_wing: Size, count: Size where it <= run_size }
 
 pub fn Rough.of(study: Study, typical: Shape) -> Rough {
-  packed = panels.pack(study, typical)
+  packed = Panels.of(study, typical)
   runs = runs_of(study.colonies)
-  band_count = study.colonies.size.ceil_div(band_size)
+  count = study.colonies.size
+  var rough = Rough { means: List.filled(triangle(count), 0.0), moves: [], slips: [] }
 
   // The longest rows go first, so that the cores finish together.
-  var bands = parallel.filled_by(band_count, number => {
-    first = (band_count - 1 - number) * band_size
-    measure(packed, runs, study.colonies[..min(first + band_size, study.colonies.size)], first)
-  })
-
-  var rough = Rough { rows: [], moves: [], slips: [] }
-  while bands.pop() is some(band) { rough.rows.append(band) }
+  ends = List.filled_by(count.ceil_div(band_size) + 1, band => max(count - band * band_size, 0))
+  parallel.parts(
+    edit rough.means,
+    ends.map(end => triangle(count) - triangle(end)),
+    (band, edit means) => {
+      measure(packed, runs, study.colonies[..ends[band]], ends[band + 1], edit means)
+    },
+  )
 
   // A square is at most four times its drops. It's rounded twice for each wing of a run as the rows
   // are added up, five times as the columns are, and once as the mean is stored.
@@ -45,8 +55,8 @@ pub fn Rough.of(study: Study, typical: Shape) -> Rough {
   for colony in study.colonies {
     var moves = 0.0, drops = 0.0
     for wing in colony.first_wing..colony.end_wing {
-      moves += packed[wing / panel_size].moves[wing % panel_size]
-      drops += packed[wing / panel_size].drops[wing % panel_size]
+      moves += packed.move(wing)
+      drops += packed.drop(wing)
     }
 
     rough.moves.push(moves / F64(colony.wing_count()) + f64_error)
@@ -71,8 +81,8 @@ fn runs_of(colonies: [Colony]) -> List<Run> {
   runs
 }
 
-// Returns the rows of the colonies from `first` on.
-fn measure(packed: [Panel], all_runs: [Run], colonies: [Colony], first: Size) -> List<List<F32>> {
+// Fills in the rows of the colonies from `first` on.
+fn measure(packed: Panels, all_runs: [Run], colonies: [Colony], first: Size, edit means: [F32]) {
   runs = all_runs[..all_runs.partition_point(run => run.colony < colonies.size)]
   var totals = List.filled(colonies.size - first, List.filled(colonies.size, 0.0))
   for own in runs[runs.partition_point(run => run.colony < first)..].chunks(band_size + 1) {
@@ -80,18 +90,25 @@ fn measure(packed: [Panel], all_runs: [Run], colonies: [Colony], first: Size) ->
   }
 
   counts = colonies.map(colony => F64(colony.wing_count()))
-  List.filled_by(totals.size, at => means(totals[at][..=first + at], counts[..=first + at]))
+  for at, row in totals {
+    size = first + at + 1
+    divide(
+      row[..size],
+      counts[..size],
+      edit means[triangle(colonies.size) - triangle(size)..][..size],
+    )
+  }
 }
 
-simd fn means(totals: [F64], counts: [F64]) -> List<F32> {
-  require totals.size == counts.size > 0
+simd fn divide(totals: [F64], counts: [F64], edit means: [F32]) {
+  require totals.size == counts.size, means.size == counts.size, counts.size > 0
 
   own = counts[counts.size - 1]
-  List.filled_by(totals.size, other => F32(totals[other] / (own * counts[other])))
+  for other, edit mean in means { mean = F32(totals[other] / (own * counts[other])) }
 }
 
 // Adds up the squared distances from the wings of each of `own` to those of each of `others`.
-fn add_runs(packed: [Panel], own: [Run], others: [Run], first: Size, edit totals: [List<F64>]) {
+fn add_runs(packed: Panels, own: [Run], others: [Run], first: Size, edit totals: [List<F64>]) {
   tiles = tiles_of(packed, own)
   var sums = List.filled(own.size + 1, [F32(0); panel_size])
   var by_wing = List.filled(own.size, List.filled(slab_size * panel_size + run_size, F32(0)))
@@ -100,9 +117,9 @@ fn add_runs(packed: [Panel], own: [Run], others: [Run], first: Size, edit totals
     start = rest[0].first_wing
     count = rest.partition_point(run => run.first_wing < start + slab_size * panel_size)
     end = rest[count - 1].first_wing + rest[count - 1].count
-    for at, panel in packed[start / panel_size..end.ceil_div(panel_size)] {
-      panel.add_squares(tiles, edit sums)
-      move_sums(edit sums, edit by_wing, at * panel_size)
+    for number in start / panel_size..end.ceil_div(panel_size) {
+      packed.add_squares(number, tiles, edit sums)
+      move_sums(edit sums, edit by_wing, number * panel_size - start)
     }
 
     for at, run in own {
@@ -114,7 +131,7 @@ fn add_runs(packed: [Panel], own: [Run], others: [Run], first: Size, edit totals
 }
 
 // Each wing's target is its run. The last tile is filled up with wings whose target is a spare.
-fn tiles_of(packed: [Panel], runs: [Run]) -> List<Tile> {
+fn tiles_of(packed: Panels, runs: [Run]) -> List<Tile> {
   var tiles = List<Tile>()
   var wings = [Size(0); tile_size]
   var targets = [Size(runs.size); tile_size]
@@ -123,13 +140,13 @@ fn tiles_of(packed: [Panel], runs: [Run]) -> List<Tile> {
     for wing in run.first_wing..run.first_wing + run.count {
       (wings[row], targets[row], row) = (wing, at, row + 1)
       if row == tile_size {
-        tiles.push(Tile.of(packed, wings, targets))
+        tiles.push(packed.tile(wings, targets))
         (targets, row) = ([Size(runs.size); tile_size], 0)
       }
     }
   }
 
-  if row > 0 { tiles.push(Tile.of(packed, wings, targets)) }
+  if row > 0 { tiles.push(packed.tile(wings, targets)) }
   tiles
 }
 

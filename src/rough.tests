@@ -5,9 +5,10 @@ import ./typical { typical_shape }
 // Returns the largest error, as a share of the mean that it's in.
 fn check_bounds(study: Study) -> F64 {
   (rough, shapes) = (Rough.of(study, typical_shape(study)), all_shapes(study))
-  expect rough.rows.size == study.colonies.size
+  expect rough.means.size == triangle(study.colonies.size)
   var worst = 0.0
-  for i, row in rough.rows {
+  for i in 0..study.colonies.size {
+    row = rough.row(i)
     expect row.size == i + 1
     for j, found in row {
       (a, b) = (study.colonies[i], study.colonies[j])

@@ -53,7 +53,7 @@ pub fn Scatter.of(rough: Rough, districts: [District], chosen: [Size]) -> Scatte
 
   var first = 0
   for district, count in copy scatter.counts {
-    own = math.sum_of(colonies[first..first + count], colony => F64(rough.rows[colony][colony]))
+    own = math.sum_of(colonies[first..first + count], colony => F64(rough.row(colony)[colony]))
     scatter.withins.push((sums.blocks[district] / F64(count) - own) / 2.0)
     first += count
   }
@@ -100,7 +100,7 @@ simd fn Scatter.load_row(self, colony: Size, edit row: [F64]) {
   for count in @counts {
     if first > colony { break }
     size = min(count, colony + 1 - first)
-    from = @rough.rows[@colonies[colony]][@colonies[first]..][..size]
+    from = @rough.row(@colonies[colony])[@colonies[first]..][..size]
     edit to = row[first..][..size]
     for at, square in from { to[at] = square }
     first += count
@@ -114,7 +114,7 @@ simd fn add_scaled(edit totals: [F64], more: [F64], factor: F64) {
 }
 
 fn Scatter.product(self, a: Size, b: Size) -> F64 {
-  square = @rough.rows[@colonies[max(a, b)]][@colonies[min(a, b)]]
+  square = @rough.row(@colonies[max(a, b)])[@colonies[min(a, b)]]
   (@means[a] + @means[b] - @mean - square) / 2.0
 }
 

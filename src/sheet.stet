@@ -8,9 +8,9 @@ pub data Wing { name: Text, colony: Text, district: Text, line: Int, shape: Shap
 pub data Origin { colony: Text, district: Text }
 
 // Whole pixels take a quarter of the room that their shape would, and give it back exactly.
-type Marks = pixels(start: Size, Framing) | shape(Shape)
+type Marks = pixels(start: u32, Framing) | shape(Shape)
 
-type Row { line: Int, origin: Size, name_end: Size, marks: Marks }
+type Row { line: Int, origin: u32, name_end: u32, marks: Marks }
 
 // Rows in a run that have the same origin share one entry in `origins`.
 pub type Sheet {
@@ -57,7 +57,10 @@ pub fn Sheet.add(
 fn Sheet.pack(edit self, marks: [Point]) -> Marks? {
   start = @pixels.size
   @pixels.grow_by(marks.size, Pixel {})
-  if Framing.of(marks, edit @pixels[start..]) is some(framing) { return :pixels(start, framing) }
+  if Framing.of(marks, edit @pixels[start..]) is some(framing) {
+    return :pixels(u32(start), framing)
+  }
+
   @pixels.truncate(start)
   :shape(try Shape.of(marks))
 }
@@ -68,7 +71,7 @@ fn Sheet.push(edit self, name: Str, colony: Str, district: Str, line: Int, take 
   }
 
   @names.add(name)
-  @rows.push(Row { line, origin: @origins.size - 1, name_end: @names.size, marks })
+  @rows.push(Row { line, origin: u32(@origins.size - 1), name_end: u32(@names.size), marks })
 }
 
 pub fn Sheet.size(self) -> Size { @rows.size }
