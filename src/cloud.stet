@@ -8,6 +8,10 @@ part of scatter
 // Columns are padded with zeros to a multiple of this.
 const block_size = 32
 
+// The products of this many colonies with that many others stay in registers.
+const group_size = 4
+const span = 16
+
 // Bounds the error in a score's two parts, for any labels. A sum of squares between districts of b
 // is off by at most (2 * sqrt(b) + root) * root + flat. The errors in the sums of `squares` over
 // each district add up to at most `spread`.
@@ -103,10 +107,11 @@ fn padded(take column: List<F64>) -> List<F64> {
 
 fn Scatter.misfit(self, columns: [List<F64>]) -> F64 {
   parts = parallel.filled_by(@colonies.size.ceil_div(part_size), part => {
-    var left = List.filled(@colonies.size.round_up(block_size), 0.0), sum = 0.0
+    var explained = List.filled(group_size, padded(List.filled(@colonies.size, 0.0))), sum = 0.0
     @each_row(part, (colony, row) => {
-      find_products(row, @means[..row.size], @means[colony] - @mean, edit left[..row.size])
-      explain(edit left[..row.size.round_up(block_size)], columns, colony)
+      if colony % group_size == 0 { multiply_group(columns, colony, edit explained) }
+      edit left = explained[colony % group_size][..row.size]
+      take_products(row, @means[..row.size], @means[colony] - @mean, edit left)
       sum += 2.0 * squared_length(left[..colony]) + left[colony] * left[colony]
     })
 
@@ -116,10 +121,29 @@ fn Scatter.misfit(self, columns: [List<F64>]) -> F64 {
   math.sum(parts).sqrt()
 }
 
-simd fn find_products(squares: [F64], means: [F64], own: F64, edit products: [F64]) {
-  require means.size == squares.size, products.size == squares.size
+// Finds the products that the coordinates give a group of colonies, with those up to the group's
+// end.
+simd fn multiply_group(columns: [List<F64>], first: Size, edit products: [List<F64>]) {
+  for start in 0..first + group_size by span {
+    var sums = [[0.0; span]; group_size]
+    for column in columns {
+      (own, others) = (column[first..][..group_size], column[start..][..span])
+      for row in 0..group_size {
+        for k in 0..span { sums[row][k] = own[row].mul_add(others[k], sums[row][k]) }
+      }
+    }
 
-  for at, square in squares { products[at] = (means[at] + own - square) * 0.5 }
+    for row in 0..group_size {
+      edit block = products[row][start..][..span]
+      for k in 0..span { block[k] = sums[row][k] }
+    }
+  }
+}
+
+simd fn take_products(squares: [F64], means: [F64], own: F64, edit left: [F64]) {
+  require means.size == squares.size, left.size == squares.size
+
+  for at, square in squares { left[at] -= (means[at] + own - square) * 0.5 }
 }
 
 simd fn squared_length(values: [F64]) -> F64 { math.dot(values, values) }
