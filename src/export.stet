@@ -1,9 +1,16 @@
 // Writes every pair's distance as a CSV.
 import csv
 import io
+import parallel
 import ./pairs { Pairs, tile_size }
+import ./shape { bundle_size }
 import ./sheet { Wing }
 import ./study { Study }
+
+const header = "wing_a,colony_a,district_a,wing_b,colony_b,district_b,distance\n"
+
+// The lines of this many wings are made at a time.
+const batch_size = 3 * tile_size
 
 // A distance has 9 decimal places, and is followed by a newline.
 const number_size = 12
@@ -17,32 +24,63 @@ const stride = 32
 type Names { bytes: List<u8>, ends: List<Size> }
 
 // One core's room to work in. The first `size` bytes are lines that are waiting to be written.
-type Buffer { rows: List<List<F64>>, bytes: List<u8> = [], size: Size = 0 }
+type Buffer { rows: List<List<F64>>, bytes: List<u8>, size: Size = 0 }
 
 pub fn write_distances(study: Study, add: fn([u8]) fails io.Error) {
-  add("wing_a,colony_a,district_a,wing_b,colony_b,district_b,distance\n")
+  add(header)
   (names, pairs) = (Names.of(study), Pairs.of(study))
-  var buffers = List.filled(4, Buffer { rows: List.filled(tile_size, List<F64>()) })
-  for top in 0..study.size() by buffers.size * tile_size {
-    buffers.parallel_each((number, edit buffer) => {
-      first = min(top + number * tile_size, study.size())
-      buffer.fill(names, pairs, first, min(first + tile_size, study.size()))
-    })
-
-    for buffer in buffers { add(buffer.bytes[..buffer.size]) }
+  var batch = new_batch(names)
+  for first in 0..study.size() by batch_size {
+    fill(edit batch, names, pairs, first)
+    for buffer in batch { add(buffer.lines()) }
   }
 }
 
-fn Buffer.fill(edit self, names: Names, pairs: Pairs, first: Size, end: Size) {
-  pairs.fill_rows(first, end, edit @rows)
-  @size = 0
-  for wing in first..end {
-    own_size = names.ends[wing + 1] - names.ends[wing]
-    size = names.ends[wing] + wing * (own_size + number_size)
-    @bytes.grow_to(@size + size + stride, 0)
-    write_lines(names, wing, @rows[wing - first][..wing], edit @bytes[@size..])
-    @size += size
+// Writes the same, and makes the next lines in the meantime.
+pub fn write_distances_ahead(study: Study, add: nonblocking fn([u8]) fails io.Error) {
+  add(header)
+  (names, pairs) = (Names.of(study), Pairs.of(study))
+  var ready = new_batch(names), next = new_batch(names)
+  for first in 0..study.size() by batch_size {
+    _ = parallel.both_complete(
+      () => for buffer in ready { add(buffer.lines()) },
+      () => fill(edit next, names, pairs, first),
+    )
+    swap(edit ready, edit next)
   }
+
+  for buffer in ready { add(buffer.lines()) }
+}
+
+fn new_batch(names: Names) -> List<Buffer> {
+  sizes = List.filled_by(names.count(), wing => names.lines_size(wing))
+  room = sizes.chunks(tile_size).list().map(tile => tile.sum()).max() else 0
+  List.filled_by(batch_size / tile_size, _ => Buffer {
+    rows: List.filled(tile_size, List.filled(names.count().round_up(bundle_size), 0.0)),
+    bytes: List.filled(room + stride, 0),
+  })
+}
+
+// Makes the lines of a batch of wings, with each wing before them.
+fn fill(edit batch: [Buffer], names: Names, pairs: Pairs, first: Size) {
+  batch.parallel_each((number, edit buffer) => {
+    start = min(first + number * tile_size, names.count())
+    end = min(start + tile_size, names.count())
+    pairs.fill_rows(start, end, edit buffer.rows)
+    buffer.size = 0
+    for wing in start..end {
+      write_lines(names, wing, buffer.rows[wing - start][..wing], edit buffer.bytes[buffer.size..])
+      buffer.size += names.lines_size(wing)
+    }
+  })
+}
+
+fn Buffer.lines(self) -> [u8] { @bytes[..@size] }
+
+fn Names.count(self) -> Size { @ends.size - 1 }
+
+fn Names.lines_size(self, wing: Size) -> Size {
+  @ends[wing] + wing * (@ends[wing + 1] - @ends[wing] + number_size)
 }
 
 // Each wing is on many lines, so its names are quoted just once.

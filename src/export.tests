@@ -23,9 +23,10 @@ test "the lines are the plain ones, for names of any length" {
     Site { name: "é".repeat(each(4, 40)), colonies: 5, wings: 3 },
   ]
   study = study_of(sample_wings(sites, 1))
-  var written = List<u8>()
+  var written = List<u8>(), ahead = List<u8>()
   var plain = "wing_a,colony_a,district_a,wing_b,colony_b,district_b,distance\n"
   write_distances(study, bytes => written.extend(bytes))
+  write_distances_ahead(study, bytes => ahead.extend(bytes))
   wings = all_wings(study)
   for at, wing in wings {
     for other in wings[..at] {
@@ -35,4 +36,5 @@ test "the lines are the plain ones, for names of any length" {
   }
 
   expect written.utf8() == plain
+  expect ahead == written
 }

@@ -2,6 +2,8 @@
 //
 // This is the only module that reads or writes anything.
 import cli
+import file_changes
+import file_details
 import io
 import system
 import ./analysis { Analysis }
@@ -10,6 +12,7 @@ import ./markings
 import ./picture
 import ./report
 import ./shuffles { Plan, ShuffleCount }
+import ./study { Study }
 
 // Compares the wing vein shapes of bees from different districts. FILE is a CSV with a row for each
 // wing, and the columns wing, colony, district, x1, y1, x2, y2 and so on.
@@ -32,15 +35,29 @@ fn keep_apart(output: cli.File?, other: cli.File?, message: LogLine) {
   }
 }
 
+// A plain file is saved all or nothing either way, but a `Writer` lets other cores work meanwhile.
+fn save_distances(study: Study, path: Path) {
+  if is_plain_file_or_missing(path) {
+    file_changes.save_by_writer(path, f: (edit file) => {
+      export.write_distances_ahead(study, bytes => file.add(bytes))
+    })
+  } else {
+    io.save_or_print(path, add => export.write_distances(study, add))
+  }
+}
+
+fn is_plain_file_or_missing(path: Path) -> Bool {
+  found = file_details.metadata(path, follow: false) catch _ { return false }
+  found is not some(file) or file.kind == :file
+}
+
 fn run(options: Options) {
   keep_apart(options.picture, options.file, "--picture would overwrite the markings")
   keep_apart(options.distances, options.file, "--distances would overwrite the markings")
   sampled = markings.read(io.read_text(options.file.path()))
   plan = Plan { shuffles: options.shuffles, seed: options.seed }
   analysis = Analysis.of(sampled, plan, options.skip_flagged)
-  if options.distances is some(out) {
-    io.save_or_print(out.path(), add => export.write_distances(analysis.study, add))
-  }
+  if options.distances is some(out) { save_distances(analysis.study, out.path()) }
 
   if options.picture is some(out) {
     // Two names can only be compared once their file exists.

@@ -27,3 +27,13 @@ expect_text err 'no such file or folder'
 
 expect_exit 0 "$PROGRAM" --help
 expect_text out usage
+
+# The distances are the same wherever they go, and a link stays a link.
+printf '2,a,Hills,0,0,4,0,0,4\n' >> in.csv
+expect_exit 0 "$PROGRAM" in.csv --distances plain.csv
+expect_text plain.csv '1,a,Hills,2,a,Hills,0.1'
+ln -s linked.csv link.csv
+expect_exit 0 "$PROGRAM" in.csv --distances link.csv
+test -L link.csv
+cmp plain.csv linked.csv
+"$PROGRAM" in.csv --distances /dev/stdout | sed -n 1,2p | cmp - plain.csv
