@@ -1,6 +1,5 @@
 // Makes sixteen batches of shuffles side by side. They're exactly the ones that `shuffles.shuffled`
 // makes, since lib/random promises its numbers for a seed, but the generators run in vector lanes.
-import hint
 import masks
 import random
 import ./shuffles { lanes }
@@ -53,7 +52,6 @@ pub fn Deck.shuffle<T: Plain>(edit self) {
 fn swap_last<T: Plain>(edit labels: [T], picks: [[u32; hands]]) {
   require picks.size * hands <= labels.size
 
-  hint.no_inline()
   var last = labels.size
   for row in picks {
     last -= hands
@@ -66,7 +64,6 @@ fn swap_last<T: Plain>(edit labels: [T], picks: [[u32; hands]]) {
 simd fn Generators.draw(edit self, first_bound: u32, edit picks: [[u32; hands]]) {
   require picks.size < first_bound <= u32.max_value() / hands
 
-  hint.no_inline()
   var a = copy @a, b = copy @b, c = copy @c, d = copy @d, least = [u32.max_value(); hands]
   for at, edit row in picks {
     bound = u64(u32(first_bound - at))
@@ -99,7 +96,6 @@ simd fn Generators.draw(edit self, first_bound: u32, edit picks: [[u32; hands]])
 }
 
 fn Generators.draw_singly(edit self, first_bound: u32, edit picks: [[u32; hands]]) {
-  hint.no_inline()
   for hand in 0..hands {
     var rng = random.Rng.from_stand_in((@a[hand], @b[hand], @c[hand], @d[hand]))
       else panic("the state came from a generator")

@@ -1,10 +1,9 @@
-import arrays
 import ./samples { Site, plain_wing, sample_wings, study_of }
 
 fn check_medians(study: Study) {
   found = over_wings(study, 2, (edit bundle, edit values) => {
     values[0] = bundle.strips[0].x
-    values[1] = arrays.map(bundle.strips[1].y, y => y.sign())  // Nearly all of these tie.
+    for k, y in bundle.strips[1].y { values[1][k] = y.sign() }  // Nearly all of these tie.
   })
 
   shapes = samples.all_shapes(study)

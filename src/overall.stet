@@ -1,5 +1,4 @@
 // The chance for several districts taken together.
-import hint
 import math
 import parallel
 import ./contrast
@@ -97,7 +96,6 @@ fn Points.tally(self, labels: [u32], number: Size, bar: Range, plan: Plan) -> Ta
 simd fn add_up(rows: [Row], labels: [u32], first_hand: Size, edit totals: [[Row; hands_at_once]]) {
   require labels.size == rows.size * hands, first_hand + hands_at_once <= hands
 
-  hint.no_inline()
   for colony, row in rows {
     var own = [F32(0); row_size]
     for k in 0..row_size { own[k] = row[k] }

@@ -2,7 +2,6 @@
 //
 // Read as complex numbers, two shapes a and b have the squared distance 1 - |sum of conj(a) b|^2,
 // so the best rotation is never worked out, and a junction takes four multiply-adds.
-import hint
 import masks
 import ./shape { Bundle, Lanes, Strip, bundle_size }
 import ./study { Study }
@@ -150,7 +149,6 @@ fn Pairs.measured_again(
   others: Bundle,
   take squares: Squares,
 ) -> Squares {
-  hint.no_inline()
   for row in 0..rows {
     wing = first_wing + row
     own = @bundles[wing / bundle_size].shape(wing % bundle_size)

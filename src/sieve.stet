@@ -2,7 +2,6 @@
 //
 // A score needs the sum of each coordinate over the first district. For every five colonies there's
 // a table of their 32 possible sums, in 16 bits, so one instruction looks up 32 shuffles' sums.
-import hint
 import masks
 import math
 import ./contrast
@@ -158,7 +157,6 @@ inline fn squared_sums(columns: [Column], next: [Column], picks: [Picks]) -> Num
 
 // Adds the sums of the whole chunk at `start` to `sums`.
 simd fn carry(column: Column, picks: [Picks], start: Size, edit sums: Numbers) {
-  hint.no_inline()
   (tables, own) = (column.tables[start..][..chunk_size], picks[start..][..chunk_size])
   var units = [[i16(0); width]; vectors]
   for group, table in tables { look_up(table, own[group], edit units) }
