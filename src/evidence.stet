@@ -16,16 +16,16 @@ fn weigh(
   averages: [Average],
   judged: [Size],
   pairs: [(Size, Size)],
-  plan: Plan,
+  rules: Rules,
 ) -> (Chance, List<Outcome>) {
+  plan = rules.plan
   least = if pairs.size == 1 {
     Chance { ways: 1, out_of: plan.shuffles + 1 }
   } else {
     together.chance(survey, judged, plan)
   }
 
-  var findings =
-    duels.run(survey, averages, pairs, Rules { plan, enough: enough_ways(survey, pairs, plan) })
+  var findings = duels.run(survey, averages, pairs, rules)
   is_open = adjusted(findings.map(finding => finding.tally.least_chance(plan)), least)
     .map(chance => chance.ways < chance.out_of)
 

@@ -101,3 +101,7 @@ test "a file that's read as simple has what the plain reader finds" (seed: u32) 
 
   _ = check_simple(Text.from_chars(chars), rng.between(1, 100))
 }
+
+test "a number that's too large, or a lone carriage return, is left to the plain reader" {
+  expect read_simple(varied.replace("4.5", each("1e999", "inf", "4\r5")), 30) is none
+}

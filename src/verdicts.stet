@@ -71,7 +71,8 @@ pub fn judge(districts: [District], survey: Survey, averages: [Average], plan: P
   pairs = pairs_of(judged)
   if pairs.is_empty() { return none }
 
-  (overall, outcomes) = weigh(survey, averages, judged, pairs, plan)
+  rules = Rules { plan, enough: enough_ways(survey, pairs, plan) }
+  (overall, outcomes) = weigh(survey, averages, judged, pairs, rules)
   chances = adjusted(outcomes.map(outcome => outcome.chance), overall)
   open_pairs = chances.count(chance => not chance.is_beyond_chance())
   comparisons = List.filled_by(pairs.size, at => {

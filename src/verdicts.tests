@@ -138,8 +138,8 @@ test "the verdicts are the plain ones" (seed: u32) {
   check_against_plain(samples.any_study(edit rng), Plan { shuffles: rng.between(19, 300), seed })
 }
 
-test "and are when pairs stop early, rightly or not" {
-  set_time_limit(120s)
+// Six districts are alike, and two are a little different.
+fn eight_districts(seed: Int) -> Study {
   marks = plain_wing()[2..6]
   sites = List.filled_by(8, at => Site {
     name: "{at}",
@@ -148,6 +148,39 @@ test "and are when pairs stop early, rightly or not" {
     marks: nudged(marks, 1, if at < 6 { 0.0 } else { 25.0 }),
   })
 
+  study_of(sample_wings(sites, seed))
+}
+
+test "and are when pairs stop early" {
+  set_time_limit(120s)
   (seed, shuffles) = (each(0..3), each(19, 1300))
-  check_against_plain(study_of(sample_wings(sites, seed)), Plan { shuffles, seed })
+  check_against_plain(eight_districts(seed), Plan { shuffles, seed })
+}
+
+test "and are with too many junctions for a matrix, or too many colonies for one core" {
+  set_time_limit(120s)
+  (junction_count, colonies) = each((41, 6), (4, 140))
+  var rng = random.new(1)
+  marks = samples.jittered(List.filled(junction_count, plain_wing()[0]), 300.0, edit rng)
+  site = Site { name: "A", colonies, wings: 1, marks }
+  sites = [site, Site { ..site, name: "B", marks: nudged(marks, 1, each(0.0, 20.0)) }]
+  check_against_plain(study_of(sample_wings(sites, 1)), Plan { shuffles: 99, seed: 1 })
+}
+
+// Returns each pair's chance, and the junctions of those that differ.
+fn stopping_at(study: Study, enough: Size) -> List<(Chance, List<Size>)> {
+  averages = junctions.colony_averages(study, typical.typical_shape(study))
+  judged = judged_districts(study.districts)
+  rules = Rules { plan: Plan { shuffles: 2500, seed: 1 }, enough }
+  (overall, outcomes) = weigh(samples.survey_of(study), averages, judged, pairs_of(judged), rules)
+  chances = adjusted(outcomes.map(outcome => outcome.chance), overall)
+  List.filled_by(chances.size, at => {
+    (chances[at], if chances[at].is_beyond_chance() { outcomes[at].junctions } else { [] })
+  })
+}
+
+test "a bad guess at when to stop changes nothing" {
+  set_time_limit(120s)
+  study = eight_districts(1)
+  expect stopping_at(study, each(1, 3, 40)) == stopping_at(study, 9999)
 }

@@ -23,3 +23,10 @@ differing = [line for line in report.splitlines() if "  differ" in line]
 assert len(differing) == 12, differing
 assert all(line.startswith("Hills") and line.endswith("at junction 5") for line in differing), differing
 assert "include 1 wing with" in report and report.endswith("the same markings as line 2\n"), report
+
+# Every shuffle of identical wings is too close to call, and there are more than can be set aside.
+rows = [["1", f"c{at}", f"D{at % 3}", made_up.WING[:4]] for at in range(15)]
+with open("ties.csv", "w") as file:
+    file.write(made_up.as_csv(rows))
+report = subprocess.check_output([command[0], "ties.csv", "--shuffles", "2200000"], text=True, timeout=120)
+assert report.count("0.0000  1.0000  no clear difference") == 3, report
