@@ -1,6 +1,7 @@
 # Notes
 
 ## Open questions
+- **Must every pair of wings be measured, even without `--distances`?** The spec calls for it, with SIMD, so it's done, in 16-bit numbers with bounded errors. That's about half of a national survey's time. One average matrix for each colony (src/matrices.stet) would give the same report without it.
 - **How few colonies are too few?** The spec gives no number, so a district needs 5. With 3 against 3, even a perfect split comes up in 1 shuffle of 10, and with 4 against 4 only a perfect split could count.
 - **Should a flagged wing still count?** The spec only says to flag it, so it counts, and the verdicts carry a warning. `--skip-flagged` leaves such wings out.
 - **Is a mirror image the same shape?** The spec removes only position, size and rotation, so it isn't. A left wing among right wings is flagged, and isn't flipped.
@@ -12,6 +13,7 @@
 4. A district with too few colonies gets no verdict, however many wings were measured.
 5. Districts that are alike are said to differ in no more than about 1 study of 20, however many districts are compared.
 6. My file of markings is never overwritten, and no wing in it is left out without my being told.
+7. No shortcut changes an answer. The report is the one that full-precision distances and all of the shuffles give, on any number of cores.
 
 ## Other rules
 - Names that differ only in case, or in spaces at their ends, are the same name.
