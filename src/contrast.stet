@@ -47,6 +47,8 @@ pub simd fn parts(
   colony_counts: [Size],
   batch: [Labels],
 ) -> Parts {
+  proved require shuffles.has_counts(batch, colony_counts)
+
   var between = [total; lanes], noise = [0.0; lanes]
   own_weights = weights(colony_counts)
   for district, sums in sums_within(distances, colony_counts.size, batch) {
@@ -62,6 +64,8 @@ pub simd fn parts(
 }
 
 pub fn scores(distances: Distances, total: F64, colony_counts: [Size], batch: [Labels]) -> Scores {
+  proved require shuffles.has_counts(batch, colony_counts)
+
   found = parts(distances, total, colony_counts, batch)
   var ratios = [0.0; lanes]
   for k in 0..lanes { ratios[k] = ratio(found.between[k], found.noise[k]) }

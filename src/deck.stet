@@ -15,9 +15,29 @@ type Generators { a: [u64; hands], b: [u64; hands], c: [u64; hands], d: [u64; ha
 
 // Colony i's label in hand h is `labels[i * hands + h]`.
 pub type Deck<T> { pub readonly labels: List<T>, generators: Generators, picks: List<[u32; hands]> }
+  claim @labels.size % hands == 0
+
+// Returns each colony's label in one hand.
+pub spec fn in_hand<T: Exact>(labels: [T], hand: Int) -> [T] {
+  require 0 <= hand < hands
+  claim result.size == labels.size / hands
+  claim every colony in 0..result.size { identical(result[colony], labels[colony * hands + hand]) }
+
+  range_list(0, labels.size / hands).map(colony => labels[colony * hands + hand])
+}
+
+// Each of the picks is a position in its own hand.
+spec fn stay_in_hand(picks: [[u32; hands]]) -> Bool {
+  every row in picks {
+    every hand in 0..hands { row[hand] % hands == hand }
+  }
+}
 
 // Hand h makes batch `hands * number + h`.
 pub fn Deck.new<T: Plain>(labels: [T], seed: Int, number: Size) -> Deck<T> {
+  claim result.labels.size == labels.size * hands
+  claim every hand in 0..hands { identical(in_hand(result.labels, hand), labels) }
+
   var generators = Generators { a: [0; hands], b: [0; hands], c: [0; hands], d: [0; hands] }
   for hand in 0..hands {
     generators.set(hand, random.stream(seed, hands * number + hand))
@@ -25,7 +45,13 @@ pub fn Deck.new<T: Plain>(labels: [T], seed: Int, number: Size) -> Deck<T> {
 
   var dealt = List<T>()
   dealt.reserve_exact(labels.size * hands)
-  for label in labels { dealt.extend([label; hands]) }
+  for done, label in labels {
+    invariant dealt.size == done * hands
+    invariant every at in 0..dealt.size { identical(dealt[at], labels[at / hands]) }
+
+    dealt.extend([label; hands])
+  }
+
   Deck { labels: dealt, generators, picks: List.filled(draw_size, [0; hands]) }
 }
 
@@ -39,23 +65,60 @@ pub inline fn shuffle_number(number: Size, turn: Size, hand: Size) -> Size {
 
 // Fisher-Yates, from the last label down. A label only ever swaps with another in its hand.
 pub fn Deck.shuffle<T: Plain>(edit self) {
+  // Each hand keeps the very labels that it had, so every district keeps its count of colonies.
+  claim @labels.size == old @labels.size
+  claim same_hands(@labels, old @labels)
+
   var end = @labels.size / hands
   while end > 1 {
+    invariant @labels.size == old @labels.size and same_hands(@labels, old @labels)
+
     count = min(draw_size, end - 1)
     @generators.draw(u32(end), edit @picks[..count])
-    swap_last(edit @labels[..end * hands], @picks[..count])
+    swap_last(edit @labels, end, @picks[..count])
     end -= count
   }
 }
 
 // Swaps each of the last colonies' labels, in reverse, with the label of the colony that it picked.
-fn swap_last<T: Plain>(edit labels: [T], picks: [[u32; hands]]) {
-  require picks.size * hands <= labels.size
+fn swap_last<T: Plain>(edit labels: [T], end: Size, picks: [[u32; hands]]) {
+  require picks.size <= end, end * hands <= labels.size
+  proved require labels.size % hands == 0, stay_in_hand(picks)
+  claim same_hands(labels, old labels)
 
-  var last = labels.size
+  var last = end * hands
   for row in picks {
+    invariant last % hands == 0 and same_hands(labels, old labels)
+
     last -= hands
-    for hand in 0..hands { labels.swap(last + hand, row[hand]) }
+    for hand in 0..hands {
+      invariant same_hands(labels, old labels)
+
+      spec before = labels
+      labels.swap(last + hand, row[hand])
+      proof swap_within_hand(before, last + hand, row[hand])
+    }
+  }
+}
+
+pub spec fn same_hands<T: Exact>(a: [T], b: [T]) -> Bool {
+  every hand in 0..hands { is_permutation(in_hand(a, hand), in_hand(b, hand)) }
+}
+
+proof fn swap_within_hand<T: Exact>(labels: [T], i: Int, j: Int) {
+  require 0 <= i < labels.size, 0 <= j < labels.size
+  require labels.size % hands == 0, i % hands == j % hands
+  claim same_hands(labels.swapped(i, j), labels)
+
+  prove every hand in 0..hands {
+    identical(
+      in_hand(labels.swapped(i, j), hand),
+      if hand == i % hands {
+        in_hand(labels, hand).swapped(i / hands, j / hands)
+      } else {
+        in_hand(labels, hand)
+      },
+    )
   }
 }
 
@@ -63,9 +126,12 @@ fn swap_last<T: Plain>(edit labels: [T], picks: [[u32; hands]]) {
 // position in a deck of that colony's label.
 simd fn Generators.draw(edit self, first_bound: u32, edit picks: [[u32; hands]]) {
   require picks.size < first_bound <= u32.max_value() / hands
+  claim stay_in_hand(picks)
 
   var a = copy @a, b = copy @b, c = copy @c, d = copy @d, least = [u32.max_value(); hands]
   for at, edit row in picks {
+    invariant stay_in_hand(picks[..at])
+
     bound = u64(u32(first_bound - at))
     var scaled = [u64(0); hands]
     for k in 0..hands {
@@ -96,7 +162,13 @@ simd fn Generators.draw(edit self, first_bound: u32, edit picks: [[u32; hands]])
 }
 
 fn Generators.draw_singly(edit self, first_bound: u32, edit picks: [[u32; hands]]) {
+  claim stay_in_hand(picks)
+
   for hand in 0..hands {
+    invariant every row in picks {
+      every done in 0..hand { row[done] % hands == done }
+    }
+
     var rng = random.Rng.from_stand_in((@a[hand], @b[hand], @c[hand], @d[hand]))
       else panic("the state came from a generator")
     for at, edit row in picks { row[hand] = u32(rng.below(first_bound - at) * hands + hand) }

@@ -1,4 +1,4 @@
-fn in_hand(deck: Deck<Size>, hand: Size) -> List<Size> {
+fn labels_in(deck: Deck<Size>, hand: Size) -> List<Size> {
   List.filled_by(deck.labels.size / hands, colony => deck.labels[colony * hands + hand])
 }
 
@@ -13,7 +13,7 @@ fn check_deck(colonies: Size, seed: Int, number: Size) {
   for turn in 0..lanes {
     deck.shuffle()
     for hand, batch in batches {
-      expect in_hand(deck, hand)
+      expect labels_in(deck, hand)
         == batch.map(row => row[shuffle_number(number, turn, hand) % lanes])
     }
   }
@@ -34,7 +34,7 @@ test "a draw that the library rejects is drawn again" {
   for _ in 0..2 {
     deck.shuffle()
     rng.shuffle(edit labels)
-    expect in_hand(deck, 5) == labels
+    expect labels_in(deck, 5) == labels
   }
 }
 

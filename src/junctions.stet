@@ -62,9 +62,11 @@ pub type Junctions {
   shifts: List<F64>,
   pub readonly observed: List<F64>,
 }
+  claim @labels.count_of(0) == @first_count
 
 pub fn Junctions.of(first: [Average], second: [Average]) -> Junctions {
   require first.size >= 2, second.size >= 2
+  claim result.first_count == first.size and result.labels.size == first.size + second.size
 
   labels = shuffles.true_labels([first.size, second.size])
   spots = List.filled_by(first[0].size, junction => {
@@ -88,6 +90,8 @@ pub fn Junctions.cloud(self, junction: Size) -> Cloud {
 
 // Returns the highest score of any junction, in each shuffle of a batch.
 pub fn Junctions.scores(self, batch: [Labels]) -> Scores {
+  proved require shuffles.keeps_counts(batch, @labels)
+
   highest_scores(@spots, @first_count, batch)
 }
 
@@ -114,6 +118,8 @@ fn Spot.of(points: [Point]) -> Spot {
 // Returns the highest of the junctions' Welch scores, for each shuffle. The offsets add up to zero,
 // so the second district's sums follow from the first's.
 simd fn highest_scores(spots: [Spot], first_count: Size, batch: [Labels]) -> Scores {
+  proved require every lane in 0..lanes { shuffles.in_lane(batch, lane).count_of(0) == first_count }
+
   (a, b) = (F64(first_count), F64(batch.size - first_count))
   var highest = [0.0; lanes]
   for spot in spots {

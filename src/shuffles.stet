@@ -24,6 +24,13 @@ pub fn Chance.is_beyond_chance(self) -> Bool { 20 * @ways <= @out_of }
 // Scores that are equal on paper can differ in their last digits, and a tie has to count.
 pub const tie_margin = 1e-9
 
+// In every shuffle of the batch, each district has exactly its count, and no colony is left over.
+pub spec fn has_counts(batch: [Labels], colony_counts: [Size]) -> Bool {
+  batch.size == colony_counts.sum() and every lane in 0..lanes {
+    every district, count in colony_counts { in_lane(batch, lane).count_of(district) == count }
+  }
+}
+
 // Returns the true labels of colonies that are listed a district at a time.
 pub fn true_labels(colony_counts: [Size]) -> List<Size> {
   claim result.size == colony_counts.sum()
@@ -45,7 +52,13 @@ pub fn true_labels(colony_counts: [Size]) -> List<Size> {
 }
 
 // Returns a batch with the true labels in every lane, so that they're scored by the same code.
-pub fn unshuffled(labels: [Size]) -> List<Labels> { labels.map(label => [label; lanes]) }
+pub fn unshuffled(labels: [Size]) -> List<Labels> {
+  claim keeps_counts(result, labels)
+
+  batch = labels.map(label => [label; lanes])
+  prove every lane in 0..lanes { in_lane(batch, lane) == labels }
+  batch
+}
 
 // Returns a batch of shuffles, with a row for each colony.
 pub fn shuffled(labels: [Size], edit rng: random.Rng) -> List<Labels> {
@@ -73,10 +86,15 @@ fn set_lane(edit batch: [Labels], lane: Size, labels: [Size]) {
   for colony, label in labels { batch[colony][lane] = label }
 }
 
-spec fn in_lane(batch: [Labels], lane: Int) -> [Size] {
+pub spec fn in_lane(batch: [Labels], lane: Int) -> [Size] {
   require 0 <= lane < lanes
 
   batch.map(row => row[lane])
+}
+
+// In every shuffle of the batch, every district has as many colonies as it has in `labels`.
+pub spec fn keeps_counts(batch: [Labels], labels: [Size]) -> Bool {
+  batch.size == labels.size and every lane in 0..lanes { same_counts(in_lane(batch, lane), labels) }
 }
 
 spec fn same_counts(a: [Size], b: [Size]) -> Bool {
@@ -86,7 +104,7 @@ spec fn same_counts(a: [Size], b: [Size]) -> Bool {
 // Returns how many of the shuffles with these numbers score at least `observed`. Shuffle n is in
 // lane n % 16 of batch n / 16. Each batch has its own stream, so the number of cores can't change
 // it.
-pub fn count_reaching(
+pub inline fn count_reaching(
   labels: [Size],
   plan: Plan,
   numbers: [u32],
@@ -103,18 +121,31 @@ pub fn count_reaching(
 // Returns a batch that has these shuffles in its first lanes.
 pub fn gathered(labels: [Size], plan: Plan, numbers: [u32]) -> List<Labels> {
   require numbers.size <= lanes
+  claim keeps_counts(result, labels)
 
   var batch = unshuffled(labels), source = List<Labels>()
   for lane, number in numbers {
+    invariant keeps_counts(batch, labels) and (lane == 0 or keeps_counts(source, labels))
+
     if lane == 0 or numbers[lane - 1] / lanes != number / lanes {
       var rng = random.stream(plan.seed, number / lanes)
       source = shuffled(labels, edit rng)
     }
 
-    for colony, edit row in batch { row[lane] = source[colony][number % lanes] }
+    copy_lane(edit batch, lane, source, number % lanes)
   }
 
   batch
+}
+
+fn copy_lane(edit batch: [Labels], lane: Size, source: [Labels], from: Size) {
+  require lane < lanes, from < lanes, batch.size == source.size
+  claim every each in 0..lanes {
+    in_lane(batch, each)
+      == if each == lane { in_lane(source, from) } else { in_lane(old batch, each) }
+  }
+
+  for colony, edit row in batch { row[lane] = source[colony][from] }
 }
 
 fn reaches(score: F64, observed: F64) -> Bool {
