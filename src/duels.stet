@@ -2,9 +2,11 @@
 //
 // Which colonies change places depends only on how many there are. So pairs with the same number of
 // colonies are run as a heat, which shares its decks.
+part proofs/duels
+
 import masks
 import parallel
-import ./deck { Deck, deck_size, hands, shuffle_number }
+import ./deck { Deck, deck_size, hands, in_hand, shuffle_number }
 import ./junctions { Average, Junctions }
 import ./range { Range }
 import ./shuffles { Plan, lanes }
@@ -30,10 +32,12 @@ pub data Rules { plan: Plan, enough: Size }
 type Question { junction: Size, bar: Range, tally: Tally = Tally {} }
 
 // One pair in a heat. If the junctions' coordinates explain its distances, `sieve` has no columns
-// and `is_shared`. Its first district is wherever a deck's label is at most `level`.
+// and `is_shared`. Its first district is wherever a deck's label is at most `level`. `counts` are
+// how many colonies its districts really have.
 type Duel {
   first: Size,
   second: Size,
+  counts: ProofOnly<(Size, Size)>,
   level: u16,
   sieve: Sieve,
   is_shared: Bool,
@@ -44,6 +48,11 @@ type Duel {
   questions: List<Question>,
   quiet_lengths: List<F32> = [],
   differing: List<Size> = [],
+}
+
+// These labels give each of the duel's districts exactly as many colonies as it really has.
+spec fn Duel.is_split_by(self, labels: [u16]) -> Bool {
+  labels.count(label => label <= @level) == @counts.0 and labels.size == @counts.0 + @counts.1
 }
 
 // `averages` has the average wing of each colony.
@@ -70,12 +79,25 @@ fn colony_count(survey: Survey, district: Size) -> Size {
   survey.study.districts[district].colonies.size
 }
 
+spec fn pair_size(survey: Survey, pair: (Size, Size)) -> Int {
+  districts = survey.study.districts
+  if pair.0 < districts.size and pair.1 < districts.size {
+    districts[pair.0].colonies.size + districts[pair.1].colonies.size
+  } else {
+    0
+  }
+}
+
 // Returns positions in `counts`. A heat is in the order of its first counts, and the largest is
 // first.
 fn heats_of(counts: [(Size, Size)]) -> List<List<Size>> {
+  claim every heat in result { is_heat(heat, counts) }
+
   order = counts.sorted_indexes((a, b) => (a.0 + a.1, a.0) < (b.0 + b.1, b.0))
   var heats = List<(Int, List<Size>)>()
   for alike in order.chunks_by(at => counts[at].0 + counts[at].1) {
+    invariant every heat in heats { is_heat(heat.1, counts) }
+
     colonies = counts[alike[0]].0 + counts[alike[0]].1
     heat_count = alike.size.ceil_div(max(heat_size / colonies, 1))
     for heat in alike.chunks(alike.size.ceil_div(heat_count)) {
@@ -86,23 +108,46 @@ fn heats_of(counts: [(Size, Size)]) -> List<List<Size>> {
   heats.sorted_by(heat => -heat.0).map(heat => heat.1)
 }
 
+spec fn is_heat(heat: [Size], counts: [(Size, Size)]) -> Bool {
+  (every at in heat { at < counts.size }) and every at in heat {
+    counts[at].0 + counts[at].1 == counts[heat[0]].0 + counts[heat[0]].1
+  }
+}
+
+// A colony's label is the number of pairs whose first district ends before it.
+fn heat_labels(ends: [Size], colonies: Size) -> List<u16> {
+  claim result.size == colonies
+  claim every end in ends {
+    if 0 < end <= colonies { result.count(label => label <= result[end - 1]) == end }
+  }
+
+  labels = List.filled_by(colonies, colony => u16(ends.count(end => end <= colony)))
+  prove every end in ends {
+    if 0 < end <= colonies { labels.count(label => label <= labels[end - 1]) == end }
+  } by {
+    splits_at(labels, ends, end)
+  }
+
+  labels
+}
+
 fn run_heat(
   survey: Survey,
   averages: [Average],
   pairs: [(Size, Size)],
   rules: Rules,
 ) -> List<Finding> {
-  // A colony's label is the number of pairs whose first district ends before it.
-  ends = pairs.map(pair => colony_count(survey, pair.0))
-  labels = List.filled_by(ends[0] + colony_count(survey, pairs[0].1), colony => {
-    u16(ends.partition_point(end => end <= colony))
-  })
+  proved require every pair in pairs { pair_size(survey, pair) == pair_size(survey, pairs[0]) }
 
+  ends = pairs.map(pair => colony_count(survey, pair.0))
+  labels = heat_labels(ends, ends[0] + colony_count(survey, pairs[0].1))
   var duels =
     parallel.filled_by(pairs.size, at => Duel.of(survey, averages, pairs[at], labels[ends[at] - 1]))
   deck_count = rules.plan.shuffles.ceil_div(deck_size)
   var done = 0
   while done < deck_count and duels.any(duel => duel.is_running) {
+    invariant every duel in duels { duel.is_split_by(labels) }
+
     step = min((done / 4).clamp(least_step, largest_step), deck_count - done)
     parts = parallel.filled_by(step, at => play(duels, labels, done + at, rules.plan))
     for at, edit duel in duels {
@@ -135,6 +180,9 @@ fn junctions_of(survey: Survey, averages: [Average], first: Size, second: Size) 
 }
 
 fn Duel.of(survey: Survey, averages: [Average], pair: (Size, Size), level: u16) -> Duel {
+  claim result.counts == (colony_count(survey, pair.0), colony_count(survey, pair.1))
+  claim result.level == level
+
   (first, second) = pair
   (own, first_count) = (junctions_of(survey, averages, first, second), colony_count(survey, first))
   clouds = List.filled_by(own.observed.size, junction => own.cloud(junction))
@@ -157,6 +205,7 @@ fn Duel.of(survey: Survey, averages: [Average], pair: (Size, Size), level: u16) 
   var duel = Duel {
     first,
     second,
+    counts: proof_only((first_count, colony_count(survey, second))),
     level,
     sieve,
     is_shared: shared is not none,
@@ -210,32 +259,94 @@ fn Question.is_open(self, plan: Plan) -> Bool { @tally.least_chance(plan).is_bey
 
 // Returns what one deck adds to each duel.
 fn play(duels: [Duel], labels: [u16], number: Size, plan: Plan) -> List<List<Tally>> {
-  levels = deal(labels, plan.seed, number)
-  shuffles = Dealt.of(number, plan)
+  proved require every duel in duels { duel.is_split_by(labels) }
+
+  shuffles = Dealt.of(deal(labels, plan.seed, number), number, plan)
   var picks = sieve.room_for_picks(labels.size), picked: u16? = none
   duels.map(duel => {
+    invariant if picked is some(level) { sieve.are_picked(picks, shuffles.levels, level) }
+
     if not duel.is_running { return [] }
-    if picked != duel.level { sieve.find_picks(levels, duel.level, edit picks) }
+    if picked != duel.level { sieve.find_picks(shuffles.levels, duel.level, edit picks) }
     picked = duel.level
+    prove every v in 0..vectors {
+      every k in 0..width { duel.is_split_by(in_shuffle(shuffles.levels, v, k)) }
+    } by {
+      keeps_split(duel, in_shuffle(shuffles.levels, v, k), labels)
+    }
+
     duel.play(picks, shuffles)
   })
 }
 
 // A vector has two turns of the deck.
 simd fn deal(labels: [u16], seed: Int, number: Size) -> List<Levels> {
+  claim every v in 0..vectors {
+    every k in 0..width { is_permutation(in_shuffle(result, v, k), labels) }
+  }
+
   var deck = Deck(labels, seed, number)
   var levels = List.filled(labels.size, [[u16(0); width]; vectors])
   for turn in 0..lanes {
-    deck.shuffle()
-    for colony, edit row in levels {
-      row[turn / 2][turn % 2 * hands..][..hands].copy_from(deck.labels[colony * hands..][..hands])
+    invariant levels.size == labels.size and deck.labels.size == labels.size * hands
+    invariant every hand in 0..hands { is_permutation(in_hand(deck.labels, hand), labels) }
+    invariant every v in 0..vectors {
+      every k in 0..width {
+        if 2 * v + k / hands < turn { is_permutation(in_shuffle(levels, v, k), labels) }
+      }
     }
+
+    deck.shuffle()
+    set_turn(edit levels, turn, deck.labels)
   }
 
   levels
 }
 
+inline fn set_turn(edit levels: [Levels], turn: Size, labels: [u16]) {
+  require turn < lanes, labels.size == levels.size * hands
+  claim every v in 0..vectors {
+    every k in 0..width {
+      in_shuffle(levels, v, k)
+        == if 2 * v + k / hands == turn {
+          in_hand(labels, k % hands)
+        } else {
+          in_shuffle(old levels, v, k)
+        }
+    }
+  }
+
+  for colony, edit row in levels {
+    invariant every at, own in levels {
+      every v in 0..vectors {
+        every k in 0..width {
+          own[v][k]
+            == if at < colony and 2 * v + k / hands == turn {
+              labels[at * hands + k % hands]
+            } else {
+              (old levels)[at][v][k]
+            }
+        }
+      }
+    }
+
+    row[turn / 2][turn % 2 * hands..][..hands].copy_from(labels[colony * hands..][..hands])
+  }
+}
+
+// Returns each colony's label in shuffle k of vector v.
+spec fn in_shuffle(levels: [Levels], v: Int, k: Int) -> [u16] {
+  require 0 <= v < vectors, 0 <= k < width
+
+  levels.map(row => row[v][k])
+}
+
 fn Duel.play(self, picks: [Picks], shuffles: Dealt) -> List<Tally> {
+  proved require sieve.are_picked(picks, shuffles.levels, @level)
+  proved require every v in 0..vectors {
+    every k in 0..width { @is_split_by(in_shuffle(shuffles.levels, v, k)) }
+  }
+
   var lengths: Numbers = [[0.0; width]; vectors], highest = Highest {}
   if @is_shared or not @questions.is_empty() {
     quiet = if @questions.is_empty() { @quiet_lengths[..0] } else { @quiet_lengths[..] }
@@ -255,10 +366,12 @@ fn Duel.play(self, picks: [Picks], shuffles: Dealt) -> List<Tally> {
 }
 
 // Deck `number`, and a bit for each of its shuffles that was asked for.
-type Dealt { number: Size, wanted: [u32; vectors] }
+type Dealt { levels: List<Levels>, number: Size, wanted: [u32; vectors] }
 
-fn Dealt.of(number: Size, plan: Plan) -> Dealt {
-  var dealt = Dealt { number, wanted: [u32.max_value(); vectors] }
+fn Dealt.of(take levels: List<Levels>, number: Size, plan: Plan) -> Dealt {
+  claim result.levels == levels
+
+  var dealt = Dealt { levels, number, wanted: [u32.max_value(); vectors] }
   if (number + 1) * deck_size <= plan.shuffles { return dealt }
   for v in 0..vectors {
     dealt.wanted[v] = masks.bitmask_x32(k => dealt.shuffle(v, k) < plan.shuffles)

@@ -2,7 +2,7 @@
 import math
 import parallel
 import ./contrast
-import ./deck { Deck, deck_size, hands, shuffle_number }
+import ./deck { Deck, deck_size, hands, in_hand, shuffle_number }
 import ./range { Range }
 import ./rough { f32_rounding }
 import ./scatter { Cloud, Margin }
@@ -27,7 +27,7 @@ type Sums { squares: F64 = 0.0, length: F64 = 0.0 }
 pub fn chance(survey: Survey, chosen: [Size], plan: Plan) -> Chance {
   scatter = survey.scatter(chosen)
   (points, bar) = (Points.of(scatter.cloud(), scatter.counts), bar_for(scatter.observed()))
-  labels = shuffles.true_labels(scatter.counts).map(label => u32(label))
+  labels = true_labels(points.counts)
 
   var tally = Tally {}
   for first in 0..plan.shuffles by most_doubts {
@@ -45,7 +45,26 @@ pub fn chance(survey: Survey, chosen: [Size], plan: Plan) -> Chance {
   tally.least_chance(plan)
 }
 
+fn true_labels(counts: [Size]) -> List<u32> {
+  claim has_counts(result, counts)
+
+  shuffles.true_labels(counts).map(label => u32(label))
+}
+
+// Each district has exactly its count, and no colony is left over.
+spec fn has_counts(labels: [u32], counts: [Size]) -> Bool {
+  labels.size == counts.sum()
+    and every district, count in counts { labels.count(label => label == district) == count }
+}
+
+proof fn keeps_counts(shuffle: [u32], labels: [u32], counts: [Size]) {
+  require is_permutation(shuffle, labels), has_counts(labels, counts)
+  claim has_counts(shuffle, counts)
+}
+
 fn Points.of(cloud: Cloud, counts: [Size]) -> Points {
+  claim result.counts == counts
+
   size = cloud.squares.size
   var slices =
     List.filled((cloud.columns.size + 1).ceil_div(row_size), List.filled(size, [F32(0); row_size]))
@@ -70,19 +89,22 @@ fn Points.of(cloud: Cloud, counts: [Size]) -> Points {
 }
 
 fn Points.tally(self, labels: [u32], number: Size, bar: Range, plan: Plan) -> Tally {
+  proved require has_counts(labels, @counts)
+
   var deck = Deck(labels, plan.seed, number), tally = Tally {}
   var totals = List.filled(@counts.size, [[F32(0); row_size]; hands_at_once])
   var sums = List.filled(@counts.size, [Sums {}; hands_at_once])
   for turn in 0..lanes {
+    invariant every hand in 0..hands { is_permutation(in_hand(deck.labels, hand), labels) }
+
     deck.shuffle()
+    prove every hand in 0..hands { has_counts(in_hand(deck.labels, hand), @counts) } by {
+      keeps_counts(in_hand(deck.labels, hand), labels, @counts)
+    }
+
     for first_hand in 0..hands by hands_at_once {
       if shuffle_number(number, turn, first_hand) >= plan.shuffles { break }
-      sums.fill([Sums {}; hands_at_once])
-      for at, slice in @slices {
-        add_up(slice, deck.labels, first_hand, edit totals)
-        move_totals(edit totals, at == 0, edit sums)
-      }
-
+      @find_sums(deck.labels, first_hand, edit totals, edit sums)
       for hand in 0..hands_at_once {
         shuffle = shuffle_number(number, turn, first_hand + hand)
         if shuffle < plan.shuffles { tally.count(shuffle, @score(sums, hand), bar) }
@@ -91,6 +113,23 @@ fn Points.tally(self, labels: [u32], number: Size, bar: Range, plan: Plan) -> Ta
   }
 
   tally
+}
+
+// `totals` are zeros before and after.
+inline fn Points.find_sums(
+  self,
+  labels: [u32],
+  first_hand: Size,
+  edit totals: [[Row; hands_at_once]],
+  edit sums: [[Sums; hands_at_once]],
+) {
+  proved require every hand in 0..hands { has_counts(in_hand(labels, hand), @counts) }
+
+  sums.fill([Sums {}; hands_at_once])
+  for at, slice in @slices {
+    add_up(slice, labels, first_hand, edit totals)
+    move_totals(edit totals, at == 0, edit sums)
+  }
 }
 
 simd fn add_up(rows: [Row], labels: [u32], first_hand: Size, edit totals: [[Row; hands_at_once]]) {

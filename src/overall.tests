@@ -26,7 +26,7 @@ test "for real wings, few shuffles are left in doubt" {
   sites = ["A", "B", "C"].map(name => Site { name, colonies: 12 })
   survey = survey_of(study_of(sample_wings(sites, 1)))
   scatter = survey.scatter([0, 1, 2])
-  labels = shuffles.true_labels(scatter.counts).map(label => u32(label))
+  labels = true_labels(scatter.counts)
   found = Points.of(scatter.cloud(), scatter.counts)
     .tally(labels, 0, bar_for(scatter.observed()), Plan { shuffles: 256, seed: 1 })
   expect found.sure > 20 and found.doubts.size < 10

@@ -32,26 +32,98 @@ pub type Picks = [Bytes16; vectors]
 // A number for each shuffle.
 pub type Numbers = [[F32; width]; vectors]
 
+// Returns the number of the entry for these colonies, in shuffle k of vector v.
+pub spec fn entry_number(group: [Levels], level: u16, v: Int, k: Int) -> Int {
+  require 0 <= v < vectors, 0 <= k < width
+  claim 0 <= result < 1 << group.size
+
+  last = group.last() else return 0
+  member = group.size - 1
+  entry_number(group[..member], level, v, k) + if last[v][k] <= level { 1 << member } else { 0 }
+}
+
+pub spec fn is_group_picked(picks: Picks, group: [Levels], level: u16) -> Bool {
+  every v in 0..vectors {
+    every k in 0..width {
+      picks[v][2 * k] == 2 * entry_number(group, level, v, k)
+        and picks[v][2 * k + 1] == picks[v][2 * k] + 1
+    }
+  }
+}
+
+// The picks put a colony in the first district just where its label is at most `level`.
+pub spec fn are_picked(picks: [Picks], levels: [Levels], level: u16) -> Bool {
+  picks.size == levels.size.ceil_div(group_size) and every group, own in picks {
+    is_group_picked(
+      own,
+      levels[group * group_size..min((group + 1) * group_size, levels.size)],
+      level,
+    )
+  }
+}
+
 // Returns the picks of each group. `levels` has a row for each colony, and the colony is in the
 // first district wherever that's at most `level`.
 pub simd fn find_picks(levels: [Levels], level: u16, edit picks: [Picks]) {
   require picks.size == group_count(levels.size)
+  claim are_picked(picks, levels, level)
 
   for group, edit found in picks {
-    var bits = [[u16(0x0100); width]; vectors]
-    for member, row in levels.chunk_up_to(group, group_size) {
-      bit = u16(0x0202) << member
-      for v in 0..vectors {
-        for k in 0..width {
-          bits[v][k] = if row[v][k] <= level { bits[v][k] | bit } else { bits[v][k] }
-        }
+    pick_group(levels.chunk_up_to(group, group_size), level, edit found)
+  }
+}
+
+inline fn pick_group(group: [Levels], level: u16, edit picks: Picks) {
+  require group.size <= group_size
+  claim is_group_picked(picks, group, level)
+
+  var bits = [[u16(0x0100); width]; vectors]
+  for member, row in group {
+    invariant every v in 0..vectors {
+      every k in 0..width {
+        bits[v][k] == 0x0100 + 0x0202 * entry_number(group[..member], level, v, k)
       }
     }
 
-    for v in 0..vectors {
-      for k in 0..width { found[v].store_le16(2 * k, bits[v][k]) }
+    spec before = bits
+    set_bit(edit bits, u16(0x0202) << member, row, level)
+    prove every v in 0..vectors {
+      every k in 0..width {
+        before[v][k] | (u16(0x0202) << member) == before[v][k] + 0x0202 * (1 << member)
+      }
+    } by {
+      sets_both_bytes(before[v][k], u16(entry_number(group[..member], level, v, k)), member)
     }
   }
+
+  for v in 0..vectors { store(bits[v], edit picks[v]) }
+}
+
+proof fn sets_both_bytes(bits: u16, number: u16, member: Int) {
+  require 0 <= member < group_size, number < 1 << member, bits == 0x0100 + 0x0202 * number
+  claim bits | (u16(0x0202) << member) == bits + 0x0202 * (1 << member)
+}
+
+inline fn set_bit(edit bits: Levels, bit: u16, labels: Levels, level: u16) {
+  claim every v in 0..vectors {
+    every k in 0..width {
+      bits[v][k] == if labels[v][k] <= level { (old bits)[v][k] | bit } else { (old bits)[v][k] }
+    }
+  }
+
+  for v in 0..vectors {
+    for k in 0..width {
+      bits[v][k] = if labels[v][k] <= level { bits[v][k] | bit } else { bits[v][k] }
+    }
+  }
+}
+
+inline fn store(numbers: [u16; width], edit bytes: Bytes16) {
+  claim every k in 0..width {
+    bytes[2 * k] == numbers[k] % 256 and bytes[2 * k + 1] == numbers[k] / 256
+  }
+
+  for k in 0..width { bytes.store_le16(2 * k, numbers[k]) }
 }
 
 fn group_count(colonies: Size) -> Size { colonies.ceil_div(group_size) }
