@@ -1,6 +1,7 @@
 // The sampled wings, grouped into colonies and districts.
+part grouping, proofs/study
+
 import parallel
-import unicode
 import ./shape { Bundle, Shape, bundle_size }
 import ./sheet { Sheet, Wing }
 
@@ -24,108 +25,180 @@ pub type Study {
   sheets: Frozen<List<Sheet>>,
   slots: List<Slot> = [],
 }
-
-// The wings of one colony. `district` and `colony` are the keys of its names.
-type Family { district: Text, colony: Text, slots: List<Slot>, has_namesakes: Bool = false }
-
-// Names that differ only in case, or in spaces at their ends, are the same name. Returns none if a
-// colony is in two districts, or has two wings of the same name.
-pub fn Study.of(take sheets: List<Sheet>) -> Study? {
-  require sheets.size > 0
-
-  var families = try families_in(sheets)
-  families.parallel_each((_, edit family) => family.sort(sheets))
-  if families.any(family => family.has_namesakes) { return none }
-  families.sort_by(family => (family.district[..], family.colony[..]))
-
-  var study = Study { junction_count: sheets[0].junction_count, sheets: Frozen.of(sheets) }
-  study.slots.reserve_exact(families.sum(family => family.slots.size))
-  for at, family in families {
-    first_wing = study.slots.size
-    study.slots.extend(family.slots)
-    study.colonies.push(Colony { first_wing, end_wing: study.slots.size })
-    if at == 0 or families[at - 1].district != family.district {
-      study.districts.push(District { name: study.wing(first_wing).district, colonies: [] })
-    }
-
-    study.districts[study.districts.size - 1].colonies.push(at)
+  // The colonies share out the wings, and none is empty.
+  claim every at, colony in @colonies {
+    colony.first_wing == wings_before(@colonies, at) < colony.end_wing <= @slots.size
   }
 
-  study
+  claim wings_before(@colonies, @colonies.size) == @slots.size
+
+  // The districts share out the colonies.
+  claim @districts.flat_map(district => district.colonies) == range_list(0, @colonies.size)
+  claim every district in @districts {
+    every colony in district.colonies { colony < @colonies.size }
+  }
+
+spec fn wings_before(colonies: [Colony], at: Int) -> Int {
+  if 0 < at <= colonies.size { colonies[at - 1].end_wing } else { 0 }
 }
 
-// Returns none if a colony is in two districts.
-fn families_in(sheets: [Sheet]) -> List<Family>? {
-  keys = parallel.map(sheets, sheet => {
-    sheet.origins.map(
-      origin => (unicode.name_key(origin.district), unicode.name_key(origin.colony))
-    )
-  })
+pub proof fn each_wing_is_in_one_colony(study: Study, wing: Size) {
+  require wing < study.size()
+  claim study.colonies.count(colony => colony.first_wing <= wing < colony.end_wing) == 1
 
-  var families = List<Family>(), positions = Map<Text, Size>()
-  for number, sheet in sheets {
-    var family_of = List<Size>()
-    for (district, colony) in keys[number] {
-      at = positions.get_or_insert(colony, families.size)
-      if at == families.size { families.push(Family { district, colony, slots: [] }) }
-      if families[at].district != district { return none }
-      family_of.push(at)
-    }
-
-    for row in 0..sheet.size() {
-      families[family_of[sheet.origin(row)]].slots.push(Slot { sheet: u32(number), row: u32(row) })
-    }
+  prove every n in 0..=study.colonies.size {
+    study.colonies[..n].count(colony => colony.first_wing <= wing < colony.end_wing)
+      == Int(wing < wings_before(study.colonies, n))
   }
-
-  families
 }
 
-fn Family.sort(edit self, sheets: [Sheet]) {
-  keys = @slots.map(slot => unicode.name_key(sheets[slot.sheet].name(slot.row)))
-  order = keys.sorted_indexes((a, b) => a < b)
-  @slots = order.map(at => @slots[at])
-  for at in 1..order.size {
-    if keys[order[at - 1]] == keys[order[at]] { @has_namesakes = true }
+pub proof fn each_colony_is_in_one_district(study: Study, colony: Size) {
+  require colony < study.colonies.size
+  claim study.districts.flat_map(district => district.colonies).count_of(colony) == 1
+}
+
+spec fn Study.wings_in(self, colony: Int) -> [Slot] {
+  if 0 <= colony < @colonies.size {
+    @slots[@colonies[colony].first_wing..@colonies[colony].end_wing]
+  } else {
+    []
   }
+}
+
+// Returns the wings of each of a district's colonies.
+spec fn Study.colonies_in(self, district: Int) -> [List<Slot>] {
+  if 0 <= district < @districts.size {
+    @districts[district].colonies.map(colony => @wings_in(colony))
+  } else {
+    []
+  }
+}
+
+fn Study.add_district(edit self, name: Str, colonies: [List<Slot>]) {
+  proved require every wings in colonies { wings.size > 0 }
+  claim @districts.size == old @districts.size + 1 and @colonies_in(old @districts.size) == colonies
+  claim every at in 0..old @districts.size { @colonies_in(at) == (old self).colonies_in(at) }
+  claim @slots == old @slots + colonies.flat_map(wings => wings)
+
+  var district = District { name, colonies: [] }
+  for done, wings in colonies {
+    invariant @colonies.size == old @colonies.size + done
+      and (old @colonies).is_prefix_of(@colonies)
+    invariant district.colonies == range_list(old @colonies.size, @colonies.size)
+    invariant @slots == old @slots + colonies[..done].flat_map(each => each)
+    invariant every at, colony in @colonies {
+      colony.first_wing == wings_before(@colonies, at) < colony.end_wing <= @slots.size
+    }
+
+    invariant wings_before(@colonies, @colonies.size) == @slots.size
+    invariant every at in 0..done {
+      @slots[
+        @colonies[old @colonies.size + at].first_wing..@colonies[old @colonies.size + at].end_wing
+      ] == colonies[at]
+    }
+
+    first_wing = @slots.size
+    @slots.extend(wings)
+    district.colonies.push(@colonies.size)
+    @colonies.push(Colony { first_wing, end_wing: @slots.size })
+  }
+
+  @districts.push(district)
 }
 
 // A colony that loses all of its wings no longer counts. A district stays, even with no colonies,
 // so that the user is told that it has no verdict.
 pub fn Study.without(self, skipped: Set<Size>) -> Study {
+  claim result.is_rest_of(self, skipped)
+
+  // Each wing that's kept has the same sisters, and the same district.
+  claim result.districts.size == @districts.size
+  claim every at in 0..@districts.size { result.colonies_in(at) == @kept_colonies(at, skipped) }
+
   var rest = Study { junction_count: @junction_count, sheets: @sheets }
   rest.slots.reserve_exact(@slots.size)
-  for district in @districts {
-    var colonies = List<Size>()
-    for colony in district.colonies {
-      first_wing = rest.slots.size
-      for wing in @colonies[colony].first_wing..@colonies[colony].end_wing {
-        if not skipped.has(wing) { rest.slots.push(@slots[wing]) }
-      }
+  for done, district in @districts {
+    invariant rest.districts.size == done and identical(rest.sheets, @sheets)
+    invariant every at in 0..done { rest.colonies_in(at) == @kept_colonies(at, skipped) }
+    invariant rest.slots == @kept_wings(@districts[..done].flat_map(each => each.colonies), skipped)
 
-      if rest.slots.size == first_wing { continue }
-      colonies.push(rest.colonies.size)
-      rest.colonies.push(Colony { first_wing, end_wing: rest.slots.size })
-    }
-
-    rest.districts.push(District { name: district.name, colonies })
+    kept = @keep_colonies(done, skipped)
+    rest.add_district(district.name, kept)
+    proof keeps_one_more_district(self, done, skipped)
   }
 
+  proof keeps_first_colonies(self, @colonies.size, skipped)
   rest
+}
+
+spec fn Study.kept_colonies(self, district: Int, skipped: Set<Size>) -> [List<Slot>] {
+  opaque
+
+  require 0 <= district < @districts.size
+
+  @districts[district].colonies
+    .map(colony => @kept_in(colony, skipped))
+    .filter(wings => wings.size > 0)
+}
+
+fn Study.keep_colonies(self, district: Size, skipped: Set<Size>) -> List<List<Slot>> {
+  require district < @districts.size
+  claim result == @kept_colonies(district, skipped)
+  claim every wings in result { wings.size > 0 }
+
+  @districts[district].colonies
+    .map(colony => @keep(colony, skipped))
+    .filter(wings => wings.size > 0)
+}
+
+// Whether this study has just those of the whole one's wings that aren't skipped, in order.
+pub spec fn Study.is_rest_of(self, whole: Study, skipped: Set<Size>) -> Bool {
+  identical(@sheets, whole.sheets) and @slots == whole.kept(0, whole.slots.size, skipped)
+}
+
+spec fn Study.kept(self, first: Int, end: Int, skipped: Set<Size>) -> [Slot] {
+  require 0 <= first <= end <= @slots.size
+
+  range_list(first, end).filter(wing => not skipped.has(wing)).map(wing => @slots[wing])
+}
+
+spec fn Study.kept_in(self, colony: Int, skipped: Set<Size>) -> [Slot] {
+  if 0 <= colony < @colonies.size {
+    @kept(@colonies[colony].first_wing, @colonies[colony].end_wing, skipped)
+  } else {
+    []
+  }
+}
+
+fn Study.keep(self, colony: Size, skipped: Set<Size>) -> List<Slot> {
+  claim result == @kept_in(colony, skipped)
+
+  var kept = List<Slot>()
+  for wing in @colonies[colony].first_wing..@colonies[colony].end_wing {
+    invariant kept == @kept(@colonies[colony].first_wing, wing, skipped)
+
+    if not skipped.has(wing) { kept.push(@slots[wing]) }
+  }
+
+  kept
 }
 
 // Returns a study of just these districts.
 pub fn Study.only(self, chosen: [Size]) -> Study {
-  var part = Study { junction_count: @junction_count, sheets: @sheets }
-  for at in chosen {
-    var district = District { name: @districts[at].name, colonies: [] }
-    for colony in @districts[at].colonies {
-      first_wing = part.slots.size
-      part.slots.extend(@slots[@colonies[colony].first_wing..@colonies[colony].end_wing])
-      district.colonies.push(part.colonies.size)
-      part.colonies.push(Colony { first_wing, end_wing: part.slots.size })
-    }
+  // Each has the very same colonies, with the very same wings.
+  claim result.districts.size == chosen.size and identical(result.sheets, @sheets)
+  claim every place, at in chosen { result.colonies_in(place) == @colonies_in(at) }
 
-    part.districts.push(district)
+  var part = Study { junction_count: @junction_count, sheets: @sheets }
+  for done, at in chosen {
+    invariant part.districts.size == done and identical(part.sheets, @sheets)
+    invariant every place in 0..done { part.colonies_in(place) == @colonies_in(chosen[place]) }
+
+    colonies = @districts[at].colonies.map(colony => {
+      copy @slots[@colonies[colony].first_wing..@colonies[colony].end_wing]
+    })
+
+    part.add_district(@districts[at].name, colonies)
   }
 
   part
