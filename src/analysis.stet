@@ -12,17 +12,38 @@ import ./verdicts { Verdicts }
 
 // `flags` are about the `sampled` wings. All the rest is about `study`, which is the same unless
 // flagged wings were skipped.
-pub data Analysis {
-  sampled: Study,
-  typical: Shape,
-  flags: List<Flag>,
-  study: Study,
-  spreads: List<Text?>,  // The typical distance between its colonies, for each district.
-  verdicts: Verdicts?,
-  colony_averages: List<Average>,
+pub type Analysis {
+  pub readonly sampled: Study,
+  pub readonly typical: Shape,
+  pub readonly flags: List<Flag>,
+  pub readonly study: Study,
+  // The typical distance between its colonies, for each district.
+  pub readonly spreads: List<Text?>,
+  pub readonly verdicts: Verdicts?,
+  pub readonly colony_averages: List<Average>,
 }
+  // A wing is left out only if it's flagged.
+  claim every wing in 0..@sampled.size() {
+    @study.has_wing_of(@sampled, wing)
+      or (@study.size() < @sampled.size() and any flag in @flags { flag.wing == wing })
+  }
 
 pub fn Analysis.of(take sampled: Study, plan: Plan, skip_flagged: Bool) -> Analysis {
+  claim identical(result.sampled, old sampled)
+  claim if skip_flagged {
+    result.study.is_rest_of(result.sampled, result.flagged_wings())
+  } else {
+    identical(result.study, result.sampled)
+  }
+
+  // The minimum is of the colonies that still have a wing.
+  claim if result.verdicts is some(found) {
+    every pair in found.comparisons {
+      result.study.districts[pair.first].colonies.size >= 5
+        and result.study.districts[pair.second].colonies.size >= 5
+    }
+  }
+
   typical = typical_shape(sampled)
   flags = mistakes.find(sampled, typical, repeats.find(sampled))
   study = if skip_flagged { sampled.without(wings_of(flags)) } else { sampled }
@@ -39,6 +60,8 @@ pub fn Analysis.averages_in(self, district: Size) -> List<Average> {
 }
 
 pub fn Analysis.flags_by_line(self) -> List<Flag> {
+  claim is_permutation(result, @flags)
+
   @flags.sorted_by(flag => @sampled.line(flag.wing))
 }
 
@@ -46,4 +69,10 @@ pub fn Analysis.has_skipped_wings(self) -> Bool { @study.size() < @sampled.size(
 
 pub fn Analysis.flagged_wings(self) -> Set<Size> { wings_of(@flags) }
 
-fn wings_of(flags: [Flag]) -> Set<Size> { Set.of(flags.map(flag => flag.wing)) }
+fn wings_of(flags: [Flag]) -> Set<Size> {
+  claim every wing: Size {
+    result.has(wing) == any flag in flags { flag.wing == wing }
+  }
+
+  Set.of(flags.map(flag => flag.wing))
+}

@@ -27,6 +27,8 @@ data Options {
 
 Options is cli.Cli { file as "FILE" }
 
+claim never uses files except [files.read, run]
+
 type Clash { message: LogLine }
 
 fn keep_apart(output: cli.File?, other: cli.File?, message: LogLine) {
@@ -52,6 +54,28 @@ fn is_plain_file_or_missing(path: Path) -> Bool {
 }
 
 fn run(options: Options) {
+  // Wings are only skipped on request, and a run that succeeds prints the report that lists them.
+  claim before Analysis.of(_, _, skip_flagged) { skip_flagged == options.skip_flagged }
+  claim if succeeds {
+    any Analysis.of(_, _, _) returned analysis { print_report(analysis) returned _ }
+  }
+
+  // A file is only written once it's been found not to be the markings.
+  claim before io.save_or_print(out, _) {
+    out is some(path) and io.is_same_file(path, options.file.path()) returned false
+  }
+
+  claim before file_changes.save_by_writer(path) {
+    io.is_same_file(path, options.file.path()) returned false
+  }
+
+  claim never uses files except [
+    files.read,
+    io.save_or_print,
+    file_changes.save_by_writer,
+    file_changes.Writer.add,
+  ]
+
   keep_apart(options.picture, options.file, "--picture would overwrite the markings")
   keep_apart(options.distances, options.file, "--distances would overwrite the markings")
   sampled = markings.read(io.read_text(options.file.path()))
@@ -64,6 +88,12 @@ fn run(options: Options) {
     keep_apart(out, options.distances, "--picture would overwrite the distances")
     io.save_or_print(out.path(), add => add(picture.svg(analysis)))
   }
+
+  print_report(analysis)
+}
+
+fn print_report(analysis: Analysis) {
+  claim if succeeds { io.printed() == report.text(analysis) }
 
   io.with_stdout(add => add(report.text(analysis)))
 }

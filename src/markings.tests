@@ -105,3 +105,23 @@ test "a file that's read as simple has what the plain reader finds" (seed: u32) 
 test "a number that's too large, or a lone carriage return, is left to the plain reader" {
   expect read_simple(varied.replace("4.5", each("1e999", "inf", "4\r5")), 30) is none
 }
+
+test "every row that isn't empty becomes a wing, with its own line" (seed: u32) {
+  var rng = random.new(seed), text = copy header, lines = List<Int>()
+  for line in 2..rng.between(3, 30) {
+    if line > 2 and rng.chance(0.3) {
+      text.add(rng.choice(["", ",,,,,,,,"]) else "")
+    } else {
+      colony = rng.below(4)
+      text.add("{line},{colony},{colony % 2},0,0,4,0,{rng.below(3)},3")
+      lines.push(line)
+    }
+
+    text.add(rng.choice(["\n", "\r\n"]) else "")
+  }
+
+  simple = read_simple(text, rng.between(1, 100)) else panic("the file is simple")
+  expect all_wings(simple).map(wing => wing.line).sorted() == lines
+  expect all_wings(read_any(text)).all(wing => wing.name == "{wing.line}")
+  expect all_wings(read_any(text)) == all_wings(simple)
+}

@@ -2,19 +2,20 @@
 import printf
 import unicode
 import ./analysis { Analysis }
-import ./mistakes { Mistake }
+import ./mistakes { Flag, Mistake }
 import ./shuffles { Chance }
 import ./study { Study }
 import ./verdicts { Verdict, Verdicts }
 
 pub fn text(analysis: Analysis) -> Text {
+  claim result.ends_with(flags(analysis))
+
   sections: List<Text> = [
     overview(analysis.study, analysis.spreads),
     unjudged(analysis.study),
     comparisons(analysis),
-    flags(analysis),
   ]
-  sections.filter(section => not section.is_empty()).join("\n")
+  sections.filter(section => not section.is_empty()).join("\n") + "\n" + flags(analysis)
 }
 
 fn overview(study: Study, spreads: [Text?]) -> Text {
@@ -86,19 +87,14 @@ fn headline(found: Verdicts) -> Text {
 }
 
 fn flags(analysis: Analysis) -> Text {
-  if analysis.flags.is_empty() { return "No marking mistakes were found.\n" }
-
-  var rows: List<List<Text>> = [["Line", "Wing", "Colony", "District", "Likely mistake"]]
-  for flag in analysis.flags_by_line() {
-    wing = analysis.sampled.wing(flag.wing)
-    rows.push([
-      "{wing.line}",
-      wing.name,
-      wing.colony,
-      wing.district,
-      describe(flag.mistake, analysis.sampled),
-    ])
+  // If a wing is left out, the report says so, above the table of flags.
+  claim if any wing in 0..analysis.sampled.size() {
+    not analysis.study.has_wing_of(analysis.sampled, wing)
+  } {
+    result.starts_with("Left out of everything above: ") and result.ends_with(flag_table(analysis))
   }
+
+  if analysis.flags.is_empty() { return "No marking mistakes were found.\n" }
 
   count = analysis.flagged_wings().size.with_noun("wing", "wings")
   heading = if analysis.has_skipped_wings() {
@@ -108,7 +104,29 @@ fn flags(analysis: Analysis) -> Text {
       + "a difference or fake one. Mend the markings, or run again with --skip-flagged."
   }
 
-  "{heading}\n\n" + unicode.format_table(rows, [:right])
+  heading + "\n\n" + flag_table(analysis)
+}
+
+fn flag_table(analysis: Analysis) -> Text {
+  header: List<Text> = ["Line", "Wing", "Colony", "District", "Likely mistake"]
+  unicode.format_table([header] + flag_rows(analysis), [:right])
+}
+
+fn flag_rows(analysis: Analysis) -> List<List<Text>> {
+  // Each wing that's left out is listed, by its line in the file.
+  claim every wing in 0..analysis.sampled.size() {
+    analysis.study.has_wing_of(analysis.sampled, wing)
+      or any row in result { row.first() == "{analysis.sampled.line(wing)}" }
+  }
+
+  analysis.flags_by_line().map(flag => flag_row(flag, analysis.sampled))
+}
+
+fn flag_row(flag: Flag, sampled: Study) -> List<Text> {
+  claim result.first() == "{sampled.line(flag.wing)}"
+
+  wing = sampled.wing(flag.wing)
+  ["{wing.line}", wing.name, wing.colony, wing.district, describe(flag.mistake, sampled)]
 }
 
 pub fn describe(mistake: Mistake, sampled: Study) -> Text {

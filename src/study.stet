@@ -110,6 +110,9 @@ fn Study.add_district(edit self, name: Str, colonies: [List<Slot>]) {
 // so that the user is told that it has no verdict.
 pub fn Study.without(self, skipped: Set<Size>) -> Study {
   claim result.is_rest_of(self, skipped)
+  claim every wing in 0..@size() {
+    if skipped.has(wing) { result.size() < @size() } else { result.has_wing_of(self, wing) }
+  }
 
   // Each wing that's kept has the same sisters, and the same district.
   claim result.districts.size == @districts.size
@@ -154,6 +157,13 @@ fn Study.keep_colonies(self, district: Size, skipped: Set<Size>) -> List<List<Sl
 // Whether this study has just those of the whole one's wings that aren't skipped, in order.
 pub spec fn Study.is_rest_of(self, whole: Study, skipped: Set<Size>) -> Bool {
   identical(@sheets, whole.sheets) and @slots == whole.kept(0, whole.slots.size, skipped)
+}
+
+// Whether this study has the wing that's at this position in the whole one.
+pub spec fn Study.has_wing_of(self, whole: Study, wing: Int) -> Bool {
+  identical(@sheets, whole.sheets)
+    and 0 <= wing < whole.slots.size
+    and @slots.has(whole.slots[wing])
 }
 
 spec fn Study.kept(self, first: Int, end: Int, skipped: Set<Size>) -> [Slot] {

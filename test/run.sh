@@ -37,3 +37,17 @@ expect_exit 0 "$PROGRAM" in.csv --distances link.csv
 test -L link.csv
 cmp plain.csv linked.csv
 "$PROGRAM" in.csv --distances /dev/stdout | sed -n 1,2p | cmp - plain.csv
+
+# The markings aren't overwritten under another name either.
+cp in.csv original.csv
+ln in.csv hard.csv
+ln -s in.csv soft.csv
+ln -s . here
+for option in --distances --picture; do
+  for name in hard.csv soft.csv here/in.csv "$PWD/in.csv"; do
+    expect_exit 2 "$PROGRAM" in.csv "$option" "$name"
+    expect_text err 'would overwrite the markings'
+    expect_exit 2 "$PROGRAM" "$name" "$option" in.csv
+    cmp in.csv original.csv
+  done
+done
