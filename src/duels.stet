@@ -4,13 +4,13 @@
 // colonies are run as a heat, which shares its decks.
 part proofs/duels
 
-import masks
 import parallel
-import ./deck { Deck, deck_size, hands, in_hand, shuffle_number }
+import ./dealt { Dealt, in_shuffle }
+import ./deck { deck_size }
 import ./junctions { Average, Junctions }
 import ./range { Range }
-import ./shuffles { Plan, lanes }
-import ./sieve { Highest, Levels, Numbers, Picks, Sieve, vectors, width }
+import ./shuffles { Plan }
+import ./sieve { Highest, Numbers, Picks, Sieve, vectors, width }
 import ./survey { Survey }
 import ./tally { Tally, bar_for, most_doubts }
 
@@ -261,7 +261,7 @@ fn Question.is_open(self, plan: Plan) -> Bool { @tally.least_chance(plan).is_bey
 fn play(duels: [Duel], labels: [u16], number: Size, plan: Plan) -> List<List<Tally>> {
   proved require every duel in duels { duel.is_split_by(labels) }
 
-  shuffles = Dealt.of(deal(labels, plan.seed, number), number, plan)
+  shuffles = Dealt.of(labels, number, plan)
   var picks = sieve.room_for_picks(labels.size), picked: u16? = none
   duels.map(duel => {
     invariant if picked is some(level) { sieve.are_picked(picks, shuffles.levels, level) }
@@ -277,68 +277,6 @@ fn play(duels: [Duel], labels: [u16], number: Size, plan: Plan) -> List<List<Tal
 
     duel.play(picks, shuffles)
   })
-}
-
-// A vector has two turns of the deck.
-simd fn deal(labels: [u16], seed: Int, number: Size) -> List<Levels> {
-  claim every v in 0..vectors {
-    every k in 0..width { is_permutation(in_shuffle(result, v, k), labels) }
-  }
-
-  var deck = Deck(labels, seed, number)
-  var levels = List.filled(labels.size, [[u16(0); width]; vectors])
-  for turn in 0..lanes {
-    invariant levels.size == labels.size and deck.labels.size == labels.size * hands
-    invariant every hand in 0..hands { is_permutation(in_hand(deck.labels, hand), labels) }
-    invariant every v in 0..vectors {
-      every k in 0..width {
-        if 2 * v + k / hands < turn { is_permutation(in_shuffle(levels, v, k), labels) }
-      }
-    }
-
-    deck.shuffle()
-    set_turn(edit levels, turn, deck.labels)
-  }
-
-  levels
-}
-
-inline fn set_turn(edit levels: [Levels], turn: Size, labels: [u16]) {
-  require turn < lanes, labels.size == levels.size * hands
-  claim every v in 0..vectors {
-    every k in 0..width {
-      in_shuffle(levels, v, k)
-        == if 2 * v + k / hands == turn {
-          in_hand(labels, k % hands)
-        } else {
-          in_shuffle(old levels, v, k)
-        }
-    }
-  }
-
-  for colony, edit row in levels {
-    invariant every at, own in levels {
-      every v in 0..vectors {
-        every k in 0..width {
-          own[v][k]
-            == if at < colony and 2 * v + k / hands == turn {
-              labels[at * hands + k % hands]
-            } else {
-              (old levels)[at][v][k]
-            }
-        }
-      }
-    }
-
-    row[turn / 2][turn % 2 * hands..][..hands].copy_from(labels[colony * hands..][..hands])
-  }
-}
-
-// Returns each colony's label in shuffle k of vector v.
-spec fn in_shuffle(levels: [Levels], v: Int, k: Int) -> [u16] {
-  require 0 <= v < vectors, 0 <= k < width
-
-  levels.map(row => row[v][k])
 }
 
 fn Duel.play(self, picks: [Picks], shuffles: Dealt) -> List<Tally> {
@@ -363,42 +301,4 @@ fn Duel.play(self, picks: [Picks], shuffles: Dealt) -> List<Tally> {
   var tallies: List<Tally> = [shuffles.tally(own, @bar)]
   for question in @questions { tallies.push(shuffles.tally(highest, question.bar)) }
   tallies
-}
-
-// Deck `number`, and a bit for each of its shuffles that was asked for.
-type Dealt { levels: List<Levels>, number: Size, wanted: [u32; vectors] }
-
-fn Dealt.of(take levels: List<Levels>, number: Size, plan: Plan) -> Dealt {
-  claim result.levels == levels
-
-  var dealt = Dealt { levels, number, wanted: [u32.max_value(); vectors] }
-  if (number + 1) * deck_size <= plan.shuffles { return dealt }
-  for v in 0..vectors {
-    dealt.wanted[v] = masks.bitmask_x32(k => dealt.shuffle(v, k) < plan.shuffles)
-  }
-
-  dealt
-}
-
-fn Dealt.shuffle(self, v: Size, k: Size) -> Size {
-  shuffle_number(@number, 2 * v + k / hands, k % hands)
-}
-
-simd fn Dealt.tally(self, scores: Highest, bar: Range) -> Tally {
-  var tally = Tally {}
-  if scores.raised == 0 and bar.low > 0.0 { return tally }
-
-  // The bar is widened by more than it's rounded.
-  (low, high) = (F32(bar.low * 0.999_999), F32(bar.high * 1.000_001))
-  for v in 0..vectors {
-    sure = @wanted[v] & masks.bitmask_x32(k => scores.low[v][k] >= high)
-    tally.sure += sure.count_ones()
-    var doubts = u64(@wanted[v] & ~sure & ~masks.bitmask_x32(k => scores.high[v][k] < low))
-    while doubts != 0 {
-      tally.doubts.push(u32(@shuffle(v, masks.first_set_bit(doubts))))
-      doubts = masks.clear_first_set_bit(doubts)
-    }
-  }
-
-  tally
 }
