@@ -18,6 +18,7 @@ pub fn count_reaching(
   numbers: [u32],
 ) -> Size {
   require colony_counts.all(count => count >= 2), colony_counts.sum() == distances.rows.size
+  claim result <= numbers.size
 
   labels = shuffles.true_labels(colony_counts)
   total = distances.total() / F64(labels.size)

@@ -1,27 +1,48 @@
 // A whole deck's shuffles, laid out in vectors for the sieve.
+part proofs/dealt
+
 import masks
-import ./deck { Deck, deck_size, hands, in_hand, shuffle_number }
+import ./deck { Deck, deck_size, deck_start, hands, in_hand, shuffle_number }
 import ./range { Range }
 import ./shuffles { Plan, lanes }
 import ./sieve { Highest, Levels, vectors, width }
-import ./tally { Tally }
+import ./tally { Call, Tally, are_among }
 
-// Deck `number`, and a bit for each of its shuffles that was asked for.
-pub type Dealt { pub readonly levels: List<Levels>, number: Size, wanted: [u32; vectors] }
+// Deck `number`, and a bit for each of its shuffles that was asked for, which are `first..end`.
+pub type Dealt {
+  pub readonly levels: List<Levels>,
+  pub readonly first: Size,
+  pub readonly end: Size,
+  wanted: Bits,
+}
+  claim @first <= @end <= @first + deck_size
+  claim every v in 0..vectors {
+    every k in 0..width { has_bit(@wanted[v], k) == (@first + offset(v, k) < @end) }
+  }
+
+// A bit for each shuffle.
+type Bits = [u32; vectors]
+
+// Returns how many of its deck's shuffles come before shuffle k of vector v.
+inline fn offset(v: Size, k: Size) -> Size { shuffle_number(0, 2 * v + k / hands, k % hands) }
 
 pub fn Dealt.of(labels: [u16], number: Size, plan: Plan) -> Dealt {
+  claim result.first == deck_start(number, plan) and result.end == deck_start(number + 1, plan)
   claim every v in 0..vectors {
     every k in 0..width { is_permutation(in_shuffle(result.levels, v, k), labels) }
   }
 
-  levels = deal(labels, plan.seed, number)
-  var dealt = Dealt { levels, number, wanted: [u32.max_value(); vectors] }
-  if (number + 1) * deck_size <= plan.shuffles { return dealt }
+  (first, end) = (deck_start(number, plan), deck_start(number + 1, plan))
+  var wanted = [u32(0); vectors]
   for v in 0..vectors {
-    dealt.wanted[v] = masks.bitmask_x32(k => dealt.shuffle(v, k) < plan.shuffles)
+    invariant every done in 0..v {
+      every k in 0..width { has_bit(wanted[done], k) == (first + offset(done, k) < end) }
+    }
+
+    wanted[v] = masks.bitmask_x32(k => first + offset(v, k) < end)
   }
 
-  dealt
+  Dealt { levels: deal(labels, plan.seed, number), first, end, wanted }
 }
 
 // A vector has two turns of the deck.
@@ -86,25 +107,92 @@ pub spec fn in_shuffle(levels: [Levels], v: Int, k: Int) -> [u16] {
   levels.map(row => row[v][k])
 }
 
-fn Dealt.shuffle(self, v: Size, k: Size) -> Size {
-  shuffle_number(@number, 2 * v + k / hands, k % hands)
-}
-
 pub simd fn Dealt.tally(self, scores: Highest, bar: Range) -> Tally {
-  var tally = Tally {}
-  if scores.raised == 0 and bar.low > 0.0 { return tally }
+  claim result.first == @first and result.end == @end
+
+  if scores.raised == 0 and bar.low > 0.0 { return Tally.of(@first, @end, 0, []) }
 
   // The bar is widened by more than it's rounded.
   (low, high) = (F32(bar.low * 0.999_999), F32(bar.high * 1.000_001))
+  var reaches = [u32(0); vectors], misses = [u32(0); vectors]
   for v in 0..vectors {
-    sure = @wanted[v] & masks.bitmask_x32(k => scores.low[v][k] >= high)
-    tally.sure += sure.count_ones()
-    var doubts = u64(@wanted[v] & ~sure & ~masks.bitmask_x32(k => scores.high[v][k] < low))
-    while doubts != 0 {
-      tally.doubts.push(u32(@shuffle(v, masks.first_set_bit(doubts))))
-      doubts = masks.clear_first_set_bit(doubts)
+    reaches[v] = masks.bitmask_x32(k => scores.low[v][k] >= high)
+    misses[v] = masks.bitmask_x32(k => scores.high[v][k] < low)
+  }
+
+  @count(reaches, misses)
+}
+
+inline fn Dealt.count(self, reaches: Bits, misses: Bits) -> Tally {
+  claim result.first == @first and result.end == @end
+
+  // Each shuffle that was asked for is sure if it reaches, and in doubt unless it misses.
+  claim result.sure == range_list(0, vectors).sum(v => (@wanted[v] & reaches[v]).count_ones())
+  claim every v in 0..vectors {
+    every k in 0..width {
+      if has_bit(@wanted[v] & ~reaches[v] & ~misses[v], k) {
+        any doubt in result.doubts { doubt == @first + offset(v, k) }
+      }
     }
   }
 
-  tally
+  var sure: Size = 0, doubts = List<u32>()
+  for v in 0..vectors {
+    invariant sure == range_list(0, v).sum(done => (@wanted[done] & reaches[done]).count_ones())
+    invariant sure + doubts.size <= range_list(0, v).sum(done => @wanted[done].count_ones())
+    invariant are_among(doubts, @first, @end)
+      and every doubt in doubts { (doubt - @first) % lanes < 2 * v }
+    invariant every done in 0..v {
+      every k in 0..width {
+        if has_bit(@wanted[done] & ~reaches[done] & ~misses[done], k) {
+          any doubt in doubts { doubt == @first + offset(done, k) }
+        }
+      }
+    }
+
+    sure += (@wanted[v] & reaches[v]).count_ones()
+    proof parts_of_mask(@wanted[v], reaches[v], misses[v])
+    @add_doubts(v, @wanted[v] & ~reaches[v] & ~misses[v], edit doubts)
+  }
+
+  proof wants_each_once(self)
+  Tally.of(@first, @end, sure, doubts)
+}
+
+inline fn Dealt.add_doubts(self, v: Size, close: u32, edit doubts: List<u32>) {
+  proved require v < vectors and every k in 0..width {
+    if has_bit(close, k) { has_bit(@wanted[v], k) }
+  }
+
+  proved require are_among(doubts, @first, @end)
+    and every doubt in doubts { (doubt - @first) % lanes < 2 * v }
+  claim are_among(doubts, @first, @end)
+    and every doubt in doubts { (doubt - @first) % lanes < 2 * v + 2 }
+  claim (old doubts).is_prefix_of(doubts) and doubts.size == old doubts.size + close.count_ones()
+  claim every k in 0..width {
+    if has_bit(close, k) {
+      any doubt in doubts { doubt == @first + offset(v, k) }
+    }
+  }
+
+  var left = u64(close)
+  while left != 0 {
+    invariant every k in 0..64 {
+      if has_bit(left, k) { has_bit(close, k) }
+    }
+
+    invariant are_among(doubts, @first, @end)
+      and every doubt in doubts { (doubt - @first) % lanes < 2 * v + 2 }
+    invariant (old doubts).is_prefix_of(doubts)
+      and doubts.size + left.count_ones() == old doubts.size + close.count_ones()
+    invariant every k in 0..width {
+      if has_bit(close, k) {
+        has_bit(left, k) != any doubt in doubts { doubt == @first + offset(v, k) }
+      }
+    }
+
+    proof clears_one(left)
+    doubts.push(u32(@first + offset(v, masks.first_set_bit(left))))
+    left = masks.clear_first_set_bit(left)
+  }
 }

@@ -2,7 +2,7 @@
 // makes, since lib/random promises its numbers for a seed, but the generators run in vector lanes.
 import masks
 import random
-import ./shuffles { lanes }
+import ./shuffles { Plan, lanes }
 
 // A deck has this many generators, and each shuffles its own copy of the labels.
 pub const hands = 16
@@ -57,6 +57,9 @@ pub fn Deck.new<T: Plain>(labels: [T], seed: Int, number: Size) -> Deck<T> {
 
 // A deck is shuffled once for each lane of a batch, so it makes this many shuffles in all.
 pub const deck_size = hands * lanes
+
+// Returns how many of the plan's shuffles come before deck `number`.
+pub fn deck_start(number: Size, plan: Plan) -> Size { min(number * deck_size, plan.shuffles) }
 
 // Returns which of all the shuffles a hand of deck `number` holds after this turn.
 pub inline fn shuffle_number(number: Size, turn: Size, hand: Size) -> Size {

@@ -6,7 +6,7 @@ part proofs/duels
 
 import parallel
 import ./dealt { Dealt, in_shuffle }
-import ./deck { deck_size }
+import ./deck { deck_size, deck_start }
 import ./junctions { Average, Junctions }
 import ./range { Range }
 import ./shuffles { Plan }
@@ -25,11 +25,17 @@ const largest_step = 64
 // most 1 in 20, then `junctions` are the ones that differ.
 pub data Finding { tally: Tally, is_finished: Bool, junctions: List<Size> }
 
+pub spec fn Finding.is_of(self, plan: Plan) -> Bool {
+  @tally.first == 0
+    and @tally.end <= plan.shuffles
+    and if @is_finished { @tally.end == plan.shuffles }
+}
+
 // A pair isn't shuffled any further once `enough` labelings have surely scored as high as its own.
 pub data Rules { plan: Plan, enough: Size }
 
 // A junction whose count may still be low enough.
-type Question { junction: Size, bar: Range, tally: Tally = Tally {} }
+type Question { junction: Size, bar: Range, tally: Tally = Tally.empty() }
 
 // One pair in a heat. If the junctions' coordinates explain its distances, `sieve` has no columns
 // and `is_shared`. Its first district is wherever a deck's label is at most `level`. `counts` are
@@ -42,12 +48,26 @@ type Duel {
   sieve: Sieve,
   is_shared: Bool,
   bar: Range,
-  tally: Tally = Tally {},
+  tally: Tally = Tally.empty(),
   is_running: Bool = true,
   junction_sieves: List<Sieve>,
   questions: List<Question>,
   quiet_lengths: List<F32> = [],
   differing: List<Size> = [],
+}
+  // Its junctions have had the same shuffles as it has.
+  claim @tally.first == 0 and are_up_to(@questions, @tally.end)
+
+spec fn are_up_to(questions: [Question], end: Int) -> Bool {
+  every question in questions { question.tally.first == 0 and question.tally.end == end }
+}
+
+// The tallies are of deck `number`.
+spec fn are_of_deck(tallies: [Tally], number: Size, plan: Plan) -> Bool {
+  every tally in tallies {
+    tally.first == min(number * deck_size, plan.shuffles)
+      and tally.end == min((number + 1) * deck_size, plan.shuffles)
+  }
 }
 
 // These labels give each of the duel's districts exactly as many colonies as it really has.
@@ -62,14 +82,42 @@ pub fn run(
   pairs: [(Size, Size)],
   rules: Rules,
 ) -> List<Finding> {
+  claim result.size == pairs.size and every finding in result { finding.is_of(rules.plan) }
+  claim if rules.enough > rules.plan.shuffles + 1 {
+    every finding in result { finding.is_finished }
+  }
+
   heats = heats_of(pairs.map(((a, b)) => (colony_count(survey, a), colony_count(survey, b))))
   results =
     parallel.map(heats, heat => run_heat(survey, averages, heat.map(at => pairs[at]), rules))
 
   var findings =
-    List.filled(pairs.size, Finding { tally: Tally {}, is_finished: false, junctions: [] })
+    List.filled(pairs.size, Finding { tally: Tally.empty(), is_finished: false, junctions: [] })
+  spec is_endless = rules.enough > rules.plan.shuffles + 1
   for number, heat in heats {
-    for place, at in heat { findings[at] = results[number][place] }
+    invariant findings.size == pairs.size
+      and every finding in findings { finding.is_of(rules.plan) }
+    invariant every earlier in heats[..number] {
+      every at in earlier {
+        if is_endless { findings[at].is_finished }
+      }
+    }
+
+    for place, at in heat {
+      invariant findings.size == pairs.size
+        and every finding in findings { finding.is_of(rules.plan) }
+      invariant every earlier in heats[..number] {
+        every each in earlier {
+          if is_endless { findings[each].is_finished }
+        }
+      }
+
+      invariant every each in heat[..place] {
+        if is_endless { findings[each].is_finished }
+      }
+
+      findings[at] = results[number][place]
+    }
   }
 
   findings
@@ -92,20 +140,51 @@ spec fn pair_size(survey: Survey, pair: (Size, Size)) -> Int {
 // first.
 fn heats_of(counts: [(Size, Size)]) -> List<List<Size>> {
   claim every heat in result { is_heat(heat, counts) }
+  claim every at in 0..counts.size {
+    any heat in result { heat.has(at) }
+  }
 
   order = counts.sorted_indexes((a, b) => (a.0 + a.1, a.0) < (b.0 + b.1, b.0))
-  var heats = List<(Int, List<Size>)>()
-  for alike in order.chunks_by(at => counts[at].0 + counts[at].1) {
-    invariant every heat in heats { is_heat(heat.1, counts) }
+  runs = order.map(at => Size(at)).chunks_by(at => counts[at].0 + counts[at].1).map(run => copy run)
+  prove runs.flat_map(run => run) == order.map(at => Size(at))
+  prove every at in 0..counts.size {
+    any run in runs { run.has(at) }
+  } by {
+    is_in_a_piece(runs, at)
+  }
 
-    colonies = counts[alike[0]].0 + counts[alike[0]].1
-    heat_count = alike.size.ceil_div(max(heat_size / colonies, 1))
-    for heat in alike.chunks(alike.size.ceil_div(heat_count)) {
-      heats.push((heat.size * colonies, heat.map(at => Size(at))))
+  prove every run in runs { is_heat(run, counts) }
+  heats = runs.flat_map(alike => split(alike, counts[alike[0]].0 + counts[alike[0]].1))
+  prove every run in runs {
+    every at in run {
+      any heat in heats { heat.has(at) }
     }
   }
 
-  heats.sorted_by(heat => -heat.0).map(heat => heat.1)
+  prove every heat in heats { is_heat(heat, counts) }
+  heats.sorted_by(heat => -heat.size * (counts[heat[0]].0 + counts[heat[0]].1))
+}
+
+// Splits pairs that each have this many colonies into heats of about the same size.
+fn split(alike: [Size], colonies: Int) -> List<List<Size>> {
+  claim every heat in result {
+    heat.size > 0 and every at in heat { alike.has(at) }
+  }
+
+  claim every at in alike {
+    any heat in result { heat.has(at) }
+  }
+
+  heat_count = alike.size.ceil_div(max(heat_size / colonies, 1))
+  heats = alike.chunks(alike.size.ceil_div(heat_count)).map(heat => copy heat)
+  prove heats.flat_map(heat => heat) == alike
+  prove every at in alike {
+    any heat in heats { heat.has(at) }
+  } by {
+    is_in_a_piece(heats, at)
+  }
+
+  heats
 }
 
 spec fn is_heat(heat: [Size], counts: [(Size, Size)]) -> Bool {
@@ -138,21 +217,42 @@ fn run_heat(
   rules: Rules,
 ) -> List<Finding> {
   proved require every pair in pairs { pair_size(survey, pair) == pair_size(survey, pairs[0]) }
+  claim result.size == pairs.size and every finding in result { finding.is_of(rules.plan) }
+  claim if rules.enough > rules.plan.shuffles + 1 {
+    every finding in result { finding.is_finished }
+  }
 
   ends = pairs.map(pair => colony_count(survey, pair.0))
   labels = heat_labels(ends, ends[0] + colony_count(survey, pairs[0].1))
   var duels =
     parallel.filled_by(pairs.size, at => Duel.of(survey, averages, pairs[at], labels[ends[at] - 1]))
+  prove every at, duel in duels {
+    duel.level == labels[ends[at] - 1] and duel.counts.0 == ends[at] and 0 < ends[at] <= labels.size
+  }
+
+  prove every duel in duels { duel.is_split_by(labels) }
+  prove every duel in duels { duel.has_played(0, rules) }
   deck_count = rules.plan.shuffles.ceil_div(deck_size)
   var done = 0
   while done < deck_count and duels.any(duel => duel.is_running) {
-    invariant every duel in duels { duel.is_split_by(labels) }
+    invariant duels.size == pairs.size and done <= deck_count
+    invariant every duel in duels { duel.is_split_by(labels) and duel.has_played(done, rules) }
 
     step = min((done / 4).clamp(least_step, largest_step), deck_count - done)
     parts = parallel.filled_by(step, at => play(duels, labels, done + at, rules.plan))
     for at, edit duel in duels {
+      invariant every place, each in duels {
+        each.is_split_by(labels)
+          and each.has_played(if place < at { done + step } else { done }, rules)
+      }
+
       if not duel.is_running { continue }
-      for tallies in parts { duel.add(tallies[at]) }
+      for deck, tallies in parts {
+        invariant duel.tally.end == deck_start(done + deck, rules.plan)
+
+        duel.add(tallies[at])
+      }
+
       duel.take_stock(survey, averages, rules)
     }
 
@@ -173,6 +273,15 @@ fn run_heat(
   })
 }
 
+// It has had all of the first `decks` decks, unless it has stopped with enough ways.
+spec fn Duel.has_played(self, decks: Int, rules: Rules) -> Bool {
+  if @is_running {
+    @tally.end == min(decks * deck_size, rules.plan.shuffles)
+  } else {
+    @tally.end <= rules.plan.shuffles and @tally.sure + 1 >= rules.enough and @questions.size == 0
+  }
+}
+
 // A duel makes these again when it needs them, which is quick, and saves a third of its memory.
 fn junctions_of(survey: Survey, averages: [Average], first: Size, second: Size) -> Junctions {
   (a, b) = (survey.study.districts[first].colonies, survey.study.districts[second].colonies)
@@ -181,7 +290,7 @@ fn junctions_of(survey: Survey, averages: [Average], first: Size, second: Size) 
 
 fn Duel.of(survey: Survey, averages: [Average], pair: (Size, Size), level: u16) -> Duel {
   claim result.counts == (colony_count(survey, pair.0), colony_count(survey, pair.1))
-  claim result.level == level
+  claim result.level == level and result.is_running and result.tally.end == 0
 
   (first, second) = pair
   (own, first_count) = (junctions_of(survey, averages, first, second), colony_count(survey, first))
@@ -225,11 +334,28 @@ fn Duel.find_quiet_lengths(edit self) {
 
 // `tallies` are the pair's own, and then one for each question.
 fn Duel.add(edit self, tallies: [Tally]) {
+  require tallies.size == @questions.size + 1
+  proved require every tally in tallies {
+    tally.first == @tally.end and tally.end == tallies[0].end
+  }
+
+  claim @tally.end == tallies[0].end
+
+  for at, edit question in @questions {
+    invariant are_up_to(@questions[..at], tallies[0].end)
+      and are_up_to(@questions[at..], @tally.end)
+
+    question.tally.add(tallies[at + 1])
+  }
+
   @tally.add(tallies[0])
-  for at, edit question in @questions { question.tally.add(tallies[at + 1]) }
 }
 
 fn Duel.take_stock(edit self, survey: Survey, averages: [Average], rules: Rules) {
+  proved require @tally.end <= rules.plan.shuffles
+  claim @tally.is_closer_than(old @tally) and @is_running == (@tally.sure + 1 < rules.enough)
+  claim @is_running or @questions.is_empty()
+
   if @tally.doubts.size > most_doubts { survey.settle([@first, @second], rules.plan, edit @tally) }
 
   chance = @tally.least_chance(rules.plan)
@@ -246,6 +372,15 @@ fn Duel.take_stock(edit self, survey: Survey, averages: [Average], rules: Rules)
 // Settles the doubts of each junction that they could tip, and drops those that aren't beyond
 // chance.
 fn Duel.settle(edit self, own: Junctions, plan: Plan) {
+  proved require @tally.end <= plan.shuffles
+
+  // Those that are left are beyond chance, whichever way their doubts go.
+  claim every question in @questions {
+    20 * (question.tally.sure + question.tally.doubts.size + 1) <= plan.shuffles + 1
+  }
+
+  claim @questions.size <= old @questions.size
+
   for edit question in @questions {
     if question.tally.most_chance(plan).is_beyond_chance() { continue }
     junction = question.junction
@@ -255,11 +390,16 @@ fn Duel.settle(edit self, own: Junctions, plan: Plan) {
   @questions.retain(question => question.is_open(plan))
 }
 
-fn Question.is_open(self, plan: Plan) -> Bool { @tally.least_chance(plan).is_beyond_chance() }
+fn Question.is_open(self, plan: Plan) -> Bool {
+  proved require @tally.end <= plan.shuffles
+
+  @tally.least_chance(plan).is_beyond_chance()
+}
 
 // Returns what one deck adds to each duel.
 fn play(duels: [Duel], labels: [u16], number: Size, plan: Plan) -> List<List<Tally>> {
   proved require every duel in duels { duel.is_split_by(labels) }
+  claim every tallies in result { are_of_deck(tallies, number, plan) }
 
   shuffles = Dealt.of(labels, number, plan)
   var picks = sieve.room_for_picks(labels.size), picked: u16? = none
@@ -284,6 +424,8 @@ fn Duel.play(self, picks: [Picks], shuffles: Dealt) -> List<Tally> {
   proved require every v in 0..vectors {
     every k in 0..width { @is_split_by(in_shuffle(shuffles.levels, v, k)) }
   }
+
+  claim every tally in result { tally.first == shuffles.first and tally.end == shuffles.end }
 
   var lengths: Numbers = [[0.0; width]; vectors], highest = Highest {}
   if @is_shared or not @questions.is_empty() {

@@ -6,8 +6,8 @@
 // change.
 part of verdicts
 
-// `chance` is the pair's own, or else a lower one that Holm's method already takes to 1.
-type Outcome { chance: Chance, gap: Text, junctions: List<Size> }
+// `tally` is complete, or else Holm's method already takes its least chance to 1.
+type Outcome { tally: Tally, gap: Text, junctions: List<Size> }
 
 // Returns the chance for the judged districts together, and each pair's outcome. Labels are
 // shuffled only among the colonies of the districts in question.
@@ -18,6 +18,9 @@ fn weigh(
   pairs: [(Size, Size)],
   rules: Rules,
 ) -> (Chance, List<Outcome>) {
+  claim result.0.is_of(rules.plan) and result.1.size == pairs.size
+  claim every outcome in result.1 { outcome.tally.end <= rules.plan.shuffles }
+
   plan = rules.plan
   least = if pairs.size == 1 {
     Chance { ways: 1, out_of: plan.shuffles + 1 }
@@ -29,20 +32,89 @@ fn weigh(
   is_open = adjusted(findings.map(finding => finding.tally.least_chance(plan)), least)
     .map(chance => chance.ways < chance.out_of)
 
-  // Stopping was only a guess, so a pair that still matters is shuffled to the end.
+  finish(survey, averages, pairs, is_open, plan, edit findings)
+  narrow(survey, pairs, is_open, plan, edit findings)
+  gaps = settle(survey, judged, pairs, is_open, plan, edit findings)
+  outcomes = List.filled_by(pairs.size, at => Outcome {
+    tally: findings[at].tally,
+    gap: gaps[at] else panic("each gap that was in doubt was measured"),
+    junctions: findings[at].junctions,
+  })
+
+  (if pairs.size == 1 { outcomes[0].tally.least_chance(plan) } else { least }, outcomes)
+}
+
+// Stopping was only a guess, so a pair that still matters is shuffled to the end.
+fn finish(
+  survey: Survey,
+  averages: [Average],
+  pairs: [(Size, Size)],
+  is_open: [Bool],
+  plan: Plan,
+  edit findings: [Finding],
+) {
+  require is_open.size == pairs.size, findings.size == pairs.size
+  proved require every finding in findings { finding.is_of(plan) }
+  claim every at, finding in findings {
+    finding.is_of(plan)
+      and if is_open[at] { finding.is_finished } else { finding == (old findings)[at] }
+  }
+
   unfinished = positions(pairs.size, at => is_open[at] and not findings[at].is_finished)
   finished = duels.run(survey, averages, unfinished.map(at => pairs[at]), Rules {
     plan,
     enough: plan.shuffles + 2,
   })
 
-  for place, at in unfinished { findings[at] = finished[place] }
+  for place, at in unfinished {
+    invariant every each, finding in findings {
+      finding.is_of(plan)
+        and if unfinished[..place].has(each) {
+          finding.is_finished
+        } else {
+          finding == (old findings)[each]
+        }
+    }
+
+    findings[at] = finished[place]
+  }
+}
+
+spec fn are_closer(findings: [Finding], before: [Finding]) -> Bool {
+  findings.size == before.size
+    and every at, finding in findings { finding.tally.is_closer_than(before[at].tally) }
+}
+
+fn narrow(
+  survey: Survey,
+  pairs: [(Size, Size)],
+  is_open: [Bool],
+  plan: Plan,
+  edit findings: [Finding],
+) {
+  claim are_closer(findings, old findings)
 
   findings.parallel_each((at, edit finding) => {
     if is_open[at] {
       survey.narrow([pairs[at].0, pairs[at].1], plan, edit finding.tally)
     }
   })
+}
+
+// Measures in full precision each pair that has a doubt that could show. Returns all of the gaps.
+fn settle(
+  survey: Survey,
+  judged: [Size],
+  pairs: [(Size, Size)],
+  is_open: [Bool],
+  plan: Plan,
+  edit findings: [Finding],
+) -> List<Text?> {
+  require is_open.size == pairs.size, findings.size == pairs.size
+  claim are_closer(findings, old findings)
+  claim every at, finding in findings {
+    if is_open[at] { finding.tally.doubts.is_empty() }
+  }
 
   var gaps = shown_gaps(survey, judged, pairs)
   close = positions(
@@ -50,27 +122,41 @@ fn weigh(
     at => gaps[at] is none or (is_open[at] and not findings[at].tally.doubts.is_empty()),
   )
   settled = survey.each_exact(close.map(at => pairs[at]), (place, exact, counts) => {
-    var tally = findings[close[place]].tally
-    tally.settle(doubts => contrast.count_reaching(exact, counts, plan, doubts))
-    if gaps[close[place]] is some(gap) { return (tally, gap) }
-    colonies = positions(counts.sum(), _ => true)
-    (tally, range.shown(contrast.gap(exact, colonies[..counts[0]], colonies[counts[0]..])))
+    at = close[place]
+    (settled_by(exact, counts, plan, findings[at].tally), gaps[at] else exact_gap(exact, counts))
   })
 
   for place, at in close {
+    invariant are_closer(findings, old findings)
+    invariant every each, finding in findings {
+      if close[..place].has(each) {
+        finding.tally.doubts.is_empty()
+      } else {
+        finding == (old findings)[each]
+      }
+    }
+
     (findings[at].tally, gaps[at]) = (settled[place].0, settled[place].1)
   }
 
-  outcomes = List.filled_by(pairs.size, at => Outcome {
-    chance: findings[at].tally.least_chance(plan),
-    gap: gaps[at] else panic("each gap that was in doubt was measured"),
-    junctions: findings[at].junctions,
-  })
+  gaps
+}
 
-  (if pairs.size == 1 { outcomes[0].chance } else { least }, outcomes)
+fn settled_by(exact: Distances, counts: [Size], plan: Plan, take tally: Tally) -> Tally {
+  claim result.is_closer_than(old tally) and result.doubts.is_empty()
+
+  tally.settle(doubts => contrast.count_reaching(exact, counts, plan, doubts))
+  tally
+}
+
+fn exact_gap(exact: Distances, counts: [Size]) -> Text {
+  colonies = positions(counts.sum(), _ => true)
+  range.shown(contrast.gap(exact, colonies[..counts[0]], colonies[counts[0]..]))
 }
 
 fn positions(count: Size, test: fn(Size) -> Bool) -> List<Size> {
+  claim every at: Size { result.has(at) == (at < count and test(at)) }
+
   List.filled_by(count, at => Size(at)).filter(test)
 }
 

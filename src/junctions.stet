@@ -56,17 +56,16 @@ pub fn average(wings: [Average]) -> Average {
 // A junction has to beat the highest score of any junction in a shuffle, which allows for how many
 // junctions there are (the method of Westfall and Young).
 pub type Junctions {
-  labels: List<Size>,
   first_count: Size,
+  second_count: Size,
   spots: List<Spot>,
   shifts: List<F64>,
   pub readonly observed: List<F64>,
 }
-  claim @labels.count_of(0) == @first_count
 
 pub fn Junctions.of(first: [Average], second: [Average]) -> Junctions {
   require first.size >= 2, second.size >= 2
-  claim result.first_count == first.size and result.labels.size == first.size + second.size
+  claim result.first_count == first.size and result.second_count == second.size
 
   labels = shuffles.true_labels([first.size, second.size])
   spots = List.filled_by(first[0].size, junction => {
@@ -78,7 +77,7 @@ pub fn Junctions.of(first: [Average], second: [Average]) -> Junctions {
     List.filled_by(spots.size, at => highest_scores(spots[at..=at], first.size, true_batch)[0])
   (from, to) = (average(first), average(second))
   shifts = List.filled_by(spots.size, junction => to[junction].minus(from[junction]).length())
-  Junctions { labels, first_count: first.size, spots, shifts, observed }
+  Junctions { first_count: first.size, second_count: second.size, spots, shifts, observed }
 }
 
 pub fn Junctions.cloud(self, junction: Size) -> Cloud {
@@ -90,14 +89,17 @@ pub fn Junctions.cloud(self, junction: Size) -> Cloud {
 
 // Returns the highest score of any junction, in each shuffle of a batch.
 pub fn Junctions.scores(self, batch: [Labels]) -> Scores {
-  proved require shuffles.keeps_counts(batch, @labels)
+  proved require shuffles.has_counts(batch, [@first_count, @second_count])
 
   highest_scores(@spots, @first_count, batch)
 }
 
 // Returns how many of the shuffles with these numbers score as high as a junction does.
 pub fn Junctions.count_reaching(self, junction: Size, plan: Plan, numbers: [u32]) -> Size {
-  shuffles.count_reaching(@labels, plan, numbers, @observed[junction], batch => @scores(batch))
+  claim result <= numbers.size
+
+  labels = shuffles.true_labels([@first_count, @second_count])
+  shuffles.count_reaching(labels, plan, numbers, @observed[junction], batch => @scores(batch))
 }
 
 // Takes the junctions that are beyond chance, and returns those that are said to differ.

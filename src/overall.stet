@@ -2,13 +2,13 @@
 import math
 import parallel
 import ./contrast
-import ./deck { Deck, deck_size, hands, in_hand, shuffle_number }
+import ./deck { Deck, deck_size, deck_start, hands, in_hand, shuffle_number }
 import ./range { Range }
 import ./rough { f32_rounding }
 import ./scatter { Cloud, Margin }
 import ./shuffles { Chance, Plan, lanes }
 import ./survey { Survey }
-import ./tally { Tally, bar_for, most_doubts }
+import ./tally { Call, Tally, bar_for, call, most_doubts }
 
 // Colonies are added up this many numbers at a time, which is all of them for 19 junctions.
 const row_size = 48
@@ -25,24 +25,36 @@ type Points { slices: List<List<Row>>, counts: List<Size>, weights: List<F64>, m
 type Sums { squares: F64 = 0.0, length: F64 = 0.0 }
 
 pub fn chance(survey: Survey, chosen: [Size], plan: Plan) -> Chance {
+  claim result.is_of(plan)
+
   scatter = survey.scatter(chosen)
   (points, bar) = (Points.of(scatter.cloud(), scatter.counts), bar_for(scatter.observed()))
   labels = true_labels(points.counts)
 
-  var tally = Tally {}
-  for first in 0..plan.shuffles by most_doubts {
-    end = min(first + most_doubts, plan.shuffles)
-    parts = parallel.filled_by((end - first).ceil_div(deck_size), at => {
-      points.tally(labels, first / deck_size + at, bar, plan)
-    })
+  var tally = Tally.empty()
+  while tally.end < plan.shuffles {
+    invariant tally.first == 0 and tally.end <= plan.shuffles
+    invariant if tally.end == plan.shuffles {
+      tally.doubts.is_empty()
+    } else {
+      tally.end % deck_size == 0
+    }
 
-    for part in parts { tally.add(part) }
-    if end == plan.shuffles or tally.doubts.size > most_doubts {
+    first = tally.end / deck_size
+    count = min(most_doubts, plan.shuffles - tally.end).ceil_div(deck_size)
+    parts = parallel.filled_by(count, at => points.tally(labels, first + at, bar, plan))
+    for at, part in parts {
+      invariant tally.first == 0 and tally.end == deck_start(first + at, plan)
+
+      tally.add(part)
+    }
+
+    if tally.end == plan.shuffles or tally.doubts.size > most_doubts {
       survey.settle(chosen, plan, edit tally)
     }
   }
 
-  tally.least_chance(plan)
+  tally.chance(plan)
 }
 
 fn true_labels(counts: [Size]) -> List<u32> {
@@ -90,8 +102,9 @@ fn Points.of(cloud: Cloud, counts: [Size]) -> Points {
 
 fn Points.tally(self, labels: [u32], number: Size, bar: Range, plan: Plan) -> Tally {
   proved require has_counts(labels, @counts)
+  claim result.first == deck_start(number, plan) and result.end == deck_start(number + 1, plan)
 
-  var deck = Deck(labels, plan.seed, number), tally = Tally {}
+  var deck = Deck(labels, plan.seed, number), calls = [Call.too_close; deck_size]
   var totals = List.filled(@counts.size, [[F32(0); row_size]; hands_at_once])
   var sums = List.filled(@counts.size, [Sums {}; hands_at_once])
   for turn in 0..lanes {
@@ -106,13 +119,13 @@ fn Points.tally(self, labels: [u32], number: Size, bar: Range, plan: Plan) -> Ta
       if shuffle_number(number, turn, first_hand) >= plan.shuffles { break }
       @find_sums(deck.labels, first_hand, edit totals, edit sums)
       for hand in 0..hands_at_once {
-        shuffle = shuffle_number(number, turn, first_hand + hand)
-        if shuffle < plan.shuffles { tally.count(shuffle, @score(sums, hand), bar) }
+        calls[shuffle_number(0, turn, first_hand + hand)] = call(@score(sums, hand), bar)
       }
     }
   }
 
-  tally
+  first = deck_start(number, plan)
+  Tally.of_calls(first, calls[..deck_start(number + 1, plan) - first])
 }
 
 // `totals` are zeros before and after.

@@ -18,6 +18,11 @@ pub type Scores = [F64; lanes]
 // `ways` of `out_of` labelings scored at least as high as the true one, which is among them.
 pub data Chance { ways: Size, out_of: Size }
 
+// The labelings are the true one and the plan's shuffles.
+pub spec fn Chance.is_of(self, plan: Plan) -> Bool {
+  1 <= @ways <= @out_of and @out_of == plan.shuffles + 1
+}
+
 // The bar is 1 in 20.
 pub fn Chance.is_beyond_chance(self) -> Bool { 20 * @ways <= @out_of }
 
@@ -111,11 +116,21 @@ pub inline fn count_reaching(
   observed: F64,
   score: pure fn([Labels]) -> Scores,
 ) -> Size {
-  counts = parallel.map(numbers.chunks(lanes).list(), chosen => {
-    score(gathered(labels, plan, chosen))[..chosen.size].count(each => reaches(each, observed))
-  })
+  batches =
+    parallel.map(numbers.chunks(lanes).list(), chosen => score(gathered(labels, plan, chosen)))
+  count_first(batches, numbers.size, observed)
+}
 
-  counts.sum()
+// Returns how many of the first `count` scores reach `observed`.
+fn count_first(batches: [Scores], count: Size, observed: F64) -> Size {
+  claim result <= count
+
+  var reached: Size = 0
+  for at in 0..count {
+    if reaches(batches[at / lanes][at % lanes], observed) { reached += 1 }
+  }
+
+  reached
 }
 
 // Returns a batch that has these shuffles in its first lanes.

@@ -13,7 +13,7 @@ import ./scatter { Margin, Scatter }
 import ./shape { Shape }
 import ./shuffles { Plan, lanes }
 import ./study { Colony, Study }
-import ./tally { Tally, bar_for }
+import ./tally { Tally, bar_for, call }
 
 // Every pair is measured roughly. Where that leaves an answer in doubt, the districts that it's
 // about are measured again in full precision, so each answer is the one that full precision gives.
@@ -33,6 +33,8 @@ pub fn Survey.exact(self, chosen: [Size]) -> Distances { Distances.of(@study.onl
 
 // Settles those of a tally's doubts that the colonies' average matrices can, which is all but ties.
 pub fn Survey.narrow(self, chosen: [Size], plan: Plan, edit tally: Tally) {
+  claim tally.is_closer_than(old tally)
+
   if tally.doubts.is_empty() { return }
   (near, error) = matrices.distances(@study.only(chosen)) else return
   counts = @colony_counts(chosen)
@@ -44,22 +46,22 @@ pub fn Survey.narrow(self, chosen: [Size], plan: Plan, edit tally: Tally) {
   own = contrast.parts(near, total, counts, shuffles.unshuffled(labels))
   bar = bar_for(margin.score(own.between[0], own.noise[0], weight))
   tally.narrow(doubts => {
-    parts = parallel.map(doubts.chunks(lanes).list(), numbers => {
-      found = contrast.parts(near, total, counts, shuffles.gathered(labels, plan, numbers))
-      var part = Tally {}
-      for lane, number in numbers {
-        part.count(number, margin.score(found.between[lane], found.noise[lane], weight), bar)
-      }
-
-      part
+    calls = parallel.map(doubts.chunks(lanes).list(), numbers => {
+      batch = shuffles.gathered(shuffles.true_labels(counts), plan, numbers)
+      found = contrast.parts(near, total, counts, batch)
+      List.filled_by(numbers.size, lane => {
+        call(margin.score(found.between[lane], found.noise[lane], weight), bar)
+      })
     })
 
-    Tally { sure: parts.sum(part => part.sure), doubts: parts.flat_map(part => part.doubts) }
+    calls.flatten()
   })
 }
 
 // Settles all of a tally's doubts.
 pub fn Survey.settle(self, chosen: [Size], plan: Plan, edit tally: Tally) {
+  claim tally.is_closer_than(old tally) and tally.doubts.is_empty()
+
   @narrow(chosen, plan, edit tally)
   tally.settle(
     doubts => contrast.count_reaching(@exact(chosen), @colony_counts(chosen), plan, doubts)
@@ -71,7 +73,7 @@ fn Survey.colony_counts(self, chosen: [Size]) -> List<Size> {
 }
 
 // Returns `use` of each pair's position, its exact distances, and its two counts of colonies.
-pub fn Survey.each_exact<T: Owned>(
+pub inline fn Survey.each_exact<T: Owned>(
   self,
   pairs: [(Size, Size)],
   use: pure fn(Size, Distances, [Size]) -> T,

@@ -66,21 +66,15 @@ test "a second opinion settles doubts as full precision would" (seed: u32) {
   var rng = random.new(seed)
   survey = samples.survey_of(samples.any_study(edit rng))
   (plan, numbers) = (Plan { shuffles: 99, seed }, List.filled_by(99, number => u32(number)))
-  var tally = Tally { doubts: numbers }
+  var tally = Tally.of(0, 99, 0, numbers)
   survey.settle([0, 1], plan, edit tally)
-  expect tally == Tally {
-    sure: contrast.count_reaching(
-      survey.exact([0, 1]),
-      survey.colony_counts([0, 1]),
-      plan,
-      numbers,
-    ),
-  }
+  sure = contrast.count_reaching(survey.exact([0, 1]), survey.colony_counts([0, 1]), plan, numbers)
+  expect tally == Tally.of(0, 99, sure, [])
 }
 
 test "and for real wings, it leaves none" {
   sites = ["A", "B"].map(name => Site { name, colonies: 12, wings: 4 })
-  var tally = Tally { doubts: List.filled_by(99, number => u32(number)) }
+  var tally = Tally.of(0, 99, 0, List.filled_by(99, number => u32(number)))
   samples.survey_of(study_of(sample_wings(sites, 1)))
     .narrow([0, 1], Plan { shuffles: 99, seed: 1 }, edit tally)
   expect tally.doubts.is_empty() and tally.sure > 0

@@ -6,45 +6,135 @@ import ./shuffles { Chance, Plan, tie_margin }
 // More doubts than this are settled at once, so that a long run doesn't fill the memory with them.
 pub const most_doubts = 1 << 20
 
-// `doubts` are the numbers of shuffles.
-pub data Tally { sure: Size = 0, doubts: List<u32> = [] }
+// Of the shuffles `first..end`, `sure` reach the bar, and those with the numbers in `doubts` may.
+pub type Tally {
+  pub readonly first: Size,
+  pub readonly end: Size,
+  pub readonly sure: Size,
+  pub readonly doubts: List<u32>,
+}
+  claim @sure + @doubts.size <= @end - @first
+  claim are_among(@doubts, @first, @end)
+
+// Each number is in the range, and none is repeated.
+pub spec fn are_among(numbers: [u32], first: Int, end: Int) -> Bool {
+  numbers.all_distinct(number => number) and every number in numbers { first <= number < end }
+}
+
+// Every shuffle has been counted, and none is in doubt.
+pub spec fn Tally.is_complete(self, plan: Plan) -> Bool {
+  @first == 0 and @end == plan.shuffles and @doubts.size == 0
+}
+
+// The same shuffles are counted, and some doubts may have been settled.
+pub spec fn Tally.is_closer_than(self, other: Tally) -> Bool {
+  @first == other.first
+    and @end == other.end
+    and other.sure <= @sure
+    and @sure + @doubts.size <= other.sure + other.doubts.size
+}
+
+pub type Call = reaches | misses | too_close
 
 // Returns the range in which a score may or may not reach one that's in `observed`.
 pub fn bar_for(observed: Range) -> Range {
   Range { low: observed.low * (1.0 - 2.0 * tie_margin), high: observed.high }
 }
 
-pub fn Tally.count(edit self, shuffle: Size, score: Range, bar: Range) {
-  if score.low >= bar.high {
-    @sure += 1
-  } else if not (score.high < bar.low) {
-    @doubts.push(u32(shuffle))
+pub fn call(score: Range, bar: Range) -> Call {
+  if score.low >= bar.high { :reaches } else if score.high < bar.low { :misses } else { :too_close }
+}
+
+pub fn Tally.empty() -> Tally { Tally.of(0, 0, 0, []) }
+
+pub fn Tally.of(first: Size, end: Size, sure: Size, take doubts: List<u32>) -> Tally {
+  proved require sure + doubts.size <= end - first, are_among(doubts, first, end)
+
+  Tally { first, end, sure, doubts }
+}
+
+// There's a call for each shuffle from `first` on.
+pub fn Tally.of_calls(first: Size, calls: [Call]) -> Tally {
+  claim result.first == first and result.end == first + calls.size
+  claim result.sure == calls.count_of(:reaches) and result.doubts.size == calls.count_of(:too_close)
+
+  var sure: Size = 0, doubts = List<u32>()
+  for at, found in calls {
+    invariant sure == calls[..at].count_of(:reaches)
+      and doubts.size == calls[..at].count_of(:too_close)
+    invariant sure + doubts.size <= at and are_among(doubts, first, first + at)
+
+    match found {
+      :reaches => sure += 1
+      :too_close => doubts.push(u32(first + at))
+      :misses => {}
+    }
   }
+
+  Tally { first, end: first + calls.size, sure, doubts }
 }
 
-pub fn Tally.add(edit self, other: Tally) {
-  @sure += other.sure
-  @doubts.extend(other.doubts)
+// Only the very next shuffles can be added, so none is passed over or counted twice.
+pub fn Tally.add(edit self, next: Tally) {
+  proved require next.first == @end
+  claim @first == old @first and @end == next.end
+  claim @sure == old @sure + next.sure and @doubts == old @doubts + next.doubts
+
+  @end = next.end
+  @sure += next.sure
+  @doubts.extend(next.doubts)
 }
 
-// `count` returns a tally of the shuffles that it's given, by closer scores.
-pub fn Tally.narrow(edit self, count: fn([u32]) -> Tally) {
+// `call_again` returns a call for each of the shuffles that it's given, by closer scores.
+pub fn Tally.narrow(edit self, call_again: fn([u32]) -> List<Call>) {
+  claim @is_closer_than(old self)
+
   @doubts.sort()
-  closer = count(@doubts)
-  self = Tally { sure: @sure + closer.sure, doubts: closer.doubts }
+  calls = call_again(@doubts)
+  var sure = @sure, doubts = List<u32>()
+  for at, number in @doubts {
+    invariant @sure <= sure and sure + doubts.size <= @sure + at and are_among(doubts, @first, @end)
+    invariant every doubt in doubts { @doubts[..at].has(doubt) }
+
+    match calls[at] {
+      :reaches => sure += 1
+      :too_close => doubts.push(number)
+      :misses => {}
+    }
+  }
+
+  (@sure, @doubts) = (sure, doubts)
 }
 
 // `count_exactly` returns how many of the shuffles that it's given reach the bar.
 pub fn Tally.settle(edit self, count_exactly: fn([u32]) -> Size) {
-  if not @doubts.is_empty() { @narrow(doubts => Tally { sure: count_exactly(doubts) }) }
+  claim @is_closer_than(old self) and @doubts.is_empty()
+
+  if @doubts.is_empty() { return }
+  @doubts.sort()
+  @sure += count_exactly(@doubts)
+  @doubts = []
 }
 
-// Returns the chance, if there are no doubts and every shuffle was counted. It's never too high.
+pub fn Tally.chance(self, plan: Plan) -> Chance {
+  proved require @is_complete(plan)
+
+  @least_chance(plan)
+}
+
+// Returns the chance if no doubt, and no shuffle that's still to come, were to reach the bar. The
+// true labels count once, since they tie with themselves.
 pub fn Tally.least_chance(self, plan: Plan) -> Chance {
+  proved require @end <= plan.shuffles
+  claim result.ways == @sure + 1 and result.is_of(plan)
+
   Chance { ways: @sure + 1, out_of: plan.shuffles + 1 }
 }
 
 // Returns the chance if every doubt were to reach the bar.
 pub fn Tally.most_chance(self, plan: Plan) -> Chance {
+  proved require @end <= plan.shuffles
+  claim result.ways == @sure + @doubts.size + 1 and result.is_of(plan)
+
   Chance { ways: @sure + @doubts.size + 1, out_of: plan.shuffles + 1 }
 }

@@ -10,7 +10,8 @@ import ./overall as together
 import ./range
 import ./shuffles { Chance, Plan }
 import ./study { District }
-import ./survey { Survey }
+import ./survey { Distances, Survey }
+import ./tally { Tally }
 
 pub const min_colonies = 5
 
@@ -67,13 +68,23 @@ pub fn judge(districts: [District], survey: Survey, averages: [Average], plan: P
     }
   }
 
+  // Each chance is out of the true labels and the shuffles, and is neither 0 nor over 1.
+  claim if result is some(verdicts) {
+    verdicts.overall.is_of(plan) and every pair in verdicts.comparisons { pair.chance.is_of(plan) }
+  }
+
+  // However many pairs there are, none is said to differ unless the districts do as a whole.
+  claim if result is some(verdicts) {
+    every pair in verdicts.comparisons { pair.chance.ways >= verdicts.overall.ways }
+  }
+
   judged = judged_districts(districts)
   pairs = pairs_of(judged)
   if pairs.is_empty() { return none }
 
   rules = Rules { plan, enough: enough_ways(survey, pairs, plan) }
   (overall, outcomes) = weigh(survey, averages, judged, pairs, rules)
-  chances = adjusted(outcomes.map(outcome => outcome.chance), overall)
+  chances = adjusted(outcomes.map(outcome => outcome.tally.least_chance(plan)), overall)
   open_pairs = chances.count(chance => not chance.is_beyond_chance())
   comparisons = List.filled_by(pairs.size, at => {
     (first, second) = pairs[at]
@@ -132,15 +143,16 @@ fn adjusted(chances: [Chance], overall: Chance) -> List<Chance> {
     result[at].out_of == own.out_of
       and result[at].ways >= min(own.ways, own.out_of)
       and result[at].ways >= overall.ways
+      and result[at].ways <= max(overall.ways, overall.out_of)
   }
 
   ranked = chances.map(chance => chance.ways).sorted()
   var by_rank = List<Chance>(), ways = overall.ways
   for rank, own in ranked {
-    invariant by_rank.size == rank and ways >= overall.ways
+    invariant by_rank.size == rank and overall.ways <= ways <= max(overall.ways, overall.out_of)
     invariant every done, chance in by_rank {
       chance.out_of == overall.out_of
-        and chance.ways >= overall.ways
+        and overall.ways <= chance.ways <= max(overall.ways, overall.out_of)
         and chance.ways >= min(ranked[done], overall.out_of)
     }
 

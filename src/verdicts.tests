@@ -173,7 +173,7 @@ fn stopping_at(study: Study, enough: Size) -> List<(Chance, List<Size>)> {
   judged = judged_districts(study.districts)
   rules = Rules { plan: Plan { shuffles: 2500, seed: 1 }, enough }
   (overall, outcomes) = weigh(samples.survey_of(study), averages, judged, pairs_of(judged), rules)
-  chances = adjusted(outcomes.map(outcome => outcome.chance), overall)
+  chances = adjusted(outcomes.map(outcome => outcome.tally.least_chance(rules.plan)), overall)
   List.filled_by(chances.size, at => {
     (chances[at], if chances[at].is_beyond_chance() { outcomes[at].junctions } else { [] })
   })

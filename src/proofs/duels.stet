@@ -28,3 +28,8 @@ proof fn keeps_split(duel: Duel, shuffle: [u16], labels: [u16]) {
 
   permutation_filter(shuffle, labels, label => label <= duel.level)
 }
+
+proof fn is_in_a_piece(pieces: [List<Size>], at: Size) {
+  require pieces.flat_map(piece => piece).has(at)
+  claim any piece in pieces { piece.has(at) }
+}
