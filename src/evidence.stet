@@ -1,13 +1,24 @@
 // Finds what the verdicts rest on, and does no more work for a pair than could show in the report.
 //
 // Holm's method takes most pairs that don't differ to a chance of 1, long before their shuffles are
-// over. It only ever gives more for a higher count. So a pair that gets 1 from the counts so far
-// gets 1 in the end, and it ranks after every pair that gets less, whose chances it then can't
-// change.
+// over. `holm.stopping_changes_nothing` is why the rest of their shuffles can be left out.
 part of verdicts
 
-// `tally` is complete, or else Holm's method already takes its least chance to 1.
-type Outcome { tally: Tally, gap: Text, junctions: List<Size> }
+// `chance` allows for the number of pairs. `tally` is what was counted of the pair's own shuffles.
+type Outcome { chance: Chance, tally: Tally, gap: Text, junctions: List<Size> }
+
+// `full` has a count of ways for each pair, which its tally doesn't rule out.
+spec fn are_possible(full: [Int], outcomes: [Outcome], plan: Plan) -> Bool {
+  full.size == outcomes.size and every at, outcome in outcomes {
+    if outcome.tally.is_complete(plan) {
+      full[at] == outcome.tally.sure + 1
+    } else {
+      full[at] >= outcome.tally.sure + 1
+    }
+  }
+}
+
+spec fn least_ways(findings: [Finding]) -> [Int] { findings.map(finding => finding.tally.sure + 1) }
 
 // Returns the chance for the judged districts together, and each pair's outcome. Labels are
 // shuffled only among the colonies of the districts in question.
@@ -19,7 +30,21 @@ fn weigh(
   rules: Rules,
 ) -> (Chance, List<Outcome>) {
   claim result.0.is_of(rules.plan) and result.1.size == pairs.size
-  claim every outcome in result.1 { outcome.tally.end <= rules.plan.shuffles }
+  claim every outcome in result.1 {
+    outcome.chance.is_of(rules.plan) and outcome.chance.ways >= result.0.ways
+  }
+
+  // A chance under 1 rests on every shuffle, with no doubt left.
+  claim every outcome in result.1 {
+    outcome.chance.ways == outcome.chance.out_of or outcome.tally.is_complete(rules.plan)
+  }
+
+  // However the shuffles that were left out would have scored, the chances would be the same.
+  claim every full: List<Int> {
+    if are_possible(full, result.1, rules.plan) {
+      every at, outcome in result.1 { outcome.chance.ways == holm.shown(full, full[at], result.0) }
+    }
+  }
 
   plan = rules.plan
   least = if pairs.size == 1 {
@@ -29,19 +54,58 @@ fn weigh(
   }
 
   var findings = duels.run(survey, averages, pairs, rules)
-  is_open = adjusted(findings.map(finding => finding.tally.least_chance(plan)), least)
-    .map(chance => chance.ways < chance.out_of)
+  is_open = chances_of(findings, least, plan).map(chance => chance.ways < chance.out_of)
+  spec stopped = findings
 
   finish(survey, averages, pairs, is_open, plan, edit findings)
   narrow(survey, pairs, is_open, plan, edit findings)
   gaps = settle(survey, judged, pairs, is_open, plan, edit findings)
+  overall = if pairs.size == 1 { findings[0].tally.least_chance(plan) } else { least }
+  chances = chances_of(findings, overall, plan)
+  prove every at, finding in findings {
+    if is_open[at] {
+      finding.tally.is_complete(plan)
+    } else {
+      finding.tally.sure >= stopped[at].tally.sure
+    }
+  }
+
+  prove every at in 0..pairs.size { is_open[at] or chances[at].ways == overall.out_of } by {
+    if not is_open[at] {
+      holm.stays_at_one(least_ways(stopped), least_ways(findings), at, least)
+    }
+  }
+
   outcomes = List.filled_by(pairs.size, at => Outcome {
+    chance: chances[at],
     tally: findings[at].tally,
     gap: gaps[at] else panic("each gap that was in doubt was measured"),
     junctions: findings[at].junctions,
   })
 
-  (if pairs.size == 1 { outcomes[0].tally.least_chance(plan) } else { least }, outcomes)
+  prove every full: List<Int> {
+    if are_possible(full, outcomes, plan) {
+      every at, outcome in outcomes { outcome.chance.ways == holm.shown(full, full[at], overall) }
+    }
+  } by {
+    holm.stopping_changes_nothing(least_ways(findings), full, overall)
+  }
+
+  (overall, outcomes)
+}
+
+// Returns the chances that the counts so far give, allowing for the number of pairs.
+fn chances_of(findings: [Finding], overall: Chance, plan: Plan) -> List<Chance> {
+  proved require overall.is_of(plan)
+    and every finding in findings { finding.tally.end <= plan.shuffles }
+  claim result.size == findings.size
+  claim every at, own in least_ways(findings) {
+    result[at].is_of(plan) and result[at].ways == holm.shown(least_ways(findings), own, overall)
+  }
+
+  own = findings.map(finding => finding.tally.least_chance(plan))
+  prove own.map(chance => chance.ways) == least_ways(findings)
+  adjusted(own, overall)
 }
 
 // Stopping was only a guess, so a pair that still matters is shuffled to the end.

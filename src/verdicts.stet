@@ -4,6 +4,7 @@ part evidence
 import parallel
 import ./contrast
 import ./duels { Finding, Rules }
+import ./holm { adjusted }
 import ./junctions { Average }
 import ./matrices { Matrix }
 import ./overall as together
@@ -84,7 +85,7 @@ pub fn judge(districts: [District], survey: Survey, averages: [Average], plan: P
 
   rules = Rules { plan, enough: enough_ways(survey, pairs, plan) }
   (overall, outcomes) = weigh(survey, averages, judged, pairs, rules)
-  chances = adjusted(outcomes.map(outcome => outcome.tally.least_chance(plan)), overall)
+  chances = outcomes.map(outcome => outcome.chance)
   open_pairs = chances.count(chance => not chance.is_beyond_chance())
   comparisons = List.filled_by(pairs.size, at => {
     (first, second) = pairs[at]
@@ -129,38 +130,6 @@ fn pairs_of(judged: [Size]) -> List<(Size, Size)> {
   }
 
   pairs
-}
-
-// Of many pairs, some would look different by luck. So Holm's method multiplies the lowest chance
-// by the number of pairs, the next by one less, and so on. No pair can differ unless the districts
-// do as a whole, so none gets a lower chance than `overall`.
-fn adjusted(chances: [Chance], overall: Chance) -> List<Chance> {
-  require chances.all(chance => chance.out_of == overall.out_of)
-
-  // Allowing for many pairs never makes a pair look surer than its own shuffles did.
-  claim result.size == chances.size
-  claim every at, own in chances {
-    result[at].out_of == own.out_of
-      and result[at].ways >= min(own.ways, own.out_of)
-      and result[at].ways >= overall.ways
-      and result[at].ways <= max(overall.ways, overall.out_of)
-  }
-
-  ranked = chances.map(chance => chance.ways).sorted()
-  var by_rank = List<Chance>(), ways = overall.ways
-  for rank, own in ranked {
-    invariant by_rank.size == rank and overall.ways <= ways <= max(overall.ways, overall.out_of)
-    invariant every done, chance in by_rank {
-      chance.out_of == overall.out_of
-        and overall.ways <= chance.ways <= max(overall.ways, overall.out_of)
-        and chance.ways >= min(ranked[done], overall.out_of)
-    }
-
-    ways = max(ways, min(own * (ranked.size - rank), overall.out_of))
-    by_rank.push(Chance { ways, out_of: overall.out_of })
-  }
-
-  chances.map(chance => by_rank[ranked.find(chance.ways) else panic("every chance was ranked")])
 }
 
 // `open_pairs` is how many pairs weren't found to differ, which is what the chance of the next one

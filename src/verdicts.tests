@@ -79,15 +79,15 @@ test "districts that are alike seldom differ" {
   expect alarms <= 10
 }
 
-fn holm(ways: [Int], overall: Int) -> List<Int> {
+fn by_holm(ways: [Int], overall: Int) -> List<Int> {
   adjusted(ways.map(n => Chance { ways: n, out_of: 100 }), Chance { ways: overall, out_of: 100 })
     .map(chance => chance.ways)
 }
 
 test "Holm's method, with ties and a weak overall result" {
-  expect holm([4, 1, 3, 90], 1) == [9, 4, 9, 90]
-  expect holm([60, 2, 2, 60], 1) == [100, 8, 8, 100]
-  expect holm([1, 30], 7) == [7, 30]
+  expect by_holm([4, 1, 3, 90], 1) == [9, 4, 9, 90]
+  expect by_holm([60, 2, 2, 60], 1) == [100, 8, 8, 100]
+  expect by_holm([1, 30], 7) == [7, 30]
 }
 
 test "the bar is 1 in 20, and a pair that couldn't have passed it isn't called alike" {
@@ -172,10 +172,9 @@ fn stopping_at(study: Study, enough: Size) -> List<(Chance, List<Size>)> {
   averages = junctions.colony_averages(study, typical.typical_shape(study))
   judged = judged_districts(study.districts)
   rules = Rules { plan: Plan { shuffles: 2500, seed: 1 }, enough }
-  (overall, outcomes) = weigh(samples.survey_of(study), averages, judged, pairs_of(judged), rules)
-  chances = adjusted(outcomes.map(outcome => outcome.tally.least_chance(rules.plan)), overall)
-  List.filled_by(chances.size, at => {
-    (chances[at], if chances[at].is_beyond_chance() { outcomes[at].junctions } else { [] })
+  (_, outcomes) = weigh(samples.survey_of(study), averages, judged, pairs_of(judged), rules)
+  outcomes.map(outcome => {
+    (outcome.chance, if outcome.chance.is_beyond_chance() { outcome.junctions } else { [] })
   })
 }
 
