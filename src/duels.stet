@@ -404,7 +404,9 @@ fn play(duels: [Duel], labels: [u16], number: Size, plan: Plan) -> List<List<Tal
   shuffles = Dealt.of(labels, number, plan)
   var picks = sieve.room_for_picks(labels.size), picked: u16? = none
   duels.map(duel => {
-    invariant if picked is some(level) { sieve.are_picked(picks, shuffles.levels, level) }
+    invariant if picked is some(level) {
+      sieve.are_picked(picks, shuffles.levels, level) and sieve.are_whole(picks)
+    }
 
     if not duel.is_running { return [] }
     if picked != duel.level { sieve.find_picks(shuffles.levels, duel.level, edit picks) }
@@ -420,7 +422,7 @@ fn play(duels: [Duel], labels: [u16], number: Size, plan: Plan) -> List<List<Tal
 }
 
 fn Duel.play(self, picks: [Picks], shuffles: Dealt) -> List<Tally> {
-  proved require sieve.are_picked(picks, shuffles.levels, @level)
+  proved require sieve.are_picked(picks, shuffles.levels, @level), sieve.are_whole(picks)
   proved require every v in 0..vectors {
     every k in 0..width { @is_split_by(in_shuffle(shuffles.levels, v, k)) }
   }

@@ -64,6 +64,33 @@ pub proof fn stays_at_one(before: [Int], after: [Int], at: Int, overall: Chance)
   }
 }
 
+// Suppose that m of the pairs are really alike. If any of them is said to differ, then the lowest
+// of their own chances is at most 1 in 20 m. Luck gives that in no more than 1 study of 20.
+pub proof fn false_alarm_takes_luck(
+  counts: [Int],
+  alike: [Bool],
+  lowest: Int,
+  at: Int,
+  overall: Chance,
+) {
+  require alike.size == counts.size,
+    0 <= lowest < counts.size,
+    0 <= at < counts.size,
+    overall.out_of > 0
+  require every each, count in counts {
+    if alike[each] { count >= counts[lowest] > 0 }
+  }
+
+  require alike[at], 20 * shown(counts, counts[at], overall) <= overall.out_of
+  claim 20 * alike.count(it => it) * counts[lowest] <= overall.out_of
+
+  prove every n in 0..=counts.size {
+    alike[..n].count(it => it) <= counts[..n].count(count => count >= counts[lowest])
+  }
+
+  grows(counts, counts[lowest], counts[at])
+}
+
 // Of many pairs, some would look different by luck. So Holm's method multiplies the lowest chance
 // by the number of pairs, the next by one less, and so on. No pair can differ unless the districts
 // do as a whole, so none gets a lower chance than `overall`.

@@ -2,6 +2,8 @@
 //
 // A score needs the sum of each coordinate over the first district. For every five colonies there's
 // a table of their 32 possible sums, in 16 bits, so one instruction looks up 32 shuffles' sums.
+part proofs/sieve
+
 import masks
 import math
 import ./contrast
@@ -53,6 +55,8 @@ pub spec fn is_group_picked(picks: Picks, group: [Levels], level: u16) -> Bool {
 
 // The picks put a colony in the first district just where its label is at most `level`.
 pub spec fn are_picked(picks: [Picks], levels: [Levels], level: u16) -> Bool {
+  opaque
+
   picks.size == levels.size.ceil_div(group_size) and every group, own in picks {
     is_group_picked(
       own,
@@ -66,7 +70,7 @@ pub spec fn are_picked(picks: [Picks], levels: [Levels], level: u16) -> Bool {
 // first district wherever that's at most `level`.
 pub simd fn find_picks(levels: [Levels], level: u16, edit picks: [Picks]) {
   require picks.size == group_count(levels.size)
-  claim are_picked(picks, levels, level)
+  claim are_picked(picks, levels, level) and are_whole(picks)
 
   for group, edit found in picks {
     pick_group(levels.chunk_up_to(group, group_size), level, edit found)
@@ -97,11 +101,6 @@ inline fn pick_group(group: [Levels], level: u16, edit picks: Picks) {
   }
 
   for v in 0..vectors { store(bits[v], edit picks[v]) }
-}
-
-proof fn sets_both_bytes(bits: u16, number: u16, member: Int) {
-  require 0 <= member < group_size, number < 1 << member, bits == 0x0100 + 0x0202 * number
-  claim bits | (u16(0x0202) << member) == bits + 0x0202 * (1 << member)
 }
 
 inline fn set_bit(edit bits: Levels, bit: u16, labels: Levels, level: u16) {
@@ -141,6 +140,52 @@ inline fn entry(bytes: Bytes16, k: Size) -> i16 {
 // One number of each colony. A table's entries are multiples of `unit`, and any sum that's looked
 // up is off by at most `error`.
 type Column { tables: List<Bytes16>, unit: F32, error: F64 }
+  claim every start in 0..@tables.size by chunk_size {
+    have_room([0; width], chunk_at(@tables, start))
+  }
+
+spec fn chunk_at(tables: [Bytes16], start: Int) -> [Bytes16] {
+  require 0 <= start <= tables.size
+
+  tables[start..min(start + chunk_size, tables.size)]
+}
+
+// An entry from each of these tables can be added to any of the sums, in 16 bits.
+spec fn have_room(sums: [i16; width], tables: [Bytes16]) -> Bool {
+  every k in 0..width {
+    -32_768 <= sums[k] + tables.sum(table => limits(table).0)
+      and sums[k] + tables.sum(table => limits(table).1) <= 32_767
+  }
+}
+
+// Returns the lowest and the highest of 0 and a table's entries.
+inline fn limits(table: Bytes16) -> (i16, i16) {
+  claim never panics
+  claim result.0 <= 0 <= result.1
+    and every k in 0..width { result.0 <= entry(table, k) <= result.1 }
+
+  var low = i16(0), high = i16(0)
+  for k in 0..width {
+    (low, high) = (min(low, entry(table, k)), max(high, entry(table, k)))
+  }
+
+  (low, high)
+}
+
+// Each pick has the two bytes of one entry.
+spec fn are_entries(picks: Bytes16) -> Bool {
+  every k in 0..width {
+    picks[2 * k] % 2 == 0 and picks[2 * k] < 2 * width and picks[2 * k + 1] == picks[2 * k] + 1
+  }
+}
+
+pub spec fn are_whole(picks: [Picks]) -> Bool {
+  opaque
+
+  every own in picks {
+    every v in 0..vectors { are_entries(own[v]) }
+  }
+}
 
 simd fn Column.of(values: [F64]) -> Column {
   var reach = 0.0
@@ -168,8 +213,12 @@ simd fn Column.of(values: [F64]) -> Column {
     for k in 0..width { table.store_le16(2 * k, u16.wrap(entries[k])) }
   }
 
-  for chunk in tables.chunks(chunk_size) {
-    if not fits(chunk) { panic("the unit leaves room for any sum") }
+  for start in 0..tables.size by chunk_size {
+    invariant every done in 0..start by chunk_size { have_room([0; width], chunk_at(tables, done)) }
+
+    if not fits(tables[start..min(start + chunk_size, tables.size)]) {
+      panic("the unit leaves room for any sum")
+    }
   }
 
   // An entry is off by its rounding, and a little from the F32s that made it, and so is a total.
@@ -181,13 +230,11 @@ simd fn Column.of(values: [F64]) -> Column {
 // Returns whether every sum of an entry from each table fits 16 bits. No entry is a limit itself,
 // so none was clamped.
 inline fn fits(tables: [Bytes16]) -> Bool {
+  claim if result { have_room([0; width], tables) }
+
   var lowest = 0, highest = 0
   for table in tables {
-    var low = i16(0), high = i16(0)
-    for k in 0..width {
-      (low, high) = (min(low, entry(table, k)), max(high, entry(table, k)))
-    }
-
+    (low, high) = limits(table)
     (lowest, highest) = (lowest + low, highest + high)
   }
 
@@ -198,10 +245,13 @@ inline fn fits(tables: [Bytes16]) -> Bool {
 // the `next` two are fetched meanwhile.
 inline fn squared_sums(columns: [Column], next: [Column], picks: [Picks]) -> Numbers {
   require columns.size == 2, next.size == 2
+  proved require are_whole(picks)
 
   (first, second) = (columns[0], columns[1])
   var xs = [[F32(0); width]; vectors], ys = [[F32(0); width]; vectors], start = 0
   while start + chunk_size < picks.size {
+    invariant start % chunk_size == 0
+
     carry(first, picks, start, edit xs)
     carry(second, picks, start, edit ys)
     start += chunk_size
@@ -209,10 +259,15 @@ inline fn squared_sums(columns: [Column], next: [Column], picks: [Picks]) -> Num
 
   var x_units = [[i16(0); width]; vectors], y_units = [[i16(0); width]; vectors]
   for group in start..picks.size {
+    invariant every v in 0..vectors {
+      have_room(x_units[v], first.left(start, group))
+        and have_room(y_units[v], second.left(start, group))
+    }
+
     next[0].tables.prefetch(group)
     next[1].tables.prefetch(group)
-    look_up(first.tables[group], picks[group], edit x_units)
-    look_up(second.tables[group], picks[group], edit y_units)
+    first.look_up(start, group, picks[group], edit x_units)
+    second.look_up(start, group, picks[group], edit y_units)
   }
 
   var lengths = [[F32(0); width]; vectors]
@@ -229,9 +284,15 @@ inline fn squared_sums(columns: [Column], next: [Column], picks: [Picks]) -> Num
 
 // Adds the sums of the whole chunk at `start` to `sums`.
 simd fn carry(column: Column, picks: [Picks], start: Size, edit sums: Numbers) {
-  (tables, own) = (column.tables[start..][..chunk_size], picks[start..][..chunk_size])
+  proved require are_whole(picks), start % chunk_size == 0
+
   var units = [[i16(0); width]; vectors]
-  for group, table in tables { look_up(table, own[group], edit units) }
+  for group in start..start + chunk_size {
+    invariant every v in 0..vectors { have_room(units[v], column.left(start, group)) }
+
+    column.look_up(start, group, picks[group], edit units)
+  }
+
   for v in 0..vectors {
     for k in 0..width {
       sums[v][k] = F32(units[v][k]).mul_add(column.unit, sums[v][k])
@@ -239,26 +300,67 @@ simd fn carry(column: Column, picks: [Picks], start: Size, edit sums: Numbers) {
   }
 }
 
-inline fn look_up(table: Bytes16, picks: Picks, edit sums: [[i16; width]; vectors]) {
-  for v in 0..vectors { add_entries(table, picks[v], edit sums[v]) }
+// Returns the tables from `group` on, of the chunk at `start`.
+spec fn Column.left(self, start: Int, group: Int) -> [Bytes16] {
+  end = min(start + chunk_size, @tables.size)
+  if 0 <= group <= end { @tables[group..end] } else { [] }
 }
 
-// `fits` has checked that no sum within a chunk wraps.
-inline fn add_entries(table: Bytes16, picks: Bytes16, edit sums: [i16; width]) {
+inline fn Column.look_up(
+  self,
+  start: Size,
+  group: Size,
+  picks: Picks,
+  edit sums: [[i16; width]; vectors],
+) {
+  proved require start <= group < start + chunk_size
+  proved require every v in 0..vectors {
+    are_entries(picks[v]) and have_room(sums[v], @left(start, group))
+  }
+
+  claim every v in 0..vectors { have_room(sums[v], @left(start, group + 1)) }
+
+  table = @tables[group]
+  for v in 0..vectors {
+    invariant every each in 0..vectors {
+      have_room(sums[each], @left(start, if each < v { group + 1 } else { group }))
+    }
+
+    add_entries(table, picks[v], edit sums[v], proof_only(@left(start, group + 1)))
+  }
+}
+
+// `later` are the tables whose entries are still to be added.
+inline fn add_entries(
+  table: Bytes16,
+  picks: Bytes16,
+  edit sums: [i16; width],
+  later: ProofOnly<List<Bytes16>>,
+) {
+  proved require are_entries(picks), have_room(sums, [table] + later)
+
+  // No sum wraps.
+  claim every k in 0..width { sums[k] == (old sums)[k] + entry(table, picks[2 * k] / 2) }
+  claim have_room(sums, later)
+
   var found = [u8(0); 2 * width]
   for k in 0..2 * width { found[k] = table[Int(picks[k] & 63)] }
+  prove every k in 0..width { entry(found, k) == entry(table, picks[2 * k] / 2) }
   for k in 0..width { sums[k] = sums[k] +% entry(found, k) }
 }
 
 // Returns the sums of just one vector of shuffles.
 inline fn Column.sums(self, picks: [Picks], v: Size) -> [F32; width] {
   require picks.size == @tables.size, v < vectors
+  proved require are_whole(picks)
 
   var sums = [F32(0); width]
   for start in 0..picks.size by chunk_size {
     var units = [i16(0); width]
     for group in start..min(start + chunk_size, picks.size) {
-      add_entries(@tables[group], picks[group][v], edit units)
+      invariant have_room(units, @left(start, group))
+
+      add_entries(@tables[group], picks[group][v], edit units, proof_only(@left(start, group + 1)))
     }
 
     for k in 0..width { sums[k] = F32(units[k]).mul_add(@unit, sums[k]) }
@@ -347,6 +449,8 @@ pub fn Sieve.quiet_length(self, bar: F64) -> F32 {
 
 // Adds the squared length of the first district's sum in each shuffle to `lengths`.
 pub simd fn Sieve.add_lengths(self, picks: [Picks], edit lengths: Numbers) {
+  proved require are_whole(picks)
+
   for at in 0..@columns.size by 2 {
     add(
       squared_sums(@columns[at..][..2], @columns[min(at + 2, @columns.size - 2)..][..2], picks),
@@ -371,6 +475,8 @@ pub data Highest {
 
 // Raises `highest` to this sieve's scores. It may pass over those with a length under `quiet`.
 pub simd fn Sieve.raise(self, picks: [Picks], lengths: Numbers, quiet: F32, edit highest: Highest) {
+  proved require are_whole(picks)
+
   var loud: u64 = 0
   for v in 0..vectors {
     loud |= u64(masks.bitmask_x32(k => lengths[v][k] >= quiet) != 0) << v
@@ -399,6 +505,8 @@ pub simd fn sift_all(
   edit total: Numbers,
   edit highest: Highest,
 ) {
+  proved require are_whole(picks)
+
   for at, sieve in sieves {
     lengths = squared_sums(sieve.columns, sieves[min(at + 1, sieves.size - 1)].columns, picks)
     add(lengths, edit total)
