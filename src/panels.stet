@@ -2,6 +2,8 @@
 //
 // A wing is kept as its cosine with the typical wing, and the rest: a short complex vector at right
 // angles to that. Only the rest is rounded, so a distance is good to about four digits of its own.
+part proofs/panels
+
 import parallel
 import cpu/simd512
 import ./shape { Bundle, Lanes, Point, Shape, Strip, bundle_size }
@@ -25,6 +27,12 @@ pub const roundings_in_a_square = 40
 // Two numbers for each of a panel's wings.
 type Duos = [i16; 2 * panel_size]
 
+// Two numbers for each of a tile's wings.
+type Quartet = [[i16; 2]; tile_size]
+
+// A sum for each of a tile's wings with each of a panel's.
+type Products = [[i32; panel_size]; tile_size]
+
 // Wing k's rest is in multiples of `units[k]`. `drops` are 1 less the cosines, and `moves` are how
 // far rounding moved each wing's shape.
 type Panel {
@@ -38,6 +46,10 @@ type Panel {
 // two coordinates: there are strips of x + y, then of y, and then of x. If a coordinate is left
 // over, it has its x and its y in the last strip of each of those two runs.
 pub type Panels { dimensions: Size, panels: List<Panel>, strips: List<Duos> }
+  claim @strips.size == @panels.size * strip_count(@dimensions)
+  claim every number in 0..@panels.size {
+    is_packed(panel_strips(@strips, @dimensions, number), @dimensions)
+  }
 
 // Returns where the runs of y and of x start, and where they end.
 inline fn runs(dimensions: Size) -> (Size, Size, Size) {
@@ -47,11 +59,35 @@ inline fn runs(dimensions: Size) -> (Size, Size, Size) {
 // Four wings, to be compared with panels. The runs of `strips` have x, y - x and -x - y. `targets`
 // say which row of totals each wing's distances are added to.
 pub type Tile {
-  strips: List<[[i16; 2]; tile_size]>,
+  strips: List<Quartet>,
   units: [F32; tile_size] = [0.0; tile_size],
   drops: [F32; tile_size] = [0.0; tile_size],
   targets: [Size; tile_size],
+  dimensions: Size,
+  wings: ProofOnly<List<List<Coordinate>>>,
 }
+  claim @wings.size == tile_size and every row, wing in @wings {
+    wing.size == @dimensions and is_short(wing) and is_in_tile(wing, @strips, row)
+  }
+
+// One of the complex numbers in a wing's rounded rest.
+spec data Coordinate { x: Int, y: Int }
+
+// These are the two parts of the product of two rests, over their first `count` coordinates.
+spec fn real_part(a: [Coordinate], b: [Coordinate], count: Int) -> Int {
+  if not 0 < count <= min(a.size, b.size) { return 0 }
+  real_part(a, b, count - 1) + a[count - 1].x * b[count - 1].x + a[count - 1].y * b[count - 1].y
+}
+
+spec fn imaginary_part(a: [Coordinate], b: [Coordinate], count: Int) -> Int {
+  if not 0 < count <= min(a.size, b.size) { return 0 }
+  imaginary_part(a, b, count - 1)
+    + a[count - 1].x * b[count - 1].y
+    - a[count - 1].y * b[count - 1].x
+}
+
+// Its squared length fits an i32.
+spec fn is_short(wing: [Coordinate]) -> Bool { real_part(wing, wing, wing.size) < 1 << 31 }
 
 pub fn Panels.of(study: Study, typical: Shape) -> Panels {
   basis = Basis.of(typical)
@@ -71,7 +107,60 @@ pub fn Panels.of(study: Study, typical: Shape) -> Panels {
     })
   })
 
-  Panels { dimensions: basis.slopes.size, panels, strips }
+  Panels.checked(basis.slopes.size, panels, strips)
+}
+
+// The scales come from floats, so what they should give is checked.
+fn Panels.checked(dimensions: Size, take panels: List<Panel>, take strips: List<Duos>) -> Panels {
+  require strips.size == panels.size * runs(dimensions).2
+
+  size = runs(dimensions).2
+  fit = parallel.filled_by(panels.size, number => all_fit(strips.chunk(number, size), dimensions))
+  if fit.has(false) { panic("the scale leaves room for a product") }
+  prove every number in 0..panels.size { fit[number] }
+  Panels { dimensions, panels, strips }
+}
+
+fn all_fit(strips: [Duos], dimensions: Size) -> Bool {
+  require strips.size == runs(dimensions).2
+  claim if result { is_packed(strips, dimensions) }
+
+  for k in 0..panel_size {
+    if not fits(strips, dimensions, k) { return false }
+  }
+
+  true
+}
+
+inline fn fits(strips: [Duos], dimensions: Size, k: Size) -> Bool {
+  require strips.size == runs(dimensions).2, k < panel_size
+  claim if result {
+    is_short(wing_in(strips, dimensions, k))
+      and is_in_panel(wing_in(strips, dimensions, k), strips, k)
+  }
+
+  spec wing = wing_in(strips, dimensions, k)
+  (y_start, x_start, size) = runs(dimensions)
+  var length = 0
+  for i in 0..2 * y_start {
+    invariant length == real_part(wing, wing, i)
+    invariant every done in 0..i {
+      strips[done / 2][2 * k + done % 2] == wing[done].x + wing[done].y
+    }
+
+    lane = 2 * k + i % 2
+    (x, y) = (Int(strips[x_start + i / 2][lane]), Int(strips[y_start + i / 2][lane]))
+    if strips[i / 2][lane] != x + y { return false }
+    length += x * x + y * y
+  }
+
+  if dimensions % 2 == 1 {
+    (x, y) = (Int(strips[size - 1][2 * k]), Int(strips[size - 1][2 * k + 1]))
+    if strips[x_start - 1][2 * k] != x or strips[x_start - 1][2 * k + 1] != y { return false }
+    length += x * x + y * y
+  }
+
+  length < 1 << 31
 }
 
 pub fn Panels.drop(self, wing: Size) -> F64 { @panels[wing / panel_size].drops[wing % panel_size] }
@@ -149,8 +238,6 @@ simd fn Panel.set(edit self, edit strips: [Duos], first: Size, cosines: Lanes, r
   }
 
   for k in 0..bundle_size {
-    if not (kept[k] < F64(1 << 31)) { panic("the scale leaves room for a product") }
-
     // The rounded wing is resized to 1 again, so that it's a shape.
     squared_sine = kept[k] / (scales[k] * scales[k])
     size = (cosines[k] * cosines[k] + squared_sine).sqrt()
@@ -182,54 +269,70 @@ inline fn scales_for(rest: [Strip]) -> Lanes {
 }
 
 pub fn Panels.tile(self, wings: [Size; tile_size], targets: [Size; tile_size]) -> Tile {
-  (y_start, x_start, size) = runs(@dimensions)
-  var tile = Tile { strips: List.filled(size, [[0; 2]; tile_size]), targets }
+  size = runs(@dimensions).2
+  var strips = List<Quartet>.filled(size, [[0; 2]; tile_size])
+  var units = [F32(0); tile_size], drops = [F32(0); tile_size]
+  spec var rests = List<List<Coordinate>>()
   for row, wing in wings {
-    (number, k) = (wing / panel_size, wing % panel_size)
-    (tile.units[row], tile.drops[row]) = (@panels[number].units[k], @panels[number].drops[k])
-    strips = @strips.chunk(number, size)
-    for at in 0..y_start {
-      for half in 0..2 {
-        (x, y) = (strips[x_start + at][2 * k + half], strips[y_start + at][2 * k + half])
-        tile.strips[at][row][half] = x
-        tile.strips[y_start + at][row][half] = y - x
-        tile.strips[x_start + at][row][half] = -x - y
-      }
+    invariant rests.size == row and strips.size == size and every done, rest in rests {
+      rest.size == @dimensions and is_short(rest) and is_in_tile(rest, strips, done)
     }
 
-    if @dimensions % 2 == 1 {
-      (x, y) = (strips[size - 1][2 * k], strips[size - 1][2 * k + 1])
-      (tile.strips[x_start - 1][row], tile.strips[size - 1][row]) = ([x, y], [-y, x])
-    }
+    (number, k) = (wing / panel_size, wing % panel_size)
+    (units[row], drops[row]) = (@panels[number].units[k], @panels[number].drops[k])
+    own = @strips.chunk(number, size)
+    prove own == panel_strips(@strips, @dimensions, number)
+    set_row(edit strips, row, own, @dimensions, k)
+    spec rests = rests + [wing_in(own, @dimensions, k)]
   }
 
-  tile
+  Tile { strips, units, drops, targets, dimensions: @dimensions, wings: proof_only(rests) }
+}
+
+// Copies a panel's wing k to a tile.
+inline fn set_row(edit tile: [Quartet], row: Size, strips: [Duos], dimensions: Size, k: Size) {
+  require strips.size == runs(dimensions).2,
+    tile.size == strips.size,
+    row < tile_size,
+    k < panel_size
+  claim is_in_tile(wing_in(strips, dimensions, k), tile, row)
+  claim every at in 0..tile.size {
+    every other in 0..row { tile[at][other] == (old tile)[at][other] }
+  }
+
+  spec wing = wing_in(strips, dimensions, k)
+  (y_start, x_start, size) = runs(dimensions)
+  for i in 0..2 * y_start {
+    invariant every at in 0..tile.size {
+      every other in 0..row { tile[at][other] == (old tile)[at][other] }
+    }
+
+    invariant every done in 0..i {
+      tile[done / 2][row][done % 2] == wing[done].x
+        and tile[y_start + done / 2][row][done % 2] == wing[done].y - wing[done].x
+        and tile[x_start + done / 2][row][done % 2] == -wing[done].x - wing[done].y
+    }
+
+    (at, half) = (i / 2, i % 2)
+    (x, y) = (strips[x_start + at][2 * k + half], strips[y_start + at][2 * k + half])
+    tile[at][row][half] = x
+    tile[y_start + at][row][half] = y - x
+    tile[x_start + at][row][half] = -x - y
+  }
+
+  if dimensions % 2 == 1 {
+    (x, y) = (strips[size - 1][2 * k], strips[size - 1][2 * k + 1])
+    (tile[x_start - 1][row], tile[size - 1][row]) = ([x, y], [-y, x])
+  }
 }
 
 // Adds the squared distance from each of the tiles' wings to each of a panel's to `totals`.
-//
-// Two rests a and b have the product sum of conj(a) b. Its two parts share a third sum, so a
-// coordinate takes three multiplications and not four (Gauss's trick).
 pub simd fn Panels.add_squares(self, number: Size, tiles: [Tile], edit totals: [Squares]) {
   simd512.enable()
-  (y_start, x_start, size) = runs(@dimensions)
-  (panel, strips) = (@panels[number], @strips.chunk(number, size))
-  (sums, ys, xs) =
-    (strips[..y_start], strips[y_start..x_start], strips[x_start..][..x_start - y_start])
+  (panel, strips) = (@panels[number], @strips.chunk(number, runs(@dimensions).2))
+  prove strips == panel_strips(@strips, @dimensions, number)
   for tile in tiles {
-    (firsts, seconds, thirds) = (
-      tile.strips[..sums.size],
-      tile.strips[y_start..][..ys.size],
-      tile.strips[x_start..][..ys.size],
-    )
-    var imaginary = [[i32(0); panel_size]; tile_size]
-    for at, strip in sums { add_products(firsts[at], strip, edit imaginary) }
-    var real = copy imaginary
-    for at, strip in ys {
-      add_products(seconds[at], strip, edit real)
-      add_products(thirds[at], xs[at], edit imaginary)
-    }
-
+    (real, imaginary) = tile.multiply(strips, @dimensions)
     for row in 0..tile_size {
       (own_unit, own_drop) = (tile.units[row], tile.drops[row])
       edit total = totals[tile.targets[row]]
@@ -245,12 +348,69 @@ pub simd fn Panels.add_squares(self, number: Size, tiles: [Tile], edit totals: [
   }
 }
 
-// A sum is meant to wrap on the way. `Panel.set` has checked that the finished ones fit.
-inline fn add_products(
-  rows: [[i16; 2]; tile_size],
-  strip: Duos,
-  edit sums: [[i32; panel_size]; tile_size],
-) {
+// Two rests a and b have the product sum of conj(a) b. Its two parts share a third sum, so a
+// coordinate takes three multiplications and not four (Gauss's trick).
+inline fn Tile.multiply(self, strips: [Duos], dimensions: Size) -> (Products, Products) {
+  require @dimensions == dimensions
+  proved require is_packed(strips, dimensions)
+
+  // The sums wrap on the way, but the finished ones are exact.
+  claim every row, own in @wings {
+    every k in 0..panel_size {
+      result.0[row][k] == real_part(own, wing_in(strips, dimensions, k), dimensions)
+        and result.1[row][k] == imaginary_part(own, wing_in(strips, dimensions, k), dimensions)
+    }
+  }
+
+  (y_start, x_start, _) = runs(dimensions)
+  (sums, ys, xs) =
+    (strips[..y_start], strips[y_start..x_start], strips[x_start..][..x_start - y_start])
+  (firsts, seconds, thirds) =
+    (@strips[..sums.size], @strips[y_start..][..ys.size], @strips[x_start..][..ys.size])
+  var imaginary = [[i32(0); panel_size]; tile_size]
+  for at, strip in sums {
+    invariant has_wrapped(imaginary, @strips, strips, at, 0, 0)
+
+    add_products(firsts[at], strip, edit imaginary)
+  }
+
+  var real = copy imaginary
+  for at, strip in ys {
+    invariant has_wrapped(real, @strips, strips, y_start, y_start, at)
+    invariant has_wrapped(imaginary, @strips, strips, y_start, x_start, at)
+
+    add_products(seconds[at], strip, edit real)
+    add_products(thirds[at], xs[at], edit imaginary)
+  }
+
+  prove every row, own in @wings {
+    every k in 0..panel_size {
+      real[row][k] == real_part(own, wing_in(strips, dimensions, k), dimensions)
+        and imaginary[row][k] == imaginary_part(own, wing_in(strips, dimensions, k), dimensions)
+    }
+  } by {
+    finished_sums_fit(
+      own,
+      wing_in(strips, dimensions, k),
+      @strips,
+      strips,
+      row,
+      k,
+      real[row][k],
+      imaginary[row][k],
+    )
+  }
+
+  (real, imaginary)
+}
+
+inline fn add_products(rows: Quartet, strip: Duos, edit sums: Products) {
+  claim every row in 0..tile_size {
+    every k in 0..panel_size {
+      are_congruent(sums[row][k], (old sums)[row][k] + product(rows, strip, row, k))
+    }
+  }
+
   for row in 0..tile_size {
     own = rows[row]
     for k in 0..panel_size {

@@ -46,3 +46,10 @@ test "and across slabs" {
   site = samples.Site { name: "A", colonies: 28, wings: 35, marks: samples.plain_wing()[2..5] }
   expect check_bounds(samples.study_of(samples.sample_wings([site], 1))) < 1e-4
 }
+
+// Their rests are as long as they can be, and a wing's product with itself nearly fills 32 bits.
+test "the bounds hold for unrelated shapes, with up to 70 junctions" (seed: u32, junctions: u8) {
+  spot = List.filled(3 + Int(junctions) % 68, samples.plain_wing()[0])
+  site = samples.Site { name: "A", colonies: 6, wings: 1, marks: spot, colony_scatter: 300.0 }
+  _ = check_bounds(samples.study_of(samples.sample_wings([site], seed)))
+}
