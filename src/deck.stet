@@ -1,5 +1,7 @@
 // Makes sixteen batches of shuffles side by side. They're exactly the ones that `shuffles.shuffled`
 // makes, since lib/random promises its numbers for a seed, but the generators run in vector lanes.
+part proofs/deck
+
 import masks
 import random
 import ./shuffles { Plan, lanes }
@@ -26,10 +28,12 @@ pub spec fn in_hand<T: Exact>(labels: [T], hand: Int) -> [T] {
   range_list(0, labels.size / hands).map(colony => labels[colony * hands + hand])
 }
 
-// Each of the picks is a position in its own hand.
-spec fn stay_in_hand(picks: [[u32; hands]]) -> Bool {
-  every row in picks {
-    every hand in 0..hands { row[hand] % hands == hand }
+// Each of the picks is a position in its own hand, among the colonies that are left.
+spec fn are_in_reach(picks: [[u32; hands]], first_bound: Int) -> Bool {
+  every at, row in picks {
+    every hand in 0..hands {
+      row[hand] % hands == hand and row[hand] < (first_bound - at) * hands
+    }
   }
 }
 
@@ -86,7 +90,7 @@ pub fn Deck.shuffle<T: Plain>(edit self) {
 // Swaps each of the last colonies' labels, in reverse, with the label of the colony that it picked.
 fn swap_last<T: Plain>(edit labels: [T], end: Size, picks: [[u32; hands]]) {
   require picks.size <= end, end * hands <= labels.size
-  proved require labels.size % hands == 0, stay_in_hand(picks)
+  proved require labels.size % hands == 0, are_in_reach(picks, end)
   claim same_hands(labels, old labels)
 
   var last = end * hands
@@ -108,36 +112,21 @@ pub spec fn same_hands<T: Exact>(a: [T], b: [T]) -> Bool {
   every hand in 0..hands { is_permutation(in_hand(a, hand), in_hand(b, hand)) }
 }
 
-proof fn swap_within_hand<T: Exact>(labels: [T], i: Int, j: Int) {
-  require 0 <= i < labels.size, 0 <= j < labels.size
-  require labels.size % hands == 0, i % hands == j % hands
-  claim same_hands(labels.swapped(i, j), labels)
-
-  prove every hand in 0..hands {
-    identical(
-      in_hand(labels.swapped(i, j), hand),
-      if hand == i % hands {
-        in_hand(labels, hand).swapped(i / hands, j / hands)
-      } else {
-        in_hand(labels, hand)
-      },
-    )
-  }
-}
-
 // Draws what `Rng.below` gives for `first_bound`, then for one less, and so on. Each pick is the
 // position in a deck of that colony's label.
 simd fn Generators.draw(edit self, first_bound: u32, edit picks: [[u32; hands]]) {
   require picks.size < first_bound <= u32.max_value() / hands
-  claim stay_in_hand(picks)
+  claim are_in_reach(picks, first_bound)
 
   var a = copy @a, b = copy @b, c = copy @c, d = copy @d, least = [u32.max_value(); hands]
   for at, edit row in picks {
-    invariant stay_in_hand(picks[..at])
+    invariant are_in_reach(picks[..at], first_bound)
 
     bound = u64(u32(first_bound - at))
     var scaled = [u64(0); hands]
     for k in 0..hands {
+      invariant every done in 0..k { scaled[done] < bound << 32 }
+
       turned = (b[k] +% (b[k] <<% 2)).rotate_left(7)
       scaled[k] = ((turned +% (turned <<% 3)) >> 32) * bound
       (a[k], b[k], c[k], d[k]) = (
@@ -149,6 +138,8 @@ simd fn Generators.draw(edit self, first_bound: u32, edit picks: [[u32; hands]])
     }
 
     for k in 0..hands {
+      invariant every done in 0..k { row[done] % hands == done and row[done] < bound * hands }
+
       // A pick is under its bound, so the `require` above leaves room for this.
       row[k] = u32(scaled[k] >> 32) *% hands +% u32(k)
       least[k] = min(least[k], u32.wrap(scaled[k]) +% first_bound)
@@ -165,11 +156,13 @@ simd fn Generators.draw(edit self, first_bound: u32, edit picks: [[u32; hands]])
 }
 
 fn Generators.draw_singly(edit self, first_bound: u32, edit picks: [[u32; hands]]) {
-  claim stay_in_hand(picks)
+  claim are_in_reach(picks, first_bound)
 
   for hand in 0..hands {
-    invariant every row in picks {
-      every done in 0..hand { row[done] % hands == done }
+    invariant every at, row in picks {
+      every done in 0..hand {
+        row[done] % hands == done and row[done] < (first_bound - at) * hands
+      }
     }
 
     var rng = random.Rng.from_stand_in((@a[hand], @b[hand], @c[hand], @d[hand]))
