@@ -12,7 +12,7 @@ import ./range { Range }
 import ./shuffles { Plan }
 import ./sieve { Highest, Numbers, Picks, Sieve, vectors, width }
 import ./survey { Survey }
-import ./tally { Tally, bar_for, most_doubts }
+import ./tally { Tally, bar_for }
 
 // A heat's pairs have at most this many colonies in all, so that their tables stay in the cache.
 const heat_size = 4096
@@ -32,7 +32,8 @@ pub spec fn Finding.is_of(self, plan: Plan) -> Bool {
 }
 
 // A pair isn't shuffled any further once `enough` labelings have surely scored as high as its own.
-pub data Rules { plan: Plan, enough: Size }
+// A tally with over `most_doubts` is settled at once.
+pub data Rules { plan: Plan, enough: Size, most_doubts: Size = tally.most_doubts }
 
 // A junction whose count may still be low enough.
 type Question { junction: Size, bar: Range, tally: Tally = Tally.empty() }
@@ -262,7 +263,7 @@ fn run_heat(
   duels.parallel_each((_, edit duel) => {
     if duel.questions.is_empty() { return }
     own = junctions_of(survey, averages, duel.first, duel.second)
-    duel.settle(own, rules.plan)
+    duel.settle(own, rules)
     duel.differing = own.named(duel.questions.map(question => question.junction))
   })
 
@@ -356,33 +357,43 @@ fn Duel.take_stock(edit self, survey: Survey, averages: [Average], rules: Rules)
   claim @tally.is_closer_than(old @tally) and @is_running == (@tally.sure + 1 < rules.enough)
   claim @is_running or @questions.is_empty()
 
-  if @tally.doubts.size > most_doubts { survey.settle([@first, @second], rules.plan, edit @tally) }
+  // Doubts don't pile up, however many shuffles there are.
+  claim @tally.doubts.size <= rules.most_doubts and are_few(@questions, rules)
+
+  if @tally.doubts.size > rules.most_doubts {
+    survey.settle([@first, @second], rules.plan, edit @tally)
+  }
 
   chance = @tally.least_chance(rules.plan)
   @is_running = chance.ways < rules.enough
   if not (@is_running and chance.is_beyond_chance()) { @questions.clear() }
   @questions.retain(question => question.is_open(rules.plan))
-  if @questions.any(question => question.tally.doubts.size > most_doubts) {
-    @settle(junctions_of(survey, averages, @first, @second), rules.plan)
+  if @questions.any(question => question.tally.doubts.size > rules.most_doubts) {
+    @settle(junctions_of(survey, averages, @first, @second), rules)
   }
 
   @find_quiet_lengths()
 }
 
-// Settles the doubts of each junction that they could tip, and drops those that aren't beyond
-// chance.
-fn Duel.settle(edit self, own: Junctions, plan: Plan) {
-  proved require @tally.end <= plan.shuffles
+spec fn are_few(questions: [Question], rules: Rules) -> Bool {
+  every question in questions { question.tally.doubts.size <= rules.most_doubts }
+}
+
+// Settles the doubts of each junction that has too many, or that they could tip. Drops those
+// that aren't beyond chance.
+fn Duel.settle(edit self, own: Junctions, rules: Rules) {
+  proved require @tally.end <= rules.plan.shuffles
+  claim @questions.size <= old @questions.size and are_few(@questions, rules)
 
   // Those that are left are beyond chance, whichever way their doubts go.
   claim every question in @questions {
-    20 * (question.tally.sure + question.tally.doubts.size + 1) <= plan.shuffles + 1
+    20 * (question.tally.sure + question.tally.doubts.size + 1) <= rules.plan.shuffles + 1
   }
 
-  claim @questions.size <= old @questions.size
-
+  plan = rules.plan
   for edit question in @questions {
-    if question.tally.most_chance(plan).is_beyond_chance() { continue }
+    can_wait = question.tally.doubts.size <= rules.most_doubts
+    if can_wait and question.tally.most_chance(plan).is_beyond_chance() { continue }
     junction = question.junction
     question.tally.settle(doubts => own.count_reaching(junction, plan, doubts))
   }

@@ -2,6 +2,7 @@ import random
 import ./duels
 import ./plain
 import ./samples { Site, nudged, plain_wing, sample_wings, shape_of, study_of }
+import ./sheet { Wing }
 
 fn differing_from_plain(
   marks: [Point],
@@ -72,4 +73,32 @@ test "a colony's average is the plain one, to the last bit" {
   overlays = samples.all_shapes(study).map(shape => shape.laid_over(typical).points)
   expect colony_averages(study, typical)
     == study.colonies.map(colony => average(overlays[colony.first_wing..colony.end_wing]))
+}
+
+// Four colonies have the very same odd wing, and the other six the plain one. So 1 shuffle in 21
+// ties with the true labels at every junction, and the seed decides if that's beyond chance.
+test "ties give the same junctions, however soon they're settled" {
+  set_time_limit(120s)
+  marks = plain_wing()[..4]
+  study = study_of(List.filled_by(10, at => Wing {
+    name: "1",
+    colony: "{at}",
+    district: "{at / 5}",
+    line: at + 2,
+    shape: shape_of(nudged(marks, 1, if at < 4 { 40.0 } else { 0.0 })),
+  }))
+
+  (survey, averages) = (samples.survey_of(study), colony_averages(study, shape_of(marks)))
+  var outcomes = Set<Bool>()
+  for seed in 0..4 {
+    plan = Plan { shuffles: 2100, seed }
+    differing = plain.differing(averages[..5], averages[5..], plan)
+    _ = outcomes.add(differing.is_empty())
+    for most_doubts in [0, 60, 9999] {
+      found = duels.run(survey, averages, [(0, 1)], duels.Rules { plan, enough: 9999, most_doubts })
+      expect found[0].junctions == differing
+    }
+  }
+
+  expect outcomes.size == 2
 }

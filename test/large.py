@@ -2,6 +2,7 @@
 """Runs a national survey through the built program: 26,325 wings, or 346 million pairs."""
 import os
 import random
+import re
 import subprocess
 import sys
 
@@ -30,3 +31,14 @@ with open("ties.csv", "w") as file:
     file.write(made_up.as_csv(rows))
 report = subprocess.check_output([command[0], "ties.csv", "--shuffles", "2200000"], text=True, timeout=120)
 assert report.count("0.0000  1.0000  no clear difference") == 3, report
+
+# Four colonies have the same odd wing, so 1 shuffle in 21 ties at every junction. That's over a
+# million ties at each.
+odd = made_up.WING[:4]
+odd[1] += 40
+rows = [["1", f"c{at}", f"D{at // 5}", odd if at < 4 else made_up.WING[:4]] for at in range(10)]
+with open("junctions.csv", "w") as file:
+    file.write(made_up.as_csv(rows))
+report = subprocess.check_output([command[0], "junctions.csv", "--shuffles", "25000000"], text=True, timeout=120)
+verdict = re.search(r"D0 +D1 +0.1313  (\S+)  differ at junctions 1, 2\n", report)
+assert verdict and abs(float(verdict[1]) - 1 / 21) < 0.0003, report
