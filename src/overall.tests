@@ -31,3 +31,15 @@ test "for real wings, few shuffles are left in doubt" {
     .tally(labels, 0, bar_for(scatter.observed()), Plan { shuffles: 256, seed: 1 })
   expect found.sure > 20 and found.doubts.size < 10
 }
+
+test "no shuffle is miscalled, even with the bar right at its score" (seed: u32) {
+  var rng = random.new(seed)
+  (survey, plan) = (survey_of(any_study(edit rng)), Plan { shuffles: 19, seed })
+  chosen: List<Size> = List.filled_by(survey.study.districts.size, at => at)
+  scatter = survey.scatter(chosen)
+  points = Points.of(scatter.cloud(), scatter.counts)
+  scores = plain.scores(survey.exact(chosen), scatter.counts, plan)
+  for bar in scores[..3].flat_map(score => plain.bars_at(score)) {
+    plain.check_tally(points.tally(true_labels(scatter.counts), 0, bar, plan), scores, bar)
+  }
+}

@@ -3,9 +3,11 @@ import random
 import ./contrast
 import ./junctions { Average, Junctions }
 import ./medians { median }
+import ./range { Range }
 import ./shape { Point, Shape }
 import ./shuffles { Chance, Labels, Plan, Scores, lanes }
 import ./survey { Distances }
+import ./tally { Tally }
 
 pub fn typical_shape(shapes: [Shape]) -> Shape {
   require shapes.size > 0
@@ -88,4 +90,45 @@ pub fn differing(first: [Average], second: [Average], plan: Plan) -> List<Size> 
   own.named(
     List.filled_by(found.size, at => Size(at)).filter(at => 20 * found[at].ways <= found[at].out_of)
   )
+}
+
+// Returns the full-precision score of each of the plan's shuffles.
+pub fn scores(distances: Distances, colony_counts: [Size], plan: Plan) -> List<F64> {
+  labels = shuffles.true_labels(colony_counts)
+  total = distances.total() / F64(labels.size)
+  each_score(labels, plan, batch => contrast.scores(distances, total, colony_counts, batch))
+}
+
+pub fn each_score(labels: [Size], plan: Plan, score: fn([Labels]) -> Scores) -> List<F64> {
+  var found = List<F64>()
+  for number in 0..plan.shuffles.ceil_div(lanes) {
+    var rng = random.stream(plan.seed, number)
+    found.extend(score(shuffles.shuffled(labels, edit rng)))
+  }
+
+  found.truncate(plan.shuffles)
+  found
+}
+
+// Returns bars that a score only just reaches, only just misses, and is at the foot of.
+pub fn bars_at(score: F64) -> List<Range> {
+  // By `contrast.ratio`, a score is either 0 or far above 1e-20.
+  above = max(score * (1.0 + 1e-12), 1e-20)
+  [
+    Range { low: score, high: score },
+    Range { low: above, high: above },
+    Range { low: score, high: 2.0 * score },
+  ]
+}
+
+// Every shuffle that isn't in doubt has to be clear of the bar, on the side that it was counted.
+pub fn check_tally(found: Tally, exact: [F64], bar: Range) {
+  var reached = 0
+  for number, score in exact {
+    if found.doubts.has(u32(number)) { continue }
+    expect score >= bar.high or score < bar.low
+    reached += Int(score >= bar.high)
+  }
+
+  expect found.sure == reached and found.end == exact.size
 }

@@ -44,3 +44,12 @@ test "for real wings the ranges are narrow, in one chunk or two" {
   study = study_of(sample_wings([site, Site { ..site, name: "B", colonies: 63 }], 1))
   expect check_ranges(study, edit rng) < 0.15
 }
+
+test "a sieve over several others has the bounds of one with all of their columns" {
+  var rng = random.new(1)
+  columns = List.filled_by(4, _ => List.filled_by(12, _ => rng.normal()))
+  squares = List.filled_by(12, colony => math.sum_of(columns, column => column[colony].powi(2)))
+  whole = Cloud { columns, squares, margin: Margin.of_rounding(squares) }
+  parts = [0, 2].map(at => Sieve.of(Cloud { ..whole, columns: columns[at..][..2] }, 5))
+  expect Sieve.over(parts, squares, whole.margin, 5) == Sieve { ..Sieve.of(whole, 5), columns: [] }
+}

@@ -79,3 +79,21 @@ test "and for real wings, it leaves none" {
     .narrow([0, 1], Plan { shuffles: 99, seed: 1 }, edit tally)
   expect tally.doubts.is_empty() and tally.sure > 0
 }
+
+// Five against five ties with its mirror image, and the last digits decide which way that goes.
+test "it leaves a tie among nearly identical wings to full precision" {
+  site = Site {
+    name: "A",
+    colonies: 5,
+    wings: 4,
+    marks: plain_wing()[..5],
+    colony_scatter: 0.003,
+    wing_scatter: 0.003,
+  }
+
+  sites = [site, Site { ..site, name: "B" }]
+  var tally = Tally.of(0, 999, 0, List.filled_by(999, number => u32(number)))
+  samples.survey_of(study_of(sample_wings(sites, each(1..4))))
+    .narrow([0, 1], Plan { shuffles: 999, seed: 1 }, edit tally)
+  expect 0 < tally.doubts.size < 999
+}

@@ -1,0 +1,54 @@
+import random
+import ./plain
+import ./samples { Site, any_study, plain_wing, sample_wings, study_of, survey_of }
+import ./shuffles
+import ./study { Study }
+import ./typical { typical_shape }
+
+// Puts the bars right at a shuffle's own scores, where a bound that's too tight would miscall it.
+// Returns whether the junctions' coordinates stood in for the pair's own.
+fn check_calls(study: Study, plan: Plan) -> Bool {
+  (survey, averages) = (survey_of(study), junctions.colony_averages(study, typical_shape(study)))
+  (exact, counts) = (survey.exact([0, 1]), survey.scatter([0, 1]).counts)
+  labels = shuffles.true_labels(counts)
+  own = junctions_of(survey, averages, 0, 1)
+  scores = plain.scores(exact, counts, plan)
+  highest = plain.each_score(labels, plan, batch => own.scores(batch))
+
+  var duel = Duel.of(survey, averages, (0, 1), 0)
+  duel.questions.truncate(1)
+  for shuffle in 0..4 {
+    for at, bar in plain.bars_at(scores[shuffle]) {
+      junction_bar = plain.bars_at(highest[shuffle])[at]
+      (duel.bar, duel.questions[0].bar) = (bar, junction_bar)
+      duel.find_quiet_lengths()
+      tallies = play([duel], labels.map(label => u16(label)), 0, plan)[0]
+      plain.check_tally(tallies[0], scores, bar)
+      plain.check_tally(tallies[1], highest, junction_bar)
+    }
+  }
+
+  duel.is_shared
+}
+
+test "no shuffle is miscalled, for the pair or for a junction" (seed: u32) {
+  set_time_limit(120s)
+  var rng = random.new(seed)
+  _ = check_calls(any_study(edit rng), Plan { shuffles: 32, seed })
+}
+
+test "nor when the pair is scored by its junctions' coordinates" {
+  set_time_limit(120s)
+  seed = each(0..4)
+  site = Site {
+    name: "A",
+    colonies: 40,
+    wings: 1,
+    marks: plain_wing()[..5],
+    colony_scatter: 0.2,
+    wing_scatter: 0.2,
+  }
+
+  study = study_of(sample_wings([site, Site { ..site, name: "B", colonies: 25 }], seed))
+  expect check_calls(study, Plan { shuffles: 32, seed })
+}
