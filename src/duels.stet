@@ -261,10 +261,7 @@ fn run_heat(
   }
 
   duels.parallel_each((_, edit duel) => {
-    if duel.questions.is_empty() { return }
-    own = junctions_of(survey, averages, duel.first, duel.second)
-    duel.settle(own, rules)
-    duel.differing = own.named(duel.questions.map(question => question.junction))
+    if not duel.questions.is_empty() { duel.name_junctions(survey, averages, rules) }
   })
 
   duels.map(duel => Finding {
@@ -373,6 +370,15 @@ fn Duel.take_stock(edit self, survey: Survey, averages: [Average], rules: Rules)
   }
 
   @find_quiet_lengths()
+}
+
+fn Duel.name_junctions(edit self, survey: Survey, averages: [Average], rules: Rules) {
+  // A junction is only named once it has had every shuffle.
+  proved require @tally.end == rules.plan.shuffles
+
+  own = junctions_of(survey, averages, @first, @second)
+  @settle(own, rules)
+  @differing = own.named(@questions.map(question => question.junction))
 }
 
 spec fn are_few(questions: [Question], rules: Rules) -> Bool {

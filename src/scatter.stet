@@ -36,6 +36,9 @@ type Sums { rows: List<F64>, blocks: List<F64> }
 
 // The districts are in the study's order, and each has a colony.
 pub fn Scatter.of(rough: Rough, districts: [District], chosen: [Size]) -> Scatter {
+  claim result.counts == chosen.map(at => districts[at].colonies.size)
+  claim result.colonies == chosen.flat_map(at => districts[at].colonies)
+
   colonies = chosen.flat_map(at => districts[at].colonies)
   var scatter = Scatter {
     rough,

@@ -79,6 +79,18 @@ pub fn judge(districts: [District], survey: Survey, averages: [Average], plan: P
     every pair in verdicts.comparisons { pair.chance.ways >= verdicts.overall.ways }
   }
 
+  // The chances are the very ones that `weigh` found.
+  claim if result is some(verdicts) {
+    any weigh(_, _, _, weighed, _) returned found {
+      verdicts.overall == found.0
+        and verdicts.comparisons.size == found.1.size
+        and weighed.size == found.1.size
+        and every at, pair in verdicts.comparisons {
+          (pair.first, pair.second) == weighed[at] and pair.chance == found.1[at].chance
+        }
+    }
+  }
+
   judged = judged_districts(districts)
   pairs = pairs_of(judged)
   if pairs.is_empty() { return none }

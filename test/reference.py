@@ -1,8 +1,10 @@
 #!/usr/bin/env python3
 """Checks the built program's vector code against plain Python, on the example file."""
+import cmath
 import csv
 import itertools
 import os
+import random
 import subprocess
 import sys
 import xml.etree.ElementTree
@@ -86,3 +88,17 @@ scores = [
 exact = sum(score >= scores[0] * (1 - 1e-9) for score in scores) / len(scores)
 printed = float(run("ten.csv", "--shuffles", "1000000").split("p = ")[1].split(",")[0])
 assert abs(printed - exact) < 0.002, (printed, exact)
+
+# Moving, turning and enlarging each photograph in the file changes neither a distance nor the report.
+rng = random.Random(1)
+moved = []
+for *names, marks in rows:
+    camera = cmath.rect(10 ** rng.uniform(-2, 4), rng.uniform(0, 7))
+    corner = complex(rng.gauss(0, 1e5), rng.gauss(0, 1e5))
+    moved.append([*names, [camera * (corner + mark) for mark in marks]])
+with open("moved.csv", "w") as file:
+    file.write(made_up.as_csv(moved, places=12))
+assert run("moved.csv", "--distances", "again.csv") == run(EXAMPLE)
+with open("distances.csv") as first, open("again.csv") as second:
+    for before, after in list(zip(csv.reader(first), csv.reader(second), strict=True))[1:]:
+        assert before[:6] == after[:6] and abs(float(before[6]) - float(after[6])) < 1.5e-9, before
