@@ -4,6 +4,7 @@ import os
 import random
 import subprocess
 import sys
+from concurrent.futures import ThreadPoolExecutor
 
 sys.dont_write_bytecode = True
 import made_up
@@ -14,11 +15,16 @@ STUDIES = 600
 MOST_ALARMS = 45
 
 
-def report_on(rows):
-    with open("in.csv", "w") as file:
+def report_on(number, rows):
+    with open(f"{number}.csv", "w") as file:
         file.write(made_up.as_csv([[*names, marks[:6]] for *names, marks in rows]))
-    command = [os.environ["PROGRAM"], "in.csv", "--shuffles", "1999"]
+    command = [os.environ["PROGRAM"], f"{number}.csv", "--shuffles", "1999"]
     return subprocess.check_output(command, text=True, env={**os.environ, "STET_CORES": "1"})
+
+
+def reports_on(make_study):
+    with ThreadPoolExecutor(4) as pool:
+        return list(pool.map(report_on, range(STUDIES), [make_study() for _ in range(STUDIES)]))
 
 
 def differing(report):
@@ -33,15 +39,15 @@ rng = random.Random(1)
 
 # The lower limit shows that p isn't simply too high.
 for count in (2, 10):
-    reports = [report_on(alike(count, rng)) for _ in range(STUDIES)]
+    reports = reports_on(lambda: alike(count, rng))
     alarms = sum("differ by more than chance" in report for report in reports)
     assert 16 <= alarms <= MOST_ALARMS, (count, alarms)
     assert sum(bool(differing(report)) for report in reports) <= alarms
 
 # Here the districts do differ as a whole, so only Holm's method protects the 28 pairs that don't.
 alarms = 0
-for _ in range(STUDIES):
-    pairs = differing(report_on(made_up.district("Hills", 12, 2, rng, [(2, 60)]) + alike(8, rng)))
+for report in reports_on(lambda: made_up.district("Hills", 12, 2, rng, [(2, 60)]) + alike(8, rng)):
+    pairs = differing(report)
     assert any(first == "Hills" for first, _ in pairs)
     alarms += any(first != "Hills" for first, _ in pairs)
 assert alarms <= MOST_ALARMS, alarms
