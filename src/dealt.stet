@@ -35,10 +35,6 @@ pub fn Dealt.of(labels: [u16], number: Size, plan: Plan) -> Dealt {
   (first, end) = (deck_start(number, plan), deck_start(number + 1, plan))
   var wanted = [u32(0); vectors]
   for v in 0..vectors {
-    invariant every done in 0..v {
-      every k in 0..width { has_bit(wanted[done], k) == (first + offset(done, k) < end) }
-    }
-
     wanted[v] = masks.bitmask_x32(k => first + offset(v, k) < end)
   }
 
@@ -54,7 +50,6 @@ simd fn deal(labels: [u16], seed: Int, number: Size) -> List<Levels> {
   var deck = Deck(labels, seed, number)
   var levels = List.filled(labels.size, [[u16(0); width]; vectors])
   for turn in 0..lanes {
-    invariant levels.size == labels.size and deck.labels.size == labels.size * hands
     invariant every hand in 0..hands { is_permutation(in_hand(deck.labels, hand), labels) }
     invariant every v in 0..vectors {
       every k in 0..width {
@@ -83,19 +78,6 @@ inline fn set_turn(edit levels: [Levels], turn: Size, labels: [u16]) {
   }
 
   for colony, edit row in levels {
-    invariant every at, own in levels {
-      every v in 0..vectors {
-        every k in 0..width {
-          own[v][k]
-            == if at < colony and 2 * v + k / hands == turn {
-              labels[at * hands + k % hands]
-            } else {
-              (old levels)[at][v][k]
-            }
-        }
-      }
-    }
-
     row[turn / 2][turn % 2 * hands..][..hands].copy_from(labels[colony * hands..][..hands])
   }
 }
@@ -138,10 +120,7 @@ inline fn Dealt.count(self, reaches: Bits, misses: Bits) -> Tally {
 
   var sure: Size = 0, doubts = List<u32>()
   for v in 0..vectors {
-    invariant sure == range_list(0, v).sum(done => (@wanted[done] & reaches[done]).count_ones())
     invariant sure + doubts.size <= range_list(0, v).sum(done => @wanted[done].count_ones())
-    invariant are_among(doubts, @first, @end)
-      and every doubt in doubts { (doubt - @first) % lanes < 2 * v }
     invariant every done in 0..v {
       every k in 0..width {
         if has_bit(@wanted[done] & ~reaches[done] & ~misses[done], k) {
@@ -151,7 +130,6 @@ inline fn Dealt.count(self, reaches: Bits, misses: Bits) -> Tally {
     }
 
     sure += (@wanted[v] & reaches[v]).count_ones()
-    proof parts_of_mask(@wanted[v], reaches[v], misses[v])
     @add_doubts(v, @wanted[v] & ~reaches[v] & ~misses[v], edit doubts)
   }
 

@@ -49,12 +49,7 @@ pub fn Deck.new<T: Plain>(labels: [T], seed: Int, number: Size) -> Deck<T> {
 
   var dealt = List<T>()
   dealt.reserve_exact(labels.size * hands)
-  for done, label in labels {
-    invariant dealt.size == done * hands
-    invariant every at in 0..dealt.size { identical(dealt[at], labels[at / hands]) }
-
-    dealt.extend([label; hands])
-  }
+  for label in labels { dealt.extend([label; hands]) }
 
   Deck { labels: dealt, generators, picks: List.filled(draw_size, [0; hands]) }
 }
@@ -78,8 +73,6 @@ pub fn Deck.shuffle<T: Plain>(edit self) {
 
   var end = @labels.size / hands
   while end > 1 {
-    invariant @labels.size == old @labels.size and same_hands(@labels, old @labels)
-
     count = min(draw_size, end - 1)
     @generators.draw(u32(end), edit @picks[..count])
     swap_last(edit @labels, end, @picks[..count])
@@ -95,12 +88,8 @@ fn swap_last<T: Plain>(edit labels: [T], end: Size, picks: [[u32; hands]]) {
 
   var last = end * hands
   for row in picks {
-    invariant last % hands == 0 and same_hands(labels, old labels)
-
     last -= hands
     for hand in 0..hands {
-      invariant same_hands(labels, old labels)
-
       spec before = labels
       labels.swap(last + hand, row[hand])
       proof swap_within_hand(before, last + hand, row[hand])
@@ -138,8 +127,6 @@ simd fn Generators.draw(edit self, first_bound: u32, edit picks: [[u32; hands]])
     }
 
     for k in 0..hands {
-      invariant every done in 0..k { row[done] % hands == done and row[done] < bound * hands }
-
       // A pick is under its bound, so the `require` above leaves room for this.
       row[k] = u32(scaled[k] >> 32) *% hands +% u32(k)
       least[k] = min(least[k], u32.wrap(scaled[k]) +% first_bound)
@@ -159,12 +146,6 @@ fn Generators.draw_singly(edit self, first_bound: u32, edit picks: [[u32; hands]
   claim are_in_reach(picks, first_bound)
 
   for hand in 0..hands {
-    invariant every at, row in picks {
-      every done in 0..hand {
-        row[done] % hands == done and row[done] < (first_bound - at) * hands
-      }
-    }
-
     var rng = random.Rng.from_stand_in((@a[hand], @b[hand], @c[hand], @d[hand]))
       else panic("the state came from a generator")
     for at, edit row in picks { row[hand] = u32(rng.below(first_bound - at) * hands + hand) }

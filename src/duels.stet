@@ -179,11 +179,6 @@ fn split(alike: [Size], colonies: Int) -> List<List<Size>> {
   heat_count = alike.size.ceil_div(max(heat_size / colonies, 1))
   heats = alike.chunks(alike.size.ceil_div(heat_count)).map(heat => copy heat)
   prove heats.flat_map(heat => heat) == alike
-  prove every at in alike {
-    any heat in heats { heat.has(at) }
-  } by {
-    is_in_a_piece(heats, at)
-  }
 
   heats
 }
@@ -339,12 +334,7 @@ fn Duel.add(edit self, tallies: [Tally]) {
 
   claim @tally.end == tallies[0].end
 
-  for at, edit question in @questions {
-    invariant are_up_to(@questions[..at], tallies[0].end)
-      and are_up_to(@questions[at..], @tally.end)
-
-    question.tally.add(tallies[at + 1])
-  }
+  for at, edit question in @questions { question.tally.add(tallies[at + 1]) }
 
   @tally.add(tallies[0])
 }

@@ -25,9 +25,7 @@ pub fn Study.of(take sheets: List<Sheet>) -> Study? {
   var families = try families_in(sheets, keys)
   sort_wings(edit families, sheets, proof_only(keys))
   if families.any(family => family.has_namesakes) { return none }
-  spec unsorted = families
   families.sort_by(family => (family.keys.district[..], family.keys.colony[..]))
-  prove is_permutation(families, unsorted)
   Study.of_families(sheets, families, proof_only(keys))
 }
 
@@ -142,10 +140,6 @@ fn sort_wings(edit families: [Family], sheets: [Sheet], keys: ProofOnly<List<Lis
   claim every slot: Slot { times_in(families, slot) == times_in(old families, slot) }
 
   families.parallel_each((_, edit family) => family.sort(sheets))
-  prove every at, family in families {
-    family.keys == (old families)[at].keys
-      and is_permutation(family.slots, (old families)[at].slots)
-  }
 }
 
 fn Family.sort(edit self, sheets: [Sheet]) {

@@ -84,10 +84,6 @@ pub proof fn false_alarm_takes_luck(
   require alike[at], 20 * shown(counts, counts[at], overall) <= overall.out_of
   claim 20 * alike.count(it => it) * counts[lowest] <= overall.out_of
 
-  prove every n in 0..=counts.size {
-    alike[..n].count(it => it) <= counts[..n].count(count => count >= counts[lowest])
-  }
-
   grows(counts, counts[lowest], counts[at])
 }
 
@@ -110,7 +106,6 @@ pub fn adjusted(chances: [Chance], overall: Chance) -> List<Chance> {
     result[at].ways == shown(chances.map(chance => chance.ways), own.ways, overall)
   }
 
-  spec counts = chances.map(chance => chance.ways)
   ranked = chances.map(chance => chance.ways).sorted()
   var by_rank = List<Chance>(), ways = overall.ways
   for rank, own in ranked {
@@ -127,10 +122,6 @@ pub fn adjusted(chances: [Chance], overall: Chance) -> List<Chance> {
     proof takes_next_rank(ranked, rank)
     ways = max(ways, min(own * (ranked.size - rank), overall.out_of))
     by_rank.push(Chance { ways, out_of: overall.out_of })
-  }
-
-  prove every own in ranked { multiplied(ranked, own) == multiplied(counts, own) } by {
-    ignores_order(ranked, counts, own)
   }
 
   chances.map(chance => by_rank[ranked.find(chance.ways) else panic("every chance was ranked")])

@@ -33,7 +33,6 @@ pub fn chance(survey: Survey, chosen: [Size], plan: Plan) -> Chance {
 
   var tally = Tally.empty()
   while tally.end < plan.shuffles {
-    invariant tally.first == 0 and tally.end <= plan.shuffles
     invariant if tally.end == plan.shuffles {
       tally.doubts.is_empty()
     } else {

@@ -303,10 +303,6 @@ inline fn set_row(edit tile: [Quartet], row: Size, strips: [Duos], dimensions: S
   spec wing = wing_in(strips, dimensions, k)
   (y_start, x_start, size) = runs(dimensions)
   for i in 0..2 * y_start {
-    invariant every at in 0..tile.size {
-      every other in 0..row { tile[at][other] == (old tile)[at][other] }
-    }
-
     invariant every done in 0..i {
       tile[done / 2][row][done % 2] == wing[done].x
         and tile[y_start + done / 2][row][done % 2] == wing[done].y - wing[done].x

@@ -61,7 +61,6 @@ pub fn unshuffled(labels: [Size]) -> List<Labels> {
   claim keeps_counts(result, labels)
 
   batch = labels.map(label => [label; lanes])
-  prove every lane in 0..lanes { in_lane(batch, lane) == labels }
   batch
 }
 
@@ -74,8 +73,6 @@ pub fn shuffled(labels: [Size], edit rng: random.Rng) -> List<Labels> {
 
   var batch = unshuffled(labels), order = copy labels
   for lane in 0..lanes {
-    invariant same_counts(order, labels) and order.size == labels.size and batch.size == labels.size
-
     rng.shuffle(edit order)
     set_lane(edit batch, lane, order)
   }

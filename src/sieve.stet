@@ -250,8 +250,6 @@ inline fn squared_sums(columns: [Column], next: [Column], picks: [Picks]) -> Num
   (first, second) = (columns[0], columns[1])
   var xs = [[F32(0); width]; vectors], ys = [[F32(0); width]; vectors], start = 0
   while start + chunk_size < picks.size {
-    invariant start % chunk_size == 0
-
     carry(first, picks, start, edit xs)
     carry(second, picks, start, edit ys)
     start += chunk_size
@@ -287,11 +285,7 @@ simd fn carry(column: Column, picks: [Picks], start: Size, edit sums: Numbers) {
   proved require are_whole(picks), start % chunk_size == 0
 
   var units = [[i16(0); width]; vectors]
-  for group in start..start + chunk_size {
-    invariant every v in 0..vectors { have_room(units[v], column.left(start, group)) }
-
-    column.look_up(start, group, picks[group], edit units)
-  }
+  for group in start..start + chunk_size { column.look_up(start, group, picks[group], edit units) }
 
   for v in 0..vectors {
     for k in 0..width {
@@ -322,10 +316,6 @@ inline fn Column.look_up(
 
   table = @tables[group]
   for v in 0..vectors {
-    invariant every each in 0..vectors {
-      have_room(sums[each], @left(start, if each < v { group + 1 } else { group }))
-    }
-
     add_entries(table, picks[v], edit sums[v], proof_only(@left(start, group + 1)))
   }
 }

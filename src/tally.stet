@@ -60,8 +60,6 @@ pub fn Tally.of_calls(first: Size, calls: [Call]) -> Tally {
 
   var sure: Size = 0, doubts = List<u32>()
   for at, found in calls {
-    invariant sure == calls[..at].count_of(:reaches)
-      and doubts.size == calls[..at].count_of(:too_close)
     invariant sure + doubts.size <= at and are_among(doubts, first, first + at)
 
     match found {

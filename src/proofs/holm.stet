@@ -60,20 +60,6 @@ proof fn stays_below_limit(before: [Int], after: [Int], own: Int, limit: Int) {
     } by {
       grows(before, count, own)
     }
-
-    count_grows(before, after, own)
-    count_grows(after, before, own)
-  }
-}
-
-proof fn ignores_order(a: [Int], b: [Int], own: Int) {
-  require is_permutation(a, b)
-  decreases own
-  claim multiplied(a, own) == multiplied(b, own)
-
-  if own > 0 {
-    ignores_order(a, b, own - 1)
-    permutation_filter(a, b, count => count >= own)
   }
 }
 
@@ -95,7 +81,6 @@ proof fn takes_next_rank(ranked: [Int], rank: Int) {
     climbs_to(ranked, rank, last, own)
   } else {
     prove ranked[rank..].count(count => count >= own) == ranked.size - rank
-    prove ranked.count(count => count >= own) >= ranked.size - rank
   }
 }
 
@@ -110,7 +95,6 @@ proof fn climbs_to(ranked: [Int], rank: Int, last: Int, own: Int) {
 
   prove ranked[..rank].count(count => count >= own) == 0
   prove ranked[rank..].count(count => count >= own) == ranked.size - rank
-  prove ranked.count(count => count >= own) == ranked.size - rank
 
   if last < own - 1 { climbs_to(ranked, rank, last, own - 1) }
 }

@@ -103,6 +103,7 @@ spec fn has_wrapped(
   }
 }
 
+// The sums over the strips are the two parts of the product (Gauss's trick).
 proof fn gauss(
   a: [Coordinate],
   b: [Coordinate],
@@ -126,6 +127,8 @@ proof fn gauss(
     gauss(a, b, tile, strips, row, k, count - 1)
     (at, y_start, x_start) = (count - 1, a.size / 2, a.size)
     (p, q) = (a[2 * at], b[2 * at])
+
+    // A strip has two coordinates, or else the one that's left over.
     if at < y_start {
       (r, s) = (a[2 * at + 1], b[2 * at + 1])
       prove product(tile[at], strips[at], row, k) == (q.x + q.y) * p.x + (s.x + s.y) * r.x
@@ -142,11 +145,7 @@ proof fn gauss(
   }
 }
 
-proof fn is_under_squares(a: Int, b: Int) {
-  claim 2 * (a * b).abs() <= a * a + b * b
-
-  prove (a - b) * (a - b) >= 0 and (a + b) * (a + b) >= 0
-}
+proof fn is_under_squares(a: Int, b: Int) { claim 2 * (a * b).abs() <= a * a + b * b }
 
 // Neither part of a product is over the mean of the two squared lengths.
 proof fn is_under_lengths(a: [Coordinate], b: [Coordinate], count: Int) {

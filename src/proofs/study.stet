@@ -36,7 +36,6 @@ proof fn keeps_one_more_district(study: Study, at: Int, skipped: Set<Size>) {
   kept = colonies.map(colony => study.kept_in(colony, skipped))
   filter_flat_map(kept, wings => wings.size > 0, wings => wings)
   flat_map_same(kept, wings => wings, colonies, colony => study.kept_in(colony, skipped))
-  prove study.kept_colonies(at, skipped) == kept.filter(wings => wings.size > 0)
 }
 
 proof fn keeps_first_colonies(study: Study, count: Int, skipped: Set<Size>) {
@@ -59,12 +58,8 @@ proof fn reorders(slots: [Slot], order: [Int]) {
   prove every at in order + range_list(0, slots.size) {
     order.count_of(at) == range_list(0, slots.size).count_of(at)
   } by {
-    has_once(order, at)
     prove range_list(0, slots.size)[at] == at
-    has_once(range_list(0, slots.size), at)
   }
-
-  prove is_permutation(order, range_list(0, slots.size))
 
   permutation_map(order, range_list(0, slots.size), at => slots.get(at)
     else Slot { sheet: 0, row: 0 })
@@ -117,16 +112,8 @@ proof fn groups_by_keys(study: Study, runs: [List<Family>], keys: [List<Keys>]) 
   claim study.is_grouped_by(keys)
 }
 
-proof fn has_once(numbers: [Int], number: Int) {
-  require numbers.all_distinct(each => each)
-  claim numbers.count_of(number) == Int(numbers.has(number))
-}
-
 proof fn counts_pieces<T: Exact>(items: [T], piece: fn(T) -> List<Slot>, slot: Slot) {
   claim items.flat_map(piece).count_of(slot) == items.sum(item => piece(item).count_of(slot))
 
-  if items.last() is some(last) {
-    counts_pieces(items[..items.size - 1], piece, slot)
-    count_of_concat(items[..items.size - 1].flat_map(piece), piece(last), slot)
-  }
+  if items.last() is some(last) { counts_pieces(items[..items.size - 1], piece, slot) }
 }
