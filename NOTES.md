@@ -21,6 +21,7 @@
 - Cells may be separated by commas, semicolons or tabs. A decimal comma is refused. Rows of empty cells are passed over.
 - The order of the rows changes no result. Districts are listed by name.
 - A district with too few colonies takes no part in the shuffles. Its wings are still measured, checked and drawn.
+- A p counts the true labels once, and each shuffle once if it scores at least as high. So it's never 0.
 - No pair gets a lower p than the districts as a whole. A printed p is rounded up.
 - Junctions are named only for a pair that differs. One has to be beyond chance, allowing for the number of junctions, and to shift at least a third as far as the furthest such junction.
 - A junction is out of place if it's over 6 times further from its typical spot than is usual. Up to 18 times, it's let off if its colony has 3 or more wings and the wing is like them. Only a wing's worst junction is named.

@@ -37,10 +37,20 @@ pub fn Analysis.of(take sampled: Study, plan: Plan, skip_flagged: Bool) -> Analy
   }
 
   // The minimum is of the colonies that still have a wing.
+  spec districts = result.study.districts
   claim if result.verdicts is some(found) {
-    every pair in found.comparisons {
-      result.study.districts[pair.first].colonies.size >= 5
-        and result.study.districts[pair.second].colonies.size >= 5
+    (every at in found.judged { districts[at].colonies.size >= 5 })
+      and every pair in found.comparisons {
+        districts[pair.first].colonies.size >= 5 and districts[pair.second].colonies.size >= 5
+      }
+  }
+
+  claim every a in 0..districts.size {
+    every b in a + 1..districts.size {
+      if districts[a].colonies.size >= 5 and districts[b].colonies.size >= 5 {
+        result.verdicts is some(found)
+          and any pair in found.comparisons { pair.first == a and pair.second == b }
+      }
     }
   }
 

@@ -27,6 +27,7 @@ data Options {
 
 Options is cli.Cli { file as "FILE" }
 
+// Only `run` may write a file.
 claim never uses files except [files.read, run]
 
 type Clash { message: LogLine }
@@ -55,7 +56,11 @@ fn is_plain_file_or_missing(path: Path) -> Bool {
 
 fn run(options: Options) {
   // Wings are only skipped on request, and a run that succeeds prints the report that lists them.
-  claim before Analysis.of(_, _, skip_flagged) { skip_flagged == options.skip_flagged }
+  claim before Analysis.of(wings, _, skip_flagged) {
+    skip_flagged == options.skip_flagged
+      and any markings.read(_) returned found { identical(found, wings) }
+  }
+
   claim if succeeds {
     any Analysis.of(_, _, _) returned analysis { print_report(analysis) returned _ }
   }

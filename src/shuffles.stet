@@ -120,7 +120,10 @@ pub inline fn count_reaching(
 
 // Returns how many of the first `count` scores reach `observed`.
 fn count_first(batches: [Scores], count: Size, observed: F64) -> Size {
+  require count <= batches.size * lanes
   claim result <= count
+  claim result == range_list(0, count)
+    .count(at => batches[at / lanes][at % lanes] >= observed * (1.0 - tie_margin))
 
   var reached: Size = 0
   for at in 0..count {

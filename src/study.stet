@@ -74,6 +74,7 @@ spec fn Study.colonies_in(self, district: Int) -> [List<Slot>] {
   }
 }
 
+// Every study is built by this. `colonies` has the wings of each of the district's colonies.
 fn Study.add_district(edit self, name: Str, colonies: [List<Slot>]) {
   proved require every wings in colonies { wings.size > 0 }
   claim @districts.size == old @districts.size + 1 and @colonies_in(old @districts.size) == colonies
@@ -134,6 +135,7 @@ pub fn Study.without(self, skipped: Set<Size>) -> Study {
   rest
 }
 
+// Returns the wings that aren't skipped, for each of a district's colonies that has any.
 spec fn Study.kept_colonies(self, district: Int, skipped: Set<Size>) -> [List<Slot>] {
   opaque
 
@@ -166,6 +168,7 @@ pub spec fn Study.has_wing_of(self, whole: Study, wing: Int) -> Bool {
     and @slots.has(whole.slots[wing])
 }
 
+// Returns the wings of `first..end` that aren't skipped.
 spec fn Study.kept(self, first: Int, end: Int, skipped: Set<Size>) -> [Slot] {
   require 0 <= first <= end <= @slots.size
 
