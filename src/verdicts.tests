@@ -99,6 +99,27 @@ test "the bar is 1 in 20, and a pair that couldn't have passed it isn't called a
   expect verdict_for(missed, 20, 20, 51) == :needs_shuffles
 }
 
+// Each district is far from all of the others, so no other split of a pair scores as high.
+fn perfectly_split(colony_counts: [Int]) -> List<Wing> {
+  marks = plain_wing()[..7]
+  sites = List.filled_by(colony_counts.size, at => Site {
+    name: "{at}",
+    colonies: colony_counts[at],
+    wings: 1,
+    marks: nudged(marks, at, 150.0),
+  })
+
+  sample_wings(sites, 1)
+}
+
+// With every split tried once, each pair's chance would be 6 / 126, which is just under 1 in 20.
+test "four districts of five colonies that are far apart need more shuffles, and then differ" {
+  set_time_limit(120s)
+  wings = perfectly_split([5, 5, 5, 5])
+  expect comparisons(wings, 9999).map(pair => pair.verdict) == [:needs_shuffles; 6]
+  expect comparisons(wings, 49_999).map(pair => pair.verdict) == [:differ; 6]
+}
+
 // Measures every pair in full precision, and scores every shuffle.
 fn check_against_plain(study: Study, plan: Plan) {
   (districts, distances) = (study.districts, survey.Distances.of(study))
