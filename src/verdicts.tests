@@ -120,6 +120,17 @@ test "four districts of five colonies that are far apart need more shuffles, and
   expect comparisons(wings, 49_999).map(pair => pair.verdict) == [:differ; 6]
 }
 
+test "a perfect split never gets \"no clear difference\"" (seed: u32) {
+  var rng = random.new(seed)
+  counts = List.filled_by(rng.between(2, 5), _ => 5 + rng.below(2) * rng.below(3))
+  study = study_of(perfectly_split(counts))
+  averages = junctions.colony_averages(study, typical.typical_shape(study))
+  plan = Plan { shuffles: rng.between(19, 30 * counts.size * (counts.size - 1)), seed }
+  found = judge(study.districts, samples.survey_of(study), averages, plan)
+    else panic("there are enough colonies")
+  expect found.comparisons.all(pair => pair.verdict != :no_clear_difference)
+}
+
 // Measures every pair in full precision, and scores every shuffle.
 fn check_against_plain(study: Study, plan: Plan) {
   (districts, distances) = (study.districts, survey.Distances.of(study))
