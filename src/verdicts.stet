@@ -10,6 +10,7 @@ import ./matrices { Matrix }
 import ./overall as together
 import ./range
 import ./shuffles { Chance, Plan }
+import ./splits { is_dealt_again, split_count }
 import ./study { District }
 import ./survey { Distances, Survey }
 import ./tally { Tally }
@@ -98,11 +99,14 @@ pub fn judge(districts: [District], survey: Survey, averages: [Average], plan: P
   rules = Rules { plan, enough: enough_ways(survey, pairs, plan) }
   (overall, outcomes) = weigh(survey, averages, judged, pairs, rules)
   chances = outcomes.map(outcome => outcome.chance)
-  open_pairs = chances.count(chance => not chance.is_beyond_chance())
+  sizes = pairs.map(((a, b)) => (districts[a].colonies.size, districts[b].colonies.size))
+  shortages = shortages_of(
+    positions(pairs.size, at => not chances[at].is_beyond_chance()).map(at => sizes[at]),
+    plan,
+  )
   comparisons = List.filled_by(pairs.size, at => {
     (first, second) = pairs[at]
-    (a, b) = (districts[first].colonies, districts[second].colonies)
-    verdict = verdict_for(chances[at], a.size, b.size, open_pairs)
+    verdict = verdict_for(chances[at], shortages.get(sizes[at]))
 
     // Junctions are only singled out where the wings differ as a whole.
     junctions: List<Size> = if verdict == :differ { outcomes[at].junctions } else { [] }
@@ -144,22 +148,33 @@ fn pairs_of(judged: [Size]) -> List<(Size, Size)> {
   pairs
 }
 
-// `open_pairs` is how many pairs weren't found to differ, which is what the chance of the next one
-// would be multiplied by. If even a perfect split couldn't pass then, "no difference" would
-// mislead.
-fn verdict_for(chance: Chance, first_count: Size, second_count: Size, open_pairs: Int) -> Verdict {
+fn verdict_for(chance: Chance, shortage: Shortage?) -> Verdict {
   claim (result == :differ) == chance.is_beyond_chance()
 
   if chance.is_beyond_chance() { return :differ }
-  needed = 20 * open_pairs
-  if split_count(first_count, second_count) < F64(needed) { return :needs_colonies }
-  if chance.out_of < needed { return :needs_shuffles }
-  :no_clear_difference
+  match shortage {
+    some(:colonies) => :needs_colonies
+    some(:shuffles) => :needs_shuffles
+    none => :no_clear_difference
+  }
 }
 
-// Returns the number of ways to split colonies into groups of these sizes, which may be infinity.
-fn split_count(a: Size, b: Size) -> F64 {
-  var count = 1.0
-  for i in 1..=a { count = count * F64(b + i) / F64(i) }
-  if a == b { count / 2.0 } else { count }
+// What keeps even a perfect split from passing. "No clear difference" would mislead then.
+type Shortage = colonies | shuffles
+
+// `open` has the counts of colonies of each pair that wasn't found to differ. The chance of the
+// next one to be found would be multiplied by how many there are.
+fn shortages_of(open: [(Size, Size)], plan: Plan) -> Map<(Size, Size), Shortage> {
+  needed = 20 * open.size
+  var shortages = Map<(Size, Size), Shortage>()
+  for (a, b) in Set.of(open) {
+    if split_count(a, b) < F64(needed) {
+      shortages[(a, b)] = :colonies
+    } else if is_dealt_again(a, b, plan, (plan.shuffles + 1) / needed) {
+      // With the true labels, that's one way more than can pass.
+      shortages[(a, b)] = :shuffles
+    }
+  }
+
+  shortages
 }

@@ -90,13 +90,21 @@ test "Holm's method, with ties and a weak overall result" {
   expect by_holm([1, 30], 7) == [7, 30]
 }
 
+// The verdict on one of `open_pairs` pairs that each have this many colonies in both districts.
+fn verdict_among(chance: Chance, colonies: Size, open_pairs: Size) -> Verdict {
+  sizes = (colonies, colonies)
+  plan = Plan { shuffles: chance.out_of - 1, seed: 1 }
+  verdict_for(chance, shortages_of(List.filled(open_pairs, sizes), plan).get(sizes))
+}
+
 test "the bar is 1 in 20, and a pair that couldn't have passed it isn't called alike" {
-  expect verdict_for(Chance { ways: 50, out_of: 1000 }, 5, 5, 1) == :differ
+  expect verdict_among(Chance { ways: 50, out_of: 1000 }, 5, 1) == :differ
   missed = Chance { ways: 51, out_of: 1000 }
-  expect verdict_for(missed, 5, 5, 6) == :no_clear_difference
-  expect verdict_for(missed, 5, 5, 7) == :needs_colonies
-  expect verdict_for(missed, 2000, 2000, 50) == :no_clear_difference
-  expect verdict_for(missed, 20, 20, 51) == :needs_shuffles
+  expect verdict_among(Chance { ways: 2550, out_of: 50_000 }, 5, 6) == :no_clear_difference
+  expect verdict_among(missed, 5, 6) == :needs_shuffles
+  expect verdict_among(missed, 5, 7) == :needs_colonies
+  expect verdict_among(missed, 2000, 50) == :no_clear_difference
+  expect verdict_among(missed, 20, 51) == :needs_shuffles
 }
 
 // Each district is far from all of the others, so no other split of a pair scores as high.
