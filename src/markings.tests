@@ -125,3 +125,11 @@ test "every row that isn't empty becomes a wing, with its own line" (seed: u32) 
   expect all_wings(read_any(text)).all(wing => wing.name == "{wing.line}")
   expect all_wings(read_any(text)) == all_wings(simple)
 }
+
+test "ditto marks in a column of notes don't swallow the wings between them" {
+  text = "wing,colony,district,x1,y1,x2,y2,x3,y3,notes\n"
+    + "1,a,Hills,0,0,4,0,0,3,torn\n"
+    + "2,a,Hills,0,0,4,0,1,3,\"\n"
+    + "3,a,Hills,0,0,4,0,2,3,\"\n"
+  expect problem(text) == "3: a quote isn't closed on this line, and hides the rows below it"
+}
