@@ -133,3 +133,27 @@ test "ditto marks in a column of notes don't swallow the wings between them" {
     + "3,a,Hills,0,0,4,0,2,3,\"\n"
   expect problem(text) == "3: a quote isn't closed on this line, and hides the rows below it"
 }
+
+// A wing is left out without a word if its row ends up inside another's cell.
+test "whatever the notes hold, a file gives all of its wings or is refused" (seed: u32) {
+  var rng = random.new(seed), text = "", is_sound = true
+  (count, column) = (rng.between(1, 6), rng.between(0, 9))
+  separator = rng.choice([",", ";", "\t"]) else ","
+  sound: List<Text> = ["", "torn", "\"torn, wet\"", "\"\"\"\"", "\"torn,\nwet; 1, 2\n\""]
+  stray: List<Text> = ["\"", "\"torn", "wet\""]
+  for row in 0..=count {
+    line: Text = if row == 0 { header.trim() } else { "{row},a,Hills,0,0,4,0,{row},3" }
+    var cells = line.split(',').map(cell => "{cell}")
+    is_stray = rng.chance(0.4)
+    is_sound = is_sound and not is_stray
+    cells.insert(column, rng.choice(if is_stray { stray } else { sound }) else "")
+    text.add(cells.join(separator) + "\n")
+  }
+
+  study = read(text) catch _ {
+    expect not is_sound
+    return
+  }
+
+  expect study.size() == count
+}
