@@ -34,6 +34,12 @@ test "columns are found by name, and others are ignored" {
   expect all_wings(read(mixed.replace(",", each(",", ";", "\t")))) == all_wings(plain)
 }
 
+test "commas in the notes don't hide that a file is separated by semicolons" {
+  text = "wing;colony;district;x1;\"torn, wet\";y1;x2;y2;x3;y3\n"
+    + "1;a;Hills;0;\"torn,\nwet; 1, 2\n\";0;4;0;1;3\n"
+  expect problem(text) == "none"
+}
+
 test "a bad header is refused" {
   expect problem("") == "1: there's no column named wing"
   expect problem(header) == "1: there are no wings below the header"
