@@ -18,7 +18,7 @@ pub fn read(text: Str) -> Study fails Problem { read_simple(text) else read_any(
 
 // Returns none unless the file is simple, and has no problem.
 fn read_simple(text: Str, piece_size: Size = 1 << 17) -> Study? {
-  separator = csv.guess_separator(text)
+  separator = separator_of(text)
   (first_line, body) = text.cut('\n')
   reader = csv.named_reader(text[..min(first_line.size + 1, text.size)], separator) catch _ {
     return none
@@ -56,7 +56,7 @@ fn read_any(text: Str) -> Study fails Problem {
 }
 
 fn read_rows(text: Str) -> Sheet {
-  var reader = csv.named_reader(text, csv.guess_separator(text))
+  var reader = csv.named_reader(text, separator_of(text))
   header = reader.names.map(name => unicode.name_key(name))
   columns = find_columns(header)
 
@@ -68,6 +68,19 @@ fn read_rows(text: Str) -> Sheet {
   }
 
   sheet
+}
+
+const separators: List<csv.Separator> = [',', ';', '\t', '|']
+
+// Only the right separator gives the header a column named wing. A guess by the rows can be misled
+// by their notes, so it only serves to say what's wrong with a file.
+fn separator_of(text: Str) -> csv.Separator {
+  for separator in separators {
+    reader = csv.named_reader(text, separator) catch _ { continue }
+    if reader.names.any(name => unicode.name_key(name) == "wing") { return separator }
+  }
+
+  csv.guess_separator(text)
 }
 
 fn find_columns(header: [Text]) -> Columns {
