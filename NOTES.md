@@ -19,6 +19,7 @@
 - Names that differ only in case, or in spaces at their ends, are the same name.
 - A file is refused, with the line, for a colony that's in two districts, a wing that's listed twice in its colony, a missing or unreadable coordinate, or a wing whose junctions are all on one spot.
 - Cells may be separated by commas, semicolons or tabs. A decimal comma is refused. Rows of empty cells are passed over.
+- A quoted cell may run over several lines. If it then holds as many separators as a whole row, the file is refused, since a stray quote would hide wings that way.
 - The order of the rows changes no result. Districts are listed by name.
 - A district with too few colonies takes no part in the shuffles. Its wings are still measured, checked and drawn.
 - A p counts the true labels once, and each shuffle once if it scores at least as high. So it's never 0.

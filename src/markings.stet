@@ -56,12 +56,16 @@ fn read_any(text: Str) -> Study fails Problem {
 }
 
 fn read_rows(text: Str) -> Sheet {
-  var reader = csv.named_reader(text, separator_of(text))
+  separator = separator_of(text)
+  var reader = csv.named_reader(text, separator)
   header = reader.names.map(name => unicode.name_key(name))
   columns = find_columns(header)
+  check_quotes(reader.names, separator, 1)
 
   var sheet = Sheet(columns.junctions.size)
   while reader.next() {
+    check_quotes(reader.row, separator, reader.line)
+
     // Spreadsheets often end with rows of empty cells.
     if reader.row.all(cell => cell.is_blank()) { continue }
     Row { header, cells: reader.row, line: reader.line }.add_to(edit sheet, columns)
@@ -81,6 +85,17 @@ fn separator_of(text: Str) -> csv.Separator {
   }
 
   csv.guess_separator(text)
+}
+
+// A stray quote, such as a ditto mark, opens a cell that runs on to the next one. That's valid CSV,
+// but the rows in between are lost. Unlike a note of several lines, it has a whole row's
+// separators.
+fn check_quotes(cells: [Text], separator: u8, line: Int) {
+  hidden =
+    cells.sum(cell => if cell.has('\n') { cell.bytes.count(byte => byte == separator) } else { 0 })
+  if hidden >= cells.size - 1 {
+    fail Problem { line, message: "a quote isn't closed on this line, and hides the rows below it" }
+  }
 }
 
 fn find_columns(header: [Text]) -> Columns {
