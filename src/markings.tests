@@ -40,6 +40,17 @@ test "commas in the notes don't hide that a file is separated by semicolons" {
   expect problem(text) == "none"
 }
 
+test "other columns are ignored even if two have the same name" {
+  expect problem(header.replace("y3", "y3,notes,notes") + "1,a,Hills,0,0,4,0,0,3,torn,wet")
+    == "none"
+}
+
+test "a row of empty cells is passed over, even if it's short or above the header" {
+  (row, empty) = ("1,a,Hills,0,0,4,0,0,3\n", each(",,,,,,,,\n", ",,\n", " \n"))
+  expect problem(header + row + empty) == "none" and problem(empty + header + row) == "none"
+  expect problem(empty + header.replace("colony", "hive")) == "2: there's no column named colony"
+}
+
 test "a bad header is refused" {
   expect problem("") == "1: there's no column named wing"
   expect problem(header) == "1: there are no wings below the header"
