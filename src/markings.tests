@@ -174,3 +174,31 @@ test "whatever the notes hold, a file gives all of its wings or is refused" (see
 
   expect study.size() == count
 }
+
+test "other columns and empty rows change no wing" (seed: u32) {
+  var rng = random.new(seed), text = "", lines = List<Int>(), line = 1
+  separator = rng.choice([",", ";", "\t"]) else ","
+  plain = header + "1,a,Hills,0,0,4,0,0,3\n2,b,Lake,0,0,4,0,1,3\n"
+  columns = List.filled_by(rng.below(4), _ => rng.between(0, 9))
+  for row in plain.lines() + [""] {
+    while rng.chance(0.3) {
+      empty = List.filled_by(rng.between(1, 14), _ => rng.choice(["", " "]) else "")
+      text.add(empty.join(separator) + "\n")
+      line += 1
+    }
+
+    if row.is_empty() { break }
+    var cells = row.split(',').map(cell => "{cell}")
+    for column in columns {
+      cells.insert(column, rng.choice(["", "notes", "Notes"]) else "")
+    }
+
+    text.add(cells.join(separator) + "\n")
+    lines.push(line)
+    line += 1
+  }
+
+  var expected = all_wings(read(plain))
+  for at, edit wing in expected { wing.line = lines[at + 1] }
+  expect all_wings(read(text)) == expected
+}
