@@ -18,7 +18,8 @@
 ## Other rules
 - Names that differ only in case, or in spaces at their ends, are the same name.
 - A file is refused, with the line, for a colony that's in two districts, a wing that's listed twice in its colony, a missing or unreadable coordinate, or a wing whose junctions are all on one spot.
-- Cells may be separated by commas, semicolons or tabs. A decimal comma is refused. Rows of empty cells are passed over.
+- Cells may be separated by commas, semicolons, tabs or bars (|). A decimal comma is refused. Rows of empty cells are passed over.
+- A column whose name is x or y and a number, such as y2026, is taken for a coordinate, so a gap in the numbers gets the file refused.
 - A quoted cell may run over several lines. If it then holds as many separators as a whole row, the file is refused, since a stray quote would hide wings that way.
 - The order of the rows changes no result. Districts are listed by name.
 - A district with too few colonies takes no part in the shuffles. Its wings are still measured, checked and drawn.

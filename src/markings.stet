@@ -14,19 +14,20 @@ pub data Problem { line: Int, message: Text }
 // Where each value is in a row. `junctions` has the x column and the y column of each.
 type Columns { wing: Size, colony: Size, district: Size, junctions: List<(Size, Size)> }
 
+// `names` are in the form in which they're compared.
+type Header { names: List<Text>, line: Int }
+
 pub fn read(text: Str) -> Study fails Problem { read_simple(text) else read_any(text) }
 
 // Returns none unless the file is simple, and has no problem.
 fn read_simple(text: Str, piece_size: Size = 1 << 17) -> Study? {
   separator = separator_of(text)
   (first_line, body) = text.cut('\n')
-  reader = csv.named_reader(text[..min(first_line.size + 1, text.size)], separator) catch _ {
-    return none
-  }
+  var reader = csv.reader(text[..min(first_line.size + 1, text.size)], separator)
+  header = read_header(edit reader) catch _ { return none }
+  columns = find_columns(header) catch _ { return none }
 
-  columns = find_columns(reader.names.map(name => unicode.name_key(name))) catch _ { return none }
-
-  var roles = List.filled(reader.names.size, Role.ignored)
+  var roles = List.filled(header.names.size, Role.ignored)
   roles[columns.wing] = :wing
   roles[columns.colony] = :colony
   roles[columns.district] = :district
@@ -46,10 +47,6 @@ fn read_any(text: Str) -> Study fails Problem {
     fail Problem { line: e.line, message: "{e.kind.message()}" }
   }
 
-  if sheet.size() == 0 {
-    fail Problem { line: 1, message: "there are no wings below the header" }
-  }
-
   if Study.of([sheet]) is some(study) { return study }
   check_names(sheet)
   panic("only a clash of names keeps wings from being grouped")
@@ -57,21 +54,40 @@ fn read_any(text: Str) -> Study fails Problem {
 
 fn read_rows(text: Str) -> Sheet {
   separator = separator_of(text)
-  var reader = csv.named_reader(text, separator)
-  header = reader.names.map(name => unicode.name_key(name))
+  var reader = csv.reader(text, separator)
+  header = read_header(edit reader)
   columns = find_columns(header)
-  check_quotes(reader.names, separator, 1)
+  check_quotes(reader.row, separator, header.line)
 
   var sheet = Sheet(columns.junctions.size)
-  while reader.next() {
-    check_quotes(reader.row, separator, reader.line)
+  while next_row(edit reader) {
+    if reader.row.size != header.names.size {
+      fail csv.ParseError { line: reader.line, kind: :wrong_cell_count }
+    }
 
-    // Spreadsheets often end with rows of empty cells.
-    if reader.row.all(cell => cell.is_blank()) { continue }
-    Row { header, cells: reader.row, line: reader.line }.add_to(edit sheet, columns)
+    check_quotes(reader.row, separator, reader.line)
+    Row { header: header.names, cells: reader.row, line: reader.line }.add_to(edit sheet, columns)
+  }
+
+  if sheet.size() == 0 {
+    fail Problem { line: header.line, message: "there are no wings below the header" }
   }
 
   sheet
+}
+
+// Passes over rows of empty cells, which spreadsheets often write. Returns false at the end.
+fn next_row(edit reader: csv.Reader) -> Bool {
+  while reader.next() {
+    if not reader.row.all(cell => cell.is_blank()) { return true }
+  }
+
+  false
+}
+
+fn read_header(edit reader: csv.Reader) -> Header {
+  if not next_row(edit reader) { return Header { names: [], line: 1 } }
+  Header { names: reader.row.map(name => unicode.name_key(name)), line: reader.line }
 }
 
 const separators: List<csv.Separator> = [',', ';', '\t', '|']
@@ -80,8 +96,9 @@ const separators: List<csv.Separator> = [',', ';', '\t', '|']
 // by their notes, so it only serves to say what's wrong with a file.
 fn separator_of(text: Str) -> csv.Separator {
   for separator in separators {
-    reader = csv.named_reader(text, separator) catch _ { continue }
-    if reader.names.any(name => unicode.name_key(name) == "wing") { return separator }
+    var reader = csv.reader(text, separator)
+    header = read_header(edit reader) catch _ { continue }
+    if header.names.has("wing") { return separator }
   }
 
   csv.guess_separator(text)
@@ -98,7 +115,7 @@ fn check_quotes(cells: [Text], separator: u8, line: Int) {
   }
 }
 
-fn find_columns(header: [Text]) -> Columns {
+fn find_columns(header: Header) -> Columns {
   var columns = Columns {
     wing: find_column(header, "wing"),
     colony: find_column(header, "colony"),
@@ -107,7 +124,7 @@ fn find_columns(header: [Text]) -> Columns {
   }
 
   // Counting the columns first means that a gap in their numbers is reported.
-  count = max(header.count(name => is_coordinate(name)).ceil_div(2), min_junctions)
+  count = max(header.names.count(name => is_coordinate(name)).ceil_div(2), min_junctions)
   for number in 1..=count {
     columns.junctions.push((find_column(header, "x{number}"), find_column(header, "y{number}")))
   }
@@ -120,13 +137,13 @@ fn is_coordinate(name: Str) -> Bool {
   digits.parse_digits(10) is not none
 }
 
-fn find_column(header: [Text], name: Str) -> Size {
-  if header.count(each => each == name) > 1 {
-    fail Problem { line: 1, message: "there's more than one column named {name}" }
+fn find_column(header: Header, name: Str) -> Size {
+  if header.names.count(each => each == name) > 1 {
+    fail Problem { line: header.line, message: "there's more than one column named {name}" }
   }
 
-  header.find_where(each => each == name)
-    else fail Problem { line: 1, message: "there's no column named {name}" }
+  header.names.find_where(each => each == name)
+    else fail Problem { line: header.line, message: "there's no column named {name}" }
 }
 
 type Row { header: [Text], cells: [Text], line: Int }
