@@ -1,5 +1,5 @@
 // These tests run the real main on a simulated machine.
-import server/scenarios { CommandResult, read_file, run_command }
+import server/scenarios { CommandResult, read_file, run_command, write_file }
 import ./samples { Site, as_csv, nudged, plain_wing, sample_wings }
 
 const triangles = """
@@ -48,6 +48,16 @@ test "each exit code" with scenarios {
     expect run_command("").exit_code == 2
     expect run_command("in.csv --shuffles 18").exit_code == 2
     expect run_command("--help").stdout.contains("usage")
+  })
+}
+
+test "a file that isn't UTF-8 is refused for its contents, with the line" with scenarios {
+  with_file(triangles, () => {
+    write_file("in.csv", triangles.bytes.replace("Lake", [0xC9]))  // É, as Excel may save it
+    expect run_command("in.csv") == CommandResult {
+      exit_code: 1,
+      stderr: "beewings: line 4: this isn't UTF-8 text. Save the file as CSV UTF-8\n",
+    }
   })
 }
 
