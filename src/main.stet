@@ -83,7 +83,7 @@ fn run(options: Options) {
 
   keep_apart(options.picture, options.file, "--picture would overwrite the markings")
   keep_apart(options.distances, options.file, "--distances would overwrite the markings")
-  sampled = markings.read(io.read_text(options.file.path()))
+  sampled = markings.read(markings.as_text(io.read(options.file.path())))
   plan = Plan { shuffles: options.shuffles, seed: options.seed }
   analysis = Analysis.of(sampled, plan, options.skip_flagged)
   if options.distances is some(out) { save_distances(analysis.study, out.path()) }

@@ -17,6 +17,13 @@ type Columns { wing: Size, colony: Size, district: Size, junctions: List<(Size, 
 // `names` are in the form in which they're compared.
 type Header { names: List<Text>, line: Int }
 
+pub fn as_text(bytes: [u8]) -> Str fails Problem {
+  if bytes.utf8() is some(text) { return text }
+  at = bytes.find_invalid_utf8() else panic("the bytes aren't UTF-8")
+  line = 1 + bytes[..at].count(byte => byte == '\n')
+  fail Problem { line, message: "this isn't UTF-8 text. Save the file as CSV UTF-8" }
+}
+
 pub fn read(text: Str) -> Study fails Problem { read_simple(text) else read_any(text) }
 
 // Returns none unless the file is simple, and has no problem.
