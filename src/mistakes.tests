@@ -71,6 +71,14 @@ test "a slip of the mouse is found, at any junction" {
   expect flags_of(wings) is [Flag { wing: 5, mistake: :stray(found, _) }] and found == junction
 }
 
+test "a coordinate with a digit too many is blamed on its own junction" {
+  marks = plain_wing()[..8]
+  var wings = sample_wings([Site { ..hills, marks }], 1)
+  junction = each(0..8)
+  wings[5].shape = shape_of(nudged(marks, junction, 9.0 * marks[junction].x))
+  expect flags_of(wings) is [Flag { wing: 5, mistake: :stray(found, _) }] and found == junction
+}
+
 test "any two junctions that were marked in the wrong order are named" {
   first = each(0..18)
   second = each(first + 1..19)
