@@ -79,6 +79,29 @@ test "a coordinate with a digit too many is blamed on its own junction" {
   expect flags_of(wings) is [Flag { wing: 5, mistake: :stray(found, _) }] and found == junction
 }
 
+test "a wing's one mistake is the one that's named, however large it is" (seed: u32) {
+  var rng = random.new(seed), marks = copy plain_wing()[..rng.between(5, 19)]
+  site = Site { ..hills, colonies: 5, marks, colony_scatter: 1.0, wing_scatter: 1.0 }
+  var wings = sample_wings([site], seed)
+  (wing, junction) = (rng.below(wings.size), rng.below(marks.size))
+  other = (junction + rng.between(1, marks.size - 1)) % marks.size
+  is_swap = rng.chance(0.3)
+  if is_swap {
+    marks.swap(junction, other)
+  } else {
+    (pixels, angle) = (100.0 * (7.0 * rng.float()).exp(), 7.0 * rng.float())
+    marks[junction] = marks[junction].plus(Point { x: angle.cos(), y: angle.sin() }.scaled(pixels))
+  }
+
+  wings[wing].shape = shape_of(marks)
+  flag = flags_of(wings).first_where(each => each.wing == wing) else panic("it's flagged")
+  if is_swap {
+    expect flag.mistake == :swapped(min(junction, other), max(junction, other))
+  } else {
+    expect flag.mistake is :stray(found, _) and found == junction
+  }
+}
+
 test "any two junctions that were marked in the wrong order are named" {
   first = each(0..18)
   second = each(first + 1..19)
