@@ -26,7 +26,8 @@
 - A p counts the true labels once, and each shuffle once if it scores at least as high. So it's never 0.
 - No pair gets a lower p than the districts as a whole. A printed p is rounded up.
 - Junctions are named only for a pair that differs. One has to be beyond chance, allowing for the number of junctions, and to shift at least a third as far as the furthest such junction.
-- A junction is out of place if it's over 6 times further from its typical spot than is usual. Up to 18 times, it's let off if its colony has 3 or more wings and the wing is like them. Only a wing's worst junction is named.
+- A junction is out of place if it's over 6 times further from its typical spot than is usual. Up to 18 times, it's let off if its colony has 3 or more wings and the wing is like them.
+- A wing gets one likely mistake for its shape. If the others fit without one junction, that one is named, and is measured from their fit. Otherwise, or with only 3 junctions, it's the one that's furthest off, which may not be at fault.
 - Whichever side most wings show is taken as right, and the others are flagged as mirror images.
 - Of two wings with the very same shape, the one that's later by district, colony and name is flagged.
 - `--skip-flagged` also leaves wings out of `--distances`. A colony with no wings left doesn't count toward its district's 5.

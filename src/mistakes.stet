@@ -108,19 +108,45 @@ fn Norm.flags(self, study: Study, colony: Colony, suspects: [Size]) -> List<Flag
 }
 
 fn Norm.mistake(self, overlay: Shape, family: List<Point>?) -> Mistake? {
-  if is_mirrored(overlay, @typical) { return :mirrored }
-
+  is_flipped = is_mirrored(overlay, @typical)
   (junction, ratio) = @furthest(overlay, @typical.points)
-  if ratio <= stray_ratio { return none }
+  if not is_flipped and ratio <= stray_ratio { return none }
 
-  for other in 0..overlay.points.size {
-    if @fits(overlay.swapped(junction, other).laid_over(@typical), @typical.points) {
-      return :swapped(min(junction, other), max(junction, other))
+  // With few junctions, a swap can look much like a mirror image, so the closer of them is named.
+  (a, b) = overlay.best_swap(@typical)
+  unswapped = overlay.swapped(a, b).laid_over(@typical)
+  is_closer = unswapped.squared_distance(@typical) < overlay.mirrored().squared_distance(@typical)
+  if @fits(unswapped, @typical.points) and (is_closer or not is_flipped) { return :swapped(a, b) }
+  if is_flipped { return :mirrored }
+
+  if family is some(points) and ratio <= family_ratio and @fits(overlay, points) { return none }
+  @lone_stray(overlay) else :stray(junction, ratio)
+}
+
+// A large slip drags the whole fit along, so that a well-marked junction may end up the furthest
+// off. This finds the junction without which the others fit best. It returns none unless that's the
+// only one out of place then.
+fn Norm.lone_stray(self, overlay: Shape) -> Mistake? {
+  // Any two junctions fit perfectly, so there's no telling which of three has slipped.
+  if overlay.points.size <= 3 { return none }
+
+  var ratios = List<F64>(), stray: Size = 0, least_misfit = F64.infinity()
+  for junction in 0..overlay.points.size {
+    fitted = overlay.fitted_without(junction, @typical) else continue
+    offsets = List.filled_by(fitted.size, at => fitted[at].minus(@typical.points[at]))
+    var misfit = 0.0
+    for at, offset in offsets {
+      if at != junction { misfit += offset.squared_length() }
+    }
+
+    if misfit < least_misfit {
+      ratios = List.filled_by(offsets.size, at => offsets[at].length() / @scatter[at])
+      (stray, least_misfit) = (junction, misfit)
     }
   }
 
-  if family is some(points) and ratio <= family_ratio and @fits(overlay, points) { return none }
-  :stray(junction, ratio)
+  is_alone = ratios.count(ratio => ratio > stray_ratio) == 1 and ratios[stray] > stray_ratio
+  if is_alone { :stray(stray, ratios[stray]) } else { none }
 }
 
 // A true mirror image fits far better once it's flipped, while a scrambled wing fits neither way.

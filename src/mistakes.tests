@@ -110,6 +110,15 @@ test "any two junctions that were marked in the wrong order are named" {
   expect flags_of(wings) == [Flag { wing: 0, mistake: :swapped(first, second) }]
 }
 
+test "a swap that looks much like a mirror image is told from one" {
+  marks = plain_wing()[..5]
+  var wings = sample_wings([Site { ..hills, marks, colony_scatter: 1.0, wing_scatter: 1.0 }], 1)
+  wings[0].shape = wings[0].shape.swapped(2, 4)
+  wings[9].shape = wings[9].shape.mirrored()
+  expect flags_of(wings)
+    == [Flag { wing: 0, mistake: :swapped(2, 4) }, Flag { wing: 9, mistake: :mirrored }]
+}
+
 test "mirror images are found, and don't hide other mistakes, even if half are mirrored" {
   count = each(1, 20)
   var wings = sample_wings([hills, Site { name: "Lake", colonies: 1, wings: 1 }], 1)

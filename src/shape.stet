@@ -18,6 +18,9 @@ pub fn Point.times(self, turn: Point) -> Point {
   Point { x: @x * turn.x - @y * turn.y, y: @x * turn.y + @y * turn.x }
 }
 
+// Returns the conjugate, which turns the other way.
+fn Point.flipped(self) -> Point { Point { x: @x, y: -@y } }
+
 pub fn mean(points: [Point]) -> Point {
   require points.size > 0
 
@@ -94,9 +97,7 @@ pub fn Shape.best_turn(self, target: Shape) -> Point {
   require @points.size == target.points.size
 
   var turn = origin
-  for i, point in @points {
-    turn = turn.plus(target.points[i].times(Point { x: point.x, y: -point.y }))
-  }
+  for i, point in @points { turn = turn.plus(target.points[i].times(point.flipped())) }
 
   turn
 }
@@ -122,6 +123,41 @@ pub fn Shape.turned(self, turn: Point) -> Shape {
 }
 
 pub fn Shape.laid_over(self, target: Shape) -> Shape { @turned(@best_turn(target)) }
+
+// Returns all of the points, moved, turned and resized so that all but one fit the target's best.
+// Returns none if those are all on one spot.
+pub fn Shape.fitted_without(self, junction: Size, target: Shape) -> List<Point>? {
+  (from, to) = (@center_without(junction), target.center_without(junction))
+  var turn = origin, squared_size = 0.0
+  for i, point in @points {
+    if i == junction { continue }
+    turn = turn.plus(target.points[i].minus(to).times(point.minus(from).flipped()))
+    squared_size += point.minus(from).squared_length()
+  }
+
+  if squared_size < F64.smallest_normal() { return none }
+  @points.map(point => point.minus(from).times(turn).scaled(1.0 / squared_size).plus(to))
+}
+
+// The points add up to zero, so the others add up to the opposite of this one.
+fn Shape.center_without(self, junction: Size) -> Point {
+  @points[junction].scaled(-1.0 / F64(@points.size - 1))
+}
+
+// Returns the two junctions whose swap brings this shape closest to `target`, the lower first.
+pub fn Shape.best_swap(self, target: Shape) -> (Size, Size) {
+  turn = @best_turn(target)
+  var best: (Size, Size) = (0, 1), best_fit = 0.0
+  for b, to in @points {
+    for a, from in @points[..b] {
+      change = target.points[a].minus(target.points[b]).times(to.minus(from).flipped())
+      fit = turn.plus(change).squared_length()
+      if fit > best_fit { (best, best_fit) = ((a, b), fit) }
+    }
+  }
+
+  best
+}
 
 // Turns the shape so that its long axis is horizontal.
 pub fn Shape.leveled(self) -> Shape {
