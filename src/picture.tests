@@ -36,3 +36,51 @@ test "small shifts are enlarged, and large ones are left alone" {
   expect enlarged(from, [Point { x: 1.0, y: 0.0078125 }]) == ([Point { x: 1.0, y: 0.03125 }], 4)
   expect enlarged(from, [Point { x: 1.0, y: 0.5 }]) == ([Point { x: 1.0, y: 0.5 }], 1)
 }
+
+// Returns each caption of the picture's panels that's too wide for one, by the narrow measure of
+// half its font's size for a character.
+fn overflowing(picture: Str) -> List<Text> {
+  var found = List<Text>()
+  for panel in picture.split_text("<g transform='translate(").list()[1..] {
+    for element in panel.cut_text("</g>\n<text class='heading'").0.split_text("<text class='") {
+      size = if element.starts_with("title") {
+        16.0
+      } else if element.starts_with("note") {
+        13.0
+      } else {
+        continue
+      }
+
+      (attributes, rest) = element.cut('>')
+      words = (rest else "").cut_text("</text>").0
+        .split('<')
+        .map(part => part.cut('>').1 else part)
+        .join("")
+      scale =
+        (attributes.cut_text("scale(").1 else "1").cut(')').0.to_float() else panic("it's a number")
+      if 16.0 + F64(words.char_count()) * scale * size / 2.0 > F64(panel_width) {
+        found.push(words)
+      }
+    }
+  }
+
+  found
+}
+
+fn picture_of_pair(hills: Str, lake: Str, shifted: Size) -> Text {
+  var marks = plain_wing()
+  for at, edit mark in marks[..shifted] {
+    mark = mark.plus(Point { x: (2.4 * F64(at)).cos(), y: (2.4 * F64(at)).sin() }.scaled(15.0))
+  }
+
+  var wings =
+    sample_wings([Site { name: hills, colonies: 8, marks }, Site { name: lake, colonies: 8 }], 1)
+  wings[0].shape = wings[0].shape.swapped(8, 9)
+  picture_of(wings, skip_flagged: true)
+}
+
+test "where every junction differs, the panel still shows how much the shifts are enlarged" {
+  picture = picture_of_pair("Hills", "Lake", 19)
+  expect picture.contains("17, 18, 19") and picture.contains("× life size")
+  expect overflowing(picture) == []
+}
