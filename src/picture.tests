@@ -84,3 +84,8 @@ test "where every junction differs, the panel still shows how much the shifts ar
   expect picture.contains("17, 18, 19") and picture.contains("× life size")
   expect overflowing(picture) == []
 }
+
+test "every caption fits its panel, however long the names and the lists are" {
+  name = "Hills".repeat(each(1, 5, 30))
+  expect overflowing(picture_of_pair(name, name + "ide", each(1, 10, 19))) == []
+}
