@@ -50,11 +50,29 @@ pub fn svg(analysis: Analysis) -> Text {
   picture.xml()
 }
 
-fn panel(title: Html, note: Str, drawing: [Html]) -> Html {
+// A letter of this style is at most about this wide on average, in the usual fonts.
+table Style | letter_width: F64 {
+  title     | 10.5
+  note      | 7.0
+}
+
+// Some words of a caption. `ink` is a class of the style sheet.
+type Span { words: Text, ink: Text = "plain" }
+
+// SVG doesn't wrap text, so a caption that would run off its panel is made smaller.
+fn caption(kind: Style, y: Int, spans: [Span]) -> Html {
+  width = kind.letter_width * F64(spans.sum(span => span.words.char_count()))
+  scale = min(F64(panel_width - 2 * margin) / width, 1.0)
+  var parts = List<Html>()
+  for span in spans { parts.push("<tspan class='{span.ink}'>{span.words}</tspan>") }
+  "<text class='{kind.name}' transform='translate({margin},{y}) scale({scale.to_fixed(3)})'>{parts}</text>"
+}
+
+fn panel(title: [Span], note: Str, drawing: [Html]) -> Html {
   """
     <rect class='panel' width='{panel_width}' height='{panel_height}' rx='8'/>
     {drawing}
-    <text class='title' x='16' y='28'>{title}</text><text class='note' x='16' y='48'>{note}</text>
+    {caption(:title, 28, title)}{caption(:note, 48, [Span { words: note }])}
     """
 }
 
@@ -72,7 +90,7 @@ fn averages(analysis: Analysis, links: [Link]) -> Section {
       view.wing(points, links, "average"),
       view.numbers(points, links),
     ]
-    panels.push(panel("{district.name}", note, drawing))
+    panels.push(panel([Span { words: district.name }], note, drawing))
   }
 
   note =
@@ -106,16 +124,18 @@ fn difference(analysis: Analysis, pair: Comparison, links: [Link]) -> Html {
     view.wing(from, links, "first"),
     view.wing(to, links, "second"),
     view.numbers(from, links),
+    caption(:note, panel_height - 8, [Span { words: "Shifts are drawn {factor} × life size." }]),
   ])
 
   (first, second) =
     (analysis.study.districts[pair.first].name, analysis.study.districts[pair.second].name)
-  title: Html = "<tspan class='first'>{first}</tspan> against <tspan class='second'>{second}</tspan> (p = {report.decimal(pair.chance)})"
-  panel(
-    title,
-    "They {report.verdict(pair.verdict, pair.junctions)}. Shifts are drawn {factor} × life size.",
-    drawing,
-  )
+  title = [
+    Span { words: first, ink: "first" },
+    Span { words: " against " },
+    Span { words: second, ink: "second" },
+    Span { words: " (p = {report.decimal(pair.chance)})" },
+  ]
+  panel(title, "They {report.verdict(pair.verdict, pair.junctions)}.", drawing)
 }
 
 // Returns `to` with its shifts from `from` multiplied by a whole number, and that number.
@@ -169,5 +189,5 @@ fn mistake(analysis: Analysis, flag: Flag, links: [Link]) -> Html {
     view.numbers(marked, links),
   ])
   note = "Line {wing.line}: {report.describe(flag.mistake, analysis.sampled)}"
-  panel("Wing {wing.name} of colony {wing.colony}", note, drawing)
+  panel([Span { words: "Wing {wing.name} of colony {wing.colony}" }], note, drawing)
 }
