@@ -1,6 +1,8 @@
 # Notes
 
 ## Open questions
+- **Should a district count as different if its wings only scatter more?** Today it can, against rule 5. An average is taken over the distances between wings, so it keeps a trace of their scatter. Take two districts with the same bees, 150 colonies each and 10 wings a colony, where one is marked to within 2.5 pixels. They were said to differ in 7.5% of studies if the other was marked to 5 pixels, and in 52% at 10 pixels. With 30 colonies each, the 52% fell to 9.5%. Comparing the average wings that are drawn should cure it, but then the verdict wouldn't come from the distances between pairs of wings.
+- **Is up to 9% of false alarms too many, when a district of 5 colonies scatters four times as much as another?** It's 7% at twice as much. Shuffling is only exact if the districts scatter alike. A higher minimum of colonies, or a stricter bar for small districts, would help, but would find fewer real differences.
 - **Must every pair of wings be measured, even without `--distances`?** The spec calls for it, with SIMD, so it's done, in 16-bit numbers with bounded errors. That's about half of a national survey's time. One average matrix for each colony (src/matrices.stet) would give the same report without it.
 - **How few colonies are too few?** The spec gives no number, so a district needs 5. With 3 against 3, even a perfect split comes up in 1 shuffle of 10, and with 4 against 4 only a perfect split could count.
 - **Should a flagged wing still count?** The spec only says to flag it, so it counts, and the verdicts carry a warning. `--skip-flagged` leaves such wings out.
