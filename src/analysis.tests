@@ -2,7 +2,9 @@
 import random
 import ./picture
 import ./report
-import ./samples { Site, nudged, plain_wing, rephotographed, sample_wings, shape_of, study_of }
+import ./samples {
+  Site, jittered, nudged, plain_wing, rephotographed, sample_wings, shape_of, study_of,
+}
 import ./shape { Point }
 import ./sheet { Wing }
 
@@ -51,4 +53,68 @@ test "odd shapes still get a report and a picture" (seed: u32, skip_flagged: Boo
   analysis = analyze(wings, skip_flagged)
   output = (report.text(analysis) + picture.svg(analysis)).lower_ascii()
   expect not output.contains("nan") and not output.contains("inf")
+}
+
+// Returns a district whose average markings are exactly the site's. Each marking error is made in
+// four directions, and the colonies come in opposite pairs.
+fn balanced(site: Site, edit rng: random.Rng) -> List<Wing> {
+  (nothing, quarter_turn) = (site.marks.map(_ => shape.origin), Point { x: 0.0, y: 1.0 })
+  var wings = List<Wing>(), own = copy nothing
+  for colony in 0..site.colonies {
+    own = if colony % 2 == 0 {
+      jittered(nothing, site.colony_scatter, edit rng)
+    } else {
+      own.map(offset => offset.scaled(-1.0))
+    }
+
+    var errors = jittered(nothing, site.wing_scatter, edit rng)
+    for wing in 0..4 {
+      errors = errors.map(error => error.times(quarter_turn))
+      marks = List.filled_by(own.size, at => site.marks[at].plus(own[at]).plus(errors[at]))
+      wings.push(Wing {
+        name: "{wing}",
+        colony: "{site.name}-{colony}",
+        district: site.name,
+        line: wings.size + 2,
+        shape: shape_of(rephotographed(marks, edit rng)),
+      })
+    }
+  }
+
+  wings
+}
+
+// A and B have the same bees. C's have one junction shifted, or else are mirror images, and may be
+// most of the wings.
+test "however exactly districts are marked, only their average markings count" (
+  seed: u32,
+  is_mirrored: Bool,
+) {
+  set_time_limit(120s)
+  var rng = random.new(seed), wings = List<Wing>()
+  junction = rng.below(19)
+  other = if is_mirrored {
+    plain_wing().map(mark => Point { x: -mark.x, y: mark.y })
+  } else {
+    nudged(plain_wing(), junction, 4.0)
+  }
+
+  for (name, marks, most) in [("A", plain_wing(), 6), ("B", plain_wing(), 6), ("C", other, 9)] {
+    site = Site {
+      name,
+      marks,
+      colonies: 2 * rng.between(4, most),
+      colony_scatter: 0.2,
+      wing_scatter: 25.0 * rng.float(),
+    }
+
+    wings.append(balanced(site, edit rng))
+  }
+
+  analysis = Analysis.of(study_of(wings), Plan { shuffles: 199, seed: 1 }, skip_flagged: false)
+  pairs = (analysis.verdicts else panic("there are enough colonies")).comparisons
+  expect pairs[0].chance.ways == 200
+  for pair in pairs[1..] {
+    expect pair.verdict == :differ and (is_mirrored or pair.junctions == [junction])
+  }
 }

@@ -19,18 +19,21 @@ def jittered(marks, pixels, rng):
     return [mark + complex(rng.gauss(0, pixels), rng.gauss(0, pixels)) for mark in marks]
 
 
-def district(name, colonies, wings, rng, shifts=()):
-    """Returns a row of [wing, colony, district, marks] for each wing."""
+def district(name, colonies, wings, rng, shifts=(), marking=2.5, variation=2.5):
+    """Returns a row of [wing, colony, district, marks] for each wing.
+
+    Colonies vary by `variation` pixels, and each wing is marked to `marking` pixels.
+    """
     usual = list(WING)
     for junction, shift in shifts:
         usual[junction - 1] += shift
     rows = []
     for colony in range(1, colonies + 1):
-        family = jittered(usual, 2.5, rng)
+        family = jittered(usual, variation, rng)
         for wing in range(1, wings + 1):
             camera = cmath.rect(rng.uniform(0.8, 1.3), rng.uniform(-0.3, 0.3))
             corner = complex(rng.uniform(200, 500), rng.uniform(500, 800))
-            marks = [corner + camera * mark for mark in jittered(family, 2.5, rng)]
+            marks = [corner + camera * mark for mark in jittered(family, marking, rng)]
             rows.append([str(wing), f"{name}-{colony}", name, marks])
     return rows
 
