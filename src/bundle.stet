@@ -4,6 +4,10 @@ part of shape
 
 pub const bundle_size = 16
 
+// A shape whose best turn is shorter than this is nothing like its target, and would be enlarged
+// without limit. It fades out instead, since at a length of 0 no turn is better than another.
+const least_fit = 0.5
+
 pub type Lanes = [F64; bundle_size]
 
 // One point in each lane.
@@ -98,16 +102,32 @@ pub simd fn Bundle.turn(edit self, turns: Strip) {
     sin[k] = if lengths[k] == 0.0 { 0.0 } else { turns.y[k] / lengths[k] }
   }
 
+  @multiply(Strip { x: cos, y: sin })
+}
+
+// Turns and resizes each wing until the target fits it best just as the target is.
+//
+// Marking errors add to a wing's size. So if wings were all given one size, those that are marked
+// less exactly would shrink, and so would their average. Errors add nothing to the fit on average.
+pub simd fn Bundle.size_to(edit self, target: Shape) {
+  var turns = @best_turns(target)
+  for k in 0..bundle_size {
+    turn = turns.point(k)
+    turns.set(k, turn.scaled(1.0 / max(turn.squared_length(), least_fit * least_fit)))
+  }
+
+  @multiply(turns)
+}
+
+inline fn Bundle.multiply(edit self, turns: Strip) {
   for edit strip in @strips {
     (x, y) = (strip.x, strip.y)
     for k in 0..bundle_size {
-      strip.x[k] = x[k] * cos[k] - y[k] * sin[k]
-      strip.y[k] = x[k] * sin[k] + y[k] * cos[k]
+      strip.x[k] = x[k] * turns.x[k] - y[k] * turns.y[k]
+      strip.y[k] = x[k] * turns.y[k] + y[k] * turns.x[k]
     }
   }
 }
-
-pub fn Bundle.lay_over(edit self, target: Shape) { @turn(@best_turns(target)) }
 
 // Fills in how far each junction is from the target's.
 pub simd fn Bundle.measure_offsets(self, target: Shape, edit offsets: [Lanes]) {

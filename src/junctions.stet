@@ -6,20 +6,41 @@ import ./scatter { Cloud, Margin }
 import ./shape { Point, Shape, mean, origin }
 import ./shuffles { Labels, Plan, Scores, lanes }
 import ./study { Study }
+import ./verdicts
 
 // Laying wings over each other passes a little of one junction's shift on to all of the others, and
 // a large study would find that too. So a junction has to shift by this share of the largest shift.
 const least_share = 1.0 / 3.0
 
-// The average position of each junction, when wings are laid over the typical one.
+// Each round brings the target some thousand times closer to the average, for real wings.
+const rounds = 3
+
+// The average position of each junction, when wings are laid over one target.
 pub type Average = List<Point>
 
+// Returns each colony's average wing, which faces as `typical` does. The target is the average of
+// the colonies that can get a verdict, so that no other wing sways one, and each colony counts
+// once.
 pub fn colony_averages(study: Study, typical: Shape) -> List<Average> {
+  judged = study.districts
+    .filter(district => verdicts.has_enough_colonies(district))
+    .flat_map(district => district.colonies)
+  var averages = averages_over(study, typical)
+  if judged.is_empty() { return averages }
+  for _ in 0..rounds {
+    target = Shape.of(average(judged.map(colony => averages[colony]))) else break
+    averages = averages_over(study, target)
+  }
+
+  averages
+}
+
+fn averages_over(study: Study, target: Shape) -> List<Average> {
   parts = parallel.map(study.colonies.chunks(32).list(), colonies => {
     var totals = List.filled(colonies.size, List.filled(study.junction_count, origin)), at = 0
     (first_wing, end_wing) = (colonies[0].first_wing, colonies[colonies.size - 1].end_wing)
     study.each_bundle(first_wing, end_wing, 1, (first, edit bundle) => {
-      bundle.lay_over(typical)
+      bundle.size_to(target)
       for lane in 0..bundle.count {
         if first + lane == colonies[at].end_wing { at += 1 }
         for junction, edit total in totals[at] {

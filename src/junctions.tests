@@ -70,9 +70,37 @@ test "each lane has the highest of the textbook's scores" (seed: u32) {
 test "a colony's average is the plain one, to the last bit" {
   study = study_of(sample_wings([Site { name: "A", colonies: 35, wings: each(1, 3, 17) }], 1))
   typical = shape_of(plain_wing())
-  overlays = samples.all_shapes(study).map(shape => shape.laid_over(typical).points)
-  expect colony_averages(study, typical)
+  overlays = samples.all_shapes(study).map(shape => {
+    turn = shape.best_turn(typical)
+    shape.points.map(point => point.times(turn.scaled(1.0 / turn.squared_length())))
+  })
+
+  expect averages_over(study, typical)
     == study.colonies.map(colony => average(overlays[colony.first_wing..colony.end_wing]))
+}
+
+fn largest_shift(from: Average, to: Average) -> F64 {
+  List.filled_by(from.size, at => to[at].minus(from[at]).length()).max() else 0.0
+}
+
+test "a colony's average doesn't depend on the typical wing, or on a district with no verdict" {
+  lake = Site { name: "A", colonies: 5 }
+  island = Site { name: "B", colonies: 4, wings: 9, marks: nudged(plain_wing(), 3, 300.0) }
+  alone = colony_averages(study_of(sample_wings([lake], 1)), shape_of(lake.marks))[0]
+  beside = colony_averages(study_of(sample_wings([lake, island], 1)), shape_of(island.marks))[0]
+  turn = shape_of(alone).best_turn(shape_of(beside))
+  expect largest_shift(alone.map(point => point.times(turn)), beside) < 1e-12
+}
+
+// No turn of a square's mirror image fits the square better than another.
+test "a wing that's nothing like the target adds the same, however it was photographed" (
+  seed: u32,
+) {
+  var rng = random.new(seed)
+  square = [(0.0, 0.0), (1.0, 0.0), (1.0, 1.0), (0.0, 1.0)].map(((x, y)) => Point { x, y })
+  mirrored = shape_of(samples.rephotographed(square, edit rng)).mirrored()
+  found = averages_over(samples.study_of_shapes([mirrored]), shape_of(square))[0]
+  expect largest_shift(found, square.map(_ => origin)) < 1e-9
 }
 
 // Four colonies have the very same odd wing, and the other six the plain one. So 1 shuffle in 21
