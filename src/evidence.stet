@@ -50,7 +50,9 @@ fn weigh(
   least = if pairs.size == 1 {
     Chance { ways: 1, out_of: plan.shuffles + 1 }
   } else {
-    together.chance(survey, judged, plan)
+    chosen = judged.map(at => survey.study.districts[at].colonies)
+    colonies = chosen.flat_map(own => own.map(colony => averages[colony]))
+    together.chance(colonies, chosen.map(own => own.size), plan)
   }
 
   var findings = duels.run(survey, averages, pairs, rules)

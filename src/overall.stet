@@ -1,59 +1,49 @@
 // The chance for several districts taken together.
-import math
+//
+// The score is that of Welch's analysis of variance, in which each district's average is weighed by
+// how little its own colonies vary. With one measure of noise for them all, a district that
+// scatters more than the others would stand out, as it doesn't once shuffles have mixed it with
+// them.
 import parallel
-import ./contrast
+import ./contrast { rounding }
 import ./deck { Deck, deck_size, deck_start, hands, in_hand, shuffle_number }
-import ./range { Range }
-import ./rough { f32_rounding }
-import ./scatter { Cloud, Margin }
+import ./junctions { Average }
 import ./shuffles { Chance, Plan, lanes }
-import ./survey { Survey }
-import ./tally { Call, Tally, bar_for, call, most_doubts }
 
 // Colonies are added up this many numbers at a time, which is all of them for 19 junctions.
-const row_size = 48
+const row_size = 40
 
 // This many shuffles are added up together, whose sums fit in the fastest cache.
-const hands_at_once = 4
+const hands_at_once = 2
 
-type Row = [F32; row_size]
+type Row = [F64; row_size]
 
-// A colony's numbers are its square and then its coordinates, with one row of them in each slice.
-type Points { slices: List<List<Row>>, counts: List<Size>, weights: List<F64>, margin: Margin }
+// The sum of one slice's rows, for each district and each hand.
+type Totals = List<[Row; hands_at_once]>
 
-// What a shuffle's districts come to: each one's sum of squares, and its sum's squared length.
-type Sums { squares: F64 = 0.0, length: F64 = 0.0 }
+// A colony's numbers are its squared distance from the center and then its coordinates, with one
+// row of them in each slice.
+pub type Points { slices: List<List<Row>>, counts: List<Size> }
 
-pub fn chance(survey: Survey, chosen: [Size], plan: Plan) -> Chance {
+// The colonies are listed a district at a time, and `counts` says how many each has.
+pub fn chance(colonies: [Average], counts: [Size], plan: Plan) -> Chance {
+  require counts.all(count => count >= 2), counts.sum() == colonies.size
   claim result.is_of(plan)
 
-  scatter = survey.scatter(chosen)
-  (points, bar) = (Points.of(scatter.cloud(), scatter.counts), bar_for(scatter.observed()))
-  labels = true_labels(points.counts)
+  (points, labels) = (Points.of(colonies, counts), true_labels(counts))
+  observed = points.score(labels)
+  parts = parallel.filled_by(plan.shuffles.ceil_div(deck_size), number => {
+    points.count_reaching(labels, number, observed, plan)
+  })
 
-  var tally = Tally.empty()
-  while tally.end < plan.shuffles {
-    invariant if tally.end == plan.shuffles {
-      tally.doubts.is_empty()
-    } else {
-      tally.end % deck_size == 0
-    }
+  var ways: Size = 1
+  for number, reached in parts {
+    invariant 1 <= ways <= 1 + deck_start(number, plan)
 
-    first = tally.end / deck_size
-    count = min(most_doubts, plan.shuffles - tally.end).ceil_div(deck_size)
-    parts = parallel.filled_by(count, at => points.tally(labels, first + at, bar, plan))
-    for at, part in parts {
-      invariant tally.first == 0 and tally.end == deck_start(first + at, plan)
-
-      tally.add(part)
-    }
-
-    if tally.end == plan.shuffles or tally.doubts.size > most_doubts {
-      survey.settle(chosen, plan, edit tally)
-    }
+    ways += reached
   }
 
-  tally.chance(plan)
+  Chance { ways, out_of: plan.shuffles + 1 }
 }
 
 fn true_labels(counts: [Size]) -> List<u32> {
@@ -73,39 +63,46 @@ proof fn keeps_counts(shuffle: [u32], labels: [u32], counts: [Size]) {
   claim has_counts(shuffle, counts)
 }
 
-fn Points.of(cloud: Cloud, counts: [Size]) -> Points {
+pub fn Points.of(colonies: [Average], counts: [Size]) -> Points {
   claim result.counts == counts
 
-  size = cloud.squares.size
-  var slices =
-    List.filled((cloud.columns.size + 1).ceil_div(row_size), List.filled(size, [F32(0); row_size]))
-  for colony, square in cloud.squares {
-    slices[0][colony][0] = F32(square)
-    for at, column in cloud.columns {
-      slices[(at + 1) / row_size][colony][(at + 1) % row_size] = F32(column[colony])
+  center = junctions.average(colonies)
+  var slices = List.filled(
+    (2 * center.size + 1).ceil_div(row_size),
+    List.filled(colonies.size, [0.0; row_size]),
+  )
+  for colony, points in colonies {
+    for junction, point in points {
+      offset = point.minus(center[junction])
+      slices[0][colony][0] += offset.squared_length()
+      for (at, value) in [(2 * junction + 1, offset.x), (2 * junction + 2, offset.y)] {
+        slices[at / row_size][colony][at % row_size] = value
+      }
     }
   }
 
-  // A number is rounded once as it's stored, and once for each colony that's added after it.
-  // Squaring a sum, and adding up the squares, takes under eight more.
-  rounding = 2.0 * f32_rounding * F64((counts.max() else 0) + 4)
-  margin = Margin {
-    ..cloud.margin,
-    root: cloud.margin.root
-      + rounding * math.sum_of(cloud.columns, column => math.dot(column, column)).sqrt(),
-    spread: cloud.margin.spread + rounding * math.sum_of(cloud.squares, square => square.abs()),
-  }
-
-  Points { slices, counts, weights: contrast.weights(counts), margin }
+  Points { slices, counts }
 }
 
-fn Points.tally(self, labels: [u32], number: Size, bar: Range, plan: Plan) -> Tally {
+// Scores one labeling, by the same code as the shuffles.
+pub fn Points.score(self, labels: [u32]) -> F64 {
   proved require has_counts(labels, @counts)
-  claim result.first == deck_start(number, plan) and result.end == deck_start(number + 1, plan)
 
-  var deck = Deck(labels, plan.seed, number), calls = [Call.too_close; deck_size]
-  var totals = List.filled(@counts.size, [[F32(0); row_size]; hands_at_once])
-  var sums = List.filled(@counts.size, [Sums {}; hands_at_once])
+  var totals = @no_totals()
+  @scores(Deck(labels, 0, 0).labels, 0, edit totals)[0]
+}
+
+fn Points.no_totals(self) -> List<Totals> {
+  List.filled(@slices.size, List.filled(@counts.size, [[0.0; row_size]; hands_at_once]))
+}
+
+// Returns how many of deck `number`'s shuffles score at least `observed`.
+fn Points.count_reaching(self, labels: [u32], number: Size, observed: F64, plan: Plan) -> Size {
+  proved require has_counts(labels, @counts)
+  claim result <= deck_start(number + 1, plan) - deck_start(number, plan)
+
+  var deck = Deck(labels, plan.seed, number), batches = [[0.0; lanes]; hands]
+  var totals = @no_totals()
   for turn in 0..lanes {
     invariant every hand in 0..hands { is_permutation(in_hand(deck.labels, hand), labels) }
 
@@ -116,39 +113,36 @@ fn Points.tally(self, labels: [u32], number: Size, bar: Range, plan: Plan) -> Ta
 
     for first_hand in 0..hands by hands_at_once {
       if shuffle_number(number, turn, first_hand) >= plan.shuffles { break }
-      @find_sums(deck.labels, first_hand, edit totals, edit sums)
-      for hand in 0..hands_at_once {
-        calls[shuffle_number(0, turn, first_hand + hand)] = call(@score(sums, hand), bar)
+      for hand, score in @scores(deck.labels, first_hand, edit totals) {
+        batches[first_hand + hand][turn] = score
       }
     }
   }
 
-  first = deck_start(number, plan)
-  Tally.of_calls(first, calls[..deck_start(number + 1, plan) - first])
+  shuffles.count_first(batches, deck_start(number + 1, plan) - deck_start(number, plan), observed)
 }
 
 // `totals` are zeros before and after.
-inline fn Points.find_sums(
+inline fn Points.scores(
   self,
   labels: [u32],
   first_hand: Size,
-  edit totals: [[Row; hands_at_once]],
-  edit sums: [[Sums; hands_at_once]],
-) {
+  edit totals: [Totals],
+) -> [F64; hands_at_once] {
   proved require every hand in 0..hands { has_counts(in_hand(labels, hand), @counts) }
 
-  sums.fill([Sums {}; hands_at_once])
-  for at, slice in @slices {
-    add_up(slice, labels, first_hand, edit totals)
-    move_totals(edit totals, at == 0, edit sums)
-  }
+  for at, slice in @slices { add_up(slice, labels, first_hand, edit totals[at]) }
+
+  var scores = [0.0; hands_at_once]
+  for hand, edit score in scores { score = take_score(@counts, hand, edit totals) }
+  scores
 }
 
 simd fn add_up(rows: [Row], labels: [u32], first_hand: Size, edit totals: [[Row; hands_at_once]]) {
   require labels.size == rows.size * hands, first_hand + hands_at_once <= hands
 
   for colony, row in rows {
-    var own = [F32(0); row_size]
+    var own = [0.0; row_size]
     for k in 0..row_size { own[k] = row[k] }
     for hand in 0..hands_at_once {
       edit total = totals[labels[colony * hands + first_hand + hand]][hand]
@@ -157,43 +151,53 @@ simd fn add_up(rows: [Row], labels: [u32], first_hand: Size, edit totals: [[Row;
   }
 }
 
-// Leaves zeros in `totals`.
-simd fn move_totals(
-  edit totals: [[Row; hands_at_once]],
-  has_squares: Bool,
-  edit sums: [[Sums; hands_at_once]],
-) {
-  require totals.size == sums.size
+// Returns one hand's score, and leaves zeros in its totals. As in `contrast.ratio`, the floors keep
+// identical wings from being judged by their rounding.
+simd fn take_score(counts: [Size], hand: Size, edit totals: [Totals]) -> F64 {
+  // A district's weight is 1 over the variance of its average.
+  var weights = List.filled(counts.size, 0.0), total_weight = 0.0, between = 0.0
+  for district, edit weight in weights {
+    count = F64(counts[district])
+    squares = replace(edit totals[0][district][hand][0], 0.0)
+    var own = 0.0
+    for edit slice in totals {
+      edit row = slice[district][hand]
+      for k in 0..row_size { row[k] *= 1.0 / count }
+      own += count * squared_length(row)
+    }
 
-  var counted = [F32(1); 16]
-  if has_squares { counted[0] = 0.0 }
-  for district, edit rows in totals {
-    for hand, edit row in rows {
-      var sixteen = [F32(0); 16], eight = [F32(0); 8], four = [F32(0); 4]
-      for k in 0..16 { sixteen[k] = row[k] * row[k] * counted[k] }
-      for part in 1..row_size / 16 {
-        for k in 0..16 {
-          sixteen[k] = row[16 * part + k].mul_add(row[16 * part + k], sixteen[k])
-        }
-      }
+    weight = count / max((squares - own) / (count - 1.0), rounding)
+    total_weight += weight
+    between += own
+  }
 
-      for k in 0..8 { eight[k] = sixteen[k] + sixteen[k + 8] }
-      for k in 0..4 { four[k] = eight[k] + eight[k + 4] }
-      sums[district][hand].length += (four[0] + four[2]) + (four[1] + four[3])
-      if has_squares { sums[district][hand].squares = row[0] }
-      for k in 0..row_size { row[k] = 0.0 }
+  var score = 0.0
+  for edit slice in totals {
+    var center = [0.0; row_size]
+    for district, weight in weights {
+      (row, share) = (slice[district][hand], weight / total_weight)
+      for k in 0..row_size { center[k] = row[k].mul_add(share, center[k]) }
+    }
+
+    for district, weight in weights {
+      edit row = slice[district][hand]
+      var offset = [0.0; row_size]
+      for k in 0..row_size { (offset[k], row[k]) = (row[k] - center[k], 0.0) }
+      score += weight * squared_length(offset)
     }
   }
+
+  if between > rounding { score } else { 0.0 }
 }
 
-fn Points.score(self, sums: [[Sums; hands_at_once]], hand: Size) -> Range {
-  var between = 0.0, noise = 0.0, heaviest = 0.0
-  for district, own in sums {
-    part = own[hand].length / F64(@counts[district])
-    between += part
-    noise += @weights[district] * (own[hand].squares - part)
-    heaviest = max(heaviest, @weights[district])
+inline fn squared_length(row: Row) -> F64 {
+  var eight = [0.0; 8], four = [0.0; 4]
+  for part in 0..row_size / 8 {
+    for k in 0..8 {
+      eight[k] = row[8 * part + k].mul_add(row[8 * part + k], eight[k])
+    }
   }
 
-  @margin.score(between, noise, heaviest)
+  for k in 0..4 { four[k] = eight[k] + eight[k + 4] }
+  (four[0] + four[2]) + (four[1] + four[3])
 }

@@ -1,13 +1,14 @@
+import math
 import random
 import ./plain
-import ./samples { Site, any_study, jittered, plain_wing, sample_wings, study_of, survey_of }
+import ./samples { Site, any_study, averages_of, jittered, plain_wing, sample_wings, study_of }
+import ./shape { Point }
 import ./study { Study }
 
 fn check_chance(study: Study, plan: Plan) {
-  chosen: List<Size> = List.filled_by(study.districts.size, at => at)
-  survey = survey_of(study)
-  counts = study.districts.map(district => Size(district.colonies.size))
-  expect chance(survey, chosen, plan) == plain.chance(survey.exact(chosen), counts, plan)
+  (colonies, counts) =
+    (averages_of(study), study.districts.map(district => Size(district.colonies.size)))
+  expect chance(colonies, counts, plan) == plain.overall_chance(colonies, counts, plan)
 }
 
 test "the chance is the plain one" (seed: u32) {
@@ -22,24 +23,47 @@ test "even with more coordinates than a row holds" {
   check_chance(study_of(sample_wings(sites, 1)), Plan { shuffles: 99, seed: 1 })
 }
 
-test "for real wings, few shuffles are left in doubt" {
-  sites = ["A", "B", "C"].map(name => Site { name, colonies: 12 })
-  survey = survey_of(study_of(sample_wings(sites, 1)))
-  scatter = survey.scatter([0, 1, 2])
-  labels = true_labels(scatter.counts)
-  found = Points.of(scatter.cloud(), scatter.counts)
-    .tally(labels, 0, bar_for(scatter.observed()), Plan { shuffles: 256, seed: 1 })
-  expect found.sure > 20 and found.doubts.size < 10
+fn squared_distance(a: Average, b: Average) -> F64 {
+  math.sum(List.filled_by(a.size, at => a[at].minus(b[at]).squared_length()))
 }
 
-test "no shuffle is miscalled, even with the bar right at its score" (seed: u32) {
-  var rng = random.new(seed)
-  (survey, plan) = (survey_of(any_study(edit rng)), Plan { shuffles: 19, seed })
-  chosen: List<Size> = List.filled_by(survey.study.districts.size, at => at)
-  scatter = survey.scatter(chosen)
-  points = Points.of(scatter.cloud(), scatter.counts)
-  scores = plain.scores(survey.exact(chosen), scatter.counts, plan)
-  for bar in scores[..3].flat_map(score => plain.bars_at(score)) {
-    plain.check_tally(points.tally(true_labels(scatter.counts), 0, bar, plan), scores, bar)
+// This form of the score goes by pairs of districts, and has no center.
+fn textbook_score(groups: [List<Average>]) -> F64 {
+  means = groups.map(group => junctions.average(group))
+  weights = List.filled_by(groups.size, at => {
+    count = F64(groups[at].size)
+    count * (count - 1.0) / math.sum_of(groups[at], colony => squared_distance(colony, means[at]))
+  })
+
+  var sum = 0.0
+  for a, mean in means {
+    for b in 0..a {
+      sum += weights[a] * weights[b] * squared_distance(mean, means[b])
+    }
   }
+
+  sum / math.sum(weights)
 }
+
+test "the score is the textbook's, in one slice or several" (seed: u32) {
+  var rng = random.new(seed)
+  counts: List<Size> = List.filled_by(rng.between(2, 5), _ => rng.between(2, 7))
+  spot = List.filled(rng.between(3, 45), Point { x: 1.0, y: 2.0 })
+  var labels = true_labels(counts), groups = List.filled(counts.size, List<Average>())
+  rng.shuffle(edit labels)
+  colonies = labels.map(label => jittered(spot, F64(label + 1), edit rng))
+  for at, colony in colonies { groups[labels[at]].push(colony) }
+  expect (Points.of(colonies, counts).score(labels) / textbook_score(groups) - 1.0).abs() < 1e-9
+}
+
+// The colonies of each district are all on one spot, which is this far from the last one's.
+fn chance_of_spots(step: F64) -> F64 {
+  colonies: List<Average> = List.filled_by(6, at => [Point { x: 0.3 + step * F64(at / 2), y: 0.1 }])
+  F64(chance(colonies, [2, 2, 2], Plan { shuffles: 2999, seed: 1 }).ways) / 3000.0
+}
+
+test "a perfect split ties with its renamings, which are 6 of the 90 splits" {
+  expect 0.055 < chance_of_spots(0.1) < 0.08
+}
+
+test "rounding isn't a difference" { expect chance_of_spots(each(0.0, 1e-8)) == 1.0 }

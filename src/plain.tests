@@ -3,6 +3,7 @@ import random
 import ./contrast
 import ./junctions { Average, Junctions }
 import ./medians { median }
+import ./overall { Points }
 import ./range { Range }
 import ./shape { Point, Shape }
 import ./shuffles { Chance, Labels, Plan, Scores, lanes }
@@ -56,6 +57,16 @@ pub fn chance(distances: Distances, colony_counts: [Size], plan: Plan) -> Chance
     [observed],
     batch => contrast.scores(distances, total, colony_counts, batch),
   )[0]
+}
+
+// Scores the shuffles of several districts one at a time.
+pub fn overall_chance(colonies: [Average], colony_counts: [Size], plan: Plan) -> Chance {
+  (points, labels) = (Points.of(colonies, colony_counts), shuffles.true_labels(colony_counts))
+  chances(labels, plan, [points.score(labels.map(label => u32(label)))], batch => {
+    var found = [0.0; lanes]
+    for k in 0..lanes { found[k] = points.score(batch.map(row => u32(row[k]))) }
+    found
+  })[0]
 }
 
 // Returns, for each observed score, the chance that shuffled labels score as high.

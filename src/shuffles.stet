@@ -119,7 +119,7 @@ pub inline fn count_reaching(
 }
 
 // Returns how many of the first `count` scores reach `observed`.
-fn count_first(batches: [Scores], count: Size, observed: F64) -> Size {
+pub fn count_first(batches: [Scores], count: Size, observed: F64) -> Size {
   require count <= batches.size * lanes
   claim result <= count
   claim result == range_list(0, count)

@@ -144,11 +144,17 @@ fn check_against_plain(study: Study, plan: Plan) {
   (districts, distances) = (study.districts, survey.Distances.of(study))
   averages = junctions.colony_averages(study, typical.typical_shape(study))
   found = judge(districts, samples.survey_of(study), averages, plan) else return
-  expect found.overall == plain_chance(districts, found.judged, distances, plan)
-
   own = found.comparisons.map(
     pair => plain_chance(districts, [pair.first, pair.second], distances, plan)
   )
+  judged = found.judged.map(at => districts[at].colonies.map(colony => averages[colony]))
+  expect found.overall
+    == if own.size == 1 {
+      own[0]
+    } else {
+      plain.overall_chance(judged.flatten(), judged.map(colonies => colonies.size), plan)
+    }
+
   expect found.comparisons.map(pair => pair.chance) == adjusted(own, found.overall)
   for pair in found.comparisons {
     (a, b) = (districts[pair.first].colonies, districts[pair.second].colonies)
