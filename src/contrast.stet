@@ -1,35 +1,52 @@
-// How far apart districts are, against how much their own colonies vary.
+// How far apart two districts' average wings are, against how much their own colonies vary.
 //
-// The score is PERMANOVA's, in the form for groups of unequal spread (Anderson and others, 2017).
-// With two districts it's Welch's. The usual pooled form would take a small district whose colonies
-// merely vary more, such as one with a single wing from each, for a district of another shape.
+// The score is Welch's. The usual pooled form would take a small district whose colonies merely
+// vary more, such as one with a single wing from each, for a district of another shape. And it
+// doesn't come from the distances between wings, since their averages keep a trace of the scatter.
+import ./junctions { Average }
 import ./shuffles { Labels, Plan, Scores, lanes }
 import ./survey { Distances }
 
 // A sum of squares this small is rounding. On a photograph it's about a thousandth of a pixel.
 pub const rounding = 1e-12
 
-// The colonies are listed a district at a time, and `colony_counts` says how many each has.
+// Each column has one coordinate of every colony, measured from their center. `squares` are the
+// colonies' squared distances from that center.
+pub data Cloud { columns: List<List<F64>>, squares: List<F64> }
+
+// The first district's colonies come first in the cloud. `counts` are how many each district has.
+pub type Contrast { pub readonly cloud: Cloud, pub readonly counts: List<Size> }
+
+pub fn Contrast.of(first: [Average], second: [Average]) -> Contrast {
+  require first.size >= 2, second.size >= 2
+  claim result.counts == [first.size, second.size]
+
+  colonies = first + second
+  center = junctions.average(colonies)
+  var columns = List<List<F64>>(), squares = List.filled(colonies.size, 0.0)
+  for junction, middle in center {
+    columns.push(colonies.map(points => points[junction].x - middle.x))
+    columns.push(colonies.map(points => points[junction].y - middle.y))
+  }
+
+  for column in columns {
+    for colony, value in column { squares[colony] += value * value }
+  }
+
+  Contrast { cloud: Cloud { columns, squares }, counts: [first.size, second.size] }
+}
+
+// Returns the score of the true labels.
+pub fn Contrast.observed(self) -> F64 {
+  @scores(shuffles.unshuffled(shuffles.true_labels(@counts)))[0]
+}
+
 // Returns how many of the shuffles with these numbers score as high as the true labels.
-pub fn count_reaching(
-  distances: Distances,
-  colony_counts: [Size],
-  plan: Plan,
-  numbers: [u32],
-) -> Size {
-  require colony_counts.all(count => count >= 2), colony_counts.sum() == distances.rows.size
+pub fn Contrast.count_reaching(self, plan: Plan, numbers: [u32]) -> Size {
   claim result <= numbers.size
 
-  labels = shuffles.true_labels(colony_counts)
-  total = distances.total() / F64(labels.size)
-  observed = scores(distances, total, colony_counts, shuffles.unshuffled(labels))[0]
-  shuffles.count_reaching(
-    labels,
-    plan,
-    numbers,
-    observed,
-    batch => scores(distances, total, colony_counts, batch),
-  )
+  labels = shuffles.true_labels(@counts)
+  shuffles.count_reaching(labels, plan, numbers, @observed(), batch => @scores(batch))
 }
 
 // Returns what each district's sum of squares counts for in the noise.
@@ -38,55 +55,39 @@ pub fn weights(colony_counts: [Size]) -> List<F64> {
   colony_counts.map(count => (1.0 - F64(count) / total) / (F64(count) - 1.0))
 }
 
-// The two parts of each shuffle's score.
-pub data Parts { between: Scores, noise: Scores }
+// Both districts are added up alike, so that a split ties with its mirror image to the last bit.
+pub simd fn Contrast.scores(self, batch: [Labels]) -> Scores {
+  proved require shuffles.has_counts(batch, @counts)
 
-// `total` is the sum of the squared distances from each colony to the average of them all.
-pub simd fn parts(
-  distances: Distances,
-  total: F64,
-  colony_counts: [Size],
-  batch: [Labels],
-) -> Parts {
-  proved require shuffles.has_counts(batch, colony_counts)
+  var between = [0.0; lanes], noise = [0.0; lanes], ratios = [0.0; lanes]
+  for district, weight in weights(@counts) {
+    var length = [0.0; lanes]
+    for column in @cloud.columns {
+      sums = sums_in(district, column, batch)
+      for k in 0..lanes { length[k] += sums[k] * sums[k] }
+    }
 
-  var between = [total; lanes], noise = [0.0; lanes]
-  own_weights = weights(colony_counts)
-  for district, sums in sums_within(distances, colony_counts.size, batch) {
-    (count, weight) = (F64(colony_counts[district]), own_weights[district])
+    (count, squares) = (F64(@counts[district]), sums_in(district, @cloud.squares, batch))
     for k in 0..lanes {
-      within = sums[k] / count
-      between[k] -= within
-      noise[k] += weight * within
+      between[k] += length[k] / count
+      noise[k] += weight * (squares[k] - length[k] / count)
     }
   }
 
-  Parts { between, noise }
-}
-
-pub fn scores(distances: Distances, total: F64, colony_counts: [Size], batch: [Labels]) -> Scores {
-  proved require shuffles.has_counts(batch, colony_counts)
-
-  found = parts(distances, total, colony_counts, batch)
-  var ratios = [0.0; lanes]
-  for k in 0..lanes { ratios[k] = ratio(found.between[k], found.noise[k]) }
+  for k in 0..lanes { ratios[k] = ratio(between[k], noise[k]) }
   ratios
 }
 
-// Returns, for each district in each shuffle, the sum of the squared distances among its colonies.
-inline fn sums_within(distances: Distances, district_count: Size, batch: [Labels]) -> List<Scores> {
-  var sums = List.filled(district_count, [0.0; lanes])
-  for colony, row in distances.rows {
-    own = batch[colony]
-    earlier = batch[..row.size]
-    var sum = [0.0; lanes]
-    for other, square in row {
-      for k in 0..lanes {
-        sum[k] += if earlier[other][k] == own[k] { square } else { 0.0 }
-      }
-    }
+// Returns the sum of one district's values in each shuffle.
+inline fn sums_in(district: Size, values: [F64], batch: [Labels]) -> Scores {
+  require values.size == batch.size
 
-    for k in 0..lanes { sums[own[k]][k] += sum[k] }
+  var sums = [0.0; lanes]
+  for colony, value in values {
+    labels = batch[colony]
+    for k in 0..lanes {
+      sums[k] += if labels[k] == district { value } else { 0.0 }
+    }
   }
 
   sums

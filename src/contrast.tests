@@ -1,11 +1,18 @@
 import math
 import random
+import ./shape { Point }
 import ./shuffles { Chance }
 
 const plan = Plan { shuffles: 9999, seed: 1 }
 
 // Colonies that are numbers on a line can be scored by the textbook's formulas.
-fn on_a_line(values: [F64]) -> Distances {
+fn on_a_line(values: [F64], first_count: Size) -> Contrast {
+  colonies: List<Average> =
+    values.map(v => [Point { x: 0.36 * v, y: 0.48 * v }, Point { x: 1.0 - 0.8 * v, y: 2.0 }])
+  Contrast.of(colonies[..first_count], colonies[first_count..])
+}
+
+fn distances_among(values: [F64]) -> Distances {
   Distances {
     rows: List.filled_by(values.size, i => values[..i].map(v => (v - values[i]).powi(2))),
   }
@@ -25,22 +32,20 @@ fn plain_score(groups: [List<F64>]) -> F64 {
   between / noise
 }
 
-fn chance(distances: Distances, counts: [Size], own: Plan) -> Chance {
-  reached =
-    count_reaching(distances, counts, own, List.filled_by(own.shuffles, number => u32(number)))
+fn chance(pair: Contrast, own: Plan) -> Chance {
+  reached = pair.count_reaching(own, List.filled_by(own.shuffles, number => u32(number)))
   Chance { ways: reached + 1, out_of: own.shuffles + 1 }
 }
 
 fn share(chance: Chance) -> F64 { F64(chance.ways) / F64(chance.out_of) }
 
-test "each lane has the textbook's score" (seed: u32, three_districts: Bool) {
+test "each lane has the textbook's score" (seed: u32) {
   var rng = random.new(seed)
-  counts: List<Size> = List.filled_by(if three_districts { 3 } else { 2 }, _ => 2 + rng.below(6))
+  counts: List<Size> = List.filled_by(2, _ => 2 + rng.below(6))
   labels = shuffles.true_labels(counts)
   values = labels.map(_ => rng.normal())
-  distances = on_a_line(values)
   batch = shuffles.shuffled(labels, edit rng)
-  found = scores(distances, distances.total() / F64(values.size), counts, batch)
+  found = on_a_line(values, counts[0]).scores(batch)
   for lane in 0..lanes {
     var groups = List.filled(counts.size, List<F64>())
     for colony, value in values { groups[batch[colony][lane]].push(value) }
@@ -60,19 +65,19 @@ test "the chance is close to the one from trying every split" {
   }
 
   exact = F64(reached) / 462.0
-  expect (share(chance(on_a_line(values), [5, 6], plan)) - exact).abs() < 0.04 * exact.sqrt()
+  expect (share(chance(on_a_line(values, 5), plan)) - exact).abs() < 0.04 * exact.sqrt()
 }
 
 test "a perfect split ties with its mirror image" {
   values = [0.1, 0.1, 0.1, 0.7, 0.7, 0.7]
-  expect 0.09 < share(chance(on_a_line(values), [3, 3], plan)) < 0.11
+  expect 0.09 < share(chance(on_a_line(values, 3), plan)) < 0.11
 }
 
 test "rounding isn't a difference" {
   values = List.filled_by(12, i => if i < 6 { 0.0 } else { each(0.0, 1e-8) })
-  expect share(chance(on_a_line(values), [6, 6], plan)) == 1.0
+  expect share(chance(on_a_line(values, 6), plan)) == 1.0
 }
 
 test "the gap is between the two averages" {
-  expect (gap(on_a_line([1.0, 9.0, 3.0, 10.0, 5.0]), [0, 2], [1, 3, 4]) - 6.0).abs() < 1e-12
+  expect (gap(distances_among([1.0, 9.0, 3.0, 10.0, 5.0]), [0, 2], [1, 3, 4]) - 6.0).abs() < 1e-12
 }

@@ -6,7 +6,7 @@ import ./deck { Deck, deck_size, deck_start, hands, in_hand, shuffle_number }
 import ./range { Range }
 import ./shuffles { Plan, lanes }
 import ./sieve { Highest, Levels, vectors, width }
-import ./tally { Call, Tally, are_among }
+import ./tally { Tally, are_among }
 
 // Deck `number`, and a bit for each of its shuffles that was asked for, which are `first..end`.
 pub type Dealt {

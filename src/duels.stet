@@ -5,13 +5,14 @@
 part proofs/duels
 
 import parallel
+import ./contrast { Contrast }
 import ./dealt { Dealt, in_shuffle }
 import ./deck { deck_size, deck_start }
 import ./junctions { Average, Junctions }
 import ./range { Range }
 import ./shuffles { Plan }
 import ./sieve { Highest, Numbers, Picks, Sieve, vectors, width }
-import ./survey { Survey }
+import ./study { District }
 import ./tally { Tally, bar_for }
 
 // A heat's pairs have at most this many colonies in all, so that their tables stay in the cache.
@@ -38,16 +39,15 @@ pub data Rules { plan: Plan, enough: Size, most_doubts: Size = tally.most_doubts
 // A junction whose count may still be low enough.
 type Question { junction: Size, bar: Range, tally: Tally = Tally.empty() }
 
-// One pair in a heat. If the junctions' coordinates explain its distances, `sieve` has no columns
-// and `is_shared`. Its first district is wherever a deck's label is at most `level`. `counts` are
-// how many colonies its districts really have.
+// One pair in a heat. `sieve` is over the columns of its `junction_sieves`. Its first district is
+// wherever a deck's label is at most `level`. `counts` are how many colonies its districts really
+// have.
 type Duel {
   first: Size,
   second: Size,
   counts: ProofOnly<(Size, Size)>,
   level: u16,
   sieve: Sieve,
-  is_shared: Bool,
   bar: Range,
   tally: Tally = Tally.empty(),
   is_running: Bool = true,
@@ -78,7 +78,7 @@ spec fn Duel.is_split_by(self, labels: [u16]) -> Bool {
 
 // `averages` has the average wing of each colony.
 pub fn run(
-  survey: Survey,
+  districts: [District],
   averages: [Average],
   pairs: [(Size, Size)],
   rules: Rules,
@@ -88,9 +88,9 @@ pub fn run(
     every finding in result { finding.is_finished }
   }
 
-  heats = heats_of(pairs.map(((a, b)) => (colony_count(survey, a), colony_count(survey, b))))
+  heats = heats_of(pairs.map(((a, b)) => (colony_count(districts, a), colony_count(districts, b))))
   results =
-    parallel.map(heats, heat => run_heat(survey, averages, heat.map(at => pairs[at]), rules))
+    parallel.map(heats, heat => run_heat(districts, averages, heat.map(at => pairs[at]), rules))
 
   var findings =
     List.filled(pairs.size, Finding { tally: Tally.empty(), is_finished: false, junctions: [] })
@@ -124,12 +124,9 @@ pub fn run(
   findings
 }
 
-fn colony_count(survey: Survey, district: Size) -> Size {
-  survey.study.districts[district].colonies.size
-}
+fn colony_count(districts: [District], district: Size) -> Size { districts[district].colonies.size }
 
-spec fn pair_size(survey: Survey, pair: (Size, Size)) -> Int {
-  districts = survey.study.districts
+spec fn pair_size(districts: [District], pair: (Size, Size)) -> Int {
   if pair.0 < districts.size and pair.1 < districts.size {
     districts[pair.0].colonies.size + districts[pair.1].colonies.size
   } else {
@@ -207,21 +204,26 @@ fn heat_labels(ends: [Size], colonies: Size) -> List<u16> {
 }
 
 fn run_heat(
-  survey: Survey,
+  districts: [District],
   averages: [Average],
   pairs: [(Size, Size)],
   rules: Rules,
 ) -> List<Finding> {
-  proved require every pair in pairs { pair_size(survey, pair) == pair_size(survey, pairs[0]) }
+  proved require every pair in pairs {
+    pair_size(districts, pair) == pair_size(districts, pairs[0])
+  }
+
   claim result.size == pairs.size and every finding in result { finding.is_of(rules.plan) }
   claim if rules.enough > rules.plan.shuffles + 1 {
     every finding in result { finding.is_finished }
   }
 
-  ends = pairs.map(pair => colony_count(survey, pair.0))
-  labels = heat_labels(ends, ends[0] + colony_count(survey, pairs[0].1))
-  var duels =
-    parallel.filled_by(pairs.size, at => Duel.of(survey, averages, pairs[at], labels[ends[at] - 1]))
+  ends = pairs.map(pair => colony_count(districts, pair.0))
+  labels = heat_labels(ends, ends[0] + colony_count(districts, pairs[0].1))
+  var duels = parallel.filled_by(
+    pairs.size,
+    at => Duel.of(districts, averages, pairs[at], labels[ends[at] - 1]),
+  )
   prove every at, duel in duels {
     duel.level == labels[ends[at] - 1] and duel.counts.0 == ends[at] and 0 < ends[at] <= labels.size
   }
@@ -249,14 +251,14 @@ fn run_heat(
         duel.add(tallies[at])
       }
 
-      duel.take_stock(survey, averages, rules)
+      duel.take_stock(districts, averages, rules)
     }
 
     done += step
   }
 
   duels.parallel_each((_, edit duel) => {
-    if not duel.questions.is_empty() { duel.name_junctions(survey, averages, rules) }
+    if not duel.questions.is_empty() { duel.name_junctions(districts, averages, rules) }
   })
 
   duels.map(duel => Finding {
@@ -276,42 +278,45 @@ spec fn Duel.has_played(self, decks: Int, rules: Rules) -> Bool {
 }
 
 // A duel makes these again when it needs them, which is quick, and saves a third of its memory.
-fn junctions_of(survey: Survey, averages: [Average], first: Size, second: Size) -> Junctions {
-  (a, b) = (survey.study.districts[first].colonies, survey.study.districts[second].colonies)
+fn junctions_of(
+  districts: [District],
+  averages: [Average],
+  first: Size,
+  second: Size,
+) -> Junctions {
+  (a, b) = (districts[first].colonies, districts[second].colonies)
   Junctions.of(averages[a[0]..][..a.size], averages[b[0]..][..b.size])
 }
 
-fn Duel.of(survey: Survey, averages: [Average], pair: (Size, Size), level: u16) -> Duel {
-  claim result.counts == (colony_count(survey, pair.0), colony_count(survey, pair.1))
+pub fn contrast_of(districts: [District], averages: [Average], pair: (Size, Size)) -> Contrast {
+  (a, b) = (districts[pair.0].colonies, districts[pair.1].colonies)
+  Contrast.of(averages[a[0]..][..a.size], averages[b[0]..][..b.size])
+}
+
+fn Duel.of(districts: [District], averages: [Average], pair: (Size, Size), level: u16) -> Duel {
+  claim result.counts == (colony_count(districts, pair.0), colony_count(districts, pair.1))
   claim result.level == level and result.is_running and result.tally.end == 0
 
   (first, second) = pair
-  (own, first_count) = (junctions_of(survey, averages, first, second), colony_count(survey, first))
+  (own, first_count) =
+    (junctions_of(districts, averages, first, second), colony_count(districts, first))
   clouds = List.filled_by(own.observed.size, junction => own.cloud(junction))
   junction_sieves = clouds.map(cloud => Sieve.of(cloud, first_count))
 
-  scatter = survey.scatter([first, second])
-  shared = scatter.margin_with(clouds.flat_map(cloud => cloud.columns))
-  sieve = match shared {
-    some(margin) => Sieve.over(junction_sieves, scatter.squares, margin, first_count)
-    none => Sieve.of(scatter.cloud(), first_count)
-  }
+  whole = contrast_of(districts, averages, pair)
+  sieve = Sieve.over(junction_sieves, whole.cloud.squares, first_count)
 
   questions = List.filled_by(clouds.size, junction => {
-    Question {
-      junction,
-      bar: bar_for(Range { low: own.observed[junction], high: own.observed[junction] }),
-    }
+    Question { junction, bar: bar_for(own.observed[junction]) }
   })
 
   var duel = Duel {
     first,
     second,
-    counts: proof_only((first_count, colony_count(survey, second))),
+    counts: proof_only((first_count, colony_count(districts, second))),
     level,
     sieve,
-    is_shared: shared is not none,
-    bar: bar_for(scatter.observed()),
+    bar: bar_for(whole.observed()),
     junction_sieves,
     questions,
   }
@@ -339,7 +344,7 @@ fn Duel.add(edit self, tallies: [Tally]) {
   @tally.add(tallies[0])
 }
 
-fn Duel.take_stock(edit self, survey: Survey, averages: [Average], rules: Rules) {
+fn Duel.take_stock(edit self, districts: [District], averages: [Average], rules: Rules) {
   proved require @tally.end <= rules.plan.shuffles
   claim @tally.is_closer_than(old @tally) and @is_running == (@tally.sure + 1 < rules.enough)
   claim @is_running or @questions.is_empty()
@@ -348,7 +353,8 @@ fn Duel.take_stock(edit self, survey: Survey, averages: [Average], rules: Rules)
   claim @tally.doubts.size <= rules.most_doubts and are_few(@questions, rules)
 
   if @tally.doubts.size > rules.most_doubts {
-    survey.settle([@first, @second], rules.plan, edit @tally)
+    whole = contrast_of(districts, averages, (@first, @second))
+    @tally.settle(doubts => whole.count_reaching(rules.plan, doubts))
   }
 
   chance = @tally.least_chance(rules.plan)
@@ -356,17 +362,17 @@ fn Duel.take_stock(edit self, survey: Survey, averages: [Average], rules: Rules)
   if not (@is_running and chance.is_beyond_chance()) { @questions.clear() }
   @questions.retain(question => question.is_open(rules.plan))
   if @questions.any(question => question.tally.doubts.size > rules.most_doubts) {
-    @settle(junctions_of(survey, averages, @first, @second), rules)
+    @settle(junctions_of(districts, averages, @first, @second), rules)
   }
 
   @find_quiet_lengths()
 }
 
-fn Duel.name_junctions(edit self, survey: Survey, averages: [Average], rules: Rules) {
+fn Duel.name_junctions(edit self, districts: [District], averages: [Average], rules: Rules) {
   // A junction is only named once it has had every shuffle.
   proved require @tally.end == rules.plan.shuffles
 
-  own = junctions_of(survey, averages, @first, @second)
+  own = junctions_of(districts, averages, @first, @second)
   @settle(own, rules)
   @differing = own.named(@questions.map(question => question.junction))
 }
@@ -437,15 +443,8 @@ fn Duel.play(self, picks: [Picks], shuffles: Dealt) -> List<Tally> {
   claim every tally in result { tally.first == shuffles.first and tally.end == shuffles.end }
 
   var lengths: Numbers = [[0.0; width]; vectors], highest = Highest {}
-  if @is_shared or not @questions.is_empty() {
-    quiet = if @questions.is_empty() { @quiet_lengths[..0] } else { @quiet_lengths[..] }
-    sieve.sift_all(@junction_sieves, picks, quiet, edit lengths, edit highest)
-  }
-
-  if not @is_shared {
-    lengths = [[0.0; width]; vectors]
-    @sieve.add_lengths(picks, edit lengths)
-  }
+  quiet = if @questions.is_empty() { @quiet_lengths[..0] } else { @quiet_lengths[..] }
+  sieve.sift_all(@junction_sieves, picks, quiet, edit lengths, edit highest)
 
   var own = Highest {}
   @sieve.raise(picks, lengths, @sieve.quiet_length(@bar.low), edit own)

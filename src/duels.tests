@@ -1,21 +1,19 @@
 import random
 import ./plain
-import ./samples { Site, any_study, plain_wing, sample_wings, study_of, survey_of }
+import ./samples { Site, any_study, plain_wing, sample_wings, study_of }
 import ./shuffles
 import ./study { Study }
-import ./typical { typical_shape }
 
 // Puts the bars right at a shuffle's own scores, where a bound that's too tight would miscall it.
-// Returns whether the junctions' coordinates stood in for the pair's own.
-fn check_calls(study: Study, plan: Plan) -> Bool {
-  (survey, averages) = (survey_of(study), junctions.colony_averages(study, typical_shape(study)))
-  (exact, counts) = (survey.exact([0, 1]), survey.scatter([0, 1]).counts)
-  labels = shuffles.true_labels(counts)
-  own = junctions_of(survey, averages, 0, 1)
-  scores = plain.scores(exact, counts, plan)
+fn check_calls(study: Study, plan: Plan) {
+  (districts, averages) = (study.districts, samples.averages_of(study))
+  whole = contrast_of(districts, averages, (0, 1))
+  labels = shuffles.true_labels(whole.counts)
+  own = junctions_of(districts, averages, 0, 1)
+  scores = plain.scores(whole, plan)
   highest = plain.each_score(labels, plan, batch => own.scores(batch))
 
-  var duel = Duel.of(survey, averages, (0, 1), 0)
+  var duel = Duel.of(districts, averages, (0, 1), 0)
   duel.questions.truncate(1)
   for shuffle in 0..4 {
     for at, bar in plain.bars_at(scores[shuffle]) {
@@ -27,17 +25,15 @@ fn check_calls(study: Study, plan: Plan) -> Bool {
       plain.check_tally(tallies[1], highest, junction_bar)
     }
   }
-
-  duel.is_shared
 }
 
 test "no shuffle is miscalled, for the pair or for a junction" (seed: u32) {
   set_time_limit(120s)
   var rng = random.new(seed)
-  _ = check_calls(any_study(edit rng), Plan { shuffles: 32, seed })
+  check_calls(any_study(edit rng), Plan { shuffles: 32, seed })
 }
 
-test "nor when the pair is scored by its junctions' coordinates" {
+test "nor with many colonies that hardly vary" {
   set_time_limit(120s)
   seed = each(0..4)
   site = Site {
@@ -50,5 +46,5 @@ test "nor when the pair is scored by its junctions' coordinates" {
   }
 
   study = study_of(sample_wings([site, Site { ..site, name: "B", colonies: 25 }], seed))
-  expect check_calls(study, Plan { shuffles: 32, seed })
+  check_calls(study, Plan { shuffles: 32, seed })
 }

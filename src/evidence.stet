@@ -46,22 +46,21 @@ fn weigh(
     }
   }
 
-  plan = rules.plan
+  (districts, plan) = (survey.study.districts, rules.plan)
   least = if pairs.size == 1 {
     Chance { ways: 1, out_of: plan.shuffles + 1 }
   } else {
-    chosen = judged.map(at => survey.study.districts[at].colonies)
+    chosen = judged.map(at => districts[at].colonies)
     colonies = chosen.flat_map(own => own.map(colony => averages[colony]))
     together.chance(colonies, chosen.map(own => own.size), plan)
   }
 
-  var findings = duels.run(survey, averages, pairs, rules)
+  var findings = duels.run(districts, averages, pairs, rules)
   is_open = chances_of(findings, least, plan).map(chance => chance.ways < chance.out_of)
   spec stopped = findings
 
-  finish(survey, averages, pairs, is_open, plan, edit findings)
-  narrow(survey, pairs, is_open, plan, edit findings)
-  gaps = settle(survey, judged, pairs, is_open, plan, edit findings)
+  finish(districts, averages, pairs, is_open, plan, edit findings)
+  settle(districts, averages, pairs, is_open, plan, edit findings)
   overall = if pairs.size == 1 { findings[0].tally.least_chance(plan) } else { least }
   chances = chances_of(findings, overall, plan)
   prove every at, finding in findings {
@@ -78,10 +77,11 @@ fn weigh(
     }
   }
 
+  gaps = shown_gaps(survey, judged, pairs)
   outcomes = List.filled_by(pairs.size, at => Outcome {
     chance: chances[at],
     tally: findings[at].tally,
-    gap: gaps[at] else panic("each gap that was in doubt was measured"),
+    gap: gaps[at],
     junctions: findings[at].junctions,
   })
 
@@ -112,7 +112,7 @@ fn chances_of(findings: [Finding], overall: Chance, plan: Plan) -> List<Chance> 
 
 // Stopping was only a guess, so a pair that still matters is shuffled to the end.
 fn finish(
-  survey: Survey,
+  districts: [District],
   averages: [Average],
   pairs: [(Size, Size)],
   is_open: [Bool],
@@ -127,7 +127,7 @@ fn finish(
   }
 
   unfinished = positions(pairs.size, at => is_open[at] and not findings[at].is_finished)
-  finished = duels.run(survey, averages, unfinished.map(at => pairs[at]), Rules {
+  finished = duels.run(districts, averages, unfinished.map(at => pairs[at]), Rules {
     plan,
     enough: plan.shuffles + 2,
   })
@@ -151,68 +151,28 @@ spec fn are_closer(findings: [Finding], before: [Finding]) -> Bool {
     and every at, finding in findings { finding.tally.is_closer_than(before[at].tally) }
 }
 
-fn narrow(
-  survey: Survey,
+// Scores in full precision each doubt that could show.
+fn settle(
+  districts: [District],
+  averages: [Average],
   pairs: [(Size, Size)],
   is_open: [Bool],
   plan: Plan,
   edit findings: [Finding],
 ) {
-  claim are_closer(findings, old findings)
-
-  findings.parallel_each((at, edit finding) => {
-    if is_open[at] {
-      survey.narrow([pairs[at].0, pairs[at].1], plan, edit finding.tally)
-    }
-  })
-}
-
-// Measures in full precision each pair that has a doubt that could show. Returns all of the gaps.
-fn settle(
-  survey: Survey,
-  judged: [Size],
-  pairs: [(Size, Size)],
-  is_open: [Bool],
-  plan: Plan,
-  edit findings: [Finding],
-) -> List<Text?> {
   require is_open.size == pairs.size, findings.size == pairs.size
   claim are_closer(findings, old findings)
   claim every at, finding in findings {
     if is_open[at] { finding.tally.doubts.is_empty() }
   }
 
-  var gaps = shown_gaps(survey, judged, pairs)
-  close = positions(
-    pairs.size,
-    at => gaps[at] is none or (is_open[at] and not findings[at].tally.doubts.is_empty()),
-  )
-  settled = survey.each_exact(close.map(at => pairs[at]), (place, exact, counts) => {
-    at = close[place]
-    (settled_by(exact, counts, plan, findings[at].tally), gaps[at] else exact_gap(exact, counts))
-  })
-
-  for place, at in close {
-    invariant are_closer(findings, old findings)
-    invariant every each, finding in findings {
-      if close[..place].has(each) {
-        finding.tally.doubts.is_empty()
-      } else {
-        finding == (old findings)[each]
-      }
+  findings.parallel_each((at, edit finding) => {
+    if is_open[at] {
+      finding.tally.settle(doubts => {
+        duels.contrast_of(districts, averages, pairs[at]).count_reaching(plan, doubts)
+      })
     }
-
-    (findings[at].tally, gaps[at]) = (settled[place].0, settled[place].1)
-  }
-
-  gaps
-}
-
-fn settled_by(exact: Distances, counts: [Size], plan: Plan, take tally: Tally) -> Tally {
-  claim result.is_closer_than(old tally) and result.doubts.is_empty()
-
-  tally.settle(doubts => contrast.count_reaching(exact, counts, plan, doubts))
-  tally
+  })
 }
 
 fn exact_gap(exact: Distances, counts: [Size]) -> Text {
@@ -228,17 +188,27 @@ fn positions(count: Size, test: fn(Size) -> Bool) -> List<Size> {
 
 // Guesses at a count that Holm's method will take to 1. Shuffles score 1 on average, so a pair that
 // scores less is all but sure to be reached by a quarter of them.
-fn enough_ways(survey: Survey, pairs: [(Size, Size)], plan: Plan) -> Size {
-  alike =
-    parallel.map(pairs, ((a, b)) => survey.scatter([a, b]).observed().high < 1.0).count(it => it)
+fn enough_ways(
+  districts: [District],
+  averages: [Average],
+  pairs: [(Size, Size)],
+  plan: Plan,
+) -> Size {
+  alike = parallel
+    .map(pairs, pair => duels.contrast_of(districts, averages, pair).observed() < 1.0)
+    .count(it => it)
   if alike >= 4 { (plan.shuffles + 1).ceil_div(alike) } else { plan.shuffles + 2 }
 }
 
-// A gap is none if its four places are in doubt.
-fn shown_gaps(survey: Survey, judged: [Size], pairs: [(Size, Size)]) -> List<Text?> {
+// A gap is measured in full precision if its four places are in doubt.
+fn shown_gaps(survey: Survey, judged: [Size], pairs: [(Size, Size)]) -> List<Text> {
   averages = parallel.filled_by(survey.study.districts.size, at => {
     if judged.has(at) { Matrix.of(survey.study, survey.study.districts[at]) } else { none }
   })
 
-  parallel.map(pairs, ((a, b)) => (try averages[a]).gap(try averages[b]).shown())
+  var gaps = parallel.map(pairs, ((a, b)) => (try averages[a]).gap(try averages[b]).shown())
+  close = positions(pairs.size, at => gaps[at] is none)
+  measured = survey.each_exact(close.map(at => pairs[at]), exact_gap)
+  for place, at in close { gaps[at] = measured[place] }
+  gaps.map(gap => gap else panic("each gap that was in doubt was measured"))
 }

@@ -1,8 +1,7 @@
 // Average wings, and the junctions at which two districts differ.
 import math
 import parallel
-import ./contrast
-import ./scatter { Cloud, Margin }
+import ./contrast { Cloud }
 import ./shape { Point, Shape, mean, origin }
 import ./shuffles { Labels, Plan, Scores, lanes }
 import ./study { Study }
@@ -105,7 +104,7 @@ pub fn Junctions.cloud(self, junction: Size) -> Cloud {
   offsets = @spots[junction].offsets
   squares = offsets.map(offset => offset.squared_length())
   columns: List<List<F64>> = [offsets.map(offset => offset.x), offsets.map(offset => offset.y)]
-  Cloud { columns, margin: Margin.of_rounding(squares), squares }
+  Cloud { columns, squares }
 }
 
 // Returns the highest score of any junction, in each shuffle of a batch.

@@ -14,8 +14,7 @@ fn differing_from_plain(
   study = study_of(sample_wings([site, Site { ..site, name: "B", marks }], seed))
   averages = colony_averages(study, shape_of(plain_wing()))
   plan = Plan { shuffles: 199, seed: 1 }
-  found =
-    duels.run(samples.survey_of(study), averages, [(0, 1)], duels.Rules { plan, enough: 201 })[0]
+  found = duels.run(study.districts, averages, [(0, 1)], duels.Rules { plan, enough: 201 })[0]
   differing = plain.differing(averages[..colonies], averages[colonies..], plan)
   if found.tally.least_chance(plan).is_beyond_chance() { expect found.junctions == differing }
   differing
@@ -116,14 +115,19 @@ test "ties give the same junctions, however soon they're settled" {
     shape: shape_of(nudged(marks, 1, if at < 4 { 40.0 } else { 0.0 })),
   }))
 
-  (survey, averages) = (samples.survey_of(study), colony_averages(study, shape_of(marks)))
+  averages = colony_averages(study, shape_of(marks))
   var outcomes = Set<Bool>()
   for seed in 0..4 {
     plan = Plan { shuffles: 2100, seed }
     differing = plain.differing(averages[..5], averages[5..], plan)
     _ = outcomes.add(differing.is_empty())
     for most_doubts in [0, 60, 9999] {
-      found = duels.run(survey, averages, [(0, 1)], duels.Rules { plan, enough: 9999, most_doubts })
+      found = duels.run(study.districts, averages, [(0, 1)], duels.Rules {
+        plan,
+        enough: 9999,
+        most_doubts,
+      })
+
       expect found[0].junctions == differing
     }
   }

@@ -1,13 +1,12 @@
 // The slow, plain version of each stage that has been tuned. The tests compare the two.
 import random
-import ./contrast
+import ./contrast { Contrast }
 import ./junctions { Average, Junctions }
 import ./medians { median }
 import ./overall { Points }
 import ./range { Range }
 import ./shape { Point, Shape }
 import ./shuffles { Chance, Labels, Plan, Scores, lanes }
-import ./survey { Distances }
 import ./tally { Tally }
 
 pub fn typical_shape(shapes: [Shape]) -> Shape {
@@ -47,16 +46,9 @@ fn median_points(overlays: [Shape]) -> List<Point> {
   })
 }
 
-pub fn chance(distances: Distances, colony_counts: [Size], plan: Plan) -> Chance {
-  labels = shuffles.true_labels(colony_counts)
-  total = distances.total() / F64(labels.size)
-  observed = contrast.scores(distances, total, colony_counts, shuffles.unshuffled(labels))[0]
-  chances(
-    labels,
-    plan,
-    [observed],
-    batch => contrast.scores(distances, total, colony_counts, batch),
-  )[0]
+pub fn chance(pair: Contrast, plan: Plan) -> Chance {
+  labels = shuffles.true_labels(pair.counts)
+  chances(labels, plan, [pair.observed()], batch => pair.scores(batch))[0]
 }
 
 // Scores the shuffles of several districts one at a time.
@@ -104,10 +96,8 @@ pub fn differing(first: [Average], second: [Average], plan: Plan) -> List<Size> 
 }
 
 // Returns the full-precision score of each of the plan's shuffles.
-pub fn scores(distances: Distances, colony_counts: [Size], plan: Plan) -> List<F64> {
-  labels = shuffles.true_labels(colony_counts)
-  total = distances.total() / F64(labels.size)
-  each_score(labels, plan, batch => contrast.scores(distances, total, colony_counts, batch))
+pub fn scores(pair: Contrast, plan: Plan) -> List<F64> {
+  each_score(shuffles.true_labels(pair.counts), plan, batch => pair.scores(batch))
 }
 
 pub fn each_score(labels: [Size], plan: Plan, score: fn([Labels]) -> Scores) -> List<F64> {

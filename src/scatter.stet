@@ -2,11 +2,8 @@
 //
 // Colonies are points in a Euclidean space, so their distances give the product of any two, as
 // measured from the center of them all. Every score is made of those products.
-part cloud
-
 import math
 import parallel
-import ./contrast
 import ./range { Range }
 import ./rough { Rough }
 import ./shuffles

@@ -6,10 +6,9 @@ part proofs/sieve
 
 import masks
 import math
-import ./contrast
+import ./contrast { Cloud }
 import ./deck { deck_size }
 import ./rough { f32_rounding }
-import ./scatter { Cloud, Margin }
 
 const group_size = 5
 pub const width = 32
@@ -363,7 +362,7 @@ inline fn Column.sums(self, picks: [Picks], v: Size) -> [F32; width] {
 // its squares. The score is `contrast.ratio` of two linear functions of them.
 type Bound { between: F32, between_by_length: F32, noise: F32, noise_by_length: F32 }
 
-// There's an even number of `columns`. The sum of `squares` is measured from its mean, and is
+// The sum of `squares` is measured from its mean, and is
 // within `reach` of 0 in any shuffle.
 pub type Sieve {
   columns: List<Column>,
@@ -375,23 +374,19 @@ pub type Sieve {
 }
 
 pub fn Sieve.of(cloud: Cloud, first_count: Size) -> Sieve {
-  var columns = cloud.columns.map(column => Column.of(column[..cloud.squares.size]))
-  if columns.size % 2 == 1 {
-    columns.push(Column.of(List.filled(cloud.squares.size, 0.0)))
-  }
-
+  columns = cloud.columns.map(column => Column.of(column))
   errors = columns.map(column => column.error)
-  Sieve { ..Sieve.bounding(cloud.squares, cloud.margin, first_count, errors), columns }
+  Sieve { ..Sieve.bounding(cloud.squares, first_count, errors), columns }
 }
 
 // Returns a sieve for all of the coordinates of `parts`. Its lengths are the sums of theirs.
-pub fn Sieve.over(parts: [Sieve], squares: [F64], margin: Margin, first_count: Size) -> Sieve {
+pub fn Sieve.over(parts: [Sieve], squares: [F64], first_count: Size) -> Sieve {
   errors = parts.flat_map(part => part.columns.map(column => column.error))
-  Sieve.bounding(squares, margin, first_count, errors)
+  Sieve.bounding(squares, first_count, errors)
 }
 
 // Returns a sieve with no columns of its own, for lengths from columns that have these errors.
-fn Sieve.bounding(squares: [F64], margin: Margin, first_count: Size, errors: [F64]) -> Sieve {
+fn Sieve.bounding(squares: [F64], first_count: Size, errors: [F64]) -> Sieve {
   (a, b) = (F64(first_count), F64(squares.size - first_count))
   total = math.sum(squares)
   mean = total / (a + b)
@@ -399,15 +394,18 @@ fn Sieve.bounding(squares: [F64], margin: Margin, first_count: Size, errors: [F6
   column = Column.of(centered)
   reach = math.sum_of(centered, value => value.abs()) / 2.0 + 2.0 * column.error
 
-  // `Margin` has a root in it, which is under its tangent at the sum of squares that matters most.
+  // The F64 arithmetic of a full-precision score may be off by this much.
+  f64_error = 1e-15 * (a + b + F64(errors.size)) * total + 1e-30
+
+  // A sum of squares between districts of s is off by at most (2 * sqrt(s) + root) * root, which is
+  // under its tangent at the s that matters most.
   per_length = 1.0 / a + 1.0 / b
-  root = margin.root + (per_length * math.dot(errors, errors)).sqrt()
-  tangent = 2.0 * mean.abs().sqrt() + root + least_unit
+  root = (per_length * math.dot(errors, errors)).sqrt()
+  tangent = 2.0 * mean.sqrt() + root + least_unit
   rounding = 2.0 * f32_rounding * F64(errors.size + 16)
-  error = root * (tangent + root) + margin.flat
+  error = root * (tangent + root) + f64_error
   error_by_length = (root / tangent + rounding) * per_length
-  spread =
-    margin.spread + column.error + 4.0 * rounding * math.sum_of(squares, square => square.abs())
+  spread = f64_error + column.error + 4.0 * rounding * total
 
   weights = contrast.weights([first_count, squares.size - first_count])
   heaviest = max(weights[0], weights[1])
@@ -435,18 +433,6 @@ pub fn Sieve.quiet_length(self, bar: F64) -> F32 {
     0.9999 * (bar * least_noise - @high.between)
       / (@high.between_by_length - bar * @high.noise_by_length)
   )
-}
-
-// Adds the squared length of the first district's sum in each shuffle to `lengths`.
-pub simd fn Sieve.add_lengths(self, picks: [Picks], edit lengths: Numbers) {
-  proved require are_whole(picks)
-
-  for at in 0..@columns.size by 2 {
-    add(
-      squared_sums(@columns[at..][..2], @columns[min(at + 2, @columns.size - 2)..][..2], picks),
-      edit lengths,
-    )
-  }
 }
 
 inline fn add(more: Numbers, edit totals: Numbers) {

@@ -1,15 +1,15 @@
 import random
-import ./contrast
-import ./samples { Site, any_study, plain_wing, sample_wings, study_of, survey_of }
+import ./duels
+import ./samples { Site, any_study, plain_wing, sample_wings, study_of }
 import ./shuffles { lanes }
 import ./study { Study }
 
 // Returns the widest range of a batch of shuffles.
 fn check_ranges(study: Study, edit rng: random.Rng) -> F64 {
-  survey = survey_of(study)
-  (scatter, exact) = (survey.scatter([0, 1]), survey.exact([0, 1]))
-  batch = shuffles.shuffled(shuffles.true_labels(scatter.counts), edit rng)
-  scores = contrast.scores(exact, exact.total() / F64(batch.size), scatter.counts, batch)
+  averages = samples.averages_of(study)
+  whole = duels.contrast_of(study.districts, averages, (0, 1))
+  batch = shuffles.shuffled(shuffles.true_labels(whole.counts), edit rng)
+  scores = whole.scores(batch)
 
   // Each vector has one of the shuffles, in a lane of its own.
   var levels = List.filled(batch.size, [[u16(0); width]; vectors])
@@ -17,11 +17,13 @@ fn check_ranges(study: Study, edit rng: random.Rng) -> F64 {
     for lane in 0..lanes { levels[colony][lane % vectors][2 * lane] = u16(labels[lane]) }
   }
 
-  sieve = Sieve.of(scatter.cloud(), scatter.counts[0])
+  parts = whole.cloud.columns.chunks(2)
+    .map(columns => Sieve.of(Cloud { ..whole.cloud, columns }, whole.counts[0]))
+  sieve = Sieve.over(parts, whole.cloud.squares, whole.counts[0])
   var picks = room_for_picks(batch.size)
   var lengths = [[F32(0); width]; vectors], highest = Highest {}, widest = 0.0
   find_picks(levels, 0, edit picks)
-  sieve.add_lengths(picks, edit lengths)
+  sift_all(parts, picks, [], edit lengths, edit highest)
   sieve.raise(picks, lengths, 0.0, edit highest)
   for lane, score in scores {
     (v, k) = (lane % vectors, 2 * lane)
@@ -49,7 +51,7 @@ test "a sieve over several others has the bounds of one with all of their column
   var rng = random.new(1)
   columns = List.filled_by(4, _ => List.filled_by(12, _ => rng.normal()))
   squares = List.filled_by(12, colony => math.sum_of(columns, column => column[colony].powi(2)))
-  whole = Cloud { columns, squares, margin: Margin.of_rounding(squares) }
+  whole = Cloud { columns, squares }
   parts = [0, 2].map(at => Sieve.of(Cloud { ..whole, columns: columns[at..][..2] }, 5))
-  expect Sieve.over(parts, squares, whole.margin, 5) == Sieve { ..Sieve.of(whole, 5), columns: [] }
+  expect Sieve.over(parts, squares, 5) == Sieve { ..Sieve.of(whole, 5), columns: [] }
 }

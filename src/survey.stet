@@ -4,16 +4,12 @@
 // counts once, as the average of its wings.
 import math
 import parallel
-import ./contrast
-import ./matrices
 import ./pairs { Pairs }
 import ./range
 import ./rough { Rough }
-import ./scatter { Margin, Scatter }
+import ./scatter { Scatter }
 import ./shape { Shape }
-import ./shuffles { Plan, lanes }
 import ./study { Colony, Study }
-import ./tally { Tally, bar_for, call }
 
 // Every pair is measured roughly. Where that leaves an answer in doubt, the districts that it's
 // about are measured again in full precision, so each answer is the one that full precision gives.
@@ -31,52 +27,11 @@ pub fn Survey.scatter(self, chosen: [Size]) -> Scatter {
 
 pub fn Survey.exact(self, chosen: [Size]) -> Distances { Distances.of(@study.only(chosen)) }
 
-// Settles those of a tally's doubts that the colonies' average matrices can, which is all but ties.
-pub fn Survey.narrow(self, chosen: [Size], plan: Plan, edit tally: Tally) {
-  claim tally.is_closer_than(old tally)
-
-  if tally.doubts.is_empty() { return }
-  (near, error) = matrices.distances(@study.only(chosen)) else return
-  counts = @colony_counts(chosen)
-  labels = shuffles.true_labels(counts)
-  total = near.total() / F64(labels.size)
-  margin = Margin { flat: F64(labels.size) * (error + 2e-15 * total) }
-  weight = contrast.weights(counts).max() else 0.0
-
-  own = contrast.parts(near, total, counts, shuffles.unshuffled(labels))
-  bar = bar_for(margin.score(own.between[0], own.noise[0], weight))
-  tally.narrow(doubts => {
-    calls = parallel.map(doubts.chunks(lanes).list(), numbers => {
-      batch = shuffles.gathered(shuffles.true_labels(counts), plan, numbers)
-      found = contrast.parts(near, total, counts, batch)
-      List.filled_by(numbers.size, lane => {
-        call(margin.score(found.between[lane], found.noise[lane], weight), bar)
-      })
-    })
-
-    calls.flatten()
-  })
-}
-
-// Settles all of a tally's doubts.
-pub fn Survey.settle(self, chosen: [Size], plan: Plan, edit tally: Tally) {
-  claim tally.is_closer_than(old tally) and tally.doubts.is_empty()
-
-  @narrow(chosen, plan, edit tally)
-  tally.settle(
-    doubts => contrast.count_reaching(@exact(chosen), @colony_counts(chosen), plan, doubts)
-  )
-}
-
-fn Survey.colony_counts(self, chosen: [Size]) -> List<Size> {
-  chosen.map(at => @study.districts[at].colonies.size)
-}
-
-// Returns `use` of each pair's position, its exact distances, and its two counts of colonies.
+// Returns `use` of each pair's exact distances, and its two counts of colonies.
 pub inline fn Survey.each_exact<T: Owned>(
   self,
   pairs: [(Size, Size)],
-  use: pure fn(Size, Distances, [Size]) -> T,
+  use: pure fn(Distances, [Size]) -> T,
 ) -> List<T> {
   districts = @study.districts
   wings = districts.map(district => F64(@study.wing_count(district)))
@@ -93,7 +48,7 @@ pub inline fn Survey.each_exact<T: Owned>(
       @exact([pairs[at].0, pairs[at].1])
     }
 
-    use(at, exact, [first.size, second.size])
+    use(exact, [first.size, second.size])
   })
 }
 

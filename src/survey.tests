@@ -61,39 +61,3 @@ test "some districts, measured alone, have the very same distances" (seed: u32) 
   expect survey.spread(last)
     == whole.among(study.districts[last].colonies).typical().map(it => it.to_fixed(4))
 }
-
-test "a second opinion settles doubts as full precision would" (seed: u32) {
-  var rng = random.new(seed)
-  survey = samples.survey_of(samples.any_study(edit rng))
-  (plan, numbers) = (Plan { shuffles: 99, seed }, List.filled_by(99, number => u32(number)))
-  var tally = Tally.of(0, 99, 0, numbers)
-  survey.settle([0, 1], plan, edit tally)
-  sure = contrast.count_reaching(survey.exact([0, 1]), survey.colony_counts([0, 1]), plan, numbers)
-  expect tally == Tally.of(0, 99, sure, [])
-}
-
-test "and for real wings, it leaves none" {
-  sites = ["A", "B"].map(name => Site { name, colonies: 12, wings: 4 })
-  var tally = Tally.of(0, 99, 0, List.filled_by(99, number => u32(number)))
-  samples.survey_of(study_of(sample_wings(sites, 1)))
-    .narrow([0, 1], Plan { shuffles: 99, seed: 1 }, edit tally)
-  expect tally.doubts.is_empty() and tally.sure > 0
-}
-
-// Five against five ties with its mirror image, and the last digits decide which way that goes.
-test "it leaves a tie among nearly identical wings to full precision" {
-  site = Site {
-    name: "A",
-    colonies: 5,
-    wings: 4,
-    marks: plain_wing()[..5],
-    colony_scatter: 0.003,
-    wing_scatter: 0.003,
-  }
-
-  sites = [site, Site { ..site, name: "B" }]
-  var tally = Tally.of(0, 999, 0, List.filled_by(999, number => u32(number)))
-  samples.survey_of(study_of(sample_wings(sites, each(1..4))))
-    .narrow([0, 1], Plan { shuffles: 999, seed: 1 }, edit tally)
-  expect 0 < tally.doubts.size < 999
-}

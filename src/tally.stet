@@ -36,9 +36,9 @@ pub spec fn Tally.is_closer_than(self, other: Tally) -> Bool {
 
 pub type Call = reaches | misses | too_close
 
-// Returns the range in which a score may or may not reach one that's in `observed`.
-pub fn bar_for(observed: Range) -> Range {
-  Range { low: observed.low * (1.0 - 2.0 * tie_margin), high: observed.high }
+// Returns the range in which a score may or may not reach `observed`.
+pub fn bar_for(observed: F64) -> Range {
+  Range { low: observed * (1.0 - 2.0 * tie_margin), high: observed }
 }
 
 pub fn call(score: Range, bar: Range) -> Call {

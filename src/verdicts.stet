@@ -96,7 +96,7 @@ pub fn judge(districts: [District], survey: Survey, averages: [Average], plan: P
   pairs = pairs_of(judged)
   if pairs.is_empty() { return none }
 
-  rules = Rules { plan, enough: enough_ways(survey, pairs, plan) }
+  rules = Rules { plan, enough: enough_ways(districts, averages, pairs, plan) }
   (overall, outcomes) = weigh(survey, averages, judged, pairs, rules)
   chances = outcomes.map(outcome => outcome.chance)
   sizes = pairs.map(((a, b)) => (districts[a].colonies.size, districts[b].colonies.size))

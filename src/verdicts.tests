@@ -144,10 +144,12 @@ fn check_against_plain(study: Study, plan: Plan) {
   (districts, distances) = (study.districts, survey.Distances.of(study))
   averages = junctions.colony_averages(study, typical.typical_shape(study))
   found = judge(districts, samples.survey_of(study), averages, plan) else return
-  own = found.comparisons.map(
-    pair => plain_chance(districts, [pair.first, pair.second], distances, plan)
-  )
-  judged = found.judged.map(at => districts[at].colonies.map(colony => averages[colony]))
+  by_district = districts.map(district => district.colonies.map(colony => averages[colony]))
+  own = found.comparisons.map(pair => {
+    plain.chance(contrast.Contrast.of(by_district[pair.first], by_district[pair.second]), plan)
+  })
+
+  judged = found.judged.map(at => by_district[at])
   expect found.overall
     == if own.size == 1 {
       own[0]
@@ -165,18 +167,8 @@ fn check_against_plain(study: Study, plan: Plan) {
     }
 
     expect pair.junctions
-      == plain.differing(a.map(at => averages[at]), b.map(at => averages[at]), plan)
+      == plain.differing(by_district[pair.first], by_district[pair.second], plan)
   }
-}
-
-fn plain_chance(
-  districts: [District],
-  chosen: [Size],
-  distances: survey.Distances,
-  plan: Plan,
-) -> Chance {
-  colonies = chosen.flat_map(at => districts[at].colonies)
-  plain.chance(distances.among(colonies), chosen.map(at => districts[at].colonies.size), plan)
 }
 
 test "the verdicts are the plain ones" (seed: u32) {

@@ -30,6 +30,12 @@ def distance(a, b):
     return sum(abs(p * turn - q) ** 2 for p, q in zip(a, b)) ** 0.5
 
 
+def sized(shape, target):
+    """Undoes the turn and scale that fit the target to the shape."""
+    fit = sum(p.conjugate() * q for p, q in zip(target, shape))
+    return [point / fit for point in shape]
+
+
 def average(vectors):
     return [sum(column) / len(vectors) for column in zip(*vectors)]
 
@@ -77,10 +83,10 @@ assert [line.split()[0] for line in report.splitlines()[-4:]] == ["Line", "8", "
 names = [f"{district}-{n}" for district in ("Masaka", "Wakiso") for n in (1, 2, 4, 5, 6)]
 with open("ten.csv", "w") as file:
     file.write(made_up.as_csv([row for row in rows if row[1] in names]))
-colonies = [
-    average([[p * q.conjugate() for p in s for q in s] for key, s in shapes.items() if key[1] == name])
-    for name in names
-]
+target = shapes["1", names[0]]
+for _ in range(5):
+    colonies = [average([sized(s, target) for key, s in shapes.items() if key[1] == name]) for name in names]
+    target = normalized(average(colonies))
 scores = [
     welch([colonies[i] for i in split], [colonies[i] for i in range(10) if i not in split])
     for split in itertools.combinations(range(10), 5)
