@@ -1,14 +1,11 @@
-// The distance between the averages of two colonies or districts, straight from those averages.
+// The distance between the averages of two districts, straight from those averages.
 //
 // The shape distance is a Euclidean one, between the matrices that project onto each shape. A
 // colony's average is the mean of its wings' matrices, and a district's is the mean of its
-// colonies'. That's a second opinion to about 13 places, for the few answers that rough.stet's four
-// can't give.
+// colonies'. That gives the distance to about 13 places, which is nearly always enough to show it.
 import math
-import parallel
 import ./range { Range }
 import ./study { Colony, District, Study }
-import ./survey { Distances }
 
 // A matrix grows with the square of the junctions, so with more it's cheaper to measure the pairs.
 const most_junctions = 40
@@ -16,9 +13,6 @@ const most_junctions = 40
 // Rows are padded to a multiple of `step`, and the whole to a multiple of `block_size`.
 const step = 8
 const block_size = 32
-
-// This many matrices are compared with another while it's in the cache.
-const band_size = 8
 
 // An entry is the sum of the true one's two parts, which keeps distances, since one part is
 // symmetric and the other antisymmetric. Rounding may have moved the matrix by `move`, and may put
@@ -87,29 +81,4 @@ simd fn Matrix.squared_distance(self, other: Matrix) -> F64 {
 // Returns a range that has what `contrast.gap` would find.
 pub fn Matrix.gap(self, other: Matrix) -> Range {
   Range.root_of(@squared_distance(other), @slip + other.slip, @move + other.move)
-}
-
-// Returns nearly what `Distances.of` does, and the most that a squared distance may differ from it.
-// Returns none if that would be no quicker.
-pub fn distances(study: Study) -> (Distances, F64)? {
-  count = study.colonies.size
-  if study.junction_count > most_junctions or study.size() < 4 * count { return none }
-  averages = parallel.map(study.colonies, colony => {
-    var matrix = Matrix.zero(study, colony.wing_count())
-    matrix.add(study, colony, 1.0)
-    matrix
-  })
-
-  var rows = List.filled(count, List<F64>())
-  rows.parallel_chunks(band_size, (first, edit band) => {
-    for at, edit row in band { row.reserve_exact(first + at) }
-    for other, average in averages[..first + band.size] {
-      for at, edit row in band {
-        if other < first + at { row.push(averages[first + at].squared_distance(average)) }
-      }
-    }
-  })
-
-  // No distance is over 1.
-  (Distances { rows }, averages.map(each => 2.0 * each.slip + 5.0 * each.move).max() else 0.0)
 }

@@ -1,6 +1,7 @@
 import random
 import ./contrast
 import ./samples { any_study }
+import ./survey { Distances }
 
 test "the gap from every pair of wings is in the range, which is narrow" (seed: u32) {
   var rng = random.new(seed)
@@ -11,14 +12,4 @@ test "the gap from every pair of wings is in the range, which is narrow" (seed: 
   gap = first.gap(second)
   expect gap.low <= contrast.gap(Distances.of(study), a.colonies, b.colonies) <= gap.high
   expect gap.high - gap.low < 1e-6
-}
-
-test "the distances between colonies are within their bound of those from every pair" (seed: u32) {
-  var rng = random.new(seed)
-  study = any_study(edit rng)
-  (near, bound) = distances(study) else return
-  for i, row in Distances.of(study).rows {
-    expect near.rows[i].size == i
-    for j, square in row { expect (near.rows[i][j] - square).abs() <= bound < 1e-12 }
-  }
 }

@@ -1,9 +1,11 @@
 // Measures every pair of wings in 16-bit numbers, and boils them down to a mean for each pair of
-// colonies, with bounds on how far off it can be. That's enough to settle nearly every question.
+// colonies, with bounds on how far off it can be.
+import math
 import parallel
 import ./panels { Panels, Squares, Tile, panel_size, tile_size }
+import ./range { Range }
 import ./shape { Shape }
-import ./study { Colony, Study }
+import ./study { Colony, District, Study }
 
 // The relative error of one operation on F32s, with a little to spare for errors in errors.
 pub const f32_rounding = 6.1e-8
@@ -12,10 +14,29 @@ pub const f32_rounding = 6.1e-8
 // wings of colony i to those of each colony up to and including itself. They're the distances of
 // slightly moved wings: colony i's average has moved by at most `moves[i]`. And the mean for i and
 // j is off by at most `slips[i] + slips[j]`.
-pub type Rough { means: List<F32>, pub readonly moves: List<F64>, pub readonly slips: List<F64> }
+pub type Rough { means: List<F32>, moves: List<F64>, slips: List<F64> }
 
-pub inline fn Rough.row(self, colony: Size) -> [F32] {
+inline fn Rough.row(self, colony: Size) -> [F32] {
   @means[@means.size - triangle(colony + 1)..][..=colony]
+}
+
+// Returns a range that has the root mean square of the distances between a district's colonies.
+pub fn Rough.spread(self, district: District) -> Range {
+  require district.colonies.size >= 2
+
+  // A district's colonies are side by side in the study.
+  (first, count) = (district.colonies[0], F64(district.colonies.size))
+  var total = 0.0, slipped = 0.0, moved = 0.0
+  for colony in district.colonies {
+    // As in `Distances.of`, each of its pairs loses half of the mean over its own wings.
+    row = @row(colony)
+    total += math.sum_of(row[first..colony], mean => F64(mean)) - (count - 1.0) * row[colony] / 2.0
+    slipped += @slips[colony]
+    moved += @moves[colony].powi(2)
+  }
+
+  factor = 2.0 / (count - 1.0)
+  Range.root_of(factor * total / count, factor * 2.0 * slipped, (factor * moved).sqrt())
 }
 
 // Returns the number of means in the first `rows` rows.

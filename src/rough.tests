@@ -1,5 +1,6 @@
 import random
 import ./samples { all_shapes, any_study }
+import ./survey { Distances }
 import ./typical { typical_shape }
 
 // Returns the largest error, as a share of the mean that it's in.
@@ -52,4 +53,23 @@ test "the bounds hold for unrelated shapes, with up to 70 junctions" (seed: u32,
   spot = List.filled(3 + Int(junctions) % 68, samples.plain_wing()[0])
   site = samples.Site { name: "A", colonies: 6, wings: 1, marks: spot, colony_scatter: 300.0 }
   _ = check_bounds(samples.study_of(samples.sample_wings([site], seed)))
+}
+
+test "the typical distance between a district's colonies is in its range" (seed: u32) {
+  var rng = random.new(seed)
+  study = any_study(edit rng)
+  (rough, distances) = (Rough.of(study, typical_shape(study)), Distances.of(study))
+  for district in study.districts {
+    found = rough.spread(district)
+    exact = distances.among(district.colonies).typical() else panic("it has several colonies")
+    expect found.low <= exact <= found.high
+  }
+}
+
+// A range's width goes with how far the wings are from the typical one, so odd shapes widen it.
+test "for real wings, that range is narrow" {
+  study =
+    samples.study_of(samples.sample_wings([samples.Site { name: "A", colonies: 9, wings: 4 }], 1))
+  found = Rough.of(study, typical_shape(study)).spread(study.districts[0])
+  expect found.high - found.low < 2e-4 * found.low
 }

@@ -7,7 +7,6 @@ import parallel
 import ./pairs { Pairs }
 import ./range
 import ./rough { Rough }
-import ./scatter { Scatter }
 import ./shape { Shape }
 import ./study { Colony, Study }
 
@@ -21,10 +20,6 @@ pub fn Survey.of(take study: Study, typical: Shape) -> Survey {
 }
 
 // `chosen` are positions in the list of districts, in order.
-pub fn Survey.scatter(self, chosen: [Size]) -> Scatter {
-  Scatter.of(@rough, @study.districts, chosen)
-}
-
 pub fn Survey.exact(self, chosen: [Size]) -> Distances { Distances.of(@study.only(chosen)) }
 
 // Returns `use` of each pair's exact distances, and its two counts of colonies.
@@ -55,7 +50,8 @@ pub inline fn Survey.each_exact<T: Owned>(
 // Returns the typical distance between a district's colonies, as it's shown, if it has two.
 pub fn Survey.spread(self, district: Size) -> Text? {
   if @study.districts[district].colonies.size < 2 { return none }
-  @scatter([district]).typical().shown() else range.shown(try @exact([district]).typical())
+  @rough.spread(@study.districts[district]).shown()
+    else range.shown(try @exact([district]).typical())
 }
 
 // Squared distances between colonies. Row i has those from colony i to each colony before it.

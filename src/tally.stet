@@ -34,15 +34,9 @@ pub spec fn Tally.is_closer_than(self, other: Tally) -> Bool {
     and @sure + @doubts.size <= other.sure + other.doubts.size
 }
 
-pub type Call = reaches | misses | too_close
-
 // Returns the range in which a score may or may not reach `observed`.
 pub fn bar_for(observed: F64) -> Range {
   Range { low: observed * (1.0 - 2.0 * tie_margin), high: observed }
-}
-
-pub fn call(score: Range, bar: Range) -> Call {
-  if score.low >= bar.high { :reaches } else if score.high < bar.low { :misses } else { :too_close }
 }
 
 pub fn Tally.empty() -> Tally { Tally.of(0, 0, 0, []) }
@@ -51,25 +45,6 @@ pub fn Tally.of(first: Size, end: Size, sure: Size, take doubts: List<u32>) -> T
   proved require sure + doubts.size <= end - first, are_among(doubts, first, end)
 
   Tally { first, end, sure, doubts }
-}
-
-// There's a call for each shuffle from `first` on.
-pub fn Tally.of_calls(first: Size, calls: [Call]) -> Tally {
-  claim result.first == first and result.end == first + calls.size
-  claim result.sure == calls.count_of(:reaches) and result.doubts.size == calls.count_of(:too_close)
-
-  var sure: Size = 0, doubts = List<u32>()
-  for at, found in calls {
-    invariant sure + doubts.size <= at and are_among(doubts, first, first + at)
-
-    match found {
-      :reaches => sure += 1
-      :too_close => doubts.push(u32(first + at))
-      :misses => {}
-    }
-  }
-
-  Tally { first, end: first + calls.size, sure, doubts }
 }
 
 // Only the very next shuffles can be added, so none is passed over or counted twice.
@@ -83,27 +58,6 @@ pub fn Tally.add(edit self, next: Tally) {
   @doubts.extend(next.doubts)
 }
 
-// `call_again` returns a call for each of the shuffles that it's given, by closer scores.
-pub fn Tally.narrow(edit self, call_again: fn([u32]) -> List<Call>) {
-  claim @is_closer_than(old self)
-
-  @doubts.sort()
-  calls = call_again(@doubts)
-  var sure = @sure, doubts = List<u32>()
-  for at, number in @doubts {
-    invariant @sure <= sure and sure + doubts.size <= @sure + at and are_among(doubts, @first, @end)
-    invariant every doubt in doubts { @doubts[..at].has(doubt) }
-
-    match calls[at] {
-      :reaches => sure += 1
-      :too_close => doubts.push(number)
-      :misses => {}
-    }
-  }
-
-  (@sure, @doubts) = (sure, doubts)
-}
-
 // `count_exactly` returns how many of the shuffles that it's given reach the bar.
 pub fn Tally.settle(edit self, count_exactly: fn([u32]) -> Size) {
   claim @is_closer_than(old self) and @doubts.is_empty()
@@ -112,12 +66,6 @@ pub fn Tally.settle(edit self, count_exactly: fn([u32]) -> Size) {
   @doubts.sort()
   @sure += count_exactly(@doubts)
   @doubts = []
-}
-
-pub fn Tally.chance(self, plan: Plan) -> Chance {
-  proved require @is_complete(plan)
-
-  @least_chance(plan)
 }
 
 // Returns the chance if no doubt, and no shuffle that's still to come, were to reach the bar. The

@@ -1,31 +1,31 @@
 import ./shuffles { Chance }
 
-test "a score is only called if its whole range is on one side of the bar" {
-  bar = Range { low: 1.0, high: 2.0 }
-  expect call(Range { low: 2.0, high: 3.0 }, bar) == :reaches
-  expect call(Range { low: 0.0, high: 0.9 }, bar) == :misses
-  expect call(each(Range { low: 0.0, high: 1.0 }, Range { low: 1.9, high: 3.0 }), bar) == :too_close
-  expect call(Range { low: 0.0 / 0.0, high: 0.0 / 0.0 }, bar) == :too_close
-}
+// What the rough scores and the exact ones say about a shuffle.
+data Shuffle { rough: Call, reaches: Bool }
 
-// What the rough scores, the closer ones and the exact ones say about a shuffle.
-data Shuffle { rough: Call, closer: Call, reaches: Bool }
+type Call = reaches | misses | too_close
+
+fn tally_of(all: [Shuffle], first: Size, end: Size) -> Tally {
+  doubts = List
+    .filled_by(end - first, at => u32(first + at))
+    .filter(number => all[number].rough == :too_close)
+  Tally.of(first, end, all[first..end].count(shuffle => shuffle.rough == :reaches), doubts)
+}
 
 test "a chance counts the true labels, and each shuffle by its first sure call" (
   all: [Shuffle; 19],
   cut: u8,
 ) {
-  (calls, middle) = (all.map(shuffle => shuffle.rough), Int(cut) % 20)
-  var tally = Tally.of_calls(0, calls[..middle])
-  tally.add(Tally.of_calls(middle, calls[middle..]))
-  tally.narrow(doubts => doubts.map(number => all[number].closer))
+  middle = Int(cut) % 20
+  var tally = tally_of(all, 0, middle)
+  tally.add(tally_of(all, middle, 19))
   tally.settle(doubts => doubts.count(number => all[number].reaches))
 
-  reached = all.count(shuffle => match (shuffle.rough, shuffle.closer) {
-    (:too_close, :too_close) => shuffle.reaches
-    (:too_close, closer) => closer == :reaches
-    (rough, _) => rough == :reaches
+  reached = all.count(shuffle => match shuffle.rough {
+    :too_close => shuffle.reaches
+    rough => rough == :reaches
   })
 
-  expect tally.chance(Plan { shuffles: 19, seed: 1 }) == Chance { ways: reached + 1, out_of: 20 }
+  expect tally.least_chance(Plan { shuffles: 19, seed: 1 })
+    == Chance { ways: reached + 1, out_of: 20 }
 }
