@@ -4,8 +4,8 @@ part of shape
 
 pub const bundle_size = 16
 
-// A shape whose best turn is shorter than this is nothing like its target, and would be enlarged
-// without limit. It fades out instead, since at a length of 0 no turn is better than another.
+// A shape whose best turn has a lower squared length is nothing like its target. It fades out,
+// where it would be enlarged without limit, so that no wing ends up further than 1 from the target.
 const least_fit = 0.5
 
 pub type Lanes = [F64; bundle_size]
@@ -113,7 +113,7 @@ pub simd fn Bundle.size_to(edit self, target: Shape) {
   var turns = @best_turns(target)
   for k in 0..bundle_size {
     turn = turns.point(k)
-    turns.set(k, turn.scaled(1.0 / max(turn.squared_length(), least_fit * least_fit)))
+    turns.set(k, turn.scaled(1.0 / max(turn.squared_length(), least_fit)))
   }
 
   @multiply(turns)

@@ -134,3 +134,12 @@ test "ties give the same junctions, however soon they're settled" {
 
   expect outcomes.size == 2
 }
+
+test "no wing is further than 1 from the target, however badly it's marked" (seed: u32) {
+  var rng = random.new(seed)
+  target = shape_of(plain_wing())
+  wing = shape_of(nudged(plain_wing(), rng.below(19), 4000.0 * rng.normal()))
+  found = averages_over(samples.study_of_shapes([wing]), target)[0]
+  offsets = List.filled_by(19, at => found[at].minus(target.points[at]).squared_length())
+  expect math.sum(offsets) < 1.0 + 1e-12
+}
