@@ -118,3 +118,20 @@ test "however exactly districts are marked, only their average markings count" (
     expect pair.verdict == :differ and (is_mirrored or pair.junctions == [junction])
   }
 }
+
+// Among such shapes, rounding can decide which is the typical wing.
+test "even odd shapes get the same verdicts, however they were photographed" (seed: u32) {
+  var rng = random.new(seed)
+  (junction_count, districts) = (rng.between(3, 5), rng.between(2, 3))
+  wings = List.filled_by(6 * districts, at => Wing {
+    name: "1",
+    colony: "{at}",
+    district: "{at % districts}",
+    line: at + 2,
+    shape: shape_of(samples.odd_marks(junction_count, edit rng)),
+  })
+
+  moved =
+    wings.map(wing => Wing { ..wing, shape: shape_of(rephotographed(wing.shape.points, edit rng)) })
+  expect analyze(moved, false).verdicts == analyze(wings, false).verdicts
+}

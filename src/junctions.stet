@@ -24,11 +24,14 @@ pub fn colony_averages(study: Study, typical: Shape) -> List<Average> {
   judged = study.districts
     .filter(district => verdicts.has_enough_colonies(district))
     .flat_map(district => district.colonies)
-  var averages = averages_over(study, typical)
-  if judged.is_empty() { return averages }
+  first = judged.first() else return averages_over(study, typical)
+
+  // The typical wing is no place to start, since among odd shapes it can hang on rounding.
+  start = study.shape(study.colonies[first].first_wing)
+  var averages = averages_over(study, start.laid_over(typical))
   for _ in 0..rounds {
     target = Shape.of(average(judged.map(colony => averages[colony]))) else break
-    averages = averages_over(study, target)
+    averages = averages_over(study, target.laid_over(typical))
   }
 
   averages

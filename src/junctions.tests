@@ -143,3 +143,10 @@ test "no wing is further than 1 from the target, however badly it's marked" (see
   offsets = List.filled_by(19, at => found[at].minus(target.points[at]).squared_length())
   expect math.sum(offsets) < 1.0 + 1e-12
 }
+
+test "a bad first wing doesn't throw the target off" {
+  var wings = sample_wings([Site { name: "A", colonies: 10, wings: 3 }], 1)
+  wings[0].shape = shape_of(nudged(plain_wing(), each(0..19), 9000.0))
+  typical = shape_of(plain_wing())
+  expect largest_shift(colony_averages(study_of(wings), typical)[9], typical.points) < 0.01
+}
