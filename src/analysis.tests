@@ -119,6 +119,27 @@ test "however exactly districts are marked, only their average markings count" (
   }
 }
 
+// A wing that's about as tall as it's long is nothing like its mirror image.
+test "two districts are judged alike, even if most wings are nothing like theirs" {
+  var rng = random.new(1)
+  stretch = each(2.5, 3.5)
+  tall = plain_wing().map(mark => Point { x: mark.x, y: stretch * mark.y })
+  site = Site { name: "A", colonies: 8, marks: tall, colony_scatter: 0.2 }
+  wings = balanced(site, edit rng)
+    + balanced(Site { ..site, name: "B", wing_scatter: 25.0 }, edit rng)
+    + balanced(
+      Site {
+        ..site,
+        name: "C",
+        colonies: 90,
+        marks: tall.map(mark => Point { x: -mark.x, y: mark.y }),
+      },
+      edit rng,
+    )
+  found = analyze(wings, false).verdicts else panic("there are enough colonies")
+  expect found.comparisons[0].chance.ways == 40
+}
+
 // Among such shapes, rounding can decide which is the typical wing.
 test "even odd shapes get the same verdicts, however they were photographed" (seed: u32) {
   var rng = random.new(seed)
