@@ -1,6 +1,6 @@
 // Runs each stage on the sampled wings, and keeps all that the report and the picture show.
 import parallel
-import ./junctions { Average }
+import ./junctions
 import ./mistakes { Flag }
 import ./repeats
 import ./shape { Shape }
@@ -20,7 +20,7 @@ pub type Analysis {
   // The typical distance between its colonies, for each district.
   pub readonly spreads: List<Text?>,
   pub readonly verdicts: Verdicts?,
-  pub readonly colony_averages: List<Average>,
+  pub readonly colony_shapes: List<Shape>,
 }
   // A wing is left out only if it's flagged.
   claim every wing in 0..@sampled.size() {
@@ -59,14 +59,15 @@ pub fn Analysis.of(take sampled: Study, plan: Plan, skip_flagged: Bool) -> Analy
   study = if skip_flagged { sampled.without(wings_of(flags)) } else { sampled }
   survey = Survey.of(study, typical)
   spreads = parallel.filled_by(study.districts.size, district => survey.spread(district))
-  colony_averages = junctions.colony_averages(study, typical)
-  outcome = verdicts.judge(study.districts, survey, colony_averages, plan)
-  Analysis { sampled, typical, flags, study, spreads, verdicts: outcome, colony_averages }
+  colony_shapes = junctions.colony_shapes(study)
+  outcome = verdicts.judge(study.districts, survey, colony_shapes, plan)
+  Analysis { sampled, typical, flags, study, spreads, verdicts: outcome, colony_shapes }
 }
 
-// Returns the average wing of each of a district's colonies.
-pub fn Analysis.averages_in(self, district: Size) -> List<Average> {
-  @study.districts[district].colonies.map(colony => @colony_averages[colony])
+// Returns a district's average wing, laid over the typical one. Each colony counts once.
+pub fn Analysis.average_wing(self, district: Size) -> Shape {
+  colonies = @study.districts[district].colonies.map(colony => @colony_shapes[colony])
+  junctions.mean_shape(colonies).laid_over(@typical)
 }
 
 pub fn Analysis.flags_by_line(self) -> List<Flag> {

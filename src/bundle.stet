@@ -4,10 +4,6 @@ part of shape
 
 pub const bundle_size = 16
 
-// A shape whose best turn has a lower squared length is nothing like its target. It fades out,
-// where it would be enlarged without limit, so that no wing ends up further than 1 from the target.
-const least_fit = 0.5
-
 pub type Lanes = [F64; bundle_size]
 
 // One point in each lane.
@@ -102,29 +98,11 @@ pub simd fn Bundle.turn(edit self, turns: Strip) {
     sin[k] = if lengths[k] == 0.0 { 0.0 } else { turns.y[k] / lengths[k] }
   }
 
-  @multiply(Strip { x: cos, y: sin })
-}
-
-// Turns and resizes each wing until the target fits it best just as the target is.
-//
-// Marking errors add to a wing's size. So if wings were all given one size, those that are marked
-// less exactly would shrink, and so would their average. Errors add nothing to the fit on average.
-pub simd fn Bundle.size_to(edit self, target: Shape) {
-  var turns = @best_turns(target)
-  for k in 0..bundle_size {
-    turn = turns.point(k)
-    turns.set(k, turn.scaled(1.0 / max(turn.squared_length(), least_fit)))
-  }
-
-  @multiply(turns)
-}
-
-inline fn Bundle.multiply(edit self, turns: Strip) {
   for edit strip in @strips {
     (x, y) = (strip.x, strip.y)
     for k in 0..bundle_size {
-      strip.x[k] = x[k] * turns.x[k] - y[k] * turns.y[k]
-      strip.y[k] = x[k] * turns.y[k] + y[k] * turns.x[k]
+      strip.x[k] = x[k] * cos[k] - y[k] * sin[k]
+      strip.y[k] = x[k] * sin[k] + y[k] * cos[k]
     }
   }
 }

@@ -10,6 +10,7 @@ import ./dealt { Dealt, in_shuffle }
 import ./deck { deck_size, deck_start }
 import ./junctions { Average, Junctions }
 import ./range { Range }
+import ./shape { Shape }
 import ./shuffles { Plan }
 import ./sieve { Highest, Numbers, Picks, Sieve, vectors, width }
 import ./study { District }
@@ -79,7 +80,7 @@ spec fn Duel.is_split_by(self, labels: [u16]) -> Bool {
 // `averages` has the average wing of each colony.
 pub fn run(
   districts: [District],
-  averages: [Average],
+  averages: [Shape],
   pairs: [(Size, Size)],
   rules: Rules,
 ) -> List<Finding> {
@@ -205,7 +206,7 @@ fn heat_labels(ends: [Size], colonies: Size) -> List<u16> {
 
 fn run_heat(
   districts: [District],
-  averages: [Average],
+  averages: [Shape],
   pairs: [(Size, Size)],
   rules: Rules,
 ) -> List<Finding> {
@@ -277,33 +278,40 @@ spec fn Duel.has_played(self, decks: Int, rules: Rules) -> Bool {
   }
 }
 
-// A duel makes these again when it needs them, which is quick, and saves a third of its memory.
-fn junctions_of(
+// Returns the colonies of each of a pair's districts, laid together. A duel makes these again when
+// it needs them, which is quick, and saves memory.
+fn laid_out(
   districts: [District],
-  averages: [Average],
-  first: Size,
-  second: Size,
-) -> Junctions {
-  (a, b) = (districts[first].colonies, districts[second].colonies)
-  Junctions.of(averages[a[0]..][..a.size], averages[b[0]..][..b.size])
-}
-
-pub fn contrast_of(districts: [District], averages: [Average], pair: (Size, Size)) -> Contrast {
+  averages: [Shape],
+  pair: (Size, Size),
+) -> (List<Average>, List<Average>) {
   (a, b) = (districts[pair.0].colonies, districts[pair.1].colonies)
-  Contrast.of(averages[a[0]..][..a.size], averages[b[0]..][..b.size])
+  var first = junctions.laid_together(averages[a[0]..][..a.size] + averages[b[0]..][..b.size])
+  second = first.split_off(a.size)
+  (first, second)
 }
 
-fn Duel.of(districts: [District], averages: [Average], pair: (Size, Size), level: u16) -> Duel {
+fn junctions_of(districts: [District], averages: [Shape], pair: (Size, Size)) -> Junctions {
+  (first, second) = laid_out(districts, averages, pair)
+  Junctions.of(first, second)
+}
+
+pub fn contrast_of(districts: [District], averages: [Shape], pair: (Size, Size)) -> Contrast {
+  (first, second) = laid_out(districts, averages, pair)
+  Contrast.of(first, second)
+}
+
+fn Duel.of(districts: [District], averages: [Shape], pair: (Size, Size), level: u16) -> Duel {
   claim result.counts == (colony_count(districts, pair.0), colony_count(districts, pair.1))
   claim result.level == level and result.is_running and result.tally.end == 0
 
   (first, second) = pair
-  (own, first_count) =
-    (junctions_of(districts, averages, first, second), colony_count(districts, first))
+  (a, b) = laid_out(districts, averages, pair)
+  (own, whole, first_count) =
+    (Junctions.of(a, b), Contrast.of(a, b), colony_count(districts, first))
   clouds = List.filled_by(own.observed.size, junction => own.cloud(junction))
   junction_sieves = clouds.map(cloud => Sieve.of(cloud, first_count))
 
-  whole = contrast_of(districts, averages, pair)
   sieve = Sieve.over(junction_sieves, whole.cloud.squares, first_count)
 
   questions = List.filled_by(clouds.size, junction => {
@@ -344,7 +352,7 @@ fn Duel.add(edit self, tallies: [Tally]) {
   @tally.add(tallies[0])
 }
 
-fn Duel.take_stock(edit self, districts: [District], averages: [Average], rules: Rules) {
+fn Duel.take_stock(edit self, districts: [District], averages: [Shape], rules: Rules) {
   proved require @tally.end <= rules.plan.shuffles
   claim @tally.is_closer_than(old @tally) and @is_running == (@tally.sure + 1 < rules.enough)
   claim @is_running or @questions.is_empty()
@@ -362,17 +370,17 @@ fn Duel.take_stock(edit self, districts: [District], averages: [Average], rules:
   if not (@is_running and chance.is_beyond_chance()) { @questions.clear() }
   @questions.retain(question => question.is_open(rules.plan))
   if @questions.any(question => question.tally.doubts.size > rules.most_doubts) {
-    @settle(junctions_of(districts, averages, @first, @second), rules)
+    @settle(junctions_of(districts, averages, (@first, @second)), rules)
   }
 
   @find_quiet_lengths()
 }
 
-fn Duel.name_junctions(edit self, districts: [District], averages: [Average], rules: Rules) {
+fn Duel.name_junctions(edit self, districts: [District], averages: [Shape], rules: Rules) {
   // A junction is only named once it has had every shuffle.
   proved require @tally.end == rules.plan.shuffles
 
-  own = junctions_of(districts, averages, @first, @second)
+  own = junctions_of(districts, averages, (@first, @second))
   @settle(own, rules)
   @differing = own.named(@questions.map(question => question.junction))
 }

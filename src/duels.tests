@@ -6,10 +6,10 @@ import ./study { Study }
 
 // Puts the bars right at a shuffle's own scores, where a bound that's too tight would miscall it.
 fn check_calls(study: Study, plan: Plan) {
-  (districts, averages) = (study.districts, samples.averages_of(study))
+  (districts, averages) = (study.districts, junctions.colony_shapes(study))
   whole = contrast_of(districts, averages, (0, 1))
   labels = shuffles.true_labels(whole.counts)
-  own = junctions_of(districts, averages, 0, 1)
+  own = junctions_of(districts, averages, (0, 1))
   scores = plain.scores(whole, plan)
   highest = plain.each_score(labels, plan, batch => own.scores(batch))
 

@@ -24,7 +24,7 @@ spec fn least_ways(findings: [Finding]) -> [Int] { findings.map(finding => findi
 // shuffled only among the colonies of the districts in question.
 fn weigh(
   survey: Survey,
-  averages: [Average],
+  averages: [Shape],
   judged: [Size],
   pairs: [(Size, Size)],
   rules: Rules,
@@ -52,7 +52,7 @@ fn weigh(
   } else {
     chosen = judged.map(at => districts[at].colonies)
     colonies = chosen.flat_map(own => own.map(colony => averages[colony]))
-    together.chance(colonies, chosen.map(own => own.size), plan)
+    together.chance(junctions.laid_together(colonies), chosen.map(own => own.size), plan)
   }
 
   var findings = duels.run(districts, averages, pairs, rules)
@@ -113,7 +113,7 @@ fn chances_of(findings: [Finding], overall: Chance, plan: Plan) -> List<Chance> 
 // Stopping was only a guess, so a pair that still matters is shuffled to the end.
 fn finish(
   districts: [District],
-  averages: [Average],
+  averages: [Shape],
   pairs: [(Size, Size)],
   is_open: [Bool],
   plan: Plan,
@@ -154,7 +154,7 @@ spec fn are_closer(findings: [Finding], before: [Finding]) -> Bool {
 // Scores in full precision each doubt that could show.
 fn settle(
   districts: [District],
-  averages: [Average],
+  averages: [Shape],
   pairs: [(Size, Size)],
   is_open: [Bool],
   plan: Plan,
@@ -190,7 +190,7 @@ fn positions(count: Size, test: fn(Size) -> Bool) -> List<Size> {
 // scores less is all but sure to be reached by a quarter of them.
 fn enough_ways(
   districts: [District],
-  averages: [Average],
+  averages: [Shape],
   pairs: [(Size, Size)],
   plan: Plan,
 ) -> Size {

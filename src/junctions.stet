@@ -5,64 +5,45 @@ import ./contrast { Cloud }
 import ./shape { Point, Shape, mean, origin }
 import ./shuffles { Labels, Plan, Scores, lanes }
 import ./study { Study }
-import ./verdicts
 
 // Laying wings over each other passes a little of one junction's shift on to all of the others, and
 // a large study would find that too. So a junction has to shift by this share of the largest shift.
 const least_share = 1.0 / 3.0
 
-// Each round brings the target some thousand times closer to the average, for real wings.
-const rounds = 3
+// An average has settled once a round moves it by less than this squared distance. That takes two
+// rounds for real wings, and a few more if one is far off. Unrelated shapes may never settle.
+const settled = 1e-10
+const most_rounds = 6
 
-// The average position of each junction, when wings are laid over one target.
+// The average position of each junction in a colony, when it's laid over those it's compared with.
 pub type Average = List<Point>
 
-// Returns each colony's average wing, which faces as `typical` does. The target is the average of
-// the colonies that can get a verdict, so that no other wing sways one, and each colony counts
-// once.
-pub fn colony_averages(study: Study, typical: Shape) -> List<Average> {
-  judged = study.districts
-    .filter(district => verdicts.has_enough_colonies(district))
-    .flat_map(district => district.colonies)
-  first = judged.first() else return averages_over(study, typical)
-
-  // The typical wing is no place to start, since among odd shapes it can hang on rounding.
-  start = study.shape(study.colonies[first].first_wing)
-  var averages = averages_over(study, start.laid_over(typical))
-  for _ in 0..rounds {
-    target = Shape.of(average(judged.map(colony => averages[colony]))) else break
-    averages = averages_over(study, target.laid_over(typical))
-  }
-
-  averages
+// Returns the shape of each colony's average wing.
+pub fn colony_shapes(study: Study) -> List<Shape> {
+  parallel.map(study.colonies, colony => {
+    mean_shape(List.filled_by(colony.wing_count(), at => study.shape(colony.first_wing + at)))
+  })
 }
 
-fn averages_over(study: Study, target: Shape) -> List<Average> {
-  parts = parallel.map(study.colonies.chunks(32).list(), colonies => {
-    var totals = List.filled(colonies.size, List.filled(study.junction_count, origin)), at = 0
-    (first_wing, end_wing) = (colonies[0].first_wing, colonies[colonies.size - 1].end_wing)
-    study.each_bundle(first_wing, end_wing, 1, (first, edit bundle) => {
-      bundle.size_to(target)
-      for lane in 0..bundle.count {
-        if first + lane == colonies[at].end_wing { at += 1 }
-        for junction, edit total in totals[at] {
-          total = total.plus(bundle.strips[junction].point(lane))
-        }
-      }
-    })
+// Lays colonies over their own average, so that no wing of another district sways a comparison.
+pub fn laid_together(colonies: [Shape]) -> List<Average> {
+  claim result.size == colonies.size
 
-    for colony, edit points in totals {
-      for edit point in points {
-        point = point.scaled(1.0 / F64(colonies[colony].wing_count()))
-      }
-    }
+  target = mean_shape(colonies)
+  colonies.map(colony => colony.sized_to(target))
+}
 
-    totals
-  })
+// Returns the full Procrustes mean: the shape that's closest to them all, however they scatter.
+pub fn mean_shape(shapes: [Shape]) -> Shape {
+  var target = shapes[0]
+  for _ in 0..most_rounds {
+    fitted = shapes.map(shape => shape.times(shape.best_turn(target)))
+    next = Shape.of(average(fitted)) else break
+    if next.squared_distance(target) < settled { return next }
+    target = next
+  }
 
-  var averages = List<Average>()
-  for part in take parts { averages.append(part) }
-  averages
+  target
 }
 
 pub fn average(wings: [Average]) -> Average {

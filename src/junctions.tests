@@ -12,7 +12,7 @@ fn differing_from_plain(
 ) -> List<Size> {
   site = Site { name: "A", colonies, colony_scatter: scatter, wing_scatter: scatter }
   study = study_of(sample_wings([site, Site { ..site, name: "B", marks }], seed))
-  averages = colony_averages(study, shape_of(plain_wing()))
+  averages = colony_shapes(study)
   plan = Plan { shuffles: 199, seed: 1 }
   found = duels.run(study.districts, averages, [(0, 1)], duels.Rules { plan, enough: 201 })[0]
   differing = plain.differing(averages[..colonies], averages[colonies..], plan)
@@ -66,40 +66,27 @@ test "each lane has the highest of the textbook's scores" (seed: u32) {
   }
 }
 
-test "a colony's average is the plain one, to the last bit" {
-  study = study_of(sample_wings([Site { name: "A", colonies: 35, wings: each(1, 3, 17) }], 1))
-  typical = shape_of(plain_wing())
-  overlays = samples.all_shapes(study).map(shape => {
-    turn = shape.best_turn(typical)
-    shape.points.map(point => point.times(turn.scaled(1.0 / turn.squared_length())))
-  })
+test "a colony's average is the shape of its average markings" {
+  var rng = random.new(1)
+  wings = List.filled_by(each(1, 3, 17), _ => samples.jittered(plain_wing(), 3.0, edit rng))
+  study =
+    samples.study_of_shapes(wings.map(marks => shape_of(samples.rephotographed(marks, edit rng))))
 
-  expect averages_over(study, typical)
-    == study.colonies.map(colony => average(overlays[colony.first_wing..colony.end_wing]))
+  // A wing is about 0.01 from that average, and the two differ by less than the square of that.
+  expect colony_shapes(study)[0].squared_distance(shape_of(average(wings))).sqrt() < 1e-4
 }
 
-fn largest_shift(from: Average, to: Average) -> F64 {
-  List.filled_by(from.size, at => to[at].minus(from[at]).length()).max() else 0.0
+test "each colony has its own wings' average" {
+  wings = sample_wings([Site { name: "A", colonies: 35, wings: each(1, 3, 17) }], 1)
+  expect colony_shapes(study_of(wings))
+    == wings.chunks_by(wing => wing.colony).map(own => mean_shape(own.map(wing => wing.shape)))
 }
 
-test "a colony's average doesn't depend on the typical wing, or on a district with no verdict" {
-  lake = Site { name: "A", colonies: 5 }
-  island = Site { name: "B", colonies: 4, wings: 9, marks: nudged(plain_wing(), 3, 300.0) }
-  alone = colony_averages(study_of(sample_wings([lake], 1)), shape_of(lake.marks))[0]
-  beside = colony_averages(study_of(sample_wings([lake, island], 1)), shape_of(island.marks))[0]
-  turn = shape_of(alone).best_turn(shape_of(beside))
-  expect largest_shift(alone.map(point => point.times(turn)), beside) < 1e-12
-}
-
-// No turn of a square's mirror image fits the square better than another.
-test "a wing that's nothing like the target adds the same, however it was photographed" (
-  seed: u32,
-) {
-  var rng = random.new(seed)
-  square = [(0.0, 0.0), (1.0, 0.0), (1.0, 1.0), (0.0, 1.0)].map(((x, y)) => Point { x, y })
-  mirrored = shape_of(samples.rephotographed(square, edit rng)).mirrored()
-  found = averages_over(samples.study_of_shapes([mirrored]), shape_of(square))[0]
-  expect largest_shift(found, square.map(_ => origin)) < 1e-9
+test "a bad first wing doesn't throw an average off" {
+  var rng = random.new(1)
+  sound = List.filled_by(9, _ => shape_of(samples.jittered(plain_wing(), 3.0, edit rng)))
+  bad: List<Shape> = [shape_of(nudged(plain_wing(), each(0..19), 9000.0))]
+  expect mean_shape(bad + sound).squared_distance(mean_shape(sound + bad)).sqrt() < 0.001
 }
 
 // Four colonies have the very same odd wing, and the other six the plain one. So 1 shuffle in 21
@@ -115,7 +102,7 @@ test "ties give the same junctions, however soon they're settled" {
     shape: shape_of(nudged(marks, 1, if at < 4 { 40.0 } else { 0.0 })),
   }))
 
-  averages = colony_averages(study, shape_of(marks))
+  averages = colony_shapes(study)
   var outcomes = Set<Bool>()
   for seed in 0..4 {
     plan = Plan { shuffles: 2100, seed }
@@ -133,20 +120,4 @@ test "ties give the same junctions, however soon they're settled" {
   }
 
   expect outcomes.size == 2
-}
-
-test "no wing is further than 1 from the target, however badly it's marked" (seed: u32) {
-  var rng = random.new(seed)
-  target = shape_of(plain_wing())
-  wing = shape_of(nudged(plain_wing(), rng.below(19), 4000.0 * rng.normal()))
-  found = averages_over(samples.study_of_shapes([wing]), target)[0]
-  offsets = List.filled_by(19, at => found[at].minus(target.points[at]).squared_length())
-  expect math.sum(offsets) < 1.0 + 1e-12
-}
-
-test "a bad first wing doesn't throw the target off" {
-  var wings = sample_wings([Site { name: "A", colonies: 10, wings: 3 }], 1)
-  wings[0].shape = shape_of(nudged(plain_wing(), each(0..19), 9000.0))
-  typical = shape_of(plain_wing())
-  expect largest_shift(colony_averages(study_of(wings), typical)[9], typical.points) < 0.01
 }

@@ -1,13 +1,15 @@
 import math
 import random
 import ./plain
-import ./samples { Site, any_study, averages_of, jittered, plain_wing, sample_wings, study_of }
+import ./samples { Site, any_study, jittered, plain_wing, sample_wings, study_of }
 import ./shape { Point }
 import ./study { Study }
 
 fn check_chance(study: Study, plan: Plan) {
-  (colonies, counts) =
-    (averages_of(study), study.districts.map(district => Size(district.colonies.size)))
+  (colonies, counts) = (
+    junctions.laid_together(junctions.colony_shapes(study)),
+    study.districts.map(district => Size(district.colonies.size)),
+  )
   expect chance(colonies, counts, plan) == plain.overall_chance(colonies, counts, plan)
 }
 

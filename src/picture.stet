@@ -1,7 +1,6 @@
 // The picture: each district's average wing, the pairs that differ, and the flagged wings.
 import markup
 import ./analysis { Analysis }
-import ./junctions
 import ./mistakes { Flag }
 import ./report
 import ./shape { Point }
@@ -80,7 +79,7 @@ fn averages(analysis: Analysis, links: [Link]) -> Section {
   var panels = List<Html>()
   for at, district in analysis.study.districts {
     if district.colonies.is_empty() { continue }
-    points = junctions.average(analysis.averages_in(at))
+    points = analysis.average_wing(at).points
     view = View.fitting(points + copy analysis.typical.points)
     var note = district.colonies.size.with_noun("colony", "colonies")
     note.add(", {analysis.study.wing_count(district).with_noun("wing", "wings")}")
@@ -114,8 +113,8 @@ fn differences(analysis: Analysis, links: [Link]) -> Section {
 }
 
 fn difference(analysis: Analysis, pair: Comparison, links: [Link]) -> Html {
-  from = junctions.average(analysis.averages_in(pair.first))
-  (to, factor) = enlarged(from, junctions.average(analysis.averages_in(pair.second)))
+  from = analysis.average_wing(pair.first).points
+  (to, factor) = enlarged(from, analysis.average_wing(pair.second).points)
   view = View.fitting(analysis.typical.points + from + to)
 
   var drawing: List<Html> = [view.membrane(from)]

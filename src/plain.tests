@@ -81,8 +81,14 @@ pub fn chances(
   reached.map(count => Chance { ways: count + 1, out_of: plan.shuffles + 1 })
 }
 
+pub fn laid_out(first: [Shape], second: [Shape]) -> (List<Average>, List<Average>) {
+  both = junctions.laid_together(first + second)
+  (both[..first.size], both[first.size..])
+}
+
 // Returns the junctions at which two districts' colony averages differ.
-pub fn differing(first: [Average], second: [Average], plan: Plan) -> List<Size> {
+pub fn differing(a: [Shape], b: [Shape], plan: Plan) -> List<Size> {
+  (first, second) = laid_out(a, b)
   own = Junctions.of(first, second)
   found = chances(
     shuffles.true_labels([first.size, second.size]),

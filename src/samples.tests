@@ -1,6 +1,5 @@
 // Made-up wings for the tests of every module.
 import random
-import ./junctions { Average, colony_averages }
 import ./shape { Point, Shape }
 import ./sheet { Sheet, Wing }
 import ./study { Study }
@@ -8,7 +7,7 @@ import ./survey { Survey }
 import ./typical { typical_shape }
 
 // Nineteen junctions, in pixels, laid out roughly as on a honey bee's forewing.
-const spots = [
+const junctions = [
   (1010, 335),
   (945, 340),
   (880, 195),
@@ -30,7 +29,7 @@ const spots = [
   (1330, 165),
 ]
 
-pub fn plain_wing() -> List<Point> { spots.map(((x, y)) => Point { x: F64(x), y: F64(y) }) }
+pub fn plain_wing() -> List<Point> { junctions.map(((x, y)) => Point { x: F64(x), y: F64(y) }) }
 
 // Moves each mark at random, by about this many pixels.
 pub fn jittered(marks: [Point], pixels: F64, edit rng: random.Rng) -> List<Point> {
@@ -113,8 +112,6 @@ pub fn study_of_shapes(shapes: [Shape]) -> Study {
 }
 
 pub fn survey_of(study: Study) -> Survey { Survey.of(study, typical_shape(study)) }
-
-pub fn averages_of(study: Study) -> List<Average> { colony_averages(study, typical_shape(study)) }
 
 pub fn all_wings(study: Study) -> List<Wing> { List.filled_by(study.size(), at => study.wing(at)) }
 

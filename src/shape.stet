@@ -124,6 +124,20 @@ pub fn Shape.turned(self, turn: Point) -> Shape {
 
 pub fn Shape.laid_over(self, target: Shape) -> Shape { @turned(@best_turn(target)) }
 
+// Returns the points, turned and resized until the target fits them best just as it is.
+//
+// Marking errors add to a wing's size. So if wings were all given one size, those that are marked
+// less exactly would shrink, and so would their average. Errors add nothing to the fit on average.
+pub fn Shape.sized_to(self, target: Shape) -> List<Point> {
+  turn = @best_turn(target)
+
+  // A shape that's nothing like the target fades out, where it would be enlarged without limit. So
+  // none ends up further than 1 from it.
+  @times(turn.scaled(1.0 / max(turn.squared_length(), 0.5)))
+}
+
+pub fn Shape.times(self, turn: Point) -> List<Point> { @points.map(point => point.times(turn)) }
+
 // Returns all of the points, moved, turned and resized so that all but one fit the target's best.
 // Returns none if those are all on one spot.
 pub fn Shape.fitted_without(self, junction: Size, target: Shape) -> List<Point>? {

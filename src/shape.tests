@@ -54,3 +54,22 @@ test "marks on one spot have no shape" {
   expect Shape.of([]) is none
   expect Shape.of(List.filled(3, Point { x: each(0.0, 0.1, 1e300), y: 0.7 })) is none
 }
+
+// No turn of a square's mirror image fits the square better than another.
+test "a shape that's nothing like the target fades out, however it was photographed" (seed: u32) {
+  var rng = random.new(seed)
+  square = [(0.0, 0.0), (1.0, 0.0), (1.0, 1.0), (0.0, 1.0)].map(((x, y)) => Point { x, y })
+  mirrored = shape_of(rephotographed(square, edit rng)).mirrored()
+  expect mirrored.sized_to(shape_of(square)).all(point => point.length() < 1e-9)
+}
+
+test "no wing is sized to further than 1 from the target, however badly it's marked" (seed: u32) {
+  var rng = random.new(seed), total = 0.0
+  target = shape_of(plain_wing())
+  wing = shape_of(samples.nudged(plain_wing(), rng.below(19), 4000.0 * rng.normal()))
+  for at, point in wing.sized_to(target) {
+    total += point.minus(target.points[at]).squared_length()
+  }
+
+  expect total < 1.0 + 1e-12
+}

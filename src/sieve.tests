@@ -1,12 +1,13 @@
 import random
 import ./duels
+import ./junctions
 import ./samples { Site, any_study, plain_wing, sample_wings, study_of }
 import ./shuffles { lanes }
 import ./study { Study }
 
 // Returns the widest range of a batch of shuffles.
 fn check_ranges(study: Study, edit rng: random.Rng) -> F64 {
-  averages = samples.averages_of(study)
+  averages = junctions.colony_shapes(study)
   whole = duels.contrast_of(study.districts, averages, (0, 1))
   batch = shuffles.shuffled(shuffles.true_labels(whole.counts), edit rng)
   scores = whole.scores(batch)

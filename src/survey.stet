@@ -1,7 +1,7 @@
 // Measures every pair of wings, and boils them down to one distance for each pair of colonies.
 //
-// The wings of a colony are sisters, so they aren't separate evidence. From here on, a colony
-// counts once, as the average of its wings.
+// These give the report's distances, in which a colony counts once, as the average of its wings.
+// They keep a trace of how the wings scatter, so no verdict rests on them.
 import math
 import parallel
 import ./pairs { Pairs }

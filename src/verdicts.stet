@@ -5,10 +5,11 @@ import parallel
 import ./contrast
 import ./duels { Finding, Rules }
 import ./holm { adjusted }
-import ./junctions { Average }
+import ./junctions
 import ./matrices { Matrix }
 import ./overall as together
 import ./range
+import ./shape { Shape }
 import ./shuffles { Chance, Plan }
 import ./splits { is_dealt_again, split_count }
 import ./study { District }
@@ -42,7 +43,7 @@ pub fn has_enough_colonies(district: District) -> Bool { district.colonies.size 
 
 // `districts` are the survey's, and `averages` has the average wing of each of its colonies.
 // Returns none unless at least two districts have enough colonies.
-pub fn judge(districts: [District], survey: Survey, averages: [Average], plan: Plan) -> Verdicts? {
+pub fn judge(districts: [District], survey: Survey, averages: [Shape], plan: Plan) -> Verdicts? {
   // A district with too few colonies is in no verdict, and any two others have one.
   claim if result is some(verdicts) {
     every at in verdicts.judged { districts[at].colonies.size >= 5 }
@@ -109,8 +110,15 @@ pub fn judge(districts: [District], survey: Survey, averages: [Average], plan: P
     verdict = verdict_for(chances[at], shortages.get(sizes[at]))
 
     // Junctions are only singled out where the wings differ as a whole.
-    junctions: List<Size> = if verdict == :differ { outcomes[at].junctions } else { [] }
-    Comparison { first, second, gap: outcomes[at].gap, chance: chances[at], verdict, junctions }
+    named: List<Size> = if verdict == :differ { outcomes[at].junctions } else { [] }
+    Comparison {
+      first,
+      second,
+      gap: outcomes[at].gap,
+      chance: chances[at],
+      verdict,
+      junctions: named,
+    }
   })
 
   Verdicts { judged, overall, comparisons }

@@ -3,11 +3,10 @@ import ./plain
 import ./samples { Site, nudged, plain_wing, sample_wings, study_of }
 import ./sheet { Wing }
 import ./study { Study }
-import ./typical
 
 fn verdicts_of(wings: [Wing], shuffles: Int = 999) -> Verdicts? {
   study = study_of(wings)
-  averages = junctions.colony_averages(study, typical.typical_shape(study))
+  averages = junctions.colony_shapes(study)
   judge(study.districts, samples.survey_of(study), averages, Plan { shuffles, seed: 1 })
 }
 
@@ -132,7 +131,7 @@ test "a perfect split never gets \"no clear difference\"" (seed: u32) {
   var rng = random.new(seed)
   counts = List.filled_by(rng.between(2, 5), _ => 5 + rng.below(2) * rng.below(3))
   study = study_of(perfectly_split(counts))
-  averages = junctions.colony_averages(study, typical.typical_shape(study))
+  averages = junctions.colony_shapes(study)
   plan = Plan { shuffles: rng.between(19, 30 * counts.size * (counts.size - 1)), seed }
   found = judge(study.districts, samples.survey_of(study), averages, plan)
     else panic("there are enough colonies")
@@ -142,11 +141,12 @@ test "a perfect split never gets \"no clear difference\"" (seed: u32) {
 // Measures every pair in full precision, and scores every shuffle.
 fn check_against_plain(study: Study, plan: Plan) {
   (districts, distances) = (study.districts, survey.Distances.of(study))
-  averages = junctions.colony_averages(study, typical.typical_shape(study))
+  averages = junctions.colony_shapes(study)
   found = judge(districts, samples.survey_of(study), averages, plan) else return
   by_district = districts.map(district => district.colonies.map(colony => averages[colony]))
   own = found.comparisons.map(pair => {
-    plain.chance(contrast.Contrast.of(by_district[pair.first], by_district[pair.second]), plan)
+    (first, second) = plain.laid_out(by_district[pair.first], by_district[pair.second])
+    plain.chance(contrast.Contrast.of(first, second), plan)
   })
 
   judged = found.judged.map(at => by_district[at])
@@ -154,7 +154,11 @@ fn check_against_plain(study: Study, plan: Plan) {
     == if own.size == 1 {
       own[0]
     } else {
-      plain.overall_chance(judged.flatten(), judged.map(colonies => colonies.size), plan)
+      plain.overall_chance(
+        junctions.laid_together(judged.flatten()),
+        judged.map(colonies => colonies.size),
+        plan,
+      )
     }
 
   expect found.comparisons.map(pair => pair.chance) == adjusted(own, found.overall)
@@ -207,7 +211,7 @@ test "and are with too many junctions for a matrix, or too many colonies for one
 
 // Returns each pair's chance, and the junctions of those that differ.
 fn stopping_at(study: Study, enough: Size) -> List<(Chance, List<Size>)> {
-  averages = junctions.colony_averages(study, typical.typical_shape(study))
+  averages = junctions.colony_shapes(study)
   judged = judged_districts(study.districts)
   rules = Rules { plan: Plan { shuffles: 2500, seed: 1 }, enough }
   (_, outcomes) = weigh(samples.survey_of(study), averages, judged, pairs_of(judged), rules)

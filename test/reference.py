@@ -25,19 +25,29 @@ def normalized(marks):
     return [mark / size for mark in centered]
 
 
+def fit(a, b):
+    return sum(p.conjugate() * q for p, q in zip(a, b))
+
+
 def distance(a, b):
-    turn = sum(p.conjugate() * q for p, q in zip(a, b))
+    turn = fit(a, b)
     return sum(abs(p * turn - q) ** 2 for p, q in zip(a, b)) ** 0.5
 
 
 def sized(shape, target):
     """Undoes the turn and scale that fit the target to the shape."""
-    fit = sum(p.conjugate() * q for p, q in zip(target, shape))
-    return [point / fit for point in shape]
+    return [point / fit(target, shape) for point in shape]
 
 
 def average(vectors):
     return [sum(column) / len(vectors) for column in zip(*vectors)]
+
+
+def mean_shape(wings):
+    target = wings[-1]
+    for _ in range(9):
+        target = normalized(average([[p * fit(wing, target) for p in wing] for wing in wings]))
+    return target
 
 
 def squared(a, b):
@@ -83,10 +93,8 @@ assert [line.split()[0] for line in report.splitlines()[-4:]] == ["Line", "8", "
 names = [f"{district}-{n}" for district in ("Masaka", "Wakiso") for n in (1, 2, 4, 5, 6)]
 with open("ten.csv", "w") as file:
     file.write(made_up.as_csv([row for row in rows if row[1] in names]))
-target = shapes["1", names[0]]
-for _ in range(5):
-    colonies = [average([sized(s, target) for key, s in shapes.items() if key[1] == name]) for name in names]
-    target = normalized(average(colonies))
+colonies = [mean_shape([s for key, s in shapes.items() if key[1] == name]) for name in names]
+colonies = [sized(colony, mean_shape(colonies)) for colony in colonies]
 scores = [
     welch([colonies[i] for i in split], [colonies[i] for i in range(10) if i not in split])
     for split in itertools.combinations(range(10), 5)
