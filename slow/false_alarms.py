@@ -33,8 +33,8 @@ with tempfile.TemporaryDirectory() as folder:
     measure("  10 districts of 30 x 1", [sloppy] + [exact] * 9, 2000)
     measure("  4 districts of 30 x 1, beside one that differs", [sloppy] + [exact] * 3 + [site(30, 1, shifts=[(2, 60)])], 2000)
 
-    for times in (2, 4):
+    for times, rate in [(2, 0.06), (4, 0.085), (10, 0.13)]:
         print(f"Colonies, with the first district's scattering {times} times as much")
-        for counts in ([5, 5], [5, 15], [5, 50], [5] * 4, [5] + [30] * 3, [10, 10], [10, 50], [10] * 10):
+        for counts in ([5, 5], [5, 50], [5] * 4, [5] * 6, [5] + [30] * 3, [10, 50], [10] * 10):
             sites = [site(counts[0], 1, marking=2.5 * times, variation=2.5 * times)]
-            measure(f"  {counts}", sites + [site(count, 1) for count in counts[1:]], 4000, rate=0.08)
+            measure(f"  {counts}", sites + [site(count, 1) for count in counts[1:]], 4000, rate)
