@@ -1,23 +1,24 @@
 # Notes
 
 ## Open questions
-- **Should a district count as different if its wings only scatter more?** Today it can, against rule 5. An average is taken over the distances between wings, so it keeps a trace of their scatter. Take two districts with the same bees, 150 colonies each and 10 wings a colony, where one is marked to within 2.5 pixels. They were said to differ in 7.5% of studies if the other was marked to 5 pixels, and in 52% at 10 pixels. With 30 colonies each, the 52% fell to 9.5%. Comparing the average wings that are drawn should cure it, but then the verdict wouldn't come from the distances between pairs of wings.
-- **Is up to 9% of false alarms too many, when a district of 5 colonies scatters four times as much as another?** It's 7% at twice as much. Shuffling is only exact if the districts scatter alike. A higher minimum of colonies, or a stricter bar for small districts, would help, but would find fewer real differences.
-- **Must every pair of wings be measured, even without `--distances`?** The spec calls for it, with SIMD, so it's done, in 16-bit numbers with bounded errors. That's about half of a national survey's time. One average matrix for each colony (src/matrices.stet) would give the same report without it.
-- **How few colonies are too few?** The spec gives no number, so a district needs 5. With 3 against 3, even a perfect split comes up in 1 shuffle of 10, and with 4 against 4 only a perfect split could count.
-- **Should a flagged wing still count?** The spec only says to flag it, so it counts, and the verdicts carry a warning. `--skip-flagged` leaves such wings out.
-- **Is a mirror image the same shape?** The spec removes only position, size and rotation, so it isn't. A left wing among right wings is flagged, and isn't flipped.
+- **Is up to 11% of false alarms acceptable where colonies vary in only a few ways, and one district is marked much less exactly?** It's against rule 5. The districts then scatter in different directions, and the score only allows for how much each one scatters. In trials, all of the colonies' variation lay in 8 directions of the 34, and the first district was marked four times less exactly. That gave 5% for two districts of 30 colonies, 8.5% for three, and 9% to 11% for a district with ten times the colonies of the other. Allowing for directions in each shuffle would take some 20 times the arithmetic, and more colonies than 5. Correcting p afterward would be quick, but p would no longer be a count of shuffles.
+- **May flags hang on rounding, among shapes that tie exactly?** For made-up wings on a grid of 3 by 2 points, turning a photograph can change the typical wing, and so the flags, against rule 1. No distance or verdict changes, unless `--skip-flagged` is given. It wasn't seen with anything like real markings, and the flags were to stay as they are.
 
 ## Rules that must always hold
-1. Moving, turning or enlarging a photograph never changes its distances beyond rounding.
+1. Moving, turning or enlarging a photograph never changes its distances beyond rounding, and leaves the report as it was.
 2. A shuffle moves whole colonies, so measuring more wings of the same colonies can't pass for more evidence.
 3. Every shuffle leaves each district with exactly as many colonies as it really has.
-4. A district with too few colonies gets no verdict, however many wings were measured.
-5. Districts that are alike are said to differ in no more than about 1 study of 20, however many districts are compared.
+4. A district needs 5 colonies. With fewer it gets no verdict, however many wings were measured.
+5. Districts with the same average wing are said to differ in no more than about 1 study of 20, however many districts are compared. That holds even where one is marked four times less exactly, and with a thousand colonies each. The one exception is a district of very few colonies that scatters far more than another: with 5 colonies, it's up to 6% at twice the scatter, about 8% at four times, and 12% at ten times.
 6. My file of markings is never overwritten, and no wing in it is left out without my being told.
 7. No shortcut changes an answer. The report is the one that full-precision distances and all of the shuffles give, on any number of cores.
 
 ## Other rules
+- Scatter alone isn't a difference. Each p, verdict and named junction is about average wing shape, with each colony counted once. So is the picture.
+- Before it allows for the other pairs, a pair's p depends on no wing outside its two districts.
+- Every pair of wings is measured, with or without `--distances`.
+- A flagged wing counts, unless `--skip-flagged` is given.
+- A mirror image is another shape. It's flagged, and isn't flipped unasked.
 - Names that differ only in case, or in spaces at their ends, are the same name.
 - A file is refused, with the line, for a colony that's in two districts, a wing that's listed twice in its colony, a missing or unreadable coordinate, or a wing whose junctions are all on one spot.
 - Cells may be separated by commas, semicolons, tabs or bars (|). A decimal comma is refused. Rows of empty cells are passed over.
