@@ -56,17 +56,14 @@ test "odd shapes still get a report and a picture" (seed: u32, skip_flagged: Boo
 }
 
 // Returns a district whose average markings are exactly the site's. Each marking error is made in
-// four directions, and the colonies come in opposite pairs.
+// four directions, and the colonies' own offsets add up to zero.
 fn balanced(site: Site, edit rng: random.Rng) -> List<Wing> {
   (nothing, quarter_turn) = (site.marks.map(_ => shape.origin), Point { x: 0.0, y: 1.0 })
-  var wings = List<Wing>(), own = copy nothing
-  for colony in 0..site.colonies {
-    own = if colony % 2 == 0 {
-      jittered(nothing, site.colony_scatter, edit rng)
-    } else {
-      own.map(offset => offset.scaled(-1.0))
-    }
-
+  offsets = List.filled_by(site.colonies, _ => jittered(nothing, site.colony_scatter, edit rng))
+  center = junctions.average(offsets)
+  var wings = List<Wing>()
+  for colony, offset in offsets {
+    own = List.filled_by(offset.size, at => offset[at].minus(center[at]))
     var errors = jittered(nothing, site.wing_scatter, edit rng)
     for wing in 0..4 {
       errors = errors.map(error => error.times(quarter_turn))
@@ -99,11 +96,11 @@ test "however exactly districts are marked, only their average markings count" (
     nudged(plain_wing(), junction, 4.0)
   }
 
-  for (name, marks, most) in [("A", plain_wing(), 6), ("B", plain_wing(), 6), ("C", other, 9)] {
+  for (name, marks, most) in [("A", plain_wing(), 12), ("B", plain_wing(), 12), ("C", other, 18)] {
     site = Site {
       name,
       marks,
-      colonies: 2 * rng.between(4, most),
+      colonies: rng.between(8, most),
       colony_scatter: 0.2,
       wing_scatter: 25.0 * rng.float(),
     }
