@@ -1,17 +1,20 @@
 # Notes
 
 ## Open questions
-- **Is up to 11% of false alarms acceptable where colonies vary in only a few ways, and one district is marked much less exactly?** It's against rule 5. The districts then scatter in different directions, and the score only allows for how much each one scatters. In trials, all of the colonies' variation lay in 8 directions of the 34, and the first district was marked four times less exactly. That gave 5% for two districts of 30 colonies, 8.5% for three, and 9% to 11% for a district with ten times the colonies of the other. Allowing for directions in each shuffle would take some 20 times the arithmetic, and more colonies than 5. Correcting p afterward would be quick, but p would no longer be a count of shuffles.
-- **May flags hang on rounding, among shapes that tie exactly?** For made-up wings on a grid of 3 by 2 points, turning a photograph can change the typical wing, and so the flags, against rule 1. No distance or verdict changes, unless `--skip-flagged` is given. It wasn't seen with anything like real markings, and the flags were to stay as they are.
+None.
 
 ## Rules that must always hold
-1. Moving, turning or enlarging a photograph never changes its distances beyond rounding, and leaves the report as it was.
+1. Moving, turning or enlarging a photograph never changes its distances beyond rounding, and leaves the report as it was. The one limit is for shapes that tie exactly, such as made-up wings on a grid of 3 by 2 points. Rounding may then choose the typical wing, and so the flags. No distance or verdict changes, unless `--skip-flagged` is given.
 2. A shuffle moves whole colonies, so measuring more wings of the same colonies can't pass for more evidence.
 3. Every shuffle leaves each district with exactly as many colonies as it really has.
 4. A district needs 5 colonies. With fewer it gets no verdict, however many wings were measured.
-5. Districts with the same average wing are said to differ in no more than about 1 study of 20, however many districts are compared. That holds even where one is marked four times less exactly, and with a thousand colonies each. The one exception is a district of very few colonies that scatters far more than another: with 5 colonies, it's up to 6% at twice the scatter, about 8% at four times, and 12% at ten times.
+5. Districts with the same average wing are said to differ in no more than about 1 study of 20, however many districts are compared. That holds even where one is marked four times less exactly, and with a thousand colonies each. There are two limits.
+   - A district of very few colonies may scatter far more than another. With 5 colonies, it's up to 6% at twice the scatter, about 8% at four times, and 12% at ten times.
+   - Colonies may vary in only a few ways, while one district is marked much less exactly. Up to 11% is accepted then. With all of their variation in 8 directions of the 34, and one district marked four times less exactly, it's 5% for two districts of 30 colonies, 8.5% for three, and 9% to 11% for a district with ten times the colonies of the other.
 6. My file of markings is never overwritten, and no wing in it is left out without my being told.
 7. No shortcut changes an answer. The report is the one that full-precision distances and all of the shuffles give, on any number of cores.
+8. Every shuffle or split of zones moves whole districts, and leaves each zone exactly its count of districts.
+9. Zones whose districts differ only locally are said to differ in no more than about 1 study of 20, however many colonies and wings are measured. The exception is a zone of few districts that scatter far more than another's, which README.md has to give figures for.
 
 ## Other rules
 - Scatter alone isn't a difference. Each p, verdict and named junction is about average wing shape, with each colony counted once. So is the picture.
@@ -36,3 +39,13 @@
 - `--skip-flagged` also leaves wings out of `--distances`. A colony with no wings left doesn't count toward its district's 5.
 - In `--distances`, a name that a spreadsheet would run as a formula gets a leading apostrophe.
 - The picture enlarges differences by a whole number from 1 to 100, and says which. Its lines join neighboring junctions, since the file doesn't say where veins run.
+
+## Other rules for zones
+- Zones are judged as districts are, one level up. Each district counts once in its zone, and each colony once in its district.
+- Every district that still has a wing counts, even with too few colonies for a verdict of its own. One with no wings left doesn't.
+- A zone needs 4 districts. With fewer it takes no part in the shuffles, and is still listed, even with none. It's drawn if it has a wing.
+- A file is refused, with the line, for a missing or doubled column of zones, an empty cell in it, or a district that's in two zones, even by a wing that would be skipped. Naming wing, colony, district or a coordinate as that column is a wrong option, whatever the file has.
+- A split is a way to give the compared zones their counts of districts, so two zones of 4 have 70. If there are no more splits than `--shuffles`, each is tried once. A p is then the share that score at least as high, the true one included, and the seed plays no part.
+- That's decided for each pair by its own splits, which also name its junctions. So a pair may have all of its splits tried while the zones as a whole are shuffled. Its p is still no lower than theirs.
+- A pair that had all of its splits tried is never told that it has too few `--shuffles`.
+- Zones are listed by name, and drawn before the districts. They change nothing about the districts, the flags or `--distances`, except that "Nothing was compared." becomes "No districts were compared."
