@@ -4,12 +4,13 @@ part of study
 import unicode
 
 // Names that differ only in case, or in spaces at their ends, have the same key.
-type Keys { district: Text, colony: Text }
+type Keys { zone: Text?, district: Text, colony: Text }
 
 // The wings of one colony.
 type Family { keys: Keys, slots: List<Slot>, has_namesakes: Bool = false }
 
-// Returns none if a colony is in two districts, or has two wings of the same name.
+// Returns none if a district is in two zones, or a colony is in two districts or has two wings of
+// the same name.
 pub fn Study.of(take sheets: List<Sheet>) -> Study? {
   require sheets.size > 0
 
@@ -26,7 +27,15 @@ pub fn Study.of(take sheets: List<Sheet>) -> Study? {
   sort_wings(edit families, sheets, proof_only(keys))
   if families.any(family => family.has_namesakes) { return none }
   families.sort_by(family => (family.keys.district[..], family.keys.colony[..]))
+  if not has_one_zone_each(families) { return none }
   Study.of_families(sheets, families, proof_only(keys))
+}
+
+// Whether each district's colonies all have the same zone. `families` are sorted by district.
+fn has_one_zone_each(families: [Family]) -> Bool {
+  families
+    .chunks_by(family => family.keys.district)
+    .all(district => district.all(family => family.keys.zone == district[0].keys.zone))
 }
 
 spec fn is_row(sheets: [Sheet], slot: Slot) -> Bool {
@@ -38,12 +47,14 @@ fn keys_of(sheets: [Sheet]) -> List<List<Keys>> {
   claim result.size == sheets.size
   claim every number, sheet in sheets {
     result[number].size == sheet.origins.size and every at, origin in sheet.origins {
-      result[number][at].district == unicode.name_key(origin.district)
+      result[number][at].zone == origin.zone.map(zone => unicode.name_key(zone))
+        and result[number][at].district == unicode.name_key(origin.district)
         and result[number][at].colony == unicode.name_key(origin.colony)
     }
   }
 
   parallel.map(sheets, sheet => sheet.origins.map(origin => Keys {
+    zone: origin.zone.map(zone => unicode.name_key(zone)),
     district: unicode.name_key(origin.district),
     colony: unicode.name_key(origin.colony),
   }))
@@ -88,7 +99,7 @@ spec fn times_in(families: [Family], slot: Slot) -> Int {
   families.sum(family => family.slots.count_of(slot))
 }
 
-// Returns none if a colony is in two districts.
+// Returns none if a colony is in two districts or zones.
 fn families_in(sheets: [Sheet], keys: [List<Keys>]) -> List<Family>? {
   claim if result is some(families) {
     are_families(families, sheets, keys)
@@ -119,7 +130,7 @@ fn families_in(sheets: [Sheet], keys: [List<Keys>]) -> List<Family>? {
       if row == 0 or sheet.origin(row) != sheet.origin(row - 1) {
         at = positions.get_or_insert(own.colony, families.size)
         if at == families.size { families.push(Family { keys: own, slots: [] }) }
-        if families[at].keys.district != own.district { return none }
+        if families[at].keys != own { return none }
       }
 
       families[at].slots.push(slot)
@@ -179,14 +190,14 @@ fn Study.of_families(
     invariant study.slots == districts[..done].flat_map(each => slots_of(each))
 
     first = district[0].slots[0]
-    name = study.sheets.value[first.sheet].wing(first.row).district
+    wing = study.sheets.value[first.sheet].wing(first.row)
     proof flat_map_same(
       district.map(family => family.slots),
       wings => wings,
       district,
       family => family.slots,
     )
-    study.add_district(name, district.map(family => family.slots))
+    study.add_district(wing.district, wing.zone, district.map(family => family.slots))
   }
 
   prove every slot: Slot { study.slots.count_of(slot) == times_in(families, slot) } by {

@@ -18,6 +18,7 @@ import ./study { Study }
 // wing, and the columns wing, colony, district, x1, y1, x2, y2 and so on.
 data Options {
   file: cli.File,
+  zones: markings.ZoneColumn?,    // also compare the zones of districts that this column gives
   picture: cli.File?,             // draw the average wings, differences and mistakes, as an SVG
   distances: cli.File?,           // save the distance between every pair of wings, as a CSV
   skip_flagged: Bool,             // leave out the wings that have a likely marking mistake
@@ -25,7 +26,7 @@ data Options {
   seed: Int = 1,                  // another number gives other shuffles
 }
 
-Options is cli.Cli { file as "FILE" }
+Options is cli.Cli { file as "FILE", zones as "--zones COLUMN" }
 
 // Only `run` may write a file.
 claim never uses files except [files.read, run]
@@ -58,7 +59,7 @@ fn run(options: Options) {
   // Wings are only skipped on request, and a run that succeeds prints the report that lists them.
   claim before Analysis.of(wings, _, skip_flagged) {
     skip_flagged == options.skip_flagged
-      and any markings.read(_) returned found { identical(found, wings) }
+      and any markings.read(_, _) returned found { identical(found, wings) }
   }
 
   claim if succeeds {
@@ -83,7 +84,7 @@ fn run(options: Options) {
 
   keep_apart(options.picture, options.file, "--picture would overwrite the markings")
   keep_apart(options.distances, options.file, "--distances would overwrite the markings")
-  sampled = markings.read(markings.as_text(io.read(options.file.path())))
+  sampled = markings.read(markings.as_text(io.read(options.file.path())), options.zones)
   plan = Plan { shuffles: options.shuffles, seed: options.seed }
   analysis = Analysis.of(sampled, plan, options.skip_flagged)
   if options.distances is some(out) { save_distances(analysis.study, out.path()) }

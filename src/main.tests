@@ -150,3 +150,16 @@ test "--picture saves an SVG, but not over the distances" with scenarios {
     expect read_file("out") is some(saved) and saved.starts_with("wing_a,")
   })
 }
+
+test "--zones can't name a column that has a use of its own" with scenarios {
+  with_file(triangles, () => {
+    expect run_command("in.csv --zones {each("wing", "Colony", "DISTRICT", "x1", "Y3", "y20")}")
+      == CommandResult {
+        exit_code: 2,
+        stderr: "beewings: --zones: can't be wing, colony, district or a coordinate (see --help)\n",
+      }
+
+    expect run_command("in.csv --zones x")
+      == CommandResult { exit_code: 1, stderr: "beewings: line 1: there's no column named x\n" }
+  })
+}

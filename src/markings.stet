@@ -2,7 +2,7 @@
 import csv
 import unicode
 import ./shape { Point }
-import ./sheet { Sheet }
+import ./sheet { Names, Sheet, Wing }
 import ./simple_rows { Layout, Role }
 import ./study { Study }
 
@@ -11,8 +11,23 @@ const min_junctions = 3
 
 pub data Problem { line: Int, message: Text }
 
+// The name of the column that gives each district's zone.
+pub type ZoneColumn = Text
+  where not has_own_use(it), "can't be wing, colony, district or a coordinate"
+
+fn has_own_use(column: Str) -> Bool {
+  name = unicode.name_key(column)
+  name == "wing" or name == "colony" or name == "district" or is_coordinate(name)
+}
+
 // Where each value is in a row. `junctions` has the x column and the y column of each.
-type Columns { wing: Size, colony: Size, district: Size, junctions: List<(Size, Size)> }
+type Columns {
+  wing: Size,
+  colony: Size,
+  district: Size,
+  zone: Size?,
+  junctions: List<(Size, Size)>,
+}
 
 // `names` are in the form in which they're compared.
 type Header { names: List<Text>, line: Int }
@@ -24,20 +39,23 @@ pub fn as_text(bytes: [u8]) -> Str fails Problem {
   fail Problem { line, message: "this isn't UTF-8 text. Save the file as CSV UTF-8" }
 }
 
-pub fn read(text: Str) -> Study fails Problem { read_simple(text) else read_any(text) }
+pub fn read(text: Str, zones: ZoneColumn? = none) -> Study fails Problem {
+  read_simple(text, zones: zones) else read_any(text, zones)
+}
 
 // Returns none unless the file is simple, and has no problem.
-fn read_simple(text: Str, piece_size: Size = 1 << 17) -> Study? {
+fn read_simple(text: Str, piece_size: Size = 1 << 17, zones: ZoneColumn? = none) -> Study? {
   separator = separator_of(text)
   (first_line, body) = text.cut('\n')
   var reader = csv.reader(text[..min(first_line.size + 1, text.size)], separator)
   header = read_header(edit reader) catch _ { return none }
-  columns = find_columns(header) catch _ { return none }
+  columns = find_columns(header, zones) catch _ { return none }
 
   var roles = List.filled(header.names.size, Role.ignored)
   roles[columns.wing] = :wing
   roles[columns.colony] = :colony
   roles[columns.district] = :district
+  if columns.zone is some(zone) { roles[zone] = :zone }
   for junction, (x, y) in columns.junctions {
     roles[x] = :x(junction)
     roles[y] = :y(junction)
@@ -49,8 +67,8 @@ fn read_simple(text: Str, piece_size: Size = 1 << 17) -> Study? {
   Study.of(sheets)
 }
 
-fn read_any(text: Str) -> Study fails Problem {
-  sheet = read_rows(text) catch csv.ParseError(e) {
+fn read_any(text: Str, zones: ZoneColumn? = none) -> Study fails Problem {
+  sheet = read_rows(text, zones) catch csv.ParseError(e) {
     fail Problem { line: e.line, message: "{e.kind.message()}" }
   }
 
@@ -59,11 +77,11 @@ fn read_any(text: Str) -> Study fails Problem {
   panic("only a clash of names keeps wings from being grouped")
 }
 
-fn read_rows(text: Str) -> Sheet {
+fn read_rows(text: Str, zones: ZoneColumn?) -> Sheet {
   separator = separator_of(text)
   var reader = csv.reader(text, separator)
   header = read_header(edit reader)
-  columns = find_columns(header)
+  columns = find_columns(header, zones)
   check_quotes(reader.row, separator, header.line)
 
   var sheet = Sheet(columns.junctions.size)
@@ -122,11 +140,12 @@ fn check_quotes(cells: [Text], separator: u8, line: Int) {
   }
 }
 
-fn find_columns(header: Header) -> Columns {
+fn find_columns(header: Header, zones: ZoneColumn?) -> Columns {
   var columns = Columns {
     wing: find_column(header, "wing"),
     colony: find_column(header, "colony"),
     district: find_column(header, "district"),
+    zone: zones.map(name => find_column(header, unicode.name_key(name))),
     junctions: [],
   }
 
@@ -156,9 +175,15 @@ fn find_column(header: Header, name: Str) -> Size {
 type Row { header: [Text], cells: [Text], line: Int }
 
 fn Row.add_to(self, edit sheet: Sheet, columns: Columns) {
-  (name, colony, district) = (@text(columns.wing), @text(columns.colony), @text(columns.district))
+  names = Names {
+    wing: @text(columns.wing),
+    colony: @text(columns.colony),
+    district: @text(columns.district),
+    zone: if columns.zone is some(zone) { @text(zone) } else { none },
+  }
+
   marks = columns.junctions.map(((x, y)) => Point { x: @number(x), y: @number(y) })
-  if not sheet.add(name, colony, district, @line, marks) {
+  if not sheet.add(names, @line, marks) {
     fail Problem { line: @line, message: "all of the junctions are on one spot" }
   }
 }
@@ -178,23 +203,35 @@ fn Row.number(self, column: Size) -> F64 {
   fail Problem { line: @line, message: "{@header[column]} isn't a number: {text}" }
 }
 
-// A colony that's listed in two districts would be split up by the shuffles, and count twice.
+// A colony that's listed in two districts would be split up by the shuffles, and count twice. So
+// would a district that's in two zones.
 fn check_names(sheet: Sheet) {
-  var first_of_colony = Map<Text, Size>(), lines = Map<(Text, Text), Int>()
+  var first_of_colony = Map<Text, Size>(), first_of_district = Map<Text, Size>()
+  var lines = Map<(Text, Text), Int>()
   for at in 0..sheet.size() {
     wing = sheet.wing(at)
-    colony = unicode.name_key(wing.colony)
+    (colony, district) = (unicode.name_key(wing.colony), unicode.name_key(wing.district))
     first = sheet.wing(first_of_colony.get_or_insert(colony, at))
-    if unicode.name_key(first.district) != unicode.name_key(wing.district) {
+    if unicode.name_key(first.district) != district {
       message = "colony {wing.colony} is in {wing.district} here, "
         + "but in {first.district} on line {first.line}"
       fail Problem { line: wing.line, message }
     }
 
+    check_zone(wing, sheet.wing(first_of_district.get_or_insert(district, at)))
     first_line = lines.get_or_insert((colony, unicode.name_key(wing.name)), wing.line)
     if first_line != wing.line {
       message = "wing {wing.name} of colony {wing.colony} is already on line {first_line}"
       fail Problem { line: wing.line, message }
     }
+  }
+}
+
+// `first` is the first wing of the same district.
+fn check_zone(wing: Wing, first: Wing) {
+  (some(here), some(there)) = (wing.zone, first.zone) else return
+  if unicode.name_key(here) != unicode.name_key(there) {
+    message = "district {wing.district} is in {here} here, but in {there} on line {first.line}"
+    fail Problem { line: wing.line, message }
   }
 }

@@ -5,8 +5,8 @@ import ./study { Colony, District }
 
 const header = "wing,colony,district,x1,y1,x2,y2,x3,y3\n"
 
-fn problem(text: Str) -> Text {
-  _ = read(text) catch e { return "{e.line}: {e.message}" }
+fn problem(text: Str, zones: ZoneColumn? = none) -> Text {
+  _ = read(text, zones) catch e { return "{e.line}: {e.message}" }
   "none"
 }
 
@@ -85,9 +85,9 @@ test "a damaged file is read or refused" (position: u8, new_byte: u8?) {
 }
 
 // Returns whether the file was simple.
-fn check_simple(text: Str, piece_size: Size) -> Bool {
-  simple = read_simple(text, piece_size) else return false
-  plain = read_any(text)
+fn check_simple(text: Str, piece_size: Size, zones: ZoneColumn? = none) -> Bool {
+  simple = read_simple(text, piece_size, zones) else return false
+  plain = read_any(text, zones)
   expect all_wings(simple) == all_wings(plain)
   expect simple.colonies == plain.colonies and simple.districts == plain.districts
   true
@@ -116,7 +116,9 @@ test "a file that's read as simple has what the plain reader finds" (seed: u32) 
     }
   }
 
-  _ = check_simple(Text.from_chars(chars), rng.between(1, 100))
+  (text, piece_size) = (Text.from_chars(chars), rng.between(1, 100))
+  _ = check_simple(text, piece_size)
+  _ = check_simple(text.replace("\n,1,", "\n X,1,").replace("torn, wet", "x"), piece_size, "notes")
 }
 
 test "a number that's too large, or a lone carriage return, is left to the plain reader" {
@@ -201,4 +203,28 @@ test "other columns and empty rows change no wing" (seed: u32) {
   var expected = all_wings(read(plain))
   for at, edit wing in expected { wing.line = lines[at + 1] }
   expect all_wings(read(text)) == expected
+}
+
+const zoned = "wing,colony,district,x1,y1,x2,y2,x3,y3, Habitat\n1,a,Kisoro,0,0,4,0,0,3,Hills\n"
+
+test "a district's zone is read from the column that's named, in any case" {
+  text = zoned + "2,a,Kisoro,0,0,4,0,1,3, HILLS\n1,b,Jinja,0,0,4,0,2,3,\"Lake \"\n"
+  expect read(text, "habitat ").districts.map(district => district.zone) == ["Lake", "Hills"]
+  expect check_simple(text, each(1, 1000), "HABITAT")
+  expect read(text).districts.all(district => district.zone is none)
+}
+
+test "the column of zones has to be there once, and be filled in" {
+  expect problem(zoned, "Zone") == "1: there's no column named zone"
+  expect problem(zoned.replace("y3", "y3,habitat"), "habitat")
+    == "1: there's more than one column named habitat"
+
+  gap = zoned + "1,b,Jinja,0,0,4,0,1,3,{each("", " ")}"
+  expect problem(gap, "habitat") == "3: habitat is empty" and problem(gap) == "none"
+}
+
+test "a district has one zone, in every colony and for every wing" {
+  text = zoned + "1,b,Jinja,0,0,4,0,1,3,Lake\n{each("2,a", "1,c")},kisoro,0,0,4,0,2,3,Lake\n"
+  expect problem(text, "habitat") == "4: district kisoro is in Lake here, but in Hills on line 2"
+  expect problem(text) == "none"
 }

@@ -1,11 +1,21 @@
 // Rows of the user's file, in its order, and packed so that a row needs no memory of its own.
 import ./shape { Bundle, Framing, Pixel, Point, Shape }
 
-// One row of the user's file.
-pub data Wing { name: Text, colony: Text, district: Text, line: Int, shape: Shape }
+// One row of the user's file. It only has a zone if the user named a column for them.
+pub data Wing {
+  name: Text,
+  colony: Text,
+  district: Text,
+  zone: Text? = none,
+  line: Int,
+  shape: Shape,
+}
 
-// A colony and its district, as a row spells them.
-pub data Origin { colony: Text, district: Text }
+// A colony, its district and its zone, as a row spells them.
+pub data Origin { colony: Text, district: Text, zone: Text? }
+
+// The names in a row.
+pub data Names { wing: Str, colony: Str, district: Str, zone: Str? = none }
 
 // Whole pixels take a quarter of the room that their shape would, and give it back exactly.
 type Marks = pixels(start: u32, Framing) | shape(Shape)
@@ -28,7 +38,8 @@ pub fn Sheet.of(wings: [Wing]) -> Sheet {
 
   var sheet = Sheet(wings[0].shape.points.size)
   for wing in wings {
-    sheet.push(wing.name, wing.colony, wing.district, wing.line, :shape(wing.shape))
+    names = Names { wing: wing.name, colony: wing.colony, district: wing.district, zone: wing.zone }
+    sheet.push(names, wing.line, :shape(wing.shape))
   }
 
   sheet
@@ -40,17 +51,10 @@ pub fn Sheet.reserve(edit self, rows: Size) {
 }
 
 // Returns false, and adds nothing, if the marks are all on one spot.
-pub fn Sheet.add(
-  edit self,
-  name: Str,
-  colony: Str,
-  district: Str,
-  line: Int,
-  marks: [Point],
-) -> Bool {
+pub fn Sheet.add(edit self, names: Names, line: Int, marks: [Point]) -> Bool {
   require marks.size == @junction_count
 
-  @push(name, colony, district, line, @pack(marks) else return false)
+  @push(names, line, @pack(marks) else return false)
   true
 }
 
@@ -65,12 +69,16 @@ fn Sheet.pack(edit self, marks: [Point]) -> Marks? {
   :shape(try Shape.of(marks))
 }
 
-fn Sheet.push(edit self, name: Str, colony: Str, district: Str, line: Int, take marks: Marks) {
-  if not (@origins.last() is some(last) and last.colony == colony and last.district == district) {
-    @origins.push(Origin { colony, district })
+fn Origin.matches(self, names: Names) -> Bool {
+  @colony == names.colony and @district == names.district and @zone == names.zone
+}
+
+fn Sheet.push(edit self, names: Names, line: Int, take marks: Marks) {
+  if not (@origins.last() is some(last) and last.matches(names)) {
+    @origins.push(Origin { colony: names.colony, district: names.district, zone: names.zone })
   }
 
-  @names.add(name)
+  @names.add(names.wing)
   @rows.push(Row { line, origin: u32(@origins.size - 1), name_end: u32(@names.size), marks })
 }
 
@@ -106,6 +114,7 @@ pub fn Sheet.wing(self, row: Size) -> Wing {
     name: @name(row),
     colony: origin.colony,
     district: origin.district,
+    zone: origin.zone,
     line: @line(row),
     shape,
   }

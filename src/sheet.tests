@@ -2,7 +2,8 @@ import random
 
 fn check_round_trip(marks: [Point]) {
   var sheet = Sheet(marks.size)
-  expect sheet.add("1", "a", "Hills", 2, marks) == (Shape.of(marks) is not none)
+  expect sheet.add(Names { wing: "1", colony: "a", district: "Hills" }, 2, marks)
+    == (Shape.of(marks) is not none)
   shape = Shape.of(marks) else return
   var bundle = Bundle(marks.size)
   sheet.load(0, edit bundle, 5)
@@ -33,7 +34,10 @@ test "marks at the edge of what can be packed" {
 test "each row keeps its own spelling" {
   marks = [shape.origin, Point { x: 4.0, y: 0.0 }, Point { x: 0.0, y: 3.0 }]
   var sheet = Sheet(3)
-  for at, colony in ["a", "a", "A"] { expect sheet.add("é{at}", colony, "Hills", at, marks) }
+  for at, colony in ["a", "a", "A"] {
+    expect sheet.add(Names { wing: "é{at}", colony, district: "Hills" }, at, marks)
+  }
+
   expect List.filled_by(3, row => "{sheet.name(row)} {sheet.wing(row).colony}")
     == ["é0 a", "é1 a", "é2 A"]
   expect sheet.origins.size == 2 and sheet.pixels.size == 9

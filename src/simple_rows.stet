@@ -4,10 +4,10 @@
 import parallel
 import unicode
 import ./shape { Point, origin }
-import ./sheet { Sheet }
+import ./sheet { Names, Sheet }
 
 // What a column holds. `x` and `y` have their junction.
-pub type Role = wing | colony | district | x(Size) | y(Size) | ignored
+pub type Role = wing | colony | district | zone | x(Size) | y(Size) | ignored
 
 pub data Layout { separator: u8, roles: List<Role>, junction_count: Size }
 
@@ -56,8 +56,8 @@ fn read_piece(piece: Str, layout: Layout, first_line: Int, last_line: Int) -> Sh
     has_cr = start < end < piece.size and piece[end - 1] == '\r'
     row = piece[start..end - Int(has_cr)]
     if not is_blank(row, layout) {
-      (name, colony, district) = try read_row(row, layout, edit marks)
-      if not sheet.add(name, colony, district, line, marks) { return none }
+      names = try read_row(row, layout, edit marks)
+      if not sheet.add(names, line, marks) { return none }
     }
 
     (start, line) = (end + 1, line + 1)
@@ -71,9 +71,9 @@ fn is_blank(row: Str, layout: Layout) -> Bool {
     or (row.size == layout.roles.size - 1 and row.bytes.all(byte => byte == layout.separator))
 }
 
-// Fills in `marks`, and returns the names of the wing, its colony and its district.
-fn read_row(row: Str, layout: Layout, edit marks: [Point]) -> (Str, Str, Str)? {
-  var name = row[..0], colony = row[..0], district = row[..0], at = 0
+// Fills in `marks`, and returns the row's names.
+fn read_row(row: Str, layout: Layout, edit marks: [Point]) -> Names? {
+  var name = row[..0], colony = row[..0], district = row[..0], zone: Str? = none, at = 0
   for role in layout.roles {
     if at > row.size { return none }
     match role {
@@ -82,12 +82,14 @@ fn read_row(row: Str, layout: Layout, edit marks: [Point]) -> (Str, Str, Str)? {
       :wing => name = unicode.trim(try cell(row, layout.separator, edit at))
       :colony => colony = unicode.trim(try cell(row, layout.separator, edit at))
       :district => district = unicode.trim(try cell(row, layout.separator, edit at))
+      :zone => zone = unicode.trim(try cell(row, layout.separator, edit at))
       :ignored => _ = try cell(row, layout.separator, edit at)
     }
   }
 
   if at <= row.size or name.is_empty() or colony.is_empty() or district.is_empty() { return none }
-  (name, colony, district)
+  if zone == "" { return none }
+  Names { wing: name, colony, district, zone }
 }
 
 // Like `cell`, but for a coordinate.

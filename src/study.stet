@@ -11,8 +11,8 @@ pub const part_size = 1024
 // A colony has the wings `first_wing..end_wing` of its study.
 pub data Colony { first_wing: Size, end_wing: Size }
 
-// `colonies` are positions in the study's list.
-pub data District { name: Text, colonies: List<Size> }
+// `colonies` are positions in the study's list. `zone` is spelled as in its first wing's row.
+pub data District { name: Text, zone: Text? = none, colonies: List<Size> }
 
 // Where a wing is kept.
 type Slot { sheet: u32, row: u32 }
@@ -75,13 +75,13 @@ spec fn Study.colonies_in(self, district: Int) -> [List<Slot>] {
 }
 
 // Every study is built by this. `colonies` has the wings of each of the district's colonies.
-fn Study.add_district(edit self, name: Str, colonies: [List<Slot>]) {
+fn Study.add_district(edit self, name: Str, zone: Text?, colonies: [List<Slot>]) {
   proved require every wings in colonies { wings.size > 0 }
   claim @districts.size == old @districts.size + 1 and @colonies_in(old @districts.size) == colonies
   claim every at in 0..old @districts.size { @colonies_in(at) == (old self).colonies_in(at) }
   claim @slots == old @slots + colonies.flat_map(wings => wings)
 
-  var district = District { name, colonies: [] }
+  var district = District { name, zone, colonies: [] }
   for done, wings in colonies {
     invariant @colonies.size == old @colonies.size + done
       and (old @colonies).is_prefix_of(@colonies)
@@ -127,7 +127,7 @@ pub fn Study.without(self, skipped: Set<Size>) -> Study {
     invariant rest.slots == @kept_wings(@districts[..done].flat_map(each => each.colonies), skipped)
 
     kept = @keep_colonies(done, skipped)
-    rest.add_district(district.name, kept)
+    rest.add_district(district.name, district.zone, kept)
     proof keeps_one_more_district(self, done, skipped)
   }
 
@@ -211,7 +211,7 @@ pub fn Study.only(self, chosen: [Size]) -> Study {
       copy @slots[@colonies[colony].first_wing..@colonies[colony].end_wing]
     })
 
-    part.add_district(@districts[at].name, colonies)
+    part.add_district(@districts[at].name, @districts[at].zone, colonies)
   }
 
   part
