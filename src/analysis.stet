@@ -9,6 +9,7 @@ import ./study { Study }
 import ./survey { Survey }
 import ./typical { typical_shape }
 import ./verdicts { Verdicts }
+import ./zones as zoning { Zone }
 
 // `flags` are about the `sampled` wings. All the rest is about `study`, which is the same unless
 // flagged wings were skipped.
@@ -21,6 +22,9 @@ pub type Analysis {
   pub readonly spreads: List<Text?>,
   pub readonly verdicts: Verdicts?,
   pub readonly colony_shapes: List<Shape>,
+  // These are empty unless the districts were given zones.
+  pub readonly zones: List<Zone>,
+  pub readonly zone_spreads: List<Text?>,
 }
   // A wing is left out only if it's flagged.
   claim every wing in 0..@sampled.size() {
@@ -61,7 +65,19 @@ pub fn Analysis.of(take sampled: Study, plan: Plan, skip_flagged: Bool) -> Analy
   spreads = parallel.filled_by(study.districts.size, district => survey.spread(district))
   colony_shapes = junctions.colony_shapes(study)
   outcome = verdicts.judge(study.districts, survey, colony_shapes, plan)
-  Analysis { sampled, typical, flags, study, spreads, verdicts: outcome, colony_shapes }
+  zones = zoning.of(study.districts)
+  zone_spreads = parallel.map(zones, zone => zone.spread(study))
+  Analysis {
+    sampled,
+    typical,
+    flags,
+    study,
+    spreads,
+    verdicts: outcome,
+    colony_shapes,
+    zones,
+    zone_spreads,
+  }
 }
 
 // Returns a district's average wing, laid over the typical one. Each colony counts once.

@@ -163,3 +163,25 @@ test "--zones can't name a column that has a use of its own" with scenarios {
       == CommandResult { exit_code: 1, stderr: "beewings: line 1: there's no column named x\n" }
   })
 }
+
+test "zones are listed before the mistakes, even one that has no wings left" with scenarios {
+  text = """
+    wing,colony,district,zone,x1,y1,x2,y2,x3,y3
+    1,a,Kabale,Hills,0,0,400,0,0,300
+    2,a,Kabale,Hills,0,0,402,0,1,300
+    1,b,Kisoro,Hills,0,0,400,2,0,304
+    1,c,Jinja,Lake,0,0,400,0,0,-300
+    """
+  expected = """
+    No districts were compared. That takes two districts with 5 colonies each.
+
+    Zone   Districts  Colonies  Wings  Distance between its districts
+    Hills          2         2      3                          0.0067
+    Lake           0         0      0                               -
+
+    Left out of everything above: 1 wing
+    """
+  with_file(text, () => {
+    expect run_command("in.csv --zones zone --skip-flagged").stdout.contains(expected)
+  })
+}

@@ -82,3 +82,26 @@ simd fn Matrix.squared_distance(self, other: Matrix) -> F64 {
 pub fn Matrix.gap(self, other: Matrix) -> Range {
   Range.root_of(@squared_distance(other), @slip + other.slip, @move + other.move)
 }
+
+// Returns the average in which each of these counts once.
+pub fn Matrix.mean(all: [Matrix]) -> Matrix {
+  require all.size > 0
+
+  var entries = List.filled(all[0].entries.size, 0.0), move = 0.0
+  for matrix in all {
+    for at, edit entry in entries { entry += matrix.entries[at] / F64(all.size) }
+    move = max(move, matrix.move)
+  }
+
+  Matrix { entries, slip: all[0].slip, move: move + F64(all.size + 8) * 2e-16 }
+}
+
+// Returns a range that has the root mean square of the distances between each two of these.
+pub fn Matrix.spread(all: [Matrix]) -> Range {
+  require all.size >= 2
+
+  // Either end of a pair may have moved, and the center's move counts at most twice.
+  center = Matrix.mean(all)
+  squares = math.sum_of(all, matrix => matrix.squared_distance(center))
+  Range.root_of(2.0 * squares / F64(all.size - 1), 2.0 * center.slip, 4.0 * center.move)
+}

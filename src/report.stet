@@ -10,11 +10,12 @@ import ./verdicts { Verdict, Verdicts }
 pub fn text(analysis: Analysis) -> Text {
   claim result.ends_with(flags(analysis))
 
-  sections: List<Text> = [
+  var sections: List<Text> = [
     overview(analysis.study, analysis.spreads),
     unjudged(analysis.study),
     comparisons(analysis),
   ]
+  if not analysis.zones.is_empty() { sections.push(zone_overview(analysis)) }
   sections.filter(section => not section.is_empty()).join("\n") + "\n" + flags(analysis)
 }
 
@@ -46,8 +47,10 @@ fn unjudged(study: Study) -> Text {
 
 fn comparisons(analysis: Analysis) -> Text {
   study = analysis.study
-  found = analysis.verdicts
-    else return "Nothing was compared. That takes two districts with {verdicts.min_colonies} colonies each.\n"
+  found = analysis.verdicts else {
+    nothing = if analysis.zones.is_empty() { "Nothing was" } else { "No districts were" }
+    return "{nothing} compared. That takes two districts with {verdicts.min_colonies} colonies each.\n"
+  }
 
   var rows: List<List<Text>> = [["District", "Against", "Distance", "p", "Verdict"]]
   for pair in found.comparisons {
@@ -62,6 +65,19 @@ fn comparisons(analysis: Analysis) -> Text {
   }
 
   "{headline(found)}\n\n" + unicode.format_table(rows, [:left, :left, :right, :right, :left])
+}
+
+fn zone_overview(analysis: Analysis) -> Text {
+  var rows: List<List<Text>> = [
+    ["Zone", "Districts", "Colonies", "Wings", "Distance between its districts"],
+  ]
+  for at, zone in analysis.zones {
+    (colonies, wings) = (zone.colony_count(analysis.study), zone.wing_count(analysis.study))
+    spread = analysis.zone_spreads[at] else "-"
+    rows.push([zone.name, "{zone.districts.size}", "{colonies}", "{wings}", spread])
+  }
+
+  unicode.format_table(rows, [:left, :right, :right, :right, :right])
 }
 
 pub fn verdict(found: Verdict, junctions: [Size]) -> Text {

@@ -1,0 +1,65 @@
+// Zones of districts, such as hills and lake, and the distances between them.
+//
+// A zone is to its districts what a district is to its colonies. Each counts once in its average.
+import parallel
+import unicode
+import ./contrast
+import ./matrices { Matrix }
+import ./range
+import ./study { District, Study }
+import ./survey { Distances }
+
+// `districts` are positions in the study's list.
+pub data Zone { name: Text, districts: List<Size> }
+
+// Returns the zones in order of name, or an empty list if the districts have none. A district
+// that has lost all of its wings no longer counts. Its zone stays, even with no districts, so that
+// the user is told that it has no verdict.
+pub fn of(districts: [District]) -> List<Zone> {
+  keys = districts.map(district => district.zone.map(name => unicode.name_key(name)))
+  all = List.filled_by(districts.size, at => Size(at))
+  Set.of(keys.filter_map(key => key)).keys().sorted().map(key => {
+    members = all.filter(at => keys[at] == key)
+    Zone {
+      name: districts[members[0]].zone else panic("it has a key"),
+      districts: members.filter(at => not districts[at].colonies.is_empty()),
+    }
+  })
+}
+
+pub fn Zone.colony_count(self, study: Study) -> Int {
+  @districts.sum(at => study.districts[at].colonies.size)
+}
+
+pub fn Zone.wing_count(self, study: Study) -> Int {
+  @districts.sum(at => study.wing_count(study.districts[at]))
+}
+
+// Returns the typical distance between its districts, as it's shown, if it has two.
+pub fn Zone.spread(self, study: Study) -> Text? {
+  if @districts.size < 2 { return none }
+  if @matrices(study) is some(own) and Matrix.spread(own).shown() is some(shown) { return shown }
+  range.shown(try exact(study, @districts).typical())
+}
+
+// Returns its districts' matrices, or none if they'd be too large.
+fn Zone.matrices(self, study: Study) -> List<Matrix>? {
+  var found = List<Matrix>()
+  for matrix in take parallel.map(@districts, at => Matrix.of(study, study.districts[at])) {
+    found.push(try matrix)
+  }
+
+  found
+}
+
+// Returns the distances between these districts' averages, from every pair of their wings. That's
+// slow, and is for what the matrices leave in doubt.
+fn exact(study: Study, chosen: [Size]) -> Distances {
+  part = study.only(chosen)
+  colonies = Distances.of(part)
+  rows = List.filled_by(chosen.size, at => part.districts[..at].map(other => {
+    contrast.gap(colonies, part.districts[at].colonies, other.colonies).powi(2)
+  }))
+
+  Distances { rows }
+}
