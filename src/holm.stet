@@ -1,6 +1,7 @@
 // Allows for the number of pairs that were compared, by Holm's method.
 part proofs/holm
 
+import parallel
 import ./shuffles { Chance }
 
 // Returns the most that any count up to `own` comes to, times the number of pairs that have at
@@ -90,39 +91,98 @@ pub proof fn false_alarm_takes_luck(
 // Of many pairs, some would look different by luck. So Holm's method multiplies the lowest chance
 // by the number of pairs, the next by one less, and so on. No pair can differ unless the districts
 // do as a whole, so none gets a lower chance than `overall`.
+//
+// The chances needn't be out of the same number, since small zones each have their own count of
+// splits.
 pub fn adjusted(chances: [Chance], overall: Chance) -> List<Chance> {
-  require chances.all(chance => chance.out_of == overall.out_of)
+  require overall.out_of > 0, chances.all(chance => chance.out_of > 0)
 
   // Allowing for many pairs never makes a pair look surer than its own shuffles did.
   claim result.size == chances.size
-  claim every at, own in chances {
-    result[at].out_of == own.out_of
-      and result[at].ways >= min(own.ways, own.out_of)
-      and result[at].ways >= overall.ways
-      and result[at].ways <= max(overall.ways, overall.out_of)
-  }
-
-  claim every at, own in chances {
-    result[at].ways == shown(chances.map(chance => chance.ways), own.ways, overall)
-  }
-
-  ranked = chances.map(chance => chance.ways).sorted()
-  var by_rank = List<Chance>(), ways = overall.ways
-  for rank, own in ranked {
-    invariant by_rank.size == rank and overall.ways <= ways <= max(overall.ways, overall.out_of)
-    invariant every done, chance in by_rank {
-      chance.out_of == overall.out_of
-        and overall.ways <= chance.ways <= max(overall.ways, overall.out_of)
-        and chance.ways >= min(ranked[done], overall.out_of)
+  claim if are_out_of(chances, overall.out_of) {
+    every at, own in chances {
+      result[at].out_of == own.out_of
+        and result[at].ways >= min(own.ways, own.out_of)
+        and result[at].ways >= overall.ways
+        and result[at].ways <= max(overall.ways, overall.out_of)
     }
-
-    invariant ways == shown(ranked, if rank == 0 { 0 } else { ranked[rank - 1] }, overall)
-    invariant every done, chance in by_rank { chance.ways == shown(ranked, ranked[done], overall) }
-
-    proof takes_next_rank(ranked, rank)
-    ways = max(ways, min(own * (ranked.size - rank), overall.out_of))
-    by_rank.push(Chance { ways, out_of: overall.out_of })
   }
 
-  chances.map(chance => by_rank[ranked.find(chance.ways) else panic("every chance was ranked")])
+  claim if are_out_of(chances, overall.out_of) {
+    every at, own in chances {
+      result[at].ways == shown(chances.map(chance => chance.ways), own.ways, overall)
+    }
+  }
+
+  claim every at, own in chances { is_holms(result[at], own, chances, overall) }
+
+  // Many pairs tie, since there are only so many counts.
+  steps = parallel.map(Set.of(chances).keys(), own => Step { own, scaled: scaled(own, chances) })
+  found = parallel.map(chances, own => highest_step(steps, own, overall))
+  prove are_steps(steps, chances)
+  prove every at, own in chances { is_holms(found[at], own, chances, overall) } by {
+    highest_is_holms(found[at], steps, own, chances, overall)
+  }
+
+  prove every at, own in chances {
+    if are_out_of(chances, overall.out_of) {
+      found[at].ways == shown(chances.map(chance => chance.ways), own.ways, overall)
+    }
+  } by {
+    if are_out_of(chances, overall.out_of) { holms_is_shown(found[at], own, chances, overall) }
+  }
+
+  found
+}
+
+pub spec fn are_out_of(chances: [Chance], out_of: Int) -> Bool {
+  every chance in chances { chance.out_of == out_of }
+}
+
+// `found` is the highest of `overall` and each chance up to `own`, once that's been multiplied.
+pub spec fn is_holms(found: Chance, own: Chance, chances: [Chance], overall: Chance) -> Bool {
+  at_most(overall, found)
+    and (every other in chances {
+      if at_most(other, own) {
+        scaled_ways(other, chances) * found.out_of <= found.ways * other.out_of
+      }
+    })
+    and (found == overall or any other in chances {
+      at_most(other, own)
+        and found.ways == scaled_ways(other, chances)
+        and found.out_of == other.out_of
+    })
+}
+
+pub spec fn at_most(a: Chance, b: Chance) -> Bool { a.ways * b.out_of <= b.ways * a.out_of }
+
+// A chance is multiplied by the number of pairs whose own is at least as high, and stops at 1.
+pub spec fn scaled_ways(own: Chance, chances: [Chance]) -> Int {
+  min(own.ways * chances.count(other => at_most(own, other)), own.out_of)
+}
+
+type Step { own: Chance, scaled: Chance }
+
+fn scaled(own: Chance, chances: [Chance]) -> Chance {
+  claim result.ways == scaled_ways(own, chances) and result.out_of == own.out_of
+
+  pairs = chances.count(other => not other.is_below(own))
+  Chance { ways: min(own.ways * pairs, own.out_of), out_of: own.out_of }
+}
+
+fn highest_step(steps: [Step], own: Chance, overall: Chance) -> Chance {
+  proved require overall.out_of > 0 and every step in steps { step.scaled.out_of > 0 }
+  claim is_highest(result, steps, own, overall)
+
+  var highest = overall
+  for done, step in steps {
+    invariant highest.out_of > 0 and is_highest(highest, steps[..done], own, overall)
+
+    if highest.is_below(step.scaled) and not own.is_below(step.own) {
+      proof stays_highest(highest, step.scaled, steps[..done], own, overall)
+      highest = step.scaled
+    }
+  }
+
+  highest
 }

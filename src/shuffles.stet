@@ -26,6 +26,8 @@ pub spec fn Chance.is_of(self, plan: Plan) -> Bool {
 // The bar is 1 in 20.
 pub fn Chance.is_beyond_chance(self) -> Bool { 20 * @ways <= @out_of }
 
+pub fn Chance.is_below(self, other: Chance) -> Bool { @ways * other.out_of < other.ways * @out_of }
+
 // Scores that are equal on paper can differ in their last digits, and a tie has to count.
 pub const tie_margin = 1e-9
 

@@ -1,5 +1,6 @@
 import random
 import ./plain
+import ./report
 import ./samples { Site, nudged, plain_wing, sample_wings, study_of }
 import ./sheet { Wing }
 import ./study { Study }
@@ -87,6 +88,16 @@ test "Holm's method, with ties and a weak overall result" {
   expect by_holm([4, 1, 3, 90], 1) == [9, 4, 9, 90]
   expect by_holm([60, 2, 2, 60], 1) == [100, 8, 8, 100]
   expect by_holm([1, 30], 7) == [7, 30]
+}
+
+test "Holm's method, with chances that are out of different numbers" {
+  (splits, shuffled) = (Chance { ways: 2, out_of: 70 }, Chance { ways: 3, out_of: 10_000 })
+  (tie, high) = (Chance { ways: 6, out_of: 210 }, Chance { ways: 100, out_of: 126 })
+  expect adjusted([splits, shuffled], Chance { ways: 6, out_of: 34_650 })
+    == [splits, Chance { ways: 6, out_of: 10_000 }]
+  expect adjusted([high, splits, tie, shuffled], Chance { ways: 1, out_of: 100 })
+      .map(chance => report.decimal(chance))
+    == ["0.7937", "0.0858", "0.0858", "0.0100"]
 }
 
 // The verdict on one of `open_pairs` pairs that each have this many colonies in both districts.

@@ -63,38 +63,115 @@ proof fn stays_below_limit(before: [Int], after: [Int], own: Int, limit: Int) {
   }
 }
 
-spec fn is_ranked(counts: [Int]) -> Bool {
-  every j in 0..counts.size {
-    counts[j] >= 0 and every i in 0..j { counts[i] <= counts[j] }
+spec fn is_highest(found: Chance, steps: [Step], own: Chance, overall: Chance) -> Bool {
+  is_above_all(found, steps, own, overall)
+    and (found == overall or any step in steps { at_most(step.own, own) and found == step.scaled })
+}
+
+spec fn is_above_all(found: Chance, steps: [Step], own: Chance, overall: Chance) -> Bool {
+  at_most(overall, found) and every step in steps {
+    if at_most(step.own, own) { at_most(step.scaled, found) }
   }
 }
 
-proof fn takes_next_rank(ranked: [Int], rank: Int) {
-  require is_ranked(ranked), 0 <= rank < ranked.size
-  claim multiplied(ranked, ranked[rank]) == max(
-    multiplied(ranked, if rank == 0 { 0 } else { ranked[rank - 1] }),
-    ranked[rank] * (ranked.size - rank),
-  )
+spec fn are_steps(steps: [Step], chances: [Chance]) -> Bool {
+  (every chance in chances {
+    any step in steps { step.own == chance }
+  })
+    and every step in steps {
+      chances.has(step.own)
+        and step.scaled.ways == scaled_ways(step.own, chances)
+        and step.scaled.out_of == step.own.out_of
+    }
+}
 
-  (last, own) = (if rank == 0 { 0 } else { ranked[rank - 1] }, ranked[rank])
-  if last < own {
-    climbs_to(ranked, rank, last, own)
-  } else {
-    prove ranked[rank..].count(count => count >= own) == ranked.size - rank
+proof fn highest_is_holms(
+  found: Chance,
+  steps: [Step],
+  own: Chance,
+  chances: [Chance],
+  overall: Chance,
+) {
+  require are_steps(steps, chances), is_highest(found, steps, own, overall)
+  claim is_holms(found, own, chances, overall)
+}
+
+proof fn stays_highest(low: Chance, high: Chance, steps: [Step], own: Chance, overall: Chance) {
+  require low.out_of > 0, at_most(low, high), is_above_all(low, steps, own, overall)
+  claim is_above_all(high, steps, own, overall)
+
+  in_order(overall, low, high)
+  prove every step in steps {
+    if at_most(step.own, own) { at_most(step.scaled, high) }
+  } by {
+    in_order(step.scaled, low, high)
   }
 }
 
-proof fn climbs_to(ranked: [Int], rank: Int, last: Int, own: Int) {
-  require 0 <= rank <= ranked.size, 0 <= last < own
-  require every at, count in ranked {
-    if at < rank { count <= last } else { count >= own }
+proof fn in_order(a: Chance, b: Chance, c: Chance) {
+  require b.out_of > 0
+  claim if at_most(a, b) and at_most(b, c) { at_most(a, c) }
+
+  scaling_keeps_order(b.ways * a.out_of, a.ways * b.out_of, c.out_of)
+  scaling_keeps_order(c.ways * b.out_of, b.ways * c.out_of, a.out_of)
+  scaling_keeps_order(a.ways * c.out_of, c.ways * a.out_of, b.out_of)
+}
+
+// Chances that are all out of the same number go by their ways.
+proof fn holms_is_shown(found: Chance, own: Chance, chances: [Chance], overall: Chance) {
+  require overall.out_of > 0, are_out_of(chances, overall.out_of), chances.has(own)
+  require is_holms(found, own, chances, overall)
+  claim found.ways == shown(chances.map(chance => chance.ways), own.ways, overall)
+
+  counts = chances.map(chance => chance.ways)
+  prove found.out_of == overall.out_of and found.ways >= overall.ways
+  prove every a in chances {
+    every b in chances { at_most(a, b) == (a.ways <= b.ways) }
   }
 
-  decreases own
-  claim multiplied(ranked, own) == max(multiplied(ranked, last), own * (ranked.size - rank))
+  prove every other in chances {
+    scaled_ways(other, chances)
+      == min(other.ways * counts.count(count => count >= other.ways), overall.out_of)
+  }
 
-  prove ranked[..rank].count(count => count >= own) == 0
-  prove ranked[rank..].count(count => count >= own) == ranked.size - rank
+  prove every other in chances {
+    if other.ways <= own.ways { scaled_ways(other, chances) <= found.ways }
+  }
 
-  if last < own - 1 { climbs_to(ranked, rank, last, own - 1) }
+  prove every other in chances {
+    if other.ways <= own.ways { scaled_ways(other, chances) <= multiplied(counts, own.ways) }
+  } by {
+    if other.ways <= own.ways { grows(counts, other.ways, own.ways) }
+  }
+
+  if found.ways < overall.out_of { stays_under(counts, own.ways, own.ways, found.ways) }
+}
+
+spec fn are_under(counts: [Int], own: Int, limit: Int) -> Bool {
+  counts.has(own) and every each in counts {
+    if each <= own { each * counts.count(count => count >= each) <= limit }
+  }
+}
+
+proof fn stays_under(counts: [Int], own: Int, low: Int, limit: Int) {
+  require are_under(counts, own, limit), low <= own, limit >= 0
+  decreases low
+  claim multiplied(counts, low) <= limit
+
+  if low > 0 {
+    stays_under(counts, own, low - 1, limit)
+    is_under_the_next(counts, own, low, limit)
+  }
+}
+
+// A number that no pair has as its count comes to no more than the next one that a pair does have.
+proof fn is_under_the_next(counts: [Int], own: Int, low: Int, limit: Int) {
+  require are_under(counts, own, limit), 0 <= low <= own
+  decreases own - low
+  claim low * counts.count(count => count >= low) <= limit
+
+  if not counts.has(low) {
+    is_under_the_next(counts, own, low + 1, limit)
+    prove counts.count(count => count >= low) == counts.count(count => count >= low + 1)
+  }
 }
