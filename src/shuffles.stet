@@ -82,7 +82,7 @@ pub fn shuffled(labels: [Size], edit rng: random.Rng) -> List<Labels> {
   batch
 }
 
-fn set_lane(edit batch: [Labels], lane: Size, labels: [Size]) {
+pub fn set_lane(edit batch: [Labels], lane: Size, labels: [Size]) {
   require lane < lanes, batch.size == labels.size
   claim in_lane(batch, lane) == labels
   claim every other in 0..lane { in_lane(batch, other) == in_lane(old batch, other) }
