@@ -25,6 +25,7 @@ pub type Analysis {
   // These are empty unless the districts were given zones.
   pub readonly zones: List<Zone>,
   pub readonly zone_spreads: List<Text?>,
+  pub readonly zone_verdicts: Verdicts?,
 }
   // A wing is left out only if it's flagged.
   claim every wing in 0..@sampled.size() {
@@ -67,6 +68,7 @@ pub fn Analysis.of(take sampled: Study, plan: Plan, skip_flagged: Bool) -> Analy
   outcome = verdicts.judge(study.districts, survey, colony_shapes, plan)
   zones = zoning.of(study.districts)
   zone_spreads = parallel.map(zones, zone => zone.spread(study))
+  zone_verdicts = verdicts.judge_zones(zones, study, colony_shapes, plan)
   Analysis {
     sampled,
     typical,
@@ -77,13 +79,13 @@ pub fn Analysis.of(take sampled: Study, plan: Plan, skip_flagged: Bool) -> Analy
     colony_shapes,
     zones,
     zone_spreads,
+    zone_verdicts,
   }
 }
 
 // Returns a district's average wing, laid over the typical one. Each colony counts once.
 pub fn Analysis.average_wing(self, district: Size) -> Shape {
-  colonies = @study.districts[district].colonies.map(colony => @colony_shapes[colony])
-  junctions.mean_shape(colonies).laid_over(@typical)
+  junctions.district_shape(@study.districts[district], @colony_shapes).laid_over(@typical)
 }
 
 pub fn Analysis.flags_by_line(self) -> List<Flag> {

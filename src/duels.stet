@@ -291,7 +291,7 @@ fn laid_out(
   (first, second)
 }
 
-fn junctions_of(districts: [District], averages: [Shape], pair: (Size, Size)) -> Junctions {
+pub fn junctions_of(districts: [District], averages: [Shape], pair: (Size, Size)) -> Junctions {
   (first, second) = laid_out(districts, averages, pair)
   Junctions.of(first, second)
 }

@@ -50,9 +50,8 @@ fn weigh(
   least = if pairs.size == 1 {
     Chance { ways: 1, out_of: plan.shuffles + 1 }
   } else {
-    chosen = judged.map(at => districts[at].colonies)
-    colonies = chosen.flat_map(own => own.map(colony => averages[colony]))
-    together.chance(junctions.laid_together(colonies), chosen.map(own => own.size), plan)
+    (colonies, counts) = laid_together(districts, averages, judged)
+    together.chance(colonies, counts, plan)
   }
 
   var findings = duels.run(districts, averages, pairs, rules)
@@ -94,6 +93,17 @@ fn weigh(
   }
 
   (overall, outcomes)
+}
+
+// Returns the colonies of the `judged` districts, a district at a time, and how many each has.
+fn laid_together(
+  districts: [District],
+  averages: [Shape],
+  judged: [Size],
+) -> (List<Average>, List<Size>) {
+  chosen = judged.map(at => districts[at].colonies)
+  colonies = chosen.flat_map(own => own.map(colony => averages[colony]))
+  (junctions.laid_together(colonies), chosen.map(own => own.size))
 }
 
 // Returns the chances that the counts so far give, allowing for the number of pairs.

@@ -4,7 +4,7 @@ import parallel
 import ./contrast { Cloud }
 import ./shape { Point, Shape, mean, origin }
 import ./shuffles { Labels, Plan, Scores, lanes }
-import ./study { Study }
+import ./study { District, Study }
 
 // Laying wings over each other passes a little of one junction's shift on to all of the others, and
 // a large study would find that too. So a junction has to shift by this share of the largest shift.
@@ -23,6 +23,11 @@ pub fn colony_shapes(study: Study) -> List<Shape> {
   parallel.map(study.colonies, colony => {
     mean_shape(List.filled_by(colony.wing_count(), at => study.shape(colony.first_wing + at)))
   })
+}
+
+// Returns the shape of a district's average wing, in which each colony counts once.
+pub fn district_shape(district: District, colonies: [Shape]) -> Shape {
+  mean_shape(district.colonies.map(colony => colonies[colony]))
 }
 
 // Lays colonies over their own average, so that no wing of another district sways a comparison.

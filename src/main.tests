@@ -179,6 +179,11 @@ test "zones are listed before the mistakes, even one that has no wings left" wit
     Hills          2         2      3                          0.0067
     Lake           0         0      0                               -
 
+    No verdict for zone Hills: it has 2 districts, and needs 4.
+    No verdict for zone Lake: it has 0 districts, and needs 4.
+
+    No zones were compared. That takes two zones with 4 districts each.
+
     Left out of everything above: 1 wing
     """
   with_file(text, () => {

@@ -7,8 +7,9 @@
 import parallel
 import ./contrast { rounding }
 import ./deck { Deck, deck_size, deck_start, hands, in_hand, shuffle_number }
+import ./every_split { Splits }
 import ./junctions { Average }
-import ./shuffles { Chance, Plan, lanes }
+import ./shuffles { Chance, Labels, Plan, Scores, lanes }
 
 // Colonies are added up this many numbers at a time, which is all of them for 19 junctions.
 const row_size = 40
@@ -44,6 +45,15 @@ pub fn chance(colonies: [Average], counts: [Size], plan: Plan) -> Chance {
   }
 
   Chance { ways, out_of: plan.shuffles + 1 }
+}
+
+// Like `chance`, but tries each split once.
+pub fn split_chance(colonies: [Average], splits: Splits) -> Chance {
+  require splits.counts.all(count => count >= 2), splits.counts.sum() == colonies.size
+  claim 1 <= result.ways <= result.out_of and result.out_of == splits.size
+
+  points = Points.of(colonies, splits.counts)
+  splits.chances([points.score(true_labels(splits.counts))], batch => points.batch_scores(batch))[0]
 }
 
 fn true_labels(counts: [Size]) -> List<u32> {
@@ -90,6 +100,19 @@ pub fn Points.score(self, labels: [u32]) -> F64 {
 
   var totals = @no_totals()
   @scores(Deck(labels, 0, 0).labels, 0, edit totals)[0]
+}
+
+// Scores a batch as a deck that has a hand for each lane.
+fn Points.batch_scores(self, batch: [Labels]) -> Scores {
+  proved require shuffles.has_counts(batch, @counts)
+
+  labels = List.filled_by(batch.size * hands, at => u32(batch[at / hands][at % hands]))
+  var totals = @no_totals(), found = [0.0; lanes]
+  for first_hand in 0..hands by hands_at_once {
+    for hand, score in @scores(labels, first_hand, edit totals) { found[first_hand + hand] = score }
+  }
+
+  found
 }
 
 fn Points.no_totals(self) -> List<Totals> {

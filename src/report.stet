@@ -6,6 +6,7 @@ import ./mistakes { Flag, Mistake }
 import ./shuffles { Chance }
 import ./study { Study }
 import ./verdicts { Verdict, Verdicts }
+import ./zones { Zone }
 
 pub fn text(analysis: Analysis) -> Text {
   claim result.ends_with(flags(analysis))
@@ -15,7 +16,14 @@ pub fn text(analysis: Analysis) -> Text {
     unjudged(analysis.study),
     comparisons(analysis),
   ]
-  if not analysis.zones.is_empty() { sections.push(zone_overview(analysis)) }
+  if not analysis.zones.is_empty() {
+    sections.extend([
+      zone_overview(analysis),
+      unjudged_zones(analysis.zones),
+      zone_comparisons(analysis),
+    ])
+  }
+
   sections.filter(section => not section.is_empty()).join("\n") + "\n" + flags(analysis)
 }
 
@@ -46,25 +54,28 @@ fn unjudged(study: Study) -> Text {
 }
 
 fn comparisons(analysis: Analysis) -> Text {
-  study = analysis.study
   found = analysis.verdicts else {
     nothing = if analysis.zones.is_empty() { "Nothing was" } else { "No districts were" }
     return "{nothing} compared. That takes two districts with {verdicts.min_colonies} colonies each.\n"
   }
 
-  var rows: List<List<Text>> = [["District", "Against", "Distance", "p", "Verdict"]]
+  names = analysis.study.districts.map(district => district.name)
+  headline(found, "districts") + pair_table(found, "District", names)
+}
+
+fn pair_table(found: Verdicts, heading: Str, names: [Text]) -> Text {
+  var rows: List<List<Text>> = [[heading, "Against", "Distance", "p", "Verdict"]]
   for pair in found.comparisons {
-    (first, second) = (study.districts[pair.first].name, study.districts[pair.second].name)
     rows.push([
-      first,
-      second,
+      names[pair.first],
+      names[pair.second],
       pair.gap,
       decimal(pair.chance),
       verdict(pair.verdict, pair.junctions),
     ])
   }
 
-  "{headline(found)}\n\n" + unicode.format_table(rows, [:left, :left, :right, :right, :left])
+  unicode.format_table(rows, [:left, :left, :right, :right, :left])
 }
 
 fn zone_overview(analysis: Analysis) -> Text {
@@ -80,6 +91,27 @@ fn zone_overview(analysis: Analysis) -> Text {
   unicode.format_table(rows, [:left, :right, :right, :right, :right])
 }
 
+fn unjudged_zones(zones: [Zone]) -> Text {
+  var lines = ""
+  for zone in zones {
+    if verdicts.has_enough_districts(zone) { continue }
+    name = printf.replace_control_chars(zone.name)
+    districts = zone.districts.size.with_noun("district", "districts")
+    lines.add(
+      "No verdict for zone {name}: it has {districts}, and needs {verdicts.min_districts}.\n"
+    )
+  }
+
+  lines
+}
+
+fn zone_comparisons(analysis: Analysis) -> Text {
+  found = analysis.zone_verdicts
+    else return "No zones were compared. That takes two zones with {verdicts.min_districts} districts each.\n"
+
+  headline(found, "zones") + pair_table(found, "Zone", analysis.zones.map(zone => zone.name))
+}
+
 pub fn verdict(found: Verdict, junctions: [Size]) -> Text {
   if found != :differ { return found.words }
   if junctions.is_empty() { return "{found.words}, though no one junction stands out" }
@@ -90,16 +122,21 @@ pub fn verdict(found: Verdict, junctions: [Size]) -> Text {
 expect verdict(:differ, [0, 6]) == "differ at junctions 1, 7"
 expect verdict(:differ, []) == "differ, though no one junction stands out"
 
-fn headline(found: Verdicts) -> Text {
+fn headline(found: Verdicts, noun: Str) -> Text {
   answer = if found.overall.is_beyond_chance() {
     "differ by more than chance"
   } else {
     "show no clear difference"
   }
 
-  shuffled = (found.overall.out_of - 1).with_commas()
-  "The {found.judged.size} districts that were compared {answer} "
-    + "(p = {decimal(found.overall)}, {shuffled} shuffles)."
+  tried = if found.has_every_split {
+    "all {found.overall.out_of.with_commas()} splits"
+  } else {
+    "{(found.overall.out_of - 1).with_commas()} shuffles"
+  }
+
+  "The {found.judged.size} {noun} that were compared {answer} "
+    + "(p = {decimal(found.overall)}, {tried}).\n\n"
 }
 
 fn flags(analysis: Analysis) -> Text {

@@ -69,6 +69,7 @@ pub fn odd_marks(junction_count: Size, edit rng: random.Rng) -> List<Point> {
 // A district to sample. Colonies scatter around its marks, and wings around their colony's.
 pub data Site {
   name: Text,
+  zone: Text? = none,
   colonies: Int,
   wings: Int = 2,
   marks: List<Point> = plain_wing(),
@@ -86,6 +87,7 @@ pub fn sample_wings(sites: [Site], seed: Int) -> List<Wing> {
           name: wing.zero_pad(2),
           colony: "{site.name}-{colony.zero_pad(2)}",
           district: site.name,
+          zone: site.zone,
           line: wings.size + 2,
           shape: shape_of(rephotographed(jittered(family, site.wing_scatter, edit rng), edit rng)),
         })
@@ -94,6 +96,18 @@ pub fn sample_wings(sites: [Site], seed: Int) -> List<Wing> {
   }
 
   wings
+}
+
+// Returns the districts of a zone, each of which is like `site` but for a little local variation.
+pub fn zone_sites(zone: Str, districts: Int, site: Site, edit rng: random.Rng) -> List<Site> {
+  List.filled_by(districts, at => {
+    Site {
+      ..site,
+      name: "{zone}{at.zero_pad(2)}",
+      zone,
+      marks: jittered(site.marks, 1.0, edit rng),
+    }
+  })
 }
 
 pub fn study_of(wings: [Wing]) -> Study {

@@ -1,20 +1,22 @@
 // Decides which districts get a verdict, and what it is.
-part evidence
+part evidence, zone_verdicts
 
 import parallel
 import ./contrast
 import ./duels { Finding, Rules }
+import ./every_split { Splits }
 import ./holm { adjusted }
-import ./junctions
+import ./junctions { Average }
 import ./matrices { Matrix }
 import ./overall as together
 import ./range
 import ./shape { Shape }
 import ./shuffles { Chance, Plan }
 import ./splits { is_dealt_again, split_count }
-import ./study { District }
+import ./study { District, Study }
 import ./survey { Distances, Survey }
 import ./tally { Tally }
+import ./zones as zoning { Zone }
 
 pub const min_colonies = 5
 
@@ -22,11 +24,12 @@ pub table Verdict     | words: Str {
   differ              | "differ"
   no_clear_difference | "no clear difference"
   needs_colonies      | "can't tell: too few colonies for so many pairs"
+  needs_districts     | "can't tell: too few districts for so many pairs"
   needs_shuffles      | "can't tell: too few --shuffles for so many pairs"
 }
 
-// `first` and `second` are positions in the list of districts. `gap` is as it's shown. The chance
-// allows for the number of pairs that were compared.
+// `first` and `second` are positions in the list of districts or zones. `gap` is as it's shown. The
+// chance allows for the number of pairs that were compared.
 pub data Comparison {
   first: Size,
   second: Size,
@@ -36,8 +39,14 @@ pub data Comparison {
   junctions: List<Size>,
 }
 
-// `overall` is the chance for the `judged` districts taken together.
-pub data Verdicts { judged: List<Size>, overall: Chance, comparisons: List<Comparison> }
+// `overall` is the chance for the `judged` districts or zones taken together. It's out of the true
+// labels and the shuffles, unless it `has_every_split`.
+pub data Verdicts {
+  judged: List<Size>,
+  overall: Chance,
+  has_every_split: Bool = false,
+  comparisons: List<Comparison>,
+}
 
 pub fn has_enough_colonies(district: District) -> Bool { district.colonies.size >= min_colonies }
 
@@ -100,28 +109,29 @@ pub fn judge(districts: [District], survey: Survey, averages: [Shape], plan: Pla
   rules = Rules { plan, enough: enough_ways(districts, averages, pairs, plan) }
   (overall, outcomes) = weigh(survey, averages, judged, pairs, rules)
   chances = outcomes.map(outcome => outcome.chance)
-  sizes = pairs.map(((a, b)) => (districts[a].colonies.size, districts[b].colonies.size))
-  shortages = shortages_of(
-    positions(pairs.size, at => not chances[at].is_beyond_chance()).map(at => sizes[at]),
-    plan,
-  )
+  sizes: List<(Size, Size)> =
+    pairs.map(((a, b)) => (districts[a].colonies.size, districts[b].colonies.size))
+  shortages = shortages_of(still_open(sizes, chances), plan)
   comparisons = List.filled_by(pairs.size, at => {
-    (first, second) = pairs[at]
-    verdict = verdict_for(chances[at], shortages.get(sizes[at]))
-
-    // Junctions are only singled out where the wings differ as a whole.
-    named: List<Size> = if verdict == :differ { outcomes[at].junctions } else { [] }
-    Comparison {
-      first,
-      second,
-      gap: outcomes[at].gap,
-      chance: chances[at],
-      verdict,
-      junctions: named,
-    }
+    (outcome, shortage) = (outcomes[at], shortages.get(sizes[at]))
+    Comparison.of(pairs[at], outcome.gap, chances[at], shortage, outcome.junctions)
   })
 
   Verdicts { judged, overall, comparisons }
+}
+
+fn Comparison.of(
+  pair: (Size, Size),
+  gap: Str,
+  chance: Chance,
+  shortage: Shortage?,
+  differing: [Size],
+) -> Comparison {
+  verdict = verdict_for(chance, shortage)
+
+  // Junctions are only singled out where the wings differ as a whole.
+  named: List<Size> = if verdict == :differ { differing } else { [] }
+  Comparison { first: pair.0, second: pair.1, gap, chance, verdict, junctions: named }
 }
 
 fn judged_districts(districts: [District]) -> List<Size> {
@@ -162,23 +172,37 @@ fn verdict_for(chance: Chance, shortage: Shortage?) -> Verdict {
   if chance.is_beyond_chance() { return :differ }
   match shortage {
     some(:colonies) => :needs_colonies
+    some(:districts) => :needs_districts
     some(:shuffles) => :needs_shuffles
     none => :no_clear_difference
   }
 }
 
 // What keeps even a perfect split from passing. "No clear difference" would mislead then.
-type Shortage = colonies | shuffles
+type Shortage = colonies | districts | shuffles
 
-// `open` has the counts of colonies of each pair that wasn't found to differ. The chance of the
-// next one to be found would be multiplied by how many there are.
-fn shortages_of(open: [(Size, Size)], plan: Plan) -> Map<(Size, Size), Shortage> {
+// What's being compared.
+type Level = districts | zones
+
+// Returns the sizes of the pairs that weren't found to differ.
+fn still_open(sizes: [(Size, Size)], chances: [Chance]) -> List<(Size, Size)> {
+  positions(sizes.size, at => not chances[at].is_beyond_chance()).map(at => sizes[at])
+}
+
+// `open` has the counts of colonies or districts of each pair that wasn't found to differ. The
+// chance of the next one to be found would be multiplied by how many there are.
+fn shortages_of(
+  open: [(Size, Size)],
+  plan: Plan,
+  level: Level = :districts,
+) -> Map<(Size, Size), Shortage> {
   needed = 20 * open.size
   var shortages = Map<(Size, Size), Shortage>()
   for (a, b) in Set.of(open) {
+    is_shuffled = level == :districts or Splits.within([a, b], plan) is none
     if split_count(a, b) < F64(needed) {
-      shortages[(a, b)] = :colonies
-    } else if is_dealt_again(a, b, plan, (plan.shuffles + 1) / needed) {
+      shortages[(a, b)] = if level == :zones { :districts } else { :colonies }
+    } else if is_shuffled and is_dealt_again(a, b, plan, (plan.shuffles + 1) / needed) {
       // With the true labels, that's one way more than can pass.
       shortages[(a, b)] = :shuffles
     }

@@ -4,8 +4,10 @@
 import parallel
 import unicode
 import ./contrast
+import ./junctions
 import ./matrices { Matrix }
 import ./range
+import ./shape { Shape }
 import ./study { District, Study }
 import ./survey { Distances }
 
@@ -35,11 +37,41 @@ pub fn Zone.wing_count(self, study: Study) -> Int {
   @districts.sum(at => study.wing_count(study.districts[at]))
 }
 
+// Returns its districts' average wings, given that of each colony in the study.
+pub fn Zone.district_shapes(self, study: Study, colony_shapes: [Shape]) -> List<Shape> {
+  claim result.size == @districts.size
+
+  @districts.map(at => junctions.district_shape(study.districts[at], colony_shapes))
+}
+
 // Returns the typical distance between its districts, as it's shown, if it has two.
 pub fn Zone.spread(self, study: Study) -> Text? {
   if @districts.size < 2 { return none }
   if @matrices(study) is some(own) and Matrix.spread(own).shown() is some(shown) { return shown }
   range.shown(try exact(study, @districts).typical())
+}
+
+// Returns the distance between the averages of each pair of zones, as it's shown.
+pub fn gaps(zones: [Zone], study: Study, pairs: [(Size, Size)]) -> List<Text> {
+  averages = parallel.filled_by(zones.size, at => {
+    if not pairs.any(((a, b)) => a == at or b == at) { return none }
+    zones[at].matrices(study).map(own => Matrix.mean(own))
+  })
+
+  parallel.map(pairs, ((a, b)) => {
+    if (averages[a], averages[b]) is (some(first), some(second))
+        and first.gap(second).shown() is some(shown) {
+      return shown
+    }
+
+    range.shown(exact_gap(study, zones[a], zones[b]))
+  })
+}
+
+fn exact_gap(study: Study, first: Zone, second: Zone) -> F64 {
+  both = first.districts + second.districts
+  places = List.filled_by(both.size, at => Size(at))
+  contrast.gap(exact(study, both), places[..first.districts.size], places[first.districts.size..])
 }
 
 // Returns its districts' matrices, or none if they'd be too large.

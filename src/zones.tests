@@ -41,3 +41,14 @@ test "the spread is the root mean square of the distances, with any number of ju
   expect whole_zone(study).spread(study) == (squares / 3.0).sqrt().to_fixed(4)
   expect Zone { name: "One", districts: [1] }.spread(study) is none
 }
+
+test "the gap from every pair of wings is in the matrices' range, which is narrow" (seed: u32) {
+  var rng = random.new(seed)
+  study = any_study(edit rng)
+  (all, cut) = (whole_zone(study).districts, rng.between(1, study.districts.size - 1))
+  both = [Zone { name: "A", districts: all[cut..] }, Zone { name: "B", districts: all[..cut] }]
+  means = both.map(zone => Matrix.mean(zone.matrices(study) else panic("there are few junctions")))
+  (found, plain) = (means[0].gap(means[1]), exact_gap(study, both[0], both[1]))
+  expect found.low <= plain <= found.high and found.high - found.low < 1e-6
+  expect gaps(both, study, [(0, 1)]) == [plain.to_fixed(4)]
+}

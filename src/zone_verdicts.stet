@@ -1,0 +1,125 @@
+// Judges zones as districts are judged, one level up: a district's average wing stands where a
+// colony's did. Where there are few enough splits, each is tried once in place of the shuffles.
+part of verdicts
+
+pub const min_districts = 4
+
+pub fn has_enough_districts(zone: Zone) -> Bool { zone.districts.size >= min_districts }
+
+// `zones` are the study's, and `averages` has the average wing of each of its colonies. Returns
+// none unless at least two zones have enough districts.
+pub fn judge_zones(zones: [Zone], study: Study, averages: [Shape], plan: Plan) -> Verdicts? {
+  // A zone with too few districts is in no verdict, and any two others have one.
+  claim if result is some(verdicts) {
+    (every at in verdicts.judged { zones[at].districts.size >= 4 })
+      and every pair in verdicts.comparisons {
+        zones[pair.first].districts.size >= 4 and zones[pair.second].districts.size >= 4
+      }
+  }
+
+  claim every a in 0..zones.size {
+    every b in a + 1..zones.size {
+      if zones[a].districts.size >= 4 and zones[b].districts.size >= 4 {
+        result is some(verdicts)
+          and any pair in verdicts.comparisons { pair.first == a and pair.second == b }
+      }
+    }
+  }
+
+  // Two zones are only said to differ if the chance that's shown is at most 1 in 20, and that's
+  // never below the chance for the zones as a whole.
+  claim if result is some(verdicts) {
+    every pair in verdicts.comparisons {
+      (pair.verdict == :differ) == (20 * pair.chance.ways <= pair.chance.out_of)
+        and holm.at_most(verdicts.overall, pair.chance)
+    }
+  }
+
+  judged = positions(zones.size, at => has_enough_districts(zones[at]))
+  pairs = pairs_of(judged)
+  if pairs.is_empty() { return none }
+
+  level = Raised.of(parallel.map(zones, zone => zone.district_shapes(study, averages)))
+  splits = Splits.within(judged.map(at => zones[at].districts.size), plan)
+  own = level.weigh_pairs(pairs, plan)
+  overall = if pairs.size == 1 { own[0].chance } else { level.weigh_together(judged, splits, plan) }
+  chances = adjusted(own.map(found => found.chance), overall)
+
+  sizes: List<(Size, Size)> =
+    pairs.map(((a, b)) => (zones[a].districts.size, zones[b].districts.size))
+  shortages = shortages_of(still_open(sizes, chances), plan, :zones)
+  gaps = zoning.gaps(zones, study, pairs)
+  comparisons = List.filled_by(pairs.size, at => {
+    Comparison.of(pairs[at], gaps[at], chances[at], shortages.get(sizes[at]), own[at].junctions)
+  })
+
+  Verdicts { judged, overall, has_every_split: splits is not none, comparisons }
+}
+
+// Each zone as a district, whose colonies are its districts. They have these `averages`.
+type Raised { zones: List<District>, averages: List<Shape> }
+
+// `shapes` has the average wings of each zone's districts.
+fn Raised.of(shapes: [List<Shape>]) -> Raised {
+  // Each district is one thing to shuffle, however many colonies it has.
+  claim result.zones.size == shapes.size
+  claim every at, own in shapes { result.zones[at].colonies.size == own.size }
+
+  var zones = List<District>(), averages = List<Shape>()
+  for own in shapes {
+    zones.push(District { name: "", colonies: List.filled_by(own.size, at => averages.size + at) })
+    averages.extend(own)
+  }
+
+  Raised { zones, averages }
+}
+
+// A pair's own chance, and the junctions that differ if that's at most 1 in 20.
+type Weighed { chance: Chance, junctions: List<Size> }
+
+fn Raised.weigh_pairs(self, pairs: [(Size, Size)], plan: Plan) -> List<Weighed> {
+  var found = parallel.map(pairs, ((a, b)) => {
+    splits =
+      Splits.within([@zones[a].colonies.size, @zones[b].colonies.size], plan) else return none
+    @split_pair((a, b), splits)
+  })
+
+  rest = positions(pairs.size, at => found[at] is none)
+  shuffled = @shuffle_pairs(rest.map(at => pairs[at]), plan)
+  for place, at in rest { found[at] = shuffled[place] }
+  found.map(weighed => weighed else panic("each pair was split or shuffled"))
+}
+
+fn Raised.split_pair(self, pair: (Size, Size), splits: Splits) -> Weighed {
+  whole = duels.contrast_of(@zones, @averages, pair)
+  chance = splits.chances([whole.observed()], batch => whole.scores(batch))[0]
+  if not chance.is_beyond_chance() { return Weighed { chance, junctions: [] } }
+
+  own = duels.junctions_of(@zones, @averages, pair)
+  chances = splits.chances(own.observed, batch => own.scores(batch))
+  Weighed {
+    chance,
+    junctions: own.named(positions(chances.size, at => chances[at].is_beyond_chance())),
+  }
+}
+
+// There are few pairs of zones, so none is stopped early.
+fn Raised.shuffle_pairs(self, pairs: [(Size, Size)], plan: Plan) -> List<Weighed> {
+  var findings = duels.run(@zones, @averages, pairs, Rules { plan, enough: plan.shuffles + 2 })
+  settle(@zones, @averages, pairs, List.filled(pairs.size, true), plan, edit findings)
+  prove every finding in findings { finding.tally.is_complete(plan) }
+  findings.map(finding => Weighed {
+    chance: finding.tally.least_chance(plan),
+    junctions: finding.junctions,
+  })
+}
+
+// `splits` are those of the `judged` zones, if there are few enough.
+fn Raised.weigh_together(self, judged: [Size], splits: Splits?, plan: Plan) -> Chance {
+  (districts, counts) = laid_together(@zones, @averages, judged)
+  if splits is some(all) {
+    together.split_chance(districts, all)
+  } else {
+    together.chance(districts, counts, plan)
+  }
+}
