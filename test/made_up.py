@@ -38,9 +38,22 @@ def district(name, colonies, wings, rng, shifts=(), marking=2.5, variation=2.5):
     return rows
 
 
+def zone(name, districts, colonies, wings, rng, local=1.0, shifts=(), **options):
+    """Returns a row of [wing, colony, district, zone, marks] for each wing.
+
+    `districts` are their names. Each varies by `local` pixels, and the options are `district`'s.
+    """
+    rows = []
+    for own in districts:
+        offsets = list(enumerate(jittered([0] * len(WING), local, rng), start=1))
+        rows += district(own, colonies, wings, rng, offsets + list(shifts), **options)
+    return [[*names, name, marks] for *names, marks in rows]
+
+
 def as_csv(rows, places=0):
-    numbers = range(1, len(rows[0][3]) + 1)
-    lines = ["wing,colony,district," + ",".join(f"x{n},y{n}" for n in numbers)]
+    numbers = range(1, len(rows[0][-1]) + 1)
+    columns = ["wing", "colony", "district", "zone"][: len(rows[0]) - 1]
+    lines = [",".join(columns) + "," + ",".join(f"x{n},y{n}" for n in numbers)]
     for *names, marks in rows:
         lines.append(",".join(names + [f"{m.real:.{places}f},{m.imag:.{places}f}" for m in marks]))
     return "\n".join(lines) + "\n"
