@@ -88,6 +88,11 @@ pub fn Analysis.average_wing(self, district: Size) -> Shape {
   junctions.district_shape(@study.districts[district], @colony_shapes).laid_over(@typical)
 }
 
+// Returns a zone's average wing, laid over the typical one. Each district counts once.
+pub fn Analysis.zone_wing(self, zone: Size) -> Shape {
+  junctions.mean_shape(@zones[zone].district_shapes(@study, @colony_shapes)).laid_over(@typical)
+}
+
 pub fn Analysis.flags_by_line(self) -> List<Flag> {
   claim is_permutation(result, @flags)
 

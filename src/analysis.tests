@@ -153,3 +153,26 @@ test "even odd shapes get the same verdicts, however they were photographed" (se
     wings.map(wing => Wing { ..wing, shape: shape_of(rephotographed(wing.shape.points, edit rng)) })
   expect analyze(moved, false).verdicts == analyze(wings, false).verdicts
 }
+
+test "and so do their zones, which get a report and a picture" (seed: u32, skip_flagged: Bool) {
+  var rng = random.new(seed)
+  (junction_count, zones) = (rng.between(3, 5), rng.between(2, 3))
+  wings = List.filled_by(rng.between(7, 15), at => Wing {
+    name: "1",
+    colony: "{at}",
+    district: "{at % 12}",
+    zone: "{at % zones}",
+    line: at + 2,
+    shape: shape_of(samples.odd_marks(junction_count, edit rng)),
+  })
+
+  moved =
+    wings.map(wing => Wing { ..wing, shape: shape_of(rephotographed(wing.shape.points, edit rng)) })
+  plan = Plan { shuffles: 99, seed: 1 }
+  expect Analysis.of(study_of(moved), plan, false).zone_verdicts
+    == Analysis.of(study_of(wings), plan, false).zone_verdicts
+
+  analysis = Analysis.of(study_of(wings), plan, skip_flagged)
+  output = (report.text(analysis) + picture.svg(analysis)).lower_ascii()
+  expect not output.contains("nan") and not output.contains("inf")
+}

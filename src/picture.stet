@@ -1,11 +1,12 @@
-// The picture: each district's average wing, the pairs that differ, and the flagged wings.
+// The picture: each zone's average wing and the pairs that differ, the same for the districts, and
+// the flagged wings.
 import markup
 import ./analysis { Analysis }
 import ./mistakes { Flag }
 import ./report
 import ./shape { Point }
 import ./sketch { Link, View, panel_height, panel_width }
-import ./verdicts { Comparison }
+import ./verdicts { Comparison, Verdicts }
 
 const style: Html = embed "picture.html"
 
@@ -20,8 +21,17 @@ const visible_shift = 0.035
 type Section { title: Text, note: Text, panels: List<Html> }
 
 pub fn svg(analysis: Analysis) -> Text {
-  links = sketch.neighbor_links(analysis.typical.points)
-  sections = [averages(analysis, links), differences(analysis, links), flagged(analysis, links)]
+  typical = analysis.typical.points
+  links = sketch.neighbor_links(typical)
+  zones = List.filled_by(analysis.zones.size, at => zone_group(analysis, at))
+  districts = List.filled_by(analysis.study.districts.size, at => district_group(analysis, at))
+  sections = [
+    averages("Average wings of zones", "district", zones, typical, links),
+    differences("Where zones differ", analysis.zone_verdicts, zones, typical, links),
+    averages("Average wings", "colony", districts, typical, links),
+    differences("Where districts differ", analysis.verdicts, districts, typical, links),
+    flagged(analysis, links),
+  ]
 
   var parts = List<Html>(), top = 0
   for section in sections {
@@ -75,47 +85,75 @@ fn panel(title: [Span], note: Str, drawing: [Html]) -> Html {
     """
 }
 
-fn averages(analysis: Analysis, links: [Link]) -> Section {
+// A district or a zone. It has no `points` if all of its wings were left out.
+type Group { name: Text, note: Text, points: List<Point> }
+
+fn district_group(analysis: Analysis, at: Size) -> Group {
+  district = analysis.study.districts[at]
+  var note = district.colonies.size.with_noun("colony", "colonies")
+  note.add(", {analysis.study.wing_count(district).with_noun("wing", "wings")}")
+  if not verdicts.has_enough_colonies(district) { note.add(": too few colonies for a verdict") }
+  points: List<Point> = if district.colonies.is_empty() {
+    []
+  } else {
+    analysis.average_wing(at).points
+  }
+
+  Group { name: district.name, note, points }
+}
+
+fn zone_group(analysis: Analysis, at: Size) -> Group {
+  zone = analysis.zones[at]
+  var note = zone.districts.size.with_noun("district", "districts")
+  note.add(", {zone.colony_count(analysis.study).with_noun("colony", "colonies")}")
+  note.add(", {zone.wing_count(analysis.study).with_noun("wing", "wings")}")
+  if not verdicts.has_enough_districts(zone) { note.add(": too few districts for a verdict") }
+  points: List<Point> = if zone.districts.is_empty() { [] } else { analysis.zone_wing(at).points }
+  Group { name: zone.name, note, points }
+}
+
+// `member` is what a group is the average of.
+fn averages(title: Str, member: Str, groups: [Group], typical: [Point], links: [Link]) -> Section {
   var panels = List<Html>()
-  for at, district in analysis.study.districts {
-    if district.colonies.is_empty() { continue }
-    points = analysis.average_wing(at).points
-    view = View.fitting(points + copy analysis.typical.points)
-    var note = district.colonies.size.with_noun("colony", "colonies")
-    note.add(", {analysis.study.wing_count(district).with_noun("wing", "wings")}")
-    if not verdicts.has_enough_colonies(district) { note.add(": too few colonies for a verdict") }
+  for group in groups {
+    points = group.points
+    if points.is_empty() { continue }
+    view = View.fitting(points + copy typical)
     drawing = [
       view.membrane(points),
       view.wing(points, links, "average"),
       view.numbers(points, links),
     ]
-    panels.push(panel([Span { words: district.name }], note, drawing))
+    panels.push(panel([Span { words: group.name }], group.note, drawing))
   }
 
   note =
-    "Each colony counts once. The lines join neighboring junctions, and may not follow the veins."
-  Section { title: "Average wings", note, panels }
+    "Each {member} counts once. The lines join neighboring junctions, and may not follow the veins."
+  Section { title, note, panels }
 }
 
-fn differences(analysis: Analysis, links: [Link]) -> Section {
+fn differences(
+  title: Str,
+  outcome: Verdicts?,
+  groups: [Group],
+  typical: [Point],
+  links: [Link],
+) -> Section {
   var panels = List<Html>()
-  if analysis.verdicts is some(found) {
+  if outcome is some(found) {
     for pair in found.comparisons {
-      if pair.verdict == :differ { panels.push(difference(analysis, pair, links)) }
+      if pair.verdict == :differ { panels.push(difference(pair, groups, typical, links)) }
     }
   }
 
-  Section {
-    title: "Where districts differ",
-    note: "The junctions that differ are highlighted.",
-    panels,
-  }
+  Section { title, note: "The junctions that differ are highlighted.", panels }
 }
 
-fn difference(analysis: Analysis, pair: Comparison, links: [Link]) -> Html {
-  from = analysis.average_wing(pair.first).points
-  (to, factor) = enlarged(from, analysis.average_wing(pair.second).points)
-  view = View.fitting(analysis.typical.points + from + to)
+fn difference(pair: Comparison, groups: [Group], typical: [Point], links: [Link]) -> Html {
+  (first, second) = (groups[pair.first], groups[pair.second])
+  from = first.points
+  (to, factor) = enlarged(from, second.points)
+  view = View.fitting(typical + from + to)
 
   var drawing: List<Html> = [view.membrane(from)]
   for junction in pair.junctions { drawing.push(view.highlight(from[junction], to[junction])) }
@@ -126,12 +164,10 @@ fn difference(analysis: Analysis, pair: Comparison, links: [Link]) -> Html {
     caption(:note, panel_height - 8, [Span { words: "Shifts are drawn {factor} × life size." }]),
   ])
 
-  (first, second) =
-    (analysis.study.districts[pair.first].name, analysis.study.districts[pair.second].name)
   title = [
-    Span { words: first, ink: "first" },
+    Span { words: first.name, ink: "first" },
     Span { words: " against " },
-    Span { words: second, ink: "second" },
+    Span { words: second.name, ink: "second" },
     Span { words: " (p = {report.decimal(pair.chance)})" },
   ]
   panel(title, "They {report.verdict(pair.verdict, pair.junctions)}.", drawing)

@@ -1,4 +1,6 @@
-import ./samples { Site, nudged, plain_wing, sample_wings, study_of }
+import random
+import ./junctions
+import ./samples { Site, nudged, plain_wing, sample_wings, study_of, zone_sites }
 import ./shuffles { Plan }
 import ./sheet { Wing }
 
@@ -88,4 +90,50 @@ test "where every junction differs, the panel still shows how much the shifts ar
 test "every caption fits its panel, however long the names and the lists are" {
   name = "Hills".repeat(each(1, 5, 30))
   expect overflowing(picture_of_pair(name, name + "ide", each(1, 10, 19))) == []
+}
+
+// Lake's first district has most of its colonies, and is shifted as the Hills are.
+fn zoned_wings() -> List<Wing> {
+  var rng = random.new(1)
+  (plain, shifted) = (Site { name: "", colonies: 2 }, nudged(plain_wing(), 3, 20.0))
+  var sites = zone_sites("Hills", 6, Site { ..plain, marks: shifted }, edit rng)
+    + zone_sites("<Island>", 1, plain, edit rng)
+    + zone_sites("Lake", 7, plain, edit rng)
+    + zone_sites(
+      "Lost",
+      1,
+      Site { ..plain, marks: plain_wing().map(mark => Point { x: -mark.x, y: mark.y }) },
+      edit rng,
+    )
+  sites[7] = Site { ..sites[7], colonies: 20, marks: shifted }
+  sample_wings(sites, 1)
+}
+
+test "zones come first, and the rest is drawn as it is without them" {
+  wings = zoned_wings()
+  picture = picture_of(wings, skip_flagged: true)
+  sections = picture.split_text("<text class='heading'").list()[1..]
+  expect sections.map(section => (section.cut('>').1 else "").cut('<').0)
+    == ["Average wings of zones", "Where zones differ", "Average wings", "Likely marking mistakes"]
+
+  expect sections[0].count("class='average'") == 3 and sections[0].count("&lt;Island&gt;") == 1
+  expect sections[0].contains("1 district, 2 colonies, 4 wings: too few districts for a verdict<")
+  expect sections[0].contains("7 districts, 32 colonies, 64 wings<")
+  expect sections[1].count("class='panel'") == 1 and sections[1].count("class='highlight'") == 1
+  expect sections[1].contains("'first'>Hills<") and sections[1].contains("differ at junction 4.")
+  expect overflowing(picture) == []
+
+  without = picture_of(wings.map(wing => Wing { ..wing, zone: none }), skip_flagged: true)
+  panels = without.split_text("<rect class='panel'")
+    .list()[1..]
+    .map(panel => panel.cut_text("</text></g>").0)
+  expect panels.size == 18 and panels.all(panel => picture.contains(panel))
+}
+
+test "each district counts once in a zone's average wing" {
+  wings = zoned_wings()
+  analysis = Analysis.of(study_of(wings), Plan { shuffles: 19, seed: 1 }, skip_flagged: false)
+  (zone, districts) = (analysis.zone_wing(2).points, analysis.zones[2].districts)
+  plain = junctions.average(districts.map(at => analysis.average_wing(at).points))
+  for at, point in zone { expect point.minus(plain[at]).length() < 1e-4 }
 }
