@@ -4,6 +4,7 @@
 // colony's average is the mean of its wings' matrices, and a district's is the mean of its
 // colonies'. That gives the distance to about 13 places, which is nearly always enough to show it.
 import math
+import parallel
 import ./range { Range }
 import ./study { Colony, District, Study }
 
@@ -13,6 +14,9 @@ const most_junctions = 40
 // Rows are padded to a multiple of `step`, and the whole to a multiple of `block_size`.
 const step = 8
 const block_size = 32
+
+// A zone's districts are added up in this many parts, for the cores to share.
+const mean_parts = 8
 
 // An entry is the sum of the true one's two parts, which keeps distances, since one part is
 // symmetric and the other antisymmetric. Rounding may have moved the matrix by `move`, and may put
@@ -31,12 +35,20 @@ fn Matrix.zero(study: Study, wings: Int) -> Matrix {
 // Returns none if the matrix would be too large.
 pub fn Matrix.of(study: Study, district: District) -> Matrix? {
   if study.junction_count > most_junctions { return none }
-  var matrix = Matrix.zero(study, study.wing_count(district))
-  for colony in district.colonies {
-    matrix.add(study, study.colonies[colony], 1.0 / F64(district.colonies.size))
-  }
+  Matrix.of_any_size(study, district)
+}
 
+fn Matrix.of_any_size(study: Study, district: District) -> Matrix {
+  var matrix = Matrix.zero(study, study.wing_count(district))
+  matrix.add_district(study, district, 1)
   matrix
+}
+
+// Adds a district's share of an average of `count` districts.
+fn Matrix.add_district(edit self, study: Study, district: District, count: Size) {
+  for colony in district.colonies {
+    @add(study, study.colonies[colony], 1.0 / F64(count * district.colonies.size))
+  }
 }
 
 // Adds `share` of a colony's average.
@@ -83,25 +95,44 @@ pub fn Matrix.gap(self, other: Matrix) -> Range {
   Range.root_of(@squared_distance(other), @slip + other.slip, @move + other.move)
 }
 
-// Returns the average in which each of these counts once.
-pub fn Matrix.mean(all: [Matrix]) -> Matrix {
-  require all.size > 0
-
-  var entries = List.filled(all[0].entries.size, 0.0), move = 0.0
-  for matrix in all {
-    for at, edit entry in entries { entry += matrix.entries[at] / F64(all.size) }
-    move = max(move, matrix.move)
-  }
-
-  Matrix { entries, slip: all[0].slip, move: move + F64(all.size + 8) * 2e-16 }
+// Whether a matrix for every so many wings is small, or takes no more room than they do. There are
+// few zones, so theirs are worth having with more junctions than a district's is.
+pub fn is_worthwhile(study: Study, wings: Int) -> Bool {
+  study.junction_count <= max(most_junctions, wings)
 }
 
-// Returns a range that has the root mean square of the distances between each two of these.
-pub fn Matrix.spread(all: [Matrix]) -> Range {
-  require all.size >= 2
+// Returns the average of these districts, in which each counts once.
+pub fn Matrix.mean(study: Study, districts: [Size]) -> Matrix {
+  require districts.size > 0
 
-  // Either end of a pair may have moved, and the center's move counts at most twice.
-  center = Matrix.mean(all)
-  squares = math.sum_of(all, matrix => matrix.squared_distance(center))
-  Range.root_of(2.0 * squares / F64(all.size - 1), 2.0 * center.slip, 4.0 * center.move)
+  wings = districts.sum(at => study.wing_count(study.districts[at]))
+  parallel.fold(
+    districts.size,
+    mean_parts,
+    Matrix.zero(study, wings + mean_parts),
+    (edit sum, at) => sum.add_district(study, study.districts[districts[at]], districts.size),
+    (edit sum, take part) => {
+      for at, edit entry in sum.entries { entry += part.entries[at] }
+    },
+  )
+}
+
+// Returns a range that has the root mean square of the distances between each two of these
+// districts. Their matrices aren't kept, since there may be thousands.
+pub fn spread(study: Study, districts: [Size]) -> Range {
+  require districts.size >= 2
+
+  center = Matrix.mean(study, districts)
+  squares = parallel.map(
+    districts,
+    at => Matrix.of_any_size(study, study.districts[at]).squared_distance(center),
+  )
+
+  // The center has the most wings, so nothing has moved further. Either end of a pair may have, and
+  // the center's own move counts at most twice.
+  Range.root_of(
+    2.0 * math.sum(squares) / F64(districts.size - 1),
+    2.0 * center.slip,
+    4.0 * center.move,
+  )
 }

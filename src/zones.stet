@@ -47,15 +47,21 @@ pub fn Zone.district_shapes(self, study: Study, colony_shapes: [Shape]) -> List<
 // Returns the typical distance between its districts, as it's shown, if it has two.
 pub fn Zone.spread(self, study: Study) -> Text? {
   if @districts.size < 2 { return none }
-  if @matrices(study) is some(own) and Matrix.spread(own).shown() is some(shown) { return shown }
+  if matrices.is_worthwhile(study, @wing_count(study))
+      and matrices.spread(study, @districts).shown() is some(shown) {
+    return shown
+  }
+
   range.shown(try exact(study, @districts).typical())
 }
 
 // Returns the distance between the averages of each pair of zones, as it's shown.
 pub fn gaps(zones: [Zone], study: Study, pairs: [(Size, Size)]) -> List<Text> {
+  paired = Set.of(pairs.map(pair => pair.0) + pairs.map(pair => pair.1))
+  has_matrices = paired.size > 0 and matrices.is_worthwhile(study, study.size() / paired.size)
   averages = parallel.filled_by(zones.size, at => {
-    if not pairs.any(((a, b)) => a == at or b == at) { return none }
-    zones[at].matrices(study).map(own => Matrix.mean(own))
+    if not (has_matrices and paired.has(at)) { return none }
+    Matrix.mean(study, zones[at].districts)
   })
 
   parallel.map(pairs, ((a, b)) => {
@@ -72,16 +78,6 @@ fn exact_gap(study: Study, first: Zone, second: Zone) -> F64 {
   both = first.districts + second.districts
   places = List.filled_by(both.size, at => Size(at))
   contrast.gap(exact(study, both), places[..first.districts.size], places[first.districts.size..])
-}
-
-// Returns its districts' matrices, or none if they'd be too large.
-fn Zone.matrices(self, study: Study) -> List<Matrix>? {
-  var found = List<Matrix>()
-  for matrix in take parallel.map(@districts, at => Matrix.of(study, study.districts[at])) {
-    found.push(try matrix)
-  }
-
-  found
 }
 
 // Returns the distances between these districts' averages, from every pair of their wings. That's

@@ -25,7 +25,7 @@ test "the spread from every pair of wings is in the matrices' range, which is na
   var rng = random.new(seed)
   study = any_study(edit rng)
   zone = whole_zone(study)
-  found = Matrix.spread(zone.matrices(study) else panic("there are few junctions"))
+  found = matrices.spread(study, zone.districts)
   plain = exact(study, zone.districts).typical() else panic("there are two districts")
   expect found.low <= plain <= found.high and found.high - found.low < 1e-6
   expect zone.spread(study) == plain.to_fixed(4)
@@ -47,8 +47,22 @@ test "the gap from every pair of wings is in the matrices' range, which is narro
   study = any_study(edit rng)
   (all, cut) = (whole_zone(study).districts, rng.between(1, study.districts.size - 1))
   both = [Zone { name: "A", districts: all[cut..] }, Zone { name: "B", districts: all[..cut] }]
-  means = both.map(zone => Matrix.mean(zone.matrices(study) else panic("there are few junctions")))
+  means = both.map(zone => Matrix.mean(study, zone.districts))
   (found, plain) = (means[0].gap(means[1]), exact_gap(study, both[0], both[1]))
   expect found.low <= plain <= found.high and found.high - found.low < 1e-6
   expect gaps(both, study, [(0, 1)]) == [plain.to_fixed(4)]
+}
+
+test "zones with more wings than junctions get the same distances from large matrices" {
+  var rng = random.new(1)
+  marks = samples.jittered(List.filled(41, samples.plain_wing()[0]), 300.0, edit rng)
+  site = Site { name: "", colonies: 2, marks }
+  study = study_of(
+    sample_wings(["A", "B"].flat_map(name => samples.zone_sites(name, 11, site, edit rng)), 1)
+  )
+  both = of(study.districts)
+  expect matrices.is_worthwhile(study, both[0].wing_count(study))
+  expect gaps(both, study, [(0, 1)]) == [exact_gap(study, both[0], both[1]).to_fixed(4)]
+  expect both[0].spread(study)
+    == exact(study, both[0].districts).typical().map(it => it.to_fixed(4))
 }
