@@ -12,18 +12,32 @@ def site(colonies, wings, **options):
     return {"colonies": colonies, "wings": wings, **options}
 
 
+def zone(districts, colonies, wings, **options):
+    """A zone to sample, in place of a district. The options are those of `made_up.zone`."""
+    return {"districts": districts, **site(colonies, wings, **options)}
+
+
+def sample(name, rng, districts=None, **own):
+    if districts is None:
+        return made_up.district(name, rng=rng, **own)
+    return made_up.zone(name, [f"{name}.{at}" for at in range(districts)], rng=rng, **own)
+
+
 def report_on(seed, sites, shuffles):
+    """For zones, returns just their part of the report."""
     rng = random.Random(seed)
-    rows = [row for at, own in enumerate(sites) for row in made_up.district(f"D{at}", rng=rng, **own)]
+    rows = [row for at, own in enumerate(sites) for row in sample(f"D{at}", rng, **own)]
+    zones = ["--zones", "zone"] if "districts" in sites[0] else []
     name = f"{os.getpid()}.csv"
     with open(name, "w") as file:
         file.write(made_up.as_csv(rows))
-    command = [os.environ["PROGRAM"], name, "--shuffles", str(shuffles)]
-    return subprocess.check_output(command, text=True, env={**os.environ, "STET_CORES": "1"})
+    command = [os.environ["PROGRAM"], name, "--shuffles", str(shuffles), *zones]
+    report = subprocess.check_output(command, text=True, env={**os.environ, "STET_CORES": "1"})
+    return report.split("Distance between its districts")[-1]
 
 
 def count_differing(sites, studies, shuffles):
-    """Returns in how many studies the districts differ as a whole, and in how many two alike ones do."""
+    """Returns in how many studies the sites differ as a whole, and in how many two alike ones do."""
     with multiprocessing.get_context("fork").Pool(4) as pool:
         reports = pool.starmap(report_on, [(seed, sites, shuffles) for seed in range(studies)])
     shifts = {f"D{at}": own.get("shifts") for at, own in enumerate(sites)}

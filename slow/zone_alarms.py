@@ -1,0 +1,46 @@
+#!/usr/bin/env python3
+"""Measures how often zones with the same bees are said to differ, for rule 9 and the README.
+
+usage: slow/zone_alarms.py PROGRAM
+"""
+import os
+import sys
+import tempfile
+
+sys.dont_write_bytecode = True
+sys.path.append(os.path.join(os.path.dirname(os.path.abspath(__file__)), "..", "test"))
+import made_up
+from trials import count_differing, zone
+
+
+def measure(title, zones, studies, rate=0.05):
+    """Fails if alarms are over `rate` by more than luck gives in 1 trial of 700."""
+    whole, pairs = count_differing(zones, studies, shuffles=1999)
+    alarms = pairs if any("shifts" in own for own in zones) else whole
+    print(f"{title:64}{alarms / studies:6.1%} of {studies:,}", flush=True)
+    assert alarms <= studies * rate + 3 * (studies * rate * (1 - rate)) ** 0.5
+
+
+os.environ["PROGRAM"] = os.path.abspath(sys.argv[1])
+with tempfile.TemporaryDirectory() as folder:
+    os.chdir(folder)
+    print("Districts x colonies x wings, with a pixel of local variation")
+    for size, studies in [((4, 10, 1), 2000), ((4, 10, 10), 400), ((4, 200, 1), 400), ((5, 10, 1), 2000), ((12, 5, 1), 2000)]:
+        for count in (2, 3):
+            measure(f"  {count} zones of {size}", [zone(*size)] * count, studies)
+
+    measure("  3 zones of 6, beside one that differs", [zone(6, 2, 1)] * 3 + [zone(6, 2, 1, shifts=[(2, 60)])], 2000)
+    measure("  2 zones of 30, one marked four times less exactly", [zone(30, 2, 1, marking=10), zone(30, 2, 1)], 2000)
+
+    print("Districts of one colony, against districts of 20, which makes them scatter three times as much")
+    for counts in ([4, 4], [4, 8], [8, 4]):
+        measure(f"  {counts}", [zone(counts[0], 1, 1), zone(counts[1], 20, 1)], 2000, 0.075)
+
+    # With 3 junctions, a shape can only vary in two directions.
+    for junctions, rates in [(made_up.WING, (0.06, 0.085, 0.12)), (made_up.WING[2:5], (0.075, 0.11, 0.15))]:
+        made_up.WING = junctions
+        for times, rate in zip((2, 4, 10), rates):
+            print(f"Districts, with {len(junctions)} junctions and the first zone's scattering {times} times as much")
+            for counts in ([4, 4], [4, 5], [4, 8], [4, 40], [4] * 3, [4] * 6, [6, 6], [10, 10], [10, 40]):
+                zones = [zone(counts[0], 1, 1, local=times, marking=2.5 * times, variation=2.5 * times)]
+                measure(f"  {counts}", zones + [zone(count, 1, 1) for count in counts[1:]], 4000, rate)
