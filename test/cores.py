@@ -43,3 +43,13 @@ rng = random.Random(1)
 wings = [made_up.jittered(made_up.WING[:5], 10, rng) for _ in range(3)]
 rows = [[str(wing), f"c{at}", f"D{at % 4}", wings[at % 7 % 3]] for at in range(24) for wing in range(5)]
 check(rows, "--shuffles 20000", "20,000 shuffles")
+
+# The two small zones have their splits tried, and the large one is shuffled, unless there are more
+# shuffles than all three have splits.
+rows = [
+    row
+    for at, count in enumerate([4, 4, 7])
+    for row in made_up.zone(f"Z{at}", [f"D{at}-{n}" for n in range(count)], 3, 2, rng, shifts=[(at + 1, 9)])
+]
+check(rows, "--zones zone --shuffles 299 --picture out.svg", "299 shuffles", "differ at")
+check(rows, "--zones zone --shuffles 450450", "all 450,450 splits", "differ at")

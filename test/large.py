@@ -25,6 +25,14 @@ assert len(differing) == 12, differing
 assert all(line.startswith("Hills") and line.endswith("at junction 5") for line in differing), differing
 assert "include 1 wing with" in report and report.endswith("the same markings as line 2\n"), report
 
+# The same survey in zones, of which one has the only district that differs. That isn't a zone's difference.
+zoned = [[*names, "East" if names[2] < "Lake3" else "West", marks] for *names, marks in rows]
+with open("large.csv", "w") as file:
+    file.write(made_up.as_csv(zoned))
+with_zones = subprocess.check_output([*command, "--zones", "zone"], text=True, timeout=120)
+assert with_zones.startswith(report.split("Careful")[0]), with_zones
+assert re.search(r"2 zones that were compared show no clear difference .* all 1,716 splits", with_zones), with_zones
+
 # Every shuffle of identical wings is too close to call, and there are more than can be set aside.
 rows = [["1", f"c{at}", f"D{at % 3}", made_up.WING[:4]] for at in range(15)]
 with open("ties.csv", "w") as file:

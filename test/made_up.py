@@ -1,7 +1,7 @@
 """Made-up markings for the scripts.
 
-Run by itself, it prints examples/uganda.csv. Given WINGS DISTRICTS COLONIES PIXELS PLACES, it prints
-a survey of that size.
+Run by itself, it prints examples/uganda.csv, and given "zones" it prints examples/zones.csv. Given
+WINGS DISTRICTS COLONIES PIXELS PLACES, it prints a survey of that size.
 """
 import cmath
 import random
@@ -74,6 +74,15 @@ def uganda():
     return rows
 
 
+def hills_and_lake():
+    rng = random.Random(1)
+    return (
+        zone("Forest", ["Kibaale", "Masindi"], 3, 2, rng)
+        + zone("Hills", ["Kabale", "Kisoro", "Rubanda", "Rukiga"], 6, 2, rng, shifts=[(2, -12), (13, 11j)])
+        + zone("Lake", ["Jinja", "Kalangala", "Masaka", "Mukono", "Wakiso"], 4, 2, rng)
+    )
+
+
 def survey(wings, districts, colonies, pixels):
     """Every other district is shifted at three junctions, and 1 wing in 200 has a mistake."""
     rng = random.Random(wings)
@@ -106,6 +115,8 @@ def mistaken(marks, earlier, rng):
 if __name__ == "__main__":
     if len(sys.argv) == 1:
         print(as_csv(uganda()), end="")
+    elif sys.argv[1:] == ["zones"]:
+        print(as_csv(hills_and_lake()), end="")
     else:
         wings, districts, colonies, pixels, places = sys.argv[1:]
         rows = survey(int(wings), int(districts), int(colonies), float(pixels))

@@ -2,6 +2,7 @@
 """Checks whole reports with --zones. In zones/, each .txt is the report on the .csv of that name."""
 import os
 import subprocess
+import xml.etree.ElementTree
 
 FOLDER = os.path.join(os.path.dirname(os.path.abspath(__file__)), "zones")
 
@@ -64,3 +65,8 @@ for name, options in [("lopsided", ""), ("mirrored", "--skip-flagged")]:
     rest = [part for part in zoned.split("\n\n") if "zone" not in part.lower()]
     assert "\n\n".join(rest) == plain.replace("Nothing was", "No districts were"), name
     subprocess.check_call(["cmp", "plain.csv", "zoned.csv"])
+
+# The README shows what the example prints.
+report = run(read("../../examples/zones.csv"), "--zones zone --picture zones.svg").stdout
+assert report[report.index("Zone ") : report.index("\nNo marking")] in read("../../README.md"), report
+xml.etree.ElementTree.parse("zones.svg")
