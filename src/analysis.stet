@@ -59,6 +59,19 @@ pub fn Analysis.of(take sampled: Study, plan: Plan, skip_flagged: Bool) -> Analy
     }
   }
 
+  // The zones are of the districts that still have a wing, and one needs 4 of those.
+  claim every zone in result.zones {
+    every at in zone.districts { districts[at].colonies.size > 0 }
+  }
+
+  claim if result.zone_verdicts is some(found) {
+    (every at in found.judged { result.zones[at].districts.size >= 4 })
+      and every pair in found.comparisons {
+        result.zones[pair.first].districts.size >= 4
+          and result.zones[pair.second].districts.size >= 4
+      }
+  }
+
   typical = typical_shape(sampled)
   flags = mistakes.find(sampled, typical, repeats.find(sampled))
   study = if skip_flagged { sampled.without(wings_of(flags)) } else { sampled }

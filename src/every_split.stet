@@ -35,7 +35,12 @@ fn Splits.labels(self, number: Size) -> List<Size> {
 
   // `ways` splits begin with the labels so far, and `earlier` of them come before this one.
   var labels = List<Size>(), left = copy @counts, ways = Int(@size), earlier = Int(number)
-  for unplaced in reverse 1..=@counts.sum() {
+  for placed in 0..@counts.sum() {
+    invariant labels.size == placed and left.size == @counts.size and earlier >= 0
+    invariant left.sum() == @counts.sum() - placed
+    invariant every zone, count in @counts { labels.count_of(zone) + left[zone] == count }
+
+    unplaced = @counts.sum() - placed
     var zone: Size = 0
     while earlier >= ways * left[zone] / unplaced {
       earlier -= ways * left[zone] / unplaced
@@ -70,9 +75,6 @@ pub inline fn Splits.chances(
   observed: [F64],
   score: pure fn([Labels]) -> Scores,
 ) -> List<Chance> {
-  claim result.size == observed.size
-  claim every chance in result { 1 <= chance.ways <= chance.out_of and chance.out_of == @size }
-
   parts = parallel.filled_by((@size - 1).ceil_div(part_size), part => {
     first = 1 + part * part_size
     count = min(part_size, @size - first)

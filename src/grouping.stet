@@ -33,6 +33,10 @@ pub fn Study.of(take sheets: List<Sheet>) -> Study? {
 
 // Whether each district's colonies all have the same zone. `families` are sorted by district.
 fn has_one_zone_each(families: [Family]) -> Bool {
+  claim if result {
+    have_one_zone(families.chunks_by(family => family.keys.district))
+  }
+
   families
     .chunks_by(family => family.keys.district)
     .all(district => district.all(family => family.keys.zone == district[0].keys.zone))
@@ -65,7 +69,8 @@ spec fn keys_at(sheets: [Sheet], keys: [List<Keys>], slot: Slot) -> Keys? {
   (try keys.get(slot.sheet)).get(sheets[slot.sheet].origin(slot.row))
 }
 
-// Two wings share a district just if its name is the same for both, and likewise a colony.
+// Two wings share a district just if its name is the same for both, and likewise a colony. Those
+// that share a district have the same zone.
 spec fn Study.is_grouped_by(self, keys: [List<Keys>]) -> Bool {
   every a in 0..@districts.size {
     every b in 0..@districts.size {
@@ -77,6 +82,7 @@ spec fn Study.is_grouped_by(self, keys: [List<Keys>]) -> Bool {
                 and keys_at(@sheets.value, keys, other) is some(theirs)
                 and (a == b) == (own.district == theirs.district)
                 and (a == b and i == j) == (own.colony == theirs.colony)
+                and if a == b { own.zone == theirs.zone }
             }
           }
         }
@@ -173,6 +179,7 @@ fn Study.of_families(
 ) -> Study {
   proved require are_families(families, sheets, keys)
   proved require are_in_order(families)
+  proved require have_one_zone(families.chunks_by(family => family.keys.district))
 
   claim identical(result.sheets.value, old sheets) and result.is_grouped_by(keys)
   claim every slot: Slot { result.slots.count_of(slot) == times_in(families, slot) }

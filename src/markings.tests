@@ -228,3 +228,23 @@ test "a district has one zone, in every colony and for every wing" {
   expect problem(text, "habitat") == "4: district kisoro is in Lake here, but in Hills on line 2"
   expect problem(text) == "none"
 }
+
+test "a file is refused just if a district is in two zones" (seed: u32) {
+  var rng = random.new(seed), text = header.replace("y3", "y3,zone"), rows = List<(Int, Int)>()
+  for at in 0..rng.between(1, 8) {
+    colony = rng.below(6)
+    (district, zone) = (colony / 2, if rng.chance(0.2) { rng.below(2) } else { colony / 4 })
+    text.add("{at},{colony},{district},0,0,4,0,0,3,{rng.choice(["z", " Z"]) else ""}{zone}\n")
+    rows.push((district, zone))
+  }
+
+  clashes = rows.any(a => rows.any(b => a.0 == b.0 and a.1 != b.1))
+  expect problem(text, "zone").contains("here, but in") == clashes
+  expect check_simple(text, rng.between(1, 100), "zone") != clashes
+  if clashes { return }
+  for district in read(text, "zone").districts {
+    expect rows.any(
+      ((at, zone)) => district.name == "{at}" and district.zone?.lower_ascii() == "z{zone}"
+    )
+  }
+}

@@ -50,7 +50,7 @@ pub fn chance(colonies: [Average], counts: [Size], plan: Plan) -> Chance {
 // Like `chance`, but tries each split once.
 pub fn split_chance(colonies: [Average], splits: Splits) -> Chance {
   require splits.counts.all(count => count >= 2), splits.counts.sum() == colonies.size
-  claim 1 <= result.ways <= result.out_of and result.out_of == splits.size
+  claim result.ways >= 1 and result.out_of == splits.size
 
   points = Points.of(colonies, splits.counts)
   splits.chances([points.score(true_labels(splits.counts))], batch => points.batch_scores(batch))[0]

@@ -35,8 +35,25 @@ pub fn judge_zones(zones: [Zone], study: Study, averages: [Shape], plan: Plan) -
     }
   }
 
+  // The chances are the very ones that Holm's method gave.
+  claim if result is some(verdicts) {
+    any adjusted(_, floor) returned found {
+      floor == verdicts.overall
+        and verdicts.comparisons.size == found.size
+        and every at, pair in verdicts.comparisons { pair.chance == found[at] }
+    }
+  }
+
   judged = positions(zones.size, at => has_enough_districts(zones[at]))
   pairs = pairs_of(judged)
+  prove every a in 0..zones.size {
+    every b in a + 1..zones.size {
+      if zones[a].districts.size >= 4 and zones[b].districts.size >= 4 {
+        judged.has(a) and judged.has(b) and pairs.has((a, b))
+      }
+    }
+  }
+
   if pairs.is_empty() { return none }
 
   level = Raised.of(parallel.map(zones, zone => zone.district_shapes(study, averages)))
@@ -52,6 +69,10 @@ pub fn judge_zones(zones: [Zone], study: Study, averages: [Shape], plan: Plan) -
   comparisons = List.filled_by(pairs.size, at => {
     Comparison.of(pairs[at], gaps[at], chances[at], shortages.get(sizes[at]), own[at].junctions)
   })
+
+  prove every at, pair in pairs {
+    comparisons[at].first == pair.0 and comparisons[at].second == pair.1
+  }
 
   Verdicts { judged, overall, has_every_split: splits is not none, comparisons }
 }
@@ -91,6 +112,10 @@ fn Raised.weigh_pairs(self, pairs: [(Size, Size)], plan: Plan) -> List<Weighed> 
 }
 
 fn Raised.split_pair(self, pair: (Size, Size), splits: Splits) -> Weighed {
+  require pair.0 < @zones.size, pair.1 < @zones.size
+  proved require splits.counts == [@zones[pair.0].colonies.size, @zones[pair.1].colonies.size]
+  claim result.chance.ways >= 1 and result.chance.out_of == splits.size
+
   whole = duels.contrast_of(@zones, @averages, pair)
   chance = splits.chances([whole.observed()], batch => whole.scores(batch))[0]
   if not chance.is_beyond_chance() { return Weighed { chance, junctions: [] } }
@@ -107,11 +132,14 @@ fn Raised.split_pair(self, pair: (Size, Size), splits: Splits) -> Weighed {
 fn Raised.shuffle_pairs(self, pairs: [(Size, Size)], plan: Plan) -> List<Weighed> {
   var findings = duels.run(@zones, @averages, pairs, Rules { plan, enough: plan.shuffles + 2 })
   settle(@zones, @averages, pairs, List.filled(pairs.size, true), plan, edit findings)
-  prove every finding in findings { finding.tally.is_complete(plan) }
-  findings.map(finding => Weighed {
-    chance: finding.tally.least_chance(plan),
-    junctions: finding.junctions,
-  })
+  findings.map(finding => Weighed.of(finding, plan))
+}
+
+fn Weighed.of(finding: Finding, plan: Plan) -> Weighed {
+  // A pair's chance rests on every shuffle, with no doubt left.
+  proved require finding.tally.is_complete(plan)
+
+  Weighed { chance: finding.tally.least_chance(plan), junctions: finding.junctions }
 }
 
 // `splits` are those of the `judged` zones, if there are few enough.

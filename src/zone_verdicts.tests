@@ -1,4 +1,5 @@
 import random
+import ./plain
 import ./samples {
   Site, any_study, all_wings, nudged, plain_wing, sample_wings, study_of, zone_sites,
 }
@@ -52,6 +53,22 @@ test "even with too many junctions for a matrix" {
   site = Site { name: "A", colonies: 6, wings: 1, marks }
   wings = sample_wings([site, Site { ..site, name: "B", marks: nudged(marks, 1, 30.0) }], 1)
   check_one_level_up(study_of(wings), Plan { shuffles: 99, seed: 1 })
+}
+
+test "a pair that's shuffled gets the plain chance and junctions, even with four districts" (
+  seed: u32,
+) {
+  var rng = random.new(seed)
+  study = any_study(edit rng)
+  averages = junctions.colony_shapes(study)
+  shapes = study.districts.map(district => district.colonies.map(at => averages[at]))
+  plan = Plan { shuffles: rng.between(19, 69), seed }
+  found = Raised.of(shapes).weigh_pairs([(0, 1)], plan)[0]
+  (first, second) = plain.laid_out(shapes[0], shapes[1])
+  expect found.chance == plain.chance(contrast.Contrast.of(first, second), plan)
+  if found.chance.is_beyond_chance() {
+    expect found.junctions == plain.differing(shapes[0], shapes[1], plan)
+  }
 }
 
 test "three districts get no verdict and don't sway the others, and four get one" {

@@ -18,15 +18,64 @@ pub data Zone { name: Text, districts: List<Size> }
 // that has lost all of its wings no longer counts. Its zone stays, even with no districts, so that
 // the user is told that it has no verdict.
 pub fn of(districts: [District]) -> List<Zone> {
-  keys = districts.map(district => district.zone.map(name => unicode.name_key(name)))
-  all = List.filled_by(districts.size, at => Size(at))
-  Set.of(keys.filter_map(key => key)).keys().sorted().map(key => {
-    members = all.filter(at => keys[at] == key)
-    Zone {
-      name: districts[members[0]].zone else panic("it has a key"),
-      districts: members.filter(at => not districts[at].colonies.is_empty()),
+  // Only districts that have a wing count, and none counts twice in its zone.
+  claim every zone in result {
+    zone.districts.all_distinct(at => at)
+      and every at in zone.districts { at < districts.size and districts[at].colonies.size > 0 }
+  }
+
+  // Each of those is in a zone, and two share one just if they have the same name for it.
+  claim every at, district in districts {
+    if district.zone is not none and district.colonies.size > 0 {
+      any zone in result { zone.districts.has(at) }
     }
-  })
+  }
+
+  claim every a, zone in result {
+    every b, other_zone in result {
+      every at in zone.districts {
+        every other in other_zone.districts {
+          (a == b) == (keys_of(districts)[at] == keys_of(districts)[other])
+        }
+      }
+    }
+  }
+
+  keys = keys_of(districts)
+  names = Set.of(keys.filter_map(key => key)).keys().sorted()
+  prove names.all_distinct(name => name)
+  prove every key in keys {
+    if key is some(name) { names.has(name) }
+  }
+
+  names.map(name => Zone.of(districts, keys, name))
+}
+
+// `keys` has each district's zone, in the form in which names are compared.
+fn Zone.of(districts: [District], keys: [Text?], key: Text) -> Zone {
+  require keys.size == districts.size
+  claim result.districts.all_distinct(at => at)
+  claim every at: Size {
+    result.districts.has(at)
+      == (at < districts.size and keys[at] == key and districts[at].colonies.size > 0)
+  }
+
+  var members = List<Size>()
+  for at, district in districts {
+    if keys[at] == key and not district.colonies.is_empty() { members.push(at) }
+  }
+
+  first = keys.find_where(each => each == key) else panic("the key is a district's")
+  Zone { name: districts[first].zone else panic("it has a key"), districts: members }
+}
+
+fn keys_of(districts: [District]) -> List<Text?> {
+  claim result.size == districts.size
+  claim every at, district in districts {
+    result[at] == district.zone.map(name => unicode.name_key(name))
+  }
+
+  districts.map(district => district.zone.map(name => unicode.name_key(name)))
 }
 
 pub fn Zone.colony_count(self, study: Study) -> Int {

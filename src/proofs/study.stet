@@ -20,6 +20,12 @@ spec fn are_districts(runs: [List<Family>]) -> Bool {
   }
 }
 
+spec fn have_one_zone(runs: [List<Family>]) -> Bool {
+  every run in runs {
+    every family in run { family.keys.zone == run[0].keys.zone }
+  }
+}
+
 spec fn are_in_order(families: [Family]) -> Bool {
   every j in 0..families.size {
     every i in 0..j { families[i].keys.district <= families[j].keys.district }
@@ -103,7 +109,7 @@ proof fn counts_every_run(families: [Family], runs: [List<Family>], slot: Slot) 
 }
 
 proof fn groups_by_keys(study: Study, runs: [List<Family>], keys: [List<Keys>]) {
-  require are_districts(runs), study.districts.size == runs.size
+  require are_districts(runs), have_one_zone(runs), study.districts.size == runs.size
   require every at, run in runs { study.colonies_in(at) == run.map(family => family.slots) }
   require every run in runs {
     every family in run { family.has_own_wings(study.sheets.value, keys) }
