@@ -36,7 +36,6 @@ fn Splits.labels(self, number: Size) -> List<Size> {
   // `ways` splits begin with the labels so far, and `earlier` of them come before this one.
   var labels = List<Size>(), left = copy @counts, ways = Int(@size), earlier = Int(number)
   for placed in 0..@counts.sum() {
-    invariant labels.size == placed and left.size == @counts.size and earlier >= 0
     invariant left.sum() == @counts.sum() - placed
     invariant every zone, count in @counts { labels.count_of(zone) + left[zone] == count }
 

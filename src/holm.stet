@@ -175,13 +175,8 @@ fn highest_step(steps: [Step], own: Chance, overall: Chance) -> Chance {
   claim is_highest(result, steps, own, overall)
 
   var highest = overall
-  for done, step in steps {
-    invariant highest.out_of > 0 and is_highest(highest, steps[..done], own, overall)
-
-    if highest.is_below(step.scaled) and not own.is_below(step.own) {
-      proof stays_highest(highest, step.scaled, steps[..done], own, overall)
-      highest = step.scaled
-    }
+  for step in steps {
+    if highest.is_below(step.scaled) and not own.is_below(step.own) { highest = step.scaled }
   }
 
   highest

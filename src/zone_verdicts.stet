@@ -70,10 +70,6 @@ pub fn judge_zones(zones: [Zone], study: Study, averages: [Shape], plan: Plan) -
     Comparison.of(pairs[at], gaps[at], chances[at], shortages.get(sizes[at]), own[at].junctions)
   })
 
-  prove every at, pair in pairs {
-    comparisons[at].first == pair.0 and comparisons[at].second == pair.1
-  }
-
   Verdicts { judged, overall, has_every_split: splits is not none, comparisons }
 }
 

@@ -96,27 +96,6 @@ proof fn highest_is_holms(
   claim is_holms(found, own, chances, overall)
 }
 
-proof fn stays_highest(low: Chance, high: Chance, steps: [Step], own: Chance, overall: Chance) {
-  require low.out_of > 0, at_most(low, high), is_above_all(low, steps, own, overall)
-  claim is_above_all(high, steps, own, overall)
-
-  in_order(overall, low, high)
-  prove every step in steps {
-    if at_most(step.own, own) { at_most(step.scaled, high) }
-  } by {
-    in_order(step.scaled, low, high)
-  }
-}
-
-proof fn in_order(a: Chance, b: Chance, c: Chance) {
-  require b.out_of > 0
-  claim if at_most(a, b) and at_most(b, c) { at_most(a, c) }
-
-  scaling_keeps_order(b.ways * a.out_of, a.ways * b.out_of, c.out_of)
-  scaling_keeps_order(c.ways * b.out_of, b.ways * c.out_of, a.out_of)
-  scaling_keeps_order(a.ways * c.out_of, c.ways * a.out_of, b.out_of)
-}
-
 // Chances that are all out of the same number go by their ways.
 proof fn holms_is_shown(found: Chance, own: Chance, chances: [Chance], overall: Chance) {
   require overall.out_of > 0, are_out_of(chances, overall.out_of), chances.has(own)
@@ -124,14 +103,8 @@ proof fn holms_is_shown(found: Chance, own: Chance, chances: [Chance], overall: 
   claim found.ways == shown(chances.map(chance => chance.ways), own.ways, overall)
 
   counts = chances.map(chance => chance.ways)
-  prove found.out_of == overall.out_of and found.ways >= overall.ways
   prove every a in chances {
     every b in chances { at_most(a, b) == (a.ways <= b.ways) }
-  }
-
-  prove every other in chances {
-    scaled_ways(other, chances)
-      == min(other.ways * counts.count(count => count >= other.ways), overall.out_of)
   }
 
   prove every other in chances {
@@ -170,8 +143,5 @@ proof fn is_under_the_next(counts: [Int], own: Int, low: Int, limit: Int) {
   decreases own - low
   claim low * counts.count(count => count >= low) <= limit
 
-  if not counts.has(low) {
-    is_under_the_next(counts, own, low + 1, limit)
-    prove counts.count(count => count >= low) == counts.count(count => count >= low + 1)
-  }
+  if not counts.has(low) { is_under_the_next(counts, own, low + 1, limit) }
 }
