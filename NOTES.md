@@ -14,7 +14,7 @@ None.
 6. My file of markings is never overwritten, and no wing in it is left out without my being told.
 7. No shortcut changes an answer. The report is the one that full-precision distances and all of the shuffles give, on any number of cores.
 8. Every shuffle or split of zones moves whole districts, and leaves each zone exactly its count of districts.
-9. Zones whose districts differ only locally are said to differ in no more than about 1 study of 20, however many colonies and wings are measured. The exception is a zone of few districts that scatter far more than another's, which README.md has to give figures for.
+9. Zones whose districts differ only locally are said to differ in no more than about 1 study of 20, however many colonies and wings are measured. The exception is a zone of few districts that scatter far more than another's, where it reaches 12% for 4 districts at ten times the scatter, or 15% if shapes vary in only two ways. README.md gives the figures.
 
 ## Other rules
 - Scatter alone isn't a difference. Each p, verdict and named junction is about average wing shape, with each colony counted once. So is the picture.
