@@ -72,6 +72,12 @@ pub fn Analysis.of(take sampled: Study, plan: Plan, skip_flagged: Bool) -> Analy
       }
   }
 
+  // They and their verdicts are the very ones that were found, so those claims hold here too.
+  claim any zoning.of(_) returned found { found == result.zones }
+  claim any verdicts.judge_zones(judged, _, _, _) returned found {
+    judged == result.zones and found == result.zone_verdicts
+  }
+
   typical = typical_shape(sampled)
   flags = mistakes.find(sampled, typical, repeats.find(sampled))
   study = if skip_flagged { sampled.without(wings_of(flags)) } else { sampled }
