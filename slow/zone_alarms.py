@@ -41,6 +41,6 @@ with tempfile.TemporaryDirectory() as folder:
         made_up.WING = junctions
         for times, rate in zip((2, 4, 10), rates):
             print(f"Districts, with {len(junctions)} junctions and the first zone's scattering {times} times as much")
-            for counts in ([4, 4], [4, 5], [4, 8], [4, 40], [4] * 3, [4] * 6, [6, 6], [10, 10], [10, 40]):
+            for counts in ([4, 4], [4, 5], [4, 8], [4, 40], [4] * 3, [4] * 6, [6, 6], [10, 10], [10, 40], [10] * 10):
                 zones = [zone(counts[0], 1, 1, local=times, marking=2.5 * times, variation=2.5 * times)]
                 measure(f"  {counts}", zones + [zone(count, 1, 1) for count in counts[1:]], 4000, rate)
