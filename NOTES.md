@@ -1,7 +1,7 @@
 # Notes
 
 ## Open questions
-None.
+- Should a whole wing's row that begins with # count as a wing? It may be a wing called #3, or one that was put aside on purpose, and nothing tells them apart. For now it's a remark, as every such line is, and a warning gives its line, so that rule 6 holds.
 
 ## Rules that must always hold
 1. Moving, turning or enlarging a photograph never changes its distances beyond rounding, and leaves the report as it was. The one limit is for shapes that tie exactly, such as made-up wings on a grid of 3 by 2 points. Rounding may then choose the typical wing, and so the flags. No distance or verdict changes, unless `--skip-flagged` is given.
@@ -15,6 +15,8 @@ None.
 7. No shortcut changes an answer. The report is the one that full-precision distances and all of the shuffles give, on any number of cores.
 8. Every shuffle or split of zones moves whole districts, and leaves each zone exactly its count of districts.
 9. Zones whose districts differ only locally are said to differ in no more than about 1 study of 20, however many colonies and wings are measured. The exception is a zone of few districts that scatter far more than another's, where it reaches 12% for 4 districts at ten times the scatter, or 15% if shapes vary in only two ways. README.md gives the figures.
+10. A remark changes no answer. The report, the picture and the distances are the same as with an empty line in its place.
+11. Every line number that I'm shown is that line's number in my file, with the remarks counted.
 
 ## Other rules
 - Scatter alone isn't a difference. Each p, verdict and named junction is about average wing shape, with each colony counted once. So is the picture.
@@ -39,6 +41,14 @@ None.
 - `--skip-flagged` also leaves wings out of `--distances`. A colony with no wings left doesn't count toward its district's 5.
 - In `--distances`, a name that a spreadsheet would run as a formula gets a leading apostrophe.
 - The picture enlarges differences by a whole number from 1 to 100, and says which. Its lines join neighboring junctions, since the file doesn't say where veins run.
+
+## Other rules for remarks
+- Only plain spaces may come before the #. A tab may be a separator, so a # after one is ordinary text.
+- A header that begins with # is a remark too. A remark needn't be UTF-8.
+- A remark looks like a wing if it has more cells that are numbers than a wing has junctions, so over half of the coordinates. A run that succeeds ends by giving the lines of those on standard error (rule 6).
+- A quoted first cell is only a remark if it's closed, and every cell after it is empty. So `"#3",Kabale-1,…` is a wing.
+- Such a cell may run over several lines. If 4 or more numbers stand between separators below its first line, the file is refused, since a stray quote would hide wings that way.
+- A file with only remarks is refused as an empty file is, and one with only remarks below its header as one with no wings.
 
 ## Other rules for zones
 - Zones are judged as districts are, one level up. Each district counts once in its zone, and each colony once in its district.
