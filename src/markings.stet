@@ -46,9 +46,9 @@ pub fn read(text: Str, zones: ZoneColumn? = none) -> Study fails Problem {
 // Returns none unless the file is simple, and has no problem.
 fn read_simple(text: Str, piece_size: Size = 1 << 17, zones: ZoneColumn? = none) -> Study? {
   separator = separator_of(text)
-  (first_line, body) = text.cut('\n')
-  var reader = csv.reader(text[..min(first_line.size + 1, text.size)], separator)
+  var reader = csv.reader(text, separator)
   header = read_header(edit reader) catch _ { return none }
+  if reader.row.any(name => name.has('\n')) { return none }
   columns = find_columns(header, zones) catch _ { return none }
 
   var roles = List.filled(header.names.size, Role.ignored)
@@ -62,7 +62,9 @@ fn read_simple(text: Str, piece_size: Size = 1 << 17, zones: ZoneColumn? = none)
   }
 
   layout = Layout { separator, roles, junction_count: columns.junctions.size }
-  sheets = try simple_rows.read(try body, layout, piece_size)
+  var body = text
+  for _ in 0..header.line { body = try body.cut('\n').1 }
+  sheets = try simple_rows.read(body, header.line + 1, layout, piece_size)
   if sheets.all(sheet => sheet.size() == 0) { return none }
   Study.of(sheets)
 }

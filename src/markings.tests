@@ -104,6 +104,16 @@ test "what spreadsheets usually write is simple, in pieces of any size" {
   expect check_simple(text, each(1, 30, 1000))
 }
 
+test "a file is still simple with empty rows above its header" {
+  above = each("\n", "\u{feff}\r\n\r\n", " \n,,\n", "\"\n\",\n")
+  expect check_simple(above + varied, each(1, 30, 1000))
+}
+
+test "a header of several lines is left to the plain reader" {
+  text = "\n" + varied.replace("notes", "\"my\nnotes\"")
+  expect read_simple(text) is none and problem(text) == "none"
+}
+
 test "a file that's read as simple has what the plain reader finds" (seed: u32) {
   var rng = random.new(seed), chars = varied.char_list()
   for _ in 0..rng.between(1, 3) {

@@ -14,9 +14,9 @@ pub data Layout { separator: u8, roles: List<Role>, junction_count: Size }
 // Every number with this many digits is exactly a float.
 const exact_digits = 15
 
-// `body` is the text below the header, which is line 1. It's read in pieces of about `piece_size`
-// bytes, and there's a sheet for each.
-pub fn read(body: Str, layout: Layout, piece_size: Size) -> List<Sheet>? {
+// `body` is the text below the header, and starts on `first_line`. It's read in pieces of about
+// `piece_size` bytes, and there's a sheet for each.
+pub fn read(body: Str, first_line: Int, layout: Layout, piece_size: Size) -> List<Sheet>? {
   var pieces = List<Str>(), start = 0
   while start < body.size {
     least = min(start + piece_size, body.size)
@@ -25,7 +25,7 @@ pub fn read(body: Str, layout: Layout, piece_size: Size) -> List<Sheet>? {
     start = end
   }
 
-  var first_lines: List<Int> = [2]
+  var first_lines: List<Int> = [first_line]
   for at, count in parallel.map(pieces, piece => line_breaks(piece)) {
     first_lines.push(first_lines[at] + count)
   }
