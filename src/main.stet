@@ -10,6 +10,7 @@ import ./analysis { Analysis }
 import ./export
 import ./markings
 import ./picture
+import ./remarks { Remark }
 import ./report
 import ./shuffles { Plan, ShuffleCount }
 import ./study { Study }
@@ -84,7 +85,7 @@ fn run(options: Options) {
 
   keep_apart(options.picture, options.file, "--picture would overwrite the markings")
   keep_apart(options.distances, options.file, "--distances would overwrite the markings")
-  sampled = markings.read(markings.as_text(io.read(options.file.path())), options.zones)
+  (sampled, passed_over) = read_markings(options)
   plan = Plan { shuffles: options.shuffles, seed: options.seed }
   analysis = Analysis.of(sampled, plan, options.skip_flagged)
   if options.distances is some(out) { save_distances(analysis.study, out.path()) }
@@ -96,6 +97,19 @@ fn run(options: Options) {
   }
 
   print_report(analysis)
+  warn_of_wings(passed_over, sampled.junction_count)
+}
+
+fn read_markings(options: Options) -> (Study, List<Remark>) {
+  (bytes, passed_over) = remarks.take_out(io.read(options.file.path()))
+  (markings.read(markings.as_text(bytes), options.zones), passed_over)
+}
+
+// This isn't part of the report, which no remark may change.
+fn warn_of_wings(passed_over: [Remark], junction_count: Size) {
+  for line in remarks.lines_like_wings(passed_over, junction_count) {
+    io.print_error("beewings: line {line}: this looks like a wing, but was left out as a remark")
+  }
 }
 
 fn print_report(analysis: Analysis) {

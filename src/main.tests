@@ -190,3 +190,46 @@ test "zones are listed before the mistakes, even one that has no wings left" wit
     expect run_command("in.csv --zones zone --skip-flagged").stdout.contains(expected)
   })
 }
+
+// Returns all that a run prints and saves.
+fn outputs(text: Str, options: Str) -> (CommandResult, Text?, Text?) {
+  write_file("in.csv", text)
+  printed = run_command("in.csv --picture out.svg --distances out.csv {options}")
+  (printed, read_file("out.svg"), read_file("out.csv"))
+}
+
+test "a remark changes no answer, and counts as a line" with scenarios {
+  text = "<>\n" + triangles.replace("\n", "\n<>\n") + "\n<>"
+  remark = each("# Marked in March", "  # The label says;\"hill, west")
+  options = each("", "--skip-flagged")
+  with_file("", () => {
+    found = outputs(text.replace("<>", remark), options)
+    expect found == outputs(text.replace("<>", ""), options)
+    expect found.0.stdout.contains("   6  2     a       Hills     the same markings as line 4\n")
+  })
+}
+
+test "a refusal counts the remarks as lines" with scenarios {
+  header = triangles.cut('\n').0
+  (text, problem) = each(
+    ("# a\n# b", "line 1: there's no column named wing"),
+    ("# a\n{header}\n# b\n", "line 2: there are no wings below the header"),
+    ("# a\n{header}\n# b\n1,a\n", "line 4: a row has a different number of cells than the header"),
+    (
+      "# a\n{triangles}\n# b\n2,b,Hills,0,0,3,0,0,5",
+      "line 7: colony b is in Hills here, but in Lake on line 5",
+    ),
+  )
+  with_file(text, () => {
+    expect run_command("in.csv") == CommandResult { exit_code: 1, stderr: "beewings: {problem}\n" }
+  })
+}
+
+test "a wing whose row begins with # isn't left out without a word" with scenarios {
+  with_file("", () => {
+    found = outputs("# a\n{triangles}\n#2,b,Lake,0,0,3,0,0,5\n", "")
+    var expected = outputs("\n{triangles}\n\n", "")
+    expected.0.stderr = "beewings: line 6: this looks like a wing, but was left out as a remark\n"
+    expect found == expected
+  })
+}

@@ -1,0 +1,83 @@
+// Empties the lines of the user's file that are remarks, before anything else reads it. So a remark
+// is passed over just as an empty line is, and every line keeps its number.
+
+const byte_order_mark = "\u{feff}"
+const separators = ascii_set(",;\t|")
+
+// No number has one of these, but 1e3 is a number.
+const letters = ascii_set_where(c => c.is_letter() and c is not 'e' | 'E')
+
+// All that's kept of a remark is its line, and how many of its cells would be numbers.
+pub data Remark { line: Int, numbers: Int }
+
+// Returns the file with its remarks emptied, and those remarks.
+pub fn take_out(take file: List<u8>) -> (List<u8>, List<Remark>) {
+  if not file.has('#') { return (file, []) }
+  var lines = file.split('\n').list()
+  remarks = empty_remarks(edit lines)
+  if remarks.is_empty() { return (file, []) }
+  (joined(lines), remarks)
+}
+
+fn empty_remarks(edit lines: [[u8]]) -> List<Remark> {
+  var remarks = List<Remark>(), start = 0
+  while start < lines.size {
+    if opening(lines[start]).starts_with("#") {
+      remarks.push(Remark { line: start + 1, numbers: count_numbers(lines[start]) })
+      lines[start] = []
+      start += 1
+    } else {
+      start = row_end(lines, start)
+    }
+  }
+
+  remarks
+}
+
+// Returns the line from the first thing that the user sees on it.
+fn opening(line: [u8]) -> [u8] {
+  (line.strip_prefix(byte_order_mark) else line).trim_start_chars(" ")
+}
+
+// A row goes on to the next line while a quote is open. Quotes inside a cell come in twos, and a
+// row that breaks that rule gets the file refused.
+fn row_end(lines: [[u8]], start: Size) -> Size {
+  var quotes = 0
+  for at in start..lines.size {
+    quotes += count_quotes(lines[at])
+    if quotes % 2 == 0 { return at + 1 }
+  }
+
+  lines.size
+}
+
+simd fn count_quotes(line: [u8]) -> Int {
+  var count = 0
+  for byte in line { count += Int(byte == '"') }
+  count
+}
+
+fn joined(lines: [[u8]]) -> List<u8> {
+  var bytes = List<u8>()
+  bytes.reserve_exact(lines.sum(line => line.size) + lines.size)
+  for at, line in lines {
+    if at > 0 { bytes.push('\n') }
+    bytes.extend(line)
+  }
+
+  bytes
+}
+
+// This counts every cell that could be read as a coordinate, whatever the file's separator, and a
+// few that couldn't, such as dates.
+fn count_numbers(line: [u8]) -> Int {
+  line.split_in(separators).count(cell => {
+    cell.find_in(letters) is none and cell.any(byte => byte.is_digit())
+  })
+}
+
+// A wing's row may begin with # too, as it does for a wing called #3, and no wing may be left out
+// unless the user is told. Half of its coordinates are enough, so that a typo can't hide it.
+pub fn lines_like_wings(remarks: [Remark], junction_count: Size) -> List<Int> {
+  remarks.filter(remark => remark.numbers > junction_count).map(remark => remark.line)
+}
