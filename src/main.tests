@@ -200,7 +200,7 @@ fn outputs(text: Str, options: Str) -> (CommandResult, Text?, Text?) {
 
 test "a remark changes no answer, and counts as a line" with scenarios {
   text = "<>\n" + triangles.replace("\n", "\n<>\n") + "\n<>"
-  remark = each("# Marked in March", "  # The label says;\"hill, west")
+  remark = each("# Marked in March", "  # The label says;\"hill, west", `"# Kabale, again",,,`)
   options = each("", "--skip-flagged")
   with_file("", () => {
     found = outputs(text.replace("<>", remark), options)

@@ -7,7 +7,7 @@ import ./simple_rows { Layout, Role }
 import ./study { Study }
 
 // Any two marks have the same shape.
-const min_junctions = 3
+pub const min_junctions = 3
 
 pub data Problem { line: Int, message: Text }
 

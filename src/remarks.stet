@@ -1,5 +1,6 @@
 // Empties the lines of the user's file that are remarks, before anything else reads it. So a remark
 // is passed over just as an empty line is, and every line keeps its number.
+import ./markings { min_junctions }
 
 const byte_order_mark = "\u{feff}"
 const separators = ascii_set(",;\t|")
@@ -7,7 +8,7 @@ const separators = ascii_set(",;\t|")
 // No number has one of these, but 1e3 is a number.
 const letters = ascii_set_where(c => c.is_letter() and c is not 'e' | 'E')
 
-// All that's kept of a remark is its line, and how many of its cells would be numbers.
+// All that's kept of a remark's line is its number, and how many of its cells would be numbers.
 pub data Remark { line: Int, numbers: Int }
 
 // Returns the file with its remarks emptied, and those remarks.
@@ -22,16 +23,45 @@ pub fn take_out(take file: List<u8>) -> (List<u8>, List<Remark>) {
 fn empty_remarks(edit lines: [[u8]]) -> List<Remark> {
   var remarks = List<Remark>(), start = 0
   while start < lines.size {
-    if opening(lines[start]).starts_with("#") {
-      remarks.push(Remark { line: start + 1, numbers: count_numbers(lines[start]) })
-      lines[start] = []
-      start += 1
-    } else {
-      start = row_end(lines, start)
+    is_typed = opening(lines[start]).starts_with("#")
+    end = if is_typed { start + 1 } else { row_end(lines, start) }
+    if is_typed or is_quoted_remark(lines[start..end]) {
+      for at in start..end {
+        remarks.push(Remark { line: at + 1, numbers: count_numbers(lines[at]) })
+        lines[at] = []
+      }
     }
+
+    start = end
   }
 
   remarks
+}
+
+// A spreadsheet saves a remark as a quoted first cell, with nothing in the cells after it.
+fn is_quoted_remark(row: [[u8]]) -> Bool {
+  inside = opening(row[0]).strip_prefix("\"") else return false
+  if not opening(inside).starts_with("#") { return false }
+
+  // A stray quote may have run on over wings, so such a row is left to be refused.
+  if row[1..].any(line => is_like_wing(count_numbers(line), min_junctions)) { return false }
+  whole = joined(row)
+  after = after_closing_quote(opening(whole)[1..]) else return false
+  after.split_in(separators).all(cell => is_empty_cell(cell))
+}
+
+// `rest` starts inside a quoted cell, where two quotes stand for one.
+fn after_closing_quote(rest: [u8]) -> [u8]? {
+  var after = rest
+  loop {
+    after = try after.cut('"').1
+    after = after.strip_prefix("\"") else return after
+  }
+}
+
+fn is_empty_cell(cell: [u8]) -> Bool {
+  text = cell.trim()
+  (text.strip_prefix("\"")?.strip_suffix("\"") else text).trim().is_empty()
 }
 
 // Returns the line from the first thing that the user sees on it.
@@ -76,8 +106,11 @@ fn count_numbers(line: [u8]) -> Int {
   })
 }
 
+// Just over half of a wing's coordinates are enough, so that a typo can't hide it.
+fn is_like_wing(numbers: Int, junction_count: Size) -> Bool { numbers > junction_count }
+
 // A wing's row may begin with # too, as it does for a wing called #3, and no wing may be left out
-// unless the user is told. Half of its coordinates are enough, so that a typo can't hide it.
+// unless the user is told.
 pub fn lines_like_wings(remarks: [Remark], junction_count: Size) -> List<Int> {
-  remarks.filter(remark => remark.numbers > junction_count).map(remark => remark.line)
+  remarks.filter(remark => is_like_wing(remark.numbers, junction_count)).map(remark => remark.line)
 }

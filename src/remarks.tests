@@ -19,6 +19,47 @@ test "a # that's later in a line, or inside a quoted cell, is ordinary text" {
   expect emptied("{header}{row}\n# Last") == "{header}{row}\n"
 }
 
+test "a quoted first cell is a remark if the cells after it are empty" {
+  cell = each(`"#"`, `"# Kabale, second visit"`, `"  # The 2"" lens"`, ` "# ""a"";b"""`)
+  remark = cell + each("", "\r", ",,,,\r", ";;", "\t\t", "| |", `,""," ",`)
+  expect emptied("\u{feff}{remark}\n{header}{remark}\n{wing}{remark}") == "\n{header}\n{wing}"
+}
+
+test "a quoted first cell isn't a remark if it's left open, or anything follows it" {
+  row = each(`"# a`, `"# a""`, `"# a"b`, `"# a",,b`, `"# a",""""`, `"# a",","`, `"# a","`, `"a #"`)
+  expect emptied(header + row) == header + row
+}
+
+test "a quoted remark may run over several lines, but not over a wing" {
+  expect emptied("\"# Kabale,\r\n\nsecond visit\",,,\r\n{header}") == "\n\n\n{header}"
+
+  text = "{header}{wing}\"# Kabale\n2,a,Hills,0,0,4,0,1,3\n# Lens: 2\"{each("", ",,,,,,,,")}\n"
+  expect markings.read(emptied(text)) fails markings.Problem { line: 3, .. }
+}
+
+test "whatever remarks hold, just they become empty lines" (seed: u32) {
+  var rng = random.new(seed), remarked = "", plain = ""
+  separator = rng.choice([",", ";", "\t", "|"]) else ","
+  notes: List<Text> = ["", "Hive #2", "\"# a\"", "\"a\n# b\"", "\"#\"\"\n\"\"#\n\""]
+  odd = "\"\",;|\t\r #1aé".char_list()
+  for row in 0..rng.between(1, 6) {
+    while rng.chance(0.5) {
+      words = Text.from_chars(List.filled_by(rng.below(12), _ => rng.choice(odd) else ' '))
+      typed = " ".repeat(rng.below(3)) + "#" + words
+      quoted = "\"" + typed.replace("\"", "\"\"") + "\"" + separator.repeat(rng.below(12))
+      remarked.add((if rng.chance(0.5) { typed } else { quoted }) + "\n")
+      plain.add("\n")
+    }
+
+    cells: Text = if row == 0 { header } else { "{row},a,Hills,0,0,4,0,{row},3\n" }
+    line = "{rng.choice(notes) else ""},{cells}".replace(",", separator)
+    remarked.add(line)
+    plain.add(line)
+  }
+
+  expect emptied(remarked) == plain
+}
+
 test "a remark needn't be UTF-8" {
   file = concat(["# Ren", [0xE9], "\n", header])
   expect take_out(file).0 == "\n{header}".bytes
