@@ -25,6 +25,14 @@ assert len(differing) == 12, differing
 assert all(line.startswith("Hills") and line.endswith("at junction 5") for line in differing), differing
 assert "include 1 wing with" in report and report.endswith("the same markings as line 2\n"), report
 
+# The same survey with a remark above every row, so that each line's number is doubled.
+kinds = ['# The 2" lens, again', '"# Kabale, second visit",,,,']
+with open("large.csv", "w") as file:
+    file.writelines(f"{kinds[at % 2]}\n{row}\n" for at, row in enumerate(made_up.as_csv(rows).splitlines()))
+remarked = subprocess.check_output(command, text=True, stderr=subprocess.STDOUT, timeout=120)
+above, last = report.rstrip().rsplit("\n", 1)
+assert remarked == f"{above}\n{last.replace('26326', '52652').replace('line 2', 'line 4')}\n", remarked
+
 # The same survey in zones, of which one has the only district that differs. That isn't a zone's difference.
 zoned = [[*names, "East" if names[2] < "Lake3" else "West", marks] for *names, marks in rows]
 with open("large.csv", "w") as file:

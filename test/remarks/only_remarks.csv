@@ -1,0 +1,2 @@
+# Second season
+# Nothing marked yet
