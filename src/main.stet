@@ -67,6 +67,13 @@ fn run(options: Options) {
     any Analysis.of(_, _, _) returned analysis { print_report(analysis) returned _ }
   }
 
+  // A run that succeeds also warns of the wings in remarks.
+  claim if succeeds {
+    any read_markings(_) returned (wings, found) {
+      warn_of_wings(found, wings.junction_count) called
+    }
+  }
+
   // A file is only written once it's been found not to be the markings.
   claim before io.save_or_print(out, _) {
     out is some(path) and io.is_same_file(path, options.file.path()) returned false

@@ -21,12 +21,23 @@ pub fn take_out(take file: List<u8>) -> (List<u8>, List<Remark>) {
 }
 
 fn empty_remarks(edit lines: [[u8]]) -> List<Remark> {
+  // Each line stays in its place. It's left as it was, or else it's emptied and listed.
+  claim every at in 0..lines.size { is_kept_or_listed(old lines[at], lines[at], at + 1, result) }
+
   var remarks = List<Remark>(), start = 0
   while start < lines.size {
+    invariant every i in start..lines.size { lines[i] == old lines[i] }
+    invariant every i in 0..lines.size { is_kept_or_listed(old lines[i], lines[i], i + 1, remarks) }
+
     is_typed = opening(lines[start]).starts_with("#")
     end = if is_typed { start + 1 } else { row_end(lines, start) }
     if is_typed or is_quoted_remark(lines[start..end]) {
       for at in start..end {
+        invariant every i in at..lines.size { lines[i] == old lines[i] }
+        invariant every i in 0..lines.size {
+          is_kept_or_listed(old lines[i], lines[i], i + 1, remarks)
+        }
+
         remarks.push(Remark { line: at + 1, numbers: count_numbers(lines[at]) })
         lines[at] = []
       }
@@ -36,6 +47,11 @@ fn empty_remarks(edit lines: [[u8]]) -> List<Remark> {
   }
 
   remarks
+}
+
+spec fn is_kept_or_listed(before: [u8], after: [u8], line: Int, remarks: [Remark]) -> Bool {
+  after == before
+    or (after.is_empty() and remarks.has(Remark { line, numbers: count_numbers(before) }))
 }
 
 // A spreadsheet saves a remark as a quoted first cell, with nothing in the cells after it.
@@ -112,5 +128,9 @@ fn is_like_wing(numbers: Int, junction_count: Size) -> Bool { numbers > junction
 // A wing's row may begin with # too, as it does for a wing called #3, and no wing may be left out
 // unless the user is told.
 pub fn lines_like_wings(remarks: [Remark], junction_count: Size) -> List<Int> {
+  claim every remark in remarks {
+    if remark.numbers > junction_count { result.has(remark.line) }
+  }
+
   remarks.filter(remark => is_like_wing(remark.numbers, junction_count)).map(remark => remark.line)
 }
