@@ -63,7 +63,7 @@ fn is_quoted_remark(row: [[u8]]) -> Bool {
   if row[1..].any(line => is_like_wing(count_numbers(line), min_junctions)) { return false }
   whole = joined(row)
   after = after_closing_quote(opening(whole)[1..]) else return false
-  after.split_in(separators).all(cell => is_empty_cell(cell))
+  cells(after).all(cell => is_empty_cell(cell))
 }
 
 // `rest` starts inside a quoted cell, where two quotes stand for one.
@@ -74,6 +74,9 @@ fn after_closing_quote(rest: [u8]) -> [u8]? {
     after = after.strip_prefix("\"") else return after
   }
 }
+
+// This leaves out the empty cells at the end, of which a spreadsheet writes dozens.
+fn cells(line: [u8]) -> List<[u8]> { line.trim_end_chars(separators).split_in(separators) }
 
 fn is_empty_cell(cell: [u8]) -> Bool {
   text = cell.trim()
@@ -117,7 +120,7 @@ fn joined(lines: [[u8]]) -> List<u8> {
 // This counts every cell that could be read as a coordinate, whatever the file's separator, and a
 // few that couldn't, such as dates.
 fn count_numbers(line: [u8]) -> Int {
-  line.split_in(separators).count(cell => {
+  cells(line).count(cell => {
     cell.find_in(letters) is none and cell.any(byte => byte.is_digit())
   })
 }
