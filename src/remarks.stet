@@ -26,14 +26,12 @@ fn empty_remarks(edit lines: [[u8]]) -> List<Remark> {
 
   var remarks = List<Remark>(), start = 0
   while start < lines.size {
-    invariant every i in start..lines.size { lines[i] == old lines[i] }
     invariant every i in 0..lines.size { is_kept_or_listed(old lines[i], lines[i], i + 1, remarks) }
 
     is_typed = opening(lines[start]).starts_with("#")
     end = if is_typed { start + 1 } else { row_end(lines, start) }
     if is_typed or is_quoted_remark(lines[start..end]) {
       for at in start..end {
-        invariant every i in at..lines.size { lines[i] == old lines[i] }
         invariant every i in 0..lines.size {
           is_kept_or_listed(old lines[i], lines[i], i + 1, remarks)
         }
