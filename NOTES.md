@@ -47,7 +47,7 @@
 - A header that begins with # is a remark too. A remark needn't be UTF-8.
 - A remark looks like a wing if it has more cells that are numbers than a wing has junctions, so over half of the coordinates. A run that succeeds ends by giving the lines of those on standard error (rule 6).
 - A quoted first cell is only a remark if it's closed, and every cell after it is empty. So `"#3",Kabale-1,…` is a wing.
-- Such a cell may run over several lines. If 4 or more numbers stand between separators below its first line, the file is refused, since a stray quote would hide wings that way.
+- Such a cell may run over several lines. If a line after its first has 4 or more numbers between separators, the file is refused, since a stray quote would hide wings that way.
 - A file with only remarks is refused as an empty file is, and one with only remarks below its header as one with no wings.
 
 ## Other rules for zones
