@@ -23,7 +23,7 @@ def sample(name, rng, districts=None, **own):
     return made_up.zone(name, [f"{name}.{at}" for at in range(districts)], rng=rng, **own)
 
 
-def report_on(seed, sites, shuffles):
+def report_on(seed, sites, shuffles, options=()):
     """For zones, returns just their part of the report."""
     rng = random.Random(seed)
     rows = [row for at, own in enumerate(sites) for row in sample(f"D{at}", rng, **own)]
@@ -31,15 +31,15 @@ def report_on(seed, sites, shuffles):
     name = f"{os.getpid()}.csv"
     with open(name, "w") as file:
         file.write(made_up.as_csv(rows))
-    command = [os.environ["PROGRAM"], name, "--shuffles", str(shuffles), *zones]
+    command = [os.environ["PROGRAM"], name, "--shuffles", str(shuffles), *zones, *options]
     report = subprocess.check_output(command, text=True, env={**os.environ, "STET_CORES": "1"})
     return report.split("Distance between its districts")[-1]
 
 
-def count_differing(sites, studies, shuffles):
+def count_differing(sites, studies, shuffles, options=()):
     """Returns in how many studies the sites differ as a whole, and in how many two alike ones do."""
     with multiprocessing.get_context("fork").Pool(4) as pool:
-        reports = pool.starmap(report_on, [(seed, sites, shuffles) for seed in range(studies)])
+        reports = pool.starmap(report_on, [(seed, sites, shuffles, options) for seed in range(studies)])
     shifts = {f"D{at}": own.get("shifts") for at, own in enumerate(sites)}
 
     def has_false_alarm(report):

@@ -1,0 +1,35 @@
+#!/usr/bin/env python3
+"""Checks that good wings aren't flagged. In flags/, each .txt is the report on the .csv of that name."""
+import os
+import subprocess
+import sys
+
+sys.dont_write_bytecode = True
+from trials import count_differing, site
+
+FOLDER = os.path.join(os.path.dirname(os.path.abspath(__file__)), "flags")
+
+
+def check(name, *options):
+    printed = subprocess.check_output([os.environ["PROGRAM"], f"{FOLDER}/{name}.csv", *options], text=True)
+    with open(f"{FOLDER}/{name}.txt") as report:
+        assert printed == report.read(), f"{name}:\n{printed}"
+
+
+def count_skipping(sites, studies):
+    return count_differing(sites, studies, 499, ["--skip-flagged"])
+
+
+# Hill's bees share a shift, and only the two real mistakes are left out.
+check("shared_shift", "--skip-flagged")
+
+# A shift is let off in a district of three colonies, but not in one of two, or if it's too far or a swap.
+check("limits")
+
+# Skipping hides no difference.
+found, _ = count_skipping([site(6, 2, shifts=[(2, 40)]), site(12, 2), site(12, 2)], 100)
+assert found == 100, found
+
+# Nor does it fake one. Luck gives 1 study in 20, and passes this limit in about 1 trial of 300.
+_, alarms = count_skipping([site(60, 4, shifts=[(2, -32)]), site(60, 2, shifts=[(2, -32)]), site(480, 4)], 60)
+assert alarms <= 8, alarms
