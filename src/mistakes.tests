@@ -139,3 +139,65 @@ test "sisters vouch for an unusual wing, but not for a wild one or a swap" {
   marks = each(swapped, nudged(plain_wing(), 4, 200.0))
   expect flags_of(sample_wings([hills, Site { ..lake, marks }], 1)).size == 3
 }
+
+// With this, the typical wing is the plain one, and a junction is usually 4 pixels from its spot.
+const lowlands = Site { name: "Lowlands", colonies: 40, wings: 2 }
+
+fn flagged_among(wings: [Wing]) -> List<Size> { flags_of(wings).map(flag => flag.wing) }
+
+fn shifted(marks: [Point], junction: Size, pixels: F64, edit rng: random.Rng) -> List<Point> {
+  var moved = copy marks
+  angle = 7.0 * rng.float()
+  moved[junction] = marks[junction].plus(Point { x: angle.cos(), y: angle.sin() }.scaled(pixels))
+  moved
+}
+
+test "a shift that a district's bees share is no mistake, and hides none" (seed: u32) {
+  var rng = random.new(seed), mistaken = List<Size>()
+  junction = rng.below(19)
+  marks = shifted(plain_wing(), junction, 50.0 * rng.float(), edit rng)
+  site = Site { ..hills, colonies: rng.between(3, 6), wings: rng.between(1, 2), marks }
+  var wings = sample_wings([site, lowlands], seed)
+  for at in 0..site.colonies * site.wings {
+    if at == 0 and rng.chance(0.5) {
+      other = (junction + rng.between(1, 18)) % 19
+      wings[at].shape = shape_of(shifted(marks, other, 60.0, edit rng))
+      mistaken.push(at)
+    } else if rng.chance(0.3) {
+      wings[at].shape = wings[at].shape.mirrored()
+      mistaken.push(at)
+    }
+  }
+
+  expect flagged_among(wings) == mistaken
+}
+
+test "a district doesn't vouch with two colonies, or for a wild wing, a swap or a mirror image" {
+  var swapped = plain_wing()
+  swapped.swap(13, 15)
+  (colonies, marks) = each(
+    (2, nudged(plain_wing(), 4, 50.0)),
+    (6, nudged(plain_wing(), 4, 120.0)),
+    (6, swapped),
+    (6, shape_of(plain_wing()).mirrored().times(Point { x: 1500.0, y: 0.0 })),
+  )
+  expect flags_of(sample_wings([Site { ..hills, colonies, marks, wings: 2 }, lowlands], 1)).size
+    == 2 * colonies
+}
+
+test "each colony counts once in its district's typical wing" {
+  unusual = Site { ..hills, name: "A", colonies: 3, wings: 1, marks: nudged(plain_wing(), 4, 50.0) }
+  (sites, flagged) = each(
+    ([unusual, Site { name: "B", colonies: 1, wings: 10 }], 0),
+    ([Site { ..unusual, colonies: 2, wings: 2 }, Site { name: "B", colonies: 3, wings: 1 }], 4),
+  )
+  wings = sample_wings(sites, 1).map(wing => Wing { ..wing, district: "Hills" })
+  expect flags_of(wings + sample_wings([lowlands], 2)).size == flagged
+}
+
+test "a district only ever takes flags away" (seed: u32) {
+  var rng = random.new(seed)
+  wings = samples.all_wings(samples.any_study(edit rng))
+  alone = flags_of(wings.map(wing => Wing { ..wing, district: wing.colony }))
+  expect flags_of(wings).all(flag => alone.has(flag))
+}
