@@ -17,6 +17,7 @@
 9. Zones whose districts differ only locally are said to differ in no more than about 1 study of 20, however many colonies and wings are measured. The exception is a zone of few districts that scatter far more than another's, where it reaches 12% for 4 districts at ten times the scatter, or 15% if shapes vary in only two ways. README.md gives the figures.
 10. A remark changes no answer. The report, the picture and the distances are the same as with an empty line in its place.
 11. Every line number that I'm shown is that line's number in my file, with the remarks counted.
+12. A shift that a district's bees share isn't a marking mistake, if it has 3 or more colonies and the junction is up to 18 times further off than usual. A wing's colony or district can only take a flag away, and never add one.
 
 ## Other rules
 - Scatter alone isn't a difference. Each p, verdict and named junction is about average wing shape, with each colony counted once. So is the picture.
@@ -34,7 +35,8 @@
 - A p counts the true labels once, and each shuffle once if it scores at least as high. So it's never 0.
 - No pair gets a lower p than the districts as a whole. A printed p is rounded up.
 - Junctions are named only for a pair that differs. One has to be beyond chance, allowing for the number of junctions, and to shift at least a third as far as the furthest such junction.
-- A junction is out of place if it's over 6 times further from its typical spot than is usual. Up to 18 times, it's let off if its colony has 3 or more wings and the wing is like them.
+- A junction is out of place if it's over 6 times further from its typical spot than is usual. Up to 18 times, it's let off if its colony has 3 or more wings and the wing is like them, or if its district has 3 or more colonies and the wing is like that district's typical wing. "Like" means that no junction is over 6 times further off than usual. Swaps, repeats and mirror images are never let off.
+- A district's typical wing is the median of its colonies' medians. Mirror images are flipped for that, so that left and right wings don't cancel out.
 - A wing gets one likely mistake for its shape. If the others fit without one junction, that one is named, and is measured from their fit. Otherwise, or with only 3 junctions, it's the one that's furthest off, which may not be at fault.
 - Whichever side most wings show is taken as right, and the others are flagged as mirror images.
 - Of two wings with the very same shape, the one that's later by district, colony and name is flagged.

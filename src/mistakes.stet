@@ -1,18 +1,20 @@
-// Flags wings that were probably marked wrongly. Districts play no part in it.
+// Flags wings that were probably marked wrongly. A wing's colony or district can only let it off.
 import parallel
 import ./medians { median }
 import ./repeats { Repeat }
 import ./shape { Bundle, Lanes, Point, Shape, bundle_size }
-import ./study { Colony, Study }
+import ./study { Colony, District, Study }
 import ./typical { Target, median_points }
 
 // A junction is out of place if it's this many times further from its typical spot than is usual.
 // With normal scatter, that's at least four standard deviations.
 const stray_ratio = 6.0
 
-// Up to this ratio, a wing that's like its sisters is taken to be right, and its colony unusual.
+// Up to this ratio, a wing that's like its sisters, or like its district's typical wing, is taken
+// to be right, and its bees unusual.
 const family_ratio = 18.0
 const min_sisters = 3
+const min_colonies = 3
 
 // Nobody marks more exactly than this share of a wing's size, which is under a pixel.
 const least_scatter = 0.0005
@@ -35,14 +37,9 @@ pub fn find(study: Study, typical: Shape, repeats: [Repeat]) -> List<Flag> {
   target = Target.of(typical)
   norm = Norm { typical, scatter: usual_scatter(study, target) }
   suspects = norm.suspects(study, target)
-  misshapen = parallel.map(study.colonies, colony => {
-    first = suspects.partition_point(wing => wing < colony.first_wing)
-    end = suspects.partition_point(wing => wing < colony.end_wing)
-    norm.flags(study, colony, suspects[first..end])
-  })
-
+  misshapen = study.districts.flat_map(district => norm.district_flags(study, district, suspects))
   repeated = repeats.map(repeat => Flag { wing: repeat.wing, mistake: :repeats(repeat.original) })
-  (misshapen.flatten() + repeated).sorted_by(flag => flag.wing)
+  (misshapen + repeated).sorted_by(flag => flag.wing)
 }
 
 fn usual_scatter(study: Study, target: Target) -> List<F64> {
@@ -94,20 +91,64 @@ simd fn Norm.strays(self, overlays: Bundle) -> Lanes {
   counts
 }
 
-fn Norm.flags(self, study: Study, colony: Colony, suspects: [Size]) -> List<Flag> {
+// `suspects` are in order, and may be from any district.
+fn Norm.district_flags(self, study: Study, district: District, suspects: [Size]) -> List<Flag> {
+  colonies = district.colonies.map(at => study.colonies[at])
+  if colonies.all(colony => own_wings(colony, suspects).is_empty()) { return [] }
+  local = @local_wing(study, colonies)
+  parallel
+    .map(colonies, colony => @flags(study, colony, local, own_wings(colony, suspects)))
+    .flatten()
+}
+
+fn own_wings(colony: Colony, wings: [Size]) -> [Size] {
+  first = wings.partition_point(wing => wing < colony.first_wing)
+  end = wings.partition_point(wing => wing < colony.end_wing)
+  wings[first..end]
+}
+
+// Returns a district's typical wing, in which each colony counts once, unless it has too few.
+fn Norm.local_wing(self, study: Study, colonies: [Colony]) -> List<Point>? {
+  if colonies.size < min_colonies { return none }
+  median_points(parallel.map(colonies, colony => {
+    median_points(@overlays(study, colony).map(overlay => @upright(overlay).points))
+  }))
+}
+
+fn Norm.overlays(self, study: Study, colony: Colony) -> List<Shape> {
+  List.filled_by(colony.wing_count(), at => study.shape(colony.first_wing + at).laid_over(@typical))
+}
+
+// A colony may have a left wing and a right one, whose median would be like neither.
+fn Norm.upright(self, take overlay: Shape) -> Shape {
+  is_flipped = not @fits(overlay, @typical.points) and is_mirrored(overlay, @typical)
+  if is_flipped { overlay.mirrored().laid_over(@typical) } else { overlay }
+}
+
+// `local` is the typical wing of the colony's district.
+fn Norm.flags(
+  self,
+  study: Study,
+  colony: Colony,
+  local: List<Point>?,
+  suspects: [Size],
+) -> List<Flag> {
   if suspects.is_empty() { return [] }
-  sisters = List.filled_by(
-    colony.wing_count(),
-    at => study.shape(colony.first_wing + at).laid_over(@typical),
-  )
-  family: List<Point>? = if sisters.size >= min_sisters { median_points(sisters) } else { none }
+  sisters = @overlays(study, colony)
+  var kin = List<List<Point>>()
+  if sisters.size >= min_sisters {
+    kin.push(median_points(sisters.map(sister => sister.points)))
+  }
+
+  if local is some(points) { kin.push(points) }
   suspects.filter_map(wing => Flag {
     wing,
-    mistake: try @mistake(sisters[wing - colony.first_wing], family),
+    mistake: try @mistake(sisters[wing - colony.first_wing], kin),
   })
 }
 
-fn Norm.mistake(self, overlay: Shape, family: List<Point>?) -> Mistake? {
+// `kin` has the typical wings that can let this one off.
+fn Norm.mistake(self, overlay: Shape, kin: [List<Point>]) -> Mistake? {
   is_flipped = is_mirrored(overlay, @typical)
   (junction, ratio) = @furthest(overlay, @typical.points)
   if not is_flipped and ratio <= stray_ratio { return none }
@@ -119,7 +160,7 @@ fn Norm.mistake(self, overlay: Shape, family: List<Point>?) -> Mistake? {
   if @fits(unswapped, @typical.points) and (is_closer or not is_flipped) { return :swapped(a, b) }
   if is_flipped { return :mirrored }
 
-  if family is some(points) and ratio <= family_ratio and @fits(overlay, points) { return none }
+  if ratio <= family_ratio and kin.any(points => @fits(overlay, points)) { return none }
   @lone_stray(overlay) else :stray(junction, ratio)
 }
 

@@ -11,9 +11,9 @@ fn flags_of(wings: [Wing]) -> List<Flag> {
   flags = find(study, usual, [])
   norm = Norm { typical: usual, scatter: plain_scatter(samples.all_shapes(study), usual) }
   expect norm.scatter == usual_scatter(study, Target.of(usual))
-  expect flags == study.colonies.flat_map(colony => {
-    norm.flags(study, colony, List.filled_by(colony.wing_count(), at => colony.first_wing + at))
-  })
+  every_wing = List.filled_by(study.size(), at => Size(at))
+  expect flags
+    == study.districts.flat_map(district => norm.district_flags(study, district, every_wing))
 
   flags
 }

@@ -95,9 +95,9 @@ pub fn Target.lay_upright(self, edit bundle: Bundle, upright: fn(Shape) -> Shape
 }
 
 // Returns the median position of each junction.
-pub fn median_points(overlays: [Shape]) -> List<Point> {
-  List.filled_by(overlays[0].points.size, junction => Point {
-    x: median(overlays.map(overlay => overlay.points[junction].x)),
-    y: median(overlays.map(overlay => overlay.points[junction].y)),
+pub fn median_points(overlays: [List<Point>]) -> List<Point> {
+  List.filled_by(overlays[0].size, junction => Point {
+    x: median(overlays.map(overlay => overlay[junction].x)),
+    y: median(overlays.map(overlay => overlay[junction].y)),
   })
 }
