@@ -5,6 +5,7 @@ import subprocess
 import sys
 
 sys.dont_write_bytecode = True
+import made_up
 from trials import count_differing, site
 
 FOLDER = os.path.join(os.path.dirname(os.path.abspath(__file__)), "flags")
@@ -33,3 +34,9 @@ assert found == 100, found
 # Nor does it fake one. Luck gives 1 study in 20, and passes this limit in about 1 trial of 300.
 _, alarms = count_skipping([site(60, 4, shifts=[(2, -32)]), site(60, 2, shifts=[(2, -32)]), site(480, 4)], 60)
 assert alarms <= 8, alarms
+
+# With three junctions nearly in line, a good wing may have the middle one on either side.
+check("in_line", "--skip-flagged")
+made_up.WING = [made_up.WING[junction - 1] for junction in (6, 10, 17)]
+alarms, _ = count_skipping([site(300, 4, marking=10), site(300, 4)], 200)
+assert alarms <= 19, alarms
