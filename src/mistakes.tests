@@ -201,3 +201,29 @@ test "a district only ever takes flags away" (seed: u32) {
   alone = flags_of(wings.map(wing => Wing { ..wing, district: wing.colony }))
   expect flags_of(wings).all(flag => alone.has(flag))
 }
+
+// Any junctions will do, and squashing the wing brings them as close to a line as can be.
+test "well-marked wings aren't flagged, wherever their junctions lie" (seed: u32) {
+  var rng = random.new(seed)
+  height = rng.choice([1.0, 0.1, 0.03, 0.01, 0.0]) else 1.0
+  marks = List.filled_by(rng.between(3, 5), at => {
+    Point { x: 300.0 * (F64(at) + rng.float() / 2.0), y: 400.0 * height * rng.float() }
+  })
+
+  // No mark is more than 5 pixels off in either direction, so none is a slip.
+  var wings = sample_wings([Site { ..lowlands, marks }], seed)
+  for edit wing in wings {
+    wing.shape = shape_of(marks.map(mark => {
+      mark.plus(Point { x: 10.0 * rng.float() - 5.0, y: 10.0 * rng.float() - 5.0 })
+    }))
+  }
+
+  expect flags_of(wings).is_empty()
+}
+
+test "a real mirror image is still found, if its junctions are far enough from a line" {
+  marks = [Point { x: 0.0, y: 0.0 }, Point { x: 400.0, y: 40.0 }, Point { x: 1000.0, y: 0.0 }]
+  var wings = sample_wings([Site { ..lowlands, marks }], 1)
+  wings[3].shape = wings[3].shape.mirrored()
+  expect flags_of(wings) == [Flag { wing: 3, mistake: :mirrored }]
+}
