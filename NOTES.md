@@ -38,7 +38,7 @@
 - A junction is out of place if it's over 6 times further from its typical spot than is usual. Up to 18 times, it's let off if its colony has 3 or more wings and the wing is like them, or if its district has 3 or more colonies and the wing is like that district's typical wing. "Like" means that no junction is over 6 times further off than usual. Swaps, repeats and mirror images are never let off.
 - A district's typical wing is the median of its colonies' medians. Mirror images are flipped for that, so that left and right wings don't cancel out.
 - A wing gets one likely mistake for its shape. If the others fit without one junction, that one is named, and is measured from their fit. Otherwise, or with only 3 junctions, it's the one that's furthest off, which may not be at fault.
-- Whichever side most wings show is taken as right, and the others are flagged as mirror images.
+- Whichever side most wings show is taken as right, and the others are flagged as mirror images. But a wing is only called a mirror image or a swap if, as it stands, a junction is over 6 times further off than usual.
 - Of two wings with the very same shape, the one that's later by district, colony and name is flagged.
 - `--skip-flagged` also leaves wings out of `--distances`. A colony with no wings left doesn't count toward its district's 5.
 - In `--distances`, a name that a spreadsheet would run as a formula gets a leading apostrophe.

@@ -34,9 +34,8 @@ type Norm { typical: Shape, scatter: List<F64> }
 
 // Returns the flags in the order of their wings. A repeat can have a second flag for its shape.
 pub fn find(study: Study, typical: Shape, repeats: [Repeat]) -> List<Flag> {
-  target = Target.of(typical)
-  norm = Norm { typical, scatter: usual_scatter(study, target) }
-  suspects = norm.suspects(study, target)
+  norm = Norm { typical, scatter: usual_scatter(study, Target.of(typical)) }
+  suspects = norm.suspects(study)
   misshapen = study.districts.flat_map(district => norm.district_flags(study, district, suspects))
   repeated = repeats.map(repeat => Flag { wing: repeat.wing, mistake: :repeats(repeat.original) })
   (misshapen + repeated).sorted_by(flag => flag.wing)
@@ -60,15 +59,12 @@ fn usual_scatter(study: Study, target: Target) -> List<F64> {
 }
 
 // Returns every wing that `mistake` could flag, and a few more.
-fn Norm.suspects(self, study: Study, target: Target) -> List<Size> {
+fn Norm.suspects(self, study: Study) -> List<Size> {
   study.collect<Size>((first, edit bundle, edit found) => {
-    turns = bundle.best_turns(@typical)
-    bundle.turn(turns)
+    bundle.turn(bundle.best_turns(@typical))
     strays = @strays(bundle)
     for lane in 0..bundle.count {
-      if strays[lane] > 0.0 or not target.is_surely_upright(turns.point(lane)) {
-        found.push(first + lane)
-      }
+      if strays[lane] > 0.0 { found.push(first + lane) }
     }
   })
 }
@@ -149,11 +145,12 @@ fn Norm.flags(
 
 // `kin` has the typical wings that can let this one off.
 fn Norm.mistake(self, overlay: Shape, kin: [List<Point>]) -> Mistake? {
-  is_flipped = is_mirrored(overlay, @typical)
+  // If its junctions are nearly in line, even a good wing may fit better once it's flipped.
   (junction, ratio) = @furthest(overlay, @typical.points)
-  if not is_flipped and ratio <= stray_ratio { return none }
+  if ratio <= stray_ratio { return none }
 
   // With few junctions, a swap can look much like a mirror image, so the closer of them is named.
+  is_flipped = is_mirrored(overlay, @typical)
   (a, b) = overlay.best_swap(@typical)
   unswapped = overlay.swapped(a, b).laid_over(@typical)
   is_closer = unswapped.squared_distance(@typical) < overlay.mirrored().squared_distance(@typical)
