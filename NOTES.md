@@ -8,9 +8,10 @@
 2. A shuffle moves whole colonies, so measuring more wings of the same colonies can't pass for more evidence.
 3. Every shuffle leaves each district with exactly as many colonies as it really has.
 4. A district needs 5 colonies. With fewer it gets no verdict, however many wings were measured.
-5. Districts with the same average wing are said to differ in no more than about 1 study of 20, however many districts are compared. That holds even where one is marked four times less exactly, and with a thousand colonies each. There are two limits.
+5. Districts with the same average wing are said to differ in no more than about 1 study of 20, however many districts are compared. That holds even where one is marked four times less exactly, and with a thousand colonies each. These are the limits.
    - A district of very few colonies may scatter far more than another. With 5 colonies, it's up to 6% at twice the scatter, about 8% at four times, and 12% at ten times.
    - Colonies may vary in only a few ways, while one district is marked much less exactly. Up to 11% is accepted then. With all of their variation in 8 directions of the 34, and one district marked four times less exactly, it's 5% for two districts of 30 colonies, 8.5% for three, and 9% to 11% for a district with ten times the colonies of the other.
+   - With `--skip-flagged`, it's up to 15% for two districts that both differ from a far larger third, if one of the two is marked four times less exactly.
 6. My file of markings is never overwritten, and no wing in it is left out without my being told.
 7. No shortcut changes an answer. The report is the one that full-precision distances and all of the shuffles give, on any number of cores.
 8. Every shuffle or split of zones moves whole districts, and leaves each zone exactly its count of districts.
