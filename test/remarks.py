@@ -17,9 +17,9 @@ def check(name, *options):
         assert done == (0, report.read(), ""), (name, done)
 
 
-def check_refused(name, message):
+def check_refused(name, *messages):
     done = run(f"{FOLDER}/{name}.csv")
-    assert done == (1, "", f"beewings: {message}\n"), (name, done)
+    assert done == (1, "", "".join(f"beewings: {message}\n" for message in messages)), (name, done)
 
 
 check("zones", "--zones", "zone")
@@ -30,3 +30,13 @@ check("hives")
 check_refused("clash", "line 10: colony Kabale-2 is in Wakiso here, but in Kabale on line 6")
 check_refused("no_wings", "line 2: there are no wings below the header")
 check_refused("only_remarks", "line 1: there's no column named wing")
+check_refused(
+    "numbered_wings",
+    "line 1: there are no wings below the header",
+    *(f"line {line}: this looks like a wing, but was left out as a remark" for line in range(3, 11)),
+)
+check_refused(
+    "numbered_header",
+    "line 3: there's no column named wing",
+    "line 2: this looks like the header, but was left out as a remark",
+)
