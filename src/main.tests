@@ -233,3 +233,45 @@ test "a wing whose row begins with # isn't left out without a word" with scenari
     expect found == expected
   })
 }
+
+// Any of the rows may begin with #, as they do if the first column has numbers such as #1.
+test "a file that's refused for what its remarks hid is told their lines" with scenarios {
+  (separator, quote) = (each(",", ";", "\t", "|"), each("", "\""))
+  (hides_header, hides_wings) = each((true, false), (false, true), (true, true))
+  header =
+    "{if hides_header { "#" } else { "n" }},{quote}Wing{quote}, colony,DISTRICT,x1,y1,x2,y2,x3,y3"
+  wing = "{if hides_wings { "#" } else { "" }}1,w,a,Hills,0,0,4,0,0,3"
+  text = "# By wing, colony and district\n{header}\n\n{wing}\n# Hives 1, 2, 3\n{wing}\n"
+  like_header = "this looks like the header, but was left out as a remark"
+  like_wing = "this looks like a wing, but was left out as a remark"
+  lines: List<Text> = if hides_header {
+    ["{if hides_wings { 1 } else { 4 }}: there's no column named wing", "2: {like_header}"]
+  } else {
+    ["2: there are no wings below the header", "4: {like_wing}", "6: {like_wing}"]
+  }
+
+  with_file(text.replace(",", separator), () => {
+    expect run_command("in.csv") == CommandResult {
+      exit_code: 1,
+      stderr: lines.map(line => "beewings: line {line}\n").join(""),
+    }
+  })
+}
+
+test "a remark is taken for the header if it's above it, and no column is named wing"
+    with scenarios {
+  hint = "beewings: line 1: this looks like the header, but was left out as a remark\n"
+  (text, is_hinted) = each(
+    ("# wing,colony,district\n1,a,Hills", true),
+    ("\u{feff}\"#,district,colony,wing\",,\r\n1,a,Hills", true),
+    ("#,wing,colony\n1,a,Hills", false),
+    ("1,a,Hills\n#,wing,colony,district", false),
+    ("#,wing,colony,district\nwing,hive,district", false),
+    ("#,wing,colony,district\n{triangles.cut('\n').0}", false),
+  )
+  with_file(text, () => {
+    refusal = run_command("in.csv")
+    expect refusal.exit_code == 1 and refusal.stderr.ends_with(hint) == is_hinted
+    expect refusal.stderr.count("\n") == 1 + Int(is_hinted)
+  })
+}
