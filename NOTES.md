@@ -1,7 +1,7 @@
 # Notes
 
 ## Open questions
-- Should a whole wing's row that begins with # count as a wing? It may be a wing called #3, or one that was put aside on purpose, and nothing tells them apart. For now it's a remark, as every such line is, and a warning gives its line, so that rule 6 holds.
+None.
 
 ## Rules that must always hold
 1. Moving, turning or enlarging a photograph never changes its distances beyond rounding, and leaves the report as it was. The one limit is for shapes that tie exactly, such as made-up wings on a grid of 3 by 2 points. Rounding may then choose the typical wing, and so the flags. No distance or verdict changes, unless `--skip-flagged` is given.
@@ -47,8 +47,9 @@
 
 ## Other rules for remarks
 - Only plain spaces may come before the #. A tab may be a separator, so a # after one is ordinary text.
-- A header that begins with # is a remark too. A remark needn't be UTF-8.
-- A remark looks like a wing if it has more cells that are numbers than a wing has junctions, so over half of the coordinates. A run that succeeds ends by giving the lines of those on standard error (rule 6).
+- A wing's row or a header that begins with # is a remark too. A remark needn't be UTF-8.
+- A remark looks like a wing if it has more cells that are numbers than a wing has junctions, so over half of the coordinates. A run that succeeds ends by giving the lines of those on standard error (rule 6), and so does one that's refused for having no wings.
+- A remark looks like the header if it has the cells wing, colony and district, with or without a cell for its #. A file that's refused for having no column named wing is given the line of each such remark above its first row, or of all of them if it has no row.
 - A quoted first cell is only a remark if it's closed, and every cell after it is empty. So `"#3",Kabale-1,…` is a wing.
 - Such a cell may run over several lines. If a line after its first has 4 or more numbers between separators, the file is refused, since a stray quote would hide wings that way.
 - A file with only remarks is refused as an empty file is, and one with only remarks below its header as one with no wings.

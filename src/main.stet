@@ -8,7 +8,7 @@ import io
 import system
 import ./analysis { Analysis }
 import ./export
-import ./markings
+import ./markings { Problem }
 import ./picture
 import ./remarks { Remark }
 import ./report
@@ -33,6 +33,9 @@ Options is cli.Cli { file as "FILE", zones as "--zones COLUMN" }
 claim never uses files except [files.read, run]
 
 type Clash { message: LogLine }
+
+// The markings can't be used, and what they lack may be in one of the remarks.
+type Refusal { problem: Problem, passed_over: List<Remark> }
 
 fn keep_apart(output: cli.File?, other: cli.File?, message: LogLine) {
   if output is some(a) and other is some(b) and io.is_same_file(a.path(), b.path()) {
@@ -109,14 +112,35 @@ fn run(options: Options) {
 
 fn read_markings(options: Options) -> (Study, List<Remark>) {
   (bytes, passed_over) = remarks.take_out(io.read(options.file.path()))
-  (markings.read(markings.as_text(bytes), options.zones), passed_over)
+  sampled = markings.read(markings.as_text(bytes), options.zones) catch problem {
+    fail Refusal { problem, passed_over }
+  }
+
+  (sampled, passed_over)
 }
 
 // This isn't part of the report, which no remark may change.
 fn warn_of_wings(passed_over: [Remark], junction_count: Size) {
-  for line in remarks.lines_like_wings(passed_over, junction_count) {
-    io.print_error("beewings: line {line}: this looks like a wing, but was left out as a remark")
+  warn_of(remarks.lines_like_wings(passed_over, junction_count), "a wing")
+}
+
+fn warn_of(lines: [Int], likeness: Str) {
+  for line in lines {
+    io.print_error(
+      "beewings: line {line}: this looks like {likeness}, but was left out as a remark"
+    )
   }
+}
+
+fn Refusal.report(self) -> u8 {
+  code = io.report(1, "beewings: line {@problem.line}: {system.unquoted_line(@problem.message)}")
+  match @problem.lack {
+    some(:header(above)) => warn_of(remarks.lines_like_headers(@passed_over, above), "the header")
+    some(:wings(junction_count)) => warn_of_wings(@passed_over, junction_count)
+    none => {}
+  }
+
+  code
 }
 
 fn print_report(analysis: Analysis) {
@@ -129,8 +153,7 @@ fn main() -> u8 {
   options = cli.read<Options>("beewings") catch e { return cli.report(e) }
   run(options) catch failure {
     return match failure {
-      markings.Problem(problem) =>
-        io.report(1, "beewings: line {problem.line}: {system.unquoted_line(problem.message)}")
+      Refusal(refusal) => refusal.report()
       Clash(clash) => cli.report(cli.invalid("beewings", clash.message))
       io.Error(e) => io.report(2, "beewings: {e}")
     }

@@ -9,7 +9,11 @@ import ./study { Study }
 // Any two marks have the same shape.
 pub const min_junctions = 3
 
-pub data Problem { line: Int, message: Text }
+pub data Problem { line: Int, message: Text, lack: Lack? = none }
+
+// What a file is missing, if that may have been left out as a remark. The header would be `above`
+// the first row, unless there's no row at all.
+pub type Lack = header(above: Int?) | wings(junction_count: Size)
 
 // The name of the column that gives each district's zone.
 pub type ZoneColumn = Text
@@ -97,7 +101,8 @@ fn read_rows(text: Str, zones: ZoneColumn?) -> Sheet {
   }
 
   if sheet.size() == 0 {
-    fail Problem { line: header.line, message: "there are no wings below the header" }
+    lack = Lack.wings(sheet.junction_count)
+    fail Problem { line: header.line, message: "there are no wings below the header", lack }
   }
 
   sheet
@@ -170,8 +175,10 @@ fn find_column(header: Header, name: Str) -> Size {
     fail Problem { line: header.line, message: "there's more than one column named {name}" }
   }
 
-  header.names.find_where(each => each == name)
-    else fail Problem { line: header.line, message: "there's no column named {name}" }
+  if header.names.find_where(each => each == name) is some(column) { return column }
+  above: Int? = if header.names.is_empty() { none } else { header.line }
+  lack: Lack? = if name == "wing" { Lack.header(above) } else { none }
+  fail Problem { line: header.line, message: "there's no column named {name}", lack }
 }
 
 type Row { header: [Text], cells: [Text], line: Int }

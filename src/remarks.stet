@@ -1,15 +1,17 @@
 // Empties the lines of the user's file that are remarks, before anything else reads it. So a remark
 // is passed over just as an empty line is, and every line keeps its number.
+import unicode
 import ./markings { min_junctions }
 
 const byte_order_mark = "\u{feff}"
 const separators = ascii_set(",;\t|")
+const padding = ascii_set(" \r\n\"")
 
 // No number has one of these, but 1e3 is a number.
 const letters = ascii_set_where(c => c.is_letter() and c is not 'e' | 'E')
 
-// All that's kept of a remark's line is its number, and how many of its cells would be numbers.
-pub data Remark { line: Int, numbers: Int }
+// One line of a remark.
+pub data Remark { line: Int, text: List<u8> }
 
 // Returns the file with its remarks emptied, and those remarks.
 pub fn take_out(take file: List<u8>) -> (List<u8>, List<Remark>) {
@@ -36,7 +38,7 @@ fn empty_remarks(edit lines: [[u8]]) -> List<Remark> {
           is_kept_or_listed(old lines[i], lines[i], i + 1, remarks)
         }
 
-        remarks.push(Remark { line: at + 1, numbers: count_numbers(lines[at]) })
+        remarks.push(Remark { line: at + 1, text: lines[at] })
         lines[at] = []
       }
     }
@@ -48,8 +50,7 @@ fn empty_remarks(edit lines: [[u8]]) -> List<Remark> {
 }
 
 spec fn is_kept_or_listed(before: [u8], after: [u8], line: Int, remarks: [Remark]) -> Bool {
-  after == before
-    or (after.is_empty() and remarks.has(Remark { line, numbers: count_numbers(before) }))
+  after == before or (after.is_empty() and remarks.has(Remark { line, text: before }))
 }
 
 // A spreadsheet saves a remark as a quoted first cell, with nothing in the cells after it.
@@ -58,7 +59,7 @@ fn is_quoted_remark(row: [[u8]]) -> Bool {
   if not opening(inside).starts_with("#") { return false }
 
   // A stray quote may have run on over wings, so such a row is left to be refused.
-  if row[1..].any(line => is_like_wing(count_numbers(line), min_junctions)) { return false }
+  if row[1..].any(line => is_like_wing(line, min_junctions)) { return false }
   whole = joined(row)
   after = after_closing_quote(opening(whole)[1..]) else return false
   cells(after).all(cell => is_empty_cell(cell))
@@ -124,14 +125,34 @@ fn count_numbers(line: [u8]) -> Int {
 }
 
 // Just over half of a wing's coordinates are enough, so that a typo can't hide it.
-fn is_like_wing(numbers: Int, junction_count: Size) -> Bool { numbers > junction_count }
+fn is_like_wing(line: [u8], junction_count: Size) -> Bool { count_numbers(line) > junction_count }
 
 // A wing's row may begin with # too, as it does for a wing called #3, and no wing may be left out
 // unless the user is told.
 pub fn lines_like_wings(remarks: [Remark], junction_count: Size) -> List<Int> {
   claim every remark in remarks {
-    if remark.numbers > junction_count { result.has(remark.line) }
+    if count_numbers(remark.text) > junction_count { result.has(remark.line) }
   }
 
-  remarks.filter(remark => is_like_wing(remark.numbers, junction_count)).map(remark => remark.line)
+  remarks.filter(remark => is_like_wing(remark.text, junction_count)).map(remark => remark.line)
+}
+
+// Returns the cells as the names of columns, whatever the separator, and without a # before them.
+fn column_names(row: [u8]) -> List<Text> {
+  names = cells(opening(row).trim_start_chars(padding).trim_start_chars("#"))
+  names.map(name => unicode.name_key(name.trim_chars(padding).utf8_lossy()))
+}
+
+fn is_like_header(row: [u8]) -> Bool {
+  names = column_names(row)
+  names.has("wing") and names.has("colony") and names.has("district")
+}
+
+// A header may begin with # too, as it does if its first column numbers the rows.
+pub fn lines_like_headers(remarks: [Remark], above: Int?) -> List<Int> {
+  remarks
+    .filter(
+      remark => (above is not some(line) or remark.line < line) and is_like_header(remark.text)
+    )
+    .map(remark => remark.line)
 }
