@@ -51,3 +51,40 @@ for option in --distances --picture; do
     cmp in.csv original.csv
   done
 done
+
+# Nor are they if they're piped in, even as they're being saved.
+for option in --distances --picture; do
+  expect_exit 2 sh -c 'cat in.csv | "$PROGRAM" /dev/stdin "$0" soft.csv' "$option"
+  expect_text err 'would overwrite'
+  cmp in.csv original.csv
+  expect_exit 2 sh -c '{ sleep 0.2; tee "late$0" < in.csv; } | "$PROGRAM" /dev/stdin "$0" "./late$0"' "$option"
+  cmp "./late$option" original.csv
+done
+
+# Last season's markings aren't overwritten either, but old pictures and distances are.
+{ printf '# Last season\n\n'; tr , ';' < in.csv; } > last.csv
+cp last.csv original.csv
+for option in --distances --picture; do
+  expect_exit 2 "$PROGRAM" in.csv "$option" last.csv
+  expect_text err 'would overwrite'
+  test ! -s out
+  cmp last.csv original.csv
+done
+printf 'wing_a,colony_a,district_a,wing_b,colony_b,district_b,distance\nw1,a,b,w2,a,b,0.0123\n' > old.csv
+printf "<svg xmlns='http://www.w3.org/2000/svg'/>\n" > old.svg
+expect_exit 0 "$PROGRAM" last.csv --distances old.csv --picture old.svg
+cmp old.csv plain.csv
+expect_text old.svg '</svg>'
+
+# An output that isn't an ordinary file isn't read first, and nor is all of a huge one.
+mkfifo pipe
+timeout 20 cat pipe > piped.csv &
+expect_exit 0 timeout 20 "$PROGRAM" in.csv --distances pipe
+wait
+cmp piped.csv plain.csv
+echo 'An earlier run' > log
+"$PROGRAM" in.csv --distances /dev/stdout >> log
+expect_text log '1,a,Hills,2,a,Hills,0.1'
+truncate -s 100G huge.csv
+expect_exit 0 timeout 20 "$PROGRAM" in.csv --distances huge.csv
+cmp huge.csv plain.csv
