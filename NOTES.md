@@ -12,7 +12,7 @@ None.
    - A district of very few colonies may scatter far more than another. With 5 colonies, it's up to 6% at twice the scatter, about 8% at four times, and 12% at ten times.
    - Colonies may vary in only a few ways, while one district is marked much less exactly. Up to 11% is accepted then. With all of their variation in 8 directions of the 34, and one district marked four times less exactly, it's 5% for two districts of 30 colonies, 8.5% for three, and 9% to 11% for a district with ten times the colonies of the other.
    - With `--skip-flagged`, it's up to 15% for two districts that both differ from a far larger third, if one of the two is marked four times less exactly.
-6. My file of markings is never overwritten, and no wing in it is left out without my being told.
+6. A file of markings is never overwritten, whether or not it's the one that's being read. No wing in my file is left out without my being told.
 7. No shortcut changes an answer. The report is the one that full-precision distances and all of the shuffles give, on any number of cores.
 8. Every shuffle or split of zones moves whole districts, and leaves each zone exactly its count of districts.
 9. Zones whose districts differ only locally are said to differ in no more than about 1 study of 20, however many colonies and wings are measured. The exception is a zone of few districts that scatter far more than another's, where it reaches 12% for 4 districts at ten times the scatter, or 15% if shapes vary in only two ways. README.md gives the figures.
@@ -41,6 +41,7 @@ None.
 - A wing gets one likely mistake for its shape. If the others fit without one junction, that one is named, and is measured from their fit. Otherwise, or with only 3 junctions, it's the one that's furthest off, which may not be at fault.
 - Whichever side most wings show is taken as right, and the others are flagged as mirror images. But a wing is only called a mirror image or a swap if, as it stands, a junction is over 6 times further off than usual.
 - Of two wings with the very same shape, the one that's later by district, colony and name is flagged.
+- An output counts as markings if its header has the cells wing, colony and district, even if it would be refused as input, as for a stray quote or UTF-16. So it does if that header is a remark, and a remark or the first row has 4 or more numbers. An ordinary file that can't be read isn't replaced either, since it may be markings.
 - `--skip-flagged` also leaves wings out of `--distances`. A colony with no wings left doesn't count toward its district's 5.
 - In `--distances`, a name that a spreadsheet would run as a formula gets a leading apostrophe.
 - The picture enlarges differences by a whole number from 1 to 100, and says which. Its lines join neighboring junctions, since the file doesn't say where veins run.

@@ -9,6 +9,7 @@ import system
 import ./analysis { Analysis }
 import ./export
 import ./markings { Problem }
+import ./old_file
 import ./picture
 import ./remarks { Remark }
 import ./report
@@ -40,6 +41,33 @@ type Refusal { problem: Problem, passed_over: List<Remark> }
 fn keep_apart(output: cli.File?, other: cli.File?, message: LogLine) {
   if output is some(a) and other is some(b) and io.is_same_file(a.path(), b.path()) {
     fail Clash { message }
+  }
+}
+
+// Markings may come through a pipe, which doesn't tell their file, or be another season's.
+fn spare_markings(options: Options) {
+  claim if succeeds and options.picture is some(out) { holds_markings(out.path()) returned false }
+  claim if succeeds and options.distances is some(out) { holds_markings(out.path()) returned false }
+
+  if options.picture is some(out) and holds_markings(out.path()) {
+    fail Clash { message: "--picture would overwrite a file of markings" }
+  }
+
+  if options.distances is some(out) and holds_markings(out.path()) {
+    fail Clash { message: "--distances would overwrite a file of markings" }
+  }
+}
+
+// This reads little more than the header, since old distances may take gigabytes.
+fn holds_markings(path: Path) -> Bool {
+  if not (io.stat(path) is some(found) and found.kind == :file) { return false }
+  file = io.open(path)
+  var size = 1 << 16
+  loop {
+    var start = List.filled(size, u8(0))
+    count = file.read_at(0, edit start)
+    if old_file.has_markings(start[..count], count < size) is some(answer) { return answer }
+    size *= 2
   }
 }
 
@@ -86,6 +114,15 @@ fn run(options: Options) {
     io.is_same_file(path, options.file.path()) returned false
   }
 
+  // Nor is either output written until both have been found to hold no markings.
+  claim before io.save_or_print(out, _) {
+    spare_markings(options) returned _ and out is some(path) and holds_markings(path) returned false
+  }
+
+  claim before file_changes.save_by_writer(path) {
+    spare_markings(options) returned _ and holds_markings(path) returned false
+  }
+
   claim never uses files except [
     files.read,
     io.save_or_print,
@@ -95,9 +132,13 @@ fn run(options: Options) {
 
   keep_apart(options.picture, options.file, "--picture would overwrite the markings")
   keep_apart(options.distances, options.file, "--distances would overwrite the markings")
+  spare_markings(options)
   (sampled, passed_over) = read_markings(options)
   plan = Plan { shuffles: options.shuffles, seed: options.seed }
   analysis = Analysis.of(sampled, plan, options.skip_flagged)
+
+  // What was piped in may have been saved meanwhile.
+  spare_markings(options)
   if options.distances is some(out) { save_distances(analysis.study, out.path()) }
 
   if options.picture is some(out) {

@@ -89,7 +89,7 @@ fn opening(line: [u8]) -> [u8] {
 
 // A row goes on to the next line while a quote is open. Quotes inside a cell come in twos, and a
 // row that breaks that rule gets the file refused.
-fn row_end(lines: [[u8]], start: Size) -> Size {
+pub fn row_end(lines: [[u8]], start: Size) -> Size {
   var quotes = 0
   for at in start..lines.size {
     quotes += count_quotes(lines[at])
@@ -105,7 +105,7 @@ simd fn count_quotes(line: [u8]) -> Int {
   count
 }
 
-fn joined(lines: [[u8]]) -> List<u8> {
+pub fn joined(lines: [[u8]]) -> List<u8> {
   var bytes = List<u8>()
   bytes.reserve_exact(lines.sum(line => line.size) + lines.size)
   for at, line in lines {
@@ -125,7 +125,9 @@ fn count_numbers(line: [u8]) -> Int {
 }
 
 // Just over half of a wing's coordinates are enough, so that a typo can't hide it.
-fn is_like_wing(line: [u8], junction_count: Size) -> Bool { count_numbers(line) > junction_count }
+pub fn is_like_wing(line: [u8], junction_count: Size) -> Bool {
+  count_numbers(line) > junction_count
+}
 
 // A wing's row may begin with # too, as it does for a wing called #3, and no wing may be left out
 // unless the user is told.
@@ -138,12 +140,12 @@ pub fn lines_like_wings(remarks: [Remark], junction_count: Size) -> List<Int> {
 }
 
 // Returns the cells as the names of columns, whatever the separator, and without a # before them.
-fn column_names(row: [u8]) -> List<Text> {
+pub fn column_names(row: [u8]) -> List<Text> {
   names = cells(opening(row).trim_start_chars(padding).trim_start_chars("#"))
   names.map(name => unicode.name_key(name.trim_chars(padding).utf8_lossy()))
 }
 
-fn is_like_header(row: [u8]) -> Bool {
+pub fn is_like_header(row: [u8]) -> Bool {
   names = column_names(row)
   names.has("wing") and names.has("colony") and names.has("district")
 }
