@@ -10,12 +10,13 @@ None.
 4. A district needs 5 colonies. With fewer it gets no verdict, however many wings were measured.
 5. Districts with the same average wing are said to differ in no more than about 1 study of 20, however many districts are compared. That holds even where one is marked four times less exactly, and with a thousand colonies each. These are the limits.
    - A district of very few colonies may scatter far more than another. With 5 colonies, it's up to 6% at twice the scatter, about 8% at four times, and 12% at ten times.
+   - With only 3 junctions, that's up to 11% at four times and 15% at ten, however many of the districts scatter more.
    - Colonies may vary in only a few ways, while one district is marked much less exactly. Up to 11% is accepted then. With all of their variation in 8 directions of the 34, and one district marked four times less exactly, it's 5% for two districts of 30 colonies, 8.5% for three, and 9% to 11% for a district with ten times the colonies of the other.
    - With `--skip-flagged`, it's up to 15% for two districts that both differ from a far larger third, if one of the two is marked four times less exactly.
 6. A file of markings is never overwritten, whether or not it's the one that's being read. No wing in my file is left out without my being told.
 7. No shortcut changes an answer. The report is the one that full-precision distances and all of the shuffles give, on any number of cores.
 8. Every shuffle or split of zones moves whole districts, and leaves each zone exactly its count of districts.
-9. Zones whose districts differ only locally are said to differ in no more than about 1 study of 20, however many colonies and wings are measured. The exception is a zone of few districts that scatter far more than another's, where it reaches 12% for 4 districts at ten times the scatter, or 15% if shapes vary in only two ways. README.md gives the figures.
+9. Zones whose districts differ only locally are said to differ in no more than about 1 study of 20, however many zones are compared and however many colonies and wings are measured. The exception is a zone of few districts that scatter far more than another's, where it reaches 12% for 4 districts at ten times the scatter, or 15% if shapes vary in only two ways. README.md gives the figures.
 10. A remark changes no answer. The report, the picture and the distances are the same as with an empty line in its place.
 11. Every line number that I'm shown is that line's number in my file, with the remarks counted.
 12. A shift that a district's bees share isn't a marking mistake, if it has 3 or more colonies and the junction is up to 18 times further off than usual. A wing's colony or district can only take a flag away, and never add one.
@@ -34,6 +35,7 @@ None.
 - The order of the rows changes no result. Districts are listed by name.
 - A district with too few colonies takes no part in the shuffles. Its wings are still measured, checked and drawn.
 - A p counts the true labels once, and each shuffle once if it scores at least as high. So it's never 0.
+- Where many small districts or zones are compared, their p as a whole is the higher of two such. The second comes from the same shuffles or splits with the scatter evened out, against the same true score. README.md says when.
 - No pair gets a lower p than the districts as a whole. A printed p is rounded up.
 - Junctions are named only for a pair that differs. One has to be beyond chance, allowing for the number of junctions, and to shift at least a third as far as the furthest such junction.
 - A junction is out of place if it's over 6 times further from its typical spot than is usual. Up to 18 times, it's let off if its colony has 3 or more wings and the wing is like them, or if its district has 3 or more colonies and the wing is like that district's typical wing. "Like" means that no junction is over 6 times further off than usual. Swaps, repeats and mirror images are never let off.

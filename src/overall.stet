@@ -4,11 +4,17 @@
 // how little its own colonies vary. With one measure of noise for them all, a district that
 // scatters more than the others would stand out, as it doesn't once shuffles have mixed it with
 // them.
+//
+// That isn't quite enough for a small district, whose weight is itself uncertain. Shuffles that mix
+// uneven scatter then score a little too low, and over many such districts it adds up. So those are
+// shuffled again with their scatter evened out, and the higher chance counts.
+import math
 import parallel
 import ./contrast { rounding }
 import ./deck { Deck, deck_size, deck_start, hands, in_hand, shuffle_number }
 import ./every_split { Splits }
 import ./junctions { Average }
+import ./shape { origin }
 import ./shuffles { Chance, Labels, Plan, Scores, lanes }
 
 // Colonies are added up this many numbers at a time, which is all of them for 19 junctions.
@@ -31,10 +37,19 @@ pub fn chance(colonies: [Average], counts: [Size], plan: Plan) -> Chance {
   require counts.all(count => count >= 2), counts.sum() == colonies.size
   claim result.is_of(plan)
 
-  (points, labels) = (Points.of(colonies, counts), true_labels(counts))
-  observed = points.score(labels)
+  points = Points.of(colonies, counts)
+  observed = points.score(true_labels(counts))
+  found = points.chance(observed, plan)
+  if not are_many_and_small(counts) { return found }
+  higher(found, Points.of(evened(colonies, counts), counts).chance(observed, plan))
+}
+
+fn Points.chance(self, observed: F64, plan: Plan) -> Chance {
+  claim result.is_of(plan)
+
+  labels = true_labels(@counts)
   parts = parallel.filled_by(plan.shuffles.ceil_div(deck_size), number => {
-    points.count_reaching(labels, number, observed, plan)
+    @count_reaching(labels, number, observed, plan)
   })
 
   var ways: Size = 1
@@ -53,7 +68,60 @@ pub fn split_chance(colonies: [Average], splits: Splits) -> Chance {
   claim result.ways >= 1 and result.out_of == splits.size
 
   points = Points.of(colonies, splits.counts)
-  splits.chances([points.score(true_labels(splits.counts))], batch => points.batch_scores(batch))[0]
+  observed = points.score(true_labels(splits.counts))
+  found = splits.chances([observed], batch => points.batch_scores(batch))[0]
+  if not are_many_and_small(splits.counts) { return found }
+  even = Points.of(evened(colonies, splits.counts), splits.counts)
+  higher(found, splits.chances([observed], batch => even.batch_scores(batch))[0])
+}
+
+fn higher(a: Chance, b: Chance) -> Chance {
+  if a.is_below(b) { b } else { a }
+}
+
+// The error grows with the root of the number of districts, and shrinks with their size. This takes
+// in 4 districts of 8 colonies, 7 of 10 and 25 of 20. The margin is for rounding. Three zones with
+// under 15 districts among them keep within rule 9 as they are.
+fn are_many_and_small(counts: [Size]) -> Bool {
+  counts.size >= 3
+    and counts.sum() >= 15
+    and math.sum_of(counts, count => 16.0 / F64(count).powi(2)) > 1.0 - 1e-9
+}
+
+// Returns the colonies' offsets from the score's center, with each district's enlarged or reduced
+// until it has the average scatter.
+fn evened(colonies: [Average], counts: [Size]) -> List<Average> {
+  claim result.size == colonies.size
+
+  labels = shuffles.true_labels(counts)
+  var districts = List.filled(counts.size, List<Average>())
+  for at, colony in colonies { districts[labels[at]].push(colony) }
+  variances = districts.map(own => max(variance(own), rounding))
+
+  total_weight = math.sum_of(labels, label => 1.0 / variances[label])
+  var center = List.filled(colonies[0].size, origin)
+  for at, colony in colonies {
+    share = 1.0 / variances[labels[at]] / total_weight
+    for junction, edit point in center { point = point.plus(colony[junction].scaled(share)) }
+  }
+
+  usual = math.sum(variances) / F64(counts.size)
+  List.filled_by(colonies.size, at => {
+    factor = (usual / variances[labels[at]]).sqrt()
+    List.filled_by(
+      center.size,
+      junction => colonies[at][junction].minus(center[junction]).scaled(factor),
+    )
+  })
+}
+
+fn variance(colonies: [Average]) -> F64 {
+  var squares = 0.0
+  for junction, middle in junctions.average(colonies) {
+    squares += math.sum_of(colonies, colony => colony[junction].minus(middle).squared_length())
+  }
+
+  squares / F64(colonies.size - 1)
 }
 
 fn true_labels(counts: [Size]) -> List<u32> {

@@ -1,6 +1,6 @@
 import math
 import random
-import ./plain
+import ./plain { squared_distance }
 import ./samples { Site, any_study, jittered, plain_wing, sample_wings, study_of }
 import ./shape { Point }
 import ./study { Study }
@@ -23,10 +23,6 @@ test "even with more coordinates than a row holds" {
   marks = plain_wing() + jittered(plain_wing(), 50.0, edit rng)
   sites = ["A", "B", "C"].map(name => Site { name, colonies: 20, wings: 1, marks })
   check_chance(study_of(sample_wings(sites, 1)), Plan { shuffles: 99, seed: 1 })
-}
-
-fn squared_distance(a: Average, b: Average) -> F64 {
-  math.sum(List.filled_by(a.size, at => a[at].minus(b[at]).squared_length()))
 }
 
 // This form of the score goes by pairs of districts, and has no center.
@@ -69,3 +65,52 @@ test "a perfect split ties with its renamings, which are 6 of the 90 splits" {
 }
 
 test "rounding isn't a difference" { expect chance_of_spots(each(0.0, 1e-8)) == 1.0 }
+
+// Every other district scatters ten times as much.
+fn uneven_colonies(counts: [Size], edit rng: random.Rng) -> List<Average> {
+  spot = [Point { x: 1.0, y: 2.0 }]
+  true_labels(counts)
+    .map(label => jittered(spot, if label % 2 == 0 { 10.0 } else { 1.0 }, edit rng))
+}
+
+test "a chance never falls for being evened out, and only rises for many small districts" (
+  seed: u32,
+) {
+  var rng = random.new(seed)
+  (number, count, may_rise) = rng.choice([
+    (2, 8, false),
+    (3, 4, false),
+    (3, 5, true),
+    (4, 8, true),
+    (4, 9, false),
+    (6, 10, false),
+    (7, 10, true),
+    (20, 5, true),
+  ]) else panic("there's a choice")
+  counts = List.filled(number, Size(count))
+  (colonies, plan) = (uneven_colonies(counts, edit rng), Plan { shuffles: 39, seed })
+  (found, as_marked) =
+    (chance(colonies, counts, plan), plain.chance_among(colonies, colonies, counts, plan))
+  expect found == plain.overall_chance(colonies, counts, plan)
+  expect found.ways >= as_marked.ways and (may_rise or found == as_marked)
+}
+
+// Zones of 2 keep this quick, since the smallest that are really evened out have 450,450 splits.
+test "trying every split evens the scatter out too" {
+  counts: List<Size> = [2, 2, 11]
+  splits = Splits.within(counts, Plan { shuffles: 8190, seed: 1 }) else panic("there are 8,190")
+  var rng = random.new(1), raised = 0
+  for _ in 0..8 {
+    colonies = uneven_colonies(counts, edit rng)
+    observed = Points.of(colonies, counts).score(true_labels(counts))
+    ways = [colonies, plain.with_even_scatter(colonies, counts)].map(pool => {
+      points = Points.of(pool, counts)
+      splits.chances([observed], batch => points.batch_scores(batch))[0].ways
+    })
+
+    expect split_chance(colonies, splits).ways == max(ways[0], ways[1])
+    raised += Int(ways[1] > ways[0])
+  }
+
+  expect raised > 0
+}

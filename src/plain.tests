@@ -1,4 +1,5 @@
 // The slow, plain version of each stage that has been tuned. The tests compare the two.
+import math
 import random
 import ./contrast { Contrast }
 import ./junctions { Average, Junctions }
@@ -53,12 +54,51 @@ pub fn chance(pair: Contrast, plan: Plan) -> Chance {
 
 // Scores the shuffles of several districts one at a time.
 pub fn overall_chance(colonies: [Average], colony_counts: [Size], plan: Plan) -> Chance {
-  (points, labels) = (Points.of(colonies, colony_counts), shuffles.true_labels(colony_counts))
-  chances(labels, plan, [points.score(labels.map(label => u32(label)))], batch => {
+  as_marked = chance_among(colonies, colonies, colony_counts, plan)
+  smallness = math.sum_of(colony_counts, count => 1.0 / F64(count * count))
+  if colony_counts.size < 3 or colonies.size < 15 or smallness < 0.062_499_999_9 {
+    return as_marked
+  }
+
+  even = chance_among(with_even_scatter(colonies, colony_counts), colonies, colony_counts, plan)
+  Chance { ..as_marked, ways: max(as_marked.ways, even.ways) }
+}
+
+// Returns the chance that shuffles of the `pool` reach the score of the true `colonies`.
+pub fn chance_among(pool: [Average], colonies: [Average], counts: [Size], plan: Plan) -> Chance {
+  (points, labels) = (Points.of(pool, counts), shuffles.true_labels(counts))
+  observed = Points.of(colonies, counts).score(labels.map(label => u32(label)))
+  chances(labels, plan, [observed], batch => {
     var found = [0.0; lanes]
     for k in 0..lanes { found[k] = points.score(batch.map(row => u32(row[k]))) }
     found
   })[0]
+}
+
+// This finds a district's variance from its pairs of colonies, and the center from the averages.
+pub fn with_even_scatter(colonies: [Average], counts: [Size]) -> List<Average> {
+  groups = List.filled_by(counts.size, at => copy colonies[counts[..at].sum()..][..counts[at]])
+  variances = groups.map(group => {
+    total = math.sum_of(group, a => math.sum_of(group, b => squared_distance(a, b)))
+    max(total / F64(2 * group.size * (group.size - 1)), 1e-12)
+  })
+
+  weights = List.filled_by(counts.size, at => F64(counts[at]) / variances[at])
+  center = junctions.average(List.filled_by(counts.size, at => {
+    share = weights[at] * F64(counts.size) / math.sum(weights)
+    junctions.average(groups[at]).map(point => point.scaled(share))
+  }))
+
+  List
+    .filled_by(counts.size, at => {
+      factor = (math.sum(variances) / F64(counts.size) / variances[at]).sqrt()
+      groups[at].map(own => List.filled_by(own.size, j => own[j].minus(center[j]).scaled(factor)))
+    })
+    .flatten()
+}
+
+pub fn squared_distance(a: Average, b: Average) -> F64 {
+  math.sum(List.filled_by(a.size, at => a[at].minus(b[at]).squared_length()))
 }
 
 // Returns, for each observed score, the chance that shuffled labels score as high.
