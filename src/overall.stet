@@ -44,6 +44,7 @@ pub fn chance(colonies: [Average], counts: [Size], plan: Plan) -> Chance {
   higher(found, Points.of(evened(colonies, counts), counts).chance(observed, plan))
 }
 
+// Returns the chance that a shuffle of these points scores at least `observed`.
 fn Points.chance(self, observed: F64, plan: Plan) -> Chance {
   claim result.is_of(plan)
 
