@@ -1,5 +1,5 @@
 #!/usr/bin/env python3
-"""Measures how often districts with the same bees are said to differ, for rule 5 and the README.
+"""Measures how often districts with the same bees are said to differ, for rule 4 and the README.
 
 usage: slow/false_alarms.py PROGRAM
 """

@@ -1,5 +1,5 @@
 #!/usr/bin/env python3
-"""Measures the false alarms of many small districts or zones, for rules 5 and 9 and the README.
+"""Measures the false alarms of many small districts or zones, for rule 4 and the README.
 
 usage: slow/many_districts.py PROGRAM
 """

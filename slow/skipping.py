@@ -1,5 +1,5 @@
 #!/usr/bin/env python3
-"""Measures the false alarms that --skip-flagged causes, for rule 5 and the README.
+"""Measures the false alarms that --skip-flagged causes, for rule 4 and the README.
 
 usage: slow/skipping.py PROGRAM
 """

@@ -1,5 +1,5 @@
 #!/usr/bin/env python3
-"""Measures how often zones with the same bees are said to differ, for rule 9 and the README.
+"""Measures how often zones with the same bees are said to differ, for rule 4 and the README.
 
 usage: slow/zone_alarms.py PROGRAM
 """

@@ -82,7 +82,7 @@ fn higher(a: Chance, b: Chance) -> Chance {
 
 // The error grows with the root of the number of districts, and shrinks with their size. This takes
 // in 4 districts of 8 colonies, 7 of 10 and 25 of 20. The margin is for rounding. Three zones with
-// under 15 districts among them keep within rule 9 as they are.
+// under 15 districts among them keep within rule 4 as they are.
 fn are_many_and_small(counts: [Size]) -> Bool {
   counts.size >= 3
     and counts.sum() >= 15
