@@ -1,6 +1,6 @@
 // Runs each stage on the sampled wings, and keeps all that the report and the picture show.
 import parallel
-import ./junctions
+import ./junctions { Group }
 import ./mistakes { Flag }
 import ./repeats
 import ./shape { Shape }
@@ -21,9 +21,10 @@ pub type Analysis {
   // The typical distance between its colonies, for each district.
   pub readonly spreads: List<Text?>,
   pub readonly verdicts: Verdicts?,
-  pub readonly colony_shapes: List<Shape>,
+  pub readonly groups: List<Group>,
   // These are empty unless the districts were given zones.
   pub readonly zones: List<Zone>,
+  pub readonly zone_groups: List<Group>,
   pub readonly zone_spreads: List<Text?>,
   pub readonly zone_verdicts: Verdicts?,
 }
@@ -83,11 +84,12 @@ pub fn Analysis.of(take sampled: Study, plan: Plan, skip_flagged: Bool) -> Analy
   study = if skip_flagged { sampled.without(wings_of(flags)) } else { sampled }
   survey = Survey.of(study, typical)
   spreads = parallel.filled_by(study.districts.size, district => survey.spread(district))
-  colony_shapes = junctions.colony_shapes(study)
-  outcome = verdicts.judge(study.districts, survey, colony_shapes, plan)
+  groups = junctions.district_groups(study)
+  outcome = verdicts.judge(study.districts, survey, groups, plan)
   zones = zoning.of(study.districts)
   zone_spreads = parallel.map(zones, zone => zone.spread(study))
-  zone_verdicts = verdicts.judge_zones(zones, study, colony_shapes, plan)
+  zone_groups = zoning.groups(zones, groups)
+  zone_verdicts = verdicts.judge_zones(zones, study, zone_groups, plan)
   Analysis {
     sampled,
     typical,
@@ -95,8 +97,9 @@ pub fn Analysis.of(take sampled: Study, plan: Plan, skip_flagged: Bool) -> Analy
     study,
     spreads,
     verdicts: outcome,
-    colony_shapes,
+    groups,
     zones,
+    zone_groups,
     zone_spreads,
     zone_verdicts,
   }
@@ -104,12 +107,12 @@ pub fn Analysis.of(take sampled: Study, plan: Plan, skip_flagged: Bool) -> Analy
 
 // Returns a district's average wing, laid over the typical one. Each colony counts once.
 pub fn Analysis.average_wing(self, district: Size) -> Shape {
-  junctions.district_shape(@study.districts[district], @colony_shapes).laid_over(@typical)
+  junctions.mean_shape(@groups[district]).laid_over(@typical)
 }
 
 // Returns a zone's average wing, laid over the typical one. Each district counts once.
 pub fn Analysis.zone_wing(self, zone: Size) -> Shape {
-  junctions.mean_shape(@zones[zone].district_shapes(@study, @colony_shapes)).laid_over(@typical)
+  junctions.mean_shape(@zone_groups[zone]).laid_over(@typical)
 }
 
 pub fn Analysis.flags_by_line(self) -> List<Flag> {

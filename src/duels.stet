@@ -8,12 +8,10 @@ import parallel
 import ./contrast { Contrast }
 import ./dealt { Dealt, in_shuffle }
 import ./deck { deck_size, deck_start }
-import ./junctions { Average, Junctions }
+import ./junctions { Average, Group, Junctions }
 import ./range { Range }
-import ./shape { Shape }
 import ./shuffles { Plan }
 import ./sieve { Highest, Numbers, Picks, Sieve, vectors, width }
-import ./study { District }
 import ./tally { Tally, bar_for }
 
 // A heat's pairs have at most this many colonies in all, so that their tables stay in the cache.
@@ -77,21 +75,14 @@ spec fn Duel.is_split_by(self, labels: [u16]) -> Bool {
   labels.count(label => label <= @level) == @counts.0 and labels.size == @counts.0 + @counts.1
 }
 
-// `averages` has the average wing of each colony.
-pub fn run(
-  districts: [District],
-  averages: [Shape],
-  pairs: [(Size, Size)],
-  rules: Rules,
-) -> List<Finding> {
+pub fn run(groups: [Group], pairs: [(Size, Size)], rules: Rules) -> List<Finding> {
   claim result.size == pairs.size and every finding in result { finding.is_of(rules.plan) }
   claim if rules.enough > rules.plan.shuffles + 1 {
     every finding in result { finding.is_finished }
   }
 
-  heats = heats_of(pairs.map(((a, b)) => (colony_count(districts, a), colony_count(districts, b))))
-  results =
-    parallel.map(heats, heat => run_heat(districts, averages, heat.map(at => pairs[at]), rules))
+  heats = heats_of(pairs.map(((a, b)) => (groups[a].size, groups[b].size)))
+  results = parallel.map(heats, heat => run_heat(groups, heat.map(at => pairs[at]), rules))
 
   var findings =
     List.filled(pairs.size, Finding { tally: Tally.empty(), is_finished: false, junctions: [] })
@@ -125,11 +116,9 @@ pub fn run(
   findings
 }
 
-fn colony_count(districts: [District], district: Size) -> Size { districts[district].colonies.size }
-
-spec fn pair_size(districts: [District], pair: (Size, Size)) -> Int {
-  if pair.0 < districts.size and pair.1 < districts.size {
-    districts[pair.0].colonies.size + districts[pair.1].colonies.size
+spec fn pair_size(groups: [Group], pair: (Size, Size)) -> Int {
+  if pair.0 < groups.size and pair.1 < groups.size {
+    groups[pair.0].size + groups[pair.1].size
   } else {
     0
   }
@@ -204,27 +193,17 @@ fn heat_labels(ends: [Size], colonies: Size) -> List<u16> {
   labels
 }
 
-fn run_heat(
-  districts: [District],
-  averages: [Shape],
-  pairs: [(Size, Size)],
-  rules: Rules,
-) -> List<Finding> {
-  proved require every pair in pairs {
-    pair_size(districts, pair) == pair_size(districts, pairs[0])
-  }
+fn run_heat(groups: [Group], pairs: [(Size, Size)], rules: Rules) -> List<Finding> {
+  proved require every pair in pairs { pair_size(groups, pair) == pair_size(groups, pairs[0]) }
 
   claim result.size == pairs.size and every finding in result { finding.is_of(rules.plan) }
   claim if rules.enough > rules.plan.shuffles + 1 {
     every finding in result { finding.is_finished }
   }
 
-  ends = pairs.map(pair => colony_count(districts, pair.0))
-  labels = heat_labels(ends, ends[0] + colony_count(districts, pairs[0].1))
-  var duels = parallel.filled_by(
-    pairs.size,
-    at => Duel.of(districts, averages, pairs[at], labels[ends[at] - 1]),
-  )
+  ends: List<Size> = pairs.map(pair => groups[pair.0].size)
+  labels = heat_labels(ends, ends[0] + groups[pairs[0].1].size)
+  var duels = parallel.filled_by(pairs.size, at => Duel.of(groups, pairs[at], labels[ends[at] - 1]))
   prove every at, duel in duels {
     duel.level == labels[ends[at] - 1] and duel.counts.0 == ends[at] and 0 < ends[at] <= labels.size
   }
@@ -252,14 +231,14 @@ fn run_heat(
         duel.add(tallies[at])
       }
 
-      duel.take_stock(districts, averages, rules)
+      duel.take_stock(groups, rules)
     }
 
     done += step
   }
 
   duels.parallel_each((_, edit duel) => {
-    if not duel.questions.is_empty() { duel.name_junctions(districts, averages, rules) }
+    if not duel.questions.is_empty() { duel.name_junctions(groups, rules) }
   })
 
   duels.map(duel => Finding {
@@ -280,35 +259,29 @@ spec fn Duel.has_played(self, decks: Int, rules: Rules) -> Bool {
 
 // Returns the colonies of each of a pair's districts, laid together. A duel makes these again when
 // it needs them, which is quick, and saves memory.
-fn laid_out(
-  districts: [District],
-  averages: [Shape],
-  pair: (Size, Size),
-) -> (List<Average>, List<Average>) {
-  (a, b) = (districts[pair.0].colonies, districts[pair.1].colonies)
-  var first = junctions.laid_together(averages[a[0]..][..a.size] + averages[b[0]..][..b.size])
-  second = first.split_off(a.size)
+fn laid_out(groups: [Group], pair: (Size, Size)) -> (List<Average>, List<Average>) {
+  var first = junctions.laid_together(groups[pair.0] + groups[pair.1])
+  second = first.split_off(groups[pair.0].size)
   (first, second)
 }
 
-pub fn junctions_of(districts: [District], averages: [Shape], pair: (Size, Size)) -> Junctions {
-  (first, second) = laid_out(districts, averages, pair)
+pub fn junctions_of(groups: [Group], pair: (Size, Size)) -> Junctions {
+  (first, second) = laid_out(groups, pair)
   Junctions.of(first, second)
 }
 
-pub fn contrast_of(districts: [District], averages: [Shape], pair: (Size, Size)) -> Contrast {
-  (first, second) = laid_out(districts, averages, pair)
+pub fn contrast_of(groups: [Group], pair: (Size, Size)) -> Contrast {
+  (first, second) = laid_out(groups, pair)
   Contrast.of(first, second)
 }
 
-fn Duel.of(districts: [District], averages: [Shape], pair: (Size, Size), level: u16) -> Duel {
-  claim result.counts == (colony_count(districts, pair.0), colony_count(districts, pair.1))
+fn Duel.of(groups: [Group], pair: (Size, Size), level: u16) -> Duel {
+  claim result.counts == (groups[pair.0].size, groups[pair.1].size)
   claim result.level == level and result.is_running and result.tally.end == 0
 
   (first, second) = pair
-  (a, b) = laid_out(districts, averages, pair)
-  (own, whole, first_count) =
-    (Junctions.of(a, b), Contrast.of(a, b), colony_count(districts, first))
+  (a, b) = laid_out(groups, pair)
+  (own, whole, first_count) = (Junctions.of(a, b), Contrast.of(a, b), groups[first].size)
   clouds = List.filled_by(own.observed.size, junction => own.cloud(junction))
   junction_sieves = clouds.map(cloud => Sieve.of(cloud, first_count))
 
@@ -321,7 +294,7 @@ fn Duel.of(districts: [District], averages: [Shape], pair: (Size, Size), level: 
   var duel = Duel {
     first,
     second,
-    counts: proof_only((first_count, colony_count(districts, second))),
+    counts: proof_only((first_count, groups[second].size)),
     level,
     sieve,
     bar: bar_for(whole.observed()),
@@ -352,7 +325,7 @@ fn Duel.add(edit self, tallies: [Tally]) {
   @tally.add(tallies[0])
 }
 
-fn Duel.take_stock(edit self, districts: [District], averages: [Shape], rules: Rules) {
+fn Duel.take_stock(edit self, groups: [Group], rules: Rules) {
   proved require @tally.end <= rules.plan.shuffles
   claim @tally.is_closer_than(old @tally) and @is_running == (@tally.sure + 1 < rules.enough)
   claim @is_running or @questions.is_empty()
@@ -361,7 +334,7 @@ fn Duel.take_stock(edit self, districts: [District], averages: [Shape], rules: R
   claim @tally.doubts.size <= rules.most_doubts and are_few(@questions, rules)
 
   if @tally.doubts.size > rules.most_doubts {
-    whole = contrast_of(districts, averages, (@first, @second))
+    whole = contrast_of(groups, (@first, @second))
     @tally.settle(doubts => whole.count_reaching(rules.plan, doubts))
   }
 
@@ -370,17 +343,17 @@ fn Duel.take_stock(edit self, districts: [District], averages: [Shape], rules: R
   if not (@is_running and chance.is_beyond_chance()) { @questions.clear() }
   @questions.retain(question => question.is_open(rules.plan))
   if @questions.any(question => question.tally.doubts.size > rules.most_doubts) {
-    @settle(junctions_of(districts, averages, (@first, @second)), rules)
+    @settle(junctions_of(groups, (@first, @second)), rules)
   }
 
   @find_quiet_lengths()
 }
 
-fn Duel.name_junctions(edit self, districts: [District], averages: [Shape], rules: Rules) {
+fn Duel.name_junctions(edit self, groups: [Group], rules: Rules) {
   // A junction is only named once it has had every shuffle.
   proved require @tally.end == rules.plan.shuffles
 
-  own = junctions_of(districts, averages, (@first, @second))
+  own = junctions_of(groups, (@first, @second))
   @settle(own, rules)
   @differing = own.named(@questions.map(question => question.junction))
 }

@@ -6,14 +6,14 @@ import ./study { Study }
 
 // Puts the bars right at a shuffle's own scores, where a bound that's too tight would miscall it.
 fn check_calls(study: Study, plan: Plan) {
-  (districts, averages) = (study.districts, junctions.colony_shapes(study))
-  whole = contrast_of(districts, averages, (0, 1))
+  groups = junctions.district_groups(study)
+  whole = contrast_of(groups, (0, 1))
   labels = shuffles.true_labels(whole.counts)
-  own = junctions_of(districts, averages, (0, 1))
+  own = junctions_of(groups, (0, 1))
   scores = plain.scores(whole, plan)
   highest = plain.each_score(labels, plan, batch => own.scores(batch))
 
-  var duel = Duel.of(districts, averages, (0, 1), 0)
+  var duel = Duel.of(groups, (0, 1), 0)
   duel.questions.truncate(1)
   for shuffle in 0..4 {
     for at, bar in plain.bars_at(scores[shuffle]) {

@@ -24,7 +24,7 @@ spec fn least_ways(findings: [Finding]) -> [Int] { findings.map(finding => findi
 // shuffled only among the colonies of the districts in question.
 fn weigh(
   survey: Survey,
-  averages: [Shape],
+  groups: [Group],
   judged: [Size],
   pairs: [(Size, Size)],
   rules: Rules,
@@ -46,20 +46,20 @@ fn weigh(
     }
   }
 
-  (districts, plan) = (survey.study.districts, rules.plan)
+  plan = rules.plan
   least = if pairs.size == 1 {
     Chance { ways: 1, out_of: plan.shuffles + 1 }
   } else {
-    (colonies, counts) = laid_together(districts, averages, judged)
+    (colonies, counts) = laid_together(groups, judged)
     together.chance(colonies, counts, plan)
   }
 
-  var findings = duels.run(districts, averages, pairs, rules)
+  var findings = duels.run(groups, pairs, rules)
   is_open = chances_of(findings, least, plan).map(chance => chance.ways < chance.out_of)
   spec stopped = findings
 
-  finish(districts, averages, pairs, is_open, plan, edit findings)
-  settle(districts, averages, pairs, is_open, plan, edit findings)
+  finish(groups, pairs, is_open, plan, edit findings)
+  settle(groups, pairs, is_open, plan, edit findings)
   overall = if pairs.size == 1 { findings[0].tally.least_chance(plan) } else { least }
   chances = chances_of(findings, overall, plan)
   prove every at, finding in findings {
@@ -95,15 +95,10 @@ fn weigh(
   (overall, outcomes)
 }
 
-// Returns the colonies of the `judged` districts, a district at a time, and how many each has.
-fn laid_together(
-  districts: [District],
-  averages: [Shape],
-  judged: [Size],
-) -> (List<Average>, List<Size>) {
-  chosen = judged.map(at => districts[at].colonies)
-  colonies = chosen.flat_map(own => own.map(colony => averages[colony]))
-  (junctions.laid_together(colonies), chosen.map(own => own.size))
+// Returns the members of the `judged` groups, a group at a time, and how many each has.
+fn laid_together(groups: [Group], judged: [Size]) -> (List<Average>, List<Size>) {
+  members = judged.flat_map(at => groups[at])
+  (junctions.laid_together(members), judged.map(at => groups[at].size))
 }
 
 // Returns the chances that the counts so far give, allowing for the number of pairs.
@@ -122,8 +117,7 @@ fn chances_of(findings: [Finding], overall: Chance, plan: Plan) -> List<Chance> 
 
 // Stopping was only a guess, so a pair that still matters is shuffled to the end.
 fn finish(
-  districts: [District],
-  averages: [Shape],
+  groups: [Group],
   pairs: [(Size, Size)],
   is_open: [Bool],
   plan: Plan,
@@ -137,10 +131,8 @@ fn finish(
   }
 
   unfinished = positions(pairs.size, at => is_open[at] and not findings[at].is_finished)
-  finished = duels.run(districts, averages, unfinished.map(at => pairs[at]), Rules {
-    plan,
-    enough: plan.shuffles + 2,
-  })
+  finished =
+    duels.run(groups, unfinished.map(at => pairs[at]), Rules { plan, enough: plan.shuffles + 2 })
 
   for place, at in unfinished {
     invariant every each, finding in findings {
@@ -163,8 +155,7 @@ spec fn are_closer(findings: [Finding], before: [Finding]) -> Bool {
 
 // Scores in full precision each doubt that could show.
 fn settle(
-  districts: [District],
-  averages: [Shape],
+  groups: [Group],
   pairs: [(Size, Size)],
   is_open: [Bool],
   plan: Plan,
@@ -179,7 +170,7 @@ fn settle(
   findings.parallel_each((at, edit finding) => {
     if is_open[at] {
       finding.tally.settle(doubts => {
-        duels.contrast_of(districts, averages, pairs[at]).count_reaching(plan, doubts)
+        duels.contrast_of(groups, pairs[at]).count_reaching(plan, doubts)
       })
     }
   })
@@ -198,15 +189,9 @@ fn positions(count: Size, test: fn(Size) -> Bool) -> List<Size> {
 
 // Guesses at a count that Holm's method will take to 1. Shuffles score 1 on average, so a pair that
 // scores less is all but sure to be reached by a quarter of them.
-fn enough_ways(
-  districts: [District],
-  averages: [Shape],
-  pairs: [(Size, Size)],
-  plan: Plan,
-) -> Size {
-  alike = parallel
-    .map(pairs, pair => duels.contrast_of(districts, averages, pair).observed() < 1.0)
-    .count(it => it)
+fn enough_ways(groups: [Group], pairs: [(Size, Size)], plan: Plan) -> Size {
+  alike =
+    parallel.map(pairs, pair => duels.contrast_of(groups, pair).observed() < 1.0).count(it => it)
   if alike >= 4 { (plan.shuffles + 1).ceil_div(alike) } else { plan.shuffles + 2 }
 }
 

@@ -4,7 +4,7 @@ import parallel
 import ./contrast { Cloud }
 import ./shape { Point, Shape, mean, origin }
 import ./shuffles { Labels, Plan, Scores, lanes }
-import ./study { District, Study }
+import ./study { Colony, Study }
 
 // Laying wings over each other passes a little of one junction's shift on to all of the others, and
 // a large study would find that too. So a junction has to shift by this share of the largest shift.
@@ -18,16 +18,22 @@ const most_rounds = 6
 // The average position of each junction in a colony, when it's laid over those it's compared with.
 pub type Average = List<Point>
 
-// Returns the shape of each colony's average wing.
-pub fn colony_shapes(study: Study) -> List<Shape> {
-  parallel.map(study.colonies, colony => {
-    mean_shape(List.filled_by(colony.wing_count(), at => study.shape(colony.first_wing + at)))
+// What a shuffle sees of a district or a zone: the average wing of each of its members. A
+// district's members are its colonies, and a zone's are its districts.
+pub type Group = List<Shape>
+
+// Returns each district as a group.
+pub fn district_groups(study: Study) -> List<Group> {
+  // Each colony is one thing to shuffle, however many wings it has.
+  claim result.map(group => group.size) == study.districts.map(district => district.colonies.size)
+
+  parallel.map(study.districts, district => {
+    parallel.map(district.colonies, at => colony_shape(study, study.colonies[at]))
   })
 }
 
-// Returns the shape of a district's average wing, in which each colony counts once.
-pub fn district_shape(district: District, colonies: [Shape]) -> Shape {
-  mean_shape(district.colonies.map(colony => colonies[colony]))
+fn colony_shape(study: Study, colony: Colony) -> Shape {
+  mean_shape(List.filled_by(colony.wing_count(), at => study.shape(colony.first_wing + at)))
 }
 
 // Lays colonies over their own average, so that no wing of another district sways a comparison.

@@ -12,10 +12,10 @@ fn differing_from_plain(
 ) -> List<Size> {
   site = Site { name: "A", colonies, colony_scatter: scatter, wing_scatter: scatter }
   study = study_of(sample_wings([site, Site { ..site, name: "B", marks }], seed))
-  averages = colony_shapes(study)
+  groups = district_groups(study)
   plan = Plan { shuffles: 199, seed: 1 }
-  found = duels.run(study.districts, averages, [(0, 1)], duels.Rules { plan, enough: 201 })[0]
-  differing = plain.differing(averages[..colonies], averages[colonies..], plan)
+  found = duels.run(groups, [(0, 1)], duels.Rules { plan, enough: 201 })[0]
+  differing = plain.differing(groups[0], groups[1], plan)
   if found.tally.least_chance(plan).is_beyond_chance() { expect found.junctions == differing }
   differing
 }
@@ -73,12 +73,12 @@ test "a colony's average is the shape of its average markings" {
     samples.study_of_shapes(wings.map(marks => shape_of(samples.rephotographed(marks, edit rng))))
 
   // A wing is about 0.01 from that average, and the two differ by less than the square of that.
-  expect colony_shapes(study)[0].squared_distance(shape_of(average(wings))).sqrt() < 1e-4
+  expect district_groups(study)[0][0].squared_distance(shape_of(average(wings))).sqrt() < 1e-4
 }
 
 test "each colony has its own wings' average" {
   wings = sample_wings([Site { name: "A", colonies: 35, wings: each(1, 3, 17) }], 1)
-  expect colony_shapes(study_of(wings))
+  expect district_groups(study_of(wings)).flatten()
     == wings.chunks_by(wing => wing.colony).map(own => mean_shape(own.map(wing => wing.shape)))
 }
 
@@ -102,18 +102,14 @@ test "ties give the same junctions, however soon they're settled" {
     shape: shape_of(nudged(marks, 1, if at < 4 { 40.0 } else { 0.0 })),
   }))
 
-  averages = colony_shapes(study)
+  groups = district_groups(study)
   var outcomes = Set<Bool>()
   for seed in 0..4 {
     plan = Plan { shuffles: 2100, seed }
-    differing = plain.differing(averages[..5], averages[5..], plan)
+    differing = plain.differing(groups[0], groups[1], plan)
     _ = outcomes.add(differing.is_empty())
     for most_doubts in [0, 60, 9999] {
-      found = duels.run(study.districts, averages, [(0, 1)], duels.Rules {
-        plan,
-        enough: 9999,
-        most_doubts,
-      })
+      found = duels.run(groups, [(0, 1)], duels.Rules { plan, enough: 9999, most_doubts })
 
       expect found[0].junctions == differing
     }

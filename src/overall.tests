@@ -7,7 +7,7 @@ import ./study { Study }
 
 fn check_chance(study: Study, plan: Plan) {
   (colonies, counts) = (
-    junctions.laid_together(junctions.colony_shapes(study)),
+    junctions.laid_together(junctions.district_groups(study).flatten()),
     study.districts.map(district => Size(district.colonies.size)),
   )
   expect chance(colonies, counts, plan) == plain.overall_chance(colonies, counts, plan)

@@ -7,8 +7,7 @@ import ./study { Study }
 
 // Returns the widest range of a batch of shuffles.
 fn check_ranges(study: Study, edit rng: random.Rng) -> F64 {
-  averages = junctions.colony_shapes(study)
-  whole = duels.contrast_of(study.districts, averages, (0, 1))
+  whole = duels.contrast_of(junctions.district_groups(study), (0, 1))
   batch = shuffles.shuffled(shuffles.true_labels(whole.counts), edit rng)
   scores = whole.scores(batch)
 

@@ -6,11 +6,10 @@ import ./contrast
 import ./duels { Finding, Rules }
 import ./every_split { Splits }
 import ./holm { adjusted }
-import ./junctions { Average }
+import ./junctions { Average, Group }
 import ./matrices { Matrix }
 import ./overall as together
 import ./range
-import ./shape { Shape }
 import ./shuffles { Chance, Plan }
 import ./splits { is_dealt_again, split_count }
 import ./study { District, Study }
@@ -50,9 +49,11 @@ pub data Verdicts {
 
 pub fn has_enough_colonies(district: District) -> Bool { district.colonies.size >= min_colonies }
 
-// `districts` are the survey's, and `averages` has the average wing of each of its colonies.
-// Returns none unless at least two districts have enough colonies.
-pub fn judge(districts: [District], survey: Survey, averages: [Shape], plan: Plan) -> Verdicts? {
+// `districts` are the survey's, and `groups` has their colonies' average wings. Returns none unless
+// at least two districts have enough colonies.
+pub fn judge(districts: [District], survey: Survey, groups: [Group], plan: Plan) -> Verdicts? {
+  proved require groups.map(group => group.size) == districts.map(each => each.colonies.size)
+
   // A district with too few colonies is in no verdict, and any two others have one.
   claim if result is some(verdicts) {
     every at in verdicts.judged { districts[at].colonies.size >= 5 }
@@ -106,8 +107,8 @@ pub fn judge(districts: [District], survey: Survey, averages: [Shape], plan: Pla
   pairs = pairs_of(judged)
   if pairs.is_empty() { return none }
 
-  rules = Rules { plan, enough: enough_ways(districts, averages, pairs, plan) }
-  (overall, outcomes) = weigh(survey, averages, judged, pairs, rules)
+  rules = Rules { plan, enough: enough_ways(groups, pairs, plan) }
+  (overall, outcomes) = weigh(survey, groups, judged, pairs, rules)
   chances = outcomes.map(outcome => outcome.chance)
   sizes: List<(Size, Size)> =
     pairs.map(((a, b)) => (districts[a].colonies.size, districts[b].colonies.size))

@@ -7,8 +7,8 @@ import ./study { Study }
 
 fn verdicts_of(wings: [Wing], shuffles: Int = 999) -> Verdicts? {
   study = study_of(wings)
-  averages = junctions.colony_shapes(study)
-  judge(study.districts, samples.survey_of(study), averages, Plan { shuffles, seed: 1 })
+  groups = junctions.district_groups(study)
+  judge(study.districts, samples.survey_of(study), groups, Plan { shuffles, seed: 1 })
 }
 
 fn comparisons(wings: [Wing], shuffles: Int = 999) -> List<Comparison> {
@@ -142,9 +142,9 @@ test "a perfect split never gets \"no clear difference\"" (seed: u32) {
   var rng = random.new(seed)
   counts = List.filled_by(rng.between(2, 5), _ => 5 + rng.below(2) * rng.below(3))
   study = study_of(perfectly_split(counts))
-  averages = junctions.colony_shapes(study)
+  groups = junctions.district_groups(study)
   plan = Plan { shuffles: rng.between(19, 30 * counts.size * (counts.size - 1)), seed }
-  found = judge(study.districts, samples.survey_of(study), averages, plan)
+  found = judge(study.districts, samples.survey_of(study), groups, plan)
     else panic("there are enough colonies")
   expect found.comparisons.all(pair => pair.verdict != :no_clear_difference)
 }
@@ -152,15 +152,14 @@ test "a perfect split never gets \"no clear difference\"" (seed: u32) {
 // Measures every pair in full precision, and scores every shuffle.
 fn check_against_plain(study: Study, plan: Plan) {
   (districts, distances) = (study.districts, survey.Distances.of(study))
-  averages = junctions.colony_shapes(study)
-  found = judge(districts, samples.survey_of(study), averages, plan) else return
-  by_district = districts.map(district => district.colonies.map(colony => averages[colony]))
+  groups = junctions.district_groups(study)
+  found = judge(districts, samples.survey_of(study), groups, plan) else return
   own = found.comparisons.map(pair => {
-    (first, second) = plain.laid_out(by_district[pair.first], by_district[pair.second])
+    (first, second) = plain.laid_out(groups[pair.first], groups[pair.second])
     plain.chance(contrast.Contrast.of(first, second), plan)
   })
 
-  judged = found.judged.map(at => by_district[at])
+  judged = found.judged.map(at => groups[at])
   expect found.overall
     == if own.size == 1 {
       own[0]
@@ -181,8 +180,7 @@ fn check_against_plain(study: Study, plan: Plan) {
       continue
     }
 
-    expect pair.junctions
-      == plain.differing(by_district[pair.first], by_district[pair.second], plan)
+    expect pair.junctions == plain.differing(groups[pair.first], groups[pair.second], plan)
   }
 }
 
@@ -222,10 +220,10 @@ test "and are with too many junctions for a matrix, or too many colonies for one
 
 // Returns each pair's chance, and the junctions of those that differ.
 fn stopping_at(study: Study, enough: Size) -> List<(Chance, List<Size>)> {
-  averages = junctions.colony_shapes(study)
+  groups = junctions.district_groups(study)
   judged = judged_districts(study.districts)
   rules = Rules { plan: Plan { shuffles: 2500, seed: 1 }, enough }
-  (_, outcomes) = weigh(samples.survey_of(study), averages, judged, pairs_of(judged), rules)
+  (_, outcomes) = weigh(samples.survey_of(study), groups, judged, pairs_of(judged), rules)
   outcomes.map(outcome => {
     (outcome.chance, if outcome.chance.is_beyond_chance() { outcome.junctions } else { [] })
   })

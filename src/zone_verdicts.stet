@@ -6,9 +6,11 @@ pub const min_districts = 4
 
 pub fn has_enough_districts(zone: Zone) -> Bool { zone.districts.size >= min_districts }
 
-// `zones` are the study's, and `averages` has the average wing of each of its colonies. Returns
+// `zones` are the study's, and `groups` has their districts' average wings. Returns
 // none unless at least two zones have enough districts.
-pub fn judge_zones(zones: [Zone], study: Study, averages: [Shape], plan: Plan) -> Verdicts? {
+pub fn judge_zones(zones: [Zone], study: Study, groups: [Group], plan: Plan) -> Verdicts? {
+  proved require groups.map(group => group.size) == zones.map(zone => zone.districts.size)
+
   // A zone with too few districts is in no verdict, and any two others have one.
   claim if result is some(verdicts) {
     (every at in verdicts.judged { zones[at].districts.size >= 4 })
@@ -56,10 +58,14 @@ pub fn judge_zones(zones: [Zone], study: Study, averages: [Shape], plan: Plan) -
 
   if pairs.is_empty() { return none }
 
-  level = Raised.of(parallel.map(zones, zone => zone.district_shapes(study, averages)))
   splits = Splits.within(judged.map(at => zones[at].districts.size), plan)
-  own = level.weigh_pairs(pairs, plan)
-  overall = if pairs.size == 1 { own[0].chance } else { level.weigh_together(judged, splits, plan) }
+  own = weigh_pairs(groups, pairs, plan)
+  overall = if pairs.size == 1 {
+    own[0].chance
+  } else {
+    weigh_together(groups, judged, splits, plan)
+  }
+
   chances = adjusted(own.map(found => found.chance), overall)
 
   sizes: List<(Size, Size)> =
@@ -73,50 +79,31 @@ pub fn judge_zones(zones: [Zone], study: Study, averages: [Shape], plan: Plan) -
   Verdicts { judged, overall, has_every_split: splits is not none, comparisons }
 }
 
-// Each zone as a district, whose colonies are its districts. They have these `averages`.
-type Raised { zones: List<District>, averages: List<Shape> }
-
-// `shapes` has the average wings of each zone's districts.
-fn Raised.of(shapes: [List<Shape>]) -> Raised {
-  // Each district is one thing to shuffle, however many colonies it has.
-  claim result.zones.size == shapes.size
-  claim every at, own in shapes { result.zones[at].colonies.size == own.size }
-
-  var zones = List<District>(), averages = List<Shape>()
-  for own in shapes {
-    zones.push(District { name: "", colonies: List.filled_by(own.size, at => averages.size + at) })
-    averages.extend(own)
-  }
-
-  Raised { zones, averages }
-}
-
 // A pair's own chance, and the junctions that differ if that's at most 1 in 20.
 type Weighed { chance: Chance, junctions: List<Size> }
 
-fn Raised.weigh_pairs(self, pairs: [(Size, Size)], plan: Plan) -> List<Weighed> {
+fn weigh_pairs(groups: [Group], pairs: [(Size, Size)], plan: Plan) -> List<Weighed> {
   var found = parallel.map(pairs, ((a, b)) => {
-    splits =
-      Splits.within([@zones[a].colonies.size, @zones[b].colonies.size], plan) else return none
-    @split_pair((a, b), splits)
+    splits = Splits.within([groups[a].size, groups[b].size], plan) else return none
+    split_pair(groups, (a, b), splits)
   })
 
   rest = positions(pairs.size, at => found[at] is none)
-  shuffled = @shuffle_pairs(rest.map(at => pairs[at]), plan)
+  shuffled = shuffle_pairs(groups, rest.map(at => pairs[at]), plan)
   for place, at in rest { found[at] = shuffled[place] }
   found.map(weighed => weighed else panic("each pair was split or shuffled"))
 }
 
-fn Raised.split_pair(self, pair: (Size, Size), splits: Splits) -> Weighed {
-  require pair.0 < @zones.size, pair.1 < @zones.size
-  proved require splits.counts == [@zones[pair.0].colonies.size, @zones[pair.1].colonies.size]
+fn split_pair(groups: [Group], pair: (Size, Size), splits: Splits) -> Weighed {
+  require pair.0 < groups.size, pair.1 < groups.size
+  proved require splits.counts == [groups[pair.0].size, groups[pair.1].size]
   claim result.chance.ways >= 1 and result.chance.out_of == splits.size
 
-  whole = duels.contrast_of(@zones, @averages, pair)
+  whole = duels.contrast_of(groups, pair)
   chance = splits.chances([whole.observed()], batch => whole.scores(batch))[0]
   if not chance.is_beyond_chance() { return Weighed { chance, junctions: [] } }
 
-  own = duels.junctions_of(@zones, @averages, pair)
+  own = duels.junctions_of(groups, pair)
   chances = splits.chances(own.observed, batch => own.scores(batch))
   Weighed {
     chance,
@@ -125,9 +112,9 @@ fn Raised.split_pair(self, pair: (Size, Size), splits: Splits) -> Weighed {
 }
 
 // There are few pairs of zones, so none is stopped early.
-fn Raised.shuffle_pairs(self, pairs: [(Size, Size)], plan: Plan) -> List<Weighed> {
-  var findings = duels.run(@zones, @averages, pairs, Rules { plan, enough: plan.shuffles + 2 })
-  settle(@zones, @averages, pairs, List.filled(pairs.size, true), plan, edit findings)
+fn shuffle_pairs(groups: [Group], pairs: [(Size, Size)], plan: Plan) -> List<Weighed> {
+  var findings = duels.run(groups, pairs, Rules { plan, enough: plan.shuffles + 2 })
+  settle(groups, pairs, List.filled(pairs.size, true), plan, edit findings)
   findings.map(finding => Weighed.of(finding, plan))
 }
 
@@ -139,8 +126,8 @@ fn Weighed.of(finding: Finding, plan: Plan) -> Weighed {
 }
 
 // `splits` are those of the `judged` zones, if there are few enough.
-fn Raised.weigh_together(self, judged: [Size], splits: Splits?, plan: Plan) -> Chance {
-  (districts, counts) = laid_together(@zones, @averages, judged)
+fn weigh_together(groups: [Group], judged: [Size], splits: Splits?, plan: Plan) -> Chance {
+  (districts, counts) = laid_together(groups, judged)
   if splits is some(all) {
     together.split_chance(districts, all)
   } else {

@@ -7,8 +7,9 @@ import ./sheet { Wing }
 
 fn zone_verdicts_of(wings: [Wing], shuffles: Int = 999, seed: Int = 1) -> Verdicts? {
   study = study_of(wings)
-  averages = junctions.colony_shapes(study)
-  judge_zones(zoning.of(study.districts), study, averages, Plan { shuffles, seed })
+  zones = zoning.of(study.districts)
+  groups = zoning.groups(zones, junctions.district_groups(study))
+  judge_zones(zones, study, groups, Plan { shuffles, seed })
 }
 
 fn judged_zones(wings: [Wing], shuffles: Int = 999, seed: Int = 1) -> Verdicts {
@@ -29,8 +30,8 @@ fn zoned_wings(district_counts: [Int], pixels: F64, seed: Int = 1) -> List<Wing>
 // Each colony becomes a district, and each district a zone.
 fn check_one_level_up(study: Study, plan: Plan) {
   wings = all_wings(study).map(wing => Wing { ..wing, district: wing.colony, zone: wing.district })
-  averages = junctions.colony_shapes(study)
-  expected = judge(study.districts, samples.survey_of(study), averages, plan)
+  groups = junctions.district_groups(study)
+  expected = judge(study.districts, samples.survey_of(study), groups, plan)
   expect zone_verdicts_of(wings, plan.shuffles, plan.seed) == expected
 }
 
@@ -60,14 +61,13 @@ test "a pair that's shuffled gets the plain chance and junctions, even with four
 ) {
   var rng = random.new(seed)
   study = any_study(edit rng)
-  averages = junctions.colony_shapes(study)
-  shapes = study.districts.map(district => district.colonies.map(at => averages[at]))
+  groups = junctions.district_groups(study)
   plan = Plan { shuffles: rng.between(19, 69), seed }
-  found = Raised.of(shapes).weigh_pairs([(0, 1)], plan)[0]
-  (first, second) = plain.laid_out(shapes[0], shapes[1])
+  found = weigh_pairs(groups, [(0, 1)], plan)[0]
+  (first, second) = plain.laid_out(groups[0], groups[1])
   expect found.chance == plain.chance(contrast.Contrast.of(first, second), plan)
   if found.chance.is_beyond_chance() {
-    expect found.junctions == plain.differing(shapes[0], shapes[1], plan)
+    expect found.junctions == plain.differing(groups[0], groups[1], plan)
   }
 }
 

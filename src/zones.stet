@@ -4,10 +4,9 @@
 import parallel
 import unicode
 import ./contrast
-import ./junctions
+import ./junctions { Group }
 import ./matrices { Matrix }
 import ./range
-import ./shape { Shape }
 import ./study { District, Study }
 import ./survey { Distances }
 
@@ -86,11 +85,12 @@ pub fn Zone.wing_count(self, study: Study) -> Int {
   @districts.sum(at => study.wing_count(study.districts[at]))
 }
 
-// Returns its districts' average wings, given that of each colony in the study.
-pub fn Zone.district_shapes(self, study: Study, colony_shapes: [Shape]) -> List<Shape> {
-  claim result.size == @districts.size
+// Returns each zone as a group, given each of the study's districts as one.
+pub fn groups(zones: [Zone], districts: [Group]) -> List<Group> {
+  // Each district is one thing to shuffle, however many colonies it has.
+  claim result.map(group => group.size) == zones.map(zone => zone.districts.size)
 
-  @districts.map(at => junctions.district_shape(study.districts[at], colony_shapes))
+  parallel.map(zones, zone => zone.districts.map(at => junctions.mean_shape(districts[at])))
 }
 
 // Returns the typical distance between its districts, as it's shown, if it has two.
