@@ -1,7 +1,7 @@
-// How far apart two districts' average wings are, against how much their own colonies vary.
+// How far apart two groups' average wings are, against how much their own members vary.
 //
-// The score is Welch's. The usual pooled form would take a small district whose colonies merely
-// vary more, such as one with a single wing from each, for a district of another shape. And it
+// The score is Welch's. The usual pooled form would take a small group whose members merely
+// vary more, such as a district with one wing per colony, for a group of another shape. And it
 // doesn't come from the distances between wings, since their averages keep a trace of the scatter.
 import ./junctions { Average }
 import ./shuffles { Labels, Plan, Scores, lanes }
@@ -10,27 +10,27 @@ import ./survey { Distances }
 // A sum of squares this small is rounding. On a photograph it's about a thousandth of a pixel.
 pub const rounding = 1e-12
 
-// Each column has one coordinate of every colony, measured from their center. `squares` are the
-// colonies' squared distances from that center.
+// Each column has one coordinate of every member, measured from their center. `squares` are the
+// members' squared distances from that center.
 pub data Cloud { columns: List<List<F64>>, squares: List<F64> }
 
-// The first district's colonies come first in the cloud. `counts` are how many each district has.
+// The first group's members come first in the cloud. `counts` are how many each group has.
 pub type Contrast { pub readonly cloud: Cloud, pub readonly counts: List<Size> }
 
 pub fn Contrast.of(first: [Average], second: [Average]) -> Contrast {
   require first.size >= 2, second.size >= 2
   claim result.counts == [first.size, second.size]
 
-  colonies = first + second
-  center = junctions.average(colonies)
-  var columns = List<List<F64>>(), squares = List.filled(colonies.size, 0.0)
+  members = first + second
+  center = junctions.average(members)
+  var columns = List<List<F64>>(), squares = List.filled(members.size, 0.0)
   for junction, middle in center {
-    columns.push(colonies.map(points => points[junction].x - middle.x))
-    columns.push(colonies.map(points => points[junction].y - middle.y))
+    columns.push(members.map(points => points[junction].x - middle.x))
+    columns.push(members.map(points => points[junction].y - middle.y))
   }
 
   for column in columns {
-    for colony, value in column { squares[colony] += value * value }
+    for member, value in column { squares[member] += value * value }
   }
 
   Contrast { cloud: Cloud { columns, squares }, counts: [first.size, second.size] }
@@ -49,25 +49,25 @@ pub fn Contrast.count_reaching(self, plan: Plan, numbers: [u32]) -> Size {
   shuffles.count_reaching(labels, plan, numbers, @observed(), batch => @scores(batch))
 }
 
-// Returns what each district's sum of squares counts for in the noise.
-pub fn weights(colony_counts: [Size]) -> List<F64> {
-  total = F64(colony_counts.sum())
-  colony_counts.map(count => (1.0 - F64(count) / total) / (F64(count) - 1.0))
+// Returns what each group's sum of squares counts for in the noise.
+pub fn weights(member_counts: [Size]) -> List<F64> {
+  total = F64(member_counts.sum())
+  member_counts.map(count => (1.0 - F64(count) / total) / (F64(count) - 1.0))
 }
 
-// Both districts are added up alike, so that a split ties with its mirror image to the last bit.
+// Both groups are added up alike, so that a split ties with its mirror image to the last bit.
 pub simd fn Contrast.scores(self, batch: [Labels]) -> Scores {
   proved require shuffles.has_counts(batch, @counts)
 
   var between = [0.0; lanes], noise = [0.0; lanes], ratios = [0.0; lanes]
-  for district, weight in weights(@counts) {
+  for group, weight in weights(@counts) {
     var length = [0.0; lanes]
     for column in @cloud.columns {
-      sums = sums_in(district, column, batch)
+      sums = sums_in(group, column, batch)
       for k in 0..lanes { length[k] += sums[k] * sums[k] }
     }
 
-    (count, squares) = (F64(@counts[district]), sums_in(district, @cloud.squares, batch))
+    (count, squares) = (F64(@counts[group]), sums_in(group, @cloud.squares, batch))
     for k in 0..lanes {
       between[k] += length[k] / count
       noise[k] += weight * (squares[k] - length[k] / count)
@@ -78,15 +78,15 @@ pub simd fn Contrast.scores(self, batch: [Labels]) -> Scores {
   ratios
 }
 
-// Returns the sum of one district's values in each shuffle.
-inline fn sums_in(district: Size, values: [F64], batch: [Labels]) -> Scores {
+// Returns the sum of one group's values in each shuffle.
+inline fn sums_in(group: Size, values: [F64], batch: [Labels]) -> Scores {
   require values.size == batch.size
 
   var sums = [0.0; lanes]
-  for colony, value in values {
-    labels = batch[colony]
+  for member, value in values {
+    labels = batch[member]
     for k in 0..lanes {
-      sums[k] += if labels[k] == district { value } else { 0.0 }
+      sums[k] += if labels[k] == group { value } else { 0.0 }
     }
   }
 

@@ -77,12 +77,12 @@ inline fn set_turn(edit levels: [Levels], turn: Size, labels: [u16]) {
     }
   }
 
-  for colony, edit row in levels {
-    row[turn / 2][turn % 2 * hands..][..hands].copy_from(labels[colony * hands..][..hands])
+  for member, edit row in levels {
+    row[turn / 2][turn % 2 * hands..][..hands].copy_from(labels[member * hands..][..hands])
   }
 }
 
-// Returns each colony's label in shuffle k of vector v.
+// Returns each member's label in shuffle k of vector v.
 pub spec fn in_shuffle(levels: [Levels], v: Int, k: Int) -> [u16] {
   require 0 <= v < vectors, 0 <= k < width
 

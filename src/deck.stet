@@ -15,20 +15,20 @@ const draw_size = 64
 // The state of xoshiro256**, for each hand.
 type Generators { a: [u64; hands], b: [u64; hands], c: [u64; hands], d: [u64; hands] }
 
-// Colony i's label in hand h is `labels[i * hands + h]`.
+// Member i's label in hand h is `labels[i * hands + h]`.
 pub type Deck<T> { pub readonly labels: List<T>, generators: Generators, picks: List<[u32; hands]> }
   claim @labels.size % hands == 0
 
-// Returns each colony's label in one hand.
+// Returns each member's label in one hand.
 pub spec fn in_hand<T: Exact>(labels: [T], hand: Int) -> [T] {
   require 0 <= hand < hands
   claim result.size == labels.size / hands
-  claim every colony in 0..result.size { identical(result[colony], labels[colony * hands + hand]) }
+  claim every member in 0..result.size { identical(result[member], labels[member * hands + hand]) }
 
-  range_list(0, labels.size / hands).map(colony => labels[colony * hands + hand])
+  range_list(0, labels.size / hands).map(member => labels[member * hands + hand])
 }
 
-// Each of the picks is a position in its own hand, among the colonies that are left.
+// Each of the picks is a position in its own hand, among the members that are left.
 spec fn are_in_reach(picks: [[u32; hands]], first_bound: Int) -> Bool {
   every at, row in picks {
     every hand in 0..hands {
@@ -67,7 +67,7 @@ pub inline fn shuffle_number(number: Size, turn: Size, hand: Size) -> Size {
 
 // Fisher-Yates, from the last label down. A label only ever swaps with another in its hand.
 pub fn Deck.shuffle<T: Plain>(edit self) {
-  // Each hand keeps the very labels that it had, so every district keeps its count of colonies.
+  // Each hand keeps the very labels that it had, so every group keeps its count of members.
   claim @labels.size == old @labels.size
   claim same_hands(@labels, old @labels)
 
@@ -80,7 +80,7 @@ pub fn Deck.shuffle<T: Plain>(edit self) {
   }
 }
 
-// Swaps each of the last colonies' labels, in reverse, with the label of the colony that it picked.
+// Swaps each of the last members' labels, in reverse, with the label of the member that it picked.
 fn swap_last<T: Plain>(edit labels: [T], end: Size, picks: [[u32; hands]]) {
   require picks.size <= end, end * hands <= labels.size
   proved require labels.size % hands == 0, are_in_reach(picks, end)
@@ -102,7 +102,7 @@ pub spec fn same_hands<T: Exact>(a: [T], b: [T]) -> Bool {
 }
 
 // Draws what `Rng.below` gives for `first_bound`, then for one less, and so on. Each pick is the
-// position in a deck of that colony's label.
+// position in a deck of that member's label.
 simd fn Generators.draw(edit self, first_bound: u32, edit picks: [[u32; hands]]) {
   require picks.size < first_bound <= u32.max_value() / hands
   claim are_in_reach(picks, first_bound)

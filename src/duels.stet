@@ -1,7 +1,7 @@
-// Shuffles each pair of districts, for the pair's own chance and for its junctions, in one pass.
+// Shuffles each pair of groups, for the pair's own chance and for its junctions, in one pass.
 //
-// Which colonies change places depends only on how many there are. So pairs with the same number of
-// colonies are run as a heat, which shares its decks.
+// Which members change places depends only on how many there are. So pairs with the same number of
+// members are run as a heat, which shares its decks.
 part proofs/duels
 
 import parallel
@@ -14,7 +14,7 @@ import ./shuffles { Plan }
 import ./sieve { Highest, Numbers, Picks, Sieve, vectors, width }
 import ./tally { Tally, bar_for }
 
-// A heat's pairs have at most this many colonies in all, so that their tables stay in the cache.
+// A heat's pairs have at most this many members in all, so that their tables stay in the cache.
 const heat_size = 4096
 
 // A heat takes stock after this many decks, or later on after a quarter as many as it has done.
@@ -38,8 +38,8 @@ pub data Rules { plan: Plan, enough: Size, most_doubts: Size = tally.most_doubts
 // A junction whose count may still be low enough.
 type Question { junction: Size, bar: Range, tally: Tally = Tally.empty() }
 
-// One pair in a heat. `sieve` is over the columns of its `junction_sieves`. Its first district is
-// wherever a deck's label is at most `level`. `counts` are how many colonies its districts really
+// One pair in a heat. `sieve` is over the columns of its `junction_sieves`. Its first group is
+// wherever a deck's label is at most `level`. `counts` are how many members its groups really
 // have.
 type Duel {
   first: Size,
@@ -70,7 +70,7 @@ spec fn are_of_deck(tallies: [Tally], number: Size, plan: Plan) -> Bool {
   }
 }
 
-// These labels give each of the duel's districts exactly as many colonies as it really has.
+// These labels give each of the duel's groups exactly as many members as it really has.
 spec fn Duel.is_split_by(self, labels: [u16]) -> Bool {
   labels.count(label => label <= @level) == @counts.0 and labels.size == @counts.0 + @counts.1
 }
@@ -153,8 +153,8 @@ fn heats_of(counts: [(Size, Size)]) -> List<List<Size>> {
   heats.sorted_by(heat => -heat.size * (counts[heat[0]].0 + counts[heat[0]].1))
 }
 
-// Splits pairs that each have this many colonies into heats of about the same size.
-fn split(alike: [Size], colonies: Int) -> List<List<Size>> {
+// Splits pairs that each have this many members into heats of about the same size.
+fn split(alike: [Size], members: Int) -> List<List<Size>> {
   claim every heat in result {
     heat.size > 0 and every at in heat { alike.has(at) }
   }
@@ -163,7 +163,7 @@ fn split(alike: [Size], colonies: Int) -> List<List<Size>> {
     any heat in result { heat.has(at) }
   }
 
-  heat_count = alike.size.ceil_div(max(heat_size / colonies, 1))
+  heat_count = alike.size.ceil_div(max(heat_size / members, 1))
   heats = alike.chunks(alike.size.ceil_div(heat_count)).map(heat => copy heat)
   prove heats.flat_map(heat => heat) == alike
 
@@ -176,16 +176,16 @@ spec fn is_heat(heat: [Size], counts: [(Size, Size)]) -> Bool {
   }
 }
 
-// A colony's label is the number of pairs whose first district ends before it.
-fn heat_labels(ends: [Size], colonies: Size) -> List<u16> {
-  claim result.size == colonies
+// A member's label is the number of pairs whose first group ends before it.
+fn heat_labels(ends: [Size], members: Size) -> List<u16> {
+  claim result.size == members
   claim every end in ends {
-    if 0 < end <= colonies { result.count(label => label <= result[end - 1]) == end }
+    if 0 < end <= members { result.count(label => label <= result[end - 1]) == end }
   }
 
-  labels = List.filled_by(colonies, colony => u16(ends.count(end => end <= colony)))
+  labels = List.filled_by(members, member => u16(ends.count(end => end <= member)))
   prove every end in ends {
-    if 0 < end <= colonies { labels.count(label => label <= labels[end - 1]) == end }
+    if 0 < end <= members { labels.count(label => label <= labels[end - 1]) == end }
   } by {
     splits_at(labels, ends, end)
   }
@@ -257,7 +257,7 @@ spec fn Duel.has_played(self, decks: Int, rules: Rules) -> Bool {
   }
 }
 
-// Returns the colonies of each of a pair's districts, laid together. A duel makes these again when
+// Returns the members of each of a pair's groups, laid together. A duel makes these again when
 // it needs them, which is quick, and saves memory.
 fn laid_out(groups: [Group], pair: (Size, Size)) -> (List<Average>, List<Average>) {
   var first = junctions.laid_together(groups[pair.0] + groups[pair.1])

@@ -89,7 +89,7 @@ pub proof fn false_alarm_takes_luck(
 }
 
 // Of many pairs, some would look different by luck. So Holm's method multiplies the lowest chance
-// by the number of pairs, the next by one less, and so on. No pair can differ unless the districts
+// by the number of pairs, the next by one less, and so on. No pair can differ unless the groups
 // do as a whole, so none gets a lower chance than `overall`.
 //
 // The chances needn't be out of the same number, since small zones each have their own count of

@@ -1,4 +1,4 @@
-// Average wings, and the junctions at which two districts differ.
+// Average wings, and the junctions at which two groups differ.
 import math
 import parallel
 import ./contrast { Cloud }
@@ -15,7 +15,7 @@ const least_share = 1.0 / 3.0
 const settled = 1e-10
 const most_rounds = 6
 
-// The average position of each junction in a colony, when it's laid over those it's compared with.
+// The average position of each junction in a member, when it's laid over those it's compared with.
 pub type Average = List<Point>
 
 // What a shuffle sees of a district or a zone: the average wing of each of its members. A
@@ -36,12 +36,12 @@ fn colony_shape(study: Study, colony: Colony) -> Shape {
   mean_shape(List.filled_by(colony.wing_count(), at => study.shape(colony.first_wing + at)))
 }
 
-// Lays colonies over their own average, so that no wing of another district sways a comparison.
-pub fn laid_together(colonies: [Shape]) -> List<Average> {
-  claim result.size == colonies.size
+// Lays members over their own average, so that no wing of another group sways a comparison.
+pub fn laid_together(members: [Shape]) -> List<Average> {
+  claim result.size == members.size
 
-  target = mean_shape(colonies)
-  colonies.map(colony => colony.sized_to(target))
+  target = mean_shape(members)
+  members.map(member => member.sized_to(target))
 }
 
 // Returns the full Procrustes mean: the shape that's closest to them all, however they scatter.
@@ -66,7 +66,7 @@ pub fn average(wings: [Average]) -> Average {
   totals.map(total => total.scaled(1.0 / F64(wings.size)))
 }
 
-// The junctions of two districts' colony averages. `observed` has the true labels' score at each.
+// The junctions of the members of two groups. `observed` has the true labels' score at each.
 //
 // A junction has to beat the highest score of any junction in a shuffle, which allows for how many
 // junctions there are (the method of Westfall and Young).
@@ -84,7 +84,7 @@ pub fn Junctions.of(first: [Average], second: [Average]) -> Junctions {
 
   labels = shuffles.true_labels([first.size, second.size])
   spots = List.filled_by(first[0].size, junction => {
-    Spot.of(first.map(colony => colony[junction]) + second.map(colony => colony[junction]))
+    Spot.of(first.map(member => member[junction]) + second.map(member => member[junction]))
   })
 
   true_batch = shuffles.unshuffled(labels)
@@ -123,7 +123,7 @@ pub fn Junctions.named(self, beyond_chance: [Size]) -> List<Size> {
   beyond_chance.filter(junction => @shifts[junction] >= least_share * largest)
 }
 
-// One junction in every colony, measured from its mean. `total` adds up their squared lengths.
+// One junction in every member, measured from its mean. `total` adds up their squared lengths.
 type Spot { offsets: List<Point>, total: F64 }
 
 fn Spot.of(points: [Point]) -> Spot {
@@ -133,7 +133,7 @@ fn Spot.of(points: [Point]) -> Spot {
 }
 
 // Returns the highest of the junctions' Welch scores, for each shuffle. The offsets add up to zero,
-// so the second district's sums follow from the first's.
+// so the second group's sums follow from the first's.
 simd fn highest_scores(spots: [Spot], first_count: Size, batch: [Labels]) -> Scores {
   proved require every lane in 0..lanes { shuffles.in_lane(batch, lane).count_of(0) == first_count }
 
@@ -141,8 +141,8 @@ simd fn highest_scores(spots: [Spot], first_count: Size, batch: [Labels]) -> Sco
   var highest = [0.0; lanes]
   for spot in spots {
     var x = [0.0; lanes], y = [0.0; lanes], squares = [0.0; lanes]
-    for colony, offset in spot.offsets {
-      labels = batch[colony]
+    for member, offset in spot.offsets {
+      labels = batch[member]
       square = offset.squared_length()
       for k in 0..lanes {
         x[k] += if labels[k] == 0 { offset.x } else { 0.0 }

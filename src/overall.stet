@@ -1,12 +1,12 @@
-// The chance for several districts taken together.
+// The chance for several groups taken together.
 //
-// The score is that of Welch's analysis of variance, in which each district's average is weighed by
-// how little its own colonies vary. With one measure of noise for them all, a district that
+// The score is that of Welch's analysis of variance, in which each group's average is weighed by
+// how little its own members vary. With one measure of noise for them all, a group that
 // scatters more than the others would stand out, as it doesn't once shuffles have mixed it with
 // them.
 //
-// That isn't quite enough for a small district, whose weight is itself uncertain. Shuffles that mix
-// uneven scatter then score a little too low, and over many such districts it adds up. So those are
+// That isn't quite enough for a small group, whose weight is itself uncertain. Shuffles that mix
+// uneven scatter then score a little too low, and over many such groups it adds up. So those are
 // shuffled again with their scatter evened out, and the higher chance counts.
 import math
 import parallel
@@ -17,7 +17,7 @@ import ./junctions { Average }
 import ./shape { origin }
 import ./shuffles { Chance, Labels, Plan, Scores, lanes }
 
-// Colonies are added up this many numbers at a time, which is all of them for 19 junctions.
+// Members are added up this many numbers at a time, which is all of them for 19 junctions.
 const row_size = 40
 
 // This many shuffles are added up together, whose sums fit in the fastest cache.
@@ -25,23 +25,23 @@ const hands_at_once = 2
 
 type Row = [F64; row_size]
 
-// The sum of one slice's rows, for each district and each hand.
+// The sum of one slice's rows, for each group and each hand.
 type Totals = List<[Row; hands_at_once]>
 
-// A colony's numbers are its squared distance from the center and then its coordinates, with one
+// A member's numbers are its squared distance from the center and then its coordinates, with one
 // row of them in each slice.
 pub type Points { slices: List<List<Row>>, counts: List<Size> }
 
-// The colonies are listed a district at a time, and `counts` says how many each has.
-pub fn chance(colonies: [Average], counts: [Size], plan: Plan) -> Chance {
-  require counts.all(count => count >= 2), counts.sum() == colonies.size
+// The members are listed a group at a time, and `counts` says how many each has.
+pub fn chance(members: [Average], counts: [Size], plan: Plan) -> Chance {
+  require counts.all(count => count >= 2), counts.sum() == members.size
   claim result.is_of(plan)
 
-  points = Points.of(colonies, counts)
+  points = Points.of(members, counts)
   observed = points.score(true_labels(counts))
   found = points.chance(observed, plan)
   if not are_many_and_small(counts) { return found }
-  higher(found, Points.of(evened(colonies, counts), counts).chance(observed, plan))
+  higher(found, Points.of(evened(members, counts), counts).chance(observed, plan))
 }
 
 // Returns the chance that a shuffle of these points scores at least `observed`.
@@ -64,15 +64,15 @@ fn Points.chance(self, observed: F64, plan: Plan) -> Chance {
 }
 
 // Like `chance`, but tries each split once.
-pub fn split_chance(colonies: [Average], splits: Splits) -> Chance {
-  require splits.counts.all(count => count >= 2), splits.counts.sum() == colonies.size
+pub fn split_chance(members: [Average], splits: Splits) -> Chance {
+  require splits.counts.all(count => count >= 2), splits.counts.sum() == members.size
   claim result.ways >= 1 and result.out_of == splits.size
 
-  points = Points.of(colonies, splits.counts)
+  points = Points.of(members, splits.counts)
   observed = points.score(true_labels(splits.counts))
   found = splits.chances([observed], batch => points.batch_scores(batch))[0]
   if not are_many_and_small(splits.counts) { return found }
-  even = Points.of(evened(colonies, splits.counts), splits.counts)
+  even = Points.of(evened(members, splits.counts), splits.counts)
   higher(found, splits.chances([observed], batch => even.batch_scores(batch))[0])
 }
 
@@ -80,8 +80,8 @@ fn higher(a: Chance, b: Chance) -> Chance {
   if a.is_below(b) { b } else { a }
 }
 
-// The error grows with the root of the number of districts, and shrinks with their size. This takes
-// in 4 districts of 8 colonies, 7 of 10 and 25 of 20. The margin is for rounding. Three zones with
+// The error grows with the root of the number of groups, and shrinks with their size. This takes
+// in 4 groups of 8 members, 7 of 10 and 25 of 20. The margin is for rounding. Three zones with
 // under 15 districts among them keep within rule 4 as they are.
 fn are_many_and_small(counts: [Size]) -> Bool {
   counts.size >= 3
@@ -89,40 +89,40 @@ fn are_many_and_small(counts: [Size]) -> Bool {
     and math.sum_of(counts, count => 16.0 / F64(count).powi(2)) > 1.0 - 1e-9
 }
 
-// Returns the colonies' offsets from the score's center, with each district's enlarged or reduced
+// Returns the members' offsets from the score's center, with each group's enlarged or reduced
 // until it has the average scatter.
-fn evened(colonies: [Average], counts: [Size]) -> List<Average> {
-  claim result.size == colonies.size
+fn evened(members: [Average], counts: [Size]) -> List<Average> {
+  claim result.size == members.size
 
   labels = shuffles.true_labels(counts)
-  var districts = List.filled(counts.size, List<Average>())
-  for at, colony in colonies { districts[labels[at]].push(colony) }
-  variances = districts.map(own => max(variance(own), rounding))
+  var groups = List.filled(counts.size, List<Average>())
+  for at, member in members { groups[labels[at]].push(member) }
+  variances = groups.map(own => max(variance(own), rounding))
 
   total_weight = math.sum_of(labels, label => 1.0 / variances[label])
-  var center = List.filled(colonies[0].size, origin)
-  for at, colony in colonies {
+  var center = List.filled(members[0].size, origin)
+  for at, member in members {
     share = 1.0 / variances[labels[at]] / total_weight
-    for junction, edit point in center { point = point.plus(colony[junction].scaled(share)) }
+    for junction, edit point in center { point = point.plus(member[junction].scaled(share)) }
   }
 
   usual = math.sum(variances) / F64(counts.size)
-  List.filled_by(colonies.size, at => {
+  List.filled_by(members.size, at => {
     factor = (usual / variances[labels[at]]).sqrt()
     List.filled_by(
       center.size,
-      junction => colonies[at][junction].minus(center[junction]).scaled(factor),
+      junction => members[at][junction].minus(center[junction]).scaled(factor),
     )
   })
 }
 
-fn variance(colonies: [Average]) -> F64 {
+fn variance(members: [Average]) -> F64 {
   var squares = 0.0
-  for junction, middle in junctions.average(colonies) {
-    squares += math.sum_of(colonies, colony => colony[junction].minus(middle).squared_length())
+  for junction, middle in junctions.average(members) {
+    squares += math.sum_of(members, member => member[junction].minus(middle).squared_length())
   }
 
-  squares / F64(colonies.size - 1)
+  squares / F64(members.size - 1)
 }
 
 fn true_labels(counts: [Size]) -> List<u32> {
@@ -131,10 +131,10 @@ fn true_labels(counts: [Size]) -> List<u32> {
   shuffles.true_labels(counts).map(label => u32(label))
 }
 
-// Each district has exactly its count, and no colony is left over.
+// Each group has exactly its count, and no member is left over.
 spec fn has_counts(labels: [u32], counts: [Size]) -> Bool {
   labels.size == counts.sum()
-    and every district, count in counts { labels.count(label => label == district) == count }
+    and every group, count in counts { labels.count(label => label == group) == count }
 }
 
 proof fn keeps_counts(shuffle: [u32], labels: [u32], counts: [Size]) {
@@ -142,20 +142,20 @@ proof fn keeps_counts(shuffle: [u32], labels: [u32], counts: [Size]) {
   claim has_counts(shuffle, counts)
 }
 
-pub fn Points.of(colonies: [Average], counts: [Size]) -> Points {
+pub fn Points.of(members: [Average], counts: [Size]) -> Points {
   claim result.counts == counts
 
-  center = junctions.average(colonies)
+  center = junctions.average(members)
   var slices = List.filled(
     (2 * center.size + 1).ceil_div(row_size),
-    List.filled(colonies.size, [0.0; row_size]),
+    List.filled(members.size, [0.0; row_size]),
   )
-  for colony, points in colonies {
+  for member, points in members {
     for junction, point in points {
       offset = point.minus(center[junction])
-      slices[0][colony][0] += offset.squared_length()
+      slices[0][member][0] += offset.squared_length()
       for (at, value) in [(2 * junction + 1, offset.x), (2 * junction + 2, offset.y)] {
-        slices[at / row_size][colony][at % row_size] = value
+        slices[at / row_size][member][at % row_size] = value
       }
     }
   }
@@ -233,11 +233,11 @@ inline fn Points.scores(
 simd fn add_up(rows: [Row], labels: [u32], first_hand: Size, edit totals: [[Row; hands_at_once]]) {
   require labels.size == rows.size * hands, first_hand + hands_at_once <= hands
 
-  for colony, row in rows {
+  for member, row in rows {
     var own = [0.0; row_size]
     for k in 0..row_size { own[k] = row[k] }
     for hand in 0..hands_at_once {
-      edit total = totals[labels[colony * hands + first_hand + hand]][hand]
+      edit total = totals[labels[member * hands + first_hand + hand]][hand]
       for k in 0..row_size { total[k] += own[k] }
     }
   }
@@ -246,14 +246,14 @@ simd fn add_up(rows: [Row], labels: [u32], first_hand: Size, edit totals: [[Row;
 // Returns one hand's score, and leaves zeros in its totals. As in `contrast.ratio`, the floors keep
 // identical wings from being judged by their rounding.
 simd fn take_score(counts: [Size], hand: Size, edit totals: [Totals]) -> F64 {
-  // A district's weight is 1 over the variance of its average.
+  // A group's weight is 1 over the variance of its average.
   var weights = List.filled(counts.size, 0.0), total_weight = 0.0, between = 0.0
-  for district, edit weight in weights {
-    count = F64(counts[district])
-    squares = replace(edit totals[0][district][hand][0], 0.0)
+  for group, edit weight in weights {
+    count = F64(counts[group])
+    squares = replace(edit totals[0][group][hand][0], 0.0)
     var own = 0.0
     for edit slice in totals {
-      edit row = slice[district][hand]
+      edit row = slice[group][hand]
       for k in 0..row_size { row[k] *= 1.0 / count }
       own += count * squared_length(row)
     }
@@ -266,13 +266,13 @@ simd fn take_score(counts: [Size], hand: Size, edit totals: [Totals]) -> F64 {
   var score = 0.0
   for edit slice in totals {
     var center = [0.0; row_size]
-    for district, weight in weights {
-      (row, share) = (slice[district][hand], weight / total_weight)
+    for group, weight in weights {
+      (row, share) = (slice[group][hand], weight / total_weight)
       for k in 0..row_size { center[k] = row[k].mul_add(share, center[k]) }
     }
 
-    for district, weight in weights {
-      edit row = slice[district][hand]
+    for group, weight in weights {
+      edit row = slice[group][hand]
       var offset = [0.0; row_size]
       for k in 0..row_size { (offset[k], row[k]) = (row[k] - center[k], 0.0) }
       score += weight * squared_length(offset)

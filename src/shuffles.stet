@@ -1,5 +1,5 @@
-// Shuffles of district labels. There's one label for each colony and none for a wing, so a shuffle
-// can only move a colony whole.
+// Shuffles of members among groups: of colonies among districts, or of districts among zones.
+// There's one label for each member and none for its parts, so a shuffle can only move it whole.
 import parallel
 import random
 
@@ -11,7 +11,7 @@ pub type ShuffleCount = Int where 19 <= it <= 1_000_000_000
 
 pub data Plan { shuffles: ShuffleCount, seed: Int }
 
-// One colony's district in each shuffle of a batch.
+// One member's group in each shuffle of a batch.
 pub type Labels = [Size; lanes]
 pub type Scores = [F64; lanes]
 
@@ -31,27 +31,27 @@ pub fn Chance.is_below(self, other: Chance) -> Bool { @ways * other.out_of < oth
 // Scores that are equal on paper can differ in their last digits, and a tie has to count.
 pub const tie_margin = 1e-9
 
-// In every shuffle of the batch, each district has exactly its count, and no colony is left over.
-pub spec fn has_counts(batch: [Labels], colony_counts: [Size]) -> Bool {
-  batch.size == colony_counts.sum() and every lane in 0..lanes {
-    every district, count in colony_counts { in_lane(batch, lane).count_of(district) == count }
+// In every shuffle of the batch, each group has exactly its count, and no member is left over.
+pub spec fn has_counts(batch: [Labels], member_counts: [Size]) -> Bool {
+  batch.size == member_counts.sum() and every lane in 0..lanes {
+    every group, count in member_counts { in_lane(batch, lane).count_of(group) == count }
   }
 }
 
-// Returns the true labels of colonies that are listed a district at a time.
-pub fn true_labels(colony_counts: [Size]) -> List<Size> {
-  claim result.size == colony_counts.sum()
-  claim every district, count in colony_counts { result.count_of(district) == count }
+// Returns the true labels of members that are listed a group at a time.
+pub fn true_labels(member_counts: [Size]) -> List<Size> {
+  claim result.size == member_counts.sum()
+  claim every group, count in member_counts { result.count_of(group) == count }
 
   var labels = List<Size>()
-  for district, count in colony_counts {
+  for group, count in member_counts {
     for done in 0..count {
-      invariant every other, own in colony_counts {
+      invariant every other, own in member_counts {
         labels.count_of(other)
-          == if other < district { own } else if other == district { done } else { 0 }
+          == if other < group { own } else if other == group { done } else { 0 }
       }
 
-      labels.push(district)
+      labels.push(group)
     }
   }
 
@@ -66,11 +66,11 @@ pub fn unshuffled(labels: [Size]) -> List<Labels> {
   batch
 }
 
-// Returns a batch of shuffles, with a row for each colony.
+// Returns a batch of shuffles, with a row for each member.
 pub fn shuffled(labels: [Size], edit rng: random.Rng) -> List<Labels> {
   claim result.size == labels.size
 
-  // In every shuffle, every district has exactly as many colonies as it really has.
+  // In every shuffle, every group has exactly as many members as it really has.
   claim every lane in 0..lanes { same_counts(in_lane(result, lane), labels) }
 
   var batch = unshuffled(labels), order = copy labels
@@ -87,7 +87,7 @@ pub fn set_lane(edit batch: [Labels], lane: Size, labels: [Size]) {
   claim in_lane(batch, lane) == labels
   claim every other in 0..lane { in_lane(batch, other) == in_lane(old batch, other) }
 
-  for colony, label in labels { batch[colony][lane] = label }
+  for member, label in labels { batch[member][lane] = label }
 }
 
 pub spec fn in_lane(batch: [Labels], lane: Int) -> [Size] {
@@ -96,13 +96,13 @@ pub spec fn in_lane(batch: [Labels], lane: Int) -> [Size] {
   batch.map(row => row[lane])
 }
 
-// In every shuffle of the batch, every district has as many colonies as it has in `labels`.
+// In every shuffle of the batch, every group has as many members as it has in `labels`.
 pub spec fn keeps_counts(batch: [Labels], labels: [Size]) -> Bool {
   batch.size == labels.size and every lane in 0..lanes { same_counts(in_lane(batch, lane), labels) }
 }
 
 spec fn same_counts(a: [Size], b: [Size]) -> Bool {
-  every district: Size { a.count_of(district) == b.count_of(district) }
+  every group: Size { a.count_of(group) == b.count_of(group) }
 }
 
 // Returns how many of the shuffles with these numbers score at least `observed`. Shuffle n is in
@@ -162,7 +162,7 @@ fn copy_lane(edit batch: [Labels], lane: Size, source: [Labels], from: Size) {
       == if each == lane { in_lane(source, from) } else { in_lane(old batch, each) }
   }
 
-  for colony, edit row in batch { row[lane] = source[colony][from] }
+  for member, edit row in batch { row[lane] = source[member][from] }
 }
 
 fn reaches(score: F64, observed: F64) -> Bool {

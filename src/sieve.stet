@@ -1,7 +1,7 @@
-// Bounds the scores of two districts' shuffles, a whole deck at a time.
+// Bounds the scores of two groups' shuffles, a whole deck at a time.
 //
-// A score needs the sum of each coordinate over the first district. For every five colonies there's
-// a table of their 32 possible sums, in 16 bits, so one instruction looks up 32 shuffles' sums.
+// A score needs the sum of each coordinate over the first group. Each quintet of five members has
+// a table of its 32 possible sums, in 16 bits, so one instruction looks up 32 shuffles' sums.
 part proofs/sieve
 
 import masks
@@ -10,92 +10,92 @@ import ./contrast { Cloud }
 import ./deck { deck_size }
 import ./rough { f32_rounding }
 
-const group_size = 5
+const quintet_size = 5
 pub const width = 32
 pub const vectors = deck_size / width
 
-// The entries of this many groups are added up in 16 bits.
+// The entries of this many quintets are added up in 16 bits.
 const chunk_size = 32
 
 // Smaller numbers are far below `contrast.rounding`, and their squares would underflow.
 const least_unit = 1e-15
 
-// One colony's label in each shuffle.
+// One member's label in each shuffle.
 pub type Levels = [[u16; width]; vectors]
 
 // A table has 16-bit entries, but it's read by bytes, since a processor does that faster.
 type Bytes16 = [u8; 2 * width]
 
-// For each shuffle, the positions in a group's tables of its entry's two bytes. The entry's number
-// has a bit for each of the group's colonies that's in the first district.
+// For each shuffle, the positions in a quintet's tables of its entry's two bytes. The entry's
+// number has a bit for each of the quintet's members that's in the first group.
 pub type Picks = [Bytes16; vectors]
 
 // A number for each shuffle.
 pub type Numbers = [[F32; width]; vectors]
 
-// Returns the number of the entry for these colonies, in shuffle k of vector v.
-pub spec fn entry_number(group: [Levels], level: u16, v: Int, k: Int) -> Int {
+// Returns the number of the entry for these members, in shuffle k of vector v.
+pub spec fn entry_number(quintet: [Levels], level: u16, v: Int, k: Int) -> Int {
   require 0 <= v < vectors, 0 <= k < width
-  claim 0 <= result < 1 << group.size
+  claim 0 <= result < 1 << quintet.size
 
-  last = group.last() else return 0
-  member = group.size - 1
-  entry_number(group[..member], level, v, k) + if last[v][k] <= level { 1 << member } else { 0 }
+  last = quintet.last() else return 0
+  place = quintet.size - 1
+  entry_number(quintet[..place], level, v, k) + if last[v][k] <= level { 1 << place } else { 0 }
 }
 
-pub spec fn is_group_picked(picks: Picks, group: [Levels], level: u16) -> Bool {
+pub spec fn is_quintet_picked(picks: Picks, quintet: [Levels], level: u16) -> Bool {
   every v in 0..vectors {
     every k in 0..width {
-      picks[v][2 * k] == 2 * entry_number(group, level, v, k)
+      picks[v][2 * k] == 2 * entry_number(quintet, level, v, k)
         and picks[v][2 * k + 1] == picks[v][2 * k] + 1
     }
   }
 }
 
-// The picks put a colony in the first district just where its label is at most `level`.
+// The picks put a member in the first group just where its label is at most `level`.
 pub spec fn are_picked(picks: [Picks], levels: [Levels], level: u16) -> Bool {
   opaque
 
-  picks.size == levels.size.ceil_div(group_size) and every group, own in picks {
-    is_group_picked(
+  picks.size == levels.size.ceil_div(quintet_size) and every quintet, own in picks {
+    is_quintet_picked(
       own,
-      levels[group * group_size..min((group + 1) * group_size, levels.size)],
+      levels[quintet * quintet_size..min((quintet + 1) * quintet_size, levels.size)],
       level,
     )
   }
 }
 
-// Returns the picks of each group. `levels` has a row for each colony, and the colony is in the
-// first district wherever that's at most `level`.
+// Returns the picks of each quintet. `levels` has a row for each member, and the member is in the
+// first group wherever that's at most `level`.
 pub simd fn find_picks(levels: [Levels], level: u16, edit picks: [Picks]) {
-  require picks.size == group_count(levels.size)
+  require picks.size == quintet_count(levels.size)
   claim are_picked(picks, levels, level) and are_whole(picks)
 
-  for group, edit found in picks {
-    pick_group(levels.chunk_up_to(group, group_size), level, edit found)
+  for quintet, edit found in picks {
+    pick_quintet(levels.chunk_up_to(quintet, quintet_size), level, edit found)
   }
 }
 
-inline fn pick_group(group: [Levels], level: u16, edit picks: Picks) {
-  require group.size <= group_size
-  claim is_group_picked(picks, group, level)
+inline fn pick_quintet(quintet: [Levels], level: u16, edit picks: Picks) {
+  require quintet.size <= quintet_size
+  claim is_quintet_picked(picks, quintet, level)
 
   var bits = [[u16(0x0100); width]; vectors]
-  for member, row in group {
+  for place, row in quintet {
     invariant every v in 0..vectors {
       every k in 0..width {
-        bits[v][k] == 0x0100 + 0x0202 * entry_number(group[..member], level, v, k)
+        bits[v][k] == 0x0100 + 0x0202 * entry_number(quintet[..place], level, v, k)
       }
     }
 
     spec before = bits
-    set_bit(edit bits, u16(0x0202) << member, row, level)
+    set_bit(edit bits, u16(0x0202) << place, row, level)
     prove every v in 0..vectors {
       every k in 0..width {
-        before[v][k] | (u16(0x0202) << member) == before[v][k] + 0x0202 * (1 << member)
+        before[v][k] | (u16(0x0202) << place) == before[v][k] + 0x0202 * (1 << place)
       }
     } by {
-      sets_both_bytes(before[v][k], u16(entry_number(group[..member], level, v, k)), member)
+      sets_both_bytes(before[v][k], u16(entry_number(quintet[..place], level, v, k)), place)
     }
   }
 
@@ -124,10 +124,10 @@ inline fn store(numbers: [u16; width], edit bytes: Bytes16) {
   for k in 0..width { bytes.store_le16(2 * k, numbers[k]) }
 }
 
-fn group_count(colonies: Size) -> Size { colonies.ceil_div(group_size) }
+fn quintet_count(members: Size) -> Size { members.ceil_div(quintet_size) }
 
-pub fn room_for_picks(colonies: Size) -> List<Picks> {
-  List.filled(group_count(colonies), [[0; 2 * width]; vectors])
+pub fn room_for_picks(members: Size) -> List<Picks> {
+  List.filled(quintet_count(members), [[0; 2 * width]; vectors])
 }
 
 inline fn entry(bytes: Bytes16, k: Size) -> i16 {
@@ -136,7 +136,7 @@ inline fn entry(bytes: Bytes16, k: Size) -> i16 {
   i16.wrap(bytes.load_le16(2 * k))
 }
 
-// One number of each colony. A table's entries are multiples of `unit`, and any sum that's looked
+// One number of each member. A table's entries are multiples of `unit`, and any sum that's looked
 // up is off by at most `error`.
 type Column { tables: List<Bytes16>, unit: F32, error: F64 }
   claim every start in 0..@tables.size by chunk_size {
@@ -188,17 +188,17 @@ pub spec fn are_whole(picks: [Picks]) -> Bool {
 
 simd fn Column.of(values: [F64]) -> Column {
   var reach = 0.0
-  for chunk in values.chunks(chunk_size * group_size) {
+  for chunk in values.chunks(chunk_size * quintet_size) {
     reach = max(reach, (math.sum_of(chunk, value => value.abs()) + math.sum(chunk).abs()) / 2.0)
   }
 
   unit = F32(max(reach / 32_740.0, least_unit))
   factor = 1.0 / F64(unit)
-  var tables = List.filled(group_count(values.size), [u8(0); 2 * width])
-  for group, edit table in tables {
+  var tables = List.filled(quintet_count(values.size), [u8(0); 2 * width])
+  for quintet, edit table in tables {
     var sums = [F32(0); width]
-    for member, value in values.chunk_up_to(group, group_size) {
-      (bit, units) = (u32(1) << member, F32(value * factor))
+    for place, value in values.chunk_up_to(quintet, quintet_size) {
+      (bit, units) = (u32(1) << place, F32(value * factor))
       for k in 0..width {
         sums[k] += if u32(k) & bit != 0 { units } else { 0.0 }
       }
@@ -255,16 +255,16 @@ inline fn squared_sums(columns: [Column], next: [Column], picks: [Picks]) -> Num
   }
 
   var x_units = [[i16(0); width]; vectors], y_units = [[i16(0); width]; vectors]
-  for group in start..picks.size {
+  for quintet in start..picks.size {
     invariant every v in 0..vectors {
-      have_room(x_units[v], first.left(start, group))
-        and have_room(y_units[v], second.left(start, group))
+      have_room(x_units[v], first.left(start, quintet))
+        and have_room(y_units[v], second.left(start, quintet))
     }
 
-    next[0].tables.prefetch(group)
-    next[1].tables.prefetch(group)
-    first.look_up(start, group, picks[group], edit x_units)
-    second.look_up(start, group, picks[group], edit y_units)
+    next[0].tables.prefetch(quintet)
+    next[1].tables.prefetch(quintet)
+    first.look_up(start, quintet, picks[quintet], edit x_units)
+    second.look_up(start, quintet, picks[quintet], edit y_units)
   }
 
   var lengths = [[F32(0); width]; vectors]
@@ -284,7 +284,9 @@ simd fn carry(column: Column, picks: [Picks], start: Size, edit sums: Numbers) {
   proved require are_whole(picks), start % chunk_size == 0
 
   var units = [[i16(0); width]; vectors]
-  for group in start..start + chunk_size { column.look_up(start, group, picks[group], edit units) }
+  for quintet in start..start + chunk_size {
+    column.look_up(start, quintet, picks[quintet], edit units)
+  }
 
   for v in 0..vectors {
     for k in 0..width {
@@ -293,29 +295,29 @@ simd fn carry(column: Column, picks: [Picks], start: Size, edit sums: Numbers) {
   }
 }
 
-// Returns the tables from `group` on, of the chunk at `start`.
-spec fn Column.left(self, start: Int, group: Int) -> [Bytes16] {
+// Returns the tables from `quintet` on, of the chunk at `start`.
+spec fn Column.left(self, start: Int, quintet: Int) -> [Bytes16] {
   end = min(start + chunk_size, @tables.size)
-  if 0 <= group <= end { @tables[group..end] } else { [] }
+  if 0 <= quintet <= end { @tables[quintet..end] } else { [] }
 }
 
 inline fn Column.look_up(
   self,
   start: Size,
-  group: Size,
+  quintet: Size,
   picks: Picks,
   edit sums: [[i16; width]; vectors],
 ) {
-  proved require start <= group < start + chunk_size
+  proved require start <= quintet < start + chunk_size
   proved require every v in 0..vectors {
-    are_entries(picks[v]) and have_room(sums[v], @left(start, group))
+    are_entries(picks[v]) and have_room(sums[v], @left(start, quintet))
   }
 
-  claim every v in 0..vectors { have_room(sums[v], @left(start, group + 1)) }
+  claim every v in 0..vectors { have_room(sums[v], @left(start, quintet + 1)) }
 
-  table = @tables[group]
+  table = @tables[quintet]
   for v in 0..vectors {
-    add_entries(table, picks[v], edit sums[v], proof_only(@left(start, group + 1)))
+    add_entries(table, picks[v], edit sums[v], proof_only(@left(start, quintet + 1)))
   }
 }
 
@@ -346,10 +348,15 @@ inline fn Column.sums(self, picks: [Picks], v: Size) -> [F32; width] {
   var sums = [F32(0); width]
   for start in 0..picks.size by chunk_size {
     var units = [i16(0); width]
-    for group in start..min(start + chunk_size, picks.size) {
-      invariant have_room(units, @left(start, group))
+    for quintet in start..min(start + chunk_size, picks.size) {
+      invariant have_room(units, @left(start, quintet))
 
-      add_entries(@tables[group], picks[group][v], edit units, proof_only(@left(start, group + 1)))
+      add_entries(
+        @tables[quintet],
+        picks[quintet][v],
+        edit units,
+        proof_only(@left(start, quintet + 1)),
+      )
     }
 
     for k in 0..width { sums[k] = F32(units[k]).mul_add(@unit, sums[k]) }
@@ -358,7 +365,7 @@ inline fn Column.sums(self, picks: [Picks], v: Size) -> [F32; width] {
   sums
 }
 
-// One end of a score's range, from the squared length of the first district's sum and the sum of
+// One end of a score's range, from the squared length of the first group's sum and the sum of
 // its squares. The score is `contrast.ratio` of two linear functions of them.
 type Bound { between: F32, between_by_length: F32, noise: F32, noise_by_length: F32 }
 
@@ -397,7 +404,7 @@ fn Sieve.bounding(squares: [F64], first_count: Size, errors: [F64]) -> Sieve {
   // The F64 arithmetic of a full-precision score may be off by this much.
   f64_error = 1e-15 * (a + b + F64(errors.size)) * total + 1e-30
 
-  // A sum of squares between districts of s is off by at most (2 * sqrt(s) + root) * root, which is
+  // A sum of squares between groups of s is off by at most (2 * sqrt(s) + root) * root, which is
   // under its tangent at the s that matters most.
   per_length = 1.0 / a + 1.0 / b
   root = (per_length * math.dot(errors, errors)).sqrt()

@@ -1,4 +1,4 @@
-// The best that two districts could do: a perfect split, which no other split scores as high as.
+// The best that two groups could do: a perfect split, which no other split scores as high as.
 // Shuffles still reach it whenever they happen to deal that very split again.
 import parallel
 import ./deck { Deck, deck_size, hands, shuffle_number }
@@ -7,7 +7,7 @@ import ./shuffles { Plan, lanes }
 // Looking through the shuffles isn't worth it for luck that's rarer than this.
 const negligible = 1e-6
 
-// Returns the number of ways to split colonies into groups of these sizes, which may be infinity.
+// Returns the number of ways to split members into groups of these sizes, which may be infinity.
 pub fn split_count(a: Size, b: Size) -> F64 {
   var count = 1.0
   for i in 1..=a { count = count * F64(b + i) / F64(i) }
@@ -36,13 +36,13 @@ fn times_in_deck(labels: [u32], a: Size, plan: Plan, number: Size) -> Int {
   for turn in 0..lanes {
     deck.shuffle()
     var moved = [u32(0); hands]
-    for colony in 0..a {
-      row = deck.labels[colony * hands..][..hands]
+    for member in 0..a {
+      row = deck.labels[member * hands..][..hands]
       for hand in 0..hands { moved[hand] += row[hand] }
     }
 
     for hand, count in moved {
-      // Two districts of the same size may also have changed places.
+      // Two groups of the same size may also have changed places.
       is_same = count == 0 or (count == a and 2 * a == labels.size)
       times += Int(is_same and shuffle_number(number, turn, hand) < plan.shuffles)
     }

@@ -3,7 +3,7 @@ part of duels
 
 proof fn splits_at(labels: [u16], ends: [Size], end: Int) {
   require 0 < end <= labels.size, any each in ends { each == end }
-  require every colony, label in labels { label == ends.count(each => each <= colony) }
+  require every member, label in labels { label == ends.count(each => each <= member) }
   claim labels.count(label => label <= labels[end - 1]) == end
 }
 
