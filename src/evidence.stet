@@ -4,8 +4,8 @@
 // over. `holm.stopping_changes_nothing` is why the rest of their shuffles can be left out.
 part of verdicts
 
-// `chance` allows for the number of pairs. `tally` is what was counted of the pair's own shuffles.
-type Outcome { chance: Chance, tally: Tally, gap: Text, junctions: List<Size> }
+// `tally` is what was counted of the pair's own shuffles.
+type Outcome { evidence: Evidence, tally: Tally }
 
 // `full` has a count of ways for each pair, which its tally doesn't rule out.
 spec fn are_possible(full: [Int], outcomes: [Outcome], plan: Plan) -> Bool {
@@ -31,18 +31,21 @@ fn weigh(
 ) -> (Chance, List<Outcome>) {
   claim result.0.is_of(rules.plan) and result.1.size == pairs.size
   claim every outcome in result.1 {
-    outcome.chance.is_of(rules.plan) and outcome.chance.ways >= result.0.ways
+    outcome.evidence.chance.is_of(rules.plan) and outcome.evidence.chance.ways >= result.0.ways
   }
 
   // A chance under 1 rests on every shuffle, with no doubt left.
   claim every outcome in result.1 {
-    outcome.chance.ways == outcome.chance.out_of or outcome.tally.is_complete(rules.plan)
+    outcome.evidence.chance.ways == outcome.evidence.chance.out_of
+      or outcome.tally.is_complete(rules.plan)
   }
 
   // However the shuffles that were left out would have scored, the chances would be the same.
   claim every full: List<Int> {
     if are_possible(full, result.1, rules.plan) {
-      every at, outcome in result.1 { outcome.chance.ways == holm.shown(full, full[at], result.0) }
+      every at, outcome in result.1 {
+        outcome.evidence.chance.ways == holm.shown(full, full[at], result.0)
+      }
     }
   }
 
@@ -78,15 +81,15 @@ fn weigh(
 
   gaps = shown_gaps(survey, judged, pairs)
   outcomes = List.filled_by(pairs.size, at => Outcome {
-    chance: chances[at],
+    evidence: Evidence { chance: chances[at], gap: gaps[at], junctions: findings[at].junctions },
     tally: findings[at].tally,
-    gap: gaps[at],
-    junctions: findings[at].junctions,
   })
 
   prove every full: List<Int> {
     if are_possible(full, outcomes, plan) {
-      every at, outcome in outcomes { outcome.chance.ways == holm.shown(full, full[at], overall) }
+      every at, outcome in outcomes {
+        outcome.evidence.chance.ways == holm.shown(full, full[at], overall)
+      }
     }
   } by {
     holm.stopping_changes_nothing(least_ways(findings), full, overall)

@@ -2,6 +2,7 @@
 // the flagged wings.
 import markup
 import ./analysis { Analysis }
+import ./level { Level }
 import ./mistakes { Flag }
 import ./report
 import ./shape { Point }
@@ -92,7 +93,10 @@ fn district_group(analysis: Analysis, at: Size) -> Group {
   district = analysis.study.districts[at]
   var note = district.colonies.size.with_noun("colony", "colonies")
   note.add(", {analysis.study.wing_count(district).with_noun("wing", "wings")}")
-  if not verdicts.has_enough_colonies(district) { note.add(": too few colonies for a verdict") }
+  if not Level.districts.is_enough(district.colonies.size) {
+    note.add(": too few colonies for a verdict")
+  }
+
   points: List<Point> = if district.colonies.is_empty() {
     []
   } else {
@@ -107,7 +111,10 @@ fn zone_group(analysis: Analysis, at: Size) -> Group {
   var note = zone.districts.size.with_noun("district", "districts")
   note.add(", {zone.colony_count(analysis.study).with_noun("colony", "colonies")}")
   note.add(", {zone.wing_count(analysis.study).with_noun("wing", "wings")}")
-  if not verdicts.has_enough_districts(zone) { note.add(": too few districts for a verdict") }
+  if not Level.zones.is_enough(zone.districts.size) {
+    note.add(": too few districts for a verdict")
+  }
+
   points: List<Point> = if zone.districts.is_empty() { [] } else { analysis.zone_wing(at).points }
   Group { name: zone.name, note, points }
 }

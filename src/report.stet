@@ -2,6 +2,7 @@
 import printf
 import unicode
 import ./analysis { Analysis }
+import ./level { Level }
 import ./mistakes { Flag, Mistake }
 import ./shuffles { Chance }
 import ./study { Study }
@@ -44,10 +45,12 @@ fn overview(study: Study, spreads: [Text?]) -> Text {
 fn unjudged(study: Study) -> Text {
   var lines = ""
   for district in study.districts {
-    if verdicts.has_enough_colonies(district) { continue }
+    if Level.districts.is_enough(district.colonies.size) { continue }
     name = printf.replace_control_chars(district.name)
     colonies = district.colonies.size.with_noun("colony", "colonies")
-    lines.add("No verdict for {name}: it has {colonies}, and needs {verdicts.min_colonies}.\n")
+    lines.add(
+      "No verdict for {name}: it has {colonies}, and needs {Level.districts.min_members}.\n"
+    )
   }
 
   lines
@@ -56,7 +59,7 @@ fn unjudged(study: Study) -> Text {
 fn comparisons(analysis: Analysis) -> Text {
   found = analysis.verdicts else {
     nothing = if analysis.zones.is_empty() { "Nothing was" } else { "No districts were" }
-    return "{nothing} compared. That takes two districts with {verdicts.min_colonies} colonies each.\n"
+    return "{nothing} compared. That takes two districts with {Level.districts.min_members} colonies each.\n"
   }
 
   names = analysis.study.districts.map(district => district.name)
@@ -94,11 +97,11 @@ fn zone_overview(analysis: Analysis) -> Text {
 fn unjudged_zones(zones: [Zone]) -> Text {
   var lines = ""
   for zone in zones {
-    if verdicts.has_enough_districts(zone) { continue }
+    if Level.zones.is_enough(zone.districts.size) { continue }
     name = printf.replace_control_chars(zone.name)
     districts = zone.districts.size.with_noun("district", "districts")
     lines.add(
-      "No verdict for zone {name}: it has {districts}, and needs {verdicts.min_districts}.\n"
+      "No verdict for zone {name}: it has {districts}, and needs {Level.zones.min_members}.\n"
     )
   }
 
@@ -107,7 +110,7 @@ fn unjudged_zones(zones: [Zone]) -> Text {
 
 fn zone_comparisons(analysis: Analysis) -> Text {
   found = analysis.zone_verdicts
-    else return "No zones were compared. That takes two zones with {verdicts.min_districts} districts each.\n"
+    else return "No zones were compared. That takes two zones with {Level.zones.min_members} districts each.\n"
 
   headline(found, "zones") + pair_table(found, "Zone", analysis.zones.map(zone => zone.name))
 }

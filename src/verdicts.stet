@@ -7,6 +7,7 @@ import ./duels { Finding, Rules }
 import ./every_split { Splits }
 import ./holm { adjusted }
 import ./junctions { Average, Group }
+import ./level { Level }
 import ./matrices { Matrix }
 import ./overall as together
 import ./range
@@ -16,8 +17,6 @@ import ./study { District, Study }
 import ./survey { Distances, Survey }
 import ./tally { Tally }
 import ./zones as zoning { Zone }
-
-pub const min_colonies = 5
 
 pub table Verdict     | words: Str {
   differ              | "differ"
@@ -46,8 +45,6 @@ pub data Verdicts {
   has_every_split: Bool = false,
   comparisons: List<Comparison>,
 }
-
-pub fn has_enough_colonies(district: District) -> Bool { district.colonies.size >= min_colonies }
 
 // `districts` are the survey's, and `groups` has their colonies' average wings. Returns none unless
 // at least two districts have enough colonies.
@@ -98,55 +95,64 @@ pub fn judge(districts: [District], survey: Survey, groups: [Group], plan: Plan)
         and verdicts.comparisons.size == found.1.size
         and weighed.size == found.1.size
         and every at, pair in verdicts.comparisons {
-          (pair.first, pair.second) == weighed[at] and pair.chance == found.1[at].chance
+          (pair.first, pair.second) == weighed[at] and pair.chance == found.1[at].evidence.chance
         }
     }
   }
 
-  judged = judged_districts(districts)
+  judged = judged_among(groups, :districts)
   pairs = pairs_of(judged)
   if pairs.is_empty() { return none }
 
   rules = Rules { plan, enough: enough_ways(groups, pairs, plan) }
   (overall, outcomes) = weigh(survey, groups, judged, pairs, rules)
-  chances = outcomes.map(outcome => outcome.chance)
-  sizes: List<(Size, Size)> =
-    pairs.map(((a, b)) => (districts[a].colonies.size, districts[b].colonies.size))
-  shortages = shortages_of(still_open(sizes, chances), plan)
-  comparisons = List.filled_by(pairs.size, at => {
-    (outcome, shortage) = (outcomes[at], shortages.get(sizes[at]))
-    Comparison.of(pairs[at], outcome.gap, chances[at], shortage, outcome.junctions)
-  })
-
+  comparisons =
+    comparisons_of(:districts, groups, pairs, outcomes.map(outcome => outcome.evidence), plan)
   Verdicts { judged, overall, comparisons }
 }
 
-fn Comparison.of(
-  pair: (Size, Size),
-  gap: Str,
-  chance: Chance,
-  shortage: Shortage?,
-  differing: [Size],
-) -> Comparison {
+// Returns the positions of the groups that have enough members for a verdict.
+fn judged_among(groups: [Group], level: Level) -> List<Size> {
+  claim every at: Size {
+    result.has(at) == (at < groups.size and level.is_enough(groups[at].size))
+  }
+
+  positions(groups.size, at => level.is_enough(groups[at].size))
+}
+
+// What a pair's verdict rests on. `chance` allows for the number of pairs, and `gap` is as it's
+// shown.
+type Evidence { chance: Chance, gap: Text, junctions: List<Size> }
+
+// Gives each pair its verdict.
+fn comparisons_of(
+  level: Level,
+  groups: [Group],
+  pairs: [(Size, Size)],
+  evidence: [Evidence],
+  plan: Plan,
+) -> List<Comparison> {
+  require evidence.size == pairs.size
+  claim result.size == pairs.size
+  claim every at, pair in result {
+    (pair.first, pair.second) == pairs[at]
+      and pair.chance == evidence[at].chance
+      and (pair.verdict == :differ) == pair.chance.is_beyond_chance()
+  }
+
+  sizes: List<(Size, Size)> = pairs.map(((a, b)) => (groups[a].size, groups[b].size))
+  open = positions(pairs.size, at => not evidence[at].chance.is_beyond_chance())
+  shortages = shortages_of(open.map(at => sizes[at]), plan, level)
+  List.filled_by(pairs.size, at => Comparison.of(pairs[at], evidence[at], shortages.get(sizes[at])))
+}
+
+fn Comparison.of(pair: (Size, Size), evidence: Evidence, shortage: Shortage?) -> Comparison {
+  (chance, gap) = (evidence.chance, evidence.gap)
   verdict = verdict_for(chance, shortage)
 
   // Junctions are only singled out where the wings differ as a whole.
-  named: List<Size> = if verdict == :differ { differing } else { [] }
+  named: List<Size> = if verdict == :differ { evidence.junctions } else { [] }
   Comparison { first: pair.0, second: pair.1, gap, chance, verdict, junctions: named }
-}
-
-fn judged_districts(districts: [District]) -> List<Size> {
-  claim every at in result { at < districts.size and has_enough_colonies(districts[at]) }
-  claim every at, district in districts {
-    if has_enough_colonies(district) { result.has(at) }
-  }
-
-  var judged = List<Size>()
-  for at, district in districts {
-    if has_enough_colonies(district) { judged.push(at) }
-  }
-
-  judged
 }
 
 fn pairs_of(judged: [Size]) -> List<(Size, Size)> {
@@ -182,21 +188,9 @@ fn verdict_for(chance: Chance, shortage: Shortage?) -> Verdict {
 // What keeps even a perfect split from passing. "No clear difference" would mislead then.
 type Shortage = colonies | districts | shuffles
 
-// What's being compared.
-type Level = districts | zones
-
-// Returns the sizes of the pairs that weren't found to differ.
-fn still_open(sizes: [(Size, Size)], chances: [Chance]) -> List<(Size, Size)> {
-  positions(sizes.size, at => not chances[at].is_beyond_chance()).map(at => sizes[at])
-}
-
-// `open` has the counts of colonies or districts of each pair that wasn't found to differ. The
+// `open` has the counts of members of each pair that wasn't found to differ. The
 // chance of the next one to be found would be multiplied by how many there are.
-fn shortages_of(
-  open: [(Size, Size)],
-  plan: Plan,
-  level: Level = :districts,
-) -> Map<(Size, Size), Shortage> {
+fn shortages_of(open: [(Size, Size)], plan: Plan, level: Level) -> Map<(Size, Size), Shortage> {
   needed = 20 * open.size
   var shortages = Map<(Size, Size), Shortage>()
   for (a, b) in Set.of(open) {

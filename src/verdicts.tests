@@ -104,7 +104,7 @@ test "Holm's method, with chances that are out of different numbers" {
 fn verdict_among(chance: Chance, colonies: Size, open_pairs: Size) -> Verdict {
   sizes = (colonies, colonies)
   plan = Plan { shuffles: chance.out_of - 1, seed: 1 }
-  verdict_for(chance, shortages_of(List.filled(open_pairs, sizes), plan).get(sizes))
+  verdict_for(chance, shortages_of(List.filled(open_pairs, sizes), plan, :districts).get(sizes))
 }
 
 test "the bar is 1 in 20, and a pair that couldn't have passed it isn't called alike" {
@@ -221,11 +221,12 @@ test "and are with too many junctions for a matrix, or too many colonies for one
 // Returns each pair's chance, and the junctions of those that differ.
 fn stopping_at(study: Study, enough: Size) -> List<(Chance, List<Size>)> {
   groups = junctions.district_groups(study)
-  judged = judged_districts(study.districts)
+  judged = judged_among(groups, :districts)
   rules = Rules { plan: Plan { shuffles: 2500, seed: 1 }, enough }
   (_, outcomes) = weigh(samples.survey_of(study), groups, judged, pairs_of(judged), rules)
   outcomes.map(outcome => {
-    (outcome.chance, if outcome.chance.is_beyond_chance() { outcome.junctions } else { [] })
+    found = outcome.evidence
+    (found.chance, if found.chance.is_beyond_chance() { found.junctions } else { [] })
   })
 }
 

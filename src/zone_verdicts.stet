@@ -2,10 +2,6 @@
 // colony's did. Where there are few enough splits, each is tried once in place of the shuffles.
 part of verdicts
 
-pub const min_districts = 4
-
-pub fn has_enough_districts(zone: Zone) -> Bool { zone.districts.size >= min_districts }
-
 // `zones` are the study's, and `groups` has their districts' average wings. Returns
 // none unless at least two zones have enough districts.
 pub fn judge_zones(zones: [Zone], study: Study, groups: [Group], plan: Plan) -> Verdicts? {
@@ -46,7 +42,7 @@ pub fn judge_zones(zones: [Zone], study: Study, groups: [Group], plan: Plan) -> 
     }
   }
 
-  judged = positions(zones.size, at => has_enough_districts(zones[at]))
+  judged = judged_among(groups, :zones)
   pairs = pairs_of(judged)
   prove every a in 0..zones.size {
     every b in a + 1..zones.size {
@@ -67,15 +63,12 @@ pub fn judge_zones(zones: [Zone], study: Study, groups: [Group], plan: Plan) -> 
   }
 
   chances = adjusted(own.map(found => found.chance), overall)
-
-  sizes: List<(Size, Size)> =
-    pairs.map(((a, b)) => (zones[a].districts.size, zones[b].districts.size))
-  shortages = shortages_of(still_open(sizes, chances), plan, :zones)
   gaps = zoning.gaps(zones, study, pairs)
-  comparisons = List.filled_by(pairs.size, at => {
-    Comparison.of(pairs[at], gaps[at], chances[at], shortages.get(sizes[at]), own[at].junctions)
+  evidence = List.filled_by(pairs.size, at => {
+    Evidence { chance: chances[at], gap: gaps[at], junctions: own[at].junctions }
   })
 
+  comparisons = comparisons_of(:zones, groups, pairs, evidence, plan)
   Verdicts { judged, overall, has_every_split: splits is not none, comparisons }
 }
 

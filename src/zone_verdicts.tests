@@ -40,7 +40,10 @@ fn check_one_level_up(study: Study, plan: Plan) {
 test "zones that are shuffled get just what districts do" (seed: u32) {
   var rng = random.new(seed)
   study = any_study(edit rng)
-  chosen = positions(study.districts.size, at => has_enough_colonies(study.districts[at]))
+  chosen = positions(
+    study.districts.size,
+    at => Level.districts.is_enough(study.districts[at].colonies.size),
+  )
   if chosen.is_empty() { return }
   check_one_level_up(study.only(chosen.first_items(4)), Plan {
     shuffles: rng.between(19, 251),
