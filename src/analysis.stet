@@ -1,15 +1,13 @@
 // Runs each stage on the sampled wings, and keeps all that the report and the picture show.
-import parallel
-import ./junctions { Group }
 import ./mistakes { Flag }
 import ./repeats
+import ./results { Results }
 import ./shape { Shape }
 import ./shuffles { Plan }
 import ./study { Study }
-import ./survey { Survey }
 import ./typical { typical_shape }
-import ./verdicts { Verdicts }
-import ./zones as zoning { Zone }
+import ./verdicts
+import ./zones as zoning
 
 // `flags` are about the `sampled` wings. All the rest is about `study`, which is the same unless
 // flagged wings were skipped.
@@ -18,15 +16,9 @@ pub type Analysis {
   pub readonly typical: Shape,
   pub readonly flags: List<Flag>,
   pub readonly study: Study,
-  // The typical distance between its colonies, for each district.
-  pub readonly spreads: List<Text?>,
-  pub readonly verdicts: Verdicts?,
-  pub readonly groups: List<Group>,
-  // These are empty unless the districts were given zones.
-  pub readonly zones: List<Zone>,
-  pub readonly zone_groups: List<Group>,
-  pub readonly zone_spreads: List<Text?>,
-  pub readonly zone_verdicts: Verdicts?,
+  pub readonly districts: Results,
+  // This is none unless the districts were given zones.
+  pub readonly zones: Results?,
 }
   // A wing is left out only if it's flagged.
   claim every wing in 0..@sampled.size() {
@@ -44,7 +36,7 @@ pub fn Analysis.of(take sampled: Study, plan: Plan, skip_flagged: Bool) -> Analy
 
   // The minimum is of the colonies that still have a wing.
   spec districts = result.study.districts
-  claim if result.verdicts is some(found) {
+  claim if result.districts.verdicts is some(found) {
     (every at in found.judged { districts[at].colonies.size >= 5 })
       and every pair in found.comparisons {
         districts[pair.first].colonies.size >= 5 and districts[pair.second].colonies.size >= 5
@@ -54,65 +46,53 @@ pub fn Analysis.of(take sampled: Study, plan: Plan, skip_flagged: Bool) -> Analy
   claim every a in 0..districts.size {
     every b in a + 1..districts.size {
       if districts[a].colonies.size >= 5 and districts[b].colonies.size >= 5 {
-        result.verdicts is some(found)
+        result.districts.verdicts is some(found)
           and any pair in found.comparisons { pair.first == a and pair.second == b }
       }
     }
   }
 
+  // If the districts were given zones, those are judged.
+  claim (result.zones is none) == every district in districts { district.zone is none }
+
   // The zones are of the districts that still have a wing, and one needs 4 of those.
-  claim every zone in result.zones {
-    every at in zone.districts { districts[at].colonies.size > 0 }
+  claim if result.zones is some(zones) {
+    every zone in zones.summaries {
+      every at in zone.members { districts[at].colonies.size > 0 }
+    }
   }
 
-  claim if result.zone_verdicts is some(found) {
-    (every at in found.judged { result.zones[at].districts.size >= 4 })
+  claim if result.zones is some(zones) and zones.verdicts is some(found) {
+    (every at in found.judged { zones.summaries[at].members.size >= 4 })
       and every pair in found.comparisons {
-        result.zones[pair.first].districts.size >= 4
-          and result.zones[pair.second].districts.size >= 4
+        zones.summaries[pair.first].members.size >= 4
+          and zones.summaries[pair.second].members.size >= 4
       }
   }
 
   // They and their verdicts are the very ones that were found, so those claims hold here too.
-  claim any zoning.of(_) returned found { found == result.zones }
-  claim any verdicts.judge_zones(judged, _, _, _) returned found {
-    judged == result.zones and found == result.zone_verdicts
+  claim if result.zones is some(zones) {
+    any zoning.of(_) returned found { zones.are_of(found) }
+  }
+
+  claim if result.zones is some(zones) {
+    any verdicts.judge_zones(judged, _, _, _) returned found {
+      zones.are_of(judged) and found == zones.verdicts
+    }
   }
 
   typical = typical_shape(sampled)
   flags = mistakes.find(sampled, typical, repeats.find(sampled))
   study = if skip_flagged { sampled.without(wings_of(flags)) } else { sampled }
-  survey = Survey.of(study, typical)
-  spreads = parallel.filled_by(study.districts.size, district => survey.spread(district))
-  groups = junctions.district_groups(study)
-  outcome = verdicts.judge(study.districts, survey, groups, plan)
-  zones = zoning.of(study.districts)
-  zone_spreads = parallel.map(zones, zone => zone.spread(study))
-  zone_groups = zoning.groups(zones, groups)
-  zone_verdicts = verdicts.judge_zones(zones, study, zone_groups, plan)
-  Analysis {
-    sampled,
-    typical,
-    flags,
-    study,
-    spreads,
-    verdicts: outcome,
-    groups,
-    zones,
-    zone_groups,
-    zone_spreads,
-    zone_verdicts,
+  by_district = results.of_districts(study, typical, plan)
+  has_zones = study.districts.any(district => district.zone is not none)
+  zones: Results? = if has_zones {
+    results.of_zones(zoning.of(study.districts), study, by_district, plan)
+  } else {
+    none
   }
-}
 
-// Returns a district's average wing, laid over the typical one. Each colony counts once.
-pub fn Analysis.average_wing(self, district: Size) -> Shape {
-  junctions.mean_shape(@groups[district]).laid_over(@typical)
-}
-
-// Returns a zone's average wing, laid over the typical one. Each district counts once.
-pub fn Analysis.zone_wing(self, zone: Size) -> Shape {
-  junctions.mean_shape(@zone_groups[zone]).laid_over(@typical)
+  Analysis { sampled, typical, flags, study, districts: by_district, zones }
 }
 
 pub fn Analysis.flags_by_line(self) -> List<Flag> {

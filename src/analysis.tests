@@ -7,6 +7,7 @@ import ./samples {
 }
 import ./shape { Point }
 import ./sheet { Wing }
+import ./junctions
 
 fn analyze(wings: [Wing], skip_flagged: Bool) -> Analysis {
   Analysis.of(study_of(wings), Plan { shuffles: 39, seed: 1 }, skip_flagged)
@@ -109,7 +110,7 @@ test "however exactly districts are marked, only their average markings count" (
   }
 
   analysis = Analysis.of(study_of(wings), Plan { shuffles: 199, seed: 1 }, skip_flagged: false)
-  pairs = (analysis.verdicts else panic("there are enough colonies")).comparisons
+  pairs = (analysis.districts.verdicts else panic("there are enough colonies")).comparisons
   expect pairs[0].chance.ways == 200
   for pair in pairs[1..] {
     expect pair.verdict == :differ and (is_mirrored or pair.junctions == [junction])
@@ -133,7 +134,7 @@ test "two districts are judged alike, even if most wings are nothing like theirs
       },
       edit rng,
     )
-  found = analyze(wings, false).verdicts else panic("there are enough colonies")
+  found = analyze(wings, false).districts.verdicts else panic("there are enough colonies")
   expect found.comparisons[0].chance.ways == 40
 }
 
@@ -151,7 +152,7 @@ test "even odd shapes get the same verdicts, however they were photographed" (se
 
   moved =
     wings.map(wing => Wing { ..wing, shape: shape_of(rephotographed(wing.shape.points, edit rng)) })
-  expect analyze(moved, false).verdicts == analyze(wings, false).verdicts
+  expect analyze(moved, false).districts.verdicts == analyze(wings, false).districts.verdicts
 }
 
 test "and so do their zones, which get a report and a picture" (seed: u32, skip_flagged: Bool) {
@@ -169,8 +170,8 @@ test "and so do their zones, which get a report and a picture" (seed: u32, skip_
   moved =
     wings.map(wing => Wing { ..wing, shape: shape_of(rephotographed(wing.shape.points, edit rng)) })
   plan = Plan { shuffles: 99, seed: 1 }
-  expect Analysis.of(study_of(moved), plan, false).zone_verdicts
-    == Analysis.of(study_of(wings), plan, false).zone_verdicts
+  expect Analysis.of(study_of(moved), plan, false).zones?.verdicts
+    == Analysis.of(study_of(wings), plan, false).zones?.verdicts
 
   analysis = Analysis.of(study_of(wings), plan, skip_flagged)
   output = (report.text(analysis) + picture.svg(analysis)).lower_ascii()

@@ -5,9 +5,10 @@ import ./analysis { Analysis }
 import ./level { Level }
 import ./mistakes { Flag }
 import ./report
-import ./shape { Point }
+import ./results { Results }
+import ./shape { Point, Shape }
 import ./sketch { Link, View, panel_height, panel_width }
-import ./verdicts { Comparison, Verdicts }
+import ./verdicts { Comparison }
 
 const style: Html = embed "picture.html"
 
@@ -22,17 +23,14 @@ const visible_shift = 0.035
 type Section { title: Text, note: Text, panels: List<Html> }
 
 pub fn svg(analysis: Analysis) -> Text {
-  typical = analysis.typical.points
-  links = sketch.neighbor_links(typical)
-  zones = List.filled_by(analysis.zones.size, at => zone_group(analysis, at))
-  districts = List.filled_by(analysis.study.districts.size, at => district_group(analysis, at))
-  sections = [
-    averages("Average wings of zones", "district", zones, typical, links),
-    differences("Where zones differ", analysis.zone_verdicts, zones, typical, links),
-    averages("Average wings", "colony", districts, typical, links),
-    differences("Where districts differ", analysis.verdicts, districts, typical, links),
-    flagged(analysis, links),
-  ]
+  links = sketch.neighbor_links(analysis.typical.points)
+  var sections = List<Section>()
+  if analysis.zones is some(zones) {
+    sections.append(level_sections(zones, analysis.typical, links))
+  }
+
+  sections.append(level_sections(analysis.districts, analysis.typical, links))
+  sections.push(flagged(analysis, links))
 
   var parts = List<Html>(), top = 0
   for section in sections {
@@ -86,44 +84,39 @@ fn panel(title: [Span], note: Str, drawing: [Html]) -> Html {
     """
 }
 
-// A district or a zone. It has no `points` if all of its wings were left out.
-type Group { name: Text, note: Text, points: List<Point> }
+fn level_sections(results: Results, typical: Shape, links: [Link]) -> List<Section> {
+  portraits = List.filled_by(results.summaries.size, at => Portrait.of(results, at, typical))
+  [
+    averages(results.level, portraits, typical.points, links),
+    differences(results, portraits, typical.points, links),
+  ]
+}
 
-fn district_group(analysis: Analysis, at: Size) -> Group {
-  district = analysis.study.districts[at]
-  var note = district.colonies.size.with_noun("colony", "colonies")
-  note.add(", {analysis.study.wing_count(district).with_noun("wing", "wings")}")
-  if not Level.districts.is_enough(district.colonies.size) {
-    note.add(": too few colonies for a verdict")
+// What's drawn of a district or a zone. It has no `points` if all of its wings were left out.
+type Portrait { name: Text, note: Text, points: List<Point> }
+
+fn Portrait.of(results: Results, at: Size, typical: Shape) -> Portrait {
+  (level, own) = (results.level, results.summaries[at])
+  var note = level.count(own.members.size)
+  if level == :zones {
+    note.add(", {own.colony_count.with_noun("colony", "colonies")}")
   }
 
-  points: List<Point> = if district.colonies.is_empty() {
+  note.add(", {own.wing_count.with_noun("wing", "wings")}")
+  if not level.is_enough(own.members.size) { note.add(": too few {level.members} for a verdict") }
+  points: List<Point> = if own.members.is_empty() {
     []
   } else {
-    analysis.average_wing(at).points
+    results.average_wing(at, typical).points
   }
 
-  Group { name: district.name, note, points }
+  Portrait { name: own.name, note, points }
 }
 
-fn zone_group(analysis: Analysis, at: Size) -> Group {
-  zone = analysis.zones[at]
-  var note = zone.districts.size.with_noun("district", "districts")
-  note.add(", {zone.colony_count(analysis.study).with_noun("colony", "colonies")}")
-  note.add(", {zone.wing_count(analysis.study).with_noun("wing", "wings")}")
-  if not Level.zones.is_enough(zone.districts.size) {
-    note.add(": too few districts for a verdict")
-  }
-
-  points: List<Point> = if zone.districts.is_empty() { [] } else { analysis.zone_wing(at).points }
-  Group { name: zone.name, note, points }
-}
-
-// `member` is what a group is the average of.
-fn averages(title: Str, member: Str, groups: [Group], typical: [Point], links: [Link]) -> Section {
+fn averages(level: Level, portraits: [Portrait], typical: [Point], links: [Link]) -> Section {
   var panels = List<Html>()
-  for group in groups {
-    points = group.points
+  for portrait in portraits {
+    points = portrait.points
     if points.is_empty() { continue }
     view = View.fitting(points + copy typical)
     drawing = [
@@ -131,33 +124,33 @@ fn averages(title: Str, member: Str, groups: [Group], typical: [Point], links: [
       view.wing(points, links, "average"),
       view.numbers(points, links),
     ]
-    panels.push(panel([Span { words: group.name }], group.note, drawing))
+    panels.push(panel([Span { words: portrait.name }], portrait.note, drawing))
   }
 
-  note =
-    "Each {member} counts once. The lines join neighboring junctions, and may not follow the veins."
+  title = if level == :zones { "Average wings of zones" } else { "Average wings" }
+  note = "Each {level.member} counts once. The lines join neighboring junctions, and may not follow the veins."
   Section { title, note, panels }
 }
 
 fn differences(
-  title: Str,
-  outcome: Verdicts?,
-  groups: [Group],
+  results: Results,
+  portraits: [Portrait],
   typical: [Point],
   links: [Link],
 ) -> Section {
   var panels = List<Html>()
-  if outcome is some(found) {
+  if results.verdicts is some(found) {
     for pair in found.comparisons {
-      if pair.verdict == :differ { panels.push(difference(pair, groups, typical, links)) }
+      if pair.verdict == :differ { panels.push(difference(pair, portraits, typical, links)) }
     }
   }
 
+  title = "Where {results.level.groups} differ"
   Section { title, note: "The junctions that differ are highlighted.", panels }
 }
 
-fn difference(pair: Comparison, groups: [Group], typical: [Point], links: [Link]) -> Html {
-  (first, second) = (groups[pair.first], groups[pair.second])
+fn difference(pair: Comparison, portraits: [Portrait], typical: [Point], links: [Link]) -> Html {
+  (first, second) = (portraits[pair.first], portraits[pair.second])
   from = first.points
   (to, factor) = enlarged(from, second.points)
   view = View.fitting(typical + from + to)

@@ -133,7 +133,9 @@ test "zones come first, and the rest is drawn as it is without them" {
 test "each district counts once in a zone's average wing" {
   wings = zoned_wings()
   analysis = Analysis.of(study_of(wings), Plan { shuffles: 19, seed: 1 }, skip_flagged: false)
-  (zone, districts) = (analysis.zone_wing(2).points, analysis.zones[2].districts)
-  plain = junctions.average(districts.map(at => analysis.average_wing(at).points))
+  (zones, typical) = (analysis.zones else panic("there are zones"), analysis.typical)
+  (zone, districts) = (zones.average_wing(2, typical).points, zones.summaries[2].members)
+  plain =
+    junctions.average(districts.map(at => analysis.districts.average_wing(at, typical).points))
   for at, point in zone { expect point.minus(plain[at]).length() < 1e-4 }
 }

@@ -2,68 +2,71 @@
 import printf
 import unicode
 import ./analysis { Analysis }
-import ./level { Level }
 import ./mistakes { Flag, Mistake }
+import ./results { Results }
 import ./shuffles { Chance }
 import ./study { Study }
 import ./verdicts { Verdict, Verdicts }
-import ./zones { Zone }
 
 pub fn text(analysis: Analysis) -> Text {
   claim result.ends_with(flags(analysis))
 
-  var sections: List<Text> = [
-    overview(analysis.study, analysis.spreads),
-    unjudged(analysis.study),
-    comparisons(analysis),
-  ]
-  if not analysis.zones.is_empty() {
-    sections.extend([
-      zone_overview(analysis),
-      unjudged_zones(analysis.zones),
-      zone_comparisons(analysis),
-    ])
-  }
-
+  (districts, zones) = (analysis.districts, analysis.zones)
+  none_compared = if zones is none { "Nothing was" } else { "No districts were" }
+  var sections = [totals(analysis.study)] + level_sections(districts, none_compared)
+  if zones is some(found) { sections.extend(level_sections(found, "No zones were")) }
   sections.filter(section => not section.is_empty()).join("\n") + "\n" + flags(analysis)
 }
 
-fn overview(study: Study, spreads: [Text?]) -> Text {
-  var rows: List<List<Text>> = [["District", "Colonies", "Wings", "Distance between its colonies"]]
-  for at, district in study.districts {
-    spread = spreads[at] else "-"
-    rows.push([district.name, "{district.colonies.size}", "{study.wing_count(district)}", spread])
-  }
-
+fn totals(study: Study) -> Text {
   wings = study.size().with_noun("wing", "wings")
   colonies = study.colonies.size.with_noun("colony", "colonies")
-  "{wings} from {colonies}, with {study.junction_count} junctions each.\n\n"
-    + unicode.format_table(rows, [:left, :right, :right, :right])
+  "{wings} from {colonies}, with {study.junction_count} junctions each.\n"
 }
 
-// Says which districts get no verdict, or nothing if they all have one.
-fn unjudged(study: Study) -> Text {
+// `none_compared` begins the sentence that says that there are no verdicts.
+fn level_sections(results: Results, none_compared: Str) -> List<Text> {
+  [overview(results), unjudged(results), comparisons(results, none_compared)]
+}
+
+fn overview(results: Results) -> Text {
+  level = results.level
+  var rows: List<List<Text>> = [
+    [level.heading, "Colonies", "Wings", "Distance between its {level.members}"],
+  ]
+  if level == :zones { rows[0].insert(1, "Districts") }
+  for own in results.summaries {
+    var row: List<Text> = [own.name, "{own.colony_count}", "{own.wing_count}", own.spread else "-"]
+    if level == :zones { row.insert(1, "{own.members.size}") }
+    rows.push(row)
+  }
+
+  unicode.format_table(rows, [:left, :right, :right, :right, :right])
+}
+
+// Says which districts or zones get no verdict, or nothing if they all have one.
+fn unjudged(results: Results) -> Text {
+  level = results.level
+  prefix = if level == :zones { "zone " } else { "" }
   var lines = ""
-  for district in study.districts {
-    if Level.districts.is_enough(district.colonies.size) { continue }
-    name = printf.replace_control_chars(district.name)
-    colonies = district.colonies.size.with_noun("colony", "colonies")
-    lines.add(
-      "No verdict for {name}: it has {colonies}, and needs {Level.districts.min_members}.\n"
-    )
+  for own in results.summaries {
+    if level.is_enough(own.members.size) { continue }
+    (name, members) = (printf.replace_control_chars(own.name), level.count(own.members.size))
+    lines.add("No verdict for {prefix}{name}: it has {members}, and needs {level.min_members}.\n")
   }
 
   lines
 }
 
-fn comparisons(analysis: Analysis) -> Text {
-  found = analysis.verdicts else {
-    nothing = if analysis.zones.is_empty() { "Nothing was" } else { "No districts were" }
-    return "{nothing} compared. That takes two districts with {Level.districts.min_members} colonies each.\n"
+fn comparisons(results: Results, none_compared: Str) -> Text {
+  level = results.level
+  found = results.verdicts else {
+    needed = "two {level.groups} with {level.count(level.min_members)} each"
+    return "{none_compared} compared. That takes {needed}.\n"
   }
 
-  names = analysis.study.districts.map(district => district.name)
-  headline(found, "districts") + pair_table(found, "District", names)
+  names = results.summaries.map(own => own.name)
+  headline(found, level.groups) + pair_table(found, level.heading, names)
 }
 
 fn pair_table(found: Verdicts, heading: Str, names: [Text]) -> Text {
@@ -79,40 +82,6 @@ fn pair_table(found: Verdicts, heading: Str, names: [Text]) -> Text {
   }
 
   unicode.format_table(rows, [:left, :left, :right, :right, :left])
-}
-
-fn zone_overview(analysis: Analysis) -> Text {
-  var rows: List<List<Text>> = [
-    ["Zone", "Districts", "Colonies", "Wings", "Distance between its districts"],
-  ]
-  for at, zone in analysis.zones {
-    (colonies, wings) = (zone.colony_count(analysis.study), zone.wing_count(analysis.study))
-    spread = analysis.zone_spreads[at] else "-"
-    rows.push([zone.name, "{zone.districts.size}", "{colonies}", "{wings}", spread])
-  }
-
-  unicode.format_table(rows, [:left, :right, :right, :right, :right])
-}
-
-fn unjudged_zones(zones: [Zone]) -> Text {
-  var lines = ""
-  for zone in zones {
-    if Level.zones.is_enough(zone.districts.size) { continue }
-    name = printf.replace_control_chars(zone.name)
-    districts = zone.districts.size.with_noun("district", "districts")
-    lines.add(
-      "No verdict for zone {name}: it has {districts}, and needs {Level.zones.min_members}.\n"
-    )
-  }
-
-  lines
-}
-
-fn zone_comparisons(analysis: Analysis) -> Text {
-  found = analysis.zone_verdicts
-    else return "No zones were compared. That takes two zones with {Level.zones.min_members} districts each.\n"
-
-  headline(found, "zones") + pair_table(found, "Zone", analysis.zones.map(zone => zone.name))
 }
 
 pub fn verdict(found: Verdict, junctions: [Size]) -> Text {
