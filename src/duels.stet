@@ -32,8 +32,14 @@ pub spec fn Finding.is_of(self, plan: Plan) -> Bool {
 }
 
 // A pair isn't shuffled any further once `enough` labelings have surely scored as high as its own.
-// A tally with over `most_doubts` is settled at once.
-pub data Rules { plan: Plan, enough: Size, most_doubts: Size = tally.most_doubts }
+// If that's none, every pair gets all of the shuffles. A tally with over `most_doubts` is settled
+// at once.
+pub data Rules { plan: Plan, enough: Size? = none, most_doubts: Size = tally.most_doubts }
+
+fn Rules.stops_at(self, ways: Int) -> Bool { @enough is some(enough) and ways >= enough }
+
+// No pair can stop, even if the true labels and every shuffle score as high as its own.
+pub spec fn Rules.never_stops(self) -> Bool { not @stops_at(@plan.shuffles + 1) }
 
 // A junction whose count may still be low enough.
 type Question { junction: Size, bar: Range, tally: Tally = Tally.empty() }
@@ -77,7 +83,7 @@ spec fn Duel.is_split_by(self, labels: [u16]) -> Bool {
 
 pub fn run(groups: [Group], pairs: [(Size, Size)], rules: Rules) -> List<Finding> {
   claim result.size == pairs.size and every finding in result { finding.is_of(rules.plan) }
-  claim if rules.enough > rules.plan.shuffles + 1 {
+  claim if rules.never_stops() {
     every finding in result { finding.is_finished }
   }
 
@@ -86,13 +92,12 @@ pub fn run(groups: [Group], pairs: [(Size, Size)], rules: Rules) -> List<Finding
 
   var findings =
     List.filled(pairs.size, Finding { tally: Tally.empty(), is_finished: false, junctions: [] })
-  spec is_endless = rules.enough > rules.plan.shuffles + 1
   for number, heat in heats {
     invariant findings.size == pairs.size
       and every finding in findings { finding.is_of(rules.plan) }
     invariant every earlier in heats[..number] {
       every at in earlier {
-        if is_endless { findings[at].is_finished }
+        if rules.never_stops() { findings[at].is_finished }
       }
     }
 
@@ -101,12 +106,12 @@ pub fn run(groups: [Group], pairs: [(Size, Size)], rules: Rules) -> List<Finding
         and every finding in findings { finding.is_of(rules.plan) }
       invariant every earlier in heats[..number] {
         every each in earlier {
-          if is_endless { findings[each].is_finished }
+          if rules.never_stops() { findings[each].is_finished }
         }
       }
 
       invariant every each in heat[..place] {
-        if is_endless { findings[each].is_finished }
+        if rules.never_stops() { findings[each].is_finished }
       }
 
       findings[at] = results[number][place]
@@ -197,7 +202,7 @@ fn run_heat(groups: [Group], pairs: [(Size, Size)], rules: Rules) -> List<Findin
   proved require every pair in pairs { pair_size(groups, pair) == pair_size(groups, pairs[0]) }
 
   claim result.size == pairs.size and every finding in result { finding.is_of(rules.plan) }
-  claim if rules.enough > rules.plan.shuffles + 1 {
+  claim if rules.never_stops() {
     every finding in result { finding.is_finished }
   }
 
@@ -253,7 +258,7 @@ spec fn Duel.has_played(self, decks: Int, rules: Rules) -> Bool {
   if @is_running {
     @tally.end == min(decks * deck_size, rules.plan.shuffles)
   } else {
-    @tally.end <= rules.plan.shuffles and @tally.sure + 1 >= rules.enough and @questions.size == 0
+    @tally.end <= rules.plan.shuffles and rules.stops_at(@tally.sure + 1) and @questions.size == 0
   }
 }
 
@@ -327,7 +332,7 @@ fn Duel.add(edit self, tallies: [Tally]) {
 
 fn Duel.take_stock(edit self, groups: [Group], rules: Rules) {
   proved require @tally.end <= rules.plan.shuffles
-  claim @tally.is_closer_than(old @tally) and @is_running == (@tally.sure + 1 < rules.enough)
+  claim @tally.is_closer_than(old @tally) and @is_running == (not rules.stops_at(@tally.sure + 1))
   claim @is_running or @questions.is_empty()
 
   // Doubts don't pile up, however many shuffles there are.
@@ -339,7 +344,7 @@ fn Duel.take_stock(edit self, groups: [Group], rules: Rules) {
   }
 
   chance = @tally.least_chance(rules.plan)
-  @is_running = chance.ways < rules.enough
+  @is_running = not rules.stops_at(chance.ways)
   if not (@is_running and chance.is_beyond_chance()) { @questions.clear() }
   @questions.retain(question => question.is_open(rules.plan))
   if @questions.any(question => question.tally.doubts.size > rules.most_doubts) {

@@ -134,8 +134,7 @@ fn finish(
   }
 
   unfinished = positions(pairs.size, at => is_open[at] and not findings[at].is_finished)
-  finished =
-    duels.run(groups, unfinished.map(at => pairs[at]), Rules { plan, enough: plan.shuffles + 2 })
+  finished = duels.run(groups, unfinished.map(at => pairs[at]), Rules { plan })
 
   for place, at in unfinished {
     invariant every each, finding in findings {
@@ -191,11 +190,12 @@ fn positions(count: Size, test: fn(Size) -> Bool) -> List<Size> {
 }
 
 // Guesses at a count that Holm's method will take to 1. Shuffles score 1 on average, so a pair that
-// scores less is all but sure to be reached by a quarter of them.
-fn enough_ways(groups: [Group], pairs: [(Size, Size)], plan: Plan) -> Size {
+// scores less is all but sure to be reached by a quarter of them. Returns none if too few pairs
+// are alike for that to be enough.
+fn enough_ways(groups: [Group], pairs: [(Size, Size)], plan: Plan) -> Size? {
   alike =
     parallel.map(pairs, pair => duels.contrast_of(groups, pair).observed() < 1.0).count(it => it)
-  if alike >= 4 { (plan.shuffles + 1).ceil_div(alike) } else { plan.shuffles + 2 }
+  if alike >= 4 { (plan.shuffles + 1).ceil_div(alike) } else { none }
 }
 
 // A gap is measured in full precision if its four places are in doubt.

@@ -14,7 +14,7 @@ fn differing_from_plain(
   study = study_of(sample_wings([site, Site { ..site, name: "B", marks }], seed))
   groups = district_groups(study)
   plan = Plan { shuffles: 199, seed: 1 }
-  found = duels.run(groups, [(0, 1)], duels.Rules { plan, enough: 201 })[0]
+  found = duels.run(groups, [(0, 1)], duels.Rules { plan })[0]
   differing = plain.differing(groups[0], groups[1], plan)
   if found.tally.least_chance(plan).is_beyond_chance() { expect found.junctions == differing }
   differing
@@ -109,7 +109,7 @@ test "ties give the same junctions, however soon they're settled" {
     differing = plain.differing(groups[0], groups[1], plan)
     _ = outcomes.add(differing.is_empty())
     for most_doubts in [0, 60, 9999] {
-      found = duels.run(groups, [(0, 1)], duels.Rules { plan, enough: 9999, most_doubts })
+      found = duels.run(groups, [(0, 1)], duels.Rules { plan, most_doubts })
 
       expect found[0].junctions == differing
     }

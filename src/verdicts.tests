@@ -219,7 +219,7 @@ test "and are with too many junctions for a matrix, or too many colonies for one
 }
 
 // Returns each pair's chance, and the junctions of those that differ.
-fn stopping_at(study: Study, enough: Size) -> List<(Chance, List<Size>)> {
+fn stopping_at(study: Study, enough: Size?) -> List<(Chance, List<Size>)> {
   groups = junctions.district_groups(study)
   judged = judged_among(groups, :districts)
   rules = Rules { plan: Plan { shuffles: 2500, seed: 1 }, enough }
@@ -233,5 +233,5 @@ fn stopping_at(study: Study, enough: Size) -> List<(Chance, List<Size>)> {
 test "a bad guess at when to stop changes nothing" {
   set_time_limit(120s)
   study = eight_districts(1)
-  expect stopping_at(study, each(1, 3, 40)) == stopping_at(study, 9999)
+  expect stopping_at(study, each(1, 3, 40)) == stopping_at(study, none)
 }

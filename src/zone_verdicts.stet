@@ -106,7 +106,7 @@ fn split_pair(groups: [Group], pair: (Size, Size), splits: Splits) -> Weighed {
 
 // There are few pairs of zones, so none is stopped early.
 fn shuffle_pairs(groups: [Group], pairs: [(Size, Size)], plan: Plan) -> List<Weighed> {
-  var findings = duels.run(groups, pairs, Rules { plan, enough: plan.shuffles + 2 })
+  var findings = duels.run(groups, pairs, Rules { plan })
   settle(groups, pairs, List.filled(pairs.size, true), plan, edit findings)
   findings.map(finding => Weighed.of(finding, plan))
 }
