@@ -12,7 +12,7 @@ import ./matrices { Matrix }
 import ./overall as together
 import ./range
 import ./shuffles { Chance, Plan }
-import ./splits { is_dealt_again, split_count }
+import ./perfect_split
 import ./study { District, Study }
 import ./survey { Distances, Survey }
 import ./tally { Tally }
@@ -195,9 +195,10 @@ fn shortages_of(open: [(Size, Size)], plan: Plan, level: Level) -> Map<(Size, Si
   var shortages = Map<(Size, Size), Shortage>()
   for (a, b) in Set.of(open) {
     is_shuffled = level == :districts or Splits.within([a, b], plan) is none
-    if split_count(a, b) < F64(needed) {
+    if perfect_split.rarity(a, b) < F64(needed) {
       shortages[(a, b)] = if level == :zones { :districts } else { :colonies }
-    } else if is_shuffled and is_dealt_again(a, b, plan, (plan.shuffles + 1) / needed) {
+    } else if is_shuffled
+        and perfect_split.is_dealt_again(a, b, plan, (plan.shuffles + 1) / needed) {
       // With the true labels, that's one way more than can pass.
       shortages[(a, b)] = :shuffles
     }

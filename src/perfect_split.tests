@@ -1,7 +1,14 @@
 import random
+import ./every_split { Splits }
 import ./plain
 
-expect split_count(5, 5) == 126.0 and split_count(5, 6) == 462.0
+expect rarity(5, 5) == 126.0 and rarity(5, 6) == 462.0
+
+test "two groups have as many splits as are tried for zones of their sizes" {
+  (a, b) = (each(4..8), each(4..8))
+  splits = Splits.within([a, b], Plan { shuffles: 9999, seed: 1 }) else panic("there are few")
+  expect split_count(a, b) == F64(splits.size)
+}
 
 test "the true split is counted in the very shuffles that are scored" (seed: u32) {
   var rng = random.new(seed)

@@ -7,11 +7,18 @@ import ./shuffles { Plan, lanes }
 // Looking through the shuffles isn't worth it for luck that's rarer than this.
 const negligible = 1e-6
 
-// Returns the number of ways to split members into groups of these sizes, which may be infinity.
-pub fn split_count(a: Size, b: Size) -> F64 {
+// Returns the number of splits of two groups of these sizes, which may be infinity. It's the number
+// that every_split.stet tries, so two groups of 4 have 70.
+fn split_count(a: Size, b: Size) -> F64 {
   var count = 1.0
   for i in 1..=a { count = count * F64(b + i) / F64(i) }
-  if a == b { count / 2.0 } else { count }
+  count
+}
+
+// Returns n, where 1 split in n scores as high as a perfect one. Two groups of the same size score
+// the same when they change places, so 2 of their splits do.
+pub fn rarity(a: Size, b: Size) -> F64 {
+  split_count(a, b) / (if a == b { 2.0 } else { 1.0 })
 }
 
 // Returns whether at least `times` of the plan's shuffles deal the true split again.
@@ -19,7 +26,7 @@ pub fn is_dealt_again(a: Size, b: Size, plan: Plan, times: Size) -> Bool {
   if times == 0 { return true }
 
   // This is Chernoff's bound on the chance of that.
-  expected = F64(plan.shuffles) / split_count(a, b)
+  expected = F64(plan.shuffles) / rarity(a, b)
   if (1.0.exp() * expected / F64(times)).pow(F64(times)) < negligible { return false }
 
   labels = shuffles.true_labels([a, b]).map(label => u32(label))
