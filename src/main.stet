@@ -8,6 +8,7 @@ import io
 import system
 import ./analysis { Analysis }
 import ./export
+import ./headers { ZoneColumn }
 import ./markings { Problem }
 import ./old_file
 import ./picture
@@ -20,7 +21,7 @@ import ./study { Study }
 // wing, and the columns wing, colony, district, x1, y1, x2, y2 and so on.
 data Options {
   file: cli.File,
-  zones: markings.ZoneColumn?,    // also compare the zones of districts that this column gives
+  zones: ZoneColumn?,             // also compare the zones of districts that this column gives
   picture: cli.File?,             // draw the average wings, differences and mistakes, as an SVG
   distances: cli.File?,           // save the distance between every pair of wings, as a CSV
   skip_flagged: Bool,             // leave out the wings that have a likely marking mistake

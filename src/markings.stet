@@ -1,40 +1,18 @@
 // Reads the user's file: a CSV with the columns wing, colony, district, x1, y1, x2, y2 and so on.
 import csv
 import unicode
+import ./headers { Columns, Header, ZoneColumn, separator_of }
+import ./rows { next_row }
 import ./shape { Point }
 import ./sheet { Names, Sheet, Wing }
 import ./simple_rows { Layout, Role }
 import ./study { Study }
-
-// Any two marks have the same shape.
-pub const min_junctions = 3
 
 pub data Problem { line: Int, message: Text, lack: Lack? = none }
 
 // What a file is missing, if that may have been left out as a remark. The header would be `above`
 // the first row, unless there's no row at all.
 pub type Lack = header(above: Int?) | wings(junction_count: Size)
-
-// The name of the column that gives each district's zone.
-pub type ZoneColumn = Text
-  where not has_own_use(it), "can't be wing, colony, district or a coordinate"
-
-fn has_own_use(column: Str) -> Bool {
-  name = unicode.name_key(column)
-  name == "wing" or name == "colony" or name == "district" or is_coordinate(name)
-}
-
-// Where each value is in a row. `junctions` has the x column and the y column of each.
-type Columns {
-  wing: Size,
-  colony: Size,
-  district: Size,
-  zone: Size?,
-  junctions: List<(Size, Size)>,
-}
-
-// `names` are in the form in which they're compared.
-type Header { names: List<Text>, line: Int }
 
 pub fn as_text(bytes: [u8]) -> Str fails Problem {
   if bytes.utf8() is some(text) { return text }
@@ -51,9 +29,9 @@ pub fn read(text: Str, zones: ZoneColumn? = none) -> Study fails Problem {
 fn read_simple(text: Str, piece_size: Size = 1 << 17, zones: ZoneColumn? = none) -> Study? {
   separator = separator_of(text)
   var reader = csv.reader(text, separator)
-  header = read_header(edit reader) catch _ { return none }
+  header = Header.read(edit reader) catch _ { return none }
   if reader.row.any(name => name.has('\n')) { return none }
-  columns = find_columns(header, zones) catch _ { return none }
+  columns = header.columns(zones) catch _ { return none }
 
   var roles = List.filled(header.names.size, Role.ignored)
   roles[columns.wing] = :wing
@@ -86,7 +64,7 @@ fn read_any(text: Str, zones: ZoneColumn? = none) -> Study fails Problem {
 fn read_rows(text: Str, zones: ZoneColumn?) -> Sheet {
   separator = separator_of(text)
   var reader = csv.reader(text, separator)
-  header = read_header(edit reader)
+  header = Header.read(edit reader)
   columns = find_columns(header, zones)
   check_quotes(reader.row, separator, header.line)
 
@@ -108,34 +86,6 @@ fn read_rows(text: Str, zones: ZoneColumn?) -> Sheet {
   sheet
 }
 
-// Passes over rows of empty cells, which spreadsheets often write. Returns false at the end.
-fn next_row(edit reader: csv.Reader) -> Bool {
-  while reader.next() {
-    if not reader.row.all(cell => cell.is_blank()) { return true }
-  }
-
-  false
-}
-
-fn read_header(edit reader: csv.Reader) -> Header {
-  if not next_row(edit reader) { return Header { names: [], line: 1 } }
-  Header { names: reader.row.map(name => unicode.name_key(name)), line: reader.line }
-}
-
-const separators: List<csv.Separator> = [',', ';', '\t', '|']
-
-// Only the right separator gives the header a column named wing. A guess by the rows can be misled
-// by their notes, so it only serves to say what's wrong with a file.
-fn separator_of(text: Str) -> csv.Separator {
-  for separator in separators {
-    var reader = csv.reader(text, separator)
-    header = read_header(edit reader) catch _ { continue }
-    if header.names.has("wing") { return separator }
-  }
-
-  csv.guess_separator(text)
-}
-
 // A stray quote, such as a ditto mark, opens a cell that runs on to the next one. That's valid CSV,
 // but the rows in between are lost. Unlike a note of several lines, it has a whole row's
 // separators.
@@ -148,37 +98,11 @@ fn check_quotes(cells: [Text], separator: u8, line: Int) {
 }
 
 fn find_columns(header: Header, zones: ZoneColumn?) -> Columns {
-  var columns = Columns {
-    wing: find_column(header, "wing"),
-    colony: find_column(header, "colony"),
-    district: find_column(header, "district"),
-    zone: zones.map(name => find_column(header, unicode.name_key(name))),
-    junctions: [],
+  header.columns(zones) catch bad {
+    above: Int? = if header.names.is_empty() { none } else { header.line }
+    lack: Lack? = if header.is_recognized() { none } else { Lack.header(above) }
+    fail Problem { line: header.line, message: bad.message, lack }
   }
-
-  // Counting the columns first means that a gap in their numbers is reported.
-  count = max(header.names.count(name => is_coordinate(name)).ceil_div(2), min_junctions)
-  for number in 1..=count {
-    columns.junctions.push((find_column(header, "x{number}"), find_column(header, "y{number}")))
-  }
-
-  columns
-}
-
-fn is_coordinate(name: Str) -> Bool {
-  digits = name.strip_prefix("x") else name.strip_prefix("y") else return false
-  digits.parse_digits(10) is not none
-}
-
-fn find_column(header: Header, name: Str) -> Size {
-  if header.names.count(each => each == name) > 1 {
-    fail Problem { line: header.line, message: "there's more than one column named {name}" }
-  }
-
-  if header.names.find_where(each => each == name) is some(column) { return column }
-  above: Int? = if header.names.is_empty() { none } else { header.line }
-  lack: Lack? = if name == "wing" { Lack.header(above) } else { none }
-  fail Problem { line: header.line, message: "there's no column named {name}", lack }
 }
 
 type Row { header: [Text], cells: [Text], line: Int }

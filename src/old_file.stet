@@ -1,7 +1,8 @@
 // Tells by its start whether a file that an output would replace holds markings. This is more
 // lenient than reading them, since markings that need mending are worth keeping too.
-import ./markings { min_junctions }
+import ./headers
 import ./remarks
+import ./rows
 
 // A huge file may have no line breaks, so a row is judged as it stands once it's this long.
 const longest_header = 1 << 20
@@ -13,22 +14,22 @@ pub fn has_markings(start: [u8], is_whole: Bool) -> Bool? {
   (bytes, passed_over) = remarks.take_out(narrowed(start))
   lines = bytes.split('\n').list()
   (first, end) = first_row(lines)
-  row = remarks.joined(lines[first..end])
+  row = rows.joined(lines[first..end])
   if not is_whole and end == lines.size and row.size < longest_header { return none }
-  if remarks.is_like_header(row) { return true }
+  if headers.is_like_header(row) { return true }
 
   // The header may have been taken for a remark, if it begins with #.
   above = passed_over.filter(remark => remark.line <= end).map(remark => remark.text)
-  above.any(line => remarks.is_like_header(line))
-    and (above + [row]).any(line => remarks.is_like_wing(line, min_junctions))
+  above.any(line => headers.is_like_header(line))
+    and (above + [row]).any(line => rows.is_like_wing(line, headers.min_junctions))
 }
 
 // Returns the lines of the first row that has a cell that isn't empty, or else of the last row.
 fn first_row(lines: [[u8]]) -> (Size, Size) {
   var first: Size = 0
   loop {
-    end = remarks.row_end(lines, first)
-    names = remarks.column_names(remarks.joined(lines[first..end]))
+    end = rows.row_end(lines, first)
+    names = headers.column_names(rows.joined(lines[first..end]))
     if end == lines.size or names.any(name => not name.is_empty()) { return (first, end) }
     first = end
   }

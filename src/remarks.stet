@@ -1,14 +1,8 @@
 // Empties the lines of the user's file that are remarks, before anything else reads it. So a remark
-// is passed over just as an empty line is, and every line keeps its number.
-import unicode
-import ./markings { min_junctions }
-
-const byte_order_mark = "\u{feff}"
-const separators = ascii_set(",;\t|")
-const padding = ascii_set(" \r\n\"")
-
-// No number has one of these, but 1e3 is a number.
-const letters = ascii_set_where(c => c.is_letter() and c is not 'e' | 'E')
+// is passed over just as an empty line is, and every line keeps its number. Also finds the remarks
+// that may have been meant as wings or as the header.
+import ./headers { is_like_header, min_junctions }
+import ./rows { cells, count_numbers, is_like_wing, joined, opening, row_end }
 
 // One line of a remark.
 pub data Remark { line: Int, text: List<u8> }
@@ -74,59 +68,9 @@ fn after_closing_quote(rest: [u8]) -> [u8]? {
   }
 }
 
-// This leaves out the empty cells at the end, of which a spreadsheet writes dozens.
-fn cells(line: [u8]) -> List<[u8]> { line.trim_end_chars(separators).split_in(separators) }
-
 fn is_empty_cell(cell: [u8]) -> Bool {
   text = cell.trim()
   (text.strip_prefix("\"")?.strip_suffix("\"") else text).trim().is_empty()
-}
-
-// Returns the line from the first thing that the user sees on it.
-fn opening(line: [u8]) -> [u8] {
-  (line.strip_prefix(byte_order_mark) else line).trim_start_chars(" ")
-}
-
-// A row goes on to the next line while a quote is open. Quotes inside a cell come in twos, and a
-// row that breaks that rule gets the file refused.
-pub fn row_end(lines: [[u8]], start: Size) -> Size {
-  var quotes = 0
-  for at in start..lines.size {
-    quotes += count_quotes(lines[at])
-    if quotes % 2 == 0 { return at + 1 }
-  }
-
-  lines.size
-}
-
-simd fn count_quotes(line: [u8]) -> Int {
-  var count = 0
-  for byte in line { count += Int(byte == '"') }
-  count
-}
-
-pub fn joined(lines: [[u8]]) -> List<u8> {
-  var bytes = List<u8>()
-  bytes.reserve_exact(lines.sum(line => line.size) + lines.size)
-  for at, line in lines {
-    if at > 0 { bytes.push('\n') }
-    bytes.extend(line)
-  }
-
-  bytes
-}
-
-// This counts every cell that could be read as a coordinate, whatever the file's separator, and a
-// few that couldn't, such as dates.
-fn count_numbers(line: [u8]) -> Int {
-  cells(line).count(cell => {
-    cell.find_in(letters) is none and cell.any(byte => byte.is_digit())
-  })
-}
-
-// Just over half of a wing's coordinates are enough, so that a typo can't hide it.
-pub fn is_like_wing(line: [u8], junction_count: Size) -> Bool {
-  count_numbers(line) > junction_count
 }
 
 // A wing's row may begin with # too, as it does for a wing called #3, and no wing may be left out
@@ -137,17 +81,6 @@ pub fn lines_like_wings(remarks: [Remark], junction_count: Size) -> List<Int> {
   }
 
   remarks.filter(remark => is_like_wing(remark.text, junction_count)).map(remark => remark.line)
-}
-
-// Returns the cells as the names of columns, whatever the separator, and without a # before them.
-pub fn column_names(row: [u8]) -> List<Text> {
-  names = cells(opening(row).trim_start_chars(padding).trim_start_chars("#"))
-  names.map(name => unicode.name_key(name.trim_chars(padding).utf8_lossy()))
-}
-
-pub fn is_like_header(row: [u8]) -> Bool {
-  names = column_names(row)
-  names.has("wing") and names.has("colony") and names.has("district")
 }
 
 // A header may begin with # too, as it does if its first column numbers the rows.
