@@ -12,7 +12,7 @@ import ./headers { ZoneColumn }
 import ./markings { Problem }
 import ./old_file
 import ./picture
-import ./remarks { Remark }
+import ./remarks { Remark, Warning }
 import ./report
 import ./shuffles { Plan, ShuffleCount }
 import ./study { Study }
@@ -35,9 +35,6 @@ Options is cli.Cli { file as "FILE", zones as "--zones COLUMN" }
 claim never uses files except [files.read, run]
 
 type Clash { message: LogLine }
-
-// The markings can't be used, and what they lack may be in one of the remarks.
-type Refusal { problem: Problem, passed_over: List<Remark> }
 
 fn keep_apart(output: cli.File?, other: cli.File?, message: LogLine) {
   if output is some(a) and other is some(b) and io.is_same_file(a.path(), b.path()) {
@@ -92,7 +89,7 @@ fn run(options: Options) {
   // Wings are only skipped on request, and a run that succeeds prints the report that lists them.
   claim before Analysis.of(wings, _, skip_flagged) {
     skip_flagged == options.skip_flagged
-      and any markings.read(_, _) returned found { identical(found, wings) }
+      and any markings.read(_, _, _) returned found { identical(found, wings) }
   }
 
   claim if succeeds {
@@ -154,34 +151,24 @@ fn run(options: Options) {
 
 fn read_markings(options: Options) -> (Study, List<Remark>) {
   (bytes, passed_over) = remarks.take_out(io.read(options.file.path()))
-  sampled = markings.read(markings.as_text(bytes), options.zones) catch problem {
-    fail Refusal { problem, passed_over }
-  }
-
-  (sampled, passed_over)
+  (markings.read(markings.as_text(bytes), options.zones, passed_over), passed_over)
 }
 
 // This isn't part of the report, which no remark may change.
 fn warn_of_wings(passed_over: [Remark], junction_count: Size) {
-  warn_of(remarks.lines_like_wings(passed_over, junction_count), "a wing")
+  warn(remarks.wing_warnings(passed_over, junction_count))
 }
 
-fn warn_of(lines: [Int], likeness: Str) {
-  for line in lines {
-    io.print_error(
-      "beewings: line {line}: this looks like {likeness}, but was left out as a remark"
-    )
+fn warn(warnings: [Warning]) {
+  for warning in warnings {
+    message = "this looks like {warning.likeness.words}, but was left out as a remark"
+    io.print_error("beewings: line {warning.line}: {message}")
   }
 }
 
-fn Refusal.report(self) -> u8 {
-  code = io.report(1, "beewings: line {@problem.line}: {system.unquoted_line(@problem.message)}")
-  match @problem.lack {
-    some(:header(above)) => warn_of(remarks.lines_like_headers(@passed_over, above), "the header")
-    some(:wings(junction_count)) => warn_of_wings(@passed_over, junction_count)
-    none => {}
-  }
-
+fn refuse(problem: Problem) -> u8 {
+  code = io.report(1, "beewings: line {problem.line}: {system.unquoted_line(problem.message)}")
+  warn(problem.warnings)
   code
 }
 
@@ -195,7 +182,7 @@ fn main() -> u8 {
   options = cli.read<Options>("beewings") catch e { return cli.report(e) }
   run(options) catch failure {
     return match failure {
-      Refusal(refusal) => refusal.report()
+      Problem(problem) => refuse(problem)
       Clash(clash) => cli.report(cli.invalid("beewings", clash.message))
       io.Error(e) => io.report(2, "beewings: {e}")
     }

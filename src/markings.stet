@@ -2,17 +2,15 @@
 import csv
 import unicode
 import ./headers { Columns, Header, ZoneColumn, separator_of }
+import ./remarks { Remark, Warning }
 import ./rows { next_row }
 import ./shape { Point }
 import ./sheet { Names, Sheet, Wing }
 import ./simple_rows { Layout, Role }
 import ./study { Study }
 
-pub data Problem { line: Int, message: Text, lack: Lack? = none }
-
-// What a file is missing, if that may have been left out as a remark. The header would be `above`
-// the first row, unless there's no row at all.
-pub type Lack = header(above: Int?) | wings(junction_count: Size)
+// `warnings` point to the remarks that may hold what the file is missing.
+pub data Problem { line: Int, message: Text, warnings: List<Warning> = [] }
 
 pub fn as_text(bytes: [u8]) -> Str fails Problem {
   if bytes.utf8() is some(text) { return text }
@@ -21,8 +19,10 @@ pub fn as_text(bytes: [u8]) -> Str fails Problem {
   fail Problem { line, message: "this isn't UTF-8 text. Save the file as CSV UTF-8" }
 }
 
-pub fn read(text: Str, zones: ZoneColumn? = none) -> Study fails Problem {
-  read_simple(text, zones: zones) else read_any(text, zones)
+// `passed_over` are the remarks that were taken out of the text.
+pub fn read(text: Str, zones: ZoneColumn? = none, passed_over: [Remark] = []) -> Study
+    fails Problem {
+  read_simple(text, zones: zones) else read_any(text, zones, passed_over)
 }
 
 // Returns none unless the file is simple, and has no problem.
@@ -51,8 +51,9 @@ fn read_simple(text: Str, piece_size: Size = 1 << 17, zones: ZoneColumn? = none)
   Study.of(sheets)
 }
 
-fn read_any(text: Str, zones: ZoneColumn? = none) -> Study fails Problem {
-  sheet = read_rows(text, zones) catch csv.ParseError(e) {
+fn read_any(text: Str, zones: ZoneColumn? = none, passed_over: [Remark] = []) -> Study
+    fails Problem {
+  sheet = read_rows(text, zones, passed_over) catch csv.ParseError(e) {
     fail Problem { line: e.line, message: "{e.kind.message()}" }
   }
 
@@ -61,11 +62,15 @@ fn read_any(text: Str, zones: ZoneColumn? = none) -> Study fails Problem {
   panic("only a clash of names keeps wings from being grouped")
 }
 
-fn read_rows(text: Str, zones: ZoneColumn?) -> Sheet {
+fn read_rows(text: Str, zones: ZoneColumn?, passed_over: [Remark]) -> Sheet {
   separator = separator_of(text)
   var reader = csv.reader(text, separator)
   header = Header.read(edit reader)
-  columns = find_columns(header, zones)
+  columns = header.columns(zones) catch bad {
+    warnings = remarks.header_warnings(passed_over, header)
+    fail Problem { line: header.line, message: bad.message, warnings }
+  }
+
   check_quotes(reader.row, separator, header.line)
 
   var sheet = Sheet(columns.junctions.size)
@@ -79,8 +84,8 @@ fn read_rows(text: Str, zones: ZoneColumn?) -> Sheet {
   }
 
   if sheet.size() == 0 {
-    lack = Lack.wings(sheet.junction_count)
-    fail Problem { line: header.line, message: "there are no wings below the header", lack }
+    warnings = remarks.wing_warnings(passed_over, sheet.junction_count)
+    fail Problem { line: header.line, message: "there are no wings below the header", warnings }
   }
 
   sheet
@@ -94,14 +99,6 @@ fn check_quotes(cells: [Text], separator: u8, line: Int) {
     cells.sum(cell => if cell.has('\n') { cell.bytes.count(byte => byte == separator) } else { 0 })
   if hidden >= cells.size - 1 {
     fail Problem { line, message: "a quote isn't closed on this line, and hides the rows below it" }
-  }
-}
-
-fn find_columns(header: Header, zones: ZoneColumn?) -> Columns {
-  header.columns(zones) catch bad {
-    above: Int? = if header.names.is_empty() { none } else { header.line }
-    lack: Lack? = if header.is_recognized() { none } else { Lack.header(above) }
-    fail Problem { line: header.line, message: bad.message, lack }
   }
 }
 

@@ -1,7 +1,7 @@
 // Empties the lines of the user's file that are remarks, before anything else reads it. So a remark
 // is passed over just as an empty line is, and every line keeps its number. Also finds the remarks
 // that may have been meant as wings or as the header.
-import ./headers { is_like_header, min_junctions }
+import ./headers { Header, is_like_header, min_junctions }
 import ./rows { cells, count_numbers, is_like_wing, joined, opening, row_end }
 
 // One line of a remark.
@@ -73,21 +73,35 @@ fn is_empty_cell(cell: [u8]) -> Bool {
   (text.strip_prefix("\"")?.strip_suffix("\"") else text).trim().is_empty()
 }
 
-// A wing's row may begin with # too, as it does for a wing called #3, and no wing may be left out
-// unless the user is told.
-pub fn lines_like_wings(remarks: [Remark], junction_count: Size) -> List<Int> {
-  claim every remark in remarks {
-    if count_numbers(remark.text) > junction_count { result.has(remark.line) }
-  }
-
-  remarks.filter(remark => is_like_wing(remark.text, junction_count)).map(remark => remark.line)
+pub table Likeness | words: Str {
+  wing             | "a wing"
+  header           | "the header"
 }
 
-// A header may begin with # too, as it does if its first column numbers the rows.
-pub fn lines_like_headers(remarks: [Remark], above: Int?) -> List<Int> {
+// The remark on this line may not have been meant as one.
+pub data Warning { line: Int, likeness: Likeness }
+
+// A wing's row may begin with # too, as it does for a wing called #3, and no wing may be left out
+// unless the user is told.
+pub fn wing_warnings(remarks: [Remark], junction_count: Size) -> List<Warning> {
+  claim every remark in remarks {
+    if count_numbers(remark.text) > junction_count {
+      result.has(Warning { line: remark.line, likeness: :wing })
+    }
+  }
+
+  remarks
+    .filter(remark => is_like_wing(remark.text, junction_count))
+    .map(remark => Warning { line: remark.line, likeness: :wing })
+}
+
+// A header may begin with # too, as it does if its first column numbers the rows. Then `found` is
+// some later row, or has no names if there's none.
+pub fn header_warnings(remarks: [Remark], found: Header) -> List<Warning> {
+  if found.is_recognized() { return [] }
   remarks
     .filter(
-      remark => (above is not some(line) or remark.line < line) and is_like_header(remark.text)
+      remark => (found.names.is_empty() or remark.line < found.line) and is_like_header(remark.text)
     )
-    .map(remark => remark.line)
+    .map(remark => Warning { line: remark.line, likeness: :header })
 }

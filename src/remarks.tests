@@ -6,7 +6,10 @@ const header = "wing,colony,district,x1,y1,x2,y2,x3,y3\n"
 const wing = "1,a,Hills,0,0,4,0,0,3\n"
 
 fn emptied(text: Str) -> Text { take_out(copy text.bytes).0.utf8_lossy() }
-fn warned_of(text: Str) -> List<Int> { lines_like_wings(take_out(copy text.bytes).1, 3) }
+
+fn warned_of(text: Str) -> List<Int> {
+  wing_warnings(take_out(copy text.bytes).1, 3).map(warning => warning.line)
+}
 
 test "a remark may stand anywhere, and ends with its line" {
   remark = each("#", "# Marked in March", "   #x", "# a,b;\"c", "# 2\" lens\r", "#\"\"\"")
