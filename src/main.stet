@@ -10,7 +10,7 @@ import ./analysis { Analysis }
 import ./export
 import ./headers { ZoneColumn }
 import ./markings { Problem }
-import ./old_file
+import ./overwrite_check
 import ./picture
 import ./remarks { Remark, Warning }
 import ./report
@@ -64,7 +64,7 @@ fn holds_markings(path: Path) -> Bool {
   loop {
     var start = List.filled(size, u8(0))
     count = file.read_at(0, edit start)
-    if old_file.has_markings(start[..count], count < size) is some(answer) { return answer }
+    if overwrite_check.has_markings(start[..count], count < size) is some(answer) { return answer }
     size *= 2
   }
 }

@@ -11,7 +11,7 @@ const longest_header = 1 << 20
 pub fn has_markings(start: [u8], is_whole: Bool) -> Bool? {
   claim if is_whole { result is not none }
 
-  (bytes, passed_over) = remarks.take_out(narrowed(start))
+  (bytes, passed_over) = remarks.take_out(utf16_as_ascii(start))
   lines = bytes.split('\n').list()
   (first, end) = first_row(lines)
   row = rows.joined(lines[first..end])
@@ -35,8 +35,9 @@ fn first_row(lines: [[u8]]) -> (Size, Size) {
   }
 }
 
-// A spreadsheet may save UTF-16, which has a zero beside each ASCII character.
-fn narrowed(start: [u8]) -> List<u8> {
+// A spreadsheet may save UTF-16, which has a zero beside each ASCII character. Dropping the
+// zeros is enough to read the names of its columns. Any other file is returned as it is.
+fn utf16_as_ascii(start: [u8]) -> List<u8> {
   wide = start.strip_prefix([0xFF, 0xFE]) else start.strip_prefix([0xFE, 0xFF]) else return start
   wide.filter(byte => byte != 0)
 }
