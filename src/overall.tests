@@ -1,6 +1,5 @@
-import math
 import random
-import ./plain { squared_distance }
+import ./plain
 import ./samples { Site, any_study, jittered, plain_wing, sample_wings, study_of }
 import ./shape { Point }
 import ./study { Study }
@@ -25,35 +24,6 @@ test "even with more coordinates than a row holds" {
   check_chance(study_of(sample_wings(sites, 1)), Plan { shuffles: 99, seed: 1 })
 }
 
-// This form of the score goes by pairs of districts, and has no center.
-fn textbook_score(groups: [List<Average>]) -> F64 {
-  means = groups.map(group => junctions.average(group))
-  weights = List.filled_by(groups.size, at => {
-    count = F64(groups[at].size)
-    count * (count - 1.0) / math.sum_of(groups[at], colony => squared_distance(colony, means[at]))
-  })
-
-  var sum = 0.0
-  for a, mean in means {
-    for b in 0..a {
-      sum += weights[a] * weights[b] * squared_distance(mean, means[b])
-    }
-  }
-
-  sum / math.sum(weights)
-}
-
-test "the score is the textbook's, in one slice or several" (seed: u32) {
-  var rng = random.new(seed)
-  counts: List<Size> = List.filled_by(rng.between(2, 5), _ => rng.between(2, 7))
-  spot = List.filled(rng.between(3, 45), Point { x: 1.0, y: 2.0 })
-  var labels = true_labels(counts), groups = List.filled(counts.size, List<Average>())
-  rng.shuffle(edit labels)
-  colonies = labels.map(label => jittered(spot, F64(label + 1), edit rng))
-  for at, colony in colonies { groups[labels[at]].push(colony) }
-  expect (Points.of(colonies, counts).score(labels) / textbook_score(groups) - 1.0).abs() < 1e-9
-}
-
 // The colonies of each district are all on one spot, which is this far from the last one's.
 fn chance_of_spots(step: F64) -> F64 {
   colonies: List<Average> = List.filled_by(6, at => [Point { x: 0.3 + step * F64(at / 2), y: 0.1 }])
@@ -69,7 +39,7 @@ test "rounding isn't a difference" { expect chance_of_spots(each(0.0, 1e-8)) == 
 // Every other district scatters ten times as much.
 fn uneven_colonies(counts: [Size], edit rng: random.Rng) -> List<Average> {
   spot = [Point { x: 1.0, y: 2.0 }]
-  true_labels(counts)
+  shuffles.true_labels(counts)
     .map(label => jittered(spot, if label % 2 == 0 { 10.0 } else { 1.0 }, edit rng))
 }
 
@@ -102,10 +72,9 @@ test "trying every split evens the scatter out too" {
   var rng = random.new(1), raised = 0
   for _ in 0..8 {
     colonies = uneven_colonies(counts, edit rng)
-    observed = Points.of(colonies, counts).score(true_labels(counts))
+    observed = Points.of(colonies, counts).observed()
     ways = [colonies, plain.with_even_scatter(colonies, counts)].map(pool => {
-      points = Points.of(pool, counts)
-      splits.chances([observed], batch => points.batch_scores(batch))[0].ways
+      Points.of(pool, counts).split_chance(observed, splits).ways
     })
 
     expect split_chance(colonies, splits).ways == max(ways[0], ways[1])

@@ -4,11 +4,11 @@ import random
 import ./contrast { Contrast }
 import ./junctions { Average, Junctions }
 import ./medians { median }
-import ./overall { Points }
 import ./range { Range }
 import ./shape { Point, Shape }
 import ./shuffles { Chance, Labels, Plan, Scores, lanes }
 import ./tally { Tally }
+import ./welch { Points }
 
 pub fn typical_shape(shapes: [Shape]) -> Shape {
   require shapes.size > 0
