@@ -12,7 +12,9 @@ const stray_ratio = 6.0
 
 // Up to this ratio, a wing that's like its sisters, or like its district's typical wing, is taken
 // to be right, and its bees unusual.
-const family_ratio = 18.0
+const max_let_off_ratio = 18.0
+
+// A colony needs this many wings to let one off, and a district this many colonies.
 const min_sisters = 3
 const min_colonies = 3
 
@@ -44,7 +46,9 @@ pub fn find(study: Study, typical: Shape, repeats: [Repeat]) -> List<Flag> {
 fn usual_scatter(study: Study, target: Target) -> List<F64> {
   typical = target.shape
   own = medians.over_wings(study, study.junction_count, (edit bundle, edit values) => {
-    // Mirror images could be half of the wings, which would inflate even a median.
+    // Mirror images could be half of the wings, which would inflate even a median. Unlike
+    // `Norm.upright`, this can't spare those that fit as they stand, since fitting is judged by the
+    // very scatter that's being measured.
     target.lay_upright(edit bundle, shape => {
       overlay = shape.laid_over(typical)
       if is_mirrored(overlay, typical) { overlay.mirrored() } else { shape }
@@ -58,7 +62,7 @@ fn usual_scatter(study: Study, target: Target) -> List<F64> {
   own.map(scatter => max(scatter, floor))
 }
 
-// Returns every wing that `mistake` could flag, and a few more.
+// Returns every wing that `is_flagged` could be true of, and a few more.
 fn Norm.suspects(self, study: Study) -> List<Size> {
   study.collect<Size>((first, edit bundle, edit found) => {
     bundle.turn(bundle.best_turns(@typical))
@@ -91,9 +95,9 @@ simd fn Norm.strays(self, overlays: Bundle) -> Lanes {
 fn Norm.district_flags(self, study: Study, district: District, suspects: [Size]) -> List<Flag> {
   colonies = district.colonies.map(at => study.colonies[at])
   if colonies.all(colony => own_wings(colony, suspects).is_empty()) { return [] }
-  local = @local_wing(study, colonies)
+  district_wing = @district_wing(study, colonies)
   parallel
-    .map(colonies, colony => @flags(study, colony, local, own_wings(colony, suspects)))
+    .map(colonies, colony => @flags(study, colony, district_wing, own_wings(colony, suspects)))
     .flatten()
 }
 
@@ -104,61 +108,80 @@ fn own_wings(colony: Colony, wings: [Size]) -> [Size] {
 }
 
 // Returns a district's typical wing, in which each colony counts once, unless it has too few.
-fn Norm.local_wing(self, study: Study, colonies: [Colony]) -> List<Point>? {
+// Mirror images are flipped for this. Every colony takes part, even one with just a left wing and a
+// right one, whose median would be like neither.
+fn Norm.district_wing(self, study: Study, colonies: [Colony]) -> List<Point>? {
   if colonies.size < min_colonies { return none }
   median_points(parallel.map(colonies, colony => {
     median_points(@overlays(study, colony).map(overlay => @upright(overlay).points))
   }))
 }
 
+// Returns a colony's typical wing, unless it has too few. Here mirror images aren't flipped. With
+// three or more wings, the median already passes over a minority of them. Where they're the
+// majority, they're flagged themselves, and flipping them would let them vouch for their sisters.
+fn colony_wing(sisters: [Shape]) -> List<Point>? {
+  if sisters.size < min_sisters { return none }
+  median_points(sisters.map(sister => sister.points))
+}
+
 fn Norm.overlays(self, study: Study, colony: Colony) -> List<Shape> {
   List.filled_by(colony.wing_count(), at => study.shape(colony.first_wing + at).laid_over(@typical))
 }
 
-// A colony may have a left wing and a right one, whose median would be like neither.
+// Flips a mirror image. A wing that fits as it stands is left alone, as it is by `is_flagged`.
 fn Norm.upright(self, take overlay: Shape) -> Shape {
   is_flipped = not @fits(overlay, @typical.points) and is_mirrored(overlay, @typical)
   if is_flipped { overlay.mirrored().laid_over(@typical) } else { overlay }
 }
 
-// `local` is the typical wing of the colony's district.
+// `suspects` are the colony's own.
 fn Norm.flags(
   self,
   study: Study,
   colony: Colony,
-  local: List<Point>?,
+  district_wing: List<Point>?,
   suspects: [Size],
 ) -> List<Flag> {
   if suspects.is_empty() { return [] }
   sisters = @overlays(study, colony)
-  var kin = List<List<Point>>()
-  if sisters.size >= min_sisters {
-    kin.push(median_points(sisters.map(sister => sister.points)))
-  }
-
-  if local is some(points) { kin.push(points) }
-  suspects.filter_map(wing => Flag {
-    wing,
-    mistake: try @mistake(sisters[wing - colony.first_wing], kin),
+  var home_wings = List<List<Point>>()
+  if colony_wing(sisters) is some(points) { home_wings.push(points) }
+  if district_wing is some(points) { home_wings.push(points) }
+  suspects.filter_map(wing => {
+    overlay = sisters[wing - colony.first_wing]
+    if not @is_flagged(overlay, home_wings) { return none }
+    Flag { wing, mistake: @likely_mistake(overlay) }
   })
 }
 
-// `kin` has the typical wings that can let this one off.
-fn Norm.mistake(self, overlay: Shape, kin: [List<Point>]) -> Mistake? {
-  // If its junctions are nearly in line, even a good wing may fit better once it's flipped.
-  (junction, ratio) = @furthest(overlay, @typical.points)
-  if ratio <= stray_ratio { return none }
+// `home_wings` are the typical wings of its own colony and district, which can let it off.
+fn Norm.is_flagged(self, overlay: Shape, home_wings: [List<Point>]) -> Bool {
+  // A wing that fits is never flagged. If its junctions are nearly in line, even a good wing may
+  // fit better once it's flipped.
+  ratio = @furthest(overlay, @typical.points).1
+  if ratio <= stray_ratio { return false }
 
-  // With few junctions, a swap can look much like a mirror image, so the closer of them is named.
+  is_let_off = ratio <= max_let_off_ratio
+    and home_wings.any(points => @fits(overlay, points))
+    and @swap_or_mirror(overlay) is none
+  not is_let_off
+}
+
+// Names the mistake of a wing that's flagged.
+fn Norm.likely_mistake(self, overlay: Shape) -> Mistake {
+  (junction, ratio) = @furthest(overlay, @typical.points)
+  @swap_or_mirror(overlay) else @lone_stray(overlay) else :stray(junction, ratio)
+}
+
+// With few junctions, a swap can look much like a mirror image, so the closer of them is named.
+fn Norm.swap_or_mirror(self, overlay: Shape) -> Mistake? {
   is_flipped = is_mirrored(overlay, @typical)
   (a, b) = overlay.best_swap(@typical)
   unswapped = overlay.swapped(a, b).laid_over(@typical)
   is_closer = unswapped.squared_distance(@typical) < overlay.mirrored().squared_distance(@typical)
   if @fits(unswapped, @typical.points) and (is_closer or not is_flipped) { return :swapped(a, b) }
-  if is_flipped { return :mirrored }
-
-  if ratio <= family_ratio and kin.any(points => @fits(overlay, points)) { return none }
-  @lone_stray(overlay) else :stray(junction, ratio)
+  if is_flipped { :mirrored } else { none }
 }
 
 // A large slip drags the whole fit along, so that a well-marked junction may end up the furthest

@@ -140,6 +140,13 @@ test "sisters vouch for an unusual wing, but not for a wild one or a swap" {
   expect flags_of(sample_wings([hills, Site { ..lake, marks }], 1)).size == 3
 }
 
+test "sisters that are mirror images don't vouch for an unusual wing" {
+  lake = Site { name: "Lake", colonies: 1, wings: 3, marks: nudged(plain_wing(), 4, 50.0) }
+  var wings = sample_wings([hills, lake], 1)
+  for edit wing in wings[41..] { wing.shape = wing.shape.mirrored() }
+  expect flagged_among(wings) == [40, 41, 42]
+}
+
 // With this, the typical wing is the plain one, and a junction is usually 4 pixels from its spot.
 const lowlands = Site { name: "Lowlands", colonies: 40, wings: 2 }
 
