@@ -1,20 +1,11 @@
 #!/usr/bin/env python3
 """Checks that good wings aren't flagged. In flags/, each .txt is the report on the .csv of that name."""
-import os
-import subprocess
 import sys
 
 sys.dont_write_bytecode = True
 import made_up
+from program import check_report
 from trials import count_differing, site
-
-FOLDER = os.path.join(os.path.dirname(os.path.abspath(__file__)), "flags")
-
-
-def check(name, *options):
-    printed = subprocess.check_output([os.environ["PROGRAM"], f"{FOLDER}/{name}.csv", *options], text=True)
-    with open(f"{FOLDER}/{name}.txt") as report:
-        assert printed == report.read(), f"{name}:\n{printed}"
 
 
 def count_skipping(sites, studies):
@@ -22,10 +13,10 @@ def count_skipping(sites, studies):
 
 
 # Hill's bees share a shift, and only the two real mistakes are left out.
-check("shared_shift", "--skip-flagged")
+check_report("flags/shared_shift", "--skip-flagged")
 
 # A shift is let off in a district of three colonies, but not in one of two, or if it's too far or a swap.
-check("limits")
+check_report("flags/limits")
 
 # Skipping hides no difference.
 found, _ = count_skipping([site(6, 2, shifts=[(2, 40)]), site(12, 2), site(12, 2)], 100)
@@ -36,7 +27,7 @@ _, alarms = count_skipping([site(60, 4, shifts=[(2, -32)]), site(60, 2, shifts=[
 assert alarms <= 8, alarms
 
 # With three junctions nearly in line, a good wing may have the middle one on either side.
-check("in_line", "--skip-flagged")
+check_report("flags/in_line", "--skip-flagged")
 made_up.WING = [made_up.WING[junction - 1] for junction in (6, 10, 17)]
 alarms, _ = count_skipping([site(300, 4, marking=10), site(300, 4)], 200)
 assert alarms <= 19, alarms
