@@ -9,7 +9,7 @@ import tempfile
 
 sys.dont_write_bytecode = True
 sys.path.append(os.path.join(os.path.dirname(os.path.abspath(__file__)), "..", "test"))
-import made_up
+from made_up import TRIANGLE
 from trials import count_differing, site, zone
 
 
@@ -26,7 +26,7 @@ def measure(make, loose, exact, studies, rates):
     print(f"  {make.__name__:12}{loose[0]:4} x {loose[1]:2} that scatter more, and {exact[0]:3} x {exact[1]:2}", end="")
     for times, rate in zip((4, 10), rates):
         sites = [make(loose[1], times)] * loose[0] + [make(exact[1], 1)] * exact[0]
-        alarms, _ = count_differing(sites, studies, shuffles=499)
+        alarms, _ = count_differing(sites, studies, shuffles=499, marks=TRIANGLE)
         print(f"{alarms / studies:8.1%}", end="", flush=True)
         assert alarms <= studies * rate + 3 * (studies * rate * (1 - rate)) ** 0.5
     print(f" of {studies:,}")
@@ -35,7 +35,6 @@ def measure(make, loose, exact, studies, rates):
 os.environ["PROGRAM"] = os.path.abspath(sys.argv[1])
 with tempfile.TemporaryDirectory() as folder:
     os.chdir(folder)
-    made_up.WING = made_up.WING[2:5]
     print("With 3 junctions, at four and ten times the scatter. These are evened out")
     for loose, exact, studies in [(1, 3, 4000), (10, 10, 2000), (10, 50, 1000), (30, 30, 1000), (100, 100, 400)]:
         measure(district_of, (loose, 5), (exact, 5), studies, (0.06, 0.06))

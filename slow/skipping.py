@@ -9,13 +9,13 @@ import tempfile
 
 sys.dont_write_bytecode = True
 sys.path.append(os.path.join(os.path.dirname(os.path.abspath(__file__)), "..", "test"))
-import made_up
+from made_up import NEARLY_IN_LINE, WING
 from trials import count_differing, site
 
 
-def measure(title, sites, studies, rate=0.05):
+def measure(title, sites, studies, rate=0.05, marks=WING):
     """Fails if alarms are over `rate` by more than luck gives in 1 trial of 700."""
-    plain, alarms = (count_differing(sites, studies, 499, options)[1] for options in ([], ["--skip-flagged"]))
+    plain, alarms = (count_differing(sites, studies, 499, options, marks)[1] for options in ([], ["--skip-flagged"]))
     print(f"{title:48}{plain / studies:6.1%}, skipping {alarms / studies:6.1%} of {studies:,}", flush=True)
     assert alarms <= studies * rate + 3 * (studies * rate * (1 - rate)) ** 0.5
 
@@ -38,6 +38,5 @@ with tempfile.TemporaryDirectory() as folder:
                 measure(f"  {colonies} colonies, {pixels} pixels off", sites + [site(8 * colonies, 1)], studies, rate)
 
     print("Two districts with three junctions nearly in line, and one marked four times less exactly")
-    made_up.WING = [made_up.WING[junction - 1] for junction in (6, 10, 17)]
     for colonies in (30, 300, 1000):
-        measure(f"  {colonies} colonies of 4 wings", [site(colonies, 4, marking=10), site(colonies, 4)], 400)
+        measure(f"  {colonies} colonies of 4 wings", [site(colonies, 4, marking=10), site(colonies, 4)], 400, marks=NEARLY_IN_LINE)

@@ -9,13 +9,13 @@ import tempfile
 
 sys.dont_write_bytecode = True
 sys.path.append(os.path.join(os.path.dirname(os.path.abspath(__file__)), "..", "test"))
-import made_up
+from made_up import TRIANGLE, WING
 from trials import count_differing, zone
 
 
-def measure(title, zones, studies, rate=0.05):
+def measure(title, zones, studies, rate=0.05, marks=WING):
     """Fails if alarms are over `rate` by more than luck gives in 1 trial of 700."""
-    whole, pairs = count_differing(zones, studies, shuffles=1999)
+    whole, pairs = count_differing(zones, studies, shuffles=1999, marks=marks)
     alarms = pairs if any("shifts" in own for own in zones) else whole
     print(f"{title:64}{alarms / studies:6.1%} of {studies:,}", flush=True)
     assert alarms <= studies * rate + 3 * (studies * rate * (1 - rate)) ** 0.5
@@ -36,11 +36,9 @@ with tempfile.TemporaryDirectory() as folder:
     for counts in ([4, 4], [4, 8], [8, 4]):
         measure(f"  {counts}", [zone(counts[0], 1, 1), zone(counts[1], 20, 1)], 2000, 0.075)
 
-    # With 3 junctions, a shape can only vary in two directions.
-    for junctions, rates in [(made_up.WING, (0.06, 0.085, 0.12)), (made_up.WING[2:5], (0.075, 0.11, 0.15))]:
-        made_up.WING = junctions
+    for marks, rates in [(WING, (0.06, 0.085, 0.12)), (TRIANGLE, (0.075, 0.11, 0.15))]:
         for times, rate in zip((2, 4, 10), rates):
-            print(f"Districts, with {len(junctions)} junctions and the first zone's scattering {times} times as much")
+            print(f"Districts, with {len(marks)} junctions and the first zone's scattering {times} times as much")
             for counts in ([4, 4], [4, 5], [4, 8], [4, 40], [4] * 3, [4] * 6, [6, 6], [10, 10], [10, 40], [10] * 10):
                 zones = [zone(counts[0], 1, 1, local=times, marking=2.5 * times, variation=2.5 * times)]
-                measure(f"  {counts}", zones + [zone(count, 1, 1) for count in counts[1:]], 4000, rate)
+                measure(f"  {counts}", zones + [zone(count, 1, 1) for count in counts[1:]], 4000, rate, marks)

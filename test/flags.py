@@ -3,13 +3,13 @@
 import sys
 
 sys.dont_write_bytecode = True
-import made_up
+from made_up import NEARLY_IN_LINE, WING
 from program import check_report
 from trials import count_differing, site
 
 
-def count_skipping(sites, studies):
-    return count_differing(sites, studies, 499, ["--skip-flagged"])
+def count_skipping(sites, studies, marks=WING):
+    return count_differing(sites, studies, 499, ["--skip-flagged"], marks)
 
 
 # Hill's bees share a shift, and only the two real mistakes are left out.
@@ -28,6 +28,5 @@ assert alarms <= 8, alarms
 
 # With three junctions nearly in line, a good wing may have the middle one on either side.
 check_report("flags/in_line", "--skip-flagged")
-made_up.WING = [made_up.WING[junction - 1] for junction in (6, 10, 17)]
-alarms, _ = count_skipping([site(300, 4, marking=10), site(300, 4)], 200)
+alarms, _ = count_skipping([site(300, 4, marking=10), site(300, 4)], 200, NEARLY_IN_LINE)
 assert alarms <= 19, alarms

@@ -15,16 +15,27 @@ WING = [complex(x, y) for x, y in [
 ]]
 
 
+def junctions(*numbers):
+    """Returns a wing that has just these of WING's junctions, which are counted from 1."""
+    return [WING[number - 1] for number in numbers]
+
+
+# With 3 junctions, a shape can only vary in two ways, and false alarms are commonest.
+TRIANGLE = junctions(3, 4, 5)
+NEARLY_IN_LINE = junctions(6, 10, 17)
+
+
 def jittered(marks, pixels, rng):
     return [mark + complex(rng.gauss(0, pixels), rng.gauss(0, pixels)) for mark in marks]
 
 
-def district(name, colonies, wings, rng, shifts=(), marking=2.5, variation=2.5):
+def district(name, colonies, wings, rng, shifts=(), marking=2.5, variation=2.5, marks=WING):
     """Returns a row of [wing, colony, district, marks] for each wing.
 
-    Colonies vary by `variation` pixels, and each wing is marked to `marking` pixels.
+    Its bees have these `marks`, but for the `shifts`, whose junctions are counted from 1. Colonies
+    vary by `variation` pixels, and each wing is marked to `marking` pixels.
     """
-    usual = list(WING)
+    usual = list(marks)
     for junction, shift in shifts:
         usual[junction - 1] += shift
     rows = []
@@ -33,21 +44,21 @@ def district(name, colonies, wings, rng, shifts=(), marking=2.5, variation=2.5):
         for wing in range(1, wings + 1):
             camera = cmath.rect(rng.uniform(0.8, 1.3), rng.uniform(-0.3, 0.3))
             corner = complex(rng.uniform(200, 500), rng.uniform(500, 800))
-            marks = [corner + camera * mark for mark in jittered(family, marking, rng)]
-            rows.append([str(wing), f"{name}-{colony}", name, marks])
+            marked = [corner + camera * mark for mark in jittered(family, marking, rng)]
+            rows.append([str(wing), f"{name}-{colony}", name, marked])
     return rows
 
 
-def zone(name, districts, colonies, wings, rng, local=1.0, shifts=(), **options):
+def zone(name, districts, colonies, wings, rng, local=1.0, shifts=(), marks=WING, **options):
     """Returns a row of [wing, colony, district, zone, marks] for each wing.
 
     `districts` are their names. Each varies by `local` pixels, and the options are `district`'s.
     """
     rows = []
     for own in districts:
-        offsets = list(enumerate(jittered([0] * len(WING), local, rng), start=1))
-        rows += district(own, colonies, wings, rng, offsets + list(shifts), **options)
-    return [[*names, name, marks] for *names, marks in rows]
+        offsets = list(enumerate(jittered([0] * len(marks), local, rng), start=1))
+        rows += district(own, colonies, wings, rng, offsets + list(shifts), marks=marks, **options)
+    return [[*names, name, marked] for *names, marked in rows]
 
 
 def as_csv(rows, places=0):

@@ -4,11 +4,8 @@ import random
 import sys
 
 sys.dont_write_bytecode = True
-import made_up
+from made_up import TRIANGLE
 from trials import count_differing, site, zone
-
-# False alarms are commonest with 3 junctions.
-made_up.WING = made_up.WING[2:5]
 
 
 def districts(count, times=1, colonies=5, **options):
@@ -20,7 +17,7 @@ def zones(count, times=1, **options):
 
 
 def check(sites, studies, least, most):
-    whole, _ = count_differing(sites, studies, shuffles=199)
+    whole, _ = count_differing(sites, studies, shuffles=199, marks=TRIANGLE)
     assert least <= whole / studies <= most, (whole, studies, sites)
 
 

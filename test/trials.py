@@ -23,10 +23,10 @@ def sample(name, rng, districts=None, **own):
     return made_up.zone(name, [f"{name}.{at}" for at in range(districts)], rng=rng, **own)
 
 
-def report_on(seed, sites, shuffles, options=()):
+def report_on(seed, sites, shuffles, options, marks):
     """For zones, returns just their part of the report."""
     rng = random.Random(seed)
-    rows = [row for at, own in enumerate(sites) for row in sample(f"D{at}", rng, **own)]
+    rows = [row for at, own in enumerate(sites) for row in sample(f"D{at}", rng, marks=marks, **own)]
     zones = ["--zones", "zone"] if "districts" in sites[0] else []
     name = f"{os.getpid()}.csv"
     with open(name, "w") as file:
@@ -36,10 +36,10 @@ def report_on(seed, sites, shuffles, options=()):
     return report.split("Distance between its districts")[-1]
 
 
-def count_differing(sites, studies, shuffles, options=()):
+def count_differing(sites, studies, shuffles, options=(), marks=made_up.WING):
     """Returns in how many studies the sites differ as a whole, and in how many two alike ones do."""
     with multiprocessing.get_context("fork").Pool(4) as pool:
-        reports = pool.starmap(report_on, [(seed, sites, shuffles, options) for seed in range(studies)])
+        reports = pool.starmap(report_on, [(seed, sites, shuffles, options, marks) for seed in range(studies)])
     shifts = {f"D{at}": own.get("shifts") for at, own in enumerate(sites)}
 
     def has_false_alarm(report):
