@@ -14,7 +14,7 @@ from trials import count_differing, site
 
 def measure(title, sites, studies, rate=0.05):
     """Fails if alarms are over `rate` by more than luck gives in 1 trial of 700."""
-    whole, pairs = count_differing(sites, studies, shuffles=1999)
+    whole, pairs, _ = count_differing(sites, studies, shuffles=1999)
     alarms = pairs if any("shifts" in own for own in sites) else whole
     print(f"{title:64}{alarms / studies:6.1%} of {studies:,}", flush=True)
     assert alarms <= studies * rate + 3 * (studies * rate * (1 - rate)) ** 0.5

@@ -26,7 +26,7 @@ def measure(make, loose, exact, studies, rates):
     print(f"  {make.__name__:12}{loose[0]:4} x {loose[1]:2} that scatter more, and {exact[0]:3} x {exact[1]:2}", end="")
     for times, rate in zip((4, 10), rates):
         sites = [make(loose[1], times)] * loose[0] + [make(exact[1], 1)] * exact[0]
-        alarms, _ = count_differing(sites, studies, shuffles=499, marks=TRIANGLE)
+        alarms, _, _ = count_differing(sites, studies, shuffles=499, marks=TRIANGLE)
         print(f"{alarms / studies:8.1%}", end="", flush=True)
         assert alarms <= studies * rate + 3 * (studies * rate * (1 - rate)) ** 0.5
     print(f" of {studies:,}")

@@ -15,7 +15,7 @@ from trials import count_differing, zone
 
 def measure(title, zones, studies, rate=0.05, marks=WING):
     """Fails if alarms are over `rate` by more than luck gives in 1 trial of 700."""
-    whole, pairs = count_differing(zones, studies, shuffles=1999, marks=marks)
+    whole, pairs, _ = count_differing(zones, studies, shuffles=1999, marks=marks)
     alarms = pairs if any("shifts" in own for own in zones) else whole
     print(f"{title:64}{alarms / studies:6.1%} of {studies:,}", flush=True)
     assert alarms <= studies * rate + 3 * (studies * rate * (1 - rate)) ** 0.5

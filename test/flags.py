@@ -19,14 +19,14 @@ check_report("flags/shared_shift", "--skip-flagged")
 check_report("flags/limits")
 
 # Skipping hides no difference.
-found, _ = count_skipping([site(6, 2, shifts=[(2, 40)]), site(12, 2), site(12, 2)], 100)
+found = count_skipping([site(6, 2, shifts=[(2, 40)]), site(12, 2), site(12, 2)], 100).whole
 assert found == 100, found
 
 # Nor does it fake one. Luck gives 1 study in 20, and passes this limit in about 1 trial of 300.
-_, alarms = count_skipping([site(60, 4, shifts=[(2, -32)]), site(60, 2, shifts=[(2, -32)]), site(480, 4)], 60)
+alarms = count_skipping([site(60, 4, shifts=[(2, -32)]), site(60, 2, shifts=[(2, -32)]), site(480, 4)], 60).alike_pair
 assert alarms <= 8, alarms
 
 # With three junctions nearly in line, a good wing may have the middle one on either side.
 check_report("flags/in_line", "--skip-flagged")
-alarms, _ = count_skipping([site(300, 4, marking=10), site(300, 4)], 200, NEARLY_IN_LINE)
+alarms = count_skipping([site(300, 4, marking=10), site(300, 4)], 200, NEARLY_IN_LINE).whole
 assert alarms <= 19, alarms
