@@ -3,26 +3,13 @@
 
 usage: slow/false_alarms.py PROGRAM
 """
-import os
 import sys
-import tempfile
 
 sys.dont_write_bytecode = True
-sys.path.append(os.path.join(os.path.dirname(os.path.abspath(__file__)), "..", "test"))
-from trials import count_differing, site
+from measuring import measure, program_in_empty_folder  # This puts test/ on the path.
+from trials import scattered_site, site
 
-
-def measure(title, sites, studies, rate=0.05):
-    """Fails if alarms are over `rate` by more than luck gives in 1 trial of 700."""
-    whole, pairs, _ = count_differing(sites, studies, shuffles=1999)
-    alarms = pairs if any("shifts" in own for own in sites) else whole
-    print(f"{title:64}{alarms / studies:6.1%} of {studies:,}", flush=True)
-    assert alarms <= studies * rate + 3 * (studies * rate * (1 - rate)) ** 0.5
-
-
-os.environ["PROGRAM"] = os.path.abspath(sys.argv[1])
-with tempfile.TemporaryDirectory() as folder:
-    os.chdir(folder)
+with program_in_empty_folder():
     print("Colonies x wings, with the first district marked four times less exactly")
     for colonies, wings in [(30, 10), (150, 10), (150, 1), (1000, 1)]:
         for count in (2, 3):
@@ -36,5 +23,5 @@ with tempfile.TemporaryDirectory() as folder:
     for times, rate in [(2, 0.06), (4, 0.085), (10, 0.13)]:
         print(f"Colonies, with the first district's scattering {times} times as much")
         for counts in ([5, 5], [5, 50], [5] * 4, [5] * 6, [5] + [30] * 3, [10, 50], [10] * 10):
-            sites = [site(counts[0], 1, marking=2.5 * times, variation=2.5 * times)]
+            sites = [scattered_site(counts[0], times)]
             measure(f"  {counts}", sites + [site(count, 1) for count in counts[1:]], 4000, rate)

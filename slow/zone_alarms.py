@@ -3,27 +3,14 @@
 
 usage: slow/zone_alarms.py PROGRAM
 """
-import os
 import sys
-import tempfile
 
 sys.dont_write_bytecode = True
-sys.path.append(os.path.join(os.path.dirname(os.path.abspath(__file__)), "..", "test"))
+from measuring import measure, program_in_empty_folder  # This puts test/ on the path.
 from made_up import TRIANGLE, WING
-from trials import count_differing, zone
+from trials import scattered_zone, zone
 
-
-def measure(title, zones, studies, rate=0.05, marks=WING):
-    """Fails if alarms are over `rate` by more than luck gives in 1 trial of 700."""
-    whole, pairs, _ = count_differing(zones, studies, shuffles=1999, marks=marks)
-    alarms = pairs if any("shifts" in own for own in zones) else whole
-    print(f"{title:64}{alarms / studies:6.1%} of {studies:,}", flush=True)
-    assert alarms <= studies * rate + 3 * (studies * rate * (1 - rate)) ** 0.5
-
-
-os.environ["PROGRAM"] = os.path.abspath(sys.argv[1])
-with tempfile.TemporaryDirectory() as folder:
-    os.chdir(folder)
+with program_in_empty_folder():
     print("Districts x colonies x wings, with a pixel of local variation")
     for size, studies in [((4, 10, 1), 2000), ((4, 10, 10), 400), ((4, 200, 1), 400), ((5, 10, 1), 2000), ((12, 5, 1), 2000)]:
         for count in (2, 3):
@@ -40,5 +27,5 @@ with tempfile.TemporaryDirectory() as folder:
         for times, rate in zip((2, 4, 10), rates):
             print(f"Districts, with {len(marks)} junctions and the first zone's scattering {times} times as much")
             for counts in ([4, 4], [4, 5], [4, 8], [4, 40], [4] * 3, [4] * 6, [6, 6], [10, 10], [10, 40], [10] * 10):
-                zones = [zone(counts[0], 1, 1, local=times, marking=2.5 * times, variation=2.5 * times)]
-                measure(f"  {counts}", zones + [zone(count, 1, 1) for count in counts[1:]], 4000, rate, marks)
+                zones = [scattered_zone(counts[0], times)]
+                measure(f"  {counts}", zones + [zone(count, 1, 1) for count in counts[1:]], 4000, rate, marks=marks)
