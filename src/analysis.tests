@@ -9,8 +9,12 @@ import ./shape { Point }
 import ./sheet { Wing }
 import ./junctions
 
-fn analyze(wings: [Wing], skip_flagged: Bool) -> Analysis {
-  Analysis.of(study_of(wings), Plan { shuffles: 39, seed: 1 }, skip_flagged)
+fn analyze(wings: [Wing], skip_flagged: Bool, shuffles: Int = 39) -> Analysis {
+  Analysis.of(study_of(wings), Plan { shuffles, seed: 1 }, skip_flagged)
+}
+
+fn photographed_again(wings: [Wing], edit rng: random.Rng) -> List<Wing> {
+  wings.map(wing => Wing { ..wing, shape: shape_of(rephotographed(wing.shape.points, edit rng)) })
 }
 
 test "moving, turning and enlarging the photographs leaves the report as it was" {
@@ -22,38 +26,44 @@ test "moving, turning and enlarging the photographs leaves the report as it was"
   var rng = random.new(seed), wings = sample_wings(sites, seed)
   wings[0].shape = wings[0].shape.mirrored()
   wings[9].shape = shape_of(nudged(plain_wing(), 7, 80.0))
-  moved =
-    wings.map(wing => Wing { ..wing, shape: shape_of(rephotographed(wing.shape.points, edit rng)) })
+  moved = photographed_again(wings, edit rng)
 
   skip_flagged = each(false, true)
   expect report.text(analyze(moved, skip_flagged)) == report.text(analyze(wings, skip_flagged))
 }
 
-// Marks on a tiny grid give exact ties, straight lines, symmetric shapes and junctions that
-// coincide.
-test "odd shapes still get a report and a picture" (seed: u32, skip_flagged: Bool) {
-  var rng = random.new(seed), wings = List<Wing>()
-  (junction_count, width, height) = (rng.between(3, 5), rng.between(2, 3), rng.between(1, 2))
-  for at in 0..rng.between(1, 16) {
-    marks = List.filled_by(junction_count, _ => Point {
-      x: F64(rng.below(width)),
-      y: F64(rng.below(height)),
-    })
+// Wings to mark on a tiny grid. They're dealt in turn to the colonies, the districts and any zones.
+type OddSample {
+  wings: Int,
+  colonies: Int,
+  districts: Int,
+  zones: Int? = none,
+  width: Int = 3,
+  height: Int = 2,
+}
 
-    shape = Shape.of(marks) else continue
-    wings.push(Wing {
-      name: "{at}",
-      colony: "{at % 12}",
-      district: "{at % 2}",
-      line: at + 2,
-      shape,
-    })
-  }
+fn odd_wings(sample: OddSample, edit rng: random.Rng) -> List<Wing> {
+  junction_count = rng.between(3, 5)
+  List.filled_by(sample.wings, at => Wing {
+    name: "{at}",
+    colony: "{at % sample.colonies}",
+    district: "{at % sample.districts}",
+    zone: sample.zones.map(count => "{at % count}"),
+    line: at + 2,
+    shape: shape_of(samples.odd_marks(junction_count, edit rng, sample.width, sample.height)),
+  })
+}
 
-  if wings.is_empty() { return }
-  analysis = analyze(wings, skip_flagged)
+fn expect_finite_outputs(analysis: Analysis) {
   output = (report.text(analysis) + picture.svg(analysis)).lower_ascii()
   expect not output.contains("nan") and not output.contains("inf")
+}
+
+test "odd shapes still get a report and a picture" (seed: u32, skip_flagged: Bool) {
+  var rng = random.new(seed)
+  (count, width, height) = (rng.between(1, 16), rng.between(2, 3), rng.between(1, 2))
+  wings = odd_wings(OddSample { wings: count, colonies: 12, districts: 2, width, height }, edit rng)
+  expect_finite_outputs(analyze(wings, skip_flagged))
 }
 
 // Returns a district whose average markings are exactly the site's. Each marking error is made in
@@ -141,39 +151,21 @@ test "two districts are judged alike, even if most wings are nothing like theirs
 // Among such shapes, rounding can decide which is the typical wing.
 test "even odd shapes get the same verdicts, however they were photographed" (seed: u32) {
   var rng = random.new(seed)
-  (junction_count, districts) = (rng.between(3, 5), rng.between(2, 3))
-  wings = List.filled_by(6 * districts, at => Wing {
-    name: "1",
-    colony: "{at}",
-    district: "{at % districts}",
-    line: at + 2,
-    shape: shape_of(samples.odd_marks(junction_count, edit rng)),
-  })
-
-  moved =
-    wings.map(wing => Wing { ..wing, shape: shape_of(rephotographed(wing.shape.points, edit rng)) })
+  districts = rng.between(2, 3)
+  wings =
+    odd_wings(OddSample { wings: 6 * districts, colonies: 6 * districts, districts }, edit rng)
+  moved = photographed_again(wings, edit rng)
   expect analyze(moved, false).districts.verdicts == analyze(wings, false).districts.verdicts
 }
 
-test "and so do their zones, which get a report and a picture" (seed: u32, skip_flagged: Bool) {
+test "zones of odd shapes get a report, a picture and verdicts that no photograph changes" (
+  seed: u32,
+  skip_flagged: Bool,
+) {
   var rng = random.new(seed)
-  (junction_count, zones) = (rng.between(3, 5), rng.between(2, 3))
-  wings = List.filled_by(rng.between(7, 15), at => Wing {
-    name: "1",
-    colony: "{at}",
-    district: "{at % 12}",
-    zone: "{at % zones}",
-    line: at + 2,
-    shape: shape_of(samples.odd_marks(junction_count, edit rng)),
-  })
-
-  moved =
-    wings.map(wing => Wing { ..wing, shape: shape_of(rephotographed(wing.shape.points, edit rng)) })
-  plan = Plan { shuffles: 99, seed: 1 }
-  expect Analysis.of(study_of(moved), plan, false).zones?.verdicts
-    == Analysis.of(study_of(wings), plan, false).zones?.verdicts
-
-  analysis = Analysis.of(study_of(wings), plan, skip_flagged)
-  output = (report.text(analysis) + picture.svg(analysis)).lower_ascii()
-  expect not output.contains("nan") and not output.contains("inf")
+  (count, zones) = (rng.between(7, 15), rng.between(2, 3))
+  wings = odd_wings(OddSample { wings: count, colonies: count, districts: 12, zones }, edit rng)
+  moved = photographed_again(wings, edit rng)
+  expect analyze(moved, false, 99).zones?.verdicts == analyze(wings, false, 99).zones?.verdicts
+  expect_finite_outputs(analyze(wings, skip_flagged, 99))
 }

@@ -93,7 +93,7 @@ test "every caption fits its panel, however long the names and the lists are" {
 }
 
 // Lake's first district has most of its colonies, and is shifted as the Hills are.
-fn zoned_wings() -> List<Wing> {
+fn lopsided_zones() -> List<Wing> {
   var rng = random.new(1)
   (plain, shifted) = (Site { name: "", colonies: 2 }, nudged(plain_wing(), 3, 20.0))
   var sites = zone_sites("Hills", 6, Site { ..plain, marks: shifted }, edit rng)
@@ -110,7 +110,7 @@ fn zoned_wings() -> List<Wing> {
 }
 
 test "zones come first, and the rest is drawn as it is without them" {
-  wings = zoned_wings()
+  wings = lopsided_zones()
   picture = picture_of(wings, skip_flagged: true)
   sections = picture.split_text("<text class='heading'").list()[1..]
   expect sections.map(section => (section.cut('>').1 else "").cut('<').0)
@@ -131,7 +131,7 @@ test "zones come first, and the rest is drawn as it is without them" {
 }
 
 test "each district counts once in a zone's average wing" {
-  wings = zoned_wings()
+  wings = lopsided_zones()
   analysis = Analysis.of(study_of(wings), Plan { shuffles: 19, seed: 1 }, skip_flagged: false)
   (zones, typical) = (analysis.zones else panic("there are zones"), analysis.typical)
   (zone, districts) = (zones.average_wing(2, typical).points, zones.summaries[2].members)

@@ -58,10 +58,18 @@ pub fn shape_of(marks: [Point]) -> Shape { Shape.of(marks) else panic("the marks
 
 // Marks on a tiny grid give exact ties, straight lines, symmetric shapes and junctions that
 // coincide.
-pub fn odd_marks(junction_count: Size, edit rng: random.Rng) -> List<Point> {
+pub fn odd_marks(
+  junction_count: Size,
+  edit rng: random.Rng,
+  width: Int = 3,
+  height: Int = 2,
+) -> List<Point> {
   loop {
-    marks =
-      List.filled_by(junction_count, _ => Point { x: F64(rng.below(3)), y: F64(rng.below(2)) })
+    marks = List.filled_by(junction_count, _ => Point {
+      x: F64(rng.below(width)),
+      y: F64(rng.below(height)),
+    })
+
     if Shape.of(marks) is not none { return marks }
   }
 }

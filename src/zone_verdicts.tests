@@ -17,7 +17,7 @@ fn judged_zones(wings: [Wing], shuffles: Int = 999, seed: Int = 1) -> Verdicts {
 }
 
 // Zone n has junction n shifted by `pixels`.
-fn zoned_wings(district_counts: [Int], pixels: F64, seed: Int = 1) -> List<Wing> {
+fn shifted_zones(district_counts: [Int], pixels: F64, seed: Int = 1) -> List<Wing> {
   var rng = random.new(seed), sites = List<Site>()
   for at, count in district_counts {
     site = Site { name: "", colonies: 2, wings: 1, marks: nudged(plain_wing()[..7], at, pixels) }
@@ -75,16 +75,16 @@ test "a pair that's shuffled gets the plain chance and junctions, even with four
 }
 
 test "three districts get no verdict and don't sway the others, and four get one" {
-  expect zone_verdicts_of(zoned_wings([3, 9], 40.0)) is none
+  expect zone_verdicts_of(shifted_zones([3, 9], 40.0)) is none
 
-  wings = zoned_wings([4, 4, 3], 40.0)
+  wings = shifted_zones([4, 4, 3], 40.0)
   expect judged_zones(wings) == judged_zones(wings.filter(wing => wing.zone != "Z2-"))
   expect judged_zones(wings).comparisons.map(pair => (pair.chance, pair.junctions))
     == [(Chance { ways: 2, out_of: 70 }, [0, 1])]
 }
 
 test "measuring a district's colonies again adds no evidence, and no weight" {
-  wings = zoned_wings([4, 5], 3.0, each(1..4))
+  wings = shifted_zones([4, 5], 3.0, each(1..4))
   again = wings
     .filter(wing => wing.district <= "Z0-01")
     .map(wing => Wing { ..wing, colony: wing.colony + "b" })
@@ -93,7 +93,7 @@ test "measuring a district's colonies again adds no evidence, and no weight" {
 }
 
 test "the seed plays no part once there are as many shuffles as splits" {
-  wings = zoned_wings([4, 5], 0.0)
+  wings = shifted_zones([4, 5], 0.0)
   split = judged_zones(wings, 126)
   expect split.has_every_split and split.overall.out_of == 126
   expect judged_zones(wings, each(126, 1_000_000_000), seed: 2) == split
@@ -102,7 +102,7 @@ test "the seed plays no part once there are as many shuffles as splits" {
 }
 
 test "a small pair has its splits tried, while the rest are shuffled" {
-  found = judged_zones(zoned_wings([4, 4, 12], 150.0), 1499)
+  found = judged_zones(shifted_zones([4, 4, 12], 150.0), 1499)
   expect not found.has_every_split and found.overall == Chance { ways: 1, out_of: 1500 }
   expect found.comparisons.map(pair => (pair.chance.out_of, pair.verdict))
     == [(70, :differ), (1500, :differ), (1500, :differ)]
@@ -110,9 +110,9 @@ test "a small pair has its splits tried, while the rest are shuffled" {
 }
 
 test "a zone is told whether more districts or more shuffles would help" {
-  verdicts = judged_zones(zoned_wings([4, 4, 4], 150.0)).comparisons.map(pair => pair.verdict)
+  verdicts = judged_zones(shifted_zones([4, 4, 4], 150.0)).comparisons.map(pair => pair.verdict)
   expect verdicts == [:needs_districts; 3]
-  expect judged_zones(zoned_wings([9, 9, 9], 150.0), 39).comparisons[0].verdict == :needs_shuffles
+  expect judged_zones(shifted_zones([9, 9, 9], 150.0), 39).comparisons[0].verdict == :needs_shuffles
 }
 
 // With 70 shuffles, about a third of all seeds would deal the true split too often for it to pass.
@@ -123,6 +123,6 @@ test "more shuffles can't help a pair that had every split" {
 test "zones that are far apart never get \"no clear difference\"" (seed: u32) {
   var rng = random.new(seed)
   counts = List.filled_by(rng.between(2, 4), _ => 4 + rng.below(2) * rng.below(4))
-  found = judged_zones(zoned_wings(counts, 150.0), rng.between(19, 400), seed)
+  found = judged_zones(shifted_zones(counts, 150.0), rng.between(19, 400), seed)
   expect found.comparisons.all(pair => pair.verdict != :no_clear_difference)
 }
