@@ -39,7 +39,7 @@ fn chance(pair: Contrast, own: Plan) -> Chance {
 
 fn share(chance: Chance) -> F64 { F64(chance.ways) / F64(chance.out_of) }
 
-test "each lane has the textbook's score" (seed: u32) {
+test "each lane has the textbook's score for a pair" (seed: u32) {
   var rng = random.new(seed)
   counts: List<Size> = List.filled_by(2, _ => 2 + rng.below(6))
   labels = shuffles.true_labels(counts)
@@ -53,7 +53,7 @@ test "each lane has the textbook's score" (seed: u32) {
   }
 }
 
-test "the chance is close to the one from trying every split" {
+test "a pair's chance is close to the one from trying every split" {
   var rng = random.new(each(0..4))
   values = List.filled_by(11, i => rng.normal() + if i < 5 { 1.0 } else { 0.0 })
   observed = plain_score([copy values[..5], copy values[5..]])
@@ -73,11 +73,11 @@ test "a perfect split ties with its mirror image" {
   expect 0.09 < share(chance(on_a_line(values, 3), plan)) < 0.11
 }
 
-test "rounding isn't a difference" {
+test "rounding isn't a difference between two groups" {
   values = List.filled_by(12, i => if i < 6 { 0.0 } else { each(0.0, 1e-8) })
   expect share(chance(on_a_line(values, 6), plan)) == 1.0
 }
 
-test "the gap is between the two averages" {
+test "the gap between two districts is that between their averages" {
   expect (gap(distances_among([1.0, 9.0, 3.0, 10.0, 5.0]), [0, 2], [1, 3, 4]) - 6.0).abs() < 1e-12
 }

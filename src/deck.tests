@@ -23,7 +23,9 @@ test "a deck makes the plain shuffles" (colonies: u8, seed: Int, number: u16) {
   check_deck(colonies % 12, seed, number)
 }
 
-test "and does at the edges of a draw" { check_deck(each(64, 65, 66, 130), 1, 0) }
+test "a deck makes the plain shuffles at the edges of a draw" {
+  check_deck(each(64, 65, 66, 130), 1, 0)
+}
 
 test "a draw that the library rejects is drawn again" {
   // This state's next number is 0, which is kept only for a power of two.
@@ -38,7 +40,7 @@ test "a draw that the library rejects is drawn again" {
   }
 }
 
-test "so is one whose low half carries" {
+test "a draw whose low half carries gives the library's number" {
   var generators = Deck([0], 1, 0).generators, picks = [[u32(0); hands]; draw_size]
   var rngs = List.filled_by(hands, hand => random.stream(1, hand))
   bound = each(2_000_000, 200_000_000)

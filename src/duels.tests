@@ -33,7 +33,7 @@ test "no shuffle is miscalled, for the pair or for a junction" (seed: u32) {
   check_calls(any_study(edit rng), Plan { shuffles: 32, seed })
 }
 
-test "nor with many colonies that hardly vary" {
+test "no shuffle is miscalled among many colonies that hardly vary" {
   set_time_limit(120s)
   seed = each(0..4)
   site = Site {

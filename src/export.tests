@@ -13,11 +13,11 @@ test "a distance is written as to_fixed would, even near a tie" (units: u32, nud
   check_number(tie + F64(nudge) * 1e-12)
 }
 
-test "and at the ends of its range" {
+test "a distance near 0 or 1 is written as to_fixed would" {
   check_number(each(0.0, 1e-300, 0.0009765625, 0.999_999_999_4, 0.999_999_999_6, 1.0))
 }
 
-test "the lines are the plain ones, for names of any length" {
+test "the lines of --distances are the plain ones, for names of any length" {
   sites = [
     Site { name: "A", colonies: 3 },
     Site { name: "é".repeat(each(4, 40)), colonies: 5, wings: 3 },

@@ -47,7 +47,7 @@ fn variance(points: [Point]) -> F64 {
   math.sum_of(points, point => point.minus(mean(points)).squared_length()) / F64(points.size - 1)
 }
 
-test "each lane has the highest of the textbook's scores" (seed: u32) {
+test "each lane has the highest of the textbook's scores for the junctions" (seed: u32) {
   var rng = random.new(seed)
   (a, b) = (2 + rng.below(6), 2 + rng.below(6))
   junctions =

@@ -13,7 +13,7 @@ pub fn with_file(text: Str, scene: fn()) {
   scenarios.run(main, autostart: false, files: [("in.csv", text)], scene)
 }
 
-test "a small file's report" with scenarios {
+test "a small file gets just the report that's expected" with scenarios {
   expected = """
     3 wings from 2 colonies, with 3 junctions each.
 
@@ -39,7 +39,7 @@ test "a small file's report" with scenarios {
   })
 }
 
-test "each exit code" with scenarios {
+test "a bad file exits with 1, and a missing file or a wrong option with 2" with scenarios {
   with_file(triangles.replace("18", "l8"), () => {
     expect run_command("in.csv")
       == CommandResult { exit_code: 1, stderr: "beewings: line 3: y2 isn't a number: l8\n" }
@@ -75,7 +75,7 @@ test "--distances lists each pair once, with names that a spreadsheet won't run"
   })
 }
 
-test "the markings are never overwritten" with scenarios {
+test "the markings that are being read are never overwritten" with scenarios {
   with_file(triangles, () => {
     refusal = run_command("in.csv {each("--distances", "--picture")} {each("in.csv", "./in.csv")}")
     expect refusal.exit_code == 2 and refusal.stderr.contains("would overwrite the markings")
@@ -91,7 +91,7 @@ fn hills_and_lake(shift: F64) -> List<Site> {
   ]
 }
 
-test "districts that differ are said to" with scenarios {
+test "the report says that districts differ, and at which junction" with scenarios {
   with_file(as_csv(sample_wings(hills_and_lake(30.0), 1)), () => {
     printed = run_command("in.csv --shuffles 99").stdout
     expect printed.contains("No verdict for Island: it has 2 colonies, and needs 5.\n")

@@ -3,7 +3,9 @@ import ./contrast
 import ./samples { any_study }
 import ./survey { Distances }
 
-test "the gap from every pair of wings is in the range, which is narrow" (seed: u32) {
+test "two districts' gap from every pair of wings is in the matrices' range, which is narrow" (
+  seed: u32,
+) {
   var rng = random.new(seed)
   study = any_study(edit rng)
   (a, b) = (study.districts[0], study.districts[1])

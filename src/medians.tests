@@ -15,11 +15,11 @@ fn site(colonies: Int) -> Site {
   Site { name: "Hills", colonies, wings: 1, marks: plain_wing()[..3] }
 }
 
-test "they're the plain medians, with or without a sample" {
+test "the medians over the wings are the plain ones, with or without a sample" {
   check_medians(study_of(sample_wings([site(each(1, 2, 65, 199, 200, 201, 1100))], 1)))
 }
 
-test "and when the sample misleads" {
+test "the medians over the wings are the plain ones when the sample misleads" {
   var wings = sample_wings([site(1)], 1)
   usual = sample_wings([site(300)], 2)
   for at in 1..300 {

@@ -33,7 +33,9 @@ fn plain_scatter(shapes: [Shape], typical: Shape) -> List<F64> {
   own.map(scatter => max(scatter, max(median(own), least_scatter)))
 }
 
-test "odd shapes, and junctions that are only just out of place" (seed: u32) {
+test "the quick search misses no flag, among odd shapes or junctions only just out of place" (
+  seed: u32,
+) {
   var rng = random.new(seed)
   var wings = sample_wings([Site { ..hills, colonies: 5, marks: plain_wing()[..5] }], seed)
   for edit wing in wings[..rng.below(wings.size)] {

@@ -12,12 +12,12 @@ fn check_chance(study: Study, plan: Plan) {
   expect chance(colonies, counts, plan) == plain.overall_chance(colonies, counts, plan)
 }
 
-test "the chance is the plain one" (seed: u32) {
+test "the overall chance is the plain one" (seed: u32) {
   var rng = random.new(seed)
   check_chance(any_study(edit rng), Plan { shuffles: rng.between(19, 300), seed })
 }
 
-test "even with more coordinates than a row holds" {
+test "the overall chance is the plain one with more coordinates than a row holds" {
   var rng = random.new(1)
   marks = plain_wing() + jittered(plain_wing(), 50.0, edit rng)
   sites = ["A", "B", "C"].map(name => Site { name, colonies: 20, wings: 1, marks })
@@ -34,7 +34,9 @@ test "a perfect split ties with its renamings, which are 6 of the 90 splits" {
   expect 0.055 < chance_of_spots(0.1) < 0.08
 }
 
-test "rounding isn't a difference" { expect chance_of_spots(each(0.0, 1e-8)) == 1.0 }
+test "rounding isn't a difference among several groups" {
+  expect chance_of_spots(each(0.0, 1e-8)) == 1.0
+}
 
 // Every other district scatters ten times as much.
 fn uneven_colonies(counts: [Size], edit rng: random.Rng) -> List<Average> {
@@ -66,7 +68,7 @@ test "a chance never falls for being evened out, and only rises for many small d
 }
 
 // Zones of 2 keep this quick, since the smallest that are really evened out have 450,450 splits.
-test "trying every split evens the scatter out too" {
+test "many small zones have their scatter evened out when every split is tried" {
   counts: List<Size> = [2, 2, 11]
   splits = Splits.within(counts, Plan { shuffles: 8190, seed: 1 }) else panic("there are 8,190")
   var rng = random.new(1), raised = 0

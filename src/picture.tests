@@ -8,7 +8,7 @@ fn picture_of(wings: [Wing], skip_flagged: Bool = false) -> Text {
   svg(Analysis.of(study_of(wings), Plan { shuffles: 99, seed: 1 }, skip_flagged))
 }
 
-test "it has the averages, and a panel for a difference and for a flag" {
+test "the picture has the averages, and a panel for a difference and for a flag" {
   var wings = sample_wings(
     [
       Site { name: "Hills", colonies: 8, marks: nudged(plain_wing(), 3, 20.0) },
@@ -109,7 +109,7 @@ fn lopsided_zones() -> List<Wing> {
   sample_wings(sites, 1)
 }
 
-test "zones come first, and the rest is drawn as it is without them" {
+test "zones come first in the picture, and the rest is drawn as it is without them" {
   wings = lopsided_zones()
   picture = picture_of(wings, skip_flagged: true)
   sections = picture.split_text("<text class='heading'").list()[1..]

@@ -11,7 +11,7 @@ test "a wing that's entered twice is found, even from a turned photograph" {
 }
 
 // This scatter puts pairs on both sides of `same_shape`.
-test "they're the repeats that measuring every pair finds" (seed: u32, is_odd: Bool) {
+test "the repeats are those that measuring every pair finds" (seed: u32, is_odd: Bool) {
   var rng = random.new(seed)
   var wings = sample_wings([Site { name: "Hills", colonies: 12, marks: plain_wing()[..4] }], 1)
   for edit wing in wings {

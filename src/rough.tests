@@ -31,7 +31,7 @@ fn check_bounds(study: Study) -> F64 {
   worst
 }
 
-test "the means are within their bounds of the plain ones" (seed: u32) {
+test "the rough means are within their bounds of the plain ones" (seed: u32) {
   var rng = random.new(seed)
   _ = check_bounds(any_study(edit rng))
 }
@@ -42,14 +42,17 @@ test "real wings are measured to four digits, across panels, runs and bands" {
   expect check_bounds(samples.study_of(samples.sample_wings(sites, 1))) < 1e-4
 }
 
-test "and across slabs" {
+test "real wings are measured to four digits across slabs" {
   set_time_limit(120s)
   site = samples.Site { name: "A", colonies: 28, wings: 35, marks: samples.plain_wing()[2..5] }
   expect check_bounds(samples.study_of(samples.sample_wings([site], 1))) < 1e-4
 }
 
 // Their rests are as long as they can be, and a wing's product with itself nearly fills 32 bits.
-test "the bounds hold for unrelated shapes, with up to 70 junctions" (seed: u32, junctions: u8) {
+test "the rough bounds hold for unrelated shapes, with up to 70 junctions" (
+  seed: u32,
+  junctions: u8,
+) {
   spot = List.filled(3 + Int(junctions) % 68, samples.plain_wing()[0])
   site = samples.Site { name: "A", colonies: 6, wings: 1, marks: spot, colony_scatter: 300.0 }
   _ = check_bounds(samples.study_of(samples.sample_wings([site], seed)))
@@ -67,7 +70,7 @@ test "the typical distance between a district's colonies is in its range" (seed:
 }
 
 // A range's width goes with how far the wings are from the typical one, so odd shapes widen it.
-test "for real wings, that range is narrow" {
+test "for real wings, the range of the typical distance between colonies is narrow" {
   study =
     samples.study_of(samples.sample_wings([samples.Site { name: "A", colonies: 9, wings: 4 }], 1))
   found = Rough.of(study, typical_shape(study)).spread(study.districts[0])

@@ -22,7 +22,7 @@ test "the unit can be as large or small as a float allows" {
   expect distance(plain_wing(), plain_wing().map(mark => mark.scaled(zoom))) < 1e-13
 }
 
-test "distances that are known from geometry" {
+test "the distances between simple shapes are those known from geometry" {
   square = points([(1, 1), (-1, 1), (-1, -1), (1, -1)])
   oblong = points([(2, 1), (-2, 1), (-2, -1), (2, -1)])
   expect (distance(square, oblong) - (0.1).sqrt()).abs() < 1e-15

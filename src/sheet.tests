@@ -26,7 +26,7 @@ test "a packed shape is the plain one, to the last bit" (seed: u32) {
   }))
 }
 
-test "marks at the edge of what can be packed" {
+test "marks at the edge of what can be packed give the plain shape" {
   far = each(32_767.0, 32_768.0, -32_768.0, -32_769.0, 0.25, -0.0)
   check_round_trip([shape.origin, Point { x: far, y: 1.0 }, Point { x: 0.0, y: far }])
 }

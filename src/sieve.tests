@@ -40,7 +40,7 @@ test "each shuffle's score is in its range, and isn't passed over" (seed: u32) {
   _ = check_ranges(any_study(edit rng), edit rng)
 }
 
-test "for real wings the ranges are narrow, in one chunk or two" {
+test "for real wings the scores' ranges are narrow, in one chunk or two" {
   var rng = random.new(1)
   site = Site { name: "A", colonies: each(11, 100), wings: 1, marks: plain_wing()[2..7] }
   study = study_of(sample_wings([site, Site { ..site, name: "B", colonies: 63 }], 1))

@@ -44,7 +44,7 @@ test "a distance between colonies is the distance between their averages" {
   }
 }
 
-test "some of the colonies, and their typical distance" {
+test "distances can be picked out for some colonies, and give their typical distance" {
   distances = Distances { rows: [[], [1.0], [9.0, 2.0]] }
   expect distances.among([2, 0]).rows == [[], [9.0]]
   expect distances.typical() == 2.0

@@ -17,7 +17,9 @@ fn largest_offset(a: Shape, b: Shape) -> F64 {
   List.filled_by(a.points.size, i => a.points[i].minus(b.points[i]).length()).max() else 0.0
 }
 
-test "odd shapes, and more than a bundle of them" (seed: u32) {
+test "the typical wing is the plain one for odd shapes, even more than a bundle of them" (
+  seed: u32,
+) {
   var rng = random.new(seed)
   junction_count = rng.between(3, 5)
   _ = typical_of(
@@ -34,7 +36,7 @@ test "scrambled and mirrored wings don't bend the typical one, even if they come
   expect typical.squared_distance(shape_of(plain_wing())).sqrt() < 0.005
 }
 
-test "it lies level, and faces as the photographs do" {
+test "the typical wing lies level, and faces as the photographs do" {
   var rng = random.new(1)
   turn = Point { x: each(0.8, -0.8), y: 0.6 }
   typical = typical_of(sample(5, edit rng).map(shape => shape.turned(turn)))
@@ -58,8 +60,10 @@ fn check_turned_photographs(seed: u32) {
   expect largest_offset(typical_of(moved).laid_over(typical), typical) < rounding
 }
 
-test "turning the photographs doesn't change its shape" (seed: u32) {
+test "turning the photographs doesn't change the typical wing's shape" (seed: u32) {
   check_turned_photographs(seed)
 }
 
-test "nor does it when the marks are rounded by over 1e-12" { check_turned_photographs(1299863082) }
+test "the typical wing keeps its shape when turning rounds the marks by over 1e-12" {
+  check_turned_photographs(1299863082)
+}

@@ -51,7 +51,7 @@ test "measuring the same wings again adds no evidence" {
   expect comparisons(wings + again)[0].chance == comparisons(wings)[0].chance
 }
 
-test "the order of the rows changes nothing" {
+test "the order of the rows changes no verdict" {
   wings = sample_wings([Site { name: "A", colonies: 5 }, unusual("B", 5)], 1)
   expect verdicts_of(wings.reversed()) == verdicts_of(wings)
 }
@@ -84,13 +84,13 @@ fn by_holm(ways: [Int], overall: Int) -> List<Int> {
     .map(chance => chance.ways)
 }
 
-test "Holm's method, with ties and a weak overall result" {
+test "Holm's method treats ties alike, and gives no chance below the overall one" {
   expect by_holm([4, 1, 3, 90], 1) == [9, 4, 9, 90]
   expect by_holm([60, 2, 2, 60], 1) == [100, 8, 8, 100]
   expect by_holm([1, 30], 7) == [7, 30]
 }
 
-test "Holm's method, with chances that are out of different numbers" {
+test "Holm's method ranks chances that are out of different numbers" {
   (splits, shuffled) = (Chance { ways: 2, out_of: 70 }, Chance { ways: 3, out_of: 10_000 })
   (tie, high) = (Chance { ways: 6, out_of: 210 }, Chance { ways: 100, out_of: 126 })
   expect adjusted([splits, shuffled], Chance { ways: 6, out_of: 34_650 })
@@ -202,13 +202,13 @@ fn eight_districts(seed: Int) -> Study {
   study_of(sample_wings(sites, seed))
 }
 
-test "and are when pairs stop early" {
+test "the verdicts are the plain ones when pairs stop early" {
   set_time_limit(120s)
   (seed, shuffles) = (each(0..3), each(19, 1300))
   check_against_plain(eight_districts(seed), Plan { shuffles, seed })
 }
 
-test "and are with too many junctions for a matrix, or too many colonies for one core" {
+test "the verdicts are the plain ones with too many junctions for a matrix, or colonies for a core" {
   set_time_limit(120s)
   (junction_count, colonies) = each((41, 6), (4, 140))
   var rng = random.new(1)

@@ -51,7 +51,7 @@ test "zones that are shuffled get just what districts do" (seed: u32) {
   })
 }
 
-test "even with too many junctions for a matrix" {
+test "shuffled zones get just what districts do with too many junctions for a matrix" {
   var rng = random.new(1)
   marks = samples.jittered(List.filled(41, plain_wing()[0]), 300.0, edit rng)
   site = Site { name: "A", colonies: 6, wings: 1, marks }
@@ -74,7 +74,7 @@ test "a pair that's shuffled gets the plain chance and junctions, even with four
   }
 }
 
-test "three districts get no verdict and don't sway the others, and four get one" {
+test "a zone of three districts gets no verdict and sways no other, and a zone of four gets one" {
   expect zone_verdicts_of(shifted_zones([3, 9], 40.0)) is none
 
   wings = shifted_zones([4, 4, 3], 40.0)

@@ -21,7 +21,9 @@ fn whole_zone(study: Study) -> Zone {
   Zone { name: "All", districts: List.filled_by(study.districts.size, at => Size(at)) }
 }
 
-test "the spread from every pair of wings is in the matrices' range, which is narrow" (seed: u32) {
+test "a zone's spread from every pair of wings is in the matrices' range, which is narrow" (
+  seed: u32,
+) {
   var rng = random.new(seed)
   study = any_study(edit rng)
   zone = whole_zone(study)
@@ -32,7 +34,7 @@ test "the spread from every pair of wings is in the matrices' range, which is na
 }
 
 // A district of one wing is just that wing's shape.
-test "the spread is the root mean square of the distances, with any number of junctions" {
+test "a zone's spread is the root mean square of the distances, with any number of junctions" {
   var rng = random.new(1)
   marks = samples.jittered(List.filled(each(5, 41), samples.plain_wing()[0]), 300.0, edit rng)
   wings = sample_wings(["A", "B", "C"].map(name => Site { name, colonies: 1, wings: 1, marks }), 1)
@@ -42,7 +44,9 @@ test "the spread is the root mean square of the distances, with any number of ju
   expect Zone { name: "One", districts: [1] }.spread(study) is none
 }
 
-test "the gap from every pair of wings is in the matrices' range, which is narrow" (seed: u32) {
+test "two zones' gap from every pair of wings is in the matrices' range, which is narrow" (
+  seed: u32,
+) {
   var rng = random.new(seed)
   study = any_study(edit rng)
   (all, cut) = (whole_zone(study).districts, rng.between(1, study.districts.size - 1))
