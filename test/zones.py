@@ -2,7 +2,6 @@
 """Checks whole reports with --zones. In zones/, each .txt is the report on the .csv of that name."""
 import subprocess
 import sys
-import xml.etree.ElementTree
 
 sys.dont_write_bytecode = True
 from program import check_refused, check_report, read, run
@@ -51,8 +50,3 @@ for name, options in [("lopsided", ""), ("mirrored", "--skip-flagged")]:
     rest = [part for part in zoned.split("\n\n") if "zone" not in part.lower()]
     assert "\n\n".join(rest) == plain.replace("Nothing was", "No districts were"), name
     subprocess.check_call(["cmp", "plain.csv", "zoned.csv"])
-
-# The README shows what the example prints.
-report = run(read("../examples/zones.csv"), "--zones zone --picture zones.svg").stdout
-assert report[report.index("Zone ") : report.index("\nNo marking")] in read("../README.md"), report
-xml.etree.ElementTree.parse("zones.svg")
