@@ -36,7 +36,7 @@ pub spec fn Finding.is_of(self, plan: Plan) -> Bool {
 // at once.
 pub data Rules { plan: Plan, enough: Size? = none, most_doubts: Size = tally.most_doubts }
 
-fn Rules.stops_at(self, ways: Int) -> Bool { @enough is some(enough) and ways >= enough }
+spec fn Rules.stops_at(self, ways: Int) -> Bool { @enough is some(enough) and ways >= enough }
 
 // No pair can stop, even if the true labels and every shuffle score as high as its own.
 pub spec fn Rules.never_stops(self) -> Bool { not @stops_at(@plan.shuffles + 1) }
@@ -344,7 +344,7 @@ fn Duel.take_stock(edit self, groups: [Group], rules: Rules) {
   }
 
   chance = @tally.least_chance(rules.plan)
-  @is_running = not rules.stops_at(chance.ways)
+  @is_running = rules.enough is not some(enough) or chance.ways < enough
   if not (@is_running and chance.is_beyond_chance()) { @questions.clear() }
   @questions.retain(question => question.is_open(rules.plan))
   if @questions.any(question => question.tally.doubts.size > rules.most_doubts) {

@@ -188,8 +188,8 @@ fn verdict_for(chance: Chance, shortage: Shortage?) -> Verdict {
 // What keeps even a perfect split from passing. "No clear difference" would mislead then.
 type Shortage = colonies | districts | shuffles
 
-// `open` has the counts of members of each pair that wasn't found to differ. The
-// chance of the next one to be found would be multiplied by how many there are.
+// `open` has the counts of members of each pair that wasn't found to differ. The chance of the
+// next one to be found would be multiplied by how many there are.
 fn shortages_of(open: [(Size, Size)], plan: Plan, level: Level) -> Map<(Size, Size), Shortage> {
   needed = 20 * open.size
   var shortages = Map<(Size, Size), Shortage>()
